@@ -1,0 +1,24 @@
+# Notes
+
+## Open questions
+SPEC.md is a short brief, so these were decided here. The owner may want to decide otherwise.
+
+- **Who may change the rules?** The brief names no accounts, so there's no sign-in. Anyone who can
+  reach the port can publish, subscribe and edit rules.
+- **What survives a restart?** Rules and lookup tables do. Last readings don't, so after a restart a
+  name has none until its controller reports again.
+- **What is a conflict?** One published name reaching one name by two chains that convert
+  differently. Two different published names may feed the same name, each with its own conversion.
+- **What is a part of a name?** All that lies between two slashes. A rule can't split `TC3` into
+  `TC` and `3`, but it can look `TC3` up in a table.
+
+## Rules that must always hold
+1. My subscription gets a reading once under each matching name that the rules lead to, however
+   many chains lead there, and under no other name.
+2. The value that I get is the exact result of the conversions, rounded once, at delivery.
+3. Circular rules never make a message repeat or run forever.
+4. The broker never accepts rules that could give one reading two different values under one name,
+   even for a name that nobody has published yet.
+5. When I subscribe, I get the last reading under each matching name, and then every later one in
+   order, with no gap and no repeat. If I can't keep up, I'm disconnected, and nobody waits for me.
+6. A change to the rules that was refused changes nothing, and one that was confirmed isn't lost.
