@@ -1,0 +1,75 @@
+// These tests run the real main on a simulated network, disk and clock.
+import server/scenarios { checkpoint, power_loss, send_sigterm, set_disk_fault, start, write_bytes }
+
+with scenarios
+
+fn with_server(scenario: fn()) {
+  scenarios.run(main, settings: ["--listen", "127.0.0.1:8090"], scenario)
+}
+
+// Sends a request on the named connection, which stays open. Returns the lines that arrive.
+fn send(connection: Str, request: Str) -> List<Text> { exchange(connection, "{request}\n") }
+
+fn exchange(connection: Str, text: Str) -> List<Text> {
+  write_bytes(connection, text, 2s).bytes().utf8_lossy().lines().map(line => Text(line))
+}
+
+fn set_up(requests: [Str]) {
+  for request in requests { expect send("technician", request) == ["OK"] }
+}
+
+// ## Connections
+
+test "a mistake in a command leaves the connection open" {
+  with_server(() => {
+    expect send("a", "TABLE kilns") == ["ERR syntax write TABLE table key=value ..."]
+    expect send("a", "TABLE kilns K1") == ["ERR syntax an entry is key=value"]
+    expect send("a", "TABLE kilns K1=a K1=b") == ["ERR syntax the key K1 is given twice"]
+    expect send("a", "\r\nTABLES\r") == ["OK"]
+  })
+}
+
+test "a line that isn't a command closes the connection, and the lines after it aren't run" {
+  with_server(() => {
+    reply = write_bytes("stranger", "HELLO\nTABLE kilns K1=north\n", 1s)
+    expect reply.bytes() == "ERR unknown that isn't a command\n" and reply.is_closed()
+    expect send("a", "TABLES") == ["OK"]
+  })
+}
+
+test "a line that's too long closes the connection" {
+  with_server(() => {
+    expect send("a", "TABLES".pad_end(16_384)) == ["OK"]
+    expect send("a", "TABLES".pad_end(16_385)) == ["BYE too_long"]
+  })
+}
+
+test "a shutdown doesn't wait for an idle client" {
+  with_server(() => {
+    expect send("a", "TABLES") == ["OK"]
+    since = checkpoint()
+    send_sigterm()
+    expect since.exit_codes() == [0]
+    expect checkpoint().at - since.at < 1000
+    expect exchange("a", "") == ["BYE shutdown"]
+  })
+}
+
+// ## The rulebook
+
+test "a table's entries are added or replaced, and survive a power failure" {
+  with_server(() => {
+    set_up(["TABLE kilns K1=north K2=south", "TABLE kilns K2=east"])
+    power_loss()
+    start([])
+    expect send("a", "TABLES") == ["TABLE kilns K1=north", "TABLE kilns K2=east", "OK"]
+  })
+}
+
+test "an edit that can't be saved isn't confirmed or used" {
+  with_server(() => {
+    set_disk_fault(:full)
+    expect send("a", "TABLE kilns K1=north") == ["BYE storage"]
+    expect send("b", "TABLES") == ["OK"]
+  })
+}

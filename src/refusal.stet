@@ -1,0 +1,12 @@
+// Why a request was refused. The client gets "ERR", the reason's name and the detail.
+
+pub type Reason =
+  | unknown  // There's no such command.
+  | syntax   // An argument is missing or malformed.
+  | full     // The request would go over one of the broker's limits.
+
+pub data Refusal { reason: Reason, detail: Text }
+
+pub fn refusal(reason: Reason, detail: Str) -> Refusal { Refusal { reason, detail } }
+
+pub fn Refusal.line(self) -> Text { "ERR {@reason.name} {@detail}\n" }

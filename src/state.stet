@@ -1,0 +1,26 @@
+// What the broker saves, which is the rulebook.
+import server/rules
+import server/saved_state
+import server/store
+import ./rulebook { Edit, Rulebook }
+
+// The rulebook is one value and not a table of rows. Edits are rare, while every reading needs all
+// of it, and can then share it without a copy.
+pub type State { rulebook: Frozen<Rulebook> = Frozen.of(Rulebook()) }
+
+pub State is store.Tables
+
+pub State is saved_state.Stored {
+  fn rules(_before: State, _after: State, edit _tx: saved_state.Tx) {}
+}
+
+pub const database = saved_state.Database<State>.new()
+
+pub fn current_rulebook() -> Frozen<Rulebook> { database.state().rulebook }
+
+// Returns once the edit is on disk.
+pub fn edit_rulebook(change: Edit) {
+  database.change(rules.no_caller(), (state, _) => {
+    state.rulebook = Frozen.of((copy state.rulebook.value).with_edit(change))
+  })
+}
