@@ -1,0 +1,130 @@
+// Exact fractions of any size. Nothing here loses precision but `rounded`.
+import big { Integer }
+import ./refusal { refusal }
+
+const max_number_size = 40  // characters, as a client writes it
+
+// How many digits follow the decimal point.
+pub type Places = Int where 0 <= it <= 18
+
+// A fraction is kept in its lowest terms, so `==` compares values.
+pub data Fraction { numerator: Integer, denominator: Integer }
+  where not denominator.negative and not denominator.is_zero()
+
+// The numerator and the denominator as the prover's own integers.
+pub spec fn Fraction.top(self) -> Int { @numerator.value() }
+pub spec fn Fraction.bottom(self) -> Int { @denominator.value() }
+
+// Whether this is the same number as `top / bottom`.
+pub spec fn Fraction.equals(self, top: Int, bottom: Int) -> Bool {
+  @top() * bottom == top * @bottom()
+}
+
+pub fn Fraction.whole(n: Int) -> Fraction {
+  claim result.top() == n and result.bottom() == 1
+
+  Fraction { numerator: Integer.from_int(n), denominator: Integer.from_int(1) }
+}
+
+fn in_lowest_terms(numerator: Integer, denominator: Integer) -> Fraction {
+  require not denominator.negative and not denominator.is_zero()
+  claim result.equals(numerator.value(), denominator.value())
+
+  divisor = numerator.magnitude.gcd(denominator.magnitude).to_integer()
+  Fraction {
+    numerator: divide_evenly(numerator, divisor),
+    denominator: divide_evenly(denominator, divisor),
+  }
+}
+
+fn divide_evenly(n: Integer, divisor: Integer) -> Integer {
+  claim result.value() * divisor.value() == n.value()
+
+  division = n.div_rem_truncated(divisor) else panic("a common divisor isn't zero")
+  if not division.remainder.is_zero() { panic("a common divisor leaves no remainder") }
+  division.quotient
+}
+
+pub fn Fraction.plus(self, other: Fraction) -> Fraction {
+  claim result.equals(@top() * other.bottom() + other.top() * @bottom(), @bottom() * other.bottom())
+
+  in_lowest_terms(
+    @numerator.mul(other.denominator).add(other.numerator.mul(@denominator)),
+    @denominator.mul(other.denominator),
+  )
+}
+
+pub fn Fraction.times(self, other: Fraction) -> Fraction {
+  claim result.equals(@top() * other.top(), @bottom() * other.bottom())
+
+  in_lowest_terms(@numerator.mul(other.numerator), @denominator.mul(other.denominator))
+}
+
+// Returns one divided by this number, or none for zero.
+pub fn Fraction.reciprocal(self) -> Fraction? {
+  claim (result is none) == (@top() == 0)
+  claim if result is some(inverse) { inverse.equals(@bottom(), @top()) }
+
+  if @numerator.is_zero() { return none }
+  numerator = if @numerator.negative { @denominator.neg() } else { @denominator }
+  Fraction { numerator, denominator: @numerator.abs() }
+}
+
+// Returns the number in units of its last decimal place, so 2/3 to two places is 67.
+pub fn Fraction.rounded(self, places: Places) -> Integer {
+  // The result is never more than half a unit away, and a tie goes away from zero.
+  spec error = result.value() * @bottom() - @top() * big.power(10, places)
+  claim -@bottom() <= 2 * error <= @bottom()
+  claim if 2 * error == @bottom() { @top() > 0 }
+  claim if 2 * error == -@bottom() { @top() < 0 }
+
+  @numerator.mul(power_of_ten(places)).div_rounded(@denominator, :half_up)
+    else panic("a denominator isn't zero")
+}
+
+fn power_of_ten(exponent: Size) -> Integer { Integer.from_int(10).pow(exponent) }
+
+// ## As text
+
+// Reads a number such as `1200`, `-17.25` or `5/9`.
+pub fn parse(text: Str) -> Fraction {
+  number = if text.size <= max_number_size { parse_signed(text) } else { none }
+  number else fail refusal(
+    :syntax,
+    "a number is like 12, -0.5 or 5/9, in up to {max_number_size} characters",
+  )
+}
+
+fn parse_signed(text: Str) -> Fraction? {
+  magnitude = text.strip_prefix("-") else return parse_unsigned(text.trim_prefix("+"))
+  (try parse_unsigned(magnitude)).times(Fraction.whole(-1))
+}
+
+fn parse_unsigned(text: Str) -> Fraction? {
+  if text.cut('/') is (top, some(bottom)) {
+    denominator = try parse_digits(bottom)
+    if denominator.is_zero() { return none }
+    return in_lowest_terms(try parse_digits(top), denominator)
+  }
+
+  (whole, after_point) = text.cut('.')
+  if whole.is_empty() or after_point is some("") { return none }
+  decimals = after_point else ""
+  in_lowest_terms(try parse_digits(whole + decimals), power_of_ten(decimals.size))
+}
+
+fn parse_digits(text: Str) -> Integer? { (try big.Nat.parse_decimal(text)).to_integer() }
+
+// Writes the number as `parse` reads it, such as `-160/9`.
+pub fn Fraction.exact_text(self) -> Text {
+  if @denominator.to_int() == 1 { return @numerator.decimal() }
+  "{@numerator.decimal()}/{@denominator.decimal()}"
+}
+
+// Writes the number with exactly this many decimal places, such as `-17.78`.
+pub fn Fraction.rounded_text(self, places: Places) -> Text {
+  units = @rounded(places)
+  var text = units.magnitude.decimal().pad_start(places + 1, '0')
+  if places > 0 { text.insert(text.size - places, ".") }
+  if units.negative { "-{text}" } else { text }
+}
