@@ -15,10 +15,23 @@ pub data Fraction { numerator: Integer, denominator: Integer }
 pub spec fn Fraction.top(self) -> Int { @numerator.value() }
 pub spec fn Fraction.bottom(self) -> Int { @denominator.value() }
 
-// Whether this is the same number as `top / bottom`.
-pub spec fn Fraction.equals(self, top: Int, bottom: Int) -> Bool {
-  @top() * bottom == top * @bottom()
+// Schoolbook arithmetic on fractions that are never reduced, which is what the claims compare with.
+pub spec data Terms { top: Int, bottom: Int }
+
+pub spec fn product(a: Terms, b: Terms) -> Terms {
+  Terms { top: a.top * b.top, bottom: a.bottom * b.bottom }
 }
+
+pub spec fn sum(a: Terms, b: Terms) -> Terms {
+  Terms { top: a.top * b.bottom + b.top * a.bottom, bottom: a.bottom * b.bottom }
+}
+
+pub spec fn are_equal(a: Terms, b: Terms) -> Bool {
+  a.bottom != 0 and b.bottom != 0 and a.top * b.bottom == b.top * a.bottom
+}
+
+pub spec fn Fraction.terms(self) -> Terms { Terms { top: @top(), bottom: @bottom() } }
+pub spec fn Fraction.is_exactly(self, other: Terms) -> Bool { are_equal(@terms(), other) }
 
 pub fn Fraction.whole(n: Int) -> Fraction {
   claim result.top() == n and result.bottom() == 1
@@ -28,7 +41,7 @@ pub fn Fraction.whole(n: Int) -> Fraction {
 
 fn in_lowest_terms(numerator: Integer, denominator: Integer) -> Fraction {
   require not denominator.negative and not denominator.is_zero()
-  claim result.equals(numerator.value(), denominator.value())
+  claim result.is_exactly(Terms { top: numerator.value(), bottom: denominator.value() })
 
   divisor = numerator.magnitude.gcd(denominator.magnitude).to_integer()
   Fraction {
@@ -46,7 +59,7 @@ fn divide_evenly(n: Integer, divisor: Integer) -> Integer {
 }
 
 pub fn Fraction.plus(self, other: Fraction) -> Fraction {
-  claim result.equals(@top() * other.bottom() + other.top() * @bottom(), @bottom() * other.bottom())
+  claim result.is_exactly(sum(@terms(), other.terms()))
 
   in_lowest_terms(
     @numerator.mul(other.denominator).add(other.numerator.mul(@denominator)),
@@ -55,7 +68,7 @@ pub fn Fraction.plus(self, other: Fraction) -> Fraction {
 }
 
 pub fn Fraction.times(self, other: Fraction) -> Fraction {
-  claim result.equals(@top() * other.top(), @bottom() * other.bottom())
+  claim result.is_exactly(product(@terms(), other.terms()))
 
   in_lowest_terms(@numerator.mul(other.numerator), @denominator.mul(other.denominator))
 }
@@ -63,7 +76,7 @@ pub fn Fraction.times(self, other: Fraction) -> Fraction {
 // Returns one divided by this number, or none for zero.
 pub fn Fraction.reciprocal(self) -> Fraction? {
   claim (result is none) == (@top() == 0)
-  claim if result is some(inverse) { inverse.equals(@bottom(), @top()) }
+  claim if result is some(inverse) { inverse.is_exactly(Terms { top: @bottom(), bottom: @top() }) }
 
   if @numerator.is_zero() { return none }
   numerator = if @numerator.negative { @denominator.neg() } else { @denominator }
@@ -83,6 +96,42 @@ pub fn Fraction.rounded(self, places: Places) -> Integer {
 }
 
 fn power_of_ten(exponent: Size) -> Integer { Integer.from_int(10).pow(exponent) }
+
+// ## Lemmas: it doesn't matter in which terms a fraction is written
+
+pub proof fn equal_products(x: Terms, a: Terms, b: Terms) {
+  require x.bottom != 0, are_equal(a, b)
+  claim are_equal(product(x, a), product(x, b))
+}
+
+pub proof fn equal_sums(a: Terms, b: Terms, c: Terms, d: Terms) {
+  require are_equal(a, b), are_equal(c, d)
+  claim are_equal(sum(a, c), sum(b, d))
+}
+
+pub proof fn equal_in_turn(a: Terms, b: Terms, c: Terms) {
+  require are_equal(a, b), are_equal(b, c)
+  claim are_equal(a, c)
+}
+
+// x * (a * c) + (b * c + d) is (x * a + b) * c + d.
+pub proof fn multiplying_out(x: Terms, a: Terms, b: Terms, c: Terms, d: Terms) {
+  spec left = sum(product(x, product(a, c)), sum(product(b, c), d))
+  spec right = sum(product(sum(product(x, a), b), c), d)
+
+  require x.bottom != 0, a.bottom != 0, b.bottom != 0, c.bottom != 0, d.bottom != 0
+
+  claim are_equal(left, right)
+
+  prove left.top == right.top * c.bottom
+  prove left.bottom == right.bottom * c.bottom
+  cancelling(left, right, c.bottom)
+}
+
+proof fn cancelling(a: Terms, b: Terms, factor: Int) {
+  require factor != 0, b.bottom != 0, a.top == b.top * factor, a.bottom == b.bottom * factor
+  claim are_equal(a, b)
+}
 
 // ## As text
 

@@ -1,0 +1,98 @@
+// A change of units, which multiplies a value by a scale and then adds an offset.
+import ./fraction { are_equal, Fraction, product, sum, Terms }
+import ./refusal { refusal }
+
+const max_steps = 8
+
+// Two conversions are `==` exactly when they agree on every value.
+pub data Conversion { scale: Fraction, offset: Fraction }
+
+pub fn unchanged() -> Conversion {
+  Conversion { scale: Fraction.whole(1), offset: Fraction.whole(0) }
+}
+
+// What the conversion means: x * scale + offset.
+pub spec fn Conversion.on(self, x: Terms) -> Terms {
+  sum(product(x, @scale.terms()), @offset.terms())
+}
+
+pub fn Conversion.apply(self, value: Fraction) -> Fraction {
+  claim result.is_exactly(@on(value.terms()))
+
+  value.times(@scale).plus(@offset)
+}
+
+// Returns the one conversion that does this one and then `next`.
+pub fn Conversion.then(self, next: Conversion) -> Conversion {
+  // Nothing is lost: any value comes out exactly as it would from one after the other.
+  claim every value: Fraction {
+    are_equal(result.on(value.terms()), next.on(@on(value.terms())))
+  } by {
+    joining(self, next, result, value.terms())
+  }
+
+  Conversion { scale: @scale.times(next.scale), offset: next.apply(@offset) }
+}
+
+proof fn joining(first: Conversion, next: Conversion, joined: Conversion, x: Terms) {
+  spec scale = product(first.scale.terms(), next.scale.terms())
+  spec offset = next.on(first.offset.terms())
+
+  require x.bottom != 0, joined.scale.is_exactly(scale), joined.offset.is_exactly(offset)
+
+  claim are_equal(joined.on(x), next.on(first.on(x)))
+
+  fraction.equal_products(x, joined.scale.terms(), scale)
+  fraction.equal_sums(
+    product(x, joined.scale.terms()),
+    product(x, scale),
+    joined.offset.terms(),
+    offset,
+  )
+  fraction.multiplying_out(
+    x,
+    first.scale.terms(),
+    first.offset.terms(),
+    next.scale.terms(),
+    next.offset.terms(),
+  )
+  fraction.equal_in_turn(joined.on(x), sum(product(x, scale), offset), next.on(first.on(x)))
+}
+
+// ## As text
+
+// Reads steps that are taken from left to right, such as `-32 *5/9`.
+pub fn parse(steps: [Str]) -> Conversion {
+  if steps.size > max_steps {
+    fail refusal(:syntax, "a conversion has up to {max_steps} steps")
+  }
+
+  var conversion = unchanged()
+  for step in steps { conversion = conversion.then(parse_step(step)) }
+  conversion
+}
+
+fn parse_step(step: Str) -> Conversion {
+  match step.get(0) {
+    some('+' | '-') => Conversion { ..unchanged(), offset: fraction.parse(step) }
+    some('*') => Conversion { ..unchanged(), scale: parse_factor(step[1..]) }
+    some('/') => {
+      scale = parse_factor(step[1..]).reciprocal() else panic("a factor isn't zero")
+      Conversion { ..unchanged(), scale }
+    }
+    else => fail refusal(:syntax, "a step is one of + - * / and then a number, as in -32 *5/9")
+  }
+}
+
+// A factor of zero would give every reading the same value.
+fn parse_factor(text: Str) -> Fraction {
+  factor = fraction.parse(text)
+  if factor.numerator.is_zero() { fail refusal(:syntax, "a factor can't be zero") }
+  factor
+}
+
+// Writes the conversion as two steps, such as `*5/9 -160/9`.
+pub fn Conversion.steps_text(self) -> Text {
+  sign = if @offset.numerator.negative { "" } else { "+" }
+  "*{@scale.exact_text()} {sign}{@offset.exact_text()}"
+}
