@@ -1,7 +1,8 @@
-// The words that names are made of.
+// Topic names, such as `kiln/north/temp`, and the words that they're made of.
 import ./refusal { refusal }
 
 const max_word_size = 64
+pub const max_parts = 16
 
 // The characters that are left out have a meaning in filters, rules or tables.
 const word_characters = ascii_set_where(c => c is '!'..='~' and not "/+#\{}=".has(c))
@@ -19,3 +20,20 @@ pub fn parse_word(text: Str) -> Word {
     "a word is 1 to {max_word_size} printable ASCII characters, without / + # \{ } =",
   )
 }
+
+// Splits a name, or a pattern for names, at its slashes.
+pub fn split_parts(text: Str) -> List<Str> {
+  claim if succeeds { result.size <= max_parts }
+
+  parts = text.split('/').list()
+  if parts.size > max_parts { fail refusal(:syntax, "a name has up to {max_parts} parts") }
+  parts
+}
+
+pub data Name { parts: List<Word> }
+
+pub fn parse_name(text: Str) -> Name {
+  Name { parts: split_parts(text).map(part => parse_word(part)) }
+}
+
+pub fn Name.path(self) -> Text { @parts.join("/") }

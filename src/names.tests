@@ -7,3 +7,11 @@ test "a word can't be empty or long, or hold a character that means something el
   text = each("", "x".repeat(65), "a/b", "a+", "#", "\{", "}", "a=b", "a b", "a\r", "°C")
   expect parse_word(text) fails Refusal { reason: :syntax, .. }
 }
+
+expect parse_name("kiln/north/temp").parts == ["kiln", "north", "temp"]
+expect parse_name("a/".repeat(15) + "a").path() == "a/".repeat(15) + "a"
+
+test "a name has 1 to 16 parts, and each is a word" {
+  text = each("", "/a", "a/", "a//b", "a/+", "a/".repeat(16) + "a")
+  expect parse_name(text) fails Refusal { reason: :syntax, .. }
+}
