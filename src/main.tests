@@ -73,3 +73,43 @@ test "an edit that can't be saved isn't confirmed or used" {
     expect send("b", "TABLES") == ["OK"]
   })
 }
+
+test "rules are added, replaced and removed, and survive a power failure" {
+  with_server(() => {
+    set_up(["TABLE kilns K1=north", "RULE a x y", `RULE b {k}/T {kilns:k}/temp -32 *5/9`])
+    set_up(["RULE c p q", "RULE a x z /10", "UNRULE c"])
+    power_loss()
+    start([])
+    expect send("a", "RULES")
+      == ["RULE a x z *1/10 +0", `RULE b {k}/T {kilns:k}/temp *5/9 -160/9`, "OK"]
+    expect send("a", "UNRULE c") == ["ERR missing there's no rule c"]
+  })
+}
+
+test "a rule's table has to be there, and has to stay" {
+  with_server(() => {
+    rule = `RULE r {k}/T {kilns:k}/temp`
+    expect send("a", rule) == ["ERR missing there's no table kilns"]
+    set_up(["TABLE kilns K1=north K2=south", rule, "UNTABLE kilns K1"])
+    expect send("a", "UNTABLE kilns") == ["ERR in_use the rule r needs the table kilns"]
+    expect send("a", "UNTABLE kilns K2") == ["ERR in_use the rule r needs the table kilns"]
+    expect send("a", "UNTABLE kilns K2 K3") == ["ERR missing the table kilns has no key K3"]
+    expect send("a", "TABLES") == ["TABLE kilns K2=south", "OK"]
+
+    set_up(["UNRULE r", "UNTABLE kilns K2"])
+    expect send("a", "UNTABLE kilns") == ["ERR missing there's no table kilns"]
+  })
+}
+
+// This runs many times, with a crash, a power loss or a disk fault at each write and sync in turn.
+test "whatever fails, a rule is the old one or the new one, and a confirmed edit is kept" {
+  with_server(() => {
+    set_up(["RULE a x y *2"])
+    reply = simulate(() => send("writer", "RULE a x z *3"))
+
+    listing = send("reader", "RULES")
+    was_saved = listing == ["RULE a x z *3 +0", "OK"]
+    was_dropped = listing == ["RULE a x y *2 +0", "OK"]
+    expect was_saved or (was_dropped and reply != ["OK"])
+  })
+}

@@ -1,21 +1,35 @@
 // Reads a request, which is one line of words. README.md describes each command.
 import ./names { parse_word, Word }
 import ./refusal { refusal }
+import ./rule
 import ./rulebook { Edit }
 
-pub type Request = edit_rulebook(Edit) | list_tables
+pub type Request = edit_rulebook(Edit) | list_rules | list_tables
 
 table usage(command: Str) -> Str? {
-  "TABLE"  => "TABLE table key=value ..."
-  "TABLES" => "TABLES"
-  else     => none
+  "RULE"    => "RULE id source target [step ...]"
+  "UNRULE"  => "UNRULE id"
+  "RULES"   => "RULES"
+  "TABLE"   => "TABLE table key=value ..."
+  "UNTABLE" => "UNTABLE table [key ...]"
+  "TABLES"  => "TABLES"
+  else      => none
 }
 
 pub fn parse(line: Str) -> Request {
   words = line.words().list()
   match words {
+    ["RULE", id, source, target, ..] =>
+      :edit_rulebook(:put_rule(rule.parse(id, source, target, words[4..])))
+    ["UNRULE", id] => :edit_rulebook(:remove_rule(parse_word(id)))
+    ["RULES"] => :list_rules
     ["TABLE", table, _, ..] =>
       :edit_rulebook(:put_entries(parse_word(table), parse_entries(words[2..])))
+    ["UNTABLE", table] => :edit_rulebook(:remove_table(parse_word(table)))
+    ["UNTABLE", table, ..] => {
+      keys = Set.of(words[2..].map(key => parse_word(key)))
+      :edit_rulebook(:remove_entries(parse_word(table), keys))
+    }
     ["TABLES"] => :list_tables
     [command, ..] if usage(command) is some(form) => fail refusal(:syntax, "write {form}")
     else => fail refusal(:unknown, "that isn't a command")

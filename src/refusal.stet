@@ -3,6 +3,8 @@
 pub type Reason =
   | unknown  // There's no such command.
   | syntax   // An argument is missing or malformed.
+  | missing  // The request names something that isn't there.
+  | in_use   // A rule needs the table that would be removed.
   | full     // The request would go over one of the broker's limits.
 
 pub data Refusal { reason: Reason, detail: Text }

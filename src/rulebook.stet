@@ -2,24 +2,57 @@
 import server/store
 import ./names { Word }
 import ./refusal { refusal }
+import ./rule { Rule, Tables }
 
+const max_rules = 1_000
 const max_table_entries = 50_000  // in all the tables together
 
-pub type Rulebook { pub readonly tables: Map<Word, Map<Word, Word>> = Map() }
+pub type Rulebook { pub readonly rules: List<Rule> = [], pub readonly tables: Tables = Map() }
 
 pub Rulebook is store.Row
 
 pub fn Rulebook.new() -> Rulebook { Rulebook {} }
 
-pub type Edit = put_entries(table: Word, entries: Map<Word, Word>)
+pub type Edit =
+  | put_rule(Rule)
+  | remove_rule(id: Word)
+  | put_entries(table: Word, entries: Map<Word, Word>)
+  | remove_entries(table: Word, keys: Set<Word>)
+  | remove_table(table: Word)
 
 // Returns the rulebook as it would be after an edit.
 pub fn Rulebook.with_edit(take self, change: Edit) -> Rulebook {
   match change {
+    :put_rule(added) => @put_rule(added)
+    :remove_rule(id) => @remove_rule(id)
     :put_entries(table, entries) => @put_entries(table, entries)
+    :remove_entries(table, keys) => @remove_entries(table, keys)
+    :remove_table(table) => @remove_table(table)
   }
 
   self
+}
+
+fn Rulebook.put_rule(edit self, added: Rule) {
+  for table in added.tables_used() { @check_has_table(table) }
+
+  if @rules.find_where(each => each.id == added.id) is some(position) {
+    @rules[position] = added
+  } else if @rules.size < max_rules {
+    @rules.push(added)
+  } else {
+    fail refusal(:full, "there can be {max_rules} rules")
+  }
+}
+
+fn Rulebook.remove_rule(edit self, id: Word) {
+  position =
+    @rules.find_where(each => each.id == id) else fail refusal(:missing, "there's no rule {id}")
+  _ = @rules.remove(position)
+}
+
+fn Rulebook.check_has_table(self, table: Word) {
+  if not @tables.has(table) { fail refusal(:missing, "there's no table {table}") }
 }
 
 fn Rulebook.put_entries(edit self, table: Word, entries: Map<Word, Word>) {
@@ -29,4 +62,25 @@ fn Rulebook.put_entries(edit self, table: Word, entries: Map<Word, Word>) {
   if @tables.map((_, each) => each.size).sum() > max_table_entries {
     fail refusal(:full, "the tables can hold {max_table_entries} entries in all")
   }
+}
+
+// A table is removed with its last entry, so that every table shows in a listing.
+fn Rulebook.remove_entries(edit self, table: Word, keys: Set<Word>) {
+  @check_has_table(table)
+  edit entries = @tables[table]
+  for key in keys {
+    if not entries.has(key) { fail refusal(:missing, "the table {table} has no key {key}") }
+  }
+
+  entries.retain((key, _) => not keys.has(key))
+  if entries.is_empty() { @remove_table(table) }
+}
+
+fn Rulebook.remove_table(edit self, table: Word) {
+  @check_has_table(table)
+  if @rules.first_where(each => each.tables_used().has(table)) is some(user) {
+    fail refusal(:in_use, "the rule {user.id} needs the table {table}")
+  }
+
+  @tables.retain((each, _) => each != table)
 }

@@ -41,6 +41,7 @@ pub fn handle_connection(edit connection: listener.Connection) {
 fn run(edit connection: listener.Connection, request: Request) {
   match request {
     :edit_rulebook(change) => state.edit_rulebook(change)
+    :list_rules => connection.send(reports.rules(state.current_rulebook().value))
     :list_tables => connection.send(reports.tables(state.current_rulebook().value))
   }
 
