@@ -1,11 +1,12 @@
 // Why a request was refused. The client gets "ERR", the reason's name and the detail.
 
 pub type Reason =
-  | unknown  // There's no such command.
-  | syntax   // An argument is missing or malformed.
-  | missing  // The request names something that isn't there.
-  | in_use   // A rule needs the table that would be removed.
-  | full     // The request would go over one of the broker's limits.
+  | unknown      // There's no such command.
+  | syntax       // An argument is missing or malformed.
+  | missing      // The request names something that isn't there.
+  | in_use       // A rule needs the table that would be removed.
+  | too_complex  // The rules would go over a limit on chains, or take too long to check.
+  | full         // The request would go over one of the broker's limits.
 
 pub data Refusal { reason: Reason, detail: Text }
 
