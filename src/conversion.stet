@@ -59,6 +59,9 @@ proof fn joining(first: Conversion, next: Conversion, joined: Conversion, x: Ter
   fraction.equal_in_turn(joined.on(x), sum(product(x, scale), offset), next.on(first.on(x)))
 }
 
+// The size of its longest number.
+pub fn Conversion.bit_length(self) -> Int { max(@scale.bit_length(), @offset.bit_length()) }
+
 // ## As text
 
 // Reads steps that are taken from left to right, such as `-32 *5/9`.

@@ -95,6 +95,10 @@ pub fn Fraction.rounded(self, places: Places) -> Integer {
     else panic("a denominator isn't zero")
 }
 
+pub fn Fraction.bit_length(self) -> Int {
+  max(@numerator.magnitude.bit_length(), @denominator.magnitude.bit_length())
+}
+
 fn power_of_ten(exponent: Size) -> Integer { Integer.from_int(10).pow(exponent) }
 
 // ## Lemmas: it doesn't matter in which terms a fraction is written

@@ -1,4 +1,5 @@
 // These tests run the real main on a simulated network, disk and clock.
+import tasks
 import server/scenarios { checkpoint, power_loss, send_sigterm, set_disk_fault, start, write_bytes }
 
 with scenarios
@@ -111,5 +112,30 @@ test "whatever fails, a rule is the old one or the new one, and a confirmed edit
     was_saved = listing == ["RULE a x z *3 +0", "OK"]
     was_dropped = listing == ["RULE a x y *2 +0", "OK"]
     expect was_saved or (was_dropped and reply != ["OK"])
+  })
+}
+
+test "a rule or an entry that would conflict is refused, and changes nothing" {
+  with_server(() => {
+    set_up(["TABLE kilns K1=north", `RULE a {k}/F {kilns:k}/C -32 /1.8`, "RULE b K2/F south/C"])
+    rules = send("a", "RULES")
+
+    expect send("a", "TABLE kilns K3=east K2=south")
+      == ["ERR conflict K2/F would reach south/C as *5/9 -160/9 by a but as *1 +0 by b"]
+    expect send("a", "RULE b north/C K1/F *1.8")
+      == ["ERR conflict K1/F would reach K1/F as *1 -32 by a then b but unchanged by no rule"]
+    expect send("a", "RULES") == rules
+    expect send("a", "TABLES") == ["TABLE kilns K1=north", "OK"]
+  })
+}
+
+test "when technicians add rules at once, only one of two that conflict is accepted" {
+  with_server(() => {
+    requests = ["RULE a x y *2", "RULE b x y *3", "RULE c p q"]
+    replies = simulate(only: [], () => tasks.map_index(3, i => send("client-{i}", requests[i])))
+    expect replies[..2].count(reply => reply == ["OK"]) == 1 and replies[2] == ["OK"]
+
+    winner = if replies[0] == ["OK"] { "RULE a x y *2 +0" } else { "RULE b x y *3 +0" }
+    expect send("a", "RULES").sorted() == ["OK", winner, "RULE c p q *1 +0"]
   })
 }

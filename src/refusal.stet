@@ -5,6 +5,7 @@ pub type Reason =
   | syntax       // An argument is missing or malformed.
   | missing      // The request names something that isn't there.
   | in_use       // A rule needs the table that would be removed.
+  | conflict     // Two chains of rules would convert one reading differently for one name.
   | too_complex  // The rules would go over a limit on chains, or take too long to check.
   | full         // The request would go over one of the broker's limits.
 

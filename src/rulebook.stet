@@ -1,5 +1,6 @@
 // All that the technicians have told the broker, and the edits that they can make to it.
 import server/store
+import ./conflicts
 import ./names { Word }
 import ./refusal { refusal }
 import ./rule { Rule, Tables }
@@ -7,6 +8,7 @@ import ./rule { Rule, Tables }
 const max_rules = 1_000
 const max_table_entries = 50_000  // in all the tables together
 
+// Other modules can change one only by `with_edit`, so its rules never conflict.
 pub type Rulebook { pub readonly rules: List<Rule> = [], pub readonly tables: Tables = Map() }
 
 pub Rulebook is store.Row
@@ -30,6 +32,8 @@ pub fn Rulebook.with_edit(take self, change: Edit) -> Rulebook {
     :remove_table(table) => @remove_table(table)
   }
 
+  // A removal only takes chains away, so it needs no check, and a limit never stands in its way.
+  if change is :put_rule(_) | :put_entries(_, _) { conflicts.check(@rules, @tables) }
   self
 }
 
