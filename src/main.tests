@@ -139,3 +139,48 @@ test "when technicians add rules at once, only one of two that conflict is accep
     expect send("a", "RULES").sorted() == ["OK", winner, "RULE c p q *1 +0"]
   })
 }
+
+// ## Tracing
+
+// The oldest controllers report in Fahrenheit, the next in tenths of a degree Celsius, and the
+// newest in kelvins.
+fn set_up_three_generations() {
+  set_up([
+    "TABLE kilns K1=north K2=south",
+    "TABLE codes north=K1 south=K2",
+    `RULE up12 {kiln}/{probe}/F kiln/{kilns:kiln}/{probe} -32 *5/9 *10`,
+    `RULE down21 kiln/{kiln}/{probe} {codes:kiln}/{probe}/F /10 *9/5 +32`,
+    `RULE up23 kiln/{kiln}/{probe} plant/temp/{probe}/{kiln} /10 +273.15`,
+    `RULE down32 plant/temp/{probe}/{kiln} kiln/{kiln}/{probe} -273.15 *10`,
+    `RULE up13 {kiln}/{probe}/F plant/temp/{probe}/{kilns:kiln} +459.67 *5/9`,
+  ])
+}
+
+test "a trace shows each step with its exact value, and where chains meet" {
+  with_server(() => {
+    set_up_three_generations()
+    expect send("a", "TRACE K1/top/F 2000") == [
+      "START K1/top/F = 2000",
+      "STEP K1/top/F up12 kiln/north/top *50/9 -1600/9 = 32800/3",
+      "STEP K1/top/F up13 plant/temp/top/north *5/9 +45967/180 = 81989/60",
+      "AGAIN kiln/north/top down21 K1/top/F",
+      "AGAIN kiln/north/top up23 plant/temp/top/north",
+      "AGAIN plant/temp/top/north down32 kiln/north/top",
+      "OK",
+    ]
+  })
+}
+
+test "a trace shows which table lacks a key, and needs no value" {
+  with_server(() => {
+    set_up_three_generations()
+    expect send("a", "TRACE plant/temp/top/east") == [
+      "START plant/temp/top/east",
+      "STEP plant/temp/top/east down32 kiln/east/top *10 -5463/2",
+      "MISS kiln/east/top down21 codes east",
+      "AGAIN kiln/east/top up23 plant/temp/top/east",
+      "OK",
+    ]
+    expect send("a", "TRACE elsewhere") == ["START elsewhere", "OK"]
+  })
+}

@@ -1,10 +1,15 @@
 // Reads a request, which is one line of words. README.md describes each command.
-import ./names { parse_word, Word }
+import ./fraction { Fraction }
+import ./names { Name, parse_name, parse_word, Word }
 import ./refusal { refusal }
 import ./rule
 import ./rulebook { Edit }
 
-pub type Request = edit_rulebook(Edit) | list_rules | list_tables
+pub type Request =
+  | edit_rulebook(Edit)
+  | list_rules
+  | list_tables
+  | trace(name: Name, value: Fraction?)
 
 table usage(command: Str) -> Str? {
   "RULE"    => "RULE id source target [step ...]"
@@ -13,6 +18,7 @@ table usage(command: Str) -> Str? {
   "TABLE"   => "TABLE table key=value ..."
   "UNTABLE" => "UNTABLE table [key ...]"
   "TABLES"  => "TABLES"
+  "TRACE"   => "TRACE name [value]"
   else      => none
 }
 
@@ -31,6 +37,8 @@ pub fn parse(line: Str) -> Request {
       :edit_rulebook(:remove_entries(parse_word(table), keys))
     }
     ["TABLES"] => :list_tables
+    ["TRACE", name] => :trace(parse_name(name), none)
+    ["TRACE", name, value] => :trace(parse_name(name), fraction.parse(value))
     [command, ..] if usage(command) is some(form) => fail refusal(:syntax, "write {form}")
     else => fail refusal(:unknown, "that isn't a command")
   }

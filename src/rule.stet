@@ -44,6 +44,20 @@ fn Piece.word_for(self, name: Name, tables: Tables) -> Word? {
   }
 }
 
+pub data MissingKey { table: Word, key: Word }
+
+// Says why a rule doesn't apply to a name that fits its source.
+pub fn Rule.missing_key(self, name: Name, tables: Tables) -> MissingKey? {
+  if not @source_fits(name) { return none }
+  for piece in @target {
+    if piece is :looked_up(table, position) and piece.word_for(name, tables) is none {
+      return MissingKey { table, key: name.parts[position] }
+    }
+  }
+
+  none
+}
+
 pub fn Rule.tables_used(self) -> List<Word> {
   @target.filter_map(piece => if piece is :looked_up(table, _) { table } else { none })
 }

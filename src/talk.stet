@@ -2,6 +2,9 @@
 import error
 import net
 import server/listener
+import ./chains
+import ./fraction { Fraction }
+import ./names { Name }
 import ./protocol { Request }
 import ./refusal { Refusal }
 import ./reports
@@ -43,9 +46,19 @@ fn run(edit connection: listener.Connection, request: Request) {
     :edit_rulebook(change) => state.edit_rulebook(change)
     :list_rules => connection.send(reports.rules(state.current_rulebook().value))
     :list_tables => connection.send(reports.tables(state.current_rulebook().value))
+    :trace(name, value) => send_trace(edit connection, name, value)
   }
 
   connection.send("OK\n")
+}
+
+fn send_trace(edit connection: listener.Connection, name: Name, value: Fraction?) {
+  book = state.current_rulebook()
+  hops = chains.follow(book.value, name)
+  connection.send(reports.trace_start(hops[0], value))
+  for from in 0..hops.size {
+    connection.send(reports.trace_steps(book.value, hops, from, value))
+  }
 }
 
 // The listener calls this whenever a connection ends, unless handle_connection returned normally.
