@@ -1,0 +1,39 @@
+import ./filter
+import ./refusal { Refusal }
+
+fn to_everything(id: Word) -> Subscription {
+  Subscription { id, filter: filter.parse("#"), places: 0 }
+}
+
+fn Hub.report(edit self, name: Str, value: Int, memory: Memory) {
+  var tx = Tx.for_test()
+  @publish(edit tx, Rulebook(), names.parse_name(name), Fraction.whole(value), memory)
+}
+
+test "a client's subscriptions are limited, and end when it leaves" {
+  var hub = Hub {}
+  client = hub.join()
+  expect hub.subscribe(client, to_everything("s"), :short) fails Refusal { reason: :full, .. }
+  for n in 0..1_000 { hub.subscribe(client, to_everything("s{n}"), :ample) }
+  expect hub.subscribe(client, to_everything("s"), :ample) fails Refusal { reason: :full, .. }
+
+  hub.leave(client)
+  expect hub.subscriptions.is_empty() and hub.outboxes.is_empty()
+}
+
+test "a client that falls behind gets its lines up to the first that's lost, and none after" {
+  var hub = Hub {}
+  slow = hub.join()
+  quick = hub.join()
+  for client in [slow, quick] { hub.subscribe(client, to_everything("s"), :ample) }
+
+  // Each line is 16 bytes, so 4,096 of them fill an outbox while memory is short.
+  lines = List.filled_by(5_000, n => "MSG s kiln {1_000 + n}\n")
+  for n, line in lines {
+    hub.report("kiln", 1_000 + n, :short)
+    expect hub.take_mail(quick) == Mail { text: line, is_last: false }
+  }
+
+  hub.report("kiln", 1, :ample)
+  expect hub.take_mail(slow) == Mail { text: lines[..4_096].join(""), is_last: true }
+}
