@@ -5,7 +5,8 @@ import ./refusal { refusal }
 const max_number_size = 40  // characters, as a client writes it
 
 // How many digits follow the decimal point.
-pub type Places = Int where 0 <= it <= 18
+pub const max_places = 18
+pub type Places = Int where 0 <= it <= max_places
 
 // A fraction is kept in its lowest terms, so `==` compares values.
 pub data Fraction { numerator: Integer, denominator: Integer }

@@ -3,11 +3,10 @@
 import shared_state { Queue, SharedState, Table, Tx, Visitor }
 import tasks
 import ./chains
-import ./fraction { Fraction }
-import ./names { Name, Word }
+import ./names { Word }
 import ./refusal { refusal }
 import ./rulebook { Rulebook }
-import ./subscription { Subscription }
+import ./subscription { Reading, Subscription }
 
 const max_subscriptions = 1_000  // for each client
 
@@ -74,18 +73,11 @@ pub fn Hub.unsubscribe(edit self, client: ClientId, id: Word) {
 
 // ## Publishing
 
-pub fn Hub.publish(
-  edit self,
-  edit tx: Tx,
-  book: Rulebook,
-  name: Name,
-  value: Fraction,
-  memory: Memory,
-) {
-  hops = chains.follow(book, name)
+pub fn Hub.publish(edit self, edit tx: Tx, book: Rulebook, published: Reading, memory: Memory) {
+  hops = chains.follow(book, published.name)
   @subscriptions.each((client, own) => {
     for subscription in own {
-      readings = subscription.select(hops, value)
+      readings = subscription.select(hops, published.value)
       if readings.is_empty() { continue }
 
       edit outbox = @outboxes.at_to_edit(client)

@@ -1,4 +1,5 @@
 import ./filter
+import ./fraction { Fraction }
 import ./refusal { Refusal }
 
 fn to_everything(id: Word) -> Subscription {
@@ -7,7 +8,8 @@ fn to_everything(id: Word) -> Subscription {
 
 fn Hub.report(edit self, name: Str, value: Int, memory: Memory) {
   var tx = Tx.for_test()
-  @publish(edit tx, Rulebook(), names.parse_name(name), Fraction.whole(value), memory)
+  reading = Reading { name: names.parse_name(name), value: Fraction.whole(value) }
+  @publish(edit tx, Rulebook(), reading, memory)
 }
 
 test "a client's subscriptions are limited, and end when it leaves" {

@@ -8,6 +8,7 @@ import system
 import tasks
 import server/listener
 import server/saved_state
+import ./hub
 import ./state { database }
 import ./talk
 
@@ -35,6 +36,6 @@ fn main() {
   options = cli.read<Options>("broker")
   folder: Path = options.data?.path() else "data"
   with saved_state.Store = database.open_in(folder) {
-    database.upkeep().run(() => serve(options.listen))
+    with hub.Shared = hub.new() { database.upkeep().run(() => serve(options.listen)) }
   }
 }

@@ -1,6 +1,8 @@
 // These tests run the real main on a simulated network, disk and clock.
 import tasks
-import server/scenarios { checkpoint, power_loss, send_sigterm, set_disk_fault, start, write_bytes }
+import server/scenarios {
+  checkpoint, close, power_loss, send_sigterm, set_disk_fault, start, wait, write_bytes,
+}
 
 with scenarios
 
@@ -10,6 +12,8 @@ fn with_server(scenario: fn()) {
 
 // Sends a request on the named connection, which stays open. Returns the lines that arrive.
 fn send(connection: Str, request: Str) -> List<Text> { exchange(connection, "{request}\n") }
+
+fn receive(connection: Str) -> List<Text> { exchange(connection, "") }
 
 fn exchange(connection: Str, text: Str) -> List<Text> {
   write_bytes(connection, text, 2s).bytes().utf8_lossy().lines().map(line => Text(line))
@@ -52,7 +56,7 @@ test "a shutdown doesn't wait for an idle client" {
     send_sigterm()
     expect since.exit_codes() == [0]
     expect checkpoint().at - since.at < 1000
-    expect exchange("a", "") == ["BYE shutdown"]
+    expect receive("a") == ["BYE shutdown"]
   })
 }
 
@@ -182,5 +186,88 @@ test "a trace shows which table lacks a key, and needs no value" {
       "OK",
     ]
     expect send("a", "TRACE elsewhere") == ["START elsewhere", "OK"]
+  })
+}
+
+// ## Publishing and subscribing
+
+test "each tool gets a reading once, in its own names and units" {
+  with_server(() => {
+    set_up_three_generations()
+    expect send("old", "SUB s +/top/F 0") == ["OK"]
+    expect send("middle", "SUB s kiln/# 0") == ["OK"]
+    expect send("new", "SUB s plant/temp/+/north") == ["OK"]
+
+    set_up(["PUB K1/top/F 2000", "PUB plant/temp/top/south 273.15"])
+    expect receive("old") == ["MSG s K1/top/F 2000", "MSG s K2/top/F 32"]
+    expect receive("middle") == ["MSG s kiln/north/top 10933", "MSG s kiln/south/top 0"]
+    expect receive("new") == ["MSG s plant/temp/top/north 1366.48"]
+  })
+}
+
+test "each subscription gets each matching name, even on the publisher's connection" {
+  with_server(() => {
+    set_up(["RULE there a b /3", "RULE back b a *3", "RULE on b c *3"])
+    expect send("a", "SUB all # 0\nSUB fine b 4") == ["OK", "OK"]
+
+    // If it were rounded along the way, c would be 0.
+    expect send("a", "PUB a 1")
+      == ["OK", "MSG all a 1", "MSG all b 0", "MSG all c 1", "MSG fine b 0.3333"]
+  })
+}
+
+test "a change to the rules applies to the subscriptions that are already there" {
+  with_server(() => {
+    expect send("a", "SUB s new 0") == ["OK"]
+    set_up(["PUB old 1", "RULE r old new *2", "PUB old 2", "UNRULE r", "PUB old 3"])
+    expect receive("a") == ["MSG s new 4"]
+  })
+}
+
+test "a subscription's id is the client's own, and is free again after UNSUB" {
+  with_server(() => {
+    expect send("a", "SUB s x\nSUB s y") == ["OK", "ERR in_use you have a subscription s already"]
+    expect send("b", "UNSUB s") == ["ERR missing you have no subscription s"]
+    expect send("b", "SUB s x 19") == ["ERR syntax places is a number from 0 to 18"]
+    expect send("a", "UNSUB s\nSUB s y\nPUB x 1\nPUB y 2")
+      == ["OK", "OK", "OK", "OK", "MSG s y 2.00"]
+  })
+}
+
+test "nothing comes for a subscription after its UNSUB is confirmed" {
+  with_server(() => {
+    expect send("a", "SUB s x") == ["OK"]
+    (lines, _) = simulate(
+      only: [],
+      () => tasks.all(
+        () => send("a", "PING\nUNSUB s"),
+        () => send("b", "PUB x 1\nPUB x 2\nPUB x 3"),
+      ),
+    )
+    expect lines.last() == "OK" and receive("a").is_empty()
+  })
+}
+
+test "a subscriber that stops reading or leaves doesn't hold up the others" {
+  with_server(() => {
+    for name in ["stalled", "gone"] { expect send(name, "SUB s #") == ["OK"] }
+    close("gone")
+
+    // This is more than the stalled client's socket holds.
+    name = "x".repeat(64) + "/{"y".repeat(64)}".repeat(15)
+    for _ in 0..10 {
+      expect exchange("kiln", "PUB {name} 1\n".repeat(10)).size == 10
+    }
+
+    expect send("a", "SUB s x\nPUB x 1") == ["OK", "OK", "MSG s x 1.00"]
+  })
+}
+
+test "a silent client is dropped after an hour, unless it has subscribed" {
+  with_server(() => {
+    expect send("silent", "PING") == ["OK"] and send("listener", "SUB s x") == ["OK"]
+    wait(61m)
+    expect receive("silent") == ["BYE idle"]
+    expect send("kiln", "PUB x 1") == ["OK"] and receive("listener") == ["MSG s x 1.00"]
   })
 }

@@ -1,17 +1,29 @@
 // Reads a request, which is one line of words. README.md describes each command.
-import ./fraction { Fraction }
+import ./filter
+import ./fraction { Fraction, Places }
 import ./names { Name, parse_name, parse_word, Word }
 import ./refusal { refusal }
 import ./rule
 import ./rulebook { Edit }
+import ./subscription { Reading, Subscription }
+
+const default_places = 2
 
 pub type Request =
+  | publish(Reading)
+  | subscribe(Subscription)
+  | unsubscribe(id: Word)
+  | ping
   | edit_rulebook(Edit)
   | list_rules
   | list_tables
   | trace(name: Name, value: Fraction?)
 
 table usage(command: Str) -> Str? {
+  "PUB"     => "PUB name value"
+  "SUB"     => "SUB id filter [places]"
+  "UNSUB"   => "UNSUB id"
+  "PING"    => "PING"
   "RULE"    => "RULE id source target [step ...]"
   "UNRULE"  => "UNRULE id"
   "RULES"   => "RULES"
@@ -25,6 +37,12 @@ table usage(command: Str) -> Str? {
 pub fn parse(line: Str) -> Request {
   words = line.words().list()
   match words {
+    ["PUB", name, value] =>
+      :publish(Reading { name: parse_name(name), value: fraction.parse(value) })
+    ["SUB", id, wanted] => :subscribe(parse_subscription(id, wanted, default_places))
+    ["SUB", id, wanted, places] => :subscribe(parse_subscription(id, wanted, parse_places(places)))
+    ["UNSUB", id] => :unsubscribe(parse_word(id))
+    ["PING"] => :ping
     ["RULE", id, source, target, ..] =>
       :edit_rulebook(:put_rule(rule.parse(id, source, target, words[4..])))
     ["UNRULE", id] => :edit_rulebook(:remove_rule(parse_word(id)))
@@ -42,6 +60,15 @@ pub fn parse(line: Str) -> Request {
     [command, ..] if usage(command) is some(form) => fail refusal(:syntax, "write {form}")
     else => fail refusal(:unknown, "that isn't a command")
   }
+}
+
+fn parse_subscription(id: Str, wanted: Str, places: Places) -> Subscription {
+  Subscription { id: parse_word(id), filter: filter.parse(wanted), places }
+}
+
+fn parse_places(text: Str) -> Places {
+  if text.parse_digits(10) is some(number) and Places.of(number) is some(places) { return places }
+  fail refusal(:syntax, "places is a number from 0 to {fraction.max_places}")
 }
 
 fn parse_entries(words: [Str]) -> Map<Word, Word> {

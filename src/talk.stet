@@ -1,55 +1,120 @@
-// Handles one connection: it reads each line, carries it out, and sends the reply.
+// Handles one connection: it reads each line, carries it out, and sends the reply. Between replies,
+// it sends the readings that the client has subscribed to.
 import error
 import net
+import shared_state
+import server/config
 import server/listener
 import ./chains
 import ./fraction { Fraction }
-import ./names { Name }
+import ./hub { ClientId, Mail, Memory, Shared }
+import ./names { Name, Word }
 import ./protocol { Request }
 import ./refusal { Refusal }
 import ./reports
 import ./state
+import ./subscription { Reading, Subscription }
 
 const max_line_size = 16 << 10
 
 pub const options: listener.Options = listener.Options {
+  idle_timeout: 1h,  // A cold kiln's controller may seldom report.
+  read_timeout: 60s,
   shutdown_timeout: 4s,
   files_per_connection: 0,
 }
 
+// However the connection ends, even in a panic, this is dropped, and its subscriptions end.
+unique type Membership { client: ClientId } cleanup leave(client)
+
+fn leave(client: ClientId) { shared_state.change(Shared, (hub, _) => hub.leave(client)) }
+
 pub fn handle_connection(edit connection: listener.Connection) {
+  membership = Membership { client: shared_state.change(Shared, (hub, _) => hub.join()) }
   loop {
+    client = membership.client
+    mail = take_mail(client)
+    connection.send(mail.text)
+    if mail.is_last { return connection.send("BYE slow\n") }
+
     connection.mark_idle()  // A shutdown doesn't wait for a connection that is between requests.
-    line = connection.read_line(max_line_size).utf8_lossy()
-    if line.is_blank() { continue }
+    line = connection.read_line_or(
+      max_line_size,
+      hub.mail_signal(client),
+      () => shared_state.read(Shared, hub => hub.has_mail(client)),
+    ) else continue
 
-    run(edit connection, protocol.parse(line)) catch e {
-      match e {
-        listener.EndReason(reason) => fail reason
-        Refusal(refused) => {
-          connection.send(refused.line())
-
-          // The client may be speaking another protocol, so its later lines mustn't be run.
-          if refused.reason is :unknown { return }
-        }
-        error.Error(failure) => {
-          Log.line("can't save the rulebook: {failure}")
-          return connection.send("BYE storage\n")
-        }
-      }
-    }
+    if answer(edit connection, client, line.utf8_lossy()) is :hang_up { return }
   }
 }
 
-fn run(edit connection: listener.Connection, request: Request) {
+fn take_mail(client: ClientId) -> Mail {
+  shared_state.change(Shared, (hub, _) => hub.take_mail(client))
+}
+
+type Next = carry_on | hang_up
+
+fn answer(edit connection: listener.Connection, client: ClientId, line: Str) -> Next {
+  if line.is_blank() { return :carry_on }
+
+  run(edit connection, client, protocol.parse(line)) catch e {
+    match e {
+      listener.EndReason(reason) => fail reason
+      Refusal(refused) => {
+        connection.send(refused.line())
+
+        // The client may be speaking another protocol, so its later lines mustn't be run.
+        return if refused.reason is :unknown { :hang_up } else { :carry_on }
+      }
+      error.Error(failure) => {
+        Log.line("can't save the rulebook: {failure}")
+        connection.send("BYE storage\n")
+        return :hang_up
+      }
+    }
+  }
+
+  connection.send("OK\n")
+  :carry_on
+}
+
+// Carries out a request, and sends the lines that come before its OK.
+fn run(edit connection: listener.Connection, client: ClientId, request: Request) {
   match request {
+    :publish(reading) => publish(reading)
+    :subscribe(subscription) => subscribe(edit connection, client, subscription)
+    :unsubscribe(id) => unsubscribe(edit connection, client, id)
+    :ping => {}
     :edit_rulebook(change) => state.edit_rulebook(change)
     :list_rules => connection.send(reports.rules(state.current_rulebook().value))
     :list_tables => connection.send(reports.tables(state.current_rulebook().value))
     :trace(name, value) => send_trace(edit connection, name, value)
   }
+}
 
-  connection.send("OK\n")
+fn memory_now() -> Memory {
+  if config.has_memory_for_growth() { :ample } else { :short }
+}
+
+fn publish(reading: Reading) {
+  book = state.current_rulebook()
+  memory = memory_now()
+  shared_state.change(Shared, (hub, tx) => hub.publish(edit tx, book.value, reading, memory))
+}
+
+fn subscribe(edit connection: listener.Connection, client: ClientId, subscription: Subscription) {
+  memory = memory_now()
+  shared_state.change(Shared, (hub, _) => hub.subscribe(client, subscription, memory))
+
+  // A subscriber may only listen. TCP keepalive drops a dead one.
+  connection.idle_timeout = forever
+}
+
+fn unsubscribe(edit connection: listener.Connection, client: ClientId, id: Word) {
+  shared_state.change(Shared, (hub, _) => hub.unsubscribe(client, id))
+
+  // What's waiting goes out first, so that nothing comes for this subscription after the OK.
+  connection.send(take_mail(client).text)
 }
 
 fn send_trace(edit connection: listener.Connection, name: Name, value: Fraction?) {
@@ -67,6 +132,7 @@ pub fn send_goodbye(socket: net.Conn, reason: listener.EndReason) {
     :full => _ = Net.write(socket, "BYE full\n")
     :too_long => _ = Net.write(socket, "BYE too_long\n")
     :draining => _ = Net.write(socket, "BYE shutdown\n")
-    :idle | :stopped(_) | :closed | :aborted => {}
+    :idle => _ = Net.write(socket, "BYE idle\n")
+    :stopped(_) | :closed | :aborted => {}
   }
 }
