@@ -1,13 +1,16 @@
-// What the connections share in memory: each client's subscriptions, and the lines that it has yet
-// to be sent. Only a client's own task writes to its socket, so a slow one delays nobody else.
+// What the connections share in memory: the last readings, each client's subscriptions, and the
+// lines that it has yet to be sent. Only a client's own task writes to its socket, so a slow one
+// delays nobody else.
 import shared_state { Queue, SharedState, Table, Tx, Visitor }
 import tasks
 import ./chains
-import ./names { Word }
+import ./names { Name, Word }
 import ./refusal { refusal }
+import ./replay { Retained }
 import ./rulebook { Rulebook }
 import ./subscription { Reading, Subscription }
 
+const max_published_names = 100_000
 const max_subscriptions = 1_000  // for each client
 
 // How many bytes a client may fall behind before it's disconnected.
@@ -19,6 +22,10 @@ table max_backlog(memory: Memory) -> Size {
 // Whether the process has room for more data.
 pub type Memory = ample | short
 
+fn check_room(memory: Memory) {
+  if memory is :short { fail refusal(:full, "the broker is short of memory") }
+}
+
 pub type ClientId = distinct Int
 
 pub shared port Shared = SharedState<Hub>
@@ -26,11 +33,14 @@ pub shared port Shared = SharedState<Hub>
 pub type Hub {
   subscriptions: Table<ClientId, List<Subscription>> = Table(),
   outboxes: Table<ClientId, Outbox> = Table(),
+  retained: Table<Name, Frozen<Retained>> = Table(),  // by the name that was published
   clients_so_far: Int = 0,
+  readings_so_far: Int = 0,
 }
 
 fn Hub.visit_tables(edit self, edit visitor: Visitor) {
   @subscriptions.visit(edit visitor)
+  @retained.visit(edit visitor)
   @outboxes.visit_with_rows(edit visitor, Outbox.visit_tables)
 }
 
@@ -50,7 +60,14 @@ pub fn Hub.leave(edit self, client: ClientId) {
   @outboxes.remove(client)
 }
 
-pub fn Hub.subscribe(edit self, client: ClientId, added: Subscription, memory: Memory) {
+// Returns all the last readings. They're taken in the same change that adds the subscription, so
+// each reading is either before it or delivered to it, and none is both.
+pub fn Hub.subscribe(
+  edit self,
+  client: ClientId,
+  added: Subscription,
+  memory: Memory,
+) -> List<Frozen<Retained>> {
   edit own = @subscriptions.get_or_insert(client, [])
   if own.any(each => each.id == added.id) {
     fail refusal(:in_use, "you have a subscription {added.id} already")
@@ -60,8 +77,12 @@ pub fn Hub.subscribe(edit self, client: ClientId, added: Subscription, memory: M
     fail refusal(:full, "a client can have {max_subscriptions} subscriptions")
   }
 
-  if memory is :short { fail refusal(:full, "the broker is short of memory") }
+  check_room(memory)
   own.push(added)
+
+  var last_readings = List<Frozen<Retained>>()
+  @retained.each((_, retained) => last_readings.push(retained))
+  last_readings
 }
 
 pub fn Hub.unsubscribe(edit self, client: ClientId, id: Word) {
@@ -74,6 +95,7 @@ pub fn Hub.unsubscribe(edit self, client: ClientId, id: Word) {
 // ## Publishing
 
 pub fn Hub.publish(edit self, edit tx: Tx, book: Rulebook, published: Reading, memory: Memory) {
+  @retain(published, memory)
   hops = chains.follow(book, published.name)
   @subscriptions.each((client, own) => {
     for subscription in own {
@@ -89,6 +111,27 @@ pub fn Hub.publish(edit self, edit tx: Tx, book: Rulebook, published: Reading, m
       if outbox.has_overflowed { break }
     }
   })
+}
+
+fn Hub.retain(edit self, reading: Reading, memory: Memory) {
+  if not @retained.has(reading.name) {
+    if @retained.size() >= max_published_names {
+      fail refusal(:full, "the broker can keep readings for {max_published_names} published names")
+    }
+
+    check_room(memory)
+  }
+
+  @readings_so_far += 1
+  @retained.put(reading.name, Frozen.of(Retained { reading, number: @readings_so_far }))
+}
+
+pub fn Hub.forget(edit self, name: Name) {
+  if not @retained.has(name) {
+    fail refusal(:missing, "no reading is kept that was published as {name.path()}")
+  }
+
+  @retained.remove(name)
 }
 
 // ## Outboxes

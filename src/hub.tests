@@ -16,7 +16,7 @@ test "a client's subscriptions are limited, and end when it leaves" {
   var hub = Hub {}
   client = hub.join()
   expect hub.subscribe(client, to_everything("s"), :short) fails Refusal { reason: :full, .. }
-  for n in 0..1_000 { hub.subscribe(client, to_everything("s{n}"), :ample) }
+  for n in 0..1_000 { _ = hub.subscribe(client, to_everything("s{n}"), :ample) }
   expect hub.subscribe(client, to_everything("s"), :ample) fails Refusal { reason: :full, .. }
 
   hub.leave(client)
@@ -27,7 +27,8 @@ test "a client that falls behind gets its lines up to the first that's lost, and
   var hub = Hub {}
   slow = hub.join()
   quick = hub.join()
-  for client in [slow, quick] { hub.subscribe(client, to_everything("s"), :ample) }
+  hub.report("kiln", 0, :ample)
+  for client in [slow, quick] { _ = hub.subscribe(client, to_everything("s"), :ample) }
 
   // Each line is 16 bytes, so 4,096 of them fill an outbox while memory is short.
   lines = List.filled_by(5_000, n => "MSG s kiln {1_000 + n}\n")
@@ -38,4 +39,16 @@ test "a client that falls behind gets its lines up to the first that's lost, and
 
   hub.report("kiln", 1, :ample)
   expect hub.take_mail(slow) == Mail { text: lines[..4_096].join(""), is_last: true }
+}
+
+test "when there's no room for a new name, the known ones can still report" {
+  var hub = Hub {}
+  for n in 1..100_000 { hub.report("kiln/{n}", 0, :ample) }
+  expect hub.report("kiln/0", 0, :short) fails Refusal { reason: :full, .. }
+  hub.report("kiln/0", 0, :ample)
+  expect hub.report("another", 0, :ample) fails Refusal { reason: :full, .. }
+  hub.report("kiln/1", 1, :short)
+
+  hub.forget(names.parse_name("kiln/1"))
+  hub.report("another", 0, :ample)
 }

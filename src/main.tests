@@ -271,3 +271,70 @@ test "a silent client is dropped after an hour, unless it has subscribed" {
     expect send("kiln", "PUB x 1") == ["OK"] and receive("listener") == ["MSG s x 1.00"]
   })
 }
+
+// ## Last readings
+
+test "a new subscription gets the last readings in its own names, and then the later ones" {
+  with_server(() => {
+    set_up_three_generations()
+    set_up(["PUB K1/top/F 100", "PUB K2/top/F 32", "PUB K1/top/F 212", "PUB elsewhere 5"])
+    expect send("a", "SUB s kiln/+/top 0")
+      == ["LAST s kiln/north/top 1000", "LAST s kiln/south/top 0", "OK"]
+    set_up(["PUB K2/top/F 50"])
+    expect receive("a") == ["MSG s kiln/south/top 100"]
+  })
+}
+
+test "where two controllers feed one name, its last reading is the newer, until that's forgotten" {
+  with_server(() => {
+    set_up_three_generations()
+    set_up(["PUB kiln/north/top 500", "PUB K1/top/F 212"])
+    expect send("a", "SUB s kiln/north/top 0") == ["LAST s kiln/north/top 1000", "OK"]
+    set_up(["FORGET K1/top/F"])
+    expect send("b", "SUB s kiln/north/top 0") == ["LAST s kiln/north/top 500", "OK"]
+    expect send("b", "FORGET K1/top/F")
+      == ["ERR missing no reading is kept that was published as K1/top/F"]
+  })
+}
+
+test "a last reading is exact, and follows the rules as they are now" {
+  with_server(() => {
+    set_up(["RULE r a b *2", "PUB a 1/3", "RULE r a c *3"])
+    expect send("a", "SUB s # 5") == ["LAST s a 0.33333", "LAST s c 1.00000", "OK"]
+  })
+}
+
+test "a client that subscribes while a kiln reports sees no gap and no repeat" {
+  with_server(() => {
+    set_up(["RULE there old new", "RULE back new old"])
+    set_up(["PUB old 0"])
+
+    replies = simulate(only: [], () => tasks.map_index(3, i => match i {
+      0 => send("kiln", "PUB old 1\nPUB old 2\nPUB old 3\nPUB old 4")
+      else => send("tool-{i}", "SUB s new 0")
+    }))
+
+    for lines in replies[1..] {
+      last = lines[0].strip_prefix("LAST s new ")?.to_int() else panic("no last reading")
+      expect lines[1] == "OK"
+      expect lines[2..] == List.filled_by(4 - last, n => "MSG s new {last + n + 1}")
+    }
+  })
+}
+
+test "a reading that's published during a long replay comes after it" {
+  with_server(() => {
+    padding = "/{"x".repeat(64)}".repeat(15)
+    for n in 0..300 { set_up(["PUB {n}{padding} 1"]) }
+
+    // The replay is more than the socket holds, so it waits until the tool reads.
+    start_of_reply = write_bytes("tool", "SUB s # 0\n", 0s).bytes()
+    set_up(["PUB 0{padding} 2"])
+    rest = write_bytes("tool", "", 2s).bytes()
+    expect start_of_reply.size < 100_000
+
+    lines = (start_of_reply + rest).utf8_lossy().lines()
+    expect lines.size == 302
+    expect lines[299..] == ["LAST s 0{padding} 1", "OK", "MSG s 0{padding} 2"]
+  })
+}

@@ -11,6 +11,7 @@ const default_places = 2
 
 pub type Request =
   | publish(Reading)
+  | forget(Name)
   | subscribe(Subscription)
   | unsubscribe(id: Word)
   | ping
@@ -21,6 +22,7 @@ pub type Request =
 
 table usage(command: Str) -> Str? {
   "PUB"     => "PUB name value"
+  "FORGET"  => "FORGET name"
   "SUB"     => "SUB id filter [places]"
   "UNSUB"   => "UNSUB id"
   "PING"    => "PING"
@@ -39,6 +41,7 @@ pub fn parse(line: Str) -> Request {
   match words {
     ["PUB", name, value] =>
       :publish(Reading { name: parse_name(name), value: fraction.parse(value) })
+    ["FORGET", name] => :forget(parse_name(name))
     ["SUB", id, wanted] => :subscribe(parse_subscription(id, wanted, default_places))
     ["SUB", id, wanted, places] => :subscribe(parse_subscription(id, wanted, parse_places(places)))
     ["UNSUB", id] => :unsubscribe(parse_word(id))

@@ -3,6 +3,7 @@
 import error
 import net
 import shared_state
+import tasks
 import server/config
 import server/listener
 import ./chains
@@ -11,11 +12,15 @@ import ./hub { ClientId, Mail, Memory, Shared }
 import ./names { Name, Word }
 import ./protocol { Request }
 import ./refusal { Refusal }
+import ./replay { Replay }
 import ./reports
 import ./state
 import ./subscription { Reading, Subscription }
 
 const max_line_size = 16 << 10
+
+// Last readings are sent in pieces of about this many bytes.
+const replay_piece_size = 32 << 10
 
 pub const options: listener.Options = listener.Options {
   idle_timeout: 1h,  // A cold kiln's controller may seldom report.
@@ -82,6 +87,7 @@ fn answer(edit connection: listener.Connection, client: ClientId, line: Str) -> 
 fn run(edit connection: listener.Connection, client: ClientId, request: Request) {
   match request {
     :publish(reading) => publish(reading)
+    :forget(name) => shared_state.change(Shared, (hub, _) => hub.forget(name))
     :subscribe(subscription) => subscribe(edit connection, client, subscription)
     :unsubscribe(id) => unsubscribe(edit connection, client, id)
     :ping => {}
@@ -102,12 +108,28 @@ fn publish(reading: Reading) {
   shared_state.change(Shared, (hub, tx) => hub.publish(edit tx, book.value, reading, memory))
 }
 
+// Readings that are published during the replay wait in the outbox, and so come after it.
 fn subscribe(edit connection: listener.Connection, client: ClientId, subscription: Subscription) {
+  book = state.current_rulebook()
   memory = memory_now()
-  shared_state.change(Shared, (hub, _) => hub.subscribe(client, subscription, memory))
+  retained = replay.newest_first(
+    shared_state.change(Shared, (hub, _) => hub.subscribe(client, subscription, memory))
+  )
 
   // A subscriber may only listen. TCP keepalive drops a dead one.
   connection.idle_timeout = forever
+
+  var progress = Replay(subscription), lines = ""
+  for each in retained {
+    for reading in progress.next(book.value, each.reading) {
+      lines.add(subscription.line("LAST", reading))
+    }
+
+    if lines.size >= replay_piece_size { connection.send(replace(edit lines, "")) }
+    if not tasks.yield_now() { fail listener.EndReason.aborted }
+  }
+
+  connection.send(lines)
 }
 
 fn unsubscribe(edit connection: listener.Connection, client: ClientId, id: Word) {
