@@ -1,8 +1,10 @@
 // These tests run the real main on a simulated network, disk and clock.
+import random
 import tasks
 import server/scenarios {
   checkpoint, close, power_loss, send_sigterm, set_disk_fault, start, wait, write_bytes,
 }
+import ./model { Model, pick }
 
 with scenarios
 
@@ -336,5 +338,67 @@ test "a reading that's published during a long replay comes after it" {
     lines = (start_of_reply + rest).utf8_lossy().lines()
     expect lines.size == 302
     expect lines[299..] == ["LAST s 0{padding} 1", "OK", "MSG s 0{padding} 2"]
+  })
+}
+
+// ## The whole broker against the model
+
+// What the model says that a subscription to `filter` gets of one reading. The filter is `#`, or
+// has a `+` for each part.
+fn expected_values(world: Model, filter: Str, name: Str, value: F64) -> Map<Text, F64> {
+  var values = Map<Text, F64>()
+  for reached, (zero, one) in world.reach(name) else panic("the rules don't conflict") {
+    if filter == "#" or reached.count("/") == filter.count("/") {
+      values[reached] = zero + (one - zero) * value
+    }
+  }
+
+  values
+}
+
+// The values in the lines that begin with `prefix`, none of whose names may come twice.
+fn values_in(lines: [Text], prefix: Str) -> Map<Text, F64> {
+  var values = Map<Text, F64>()
+  for line in lines {
+    [name, value] =
+      (line.strip_prefix(prefix) else continue).words().list() else panic("a bad line")
+    expect not values.has(name)
+    values[name] = value.to_float() else panic("a bad value")
+  }
+
+  values
+}
+
+test "live and last readings are what the model says, as the rules change" {
+  set_time_limit(120s)
+  var rng = random.new(u64(each(0..12))), world = Model(), published = List<(Text, F64)>()
+  with_server(() => {
+    set_up([model.first_command])
+    expect send("kiln", "SUB live # 18") == ["OK"]
+
+    for _ in 0..25 {
+      var proposed = copy world
+      reply = send("technician", proposed.random_edit(edit rng))
+      expect (reply == ["OK"]) == not proposed.has_conflict()
+      if reply == ["OK"] { world = proposed }
+
+      // Most names reach no other, so take the best of several.
+      tries = List.filled_by(20, _ => pick(edit rng, model.all_names()))
+      name = tries.max_by(each => expected_values(world, "#", each, 0.0).size) else panic("no name")
+      value = F64(rng.below(400) - 200) / 4.0
+      published.push((name, value))
+      live = values_in(send("kiln", "PUB {name} {value}"), "MSG live ")
+      expect live == expected_values(world, "#", name, value)
+
+      filter = pick(edit rng, ["#", "+", "+/+", "+/+/+"])
+      var last = Map<Text, F64>()
+      for (origin, reported) in published {
+        for reached, converted in expected_values(world, filter, origin, reported) {
+          last[reached] = converted
+        }
+      }
+
+      expect values_in(send("tool", "SUB s {filter} 18\nUNSUB s"), "LAST s ") == last
+    }
   })
 }
