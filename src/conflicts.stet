@@ -3,7 +3,7 @@
 // A *route* is what a chain of rules does, for all the names that it applies to. Every route is
 // extended by every rule until no new one appears. The rules conflict exactly when two routes that
 // convert differently have a pair of names in common, counting the chain of no rules as one.
-import ./budget { Budget }
+import ./budget { Budget, check_route_count }
 import ./conversion { Conversion }
 import ./expansion { Vocabulary }
 import ./mapping { Mapping }
@@ -15,7 +15,6 @@ import ./rule { Rule, Tables }
 // Under the rules that are accepted, no reading has more names than this, counting its own.
 pub const max_names = 256
 
-const max_routes = 250_000
 const max_steps = 200_000_000
 const max_conversion_bits = 1_024  // in a numerator or a denominator
 
@@ -23,7 +22,7 @@ const max_conversion_bits = 1_024  // in a numerator or a denominator
 const steps_per_term = 4
 
 // What it costs to join two conversions, for each bit of their longest numbers.
-const steps_per_bit = 50
+const steps_per_bit = 5
 
 // A chain ends with the rule at position `rule`, and its earlier rules are those of the route at
 // position `previous`. `conversion` is a number from Conversions.
@@ -72,10 +71,7 @@ fn Search.add(edit self, take route: Route) {
     fail @conflict(route.mapping, @routes[known], route)
   }
 
-  if @routes.size >= max_routes {
-    fail refusal(:too_complex, "the rules would chain in over {max_routes} ways")
-  }
-
+  check_route_count(@routes.size + 1)
   @positions[route.mapping] = @routes.size
   @routes.push(route)
 }

@@ -1,10 +1,10 @@
 // Turns a rule into mappings: one for each choice of keys in the tables that it looks in.
-import ./budget { Budget }
+import ./budget { Budget, check_route_count }
 import ./mapping { Mapping, Term }
 import ./names { Name, Word }
 import ./rule { Piece, Rule, Tables }
 
-// A term is kept until the check ends, so this limits its memory as well as its time.
+// What it costs to look up or to copy one term.
 const steps_per_term = 4
 
 // Gives each word a number.
@@ -91,6 +91,7 @@ fn common_keys(searched: [Word], tables: Tables, edit budget: Budget) -> List<Wo
 fn combinations(choices: [List<Term>], edit budget: Budget) -> List<List<Term>> {
   var patterns: List<List<Term>> = [[]]
   for position, terms in choices {
+    check_route_count(patterns.size * terms.size)
     budget.spend(patterns.size * terms.size * (position + 1) * steps_per_term)
     patterns = patterns.flat_map(start => terms.map(term => start + [term]))
   }

@@ -30,3 +30,14 @@ expect expanded(`{a}/{b}`, `{kilns:a}/{halls:b}`, steps: 40) fails Refusal {
   reason: :too_complex,
   ..,
 }
+
+test "too many combinations are refused before they're built, whatever the budget" {
+  source = List.filled_by(16, n => "\{p{n}}").join("/")
+  var tables: Tables = Map(), vocabulary = Vocabulary(), budget = Budget { steps_left: 1 << 50 }
+  tables["t"] = table_of([("a", "a"), ("b", "b"), ("c", "c"), ("d", "d"), ("e", "e")])
+  lookups = rule.parse("r", source, source.replace("\{", "\{t:"), [])
+  expect mappings_of(lookups, tables, edit vocabulary, edit budget) fails Refusal {
+    reason: :too_complex,
+    ..,
+  }
+}

@@ -5,6 +5,7 @@ import ./budget { Budget }
 import ./mapping { Term }
 
 const wildcard = -1
+const steps_per_branch = 2
 
 // A key is a pattern's length, and then a word's number or `wildcard` for each of its terms.
 data Entry { key: List<Int>, position: Size }
@@ -39,7 +40,7 @@ pub fn PatternIndex.candidates(self, pattern: [Term], edit budget: Budget) -> Li
 // Here and below, the keys of `entries` are the same before `depth`.
 fn search(entries: [Entry], key: [Int], depth: Size, edit found: List<Size>, edit budget: Budget) {
   if entries.is_empty() { return }
-  budget.spend(1)
+  budget.spend(steps_per_branch)
 
   if depth == key.size {
     for entry in entries { found.push(entry.position) }
