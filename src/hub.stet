@@ -153,18 +153,22 @@ const mail_added = tasks.Notify.new()
 // This is woken when a client has mail.
 pub fn mail_signal(client: ClientId) -> tasks.Notify { mail_added.derive(Int(client)) }
 
-pub fn Hub.has_mail(self, client: ClientId) -> Bool {
-  outbox = @outboxes.at(client)
-  outbox.size > 0 or outbox.has_overflowed
+pub fn Hub.mail_size(self, client: ClientId) -> Size { @outboxes.at(client).size }
+
+// Whether a client lost a line, and has been given all those before it. Its connection has to end.
+pub fn Hub.is_cut_off(self, client: ClientId) -> Bool {
+  @outboxes.at(client).has_overflowed and @mail_size(client) == 0
 }
 
-// If `is_last` is set, the client fell too far behind, and its connection has to end.
-pub data Mail { text: Text, is_last: Bool }
+pub fn Hub.needs_attention(self, client: ClientId) -> Bool {
+  @mail_size(client) > 0 or @is_cut_off(client)
+}
 
-pub fn Hub.take_mail(edit self, client: ClientId) -> Mail {
+// Takes whole lines, until it has `wanted` bytes or there are no more.
+pub fn Hub.take_mail(edit self, client: ClientId, wanted: Size) -> Text {
   edit outbox = @outboxes.at_to_edit(client)
   var text = ""
-  while outbox.lines.pop_front() is some(line) { text.add(line) }
-  outbox.size = 0
-  Mail { text, is_last: outbox.has_overflowed }
+  while text.size < wanted and outbox.lines.pop_front() is some(line) { text.add(line) }
+  outbox.size -= text.size
+  text
 }

@@ -34,11 +34,13 @@ test "a client that falls behind gets its lines up to the first that's lost, and
   lines = List.filled_by(5_000, n => "MSG s kiln {1_000 + n}\n")
   for n, line in lines {
     hub.report("kiln", 1_000 + n, :short)
-    expect hub.take_mail(quick) == Mail { text: line, is_last: false }
+    expect hub.take_mail(quick, 1 << 20) == line and not hub.is_cut_off(quick)
   }
 
   hub.report("kiln", 1, :ample)
-  expect hub.take_mail(slow) == Mail { text: lines[..4_096].join(""), is_last: true }
+  expect hub.take_mail(slow, 20) == lines[..2].join("") and not hub.is_cut_off(slow)
+  hub.report("kiln", 2, :ample)
+  expect hub.take_mail(slow, 1 << 20) == lines[2..4_096].join("") and hub.is_cut_off(slow)
 }
 
 test "when there's no room for a new name, the known ones can still report" {

@@ -8,7 +8,7 @@ import server/config
 import server/listener
 import ./chains
 import ./fraction { Fraction }
-import ./hub { ClientId, Mail, Memory, Shared }
+import ./hub { ClientId, Memory, Shared }
 import ./names { Name, Word }
 import ./protocol { Request }
 import ./refusal { Refusal }
@@ -19,8 +19,8 @@ import ./subscription { Reading, Subscription }
 
 const max_line_size = 16 << 10
 
-// Last readings are sent in pieces of about this many bytes.
-const replay_piece_size = 32 << 10
+// Readings are sent in pieces of about this many bytes.
+const piece_size = 32 << 10
 
 pub const options: listener.Options = listener.Options {
   idle_timeout: 1h,  // A cold kiln's controller may seldom report.
@@ -38,23 +38,31 @@ pub fn handle_connection(edit connection: listener.Connection) {
   membership = Membership { client: shared_state.change(Shared, (hub, _) => hub.join()) }
   loop {
     client = membership.client
-    mail = take_mail(client)
-    connection.send(mail.text)
-    if mail.is_last { return connection.send("BYE slow\n") }
+    send_mail(edit connection, client)
+    if shared_state.read(Shared, hub => hub.is_cut_off(client)) {
+      return connection.send("BYE slow\n")
+    }
 
     connection.mark_idle()  // A shutdown doesn't wait for a connection that is between requests.
     line = connection.read_line_or(
       max_line_size,
       hub.mail_signal(client),
-      () => shared_state.read(Shared, hub => hub.has_mail(client)),
+      () => shared_state.read(Shared, hub => hub.needs_attention(client)),
     ) else continue
 
     if answer(edit connection, client, line.utf8_lossy()) is :hang_up { return }
   }
 }
 
-fn take_mail(client: ClientId) -> Mail {
-  shared_state.change(Shared, (hub, _) => hub.take_mail(client))
+// Sends the lines that are waiting now. It takes them in pieces, so that a stalled client's backlog
+// stays in the hub, where it counts toward the memory that's in use.
+fn send_mail(edit connection: listener.Connection, client: ClientId) {
+  var left: Size = shared_state.read(Shared, hub => hub.mail_size(client))
+  while left > 0 {
+    piece = shared_state.change(Shared, (hub, _) => hub.take_mail(client, min(left, piece_size)))
+    connection.send(piece)
+    left -= piece.size
+  }
 }
 
 type Next = carry_on | hang_up
@@ -125,7 +133,7 @@ fn subscribe(edit connection: listener.Connection, client: ClientId, subscriptio
       lines.add(subscription.line("LAST", reading))
     }
 
-    if lines.size >= replay_piece_size { connection.send(replace(edit lines, "")) }
+    if lines.size >= piece_size { connection.send(replace(edit lines, "")) }
     if not tasks.yield_now() { fail listener.EndReason.aborted }
   }
 
@@ -136,7 +144,7 @@ fn unsubscribe(edit connection: listener.Connection, client: ClientId, id: Word)
   shared_state.change(Shared, (hub, _) => hub.unsubscribe(client, id))
 
   // What's waiting goes out first, so that nothing comes for this subscription after the OK.
-  connection.send(take_mail(client).text)
+  send_mail(edit connection, client)
 }
 
 fn send_trace(edit connection: listener.Connection, name: Name, value: Fraction?) {
