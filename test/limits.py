@@ -1,0 +1,195 @@
+#!/usr/bin/env python3
+"""Runs the built broker at its limits, and with many clients at once.
+
+It runs in an empty folder, with the program's path in PROGRAM and a free port in PORT. It prints
+how long each part takes, but doesn't judge that, since machines differ.
+"""
+import contextlib
+import os
+import socket
+import subprocess
+import tempfile
+import time
+from concurrent.futures import ThreadPoolExecutor
+from fractions import Fraction
+
+ADDRESS = ("127.0.0.1", int(os.environ["PORT"]))
+
+
+class Client:
+    def __init__(self):
+        self.socket = socket.create_connection(ADDRESS, timeout=120)
+        self.lines = (line.rstrip("\n") for line in self.socket.makefile())
+
+    def ask(self, request):
+        """Returns the lines of the reply, up to its OK or ERR."""
+        self.socket.sendall(f"{request}\n".encode())
+        reply = []
+        for line in self.lines:
+            reply.append(line)
+            if line == "OK" or line.startswith("ERR "):
+                return reply
+        raise AssertionError(f"the connection closed after {reply[-1:]}")
+
+    def do(self, requests):
+        """Sends requests without waiting for each, and expects a plain OK for all of them."""
+        for batch in batches(list(requests), 500):
+            self.socket.sendall("".join(f"{request}\n" for request in batch).encode())
+            for request in batch:
+                reply = next(self.lines)
+                assert reply == "OK", (request[:100], reply)
+
+    def fill_table(self, table, entries):
+        words = [f"{key}={value}" for key, value in entries]
+        per_line = 16_000 // (max(map(len, words)) + 1)
+        self.do(f"TABLE {table} {' '.join(batch)}" for batch in batches(words, per_line))
+
+
+def batches(items, size):
+    return [items[start:start + size] for start in range(0, len(items), size)]
+
+
+@contextlib.contextmanager
+def timed(title):
+    start = time.monotonic()
+    yield
+    print(f"{time.monotonic() - start:6.2f} s  {title}", flush=True)
+
+
+@contextlib.contextmanager
+def broker(folder, **settings):
+    command = [os.environ["PROGRAM"], "--listen", "%s:%d" % ADDRESS, "--data", f"{folder}/data"]
+    process = subprocess.Popen(command, stdout=subprocess.PIPE, env={**os.environ, **settings})
+    try:
+        assert process.stdout.readline().startswith(b"listening")
+        yield Client()
+        process.terminate()
+        assert process.wait(30) == 0
+    finally:
+        process.kill()
+        process.wait()
+
+
+def three_generations(client, kilns, probes):
+    client.fill_table("kilns", ((f"K{n}", f"kiln{n}") for n in range(kilns)))
+    client.fill_table("kiln_codes", ((f"kiln{n}", f"K{n}") for n in range(kilns)))
+    client.fill_table("probes", ((f"TC{n}", f"zone{n}") for n in range(probes)))
+    client.fill_table("probe_codes", ((f"zone{n}", f"TC{n}") for n in range(probes)))
+    client.do([
+        "RULE up12 {k}/{p}/F site/{kilns:k}/{probes:p} -32 *5/9 *10",
+        "RULE down21 site/{k}/{p} {kiln_codes:k}/{probe_codes:p}/F /10 *9/5 +32",
+        "RULE up23 site/{k}/{p} plant/temp/{p}/{k} /10 +273.15",
+        "RULE down32 plant/temp/{p}/{k} site/{k}/{p} -273.15 *10",
+    ])
+
+
+def a_large_plant(folder):
+    with broker(folder) as client:
+        with timed("rules for 1,000 kilns with 25 probes each"):
+            three_generations(client, 1_000, 25)
+        with timed("a conflict for just one of those probes"):
+            reply = client.ask("RULE odd K999/TC24/F plant/temp/zone24/kiln999")
+            assert reply[0].startswith("ERR conflict"), reply
+        with timed("100,000 published names"):
+            client.do(f"PUB K{k}/TC{p}/F {k}" for k in range(1_000) for p in range(25))
+            client.do(f"PUB site/other{n}/zone0 {n}" for n in range(75_000))
+        assert client.ask("PUB one/more 0")[0].startswith("ERR full")
+        with timed("subscribing to all of them"):
+            assert len(Client().ask("SUB s #")) == 3 * 25_000 + 2 * 75_000 + 1
+        with timed("subscribing to one of them"):
+            name = "plant/temp/zone3/kiln212"
+            assert Client().ask(f"SUB s {name}") == [f"LAST s {name} 373.15", "OK"]
+
+
+def a_full_rulebook(folder):
+    word = "w" * 59
+    with broker(folder) as client:
+        with timed("1,000 rules with the longest names"):
+            middle = "/".join([word + "45678"] * 15)
+            client.do(f"RULE r{n} {middle}/a{n} {middle}/b{n} *{n + 1}" for n in range(999))
+        with timed("50,000 table entries with the longest words"):
+            client.fill_table("t", ((f"{word}{n:05}", f"{n:05}{word}") for n in range(50_000)))
+            client.do(["RULE lookup in/{k} out/{t:k}"])
+        assert client.ask("RULE more a b")[0].startswith("ERR full")
+        assert client.ask("TABLE t one=more")[0].startswith("ERR full")
+    with timed("restarting with them, and listing them"), broker(folder) as client:
+        assert len(client.ask("RULES")) == 1_001
+        assert len(client.ask("TABLES")) == 50_001
+        assert client.ask(f"TRACE in/{word}49999")[1].endswith(f"out/49999{word} *1 +0")
+
+
+def tangled_rules(folder):
+    with broker(folder) as client:
+        with timed("a circle of 256 names"):
+            client.fill_table("next", ((f"n{n}", f"n{(n + 1) % 256}") for n in range(256)))
+            client.do(["RULE step ring/{n} ring/{next:n}", "SUB s ring/+", "PUB ring/n0 1"])
+            assert len(set(client.ask("PING"))) == 256 + 1
+            assert len(client.ask("TRACE ring/n0 1")) == 1 + 256 + 1
+
+        with timed("refusing all the orders of 16 parts"):
+            parts = ["{p%d}" % n for n in range(16)]
+            client.do([f"RULE turn {'/'.join(parts)} {'/'.join(parts[1:] + parts[:1])}"])
+            reply = client.ask(f"RULE swap {'/'.join(parts)} {'/'.join(parts[1::-1] + parts[2:])}")
+            assert reply[0].startswith("ERR too_complex"), reply
+
+        with timed("refusing all the combinations of 8 lookups"):
+            lookups = ["{next:p%d}" % n for n in range(8)]
+            reply = client.ask(f"RULE many {'/'.join(parts[:8])} {'/'.join(lookups)}")
+            assert reply[0].startswith("ERR too_complex"), reply
+
+
+def many_clients(folder):
+    count = 2_000
+
+    def publish(kiln):
+        Client().do(f"PUB K{kiln}/TC0/F {n}" for n in range(1, count + 1))
+
+    def follow(kiln):
+        client = Client()
+        last, _ = client.ask(f"SUB s site/kiln{kiln}/zone0 0")
+        tenths = [str(round((n - 32) * Fraction(50, 9))) for n in range(count + 1)]
+        for expected in tenths[tenths.index(last.split()[3]) + 1:]:
+            assert next(client.lines) == f"MSG s site/kiln{kiln}/zone0 {expected}"
+        assert client.ask("PING") == ["OK"]
+
+    with broker(folder) as client, ThreadPoolExecutor(110) as pool:
+        three_generations(client, 10, 1)
+        client.do(f"PUB K{kiln}/TC0/F 0" for kiln in range(10))
+        client.do(f"PUB site/other{n}/zone0 0" for n in range(2_000))  # to make a replay long
+        with timed("100 tools subscribing while 10 kilns report"):
+            roles = [follow] * 5 + [publish] + [follow] * 5
+            for job in [pool.submit(role, kiln) for kiln in range(10) for role in roles]:
+                job.result()
+
+
+def a_stalled_subscriber(folder):
+    name = "/".join(["x" * 64] * 16)
+    with broker(folder) as client, timed("60 MB for a subscriber that doesn't read"):
+        stalled = Client()
+        stalled.do(["SUB s # 0"])
+        client.do(f"PUB {name} {n}" for n in range(60_000))
+        *messages, goodbye = stalled.lines
+        assert goodbye == "BYE slow"
+        assert messages == [f"MSG s {name} {n}" for n in range(len(messages))]
+
+
+def short_memory(folder):
+    prefix = "/".join(["x" * 64] * 15)
+    with broker(folder, STET_MEMORY="256M") as client, timed("running short of memory"):
+        stalled = [Client() for _ in range(100)]
+        for subscriber in stalled:
+            subscriber.do(["SUB s # 0"])
+        client.do(f"PUB {prefix}/known {n}" for n in range(20_000))
+
+        replies = (client.ask(f"PUB {prefix}/{n} 0") for n in range(100_000))
+        refusal = next(reply for reply in replies if reply != ["OK"])
+        assert refusal == ["ERR full the broker is short of memory"]
+        client.do([f"PUB {prefix}/known 0"])
+
+
+PARTS = [
+    a_large_plant, a_full_rulebook, tangled_rules, many_clients, a_stalled_subscriber, short_memory,
+]
+for part in PARTS:
+    with tempfile.TemporaryDirectory(dir=".") as folder:
+        part(folder)
