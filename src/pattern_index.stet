@@ -38,7 +38,11 @@ pub fn PatternIndex.candidates(self, pattern: [Term], edit budget: Budget) -> Li
 }
 
 // Here and below, the keys of `entries` are the same before `depth`.
+// allow(deep-input): it goes no deeper than a key is long, which is at most two names.
 fn search(entries: [Entry], key: [Int], depth: Size, edit found: List<Size>, edit budget: Budget) {
+  require depth <= key.size
+  decreases key.size - depth
+
   if entries.is_empty() { return }
   budget.spend(steps_per_branch)
 
@@ -70,6 +74,7 @@ fn first_branch(entries: [Entry], depth: Size) -> [Entry] {
 pub fn PatternIndex.most_that_fit_one_name(self) -> Size { most_that_fit(@entries, 0) }
 
 // At each depth, a name can take the wildcard's branch and the branch of just one word.
+// allow(may-not-terminate): each call is one deeper, and it stops at the end of a key.
 fn most_that_fit(entries: [Entry], depth: Size) -> Size {
   first = entries.first() else return 0
   if depth == first.key.size { return entries.size }

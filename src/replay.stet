@@ -27,6 +27,13 @@ pub fn Replay.next(edit self, book: Rulebook, published: Reading) -> List<Readin
 
   claim every name in old @sent { @sent.has(name) }
 
+  // No matching name is left out.
+  claim every hop in chains.follow(book, published.name) {
+    if @subscription.filter.matches(hop.name) and not (old @sent).has(hop.name) {
+      result.count(reading => reading.name == hop.name) == 1
+    }
+  }
+
   hops = chains.follow(book, published.name)
   readings = @subscription.select(hops, published.value).filter(each => not @sent.has(each.name))
   for reading in readings { _ = @sent.add(reading.name) }
