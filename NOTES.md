@@ -22,3 +22,16 @@ SPEC.md is a short brief, so these were decided here. The owner may want to deci
 5. When I subscribe, I get the last reading under each matching name, and then every later one in
    order, with no gap and no repeat. If I can't keep up, I'm disconnected, and nobody waits for me.
 6. A change to the rules that was refused changes nothing, and one that was confirmed isn't lost.
+
+## Other rules
+- A reading is also delivered under the name that it was published with, and to its own publisher.
+- Last readings are kept as published, and a new subscription gets them by the rules as they are then.
+- A change to the rules applies to existing subscriptions from the next reading on. It replays nothing.
+- Where several published names lead to one name, the newest reading is that name's last. `FORGET`
+  takes a published name, and an older reading from another one then shows again.
+- When there's no room to keep a reading under a new name, `PUB` is refused and nothing is delivered.
+  Names that are already kept can still report.
+- A table has to exist before a rule uses it, and stay while one does. It goes with its last entry.
+- Removing a rule or an entry is never refused as a conflict or as too complex.
+- A source can't capture the same label twice, and a step can't multiply or divide by zero.
+- A blank line is ignored, and gets no reply.

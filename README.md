@@ -1,3 +1,114 @@
 # Old Names for New Kilns
 
-A TCP broker that rewrites topic names and units between generations of kiln controllers.
+A TCP broker that rewrites topic names and units between generations of kiln controllers, so that
+each tool can subscribe in the vocabulary that it knows. Technicians give it rules. It chains them,
+converts with exact fractions, and refuses any rule that would make two chains disagree.
+
+    stet build
+    tmp/main --listen 127.0.0.1:7400 --data data
+
+Rules and lookup tables are saved in the `--data` folder. Last readings are kept in memory. There's
+no sign-in and no encryption, so listen only on a network that you trust.
+
+## An example
+Connect with any line-based client, such as `nc 127.0.0.1 7400`. Type the lines that are marked `>`.
+The oldest controllers report in Fahrenheit, the next in Celsius, and the newest in kelvins.
+
+    > TABLE kilns K1=north K2=south
+    OK
+    > RULE gen2 {kiln}/{probe}/F kiln/{kilns:kiln}/{probe} -32 *5/9
+    OK
+    > RULE gen3 kiln/{kiln}/{probe} temp/{probe}/{kiln} +273.15
+    OK
+    > RULE back temp/{probe}/{kiln} kiln/{kiln}/{probe} -273.15
+    OK
+    > PUB K1/top/F 2000
+    OK
+    > SUB chart temp/+/north 1
+    LAST chart temp/top/north 1366.5
+    OK
+    > PUB K1/top/F 2012
+    OK
+    MSG chart temp/top/north 1373.2
+    > TRACE K1/top/F 2012
+    START K1/top/F = 2012
+    STEP K1/top/F gen2 kiln/north/top *5/9 -160/9 = 1100
+    STEP kiln/north/top gen3 temp/top/north *5/9 +45967/180 = 27463/20
+    AGAIN temp/top/north back kiln/north/top
+    OK
+    > RULE quick K2/{probe}/F temp/{probe}/south +460 *5/9
+    ERR conflict K2/any1/F would reach temp/any1/south as *5/9 +2300/9 by quick but as *5/9 +45967/180 by gen2 then gen3
+
+## The protocol
+A request is one line of words. Its reply is any number of lines and then `OK`, or else one line,
+`ERR reason explanation`. A refused request changes nothing. Requests may be sent without waiting,
+but a client has to read its replies. `MSG` lines come between replies, and never inside one.
+
+| Request | What it does |
+|-|-|
+| `PUB name value` | Delivers a reading, and keeps it as the last one that was published under that name. |
+| `FORGET name` | Drops the last reading that was published under that name. |
+| `SUB id filter [places]` | Sends `LAST id name value` for each matching name that has a last reading, newest first. After the `OK`, sends `MSG id name value` for each new one. |
+| `UNSUB id` | Ends a subscription. Closing the connection ends them all. |
+| `RULE id source target [step ...]` | Adds a rule, or replaces the one with that id. |
+| `UNRULE id` | Removes a rule. |
+| `TABLE table key=value ...` | Adds or replaces entries of a lookup table. |
+| `UNTABLE table [key ...]` | Removes those entries, or the whole table. |
+| `RULES`, `TABLES` | List them, as the commands that would add them. |
+| `TRACE name [value]` | Shows where a reading would go, without publishing it. |
+| `PING` | Does nothing. |
+
+- **A name** is parts with `/` between them. A part, like an id, a key or a table's name, is printable
+  ASCII without spaces or `/ + # { } =`. Case matters.
+- **A filter** is a name in which `+` stands for any one part, and a final `#` for any number of them.
+- **A value** is written like `1200`, `-17.25` or `5/9`. It's delivered with `places` decimal places,
+  from 0 to 18, or 2 if that's left out. A tie rounds away from zero.
+- **A rule** works one way. In its source, `{x}` captures a part. In its target, `{x}` puts that part
+  back, and `{table:x}` looks it up. If the table has no such key, the rule doesn't apply.
+- **Steps** convert the value, from left to right. Each is `+`, `-`, `*` or `/` and then a number.
+- **A conflict** is two chains from one name to another that convert differently, or a circle that
+  doesn't come back to the same value. `RULE` and `TABLE` check every possible name, and a refusal
+  shows one, with `any1`, `any2` and so on for parts that could be anything.
+- **A trace** has `STEP from rule to` for each new name, followed by the whole conversion from the
+  start and the exact value. `AGAIN from rule to` leads to a name that was already reached, and
+  `MISS from rule table key` is a rule that would apply if the table had that key.
+
+The reasons for `ERR` are `syntax`, `missing`, `in_use`, `conflict`, `too_complex`, `full` and
+`unknown`, which also closes the connection. When the broker closes one for another reason, it sends
+one of these if it can.
+
+| Line | Why |
+|-|-|
+| `BYE slow` | The client fell 16 MiB behind, or 64 KiB while memory was short. It has every reading up to this line. |
+| `BYE storage` | An edit couldn't be confirmed on disk. It may have been saved, so look at `RULES` or `TABLES`. |
+| `BYE idle` | The client had never subscribed and was silent for an hour, or it left a line unfinished for a minute. |
+| `BYE too_long`, `BYE full`, `BYE shutdown` | A line was over 16 KiB, there's no room for another client, or the broker is stopping. |
+
+## Limits
+A name has up to 16 parts of 64 characters, a number 40 characters, and a rule 8 steps. There can be
+1,000 rules, 50,000 table entries, 100,000 published names and 1,000 subscriptions for each client.
+
+An edit is refused as `too_complex` if a reading might get over 256 names, if a chain's conversion
+would need numbers of over 1,024 bits, or if the check would take more than a few seconds or find
+over 250,000 chains. A chain counts once for each combination of keys that it looks up, so rules in
+both directions between three generations fit some 25,000 probes. Each edit checks and saves all the
+rules and tables, so put many entries on one `TABLE` line.
+
+## What's proved
+These hold for every call that returns. They take as given what one rule makes of one name, which is
+only tested.
+- Following the rules from a name always ends, even in circles, and gives no name twice. It finds
+  every name that the rules lead to, and no other. That there are at most 256 is checked on every call.
+- Of those names, the ones that are picked for a subscription are exactly those that match its filter,
+  once each. While last readings are replayed, no name is picked twice, and no matching one is left out.
+- Adding, multiplying, applying a conversion and joining two conversions are exact, and a picked
+  name's value is the exact result of the first chain that reaches it.
+- Rounding is never off by more than half of the last place, and a tie goes away from zero.
+
+## What's only tested
+- That conflicts are refused, and nothing else is called one, so that every chain gives the same value
+  as the first. This is compared with a plain model that tries every name of a small world.
+- That what's picked reaches the right client, in order, with no gap or repeat between last and live
+  readings, and that the newest reading is the last one.
+- Reading requests, writing numbers, traces and the limits.
+- That a confirmed edit survives a crash or a power failure, and a refused one changes nothing.
