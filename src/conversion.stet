@@ -42,6 +42,7 @@ proof fn joining(first: Conversion, next: Conversion, joined: Conversion, x: Ter
 
   claim are_equal(joined.on(x), next.on(first.on(x)))
 
+  // Put the unreduced scale and offset in for the joined ones, and then multiply out.
   fraction.equal_products(x, joined.scale.terms(), scale)
   fraction.equal_sums(
     product(x, joined.scale.terms()),

@@ -128,6 +128,7 @@ pub proof fn multiplying_out(x: Terms, a: Terms, b: Terms, c: Terms, d: Terms) {
 
   claim are_equal(left, right)
 
+  // The two sides differ only by a common factor.
   prove left.top == right.top * c.bottom
   prove left.bottom == right.bottom * c.bottom
   cancelling(left, right, c.bottom)
