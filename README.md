@@ -79,7 +79,7 @@ one of these if it can.
 
 | Line | Why |
 |-|-|
-| `BYE slow` | The client fell 16 MiB behind, or 64 KiB while memory was short. It has every reading up to this line. |
+| `BYE slow` | The client fell 16 MiB behind, or 64 KiB while memory was short. What it was sent has no gap. |
 | `BYE storage` | An edit couldn't be confirmed on disk. It may have been saved, so look at `RULES` or `TABLES`. |
 | `BYE idle` | The client had never subscribed and was silent for an hour, or it left a line unfinished for a minute. |
 | `BYE too_long`, `BYE full`, `BYE shutdown` | A line was over 16 KiB, there's no room for another client, or the broker is stopping. |
@@ -95,10 +95,9 @@ both directions between three generations fit some 25,000 probes. Each edit chec
 rules and tables, so put many entries on one `TABLE` line.
 
 ## What's proved
-These hold for every call that returns. They take as given what one rule makes of one name, which is
-only tested.
-- Following the rules from a name always ends, even in circles, and gives no name twice. It finds
-  every name that the rules lead to, and no other. That there are at most 256 is checked on every call.
+These take as given what one rule makes of one name, which is only tested.
+- Following the rules from a name gives no name twice, even in circles. It finds every name that the
+  rules lead to, and no other. It always ends, because the limit of 256 names is checked on every call.
 - Of those names, the ones that are picked for a subscription are exactly those that match its filter,
   once each. While last readings are replayed, no name is picked twice, and no matching one is left out.
 - Adding, multiplying, applying a conversion and joining two conversions are exact, and a picked

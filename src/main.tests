@@ -87,8 +87,7 @@ test "rules are added, replaced and removed, and survive a power failure" {
     set_up(["RULE c p q", "RULE a x z /10", "UNRULE c"])
     power_loss()
     start([])
-    expect send("a", "RULES")
-      == ["RULE a x z *1/10 +0", `RULE b {k}/T {kilns:k}/temp *5/9 -160/9`, "OK"]
+    expect send("a", "RULES") == ["RULE a x z /10", `RULE b {k}/T {kilns:k}/temp -32 *5/9`, "OK"]
     expect send("a", "UNRULE c") == ["ERR missing there's no rule c"]
   })
 }
@@ -115,8 +114,8 @@ test "whatever fails, a rule is the old one or the new one, and a confirmed edit
     reply = simulate(() => send("writer", "RULE a x z *3"))
 
     listing = send("reader", "RULES")
-    was_saved = listing == ["RULE a x z *3 +0", "OK"]
-    was_dropped = listing == ["RULE a x y *2 +0", "OK"]
+    was_saved = listing == ["RULE a x z *3", "OK"]
+    was_dropped = listing == ["RULE a x y *2", "OK"]
     expect was_saved or (was_dropped and reply != ["OK"])
   })
 }
@@ -141,8 +140,8 @@ test "when technicians add rules at once, only one of two that conflict is accep
     replies = simulate(only: [], () => tasks.map_index(3, i => send("client-{i}", requests[i])))
     expect replies[..2].count(reply => reply == ["OK"]) == 1 and replies[2] == ["OK"]
 
-    winner = if replies[0] == ["OK"] { "RULE a x y *2 +0" } else { "RULE b x y *3 +0" }
-    expect send("a", "RULES").sorted() == ["OK", winner, "RULE c p q *1 +0"]
+    winner = if replies[0] == ["OK"] { "RULE a x y *2" } else { "RULE b x y *3" }
+    expect send("a", "RULES").sorted() == ["OK", winner, "RULE c p q"]
   })
 }
 

@@ -15,7 +15,13 @@ pub type Slot = literal(Word) | capture(label: Word)
 // One part of the name that a rule makes. `position` is that of a capture in the source.
 pub type Piece = literal(Word) | copied(position: Size) | looked_up(table: Word, position: Size)
 
-pub data Rule { id: Word, source: List<Slot>, target: List<Piece>, conversion: Conversion }
+pub data Rule {
+  id: Word,
+  source: List<Slot>,
+  target: List<Piece>,
+  conversion: Conversion,
+  steps: List<Text> = [],  // the conversion as it was written
+}
 
 // Returns the name that this rule makes from `name`, or none if the rule doesn't apply to it.
 pub fn Rule.rewrite(self, name: Name, tables: Tables) -> Name? {
@@ -71,6 +77,7 @@ pub fn parse(id: Str, source: Str, target: Str, steps: [Str]) -> Rule {
     target: split_parts(target).map(part => parse_piece(part, slots)),
     source: slots,
     conversion: conversion.parse(steps),
+    steps: steps.map(step => Text(step)),
   }
 }
 
@@ -119,7 +126,7 @@ pub fn Rule.definition(self) -> Text {
     :looked_up(table, position) => "\{{table}:{@label_at(position)}}"
   })
 
-  "{@id} {source.join("/")} {target.join("/")} {@conversion.steps_text()}"
+  "{@id} {source.join("/")} {target.join("/")} {@steps.join(" ")}".trim_end()
 }
 
 fn Rule.label_at(self, position: Size) -> Word {

@@ -34,4 +34,10 @@ test "a malformed pattern is refused" {
 }
 
 expect parse("r", `K/{k}/{p}`, `{probes:p}/x/{k}`, ["-32", "/1.8"]).definition()
-  == `r K/{k}/{p} {probes:p}/x/{k} *5/9 -160/9`
+  == `r K/{k}/{p} {probes:p}/x/{k} -32 /1.8`
+
+test "a rule reads back as it's listed, even if its steps join into longer numbers" {
+  original = parse("r", "a", "b", ["+273.123456789", "*0.5555555555555557"])
+  words = original.definition().words().list()
+  expect parse(words[0], words[1], words[2], words[3..]) == original
+}
