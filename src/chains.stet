@@ -37,14 +37,16 @@ pub fn follow(book: Rulebook, origin: Name) -> List<Hop> {
     result[i].via is some(via)
       and via.hop < i
       and via.rule < book.rules.size
-      and book.rules[via.rule].rewrite(result[via.hop].name, book.tables) == result[i].name
+      and book.rules[via.rule].makes(result[via.hop].name, result[i].name, book.tables)
       and result[via.hop].conversion.then(book.rules[via.rule].conversion) == result[i].conversion
   }
 
   // No name is missed: whatever a rule makes of one of them is there too.
   claim every hop in result {
     every rule in book.rules {
-      if rule.rewrite(hop.name, book.tables) is some(next) { reaches(result, next) }
+      every next: Name {
+        if rule.makes(hop.name, next, book.tables) { reaches(result, next) }
+      }
     }
   }
 

@@ -23,8 +23,35 @@ pub data Rule {
   steps: List<Text> = [],  // the conversion as it was written
 }
 
+// What a rule means: `name` has each of the source's own words in its place, and each part of
+// `next` is what the target asks for there.
+pub spec fn Rule.makes(self, name: Name, next: Name, tables: Tables) -> Bool {
+  name.parts.size == @source.size
+    and next.parts.size == @target.size
+    and every i, slot in @source { slot is :capture(_) or slot == :literal(name.parts[i]) }
+    and every i, piece in @target { piece.gives(next.parts[i], name, tables) }
+}
+
+pub spec fn Piece.gives(self, part: Word, name: Name, tables: Tables) -> Bool {
+  match self {
+    :literal(word) => part == word
+    :copied(position) => name.parts.get(position) == part
+    :looked_up(table, position) =>
+      name.parts.get(position) is some(key) and has_entry(tables, table, key, part)
+  }
+}
+
+pub spec fn has_entry(tables: Tables, table: Word, key: Word, value: Word) -> Bool {
+  tables.get(table) is some(entries) and entries.get(key) == value
+}
+
 // Returns the name that this rule makes from `name`, or none if the rule doesn't apply to it.
 pub fn Rule.rewrite(self, name: Name, tables: Tables) -> Name? {
+  claim if result is some(next) { @makes(name, next, tables) }
+  claim every next: Name {
+    if @makes(name, next, tables) { result == next }
+  }
+
   if not @source_fits(name) { return none }
 
   var parts = List<Word>()
