@@ -1,7 +1,9 @@
 // Follows the rules from a published name to every name that they lead to.
 import ./conflicts { max_names }
 import ./conversion { Conversion }
+import ./meaning { Chain }
 import ./names { Name }
+import ./rule { Rule, Tables }
 import ./rulebook { Rulebook }
 
 // Which rule first led to a name, and from which hop. Both are positions.
@@ -20,6 +22,36 @@ pub spec fn has_no_repeat(hops: [Hop]) -> Bool {
   }
 }
 
+// Whether some chain leads to the hop's name, and converts just as the hop does.
+pub spec fn Hop.is_led_to(self, book: Rulebook, origin: Name) -> Bool {
+  opaque
+  any chain: Chain {
+    chain.leads(origin, @name, book.rules, book.tables) and chain.converts_as(@conversion)
+  }
+}
+
+spec fn has_true_via(hops: [Hop], i: Int, book: Rulebook) -> Bool {
+  0 <= i < hops.size
+    and hops[i].via is some(via)
+    and via.hop < i
+    and via.rule < book.rules.size
+    and hops[i].comes_from(hops[via.hop], book.rules[via.rule], book.tables)
+}
+
+spec fn Hop.comes_from(self, earlier: Hop, rule: Rule, tables: Tables) -> Bool {
+  opaque
+  rule.makes(earlier.name, @name, tables) and @conversion.joins(earlier.conversion, rule.conversion)
+}
+
+// Whatever a rule makes of this name is among the hops.
+spec fn is_followed(name: Name, book: Rulebook, hops: [Hop]) -> Bool {
+  every rule in book.rules {
+    every next: Name {
+      if rule.makes(name, next, book.tables) { reaches(hops, next) }
+    }
+  }
+}
+
 // Returns the names in order of how few rules lead to them. Each takes its conversion from the
 // first chain that gets there, since a rulebook's chains all agree.
 pub fn follow(book: Rulebook, origin: Name) -> List<Hop> {
@@ -32,38 +64,72 @@ pub fn follow(book: Rulebook, origin: Name) -> List<Hop> {
     and result[0].name == origin
     and result[0].conversion == conversion.unchanged()
 
-  // No name is made up: each of the others is what a rule makes of an earlier one.
-  claim every i in 1..result.size {
-    result[i].via is some(via)
-      and via.hop < i
-      and via.rule < book.rules.size
-      and book.rules[via.rule].makes(result[via.hop].name, result[i].name, book.tables)
-      and result[via.hop].conversion.then(book.rules[via.rule].conversion) == result[i].conversion
-  }
+  // Each of the others is what a rule makes of an earlier one, which is the step that a trace
+  // shows.
+  claim every i in 1..result.size { has_true_via(result, i, book) }
 
-  // No name is missed: whatever a rule makes of one of them is there too.
-  claim every hop in result {
-    every rule in book.rules {
-      every next: Name {
-        if rule.makes(hop.name, next, book.tables) { reaches(result, next) }
-      }
+  // No name or conversion is made up.
+  claim every hop in result { hop.is_led_to(book, origin) }
+
+  // No name is missed, however long the chain that leads to it.
+  claim every chain: Chain {
+    if chain.keeps_to(book.rules, book.tables) and chain.origin() == origin {
+      reaches(result, chain.end())
     }
+  } by {
+    stays_inside(chain, book, result)
   }
 
   var hops: List<Hop> = [Hop { name: origin, conversion: conversion.unchanged(), via: none }]
+  proof first_hop(hops[0], book)
   var from = 0
   while from < hops.size {
+    invariant every i in 1..hops.size { has_true_via(hops, i, book) }
+    invariant every hop in hops { hop.is_led_to(book, origin) }
+    invariant every hop in hops[..from] { is_followed(hop.name, book, hops) }
+
     for position, rule in book.rules {
       name = rule.rewrite(hops[from].name, book.tables) else continue
       if hops.any(hop => hop.name == name) { continue }
 
       if hops.size >= max_names { panic("rules that give a reading so many names are refused") }
       conversion = hops[from].conversion.then(rule.conversion)
-      hops.push(Hop { name, conversion, via: Via { hop: from, rule: position } })
+      hop = Hop { name, conversion, via: Via { hop: from, rule: position } }
+      proof next_hop(hops[from], rule, hop, book, origin)
+      hops.push(hop)
     }
 
     from += 1
   }
 
   hops
+}
+
+proof fn first_hop(hop: Hop, book: Rulebook) {
+  require hop.conversion.changes_nothing()
+  claim hop.is_led_to(book, hop.name)
+
+  meaning.start_of_chain(hop.name, hop.conversion)
+}
+
+proof fn next_hop(hop: Hop, rule: Rule, next: Hop, book: Rulebook, origin: Name) {
+  require hop.is_led_to(book, origin), book.rules.has(rule), next.comes_from(hop, rule, book.tables)
+  claim next.is_led_to(book, origin)
+
+  prove every chain: Chain {
+    if chain.leads(origin, hop.name, book.rules, book.tables)
+        and chain.converts_as(hop.conversion) {
+      next.is_led_to(book, origin)
+    }
+  } by {
+    meaning.longer_chain(chain, hop.conversion, rule, next.name, next.conversion)
+  }
+}
+
+proof fn stays_inside(chain: Chain, book: Rulebook, hops: [Hop]) {
+  require every hop in hops { is_followed(hop.name, book, hops) }
+  require chain.keeps_to(book.rules, book.tables), reaches(hops, chain.origin())
+  claim reaches(hops, chain.end())
+
+  if chain is :step(before, _, _) { stays_inside(before, book, hops) }
 }

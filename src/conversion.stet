@@ -8,12 +8,26 @@ const max_steps = 8
 pub data Conversion { scale: Fraction, offset: Fraction }
 
 pub fn unchanged() -> Conversion {
+  claim result.changes_nothing()
+
   Conversion { scale: Fraction.whole(1), offset: Fraction.whole(0) }
 }
 
 // What the conversion means: x * scale + offset.
 pub spec fn Conversion.on(self, x: Terms) -> Terms {
   sum(product(x, @scale.terms()), @offset.terms())
+}
+
+pub spec fn Conversion.changes_nothing(self) -> Bool {
+  @scale.terms() == Terms { top: 1, bottom: 1 } and @offset.terms() == Terms { top: 0, bottom: 1 }
+}
+
+// Nothing is lost: any value comes out exactly as it would from `first` and then `next`.
+pub spec fn Conversion.joins(self, first: Conversion, next: Conversion) -> Bool {
+  opaque
+  every value: Fraction {
+    are_equal(@on(value.terms()), next.on(first.on(value.terms())))
+  }
 }
 
 pub fn Conversion.apply(self, value: Fraction) -> Fraction {
@@ -24,11 +38,13 @@ pub fn Conversion.apply(self, value: Fraction) -> Fraction {
 
 // Returns the one conversion that does this one and then `next`.
 pub fn Conversion.then(self, next: Conversion) -> Conversion {
-  // Nothing is lost: any value comes out exactly as it would from one after the other.
-  claim every value: Fraction {
-    are_equal(result.on(value.terms()), next.on(@on(value.terms())))
-  } by {
-    joining(self, next, result, value.terms())
+  claim result.joins(self, next) by {
+    unfold result.joins(self, next)
+    prove every value: Fraction {
+      are_equal(result.on(value.terms()), next.on(@on(value.terms())))
+    } by {
+      joining(self, next, result, value.terms())
+    }
   }
 
   Conversion { scale: @scale.times(next.scale), offset: next.apply(@offset) }
@@ -58,6 +74,18 @@ proof fn joining(first: Conversion, next: Conversion, joined: Conversion, x: Ter
     next.offset.terms(),
   )
   fraction.equal_in_turn(joined.on(x), sum(product(x, scale), offset), next.on(first.on(x)))
+}
+
+pub proof fn equal_inputs(conversion: Conversion, a: Terms, b: Terms) {
+  spec scale = conversion.scale.terms()
+  spec offset = conversion.offset.terms()
+
+  require are_equal(a, b)
+
+  claim are_equal(conversion.on(a), conversion.on(b))
+
+  fraction.equal_products(scale, a, b)
+  fraction.equal_sums(product(a, scale), product(b, scale), offset, offset)
 }
 
 // The size of its longest number.

@@ -26,6 +26,7 @@ pub data Rule {
 // What a rule means: `name` has each of the source's own words in its place, and each part of
 // `next` is what the target asks for there.
 pub spec fn Rule.makes(self, name: Name, next: Name, tables: Tables) -> Bool {
+  opaque
   name.parts.size == @source.size
     and next.parts.size == @target.size
     and every i, slot in @source { slot is :capture(_) or slot == :literal(name.parts[i]) }

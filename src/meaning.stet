@@ -1,0 +1,80 @@
+// What rules mean, in terms that only claims use. Nothing here runs, or calls the code that it
+// judges.
+import ./conversion { Conversion }
+import ./fraction { are_equal, Fraction, Terms }
+import ./names { Name }
+import ./rule { Rule, Tables }
+
+// A published name, and then any number of rules, each with the name that it makes. A chain may go
+// around a circle any number of times.
+pub spec type Chain = published(Name) | step(before: Chain, rule: Rule, name: Name)
+
+pub spec fn Chain.origin(self) -> Name {
+  match self {
+    :published(name) => name
+    :step(before, _, _) => before.origin()
+  }
+}
+
+pub spec fn Chain.end(self) -> Name {
+  match self {
+    :published(name) => name
+    :step(_, _, name) => name
+  }
+}
+
+pub spec fn Chain.keeps_to(self, rules: [Rule], tables: Tables) -> Bool {
+  match self {
+    :published(_) => true
+    :step(before, rule, name) =>
+      before.keeps_to(rules, tables) and rules.has(rule) and rule.makes(before.end(), name, tables)
+  }
+}
+
+pub spec fn Chain.leads(self, from: Name, to: Name, rules: [Rule], tables: Tables) -> Bool {
+  @keeps_to(rules, tables) and @origin() == from and @end() == to
+}
+
+// What comes of the value x, if each rule converts it in turn.
+pub spec fn Chain.on(self, x: Terms) -> Terms {
+  match self {
+    :published(_) => x
+    :step(before, rule, _) => rule.conversion.on(before.on(x))
+  }
+}
+
+// Whether this one conversion does to every value just what the chain does.
+pub spec fn Chain.converts_as(self, whole: Conversion) -> Bool {
+  opaque
+  every value: Fraction { are_equal(whole.on(value.terms()), @on(value.terms())) }
+}
+
+// ## Lemmas
+
+pub proof fn start_of_chain(name: Name, whole: Conversion) {
+  require whole.changes_nothing()
+  claim Chain.published(name).converts_as(whole)
+}
+
+pub proof fn longer_chain(
+  before: Chain,
+  first: Conversion,
+  rule: Rule,
+  name: Name,
+  whole: Conversion,
+) {
+  spec chain = Chain.step(before, rule, name)
+
+  require before.converts_as(first), whole.joins(first, rule.conversion)
+
+  claim chain.converts_as(whole)
+
+  unfold before.converts_as(first)
+  unfold whole.joins(first, rule.conversion)
+  unfold chain.converts_as(whole)
+  prove every value: Fraction { are_equal(whole.on(value.terms()), chain.on(value.terms())) } by {
+    x = value.terms()
+    conversion.equal_inputs(rule.conversion, first.on(x), before.on(x))
+    fraction.equal_in_turn(whole.on(x), rule.conversion.on(first.on(x)), chain.on(x))
+  }
+}
