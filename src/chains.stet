@@ -22,6 +22,16 @@ pub spec fn has_no_repeat(hops: [Hop]) -> Bool {
   }
 }
 
+pub spec fn leads_to(book: Rulebook, origin: Name, name: Name) -> Bool {
+  opaque
+  any chain: Chain { chain.leads(origin, name, book.rules, book.tables) }
+}
+
+pub spec fn are_hops_of(hops: [Hop], book: Rulebook, origin: Name) -> Bool {
+  every hop in hops { hop.is_led_to(book, origin) }
+    and every name: Name { reaches(hops, name) == leads_to(book, origin, name) }
+}
+
 // Whether some chain leads to the hop's name, and converts just as the hop does.
 pub spec fn Hop.is_led_to(self, book: Rulebook, origin: Name) -> Bool {
   opaque
@@ -68,17 +78,8 @@ pub fn follow(book: Rulebook, origin: Name) -> List<Hop> {
   // shows.
   claim every i in 1..result.size { has_true_via(result, i, book) }
 
-  // No name or conversion is made up.
-  claim every hop in result { hop.is_led_to(book, origin) }
-
-  // No name is missed, however long the chain that leads to it.
-  claim every chain: Chain {
-    if chain.keeps_to(book.rules, book.tables) and chain.origin() == origin {
-      reaches(result, chain.end())
-    }
-  } by {
-    stays_inside(chain, book, result)
-  }
+  // No name or conversion is made up, and no name is missed, however long the chain to it.
+  claim are_hops_of(result, book, origin) by { all_found(result, book, origin) }
 
   var hops: List<Hop> = [Hop { name: origin, conversion: conversion.unchanged(), via: none }]
   proof first_hop(hops[0], book)
@@ -123,6 +124,28 @@ proof fn next_hop(hop: Hop, rule: Rule, next: Hop, book: Rulebook, origin: Name)
     }
   } by {
     meaning.longer_chain(chain, hop.conversion, rule, next.name, next.conversion)
+  }
+}
+
+proof fn all_found(hops: [Hop], book: Rulebook, origin: Name) {
+  require reaches(hops, origin)
+  require every hop in hops {
+    hop.is_led_to(book, origin) and is_followed(hop.name, book, hops)
+  }
+
+  claim are_hops_of(hops, book, origin)
+
+  prove every chain: Chain {
+    if chain.keeps_to(book.rules, book.tables) and chain.origin() == origin {
+      reaches(hops, chain.end())
+    }
+  } by {
+    stays_inside(chain, book, hops)
+  }
+
+  prove every hop in hops { leads_to(book, origin, hop.name) }
+  prove every name: Name {
+    if leads_to(book, origin, name) { reaches(hops, name) }
   }
 }
 

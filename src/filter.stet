@@ -6,13 +6,17 @@ pub type FilterPart = exactly(Word) | anything
 
 pub data Filter { parts: List<FilterPart>, allows_more: Bool }
 
-pub fn Filter.matches(self, name: Name) -> Bool {
-  spec has_right_length =
+pub spec fn Filter.asks_for(self, name: Name) -> Bool {
+  opaque
+  has_right_length =
     name.parts.size == @parts.size or (@allows_more and name.parts.size > @parts.size)
-  claim result
-    == (has_right_length and every i in 0..@parts.size {
-      if @parts[i] is :exactly(word) { name.parts[i] == word }
-    })
+  has_right_length and every i in 0..@parts.size {
+    if @parts[i] is :exactly(word) { name.parts[i] == word }
+  }
+}
+
+pub fn Filter.matches(self, name: Name) -> Bool {
+  claim result == @asks_for(name)
 
   if name.parts.size < @parts.size { return false }
   if name.parts.size > @parts.size and not @allows_more { return false }

@@ -35,7 +35,7 @@ pub type Hub {
   outboxes: Table<ClientId, Outbox> = Table(),
   retained: Table<Name, Frozen<Retained>> = Table(),  // by the name that was published
   clients_so_far: Int = 0,
-  readings_so_far: Int = 0,
+  readings_so_far: Size = 0,
 }
 
 fn Hub.visit_tables(edit self, edit visitor: Visitor) {
@@ -99,7 +99,7 @@ pub fn Hub.publish(edit self, edit tx: Tx, book: Rulebook, published: Reading, m
   hops = chains.follow(book, published.name)
   @subscriptions.each((client, own) => {
     for subscription in own {
-      readings = subscription.select(hops, published.value)
+      readings = subscription.select(published, hops, book)
       if readings.is_empty() { continue }
 
       edit outbox = @outboxes.at_to_edit(client)

@@ -1,40 +1,80 @@
 // What one subscription is sent of one reading.
-import ./chains { has_no_repeat, Hop, reaches }
+import ./chains { are_hops_of, has_no_repeat, Hop, leads_to, reaches }
 import ./filter { Filter }
 import ./fraction { Fraction, Places }
+import ./meaning { Chain }
 import ./names { Name, Word }
+import ./rulebook { Rulebook }
 
 pub data Subscription { id: Word, filter: Filter, places: Places }
 
 // A value under a name. It's exact until it's written out.
 pub data Reading { name: Name, value: Fraction }
 
+// Whether a chain of rules takes the published reading to this name, and to exactly this value.
+pub spec fn Reading.comes_of(self, published: Reading, book: Rulebook) -> Bool {
+  opaque
+  any chain: Chain {
+    chain.leads(published.name, @name, book.rules, book.tables)
+      and @value.is_exactly(chain.on(published.value.terms()))
+  }
+}
+
+// What a subscription is owed of a reading: once under each matching name that the rules lead to,
+// never under any other, and with the exact value.
+pub spec fn Subscription.is_due(
+  self,
+  readings: [Reading],
+  published: Reading,
+  book: Rulebook,
+) -> Bool {
+  every reading in readings { reading.comes_of(published, book) } and every name: Name {
+    readings.count(reading => reading.name == name)
+      == if @filter.asks_for(name) and leads_to(book, published.name, name) { 1 } else { 0 }
+  }
+}
+
 // Returns the reading under each of its names that this subscription asked for. `hops` are its
-// names, and `value` is what was published.
-pub fn Subscription.select(self, hops: [Hop], value: Fraction) -> List<Reading> {
-  proved require has_no_repeat(hops)
+// names by the rules of `book`.
+pub fn Subscription.select(self, published: Reading, hops: [Hop], book: Rulebook) -> List<Reading> {
+  proved require has_no_repeat(hops), are_hops_of(hops, book, published.name)
 
-  // It comes once under each matching name, and never under any other.
-  claim every name: Name {
-    result.count(reading => reading.name == name)
-      == if @filter.matches(name) and reaches(hops, name) { 1 } else { 0 }
-  }
-
-  // Each value is converted exactly, for the name that it comes under.
-  claim every reading in result {
-    any hop in hops {
-      hop.name == reading.name and reading.value.is_exactly(hop.conversion.on(value.terms()))
-    }
-  }
+  claim @is_due(result, published, book)
 
   var readings = List<Reading>()
-  for hop in hops {
+  for done, hop in hops {
+    invariant every reading in readings { reading.comes_of(published, book) }
+    invariant every name: Name {
+      readings.count(reading => reading.name == name)
+        == if @filter.asks_for(name) and reaches(hops[..done], name) { 1 } else { 0 }
+    }
+
     if @filter.matches(hop.name) {
-      readings.push(Reading { name: hop.name, value: hop.conversion.apply(value) })
+      reading = Reading { name: hop.name, value: hop.conversion.apply(published.value) }
+      proof converted_by_hop(reading, hop, published, book)
+      readings.push(reading)
     }
   }
 
   readings
+}
+
+proof fn converted_by_hop(reading: Reading, hop: Hop, published: Reading, book: Rulebook) {
+  spec x = published.value.terms()
+
+  require hop.is_led_to(book, published.name)
+  require reading.name == hop.name, reading.value.is_exactly(hop.conversion.on(x))
+
+  claim reading.comes_of(published, book)
+
+  unfold hop.is_led_to(book, published.name)
+  unfold reading.comes_of(published, book)
+  prove every chain: Chain {
+    if chain.converts_as(hop.conversion) { reading.value.is_exactly(chain.on(x)) }
+  } by {
+    unfold chain.converts_as(hop.conversion)
+    fraction.equal_in_turn(reading.value.terms(), hop.conversion.on(x), chain.on(x))
+  }
 }
 
 // This is the only place where a value is rounded.

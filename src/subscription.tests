@@ -1,14 +1,13 @@
-import ./conversion
 import ./filter
-
-fn hop(name: Str, steps: [Str]) -> Hop {
-  Hop { name: names.parse_name(name), conversion: conversion.parse(steps), via: none }
-}
+import ./rule
 
 test "a subscription gets the matching names, each converted and then rounded" {
-  hops = [hop("old/F", []), hop("new/C", ["-32", "*5/9"]), hop("new/K", ["+459.67", "*5/9"])]
+  book = Rulebook()
+    .with_edit(:put_rule(rule.parse("c", "old/F", "new/C", ["-32", "*5/9"])))
+    .with_edit(:put_rule(rule.parse("k", "old/F", "new/K", ["+459.67", "*5/9"])))
+  published = Reading { name: names.parse_name("old/F"), value: fraction.parse("0") }
   subscription = Subscription { id: "s", filter: filter.parse("new/+"), places: 1 }
-  readings = subscription.select(hops, fraction.parse("0"))
+  readings = subscription.select(published, chains.follow(book, published.name), book)
 
   expect readings.map(reading => reading.value.exact_text()) == ["-160/9", "45967/180"]
   expect readings.map(reading => subscription.line("MSG", reading))

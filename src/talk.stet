@@ -120,18 +120,14 @@ fn publish(reading: Reading) {
 fn subscribe(edit connection: listener.Connection, client: ClientId, subscription: Subscription) {
   book = state.current_rulebook()
   memory = memory_now()
-  retained = replay.newest_first(
-    shared_state.change(Shared, (hub, _) => hub.subscribe(client, subscription, memory))
-  )
+  retained = shared_state.change(Shared, (hub, _) => hub.subscribe(client, subscription, memory))
 
   // A subscriber may only listen. TCP keepalive drops a dead one.
   connection.idle_timeout = forever
 
-  var progress = Replay(subscription), lines = ""
-  for each in retained {
-    for reading in progress.next(book.value, each.reading) {
-      lines.add(subscription.line("LAST", reading))
-    }
+  var progress = Replay(subscription, book, retained), lines = ""
+  while progress.next() is some(readings) {
+    for reading in readings { lines.add(subscription.line("LAST", reading)) }
 
     if lines.size >= piece_size { connection.send(replace(edit lines, "")) }
     if not tasks.yield_now() { fail listener.EndReason.aborted }
