@@ -4,7 +4,7 @@ import tasks
 import server/scenarios {
   checkpoint, close, power_loss, send_sigterm, set_disk_fault, start, wait, write_bytes,
 }
-import ./model { Model, pick }
+import ./model { Model, pick, Ratio, ratio }
 
 with scenarios
 
@@ -344,11 +344,11 @@ test "a reading that's published during a long replay comes after it" {
 
 // What the model says that a subscription to `filter` gets of one reading. The filter is `#`, or
 // has a `+` for each part.
-fn expected_values(world: Model, filter: Str, name: Str, value: F64) -> Map<Text, F64> {
-  var values = Map<Text, F64>()
-  for reached, (zero, one) in world.reach(name) else panic("the rules don't conflict") {
+fn expected_values(world: Model, filter: Str, name: Str, value: Ratio) -> Map<Text, Text> {
+  var values = Map<Text, Text>()
+  for reached, converted in world.reach(name, value) else panic("the rules don't conflict") {
     if filter == "#" or reached.count("/") == filter.count("/") {
-      values[reached] = zero + (one - zero) * value
+      values[reached] = converted.shown()
     }
   }
 
@@ -356,13 +356,13 @@ fn expected_values(world: Model, filter: Str, name: Str, value: F64) -> Map<Text
 }
 
 // The values in the lines that begin with `prefix`, none of whose names may come twice.
-fn values_in(lines: [Text], prefix: Str) -> Map<Text, F64> {
-  var values = Map<Text, F64>()
+fn values_in(lines: [Text], prefix: Str) -> Map<Text, Text> {
+  var values = Map<Text, Text>()
   for line in lines {
     [name, value] =
       (line.strip_prefix(prefix) else continue).words().list() else panic("a bad line")
     expect not values.has(name)
-    values[name] = value.to_float() else panic("a bad value")
+    values[name] = value
   }
 
   values
@@ -370,9 +370,10 @@ fn values_in(lines: [Text], prefix: Str) -> Map<Text, F64> {
 
 test "live and last readings are what the model says, as the rules change" {
   set_time_limit(120s)
-  var rng = random.new(u64(each(0..12))), world = Model(), published = List<(Text, F64)>()
+  seed = each(0..12)
+  var rng = random.new(u64(seed)), world = Model(2 + seed % 3), published = List<(Text, Ratio)>()
   with_server(() => {
-    set_up([model.first_command])
+    for command in model.first_commands { set_up([command]) }
     expect send("kiln", "SUB live # 18") == ["OK"]
 
     for _ in 0..25 {
@@ -382,15 +383,17 @@ test "live and last readings are what the model says, as the rules change" {
       if reply == ["OK"] { world = proposed }
 
       // Most names reach no other, so take the best of several.
-      tries = List.filled_by(20, _ => pick(edit rng, model.all_names()))
-      name = tries.max_by(each => expected_values(world, "#", each, 0.0).size) else panic("no name")
-      value = F64(rng.below(400) - 200) / 4.0
+      names = world.names()
+      tries = List.filled_by(20, _ => pick(edit rng, names))
+      value = ratio(rng.below(400) - 200, 1 + rng.below(12))
+      name =
+        tries.max_by(each => expected_values(world, "#", each, value).size) else panic("no name")
       published.push((name, value))
-      live = values_in(send("kiln", "PUB {name} {value}"), "MSG live ")
+      live = values_in(send("kiln", "PUB {name} {value.top}/{value.bottom}"), "MSG live ")
       expect live == expected_values(world, "#", name, value)
 
-      filter = pick(edit rng, ["#", "+", "+/+", "+/+/+"])
-      var last = Map<Text, F64>()
+      filter = pick(edit rng, ["#", "+", "+/+", "+/+/+", "+/+/+/+"])
+      var last = Map<Text, Text>()
       for (origin, reported) in published {
         for reached, converted in expected_values(world, filter, origin, reported) {
           last[reached] = converted

@@ -1,28 +1,62 @@
 // A slow, plain model of the rules, which calls nothing of the broker's. It works on text, in a
-// world that's small enough to try every name. Its scales are powers of two and its offsets are
-// whole, so floats are exact here.
+// world that's small enough to try every name.
 import random
 
 const words: List<Text> = ["a", "b", "c"]
+const table_names: List<Text> = ["t", "u"]
 
-// No rule mentions these, and with three of them each part of a name can be a different one.
-const strangers: List<Text> = ["x", "y", "z"]
+// No rule mentions these, and with four of them each part of a name can be a different one.
+const strangers: List<Text> = ["w", "x", "y", "z"]
 
-// What a chain makes of the values 0 and 1, which settles what it makes of any other.
-pub type Effect = (F64, F64)
+// ## Numbers
 
-data ModelRule { source: List<Text>, target: List<Text>, scale: F64, offset: F64 }
+// It's in lowest terms, with a positive bottom.
+pub data Ratio { top: i128, bottom: i128 }
 
-// There's one table, which is called t.
-pub type Model {
-  rules: Map<Text, ModelRule> = Map(),
-  table: Map<Text, Text> = Map.of_pairs([("a", "b")]),
+pub fn ratio(top: i128, bottom: i128) -> Ratio {
+  var a = top.abs(), b = bottom.abs()
+  while b != 0 { (a, b) = (b, a % b) }
+  divisor = if bottom < 0 { -a } else { a }
+  Ratio { top: top / divisor, bottom: bottom / divisor }
 }
 
-// The command that brings a broker to where a new model is.
-pub const first_command = "TABLE t a=b"
+// Takes one step of a rule, such as `-32`, `*5/9` or `/1.8`.
+fn Ratio.after(self, step: Str) -> Ratio {
+  (decimal, under) = step[1..].cut('/')
+  places = (decimal.cut('.').1 else "").size
+  top = i128(decimal.replace(".", "").to_int() else panic("a bad step"))
+  bottom = i128(((under else "1").to_int() else panic("a bad step")) * 10.pow(places))
+  match step[0] {
+    '+' => ratio(@top * bottom + top * @bottom, @bottom * bottom)
+    '-' => ratio(@top * bottom - top * @bottom, @bottom * bottom)
+    '*' => ratio(@top * top, @bottom * bottom)
+    else => ratio(@top * bottom, @bottom * top)
+  }
+}
 
-pub fn Model.new() -> Model { Model {} }
+// Rounds to 18 places, with a tie going away from zero.
+pub fn Ratio.shown(self) -> Text {
+  one: i128 = 1_000_000_000_000_000_000
+  units = (2 * @top.abs() * one + @bottom) / (2 * @bottom)
+  sign = if @top < 0 and units > 0 { "-" } else { "" }
+  "{sign}{Int(units / one)}.{Int(units % one).zero_pad(18)}"
+}
+
+// ## Following the rules
+
+data ModelRule { source: List<Text>, target: List<Text>, steps: List<Text> }
+
+// Its rules have up to `longest` parts. The fewer they have, the more often they meet.
+pub type Model {
+  longest: Size,
+  rules: Map<Text, ModelRule> = Map(),
+  entries: Map<(Text, Text), Text> = Map.of_pairs([(("t", "a"), "b"), (("u", "b"), "c")]),
+}
+
+// The commands that bring a broker to where a new model is.
+pub const first_commands: List<Text> = ["TABLE t a=b", "TABLE u b=c"]
+
+pub fn Model.new(longest: Size) -> Model { Model { longest } }
 
 fn Model.rewrite(self, rule: ModelRule, name: Str) -> Text? {
   parts = name.split('/').list()
@@ -32,7 +66,9 @@ fn Model.rewrite(self, rule: ModelRule, name: Str) -> Text? {
   for i, pattern in rule.source {
     if not pattern.starts_with("\{") and pattern != parts[i] { return none }
     meanings[pattern] = parts[i]
-    if @table.get(parts[i]) is some(found) { meanings[pattern.replace("\{", "\{t:")] = found }
+    for (table, key), value in @entries {
+      if key == parts[i] { meanings[pattern.replace("\{", "\{{table}:")] = value }
+    }
   }
 
   var result = List<Text>()
@@ -43,42 +79,58 @@ fn Model.rewrite(self, rule: ModelRule, name: Str) -> Text? {
   result.join("/")
 }
 
-// Returns each name that a reading reaches, or none if two chains disagree about one.
-pub fn Model.reach(self, origin: Str) -> Map<Text, Effect>? {
-  var reached = Map<Text, Effect>(), waiting: List<Text> = [origin]
-  reached[origin] = (0.0, 1.0)
+// Returns the value under each name that a reading reaches, or none if two chains disagree.
+pub fn Model.reach(self, origin: Str, value: Ratio) -> Map<Text, Ratio>? {
+  var reached = Map<Text, Ratio>(), waiting: List<Text> = [origin]
+  reached[origin] = value
   while waiting.pop() is some(name) {
-    (zero, one) = reached[name]
     for _, rule in @rules {
       next = @rewrite(rule, name) else continue
-      effect = (zero * rule.scale + rule.offset, one * rule.scale + rule.offset)
+      var converted = reached[name]
+      for step in rule.steps { converted = converted.after(step) }
       if not reached.has(next) {
-        reached[next] = effect
+        reached[next] = converted
         waiting.push(next)
       }
 
-      if reached[next] != effect { return none }
+      if reached[next] != converted { return none }
     }
   }
 
   reached
 }
 
-pub fn all_names() -> List<Text> {
-  one = words + strangers
-  two = one.flat_map(first => one.map(rest => "{first}/{rest}"))
-  one + two + one.flat_map(first => two.map(rest => "{first}/{rest}"))
+// The rules can't tell one stranger from another, so each is used only after those before it.
+fn list_names() -> List<Text> {
+  var names = List<Text>(), shorter: List<List<Text>> = [[]]
+  for _ in strangers {
+    shorter = shorter.flat_map(start => {
+      used = strangers.count(stranger => start.has(stranger))
+      (words + strangers[..=used]).map(part => start + [part])
+    })
+
+    names += shorter.map(parts => parts.join("/"))
+  }
+
+  names
 }
 
-pub fn Model.has_conflict(self) -> Bool { all_names().any(name => @reach(name) is none) }
+const all_names: List<Text> = list_names()
+
+expect all_names.size == 4 + 17 + 77 + 372
+
+pub fn Model.names(self) -> List<Text> { all_names.filter(name => name.count("/") < @longest) }
+
+// Chains that agree on two values agree on all.
+pub fn Model.has_conflict(self) -> Bool {
+  @names().any(name => @reach(name, ratio(0, 1)) is none or @reach(name, ratio(1, 1)) is none)
+}
+
+// ## Random edits
 
 // Makes a random edit, whether or not it conflicts, and returns the command for it.
 pub fn Model.random_edit(edit self, edit rng: random.Rng) -> Text {
-  if rng.below(6) == 0 {
-    key = pick(edit rng, words)
-    @table[key] = pick(edit rng, words)
-    return "TABLE t {key}={@table[key]}"
-  }
+  if rng.below(5) == 0 { return @random_table_edit(edit rng) }
 
   id = "r{rng.below(8)}"
   if @rules.has(id) and rng.below(4) == 0 {
@@ -86,29 +138,65 @@ pub fn Model.random_edit(edit self, edit rng: random.Rng) -> Text {
     return "UNRULE {id}"
   }
 
-  rule = random_rule(edit rng)
+  rule = random_rule(edit rng, @longest)
   @rules[id] = rule
-  sign = if rule.offset < 0.0 { "" } else { "+" }
-  "RULE {id} {rule.source.join("/")} {rule.target.join("/")} *{rule.scale} {sign}{rule.offset}"
+  "RULE {id} {rule.source.join("/")} {rule.target.join("/")} {rule.steps.join(" ")}"
 }
 
-fn random_rule(edit rng: random.Rng) -> ModelRule {
+// A table's last entry stays, since a rule may need the table.
+fn Model.random_table_edit(edit self, edit rng: random.Rng) -> Text {
+  table = pick(edit rng, table_names)
+  key = pick(edit rng, words)
+  size = words.count(word => @entries.has((table, word)))
+  if @entries.has((table, key)) and size > 1 and rng.below(2) == 0 {
+    _ = @entries.swap_remove((table, key))
+    return "UNTABLE {table} {key}"
+  }
+
+  value = pick(edit rng, words)
+  @entries[(table, key)] = value
+  "TABLE {table} {key}={value}"
+}
+
+// Each length of name has its own unit, and each conversion can be written in two ways. So chains
+// often agree, though they get there by different fractions.
+const to_celsius: List<List<Text>> = [
+  ["-32 *5/9", "/1.8 -160/9"],
+  ["", "*3 /3"],
+  ["-273.15", "-5463/20"],
+  ["/10", "*0.10"],
+]
+
+const from_celsius: List<List<Text>> = [
+  ["*1.8 +32", "+160/9 /10/18"],
+  ["", "+1/3 -2/6"],
+  ["+273.15", "*2 +546.3 /2"],
+  ["*10", "/0.1"],
+]
+
+const stray_steps: List<Text> = ["*2", "*0.5", "*-1", "*5/9", "/1.8", "+1", "-1", "+1/3", "-0.001"]
+
+fn random_rule(edit rng: random.Rng, longest: Size) -> ModelRule {
   var source = List<Text>(), pieces = words
-  for i in 0..=rng.below(3) {
+  for i in 0..=rng.below(longest) {
     if rng.below(2) == 0 {
       source.push(pick(edit rng, words))
     } else {
       source.push("\{p{i}}")
-      pieces += ["\{p{i}}", "\{p{i}}", "\{t:p{i}}"]
+      pieces += ["\{p{i}}", "\{p{i}}", "\{p{i}}", "\{t:p{i}}", "\{u:p{i}}"]
     }
   }
 
-  ModelRule {
-    source,
-    target: List.filled_by(1 + rng.below(3), _ => pick(edit rng, pieces)),
-    scale: pick(edit rng, [1.0, 1.0, 1.0, 2.0, 0.5, -1.0]),
-    offset: pick(edit rng, [0.0, 0.0, 0.0, 0.0, 1.0, -1.0]),
+  target = List.filled_by(1 + rng.below(longest), _ => pick(edit rng, pieces))
+
+  var steps = List<Text>()
+  if rng.below(3) != 0 {
+    steps.push(pick(edit rng, to_celsius[source.size - 1]))
+    steps.push(pick(edit rng, from_celsius[target.size - 1]))
   }
+
+  while steps.size < 3 and rng.below(2) == 0 { steps.push(pick(edit rng, stray_steps)) }
+  ModelRule { source, target, steps: steps.join(" ").words().map(step => Text(step)) }
 }
 
 pub fn pick<T: Copy>(edit rng: random.Rng, choices: [T]) -> T { choices[rng.below(choices.size)] }

@@ -36,9 +36,13 @@ fn after_command(book: Rulebook, command: Str) -> Rulebook? {
 test "an edit is refused exactly when trying every name finds a conflict" {
   set_time_limit(120s)
   var accepted = 0, refused = 0
-  for seed in 0..500 {
-    var rng = random.new(u64(seed)), expected = Model()
-    var book = after_command(Rulebook(), model.first_command) else panic("it has no rules")
+  for seed in 0..750 {
+    var rng = random.new(u64(seed)), expected = Model(2 + seed % 3)
+    var book = Rulebook()
+    for command in model.first_commands {
+      book = after_command(book, command) else panic("it has no rules")
+    }
+
     for _ in 0..20 {
       var proposed = copy expected
       command = proposed.random_edit(edit rng)
