@@ -1,10 +1,11 @@
 // What the connections share in memory: the last readings, each client's subscriptions, and the
 // lines that it has yet to be sent. Only a client's own task writes to its socket, so a slow one
 // delays nobody else.
-import shared_state { Queue, SharedState, Table, Tx, Visitor }
+import shared_state { SharedState, Table, Tx, Visitor }
 import tasks
 import ./chains
 import ./names { Name, Word }
+import ./outbox { Outbox }
 import ./refusal { refusal }
 import ./replay { Retained }
 import ./rulebook { Rulebook }
@@ -37,6 +38,8 @@ pub type Hub {
   clients_so_far: Int = 0,
   readings_so_far: Size = 0,
 }
+  // So a later reading always has a higher number.
+  claim every method { @readings_so_far >= old @readings_so_far }
 
 fn Hub.visit_tables(edit self, edit visitor: Visitor) {
   @subscriptions.visit(edit visitor)
@@ -48,10 +51,20 @@ pub fn new() -> SharedState<Hub> { shared_state.new(Hub {}, Hub.visit_tables) }
 
 // ## Clients
 
+spec fn Hub.subscriptions_of(self, client: ClientId) -> [Subscription] {
+  if @subscriptions.get(client) is some(own) { own } else { [] }
+}
+
+spec fn Hub.leaves_others_alone(self, client: ClientId, earlier: Hub) -> Bool {
+  every other: ClientId {
+    other == client or @subscriptions_of(other) == earlier.subscriptions_of(other)
+  }
+}
+
 pub fn Hub.join(edit self) -> ClientId {
   @clients_so_far += 1
   client = ClientId(@clients_so_far)
-  @outboxes.put(client, Outbox {})
+  @outboxes.put(client, Outbox())
   client
 }
 
@@ -68,6 +81,26 @@ pub fn Hub.subscribe(
   added: Subscription,
   memory: Memory,
 ) -> List<Frozen<Retained>> {
+  claim if succeeds {
+    @subscriptions_of(client) == (old self).subscriptions_of(client) + [added]
+  }
+
+  claim @leaves_others_alone(client, old self)
+
+  // An id is never taken twice.
+  claim if (old self).subscriptions_of(client).any(each => each.id == added.id) { fails }
+
+  // It gets each last reading, and nothing else.
+  claim every name: Name {
+    if succeeds and @retained.get(name) is some(kept) { result.has(kept) }
+  }
+
+  claim if succeeds {
+    every kept in result {
+      any name: Name { @retained.get(name) == kept }
+    }
+  }
+
   edit own = @subscriptions.get_or_insert(client, [])
   if own.any(each => each.id == added.id) {
     fail refusal(:in_use, "you have a subscription {added.id} already")
@@ -81,11 +114,32 @@ pub fn Hub.subscribe(
   own.push(added)
 
   var last_readings = List<Frozen<Retained>>()
-  @retained.each((_, retained) => last_readings.push(retained))
+  spec var seen: List<Name> = []
+  @retained.each((name, retained) => {
+    invariant seen.size == last_readings.size
+    invariant every i, each in seen { @retained.get(each) == last_readings[i] }
+
+    last_readings.push(retained)
+    spec seen = seen + [name]
+  })
+
+  prove every name: Name {
+    if @retained.has(name) { seen.has(name) }
+  }
+
   last_readings
 }
 
 pub fn Hub.unsubscribe(edit self, client: ClientId, id: Word) {
+  spec before = (old self).subscriptions_of(client)
+  claim if before.find_where(each => each.id == id) is some(position) {
+    succeeds and @subscriptions_of(client) == before.without(position)
+  } else {
+    fails
+  }
+
+  claim @leaves_others_alone(client, old self)
+
   edit own = @subscriptions.get_or_insert(client, [])
   position = own.find_where(each => each.id == id)
     else fail refusal(:missing, "you have no subscription {id}")
@@ -95,22 +149,64 @@ pub fn Hub.unsubscribe(edit self, client: ClientId, id: Word) {
 // ## Publishing
 
 pub fn Hub.publish(edit self, edit tx: Tx, book: Rulebook, published: Reading, memory: Memory) {
+  claim identical(@subscriptions, old @subscriptions)
+  claim if succeeds { @keeps_as_newest(published, old self) }
+
+  // It's only refused for lack of room for a new name.
+  claim if fails {
+    not (old @retained).has(published.name) and (old self).is_full(memory)
+  }
+
+  // A client is sent this reading only for its own subscriptions, after all that it was sent
+  // before, and under each name that they ask for.
+  claim every client: ClientId {
+    if succeeds and (old @outboxes).get(client) is some(earlier) {
+      @outboxes.get(client) is some(outbox)
+        and outbox.got_only(earlier, @subscriptions_of(client), published, book)
+        and outbox.got_all(earlier, @subscriptions_of(client), published, book)
+    }
+  }
+
   @retain(published, memory)
   hops = chains.follow(book, published.name)
+  spec var served: List<ClientId> = []
   @subscriptions.each((client, own) => {
-    for subscription in own {
-      readings = subscription.select(published, hops, book)
-      if readings.is_empty() { continue }
-
-      edit outbox = @outboxes.at_to_edit(client)
-      for reading in readings {
-        outbox.add(subscription.line("MSG", reading), max_backlog(memory))
+    invariant every each: ClientId {
+      if (old @outboxes).get(each) is some(earlier) {
+        @outboxes.get(each) is some(outbox)
+          and outbox.got_only(earlier, @subscriptions_of(each), published, book)
+          and (not served.has(each)
+            or outbox.got_all(earlier, @subscriptions_of(each), published, book))
       }
-
-      tx.wake_all(mail_signal(client))
-      if outbox.has_overflowed { break }
     }
+
+    // To edit an outbox copies it, so the others are left alone.
+    if own.any(each => hops.any(hop => each.filter.matches(hop.name))) {
+      @outboxes.at_to_edit(client).deliver(own, published, hops, book, max_backlog(memory))
+      tx.wake_all(mail_signal(client))
+    }
+
+    spec served = served + [client]
   })
+
+  prove every client: ClientId {
+    if @subscriptions.has(client) { served.has(client) }
+  }
+}
+
+spec fn Hub.is_full(self, memory: Memory) -> Bool {
+  memory is :short or @retained.size() >= max_published_names
+}
+
+// Whether the reading is now the last that was published under its name, with a later number than
+// any before it, and the others are kept as they were.
+spec fn Hub.keeps_as_newest(self, reading: Reading, earlier: Hub) -> Bool {
+  @readings_so_far > earlier.readings_so_far
+    and @retained.get(reading.name) is some(kept)
+    and kept.value == Retained { reading, number: @readings_so_far }
+    and every other: Name {
+      other == reading.name or @retained.get(other) == earlier.retained.get(other)
+    }
 }
 
 fn Hub.retain(edit self, reading: Reading, memory: Memory) {
@@ -127,6 +223,11 @@ fn Hub.retain(edit self, reading: Reading, memory: Memory) {
 }
 
 pub fn Hub.forget(edit self, name: Name) {
+  claim not @retained.has(name)
+  claim every other: Name {
+    other == name or @retained.get(other) == (old @retained).get(other)
+  }
+
   if not @retained.has(name) {
     fail refusal(:missing, "no reading is kept that was published as {name.path()}")
   }
@@ -135,18 +236,6 @@ pub fn Hub.forget(edit self, name: Name) {
 }
 
 // ## Outboxes
-
-type Outbox { lines: Queue<Text> = Queue(), size: Size = 0, has_overflowed: Bool = false }
-
-fn Outbox.visit_tables(edit self, edit visitor: Visitor) { @lines.visit(edit visitor) }
-
-// Once a line is lost, so is each later one, so that a client never sees a gap.
-fn Outbox.add(edit self, take line: Text, limit: Size) {
-  if @size + line.size > limit { @has_overflowed = true }
-  if @has_overflowed { return }
-  @size += line.size
-  @lines.push_back(line)
-}
 
 const mail_added = tasks.Notify.new()
 
@@ -166,9 +255,5 @@ pub fn Hub.needs_attention(self, client: ClientId) -> Bool {
 
 // Takes whole lines, until it has `wanted` bytes or there are no more.
 pub fn Hub.take_mail(edit self, client: ClientId, wanted: Size) -> Text {
-  edit outbox = @outboxes.at_to_edit(client)
-  var text = ""
-  while text.size < wanted and outbox.lines.pop_front() is some(line) { text.add(line) }
-  outbox.size -= text.size
-  text
+  @outboxes.at_to_edit(client).take_lines(wanted)
 }
