@@ -54,3 +54,82 @@ test "when there's no room for a new name, the known ones can still report" {
   hub.forget(names.parse_name("kiln/1"))
   hub.report("another", 0, :ample)
 }
+
+// ## Against plain lists
+
+type Client = ann | bo | cy
+type Wanted = left | right | both
+
+type Step =
+  | subscribe(Client, Wanted)
+  | unsubscribe(Client, Wanted)
+  | reconnect(Client)
+  | publish(is_left: Bool)
+  | take_mail(Client, bytes: u8)
+
+data ModelClient { id: ClientId, wanted: List<Wanted> = [], mail: List<Text> = [] }
+
+fn connect() -> ModelClient {
+  ModelClient { id: shared_state.change(Shared, (hub, _) => hub.join()) }
+}
+
+// The proofs can't see that the library's tables visit each row once, or that its queues keep their
+// order. Each step here is a change of its own, as it is in the broker.
+test "each client's mail is what plain lists would give" (steps: List<Step>) with Shared = new() {
+  var clients = List.filled_by(3, _ => connect())
+  for number, step in steps {
+    match step {
+      :subscribe(who, wanted) => {
+        edit client = clients[Int(who)]
+        added = Subscription {
+          id: Word(wanted.name),
+          filter: filter.parse(if wanted is :both { "#" } else { wanted.name }),
+          places: 0,
+        }
+
+        was_added =
+          shared_state.change(Shared, (hub, _) => hub.subscribe(client.id, added, :ample)) succeeds
+        expect was_added == not client.wanted.has(wanted)
+        client.wanted.push_unique(wanted)
+      }
+      :unsubscribe(who, wanted) => {
+        edit client = clients[Int(who)]
+        was_removed = shared_state.change(
+          Shared,
+          (hub, _) => hub.unsubscribe(client.id, Word(wanted.name)),
+        ) succeeds
+        expect was_removed == client.wanted.has(wanted)
+        client.wanted.retain(each => each != wanted)
+      }
+      :reconnect(who) => {
+        shared_state.change(Shared, (hub, _) => hub.leave(clients[Int(who)].id))
+        clients[Int(who)] = connect()
+      }
+      :publish(is_left) => {
+        name = if is_left { "left" } else { "right" }
+        shared_state.change(Shared, (hub, _) => hub.report(name, number, :ample))
+        for edit client in clients {
+          for wanted in client.wanted {
+            if wanted is :both or wanted.name == name {
+              client.mail.push("MSG {wanted.name} {name} {number}\n")
+            }
+          }
+        }
+      }
+      :take_mail(who, bytes) => {
+        edit client = clients[Int(who)]
+        var expected = ""
+        while expected.size < bytes and not client.mail.is_empty() {
+          expected.add(client.mail.remove(0))
+        }
+
+        expect shared_state.change(Shared, (hub, _) => hub.take_mail(client.id, bytes)) == expected
+      }
+    }
+  }
+
+  for client in clients {
+    expect shared_state.change(Shared, (hub, _) => hub.take_mail(client.id, 1 << 30))
+      == client.mail.join("")
+  }
+}

@@ -340,6 +340,86 @@ test "a reading that's published during a long replay comes after it" {
   })
 }
 
+// ## Edits while readings are under way
+
+// Each request goes on a connection of its own, and the simulation tries them in many orders.
+fn at_once(requests: [Str]) -> List<List<Text>> {
+  simulate(only: [], () => tasks.map_index(requests.size, i => send("client-{i}", requests[i])))
+}
+
+test "a reading follows the old rules or the new ones, never some of each" {
+  with_server(() => {
+    set_up(["RULE first a b *2", "RULE second b c *5"])
+    for tool in ["one", "two"] { expect send(tool, "SUB s # 0") == ["OK"] }
+
+    replies = at_once(["PUB a 1\nPUB a 1\nPUB a 1", "RULE first a b *3\nPUB a 100"])
+    expect replies == [["OK", "OK", "OK"], ["OK", "OK"]]
+
+    lines = receive("one")
+    expect receive("two") == lines
+    old_way: List<Text> = ["MSG s a 1", "MSG s b 2", "MSG s c 10"]
+    new_way: List<Text> = ["MSG s a 1", "MSG s b 3", "MSG s c 15"]
+    confirmed: List<Text> = ["MSG s a 100", "MSG s b 300", "MSG s c 1500"]
+
+    // Once one reading has gone the new way, so does each later one.
+    readings = lines.chunks(3).map(chunk => copy chunk)
+    later = readings[readings.count(each => each == old_way)..]
+    expect readings.size == 4 and later.count(each => each == confirmed) == 1
+    expect later.all(each => each == new_way or each == confirmed)
+  })
+}
+
+test "a client that subscribes during an edit and a report sees no gap and no repeat" {
+  with_server(() => {
+    set_up(["RULE r old new", "PUB old 0"])
+    replies = at_once(["SUB s new 1", "PUB old 1\nPUB old 2\nPUB old 3", "RULE r old new +0.5"])
+    expect replies[1..] == [["OK", "OK", "OK"], ["OK"]]
+    set_up(["PUB old 4"])
+
+    // The whole part says which reading it is, and the tenths which rule converted it.
+    lines = replies[0] + receive("client-0")
+    expect lines[0].starts_with("LAST s new ") and lines[1] == "OK"
+    expect lines[2..].all(line => line.starts_with("MSG s new "))
+    values = (lines[..1] + lines[2..]).map(line => line.last_bytes(3))
+    expect values.map(value => value[..1]).join("") == "01234".last_bytes(values.size)
+    expect values.all(value => value.ends_with(".0") or value.ends_with(".5"))
+    expect values.map(value => value[2]).is_sorted() and values.last() == "4.5"
+  })
+}
+
+test "a long replay keeps to the rules that it began with, and later readings follow the new" {
+  with_server(() => {
+    padding = "/{"x".repeat(64)}".repeat(14)
+    set_up(["RULE r old/\{n}{padding} new/\{n}{padding} *2"])
+    for n in 0..300 { set_up(["PUB old/{n}{padding} 1"]) }
+
+    start_of_reply = write_bytes("tool", "SUB s new/# 0\n", 0s).bytes()
+    set_up(["RULE r old/\{n}{padding} new/\{n}{padding} *3", "PUB old/0{padding} 1"])
+    set_up(["UNRULE r", "PUB old/1{padding} 1", "FORGET old/2{padding}"])
+    rest = write_bytes("tool", "", 2s).bytes()
+    expect start_of_reply.size < 100_000
+
+    last = List.filled_by(300, n => "LAST s new/{299 - n}{padding} 2")
+    lines = (start_of_reply + rest).utf8_lossy().lines().map(line => Text(line))
+    expect lines == last + ["OK", "MSG s new/0{padding} 3"]
+  })
+}
+
+test "an edit isn't used until it's on disk, and readings don't wait for it" {
+  with_server(() => {
+    set_up(["RULE r a b *2"])
+    set_disk_fault(:slow(20s))
+    expect send("technician", "RULE r a b *3").is_empty()
+    expect send("tool", "PUB a 1\nSUB s b 0\nPUB a 10")
+      == ["OK", "LAST s b 2", "OK", "OK", "MSG s b 20"]
+
+    set_disk_fault(:ok)
+    wait(30s)
+    expect receive("technician") == ["OK"]
+    expect send("tool", "PUB a 10") == ["OK", "MSG s b 30"]
+  })
+}
+
 // ## The whole broker against the model
 
 // What the model says that a subscription to `filter` gets of one reading. The filter is `#`, or
