@@ -16,14 +16,14 @@ fn index_of(patterns: [Pattern]) -> PatternIndex {
   PatternIndex(patterns.size, position => terms(patterns[position]))
 }
 
-fn could_meet(a: [Symbol], b: [Symbol]) -> Bool {
+fn share_a_name(a: [Symbol], b: [Symbol]) -> Bool {
   a.size == b.size and every i in 0..a.size { a[i] == b[i] or a[i] is :open or b[i] is :open }
 }
 
 test "the index finds what a scan would" (patterns: List<Pattern>, wanted: Pattern) {
   var scanned = List<Size>(), budget = Budget { steps_left: 1_000 }
   for position, pattern in patterns {
-    if could_meet(pattern, wanted) { scanned.push(position) }
+    if share_a_name(pattern, wanted) { scanned.push(position) }
   }
 
   expect index_of(patterns).candidates(terms(wanted), edit budget).sorted() == scanned
@@ -31,7 +31,7 @@ test "the index finds what a scan would" (patterns: List<Pattern>, wanted: Patte
 
 test "no name fits more patterns than the bound" (patterns: List<Pattern>, shape: Pattern) {
   name = shape.map(symbol => if symbol is :open { Symbol.red } else { symbol })
-  fitting = patterns.count(pattern => could_meet(pattern, name))
+  fitting = patterns.count(pattern => share_a_name(pattern, name))
   expect fitting <= index_of(patterns).most_that_fit_one_name()
 }
 
