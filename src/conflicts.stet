@@ -3,12 +3,16 @@
 // A *route* is what a chain of rules does, for all the names that it applies to. Every route is
 // extended by every rule until no new one appears. The rules conflict exactly when two routes that
 // convert differently have a pair of names in common, counting the chain of no rules as one.
+part proofs/conflicts
+
 import ./budget { Budget, check_route_count }
 import ./conversion { Conversion }
 import ./expansion { Vocabulary }
-import ./mapping { Mapping }
-import ./names { Word }
-import ./pattern_index { PatternIndex }
+import ./fraction { are_equal, Fraction }
+import ./mapping { are_distinct, Mapping }
+import ./meaning { Chain, never_conflict }
+import ./names { Name, Word }
+import ./pattern_index { fits, PatternIndex }
 import ./refusal { Refusal, refusal }
 import ./rule { Rule, Tables }
 
@@ -30,10 +34,19 @@ data Route { mapping: Mapping, conversion: Size, rule: Size, previous: Size? }
 
 // Fails unless the rules are free of conflicts, and within the limits above.
 pub fn check(rules: [Rule], tables: Tables) {
+  claim if succeeds { never_conflict(rules, tables) }
+
   var search = Search { rule_ids: rules.map(rule => rule.id) }
-  for position, rule in rules { search.add_rule(position, rule, tables) }
+  for position, rule in rules {
+    invariant every added in rules[..position] { search.has_links(added, tables) }
+
+    search.add_rule(position, rule, tables)
+  }
+
+  spec links = search
   search.extend_routes()
   search.compare_routes()
+  proof no_conflicts(search, links, rules, tables)
 
   sources = PatternIndex(search.routes.size, position => search.routes[position].mapping.from)
   if sources.most_that_fit_one_name() >= max_names {
@@ -49,15 +62,33 @@ type Search {
   vocabulary: Vocabulary = Vocabulary(),
   budget: Budget = Budget { steps_left: max_steps },
 }
+  claim every mapping, position in @positions { @routes.get(position)?.mapping == mapping }
+  claim every route in @routes {
+    route.conversion == no_change or has_no_circle(route.mapping)
+  }
 
 fn Search.add_rule(edit self, position: Size, rule: Rule, tables: Tables) {
+  claim @grew_from(old self)
+  claim if succeeds { @has_links(rule, tables) }
+
   conversion = @conversions.number_of(rule.conversion)
-  for mapping in expansion.mappings_of(rule, tables, edit @vocabulary, edit @budget) {
+  mappings = expansion.mappings_of(rule, tables, edit @vocabulary, edit @budget)
+  spec all = mappings
+  spec start = self
+  for done, mapping in take mappings {
+    invariant @grew_from(start) and @words() == start.words()
+    invariant every each in all[..done] { has_pairs(@routes, each, conversion) }
+
     @add(Route { mapping, conversion, rule: position, previous: none })
   }
+
+  proof linked(self, rule, tables, all, conversion)
 }
 
 fn Search.add(edit self, take route: Route) {
+  claim @grew_from(old self) and @words() == (old self).words()
+  claim if succeeds { has_pairs(@routes, route.mapping, route.conversion) }
+
   if route.conversion != no_change {
     if route.mapping.overlap(mapping.identity(route.mapping.from.size)) is some(circle) {
       fail @conflict(circle, route, none)
@@ -78,10 +109,26 @@ fn Search.add(edit self, take route: Route) {
 
 // When this is called, each route has one rule, so those are the links to extend a chain by.
 fn Search.extend_routes(edit self) {
+  spec link_count = (old @routes).size
+  claim @grew_from(old self) and @words() == (old self).words()
+  claim if succeeds { @is_closed(@routes.size, link_count) }
+
   links = PatternIndex(@routes.size, position => @routes[position].mapping.from)
   var position = 0
   while position < @routes.size {
-    for link in links.candidates(@routes[position].mapping.to, edit @budget) {
+    invariant @grew_from(old self) and @words() == (old self).words()
+    invariant position <= @routes.size and @is_closed(position, link_count)
+
+    candidates = links.candidates(@routes[position].mapping.to, edit @budget)
+    prove every link in 0..link_count { candidates.has(link) or @is_extended(position, link) } by {
+      never_meet(self, position, link)
+    }
+
+    spec start = self
+    for done, link in candidates {
+      invariant @grew_from(start) and @words() == start.words()
+      invariant every each in candidates[..done] { @is_extended(position, each) }
+
       @extend(position, link)
     }
 
@@ -90,6 +137,9 @@ fn Search.extend_routes(edit self) {
 }
 
 fn Search.extend(edit self, position: Size, link: Size) {
+  claim @grew_from(old self) and @words() == (old self).words()
+  claim if succeeds { @is_extended(position, link) }
+
   route = @routes[position]
   next = @routes[link]
   @budget.spend((term_count(route) + term_count(next)) * steps_per_term)
@@ -99,9 +149,33 @@ fn Search.extend(edit self, position: Size, link: Size) {
 }
 
 fn Search.compare_routes(edit self) {
+  claim identical(self, Search { ..old self, budget: @budget })
+  claim if succeeds {
+    every route in @routes {
+      every other in @routes { agree(route, other, @words()) }
+    }
+  }
+
   index = PatternIndex(@routes.size, position => both_ends(@routes[position]))
-  for route in @routes {
-    for position in index.candidates(both_ends(route), edit @budget) {
+  for done, route in @routes {
+    invariant identical(self, Search { ..old self, budget: @budget })
+    invariant every each in @routes[..done] {
+      every other in @routes { agree(each, other, @words()) }
+    }
+
+    candidates = index.candidates(both_ends(route), edit @budget)
+    prove every position, other in @routes {
+      candidates.has(position) or agree(route, other, @words())
+    } by {
+      never_overlap(route, other, @words())
+    }
+
+    for tried, position in candidates {
+      invariant identical(self, Search { ..old self, budget: @budget })
+      invariant every each in candidates[..tried] {
+        each < @routes.size and agree(route, @routes[each], @words())
+      }
+
       other = @routes[position]
       @budget.spend(1)
       if other.conversion == route.conversion { continue }
@@ -148,6 +222,10 @@ type Conversions {
   numbers: Map<Conversion, Size> = Map(),
   joins: Map<(Size, Size), Size> = Map(),
 }
+  claim @all.get(no_change) is some(first) and first.changes_nothing()
+  claim every conversion, number in @numbers { @all.get(number) == conversion }
+  claim every pair, joined in @joins { is_join(@all, pair.0, pair.1, joined) }
+  claim every method { (old @all).is_prefix_of(@all) }
 
 fn Conversions.new() -> Conversions {
   unchanged = conversion.unchanged()
@@ -155,6 +233,8 @@ fn Conversions.new() -> Conversions {
 }
 
 fn Conversions.number_of(edit self, wanted: Conversion) -> Size {
+  claim if succeeds { @all.get(result) == wanted }
+
   if @numbers.get(wanted) is some(known) { return known }
   if wanted.bit_length() > max_conversion_bits {
     fail refusal(
@@ -169,6 +249,8 @@ fn Conversions.number_of(edit self, wanted: Conversion) -> Size {
 }
 
 fn Conversions.join(edit self, first: Size, next: Size, edit budget: Budget) -> Size {
+  claim if succeeds { is_join(@all, first, next, result) }
+
   if @joins.get((first, next)) is some(known) { return known }
   budget.spend((@all[first].bit_length() + @all[next].bit_length()) * steps_per_bit)
   joined = @number_of(@all[first].then(@all[next]))

@@ -76,6 +76,11 @@ proof fn joining(first: Conversion, next: Conversion, joined: Conversion, x: Ter
   fraction.equal_in_turn(joined.on(x), sum(product(x, scale), offset), next.on(first.on(x)))
 }
 
+pub proof fn joining_no_change(conversion: Conversion, none_at_all: Conversion) {
+  require none_at_all.changes_nothing()
+  claim conversion.joins(none_at_all, conversion), conversion.joins(conversion, none_at_all)
+}
+
 pub proof fn equal_inputs(conversion: Conversion, a: Terms, b: Terms) {
   spec scale = conversion.scale.terms()
   spec offset = conversion.offset.terms()

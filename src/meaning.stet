@@ -49,6 +49,16 @@ pub spec fn Chain.converts_as(self, whole: Conversion) -> Bool {
   every value: Fraction { are_equal(whole.on(value.terms()), @on(value.terms())) }
 }
 
+// No reading can get two different values under one name, whatever its own name and value are.
+pub spec fn never_conflict(rules: [Rule], tables: Tables) -> Bool {
+  opaque
+  every first: Chain, second: Chain, value: Fraction {
+    if first.keeps_to(rules, tables) and second.leads(first.origin(), first.end(), rules, tables) {
+      are_equal(first.on(value.terms()), second.on(value.terms()))
+    }
+  }
+}
+
 // ## Lemmas
 
 pub proof fn start_of_chain(name: Name, whole: Conversion) {
@@ -77,4 +87,16 @@ pub proof fn longer_chain(
     conversion.equal_inputs(rule.conversion, first.on(x), before.on(x))
     fraction.equal_in_turn(whole.on(x), rule.conversion.on(first.on(x)), chain.on(x))
   }
+}
+
+pub proof fn same_values(first: Chain, second: Chain, whole: Conversion, value: Fraction) {
+  spec x = value.terms()
+
+  require first.converts_as(whole), second.converts_as(whole)
+
+  claim are_equal(first.on(x), second.on(x))
+
+  unfold first.converts_as(whole)
+  unfold second.converts_as(whole)
+  fraction.equal_in_turn(first.on(x), whole.on(x), second.on(x))
 }
