@@ -23,8 +23,7 @@ pub spec fn has_no_repeat(hops: [Hop]) -> Bool {
 }
 
 pub spec fn leads_to(book: Rulebook, origin: Name, name: Name) -> Bool {
-  opaque
-  any chain: Chain { chain.leads(origin, name, book.rules, book.tables) }
+  meaning.leads_to(origin, name, book.rules, book.tables)
 }
 
 pub spec fn are_hops_of(hops: [Hop], book: Rulebook, origin: Name) -> Bool {

@@ -10,7 +10,7 @@ import ./conversion { Conversion }
 import ./expansion { Vocabulary }
 import ./fraction { are_equal, Fraction }
 import ./mapping { are_distinct, Mapping }
-import ./meaning { Chain, never_conflict }
+import ./meaning { Chain, give_few_names, leads_to, never_conflict }
 import ./names { Name, Word }
 import ./pattern_index { fits, PatternIndex }
 import ./refusal { Refusal, refusal }
@@ -34,7 +34,9 @@ data Route { mapping: Mapping, conversion: Size, rule: Size, previous: Size? }
 
 // Fails unless the rules are free of conflicts, and within the limits above.
 pub fn check(rules: [Rule], tables: Tables) {
-  claim if succeeds { never_conflict(rules, tables) }
+  claim if succeeds {
+    never_conflict(rules, tables) and give_few_names(rules, tables, max_names)
+  }
 
   var search = Search { rule_ids: rules.map(rule => rule.id) }
   for position, rule in rules {
@@ -52,6 +54,8 @@ pub fn check(rules: [Rule], tables: Tables) {
   if sources.most_that_fit_one_name() >= max_names {
     fail refusal(:too_complex, "a reading might have over {max_names} names")
   }
+
+  proof few_names(search, links, sources, rules, tables)
 }
 
 type Search {

@@ -256,3 +256,14 @@ pub proof fn covered(mapping: Mapping, a: Name, b: Name, words: [Word], values: 
   require spells(mapping.from, a, words, values), spells(mapping.to, b, words, values)
   claim mapping.covers(a, b, words)
 }
+
+pub proof fn makes_one_name(mapping: Mapping, a: Name, b: Name, other: Name, words: [Word]) {
+  about mapping.covers(a, b, words), mapping.covers(a, other, words)
+
+  require mapping.covers(a, b, words), mapping.covers(a, other, words)
+
+  claim b == other
+
+  unfold mapping.covers(a, b, words)
+  unfold mapping.covers(a, other, words)
+}

@@ -35,6 +35,11 @@ pub spec fn Chain.leads(self, from: Name, to: Name, rules: [Rule], tables: Table
   @keeps_to(rules, tables) and @origin() == from and @end() == to
 }
 
+pub spec fn leads_to(from: Name, to: Name, rules: [Rule], tables: Tables) -> Bool {
+  opaque
+  any chain: Chain { chain.leads(from, to, rules, tables) }
+}
+
 // What comes of the value x, if each rule converts it in turn.
 pub spec fn Chain.on(self, x: Terms) -> Terms {
   match self {
@@ -55,6 +60,17 @@ pub spec fn never_conflict(rules: [Rule], tables: Tables) -> Bool {
   every first: Chain, second: Chain, value: Fraction {
     if first.keeps_to(rules, tables) and second.leads(first.origin(), first.end(), rules, tables) {
       are_equal(first.on(value.terms()), second.on(value.terms()))
+    }
+  }
+}
+
+// No reading gets more than this many names, counting its own.
+pub spec fn give_few_names(rules: [Rule], tables: Tables, limit: Int) -> Bool {
+  opaque
+  every origin: Name, reached: List<Name> {
+    if reached.all_distinct(name => name)
+        and every name in reached { leads_to(origin, name, rules, tables) } {
+      reached.size <= limit
     }
   }
 }

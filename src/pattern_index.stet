@@ -26,6 +26,22 @@ pub spec fn PatternIndex.has_fit(self, name: [Int], position: Int) -> Bool {
   any entry in @entries { entry.position == position and admits(entry.key, name) }
 }
 
+// The positions of the patterns that the name fits.
+pub spec fn PatternIndex.fitting(self, name: [Int]) -> [Int] {
+  opaque
+
+  claim result.size == fit_count(@entries, name)
+  claim every position: Size {
+    if @has_fit(name, position) { result.has(position) }
+  }
+
+  @entries.filter(entry => admits(entry.key, name)).map(entry => Int(entry.position))
+}
+
+spec fn fit_count(entries: [Entry], name: [Int]) -> Int {
+  entries.count(entry => admits(entry.key, name))
+}
+
 spec fn admits(key: [Int], name: [Int]) -> Bool {
   key.size == name.size + 1
     and key[0] == name.size
@@ -184,12 +200,18 @@ fn first_branch(entries: [Entry], depth: Size) -> [Entry] {
 }
 
 // No name fits more patterns than this. It may be that none fits as many.
-pub fn PatternIndex.most_that_fit_one_name(self) -> Size { most_that_fit(@entries, 0) }
+pub fn PatternIndex.most_that_fit_one_name(self) -> Size {
+  claim every name: List<Int> { @fitting(name).size <= result }
+
+  most_that_fit(@entries, 0)
+}
 
 // At each depth, a name can take the wildcard's branch and the branch of just one word.
 // allow(may-not-terminate): each call is one deeper, and it stops at the end of a key.
 fn most_that_fit(entries: [Entry], depth: Size) -> Size {
   proved require is_branch(entries, depth)
+
+  claim every name: List<Int> { fit_count(entries, name) <= result }
 
   first = entries.first() else return 0
   if depth == first.key.size { return entries.size }
@@ -197,9 +219,24 @@ fn most_that_fit(entries: [Entry], depth: Size) -> Size {
   wildcards = branch_for(wildcard, entries, depth)
   var most_for_a_word = 0, rest = entries[wildcards.size..]
   while not rest.is_empty() {
+    spec done = entries[..entries.size - rest.size]
+
+    invariant wildcards.size + rest.size <= entries.size and entries == done + rest
     invariant divides(rest, depth)
+    invariant every later in rest {
+      later.key[depth] > wildcard and every entry in done { entry.key[depth] < later.key[depth] }
+    }
+
+    invariant every name: List<Int> { fit_count(done[wildcards.size..], name) <= most_for_a_word }
 
     branch = first_branch(rest, depth)
+    spec words_done = entries[wildcards.size..entries.size - rest.size]
+    prove every name: List<Int> {
+      fit_count(words_done, name) == 0 or fit_count(branch, name) == 0
+    } by {
+      one_word_fits(words_done, branch, depth, name)
+    }
+
     most_for_a_word = max(most_for_a_word, most_that_fit(branch, depth + 1))
     rest = rest[branch.size..]
   }
@@ -222,4 +259,14 @@ proof fn symbols_rise(entries: [Entry], depth: Int) {
     unfold in_order(entries[i].key, entries[j].key)
     prove agree_before(depth, entries[i].key, entries[j].key)
   }
+}
+
+proof fn one_word_fits(earlier: [Entry], later: [Entry], depth: Size, name: [Int]) {
+  require every a in earlier {
+    every b in later {
+      depth < a.key.size and depth < b.key.size and wildcard < a.key[depth] < b.key[depth]
+    }
+  }
+
+  claim fit_count(earlier, name) == 0 or fit_count(later, name) == 0
 }

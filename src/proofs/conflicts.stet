@@ -299,3 +299,75 @@ proof fn no_conflicts(search: Search, links: Search, rules: [Rule], tables: Tabl
     meaning.same_values(first, second, all[one], value)
   }
 }
+
+// Each name but the first needs a route of its own, since a route makes only one name from another.
+proof fn few_names(
+  search: Search,
+  links: Search,
+  sources: PatternIndex,
+  rules: [Rule],
+  tables: Tables,
+) {
+  spec routes = search.routes
+  spec words = search.words()
+
+  require search.is_complete(links, rules, tables)
+  require every position, route in routes {
+    every name: List<Int> {
+      if fits(name, route.mapping.from) { sources.has_fit(name, position) }
+    }
+  }
+
+  require every name: List<Int> { sources.fitting(name).size < max_names }
+
+  claim give_few_names(rules, tables, max_names)
+
+  unfold give_few_names(rules, tables, max_names)
+  prove every origin: Name, reached: List<Name> {
+    if reached.all_distinct(name => name)
+        and every name in reached { leads_to(origin, name, rules, tables) } {
+      reached.size <= max_names
+    }
+  } by {
+    fitting = sources.fitting(numbers_of(origin, words))
+    prove every name in reached {
+      name == origin
+        or (fitting.has(route_to(name, origin, routes, words))
+          and route_to(name, origin, routes, words) >= 0)
+    } by {
+      name_has_route(search, links, origin, name, rules, tables)
+      if name != origin {
+        ends_fit(routes[route_to(name, origin, routes, words)], origin, name, words)
+      }
+    }
+
+    pigeonhole(reached, name => route_to(name, origin, routes, words), fitting + [-1])
+  }
+}
+
+// The position of the first route from `origin` to the name, or -1 for `origin` itself.
+spec fn route_to(name: Name, origin: Name, routes: [Route], words: [Word]) -> Int {
+  if name == origin { return -1 }
+  routes.find_where(route => route.mapping.covers(origin, name, words)) else -1
+}
+
+proof fn name_has_route(
+  search: Search,
+  links: Search,
+  origin: Name,
+  name: Name,
+  rules: [Rule],
+  tables: Tables,
+) {
+  require search.is_complete(links, rules, tables), leads_to(origin, name, rules, tables)
+  claim name == origin or route_to(name, origin, search.routes, search.words()) >= 0
+
+  unfold leads_to(origin, name, rules, tables)
+  prove every chain: Chain {
+    if chain.leads(origin, name, rules, tables) {
+      name == origin or route_to(name, origin, search.routes, search.words()) >= 0
+    }
+  } by {
+    chain_has_route(search, links, chain, rules, tables)
+  }
+}
