@@ -92,7 +92,11 @@ pub fn follow(book: Rulebook, origin: Name) -> List<Hop> {
       name = rule.rewrite(hops[from].name, book.tables) else continue
       if hops.any(hop => hop.name == name) { continue }
 
-      if hops.size >= max_names { panic("rules that give a reading so many names are refused") }
+      if hops.size >= max_names {
+        proof one_too_many(hops, from, rule, name, book, origin)
+        too_many_names(book)
+      }
+
       conversion = hops[from].conversion.then(rule.conversion)
       hop = Hop { name, conversion, via: Via { hop: from, rule: position } }
       proof next_hop(hops[from], rule, hop, book, origin)
@@ -103,6 +107,42 @@ pub fn follow(book: Rulebook, origin: Name) -> List<Hop> {
   }
 
   hops
+}
+
+// It's proved that this is never called for a sound rulebook.
+fn too_many_names(book: Rulebook) -> never {
+  proved require not book.is_sound()
+
+  panic("rules that give a reading so many names are refused")
+}
+
+// ## Lemmas
+
+proof fn one_too_many(
+  hops: [Hop],
+  from: Size,
+  rule: Rule,
+  name: Name,
+  book: Rulebook,
+  origin: Name,
+) {
+  require hops.size == max_names, has_no_repeat(hops), not reaches(hops, name)
+  require every hop in hops { hop.is_led_to(book, origin) }
+  require from < hops.size, book.rules.has(rule), rule.makes(hops[from].name, name, book.tables)
+  claim not book.is_sound()
+
+  reached = hops.map(hop => hop.name) + [name]
+  prove every hop in hops { leads_to(book, origin, hop.name) }
+  prove every chain: Chain {
+    if chain.leads(origin, hops[from].name, book.rules, book.tables) {
+      Chain.step(chain, rule, name).leads(origin, name, book.rules, book.tables)
+    }
+  }
+
+  prove leads_to(book, origin, name)
+  prove reached.all_distinct(each => each)
+    and every each in reached { leads_to(book, origin, each) }
+  unfold meaning.give_few_names(book.rules, book.tables, max_names)
 }
 
 proof fn first_hop(hop: Hop, book: Rulebook) {

@@ -32,3 +32,17 @@ test "the longest chain that's allowed is followed to its end" {
   commands: List<Text> = ["TABLE next {chain}", `RULE step {n} {next:n} +1/3`]
   expect reached(commands, "n0").last() == "n255 *1 +85"
 }
+
+test "rules at the limit can still be followed after any removal" {
+  ring = List.filled_by(256, n => "n{n}=n{(n + 1) % 256}").join(" ")
+  commands: List<Text> = ["TABLE next {ring}", "TABLE spare a=b", `RULE step {n} {next:n}`]
+  expect reached(commands, "n0").size == 256
+
+  (removal, names_left) = each(
+    ("UNTABLE spare", 256),
+    ("UNTABLE next n255", 256),
+    ("UNTABLE next n9", 10),
+    ("UNRULE step", 1),
+  )
+  expect reached(commands + [Text(removal)], "n0").size == names_left
+}

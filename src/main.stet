@@ -17,6 +17,9 @@ data Options is cli.Cli {
   data: cli.File?,      // the folder that holds the rules and tables (data by default)
 }
 
+// So all that's ever saved is what `Rulebook.with_edit` returned.
+claim never uses saved_state.Database.change except [state.edit_rulebook]
+
 fn serve(address: net.Address) {
   has_listened = listener.serve(
     address.host,

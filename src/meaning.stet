@@ -2,8 +2,8 @@
 // judges.
 import ./conversion { Conversion }
 import ./fraction { are_equal, Fraction, Terms }
-import ./names { Name }
-import ./rule { Rule, Tables }
+import ./names { Name, Word }
+import ./rule { has_entry, Rule, Tables }
 
 // A published name, and then any number of rules, each with the name that it makes. A chain may go
 // around a circle any number of times.
@@ -75,6 +75,18 @@ pub spec fn give_few_names(rules: [Rule], tables: Tables, limit: Int) -> Bool {
   }
 }
 
+// Whether all that the first rules and tables can do, the others can too.
+pub spec fn are_part_of(
+  rules: [Rule],
+  tables: Tables,
+  more_rules: [Rule],
+  more_tables: Tables,
+) -> Bool {
+  every rule in rules { more_rules.has(rule) } and every table: Word, key: Word, value: Word {
+    if has_entry(tables, table, key, value) { has_entry(more_tables, table, key, value) }
+  }
+}
+
 // ## Lemmas
 
 pub proof fn start_of_chain(name: Name, whole: Conversion) {
@@ -115,4 +127,55 @@ pub proof fn same_values(first: Chain, second: Chain, whole: Conversion, value: 
   unfold first.converts_as(whole)
   unfold second.converts_as(whole)
   fraction.equal_in_turn(first.on(x), whole.on(x), second.on(x))
+}
+
+pub proof fn without_rules(tables: Tables) {
+  claim never_conflict([], tables), give_few_names([], tables, 1)
+
+  prove every chain: Chain {
+    if chain.keeps_to([], tables) { chain is :published(_) }
+  }
+
+  prove every from: Name, to: Name {
+    if leads_to(from, to, [], tables) { from == to }
+  }
+}
+
+pub proof fn with_less(
+  rules: [Rule],
+  tables: Tables,
+  more_rules: [Rule],
+  more_tables: Tables,
+  limit: Int,
+) {
+  require are_part_of(rules, tables, more_rules, more_tables)
+  claim if never_conflict(more_rules, more_tables) { never_conflict(rules, tables) }
+  claim if give_few_names(more_rules, more_tables, limit) { give_few_names(rules, tables, limit) }
+
+  prove every chain: Chain {
+    if chain.keeps_to(rules, tables) { chain.keeps_to(more_rules, more_tables) }
+  } by {
+    chain_stays(chain, rules, tables, more_rules, more_tables)
+  }
+
+  prove every from: Name, to: Name {
+    if leads_to(from, to, rules, tables) { leads_to(from, to, more_rules, more_tables) }
+  }
+}
+
+proof fn chain_stays(
+  chain: Chain,
+  rules: [Rule],
+  tables: Tables,
+  more_rules: [Rule],
+  more_tables: Tables,
+) {
+  require are_part_of(rules, tables, more_rules, more_tables), chain.keeps_to(rules, tables)
+  claim chain.keeps_to(more_rules, more_tables)
+
+  if chain is :step(before, rule, name) {
+    chain_stays(before, rules, tables, more_rules, more_tables)
+    unfold rule.makes(before.end(), name, tables)
+    unfold rule.makes(before.end(), name, more_tables)
+  }
 }

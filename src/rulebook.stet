@@ -1,6 +1,7 @@
 // All that the technicians have told the broker, and the edits that they can make to it.
 import server/store
-import ./conflicts
+import ./conflicts { max_names }
+import ./meaning { are_part_of, give_few_names, never_conflict }
 import ./names { Word }
 import ./refusal { refusal }
 import ./rule { Rule, Tables }
@@ -8,12 +9,26 @@ import ./rule { Rule, Tables }
 const max_rules = 1_000
 const max_table_entries = 50_000  // in all the tables together
 
-// Other modules can change one only by `with_edit`, so its rules never conflict.
+// Other modules can get one only from `new` and `with_edit`, which keep it sound. That can't be a
+// claim on the type, since the store would have to test it for every name as it loads one.
 pub type Rulebook { pub readonly rules: List<Rule> = [], pub readonly tables: Tables = Map() }
 
 pub Rulebook is store.Row
 
-pub fn Rulebook.new() -> Rulebook { Rulebook {} }
+// No reading can get two values under one name, or too many names.
+pub spec fn Rulebook.is_sound(self) -> Bool {
+  never_conflict(@rules, @tables) and give_few_names(@rules, @tables, max_names)
+}
+
+spec fn Rulebook.is_part_of(self, other: Rulebook) -> Bool {
+  are_part_of(@rules, @tables, other.rules, other.tables)
+}
+
+pub fn Rulebook.new() -> Rulebook {
+  claim result.is_sound() by { meaning.without_rules(result.tables) }
+
+  Rulebook {}
+}
 
 pub type Edit =
   | put_rule(Rule)
@@ -24,6 +39,12 @@ pub type Edit =
 
 // Returns the rulebook as it would be after an edit.
 pub fn Rulebook.with_edit(take self, change: Edit) -> Rulebook {
+  claim if succeeds and @is_sound() { result.is_sound() } by {
+    if result.is_part_of(self) {
+      meaning.with_less(result.rules, result.tables, @rules, @tables, max_names)
+    }
+  }
+
   match change {
     :put_rule(added) => @put_rule(added)
     :remove_rule(id) => @remove_rule(id)
@@ -50,6 +71,8 @@ fn Rulebook.put_rule(edit self, added: Rule) {
 }
 
 fn Rulebook.remove_rule(edit self, id: Word) {
+  claim @is_part_of(old self)
+
   position =
     @rules.find_where(each => each.id == id) else fail refusal(:missing, "there's no rule {id}")
   _ = @rules.remove(position)
@@ -70,6 +93,8 @@ fn Rulebook.put_entries(edit self, table: Word, entries: Map<Word, Word>) {
 
 // A table is removed with its last entry, so that every table shows in a listing.
 fn Rulebook.remove_entries(edit self, table: Word, keys: Set<Word>) {
+  claim @is_part_of(old self)
+
   @check_has_table(table)
   edit entries = @tables[table]
   for key in keys {
@@ -81,6 +106,8 @@ fn Rulebook.remove_entries(edit self, table: Word, keys: Set<Word>) {
 }
 
 fn Rulebook.remove_table(edit self, table: Word) {
+  claim @is_part_of(old self)
+
   @check_has_table(table)
   if @rules.first_where(each => each.tables_used().has(table)) is some(user) {
     fail refusal(:in_use, "the rule {user.id} needs the table {table}")

@@ -21,6 +21,8 @@ pub fn current_rulebook() -> Frozen<Rulebook> { database.state().rulebook }
 // Returns once the edit is on disk.
 pub fn edit_rulebook(change: Edit) {
   database.change(rules.no_caller(), (state, _) => {
+    claim if succeeds and (old state).rulebook.is_sound() { state.rulebook.is_sound() }
+
     state.rulebook = Frozen.of((copy state.rulebook.value).with_edit(change))
   })
 }

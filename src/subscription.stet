@@ -59,6 +59,32 @@ pub fn Subscription.select(self, published: Reading, hops: [Hop], book: Rulebook
   readings
 }
 
+// It doesn't matter which chain a reading comes by: its value is the exact result of every one.
+pub proof fn every_chain_agrees(
+  reading: Reading,
+  published: Reading,
+  book: Rulebook,
+  chain: Chain,
+) {
+  spec x = published.value.terms()
+
+  require book.is_sound(), reading.comes_of(published, book)
+  require chain.leads(published.name, reading.name, book.rules, book.tables)
+
+  claim reading.value.is_exactly(chain.on(x))
+
+  unfold reading.comes_of(published, book)
+  unfold meaning.never_conflict(book.rules, book.tables)
+  prove every first: Chain {
+    if first.leads(published.name, reading.name, book.rules, book.tables)
+        and reading.value.is_exactly(first.on(x)) {
+      reading.value.is_exactly(chain.on(x))
+    }
+  } by {
+    fraction.equal_in_turn(reading.value.terms(), first.on(x), chain.on(x))
+  }
+}
+
 proof fn converted_by_hop(reading: Reading, hop: Hop, published: Reading, book: Rulebook) {
   spec x = published.value.terms()
 
