@@ -1,14 +1,17 @@
 // A change of units, which multiplies a value by a scale and then adds an offset.
+import ./divisor { gcd_is_greatest }
 import ./fraction { are_equal, Fraction, product, sum, Terms }
 import ./refusal { refusal }
 
 const max_steps = 8
 
-// Two conversions are `==` exactly when they agree on every value.
 pub data Conversion { scale: Fraction, offset: Fraction }
 
+// Two conversions in lowest terms are `==` exactly when they agree on every value.
+pub spec fn Conversion.is_reduced(self) -> Bool { @scale.is_reduced() and @offset.is_reduced() }
+
 pub fn unchanged() -> Conversion {
-  claim result.changes_nothing()
+  claim result.changes_nothing() and result.is_reduced()
 
   Conversion { scale: Fraction.whole(1), offset: Fraction.whole(0) }
 }
@@ -32,12 +35,14 @@ pub spec fn Conversion.joins(self, first: Conversion, next: Conversion) -> Bool 
 
 pub fn Conversion.apply(self, value: Fraction) -> Fraction {
   claim result.is_exactly(@on(value.terms()))
+  claim if gcd_is_greatest() { result.is_reduced() }
 
   value.times(@scale).plus(@offset)
 }
 
 // Returns the one conversion that does this one and then `next`.
 pub fn Conversion.then(self, next: Conversion) -> Conversion {
+  claim if gcd_is_greatest() { result.is_reduced() }
   claim result.joins(self, next) by {
     unfold result.joins(self, next)
     prove every value: Fraction {
@@ -76,6 +81,24 @@ proof fn joining(first: Conversion, next: Conversion, joined: Conversion, x: Ter
   fraction.equal_in_turn(joined.on(x), sum(product(x, scale), offset), next.on(first.on(x)))
 }
 
+// Conversions that the conflict check takes to differ really do, on 0 or on 1.
+pub proof fn equal_if_they_agree(a: Conversion, b: Conversion) {
+  spec zero = Terms { top: 0, bottom: 1 }
+  spec one = Terms { top: 1, bottom: 1 }
+
+  require a.is_reduced(), b.is_reduced()
+  require are_equal(a.on(zero), b.on(zero)), are_equal(a.on(one), b.on(one))
+
+  claim a == b
+
+  prove are_equal(a.on(zero), a.offset.terms()) and are_equal(b.on(zero), b.offset.terms())
+  fraction.equal_in_turn(a.offset.terms(), a.on(zero), b.on(zero))
+  fraction.equal_in_turn(a.offset.terms(), b.on(zero), b.offset.terms())
+  fraction.equal_when_reduced(a.offset, b.offset)
+  fraction.equal_addends(a.scale.terms(), b.scale.terms(), a.offset.terms())
+  fraction.equal_when_reduced(a.scale, b.scale)
+}
+
 pub proof fn joining_no_change(conversion: Conversion, none_at_all: Conversion) {
   require none_at_all.changes_nothing()
   claim conversion.joins(none_at_all, conversion), conversion.joins(conversion, none_at_all)
@@ -100,6 +123,8 @@ pub fn Conversion.bit_length(self) -> Int { max(@scale.bit_length(), @offset.bit
 
 // Reads steps that are taken from left to right, such as `-32 *5/9`.
 pub fn parse(steps: [Str]) -> Conversion {
+  claim if succeeds and gcd_is_greatest() { result.is_reduced() }
+
   if steps.size > max_steps {
     fail refusal(:syntax, "a conversion has up to {max_steps} steps")
   }

@@ -1,5 +1,6 @@
 // Exact fractions of any size. Nothing here loses precision but `rounded`.
 import big { Integer }
+import ./divisor { are_coprime, gcd_is_greatest }
 import ./refusal { refusal }
 
 const max_number_size = 40  // characters, as a client writes it
@@ -8,7 +9,7 @@ const max_number_size = 40  // characters, as a client writes it
 pub const max_places = 18
 pub type Places = Int where 0 <= it <= max_places
 
-// A fraction is kept in its lowest terms, so `==` compares values.
+// Every function here returns its fraction in lowest terms, so `==` compares values.
 pub data Fraction { numerator: Integer, denominator: Integer }
   where not denominator.negative and not denominator.is_zero()
 
@@ -34,8 +35,11 @@ pub spec fn are_equal(a: Terms, b: Terms) -> Bool {
 pub spec fn Fraction.terms(self) -> Terms { Terms { top: @top(), bottom: @bottom() } }
 pub spec fn Fraction.is_exactly(self, other: Terms) -> Bool { are_equal(@terms(), other) }
 
+pub spec fn Fraction.is_reduced(self) -> Bool { are_coprime(@top(), @bottom()) }
+
 pub fn Fraction.whole(n: Int) -> Fraction {
   claim result.top() == n and result.bottom() == 1
+  claim result.is_reduced() by { divisor.coprime_to_one(n) }
 
   Fraction { numerator: Integer.from_int(n), denominator: Integer.from_int(1) }
 }
@@ -43,24 +47,33 @@ pub fn Fraction.whole(n: Int) -> Fraction {
 fn in_lowest_terms(numerator: Integer, denominator: Integer) -> Fraction {
   require not denominator.negative and not denominator.is_zero()
   claim result.is_exactly(Terms { top: numerator.value(), bottom: denominator.value() })
+  claim if gcd_is_greatest() { result.is_reduced() }
 
-  divisor = numerator.magnitude.gcd(denominator.magnitude).to_integer()
-  Fraction {
-    numerator: divide_evenly(numerator, divisor),
-    denominator: divide_evenly(denominator, divisor),
+  common = numerator.magnitude.gcd(denominator.magnitude).to_integer()
+  reduced = Fraction {
+    numerator: divide_evenly(numerator, common),
+    denominator: divide_evenly(denominator, common),
   }
+
+  proof if gcd_is_greatest() {
+    divisor.in_any_order_or_sign(common.value(), numerator.magnitude.value(), denominator.value())
+    divisor.divided_out(reduced.top(), reduced.bottom(), common.value())
+  }
+
+  reduced
 }
 
-fn divide_evenly(n: Integer, divisor: Integer) -> Integer {
-  claim result.value() * divisor.value() == n.value()
+fn divide_evenly(n: Integer, common: Integer) -> Integer {
+  claim result.value() * common.value() == n.value()
 
-  division = n.div_rem_truncated(divisor) else panic("a common divisor isn't zero")
+  division = n.div_rem_truncated(common) else panic("a common divisor isn't zero")
   if not division.remainder.is_zero() { panic("a common divisor leaves no remainder") }
   division.quotient
 }
 
 pub fn Fraction.plus(self, other: Fraction) -> Fraction {
   claim result.is_exactly(sum(@terms(), other.terms()))
+  claim if gcd_is_greatest() { result.is_reduced() }
 
   in_lowest_terms(
     @numerator.mul(other.denominator).add(other.numerator.mul(@denominator)),
@@ -70,6 +83,7 @@ pub fn Fraction.plus(self, other: Fraction) -> Fraction {
 
 pub fn Fraction.times(self, other: Fraction) -> Fraction {
   claim result.is_exactly(product(@terms(), other.terms()))
+  claim if gcd_is_greatest() { result.is_reduced() }
 
   in_lowest_terms(@numerator.mul(other.numerator), @denominator.mul(other.denominator))
 }
@@ -78,6 +92,9 @@ pub fn Fraction.times(self, other: Fraction) -> Fraction {
 pub fn Fraction.reciprocal(self) -> Fraction? {
   claim (result is none) == (@top() == 0)
   claim if result is some(inverse) { inverse.is_exactly(Terms { top: @bottom(), bottom: @top() }) }
+  claim if @is_reduced() and result is some(inverse) { inverse.is_reduced() } by {
+    divisor.in_any_order_or_sign(1, @top(), @bottom())
+  }
 
   if @numerator.is_zero() { return none }
   numerator = if @numerator.negative { @denominator.neg() } else { @denominator }
@@ -104,6 +121,17 @@ fn power_of_ten(exponent: Size) -> Integer { Integer.from_int(10).pow(exponent) 
 
 // ## Lemmas: it doesn't matter in which terms a fraction is written
 
+pub proof fn equal_when_reduced(a: Fraction, b: Fraction) {
+  require a.is_reduced(), b.is_reduced(), a.is_exactly(b.terms())
+  claim a == b
+
+  divisor.has_least_bottom(a.top(), a.bottom(), b.top(), b.bottom())
+  divisor.has_least_bottom(b.top(), b.bottom(), a.top(), a.bottom())
+  prove a.bottom() == b.bottom() and a.top() == b.top()
+  a.numerator.equals_by_value(b.numerator)
+  a.denominator.equals_by_value(b.denominator)
+}
+
 pub proof fn equal_products(x: Terms, a: Terms, b: Terms) {
   require x.bottom != 0, are_equal(a, b)
   claim are_equal(product(x, a), product(x, b))
@@ -112,6 +140,13 @@ pub proof fn equal_products(x: Terms, a: Terms, b: Terms) {
 pub proof fn equal_sums(a: Terms, b: Terms, c: Terms, d: Terms) {
   require are_equal(a, b), are_equal(c, d)
   claim are_equal(sum(a, c), sum(b, d))
+}
+
+pub proof fn equal_addends(a: Terms, b: Terms, c: Terms) {
+  require are_equal(sum(a, c), sum(b, c))
+  claim are_equal(a, b)
+
+  prove (a.top * b.bottom - b.top * a.bottom) * (c.bottom * c.bottom) == 0
 }
 
 pub proof fn equal_in_turn(a: Terms, b: Terms, c: Terms) {
@@ -143,6 +178,8 @@ proof fn cancelling(a: Terms, b: Terms, factor: Int) {
 
 // Reads a number such as `1200`, `-17.25` or `5/9`.
 pub fn parse(text: Str) -> Fraction {
+  claim if succeeds and gcd_is_greatest() { result.is_reduced() }
+
   number = if text.size <= max_number_size { parse_signed(text) } else { none }
   number else fail refusal(
     :syntax,
