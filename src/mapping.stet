@@ -196,57 +196,48 @@ fn Bindings.mapping(self, from: [Term], to: [Term]) -> Mapping {
     }
   }
 
-  source = from.map(term => @resolve(term))
-  variables = variables_in(source)
-  numbered(source, to.map(term => @resolve(term)), variables)
-}
-
-// In the order that they first appear.
-fn variables_in(pattern: [Term]) -> List<Term> {
-  claim result.size <= pattern.size and every variable in result { pattern.has(variable) }
+  var source = from.map(term => @resolve(term)), target = to.map(term => @resolve(term))
+  spec resolved = Mapping { from: source, to: target }
 
   var variables = List<Term>()
-  for term in pattern {
-    if term is :variable(_) { variables.push_unique(term) }
-  }
-
-  variables
-}
-
-fn numbered(take from: List<Term>, take to: List<Term>, variables: [Term]) -> Mapping {
-  proved require variables.size <= from.size and every variable in variables { from.has(variable) }
-
-  claim every meeting: Meeting, a: Name, b: Name {
-    if from.size <= max_parts and meeting.spells(from, a) and meeting.spells(to, b) {
-      result.covers(a, b, meeting.words)
+  for done in 0..source.size {
+    invariant source.size == from.size and variables.size <= done
+    invariant every i in done..source.size { source[i] == resolved.from[i] }
+    invariant every i in 0..done { is_renumbered(source[i], resolved.from[i], variables) }
+    invariant every number in 0..variables.size {
+      any i in 0..done { source[i] is :variable(n) and n == number }
     }
-  } by {
-    values = variables.map(term => meeting.word_for(term) else Word("unused"))
-    covered(result, a, b, meeting.words, values)
+
+    if source[done] is :word(_) { continue }
+    number = variables.find(source[done]) else variables.size
+    if number == variables.size { variables.push(source[done]) }
+    source[done] = :variable(u8(number))
   }
 
-  Mapping { from: renumber(from, variables), to: renumber(to, variables) }
-}
-
-// Gives each variable its position in `variables`.
-fn renumber(take pattern: List<Term>, variables: [Term]) -> List<Term> {
-  claim result.size == pattern.size
-  claim every i, term in pattern {
-    if term is :word(_) {
-      result[i] == term
-    } else {
-      result[i] is :variable(number)
-        and variables.get(number) == term
-        and variables.find(term) == Int(number)
-    }
-  }
-
-  for edit term in pattern {
+  for edit term in target {
     if term is :word(_) { continue }
     term = :variable(u8(variables.find(term) else panic("every variable of `to` is in `from`")))
   }
 
-  pattern
+  renumbered = Mapping { from: source, to: target }
+  prove every i, term in renumbered.to { is_renumbered(term, resolved.to[i], variables) }
+  prove every meeting: Meeting, a: Name, b: Name {
+    if from.size <= max_parts
+        and meeting.spells(resolved.from, a)
+        and meeting.spells(resolved.to, b) {
+      renumbered.covers(a, b, meeting.words)
+    }
+  } by {
+    values = variables.map(term => meeting.word_for(term) else Word("unused"))
+    covered(renumbered, a, b, meeting.words, values)
+  }
+
+  renumbered
+}
+
+// A word stays as it was, and a variable's new number is its position in `variables`.
+spec fn is_renumbered(term: Term, before: Term, variables: [Term]) -> Bool {
+  if term is :variable(number) { variables.get(number) == before } else { term == before }
 }
 
 // ## Lemmas
