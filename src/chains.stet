@@ -85,7 +85,6 @@ pub fn follow(book: Rulebook, origin: Name) -> List<Hop> {
   var from = 0
   while from < hops.size {
     invariant every i in 1..hops.size { has_true_via(hops, i, book) }
-    invariant every hop in hops { hop.is_led_to(book, origin) }
     invariant every hop in hops[..from] { is_followed(hop.name, book, hops) }
 
     for position, rule in book.rules {
@@ -132,17 +131,14 @@ proof fn one_too_many(
   claim not book.is_sound()
 
   reached = hops.map(hop => hop.name) + [name]
-  prove every hop in hops { leads_to(book, origin, hop.name) }
   prove every chain: Chain {
     if chain.leads(origin, hops[from].name, book.rules, book.tables) {
       Chain.step(chain, rule, name).leads(origin, name, book.rules, book.tables)
     }
   }
 
-  prove leads_to(book, origin, name)
   prove reached.all_distinct(each => each)
     and every each in reached { leads_to(book, origin, each) }
-  unfold meaning.give_few_names(book.rules, book.tables, max_names)
 }
 
 proof fn first_hop(hop: Hop, book: Rulebook) {
@@ -180,11 +176,6 @@ proof fn all_found(hops: [Hop], book: Rulebook, origin: Name) {
     }
   } by {
     stays_inside(chain, book, hops)
-  }
-
-  prove every hop in hops { leads_to(book, origin, hop.name) }
-  prove every name: Name {
-    if leads_to(book, origin, name) { reaches(hops, name) }
   }
 }
 

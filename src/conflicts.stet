@@ -39,11 +39,7 @@ pub fn check(rules: [Rule], tables: Tables) {
   }
 
   var search = Search { rule_ids: rules.map(rule => rule.id) }
-  for position, rule in rules {
-    invariant every added in rules[..position] { search.has_links(added, tables) }
-
-    search.add_rule(position, rule, tables)
-  }
+  for position, rule in rules { search.add_rule(position, rule, tables) }
 
   spec links = search
   search.extend_routes()
@@ -78,11 +74,7 @@ fn Search.add_rule(edit self, position: Size, rule: Rule, tables: Tables) {
   conversion = @conversions.number_of(rule.conversion)
   mappings = expansion.mappings_of(rule, tables, edit @vocabulary, edit @budget)
   spec all = mappings
-  spec start = self
-  for done, mapping in take mappings {
-    invariant @grew_from(start) and @words() == start.words()
-    invariant every each in all[..done] { has_pairs(@routes, each, conversion) }
-
+  for mapping in take mappings {
     @add(Route { mapping, conversion, rule: position, previous: none })
   }
 
@@ -161,12 +153,7 @@ fn Search.compare_routes(edit self) {
   }
 
   index = PatternIndex(@routes.size, position => both_ends(@routes[position]))
-  for done, route in @routes {
-    invariant identical(self, Search { ..old self, budget: @budget })
-    invariant every each in @routes[..done] {
-      every other in @routes { agree(each, other, @words()) }
-    }
-
+  for route in @routes {
     candidates = index.candidates(both_ends(route), edit @budget)
     prove every position, other in @routes {
       candidates.has(position) or agree(route, other, @words())
@@ -175,7 +162,6 @@ fn Search.compare_routes(edit self) {
     }
 
     for tried, position in candidates {
-      invariant identical(self, Search { ..old self, budget: @budget })
       invariant every each in candidates[..tried] {
         each < @routes.size and agree(route, @routes[each], @words())
       }

@@ -44,7 +44,6 @@ pub fn Conversion.apply(self, value: Fraction) -> Fraction {
 pub fn Conversion.then(self, next: Conversion) -> Conversion {
   claim if gcd_is_greatest() { result.is_reduced() }
   claim result.joins(self, next) by {
-    unfold result.joins(self, next)
     prove every value: Fraction {
       are_equal(result.on(value.terms()), next.on(@on(value.terms())))
     } by {
@@ -92,8 +91,6 @@ pub proof fn equal_if_they_agree(a: Conversion, b: Conversion) {
   claim a == b
 
   prove are_equal(a.on(zero), a.offset.terms()) and are_equal(b.on(zero), b.offset.terms())
-  fraction.equal_in_turn(a.offset.terms(), a.on(zero), b.on(zero))
-  fraction.equal_in_turn(a.offset.terms(), b.on(zero), b.offset.terms())
   fraction.equal_when_reduced(a.offset, b.offset)
   fraction.equal_addends(a.scale.terms(), b.scale.terms(), a.offset.terms())
   fraction.equal_when_reduced(a.scale, b.scale)
@@ -105,15 +102,9 @@ pub proof fn joining_no_change(conversion: Conversion, none_at_all: Conversion) 
 }
 
 pub proof fn equal_inputs(conversion: Conversion, a: Terms, b: Terms) {
-  spec scale = conversion.scale.terms()
-  spec offset = conversion.offset.terms()
-
   require are_equal(a, b)
 
   claim are_equal(conversion.on(a), conversion.on(b))
-
-  fraction.equal_products(scale, a, b)
-  fraction.equal_sums(product(a, scale), product(b, scale), offset, offset)
 }
 
 // The size of its longest number.

@@ -28,14 +28,6 @@ proof fn combined(n: Int, a: Int, b: Int, weights: Weights) {
 pub proof fn divided_out(a: Int, b: Int, divisor: Int) {
   require divisor != 0, is_combination(divisor, a * divisor, b * divisor)
   claim are_coprime(a, b)
-
-  unfold is_combination(divisor, a * divisor, b * divisor)
-  prove every p: Weights {
-    if divisor == a * divisor * p.first + b * divisor * p.second { are_coprime(a, b) }
-  } by {
-    prove divisor * (a * p.first + b * p.second - 1) == 0
-    combined(1, a, b, p)
-  }
 }
 
 pub proof fn in_any_order_or_sign(n: Int, a: Int, b: Int) {
@@ -65,11 +57,8 @@ pub proof fn has_least_bottom(a: Int, b: Int, c: Int, d: Int) {
   require are_coprime(a, b), b > 0, d > 0, a * d == c * b
   claim b <= d
 
-  unfold is_combination(1, a, b)
+  // This is the multiple.
   prove every p: Weights {
-    if 1 == a * p.first + b * p.second { b <= d }
-  } by {
-    prove d == (a * d) * p.first + b * d * p.second
-    prove d == b * (c * p.first + d * p.second)
+    if 1 == a * p.first + b * p.second { d == b * (c * p.first + d * p.second) }
   }
 }

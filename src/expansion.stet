@@ -233,7 +233,6 @@ fn mapping_from(from: [Term], rule: Rule, tables: Tables, edit vocabulary: Vocab
       result.covers(a, b, words)
     }
   } by {
-    unfold rule.makes(a, b, tables)
     copying(result, a, b, words)
   }
 
@@ -296,7 +295,6 @@ proof fn choosing(choices: [List<Term>], sources: [List<Term>], name: Name, word
     i => choices[i].first_where(term => can_be(term, name.parts[i], words)) else Term.variable(0)
   )
   prove is_chosen_from(choices, chosen) and stands_for(chosen, name, words)
-  prove sources.has(chosen)
 }
 
 proof fn copying(made: Mapping, a: Name, b: Name, words: [Word]) {

@@ -127,7 +127,6 @@ pub proof fn equal_when_reduced(a: Fraction, b: Fraction) {
 
   divisor.has_least_bottom(a.top(), a.bottom(), b.top(), b.bottom())
   divisor.has_least_bottom(b.top(), b.bottom(), a.top(), a.bottom())
-  prove a.bottom() == b.bottom() and a.top() == b.top()
   a.numerator.equals_by_value(b.numerator)
   a.denominator.equals_by_value(b.denominator)
 }

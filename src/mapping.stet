@@ -47,8 +47,6 @@ pub spec fn are_distinct(words: [Word]) -> Bool {
 pub fn identity(parts: Size) -> Mapping {
   claim every name: Name, words: List<Word> {
     if name.parts.size == parts <= max_parts { result.covers(name, name, words) }
-  } by {
-    covered(result, name, name, words, name.parts)
   }
 
   variables = List.filled_by(parts, position => Term.variable(u8(position)))
@@ -201,8 +199,6 @@ fn Bindings.mapping(self, from: [Term], to: [Term]) -> Mapping {
 
   var variables = List<Term>()
   for done in 0..source.size {
-    invariant source.size == from.size and variables.size <= done
-    invariant every i in done..source.size { source[i] == resolved.from[i] }
     invariant every i in 0..done { is_renumbered(source[i], resolved.from[i], variables) }
     invariant every number in 0..variables.size {
       any i in 0..done { source[i] is :variable(n) and n == number }
@@ -254,7 +250,4 @@ pub proof fn makes_one_name(mapping: Mapping, a: Name, b: Name, other: Name, wor
   require mapping.covers(a, b, words), mapping.covers(a, other, words)
 
   claim b == other
-
-  unfold mapping.covers(a, b, words)
-  unfold mapping.covers(a, other, words)
 }

@@ -107,13 +107,9 @@ pub proof fn longer_chain(
 
   claim chain.converts_as(whole)
 
-  unfold before.converts_as(first)
-  unfold whole.joins(first, rule.conversion)
-  unfold chain.converts_as(whole)
   prove every value: Fraction { are_equal(whole.on(value.terms()), chain.on(value.terms())) } by {
     x = value.terms()
     conversion.equal_inputs(rule.conversion, first.on(x), before.on(x))
-    fraction.equal_in_turn(whole.on(x), rule.conversion.on(first.on(x)), chain.on(x))
   }
 }
 
@@ -123,22 +119,6 @@ pub proof fn same_values(first: Chain, second: Chain, whole: Conversion, value: 
   require first.converts_as(whole), second.converts_as(whole)
 
   claim are_equal(first.on(x), second.on(x))
-
-  unfold first.converts_as(whole)
-  unfold second.converts_as(whole)
-  fraction.equal_in_turn(first.on(x), whole.on(x), second.on(x))
-}
-
-pub proof fn without_rules(tables: Tables) {
-  claim never_conflict([], tables), give_few_names([], tables, 1)
-
-  prove every chain: Chain {
-    if chain.keeps_to([], tables) { chain is :published(_) }
-  }
-
-  prove every from: Name, to: Name {
-    if leads_to(from, to, [], tables) { from == to }
-  }
 }
 
 pub proof fn with_less(
@@ -157,10 +137,6 @@ pub proof fn with_less(
   } by {
     chain_stays(chain, rules, tables, more_rules, more_tables)
   }
-
-  prove every from: Name, to: Name {
-    if leads_to(from, to, rules, tables) { leads_to(from, to, more_rules, more_tables) }
-  }
 }
 
 proof fn chain_stays(
@@ -175,7 +151,5 @@ proof fn chain_stays(
 
   if chain is :step(before, rule, name) {
     chain_stays(before, rules, tables, more_rules, more_tables)
-    unfold rule.makes(before.end(), name, tables)
-    unfold rule.makes(before.end(), name, more_tables)
   }
 }

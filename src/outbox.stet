@@ -106,7 +106,6 @@ pub fn Outbox.deliver(
     readings = subscription.select(published, hops, book)
     spec before = self
     for added, reading in readings {
-      invariant @got_only(old self, own, published, book)
       invariant every other: Subscription, name: Name {
         @copies(other, name) - before.copies(other, name)
           == if other == subscription {

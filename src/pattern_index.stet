@@ -138,11 +138,6 @@ fn search(entries: [Entry], key: [Int], depth: Size, edit found: List<Size>, edi
   } else if key[depth] == wildcard {
     var rest = entries
     while not rest.is_empty() {
-      invariant rest.size <= entries.size and rest == entries[entries.size - rest.size..]
-      invariant is_branch(rest, depth)
-      invariant has_found(found, entries[..entries.size - rest.size], key)
-      invariant every position in old found { found.has(position) }
-
       branch = first_branch(rest, depth)
       search(branch, key, depth + 1, edit found, edit budget)
       rest = rest[branch.size..]
@@ -222,10 +217,6 @@ fn most_that_fit(entries: [Entry], depth: Size) -> Size {
     spec done = entries[..entries.size - rest.size]
 
     invariant wildcards.size + rest.size <= entries.size and entries == done + rest
-    invariant divides(rest, depth)
-    invariant every later in rest {
-      later.key[depth] > wildcard and every entry in done { entry.key[depth] < later.key[depth] }
-    }
 
     invariant every name: List<Int> { fit_count(done[wildcards.size..], name) <= most_for_a_word }
 
@@ -255,9 +246,6 @@ proof fn symbols_rise(entries: [Entry], depth: Int) {
   require divides(entries, depth)
   claim every j in 0..entries.size {
     every i in 0..j { entries[i].key[depth] <= entries[j].key[depth] }
-  } by {
-    unfold in_order(entries[i].key, entries[j].key)
-    prove agree_before(depth, entries[i].key, entries[j].key)
   }
 }
 

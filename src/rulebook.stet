@@ -25,7 +25,7 @@ spec fn Rulebook.is_part_of(self, other: Rulebook) -> Bool {
 }
 
 pub fn Rulebook.new() -> Rulebook {
-  claim result.is_sound() by { meaning.without_rules(result.tables) }
+  claim result.is_sound()
 
   Rulebook {}
 }

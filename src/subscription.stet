@@ -43,7 +43,6 @@ pub fn Subscription.select(self, published: Reading, hops: [Hop], book: Rulebook
 
   var readings = List<Reading>()
   for done, hop in hops {
-    invariant every reading in readings { reading.comes_of(published, book) }
     invariant every name: Name {
       readings.count(reading => reading.name == name)
         == if @filter.asks_for(name) and reaches(hops[..done], name) { 1 } else { 0 }
@@ -72,17 +71,6 @@ pub proof fn every_chain_agrees(
   require chain.leads(published.name, reading.name, book.rules, book.tables)
 
   claim reading.value.is_exactly(chain.on(x))
-
-  unfold reading.comes_of(published, book)
-  unfold meaning.never_conflict(book.rules, book.tables)
-  prove every first: Chain {
-    if first.leads(published.name, reading.name, book.rules, book.tables)
-        and reading.value.is_exactly(first.on(x)) {
-      reading.value.is_exactly(chain.on(x))
-    }
-  } by {
-    fraction.equal_in_turn(reading.value.terms(), first.on(x), chain.on(x))
-  }
 }
 
 proof fn converted_by_hop(reading: Reading, hop: Hop, published: Reading, book: Rulebook) {
@@ -92,15 +80,6 @@ proof fn converted_by_hop(reading: Reading, hop: Hop, published: Reading, book: 
   require reading.name == hop.name, reading.value.is_exactly(hop.conversion.on(x))
 
   claim reading.comes_of(published, book)
-
-  unfold hop.is_led_to(book, published.name)
-  unfold reading.comes_of(published, book)
-  prove every chain: Chain {
-    if chain.converts_as(hop.conversion) { reading.value.is_exactly(chain.on(x)) }
-  } by {
-    unfold chain.converts_as(hop.conversion)
-    fraction.equal_in_turn(reading.value.terms(), hop.conversion.on(x), chain.on(x))
-  }
 }
 
 // This is the only place where a value is rounded.

@@ -93,8 +93,6 @@ proof fn pairs_have_routes(
   require has_pairs(routes, wanted, conversion), wanted.covers(a, b, words)
 
   claim has_route(routes, a, b, conversion, words)
-
-  if wanted.from == wanted.to { unfold wanted.covers(a, b, words) }
 }
 
 proof fn links_stay(earlier: Search, later: Search, rule: Rule, tables: Tables) {
@@ -136,8 +134,6 @@ proof fn ends_fit(route: Route, a: Name, b: Name, words: [Word]) {
   require are_distinct(words), route.mapping.covers(a, b, words)
   claim a.parts.size <= names.max_parts
   claim fits(numbers_of(a, words), route.mapping.from), fits(numbers_of(b, words), route.mapping.to)
-
-  unfold route.mapping.covers(a, b, words)
 }
 
 proof fn never_meet(search: Search, position: Size, link: Size) {
@@ -153,6 +149,7 @@ proof fn never_meet(search: Search, position: Size, link: Size) {
     not (search.routes[position].mapping.covers(a, b, search.words())
       and search.routes[link].mapping.covers(b, c, search.words()))
   } by {
+    // b would fit both patterns.
     ends_fit(search.routes[position], a, b, search.words())
     ends_fit(search.routes[link], b, c, search.words())
   }
@@ -170,11 +167,11 @@ proof fn never_overlap(route: Route, other: Route, words: [Word]) {
   prove every a: Name, b: Name {
     not (route.mapping.covers(a, b, words) and other.mapping.covers(a, b, words))
   } by {
+    // The pair would fit both patterns.
     ends_fit(route, a, b, words)
     ends_fit(other, a, b, words)
     both = numbers_of(a, words) + numbers_of(b, words)
     prove fits(both, route.mapping.from + route.mapping.to)
-    prove fits(both, other.mapping.from + other.mapping.to)
   }
 }
 
@@ -209,10 +206,6 @@ proof fn chain_has_route(
   if chain is :step(before, rule, name) {
     chain_has_route(search, links, before, rules, tables)
     unfold links.has_links(rule, tables)
-    prove any link in 0..all.size {
-      all[link] == rule.conversion
-        and has_route(links.routes, before.end(), name, link, search.words())
-    }
 
     prove every first in 0..all.size {
       every link in 0..all.size {
@@ -231,8 +224,8 @@ proof fn chain_has_route(
       }
     }
   } else {
+    // The induction starts from the chain of no rules.
     meaning.start_of_chain(chain.origin(), all[no_change])
-    prove search.has_route_for(chain, no_change)
   }
 }
 
@@ -256,12 +249,11 @@ proof fn routes_join(
     is_join(all, first, link, joined) and has_route(search.routes, a, c, joined, words)
   }
 
+  // Either of the two may be the chain of no rules, which leaves the other as it is.
   if a == b and first == no_change {
     conversion.joining_no_change(all[link], all[no_change])
-    prove is_join(all, first, link, link)
   } else if b == c and link == no_change {
     conversion.joining_no_change(all[first], all[no_change])
-    prove is_join(all, first, link, first)
   } else {
     position = search.routes.find_where(
       route => route.conversion == first and route.mapping.covers(a, b, words)
@@ -362,7 +354,6 @@ proof fn name_has_route(
   require search.is_complete(links, rules, tables), leads_to(origin, name, rules, tables)
   claim name == origin or route_to(name, origin, search.routes, search.words()) >= 0
 
-  unfold leads_to(origin, name, rules, tables)
   prove every chain: Chain {
     if chain.leads(origin, name, rules, tables) {
       name == origin or route_to(name, origin, search.routes, search.words()) >= 0
