@@ -26,7 +26,9 @@ SPEC.md is a short brief, so these were decided here. The owner may want to deci
 ## Other rules
 - A reading is also delivered under the name that it was published with, and to its own publisher.
 - Last readings are kept as published, and a new subscription gets them by the rules as they are then.
-- A change to the rules applies to existing subscriptions from the next reading on. It replays nothing.
+- A change to the rules applies once it's on disk, to existing subscriptions too, from the next reading
+  on. It replays nothing, and doesn't alter last readings that are already being sent.
+- A client that's being sent something and reads none of it for a minute is disconnected, with no `BYE`.
 - Where several published names lead to one name, the newest reading is that name's last. `FORGET`
   takes a published name, and an older reading from another one then shows again.
 - When there's no room to keep a reading under a new name, `PUB` is refused and nothing is delivered.

@@ -264,6 +264,19 @@ test "a subscriber that stops reading or leaves doesn't hold up the others" {
   })
 }
 
+test "a subscriber that reads nothing for a minute is dropped, with no gap in what it got" {
+  with_server(() => {
+    expect send("stalled", "SUB s # 0") == ["OK"]
+    name = "x".repeat(64) + "/{"y".repeat(64)}".repeat(15)
+    for n in 0..200 { set_up(["PUB {name} {n}"]) }
+    wait(61s)
+
+    reply = write_bytes("stalled", "", 2s)
+    everything = List.filled_by(200, n => "MSG s {name} {n}\n").join("")
+    expect reply.is_closed() and everything.bytes.starts_with(reply.bytes())
+  })
+}
+
 test "a silent client is dropped after an hour, unless it has subscribed" {
   with_server(() => {
     expect send("silent", "PING") == ["OK"] and send("listener", "SUB s x") == ["OK"]
