@@ -81,16 +81,18 @@ pub fn Hub.subscribe(
   added: Subscription,
   memory: Memory,
 ) -> List<Frozen<Retained>> {
-  claim if succeeds {
-    @subscriptions_of(client) == (old self).subscriptions_of(client) + [added]
-  }
-
+  spec before = (old self).subscriptions_of(client)
+  claim if succeeds { @subscriptions_of(client) == before + [added] }
   claim @leaves_others_alone(client, old self)
 
-  // An id is never taken twice.
-  claim if (old self).subscriptions_of(client).any(each => each.id == added.id) { fails }
+  // It's refused just when its id is taken or there's no room.
+  claim fails
+    == (before.any(each => each.id == added.id)
+      or before.size >= max_subscriptions
+      or memory is :short)
 
   // It gets each last reading, and nothing else.
+  claim identical(@retained, old @retained)
   claim every name: Name {
     if succeeds and @retained.get(name) is some(kept) { result.has(kept) }
   }
