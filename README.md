@@ -95,19 +95,48 @@ both directions between three generations fit some 25,000 probes. Each edit chec
 rules and tables, so put many entries on one `TABLE` line.
 
 ## What's proved
-These take as given what one rule makes of one name, which is only tested.
-- Following the rules from a name gives no name twice, even in circles. It finds every name that the
-  rules lead to, and no other. It always ends, because the limit of 256 names is checked on every call.
-- Of those names, the ones that are picked for a subscription are exactly those that match its filter,
-  once each. While last readings are replayed, no name is picked twice, and no matching one is left out.
-- Adding, multiplying, applying a conversion and joining two conversions are exact, and a picked
-  name's value is the exact result of the first chain that reaches it.
+The proofs start from requests that have been parsed, and from the meaning of a rule and of a chain
+in src/rule.stet and src/meaning.stet. They cover the calls that return, and rely on the claims of
+Stet's libraries.
+
+**Rules**
+- A rule makes exactly the name that its source, its target and the tables call for, or else none.
+- Under rules that were accepted, any two chains from one name to another give the same value, for
+  every name and value. That holds for an empty rulebook and after every edit, removals included.
+- Under those rules, no reading has over 256 names, so following them never stops at that limit.
+- Following the rules always ends, even in circles. It finds every name that a chain leads to, once
+  each, and no other.
+
+**Values**
+- A value that's picked for a subscription is the exact result of every chain that leads to its name.
 - Rounding is never off by more than half of the last place, and a tie goes away from zero.
+- Fractions that are read or worked out are in lowest terms, and two conversions in lowest terms
+  count as different only if they differ on some value. The first part takes as given that the
+  library's greatest common divisor is right, which is only tested. Refusing conflicts needs neither.
+
+**Delivery**
+- A `PUB` queues its reading for each client's own subscriptions, under every matching name and no
+  other, behind what was queued before. Serving a client queues it once under each. The exception is
+  a client that has overflowed its backlog, for which nothing more is ever queued.
+- A `PUB` becomes the newest reading of its published name, and leaves the others alone. The hub
+  refuses one only for lack of room for a new name.
+- A `SUB` is handed all the last readings. Its replay picks each matching name once and no other,
+  with the exact value of the newest reading that leads there.
+- One client's `SUB` or `UNSUB` doesn't change another's subscriptions.
+
+Three facts that these need are checked on every call, and a request that broke one would panic:
+that a rule's source has at most 16 parts, that a chain's target uses only parts that its source
+captured, and that reducing a fraction leaves no remainder.
 
 ## What's only tested
-- That conflicts are refused, and nothing else is called one, so that every chain gives the same value
-  as the first. This is compared with a plain model that tries every name of a small world.
-- That what's picked reaches the right client, in order, with no gap or repeat between last and live
-  readings, and that the newest reading is the last one.
-- Reading requests, writing numbers, traces and the limits.
-- That a confirmed edit survives a crash or a power failure, and a refused one changes nothing.
+- That nothing but a conflict is refused as one, and that an accepted edit does what it asked for.
+  This is compared with a plain model that tries every name of a small world, which has two tables,
+  names of up to four parts, and fractions such as 5/9.
+- That a `PUB` serves each client only once, and that a queue's lines come out in order. Both are up
+  to the library's tables and queues, and are compared with plain lists.
+- Everything between the hub and the socket: that a client is woken and sent its lines, that there's
+  no gap or repeat between last and live readings, and when a slow client is disconnected.
+- That a `PUB` or a `SUB` which overlaps an edit follows either the old rules or the new ones.
+- Reading requests and rules, writing names and numbers, traces and the other limits.
+- That a confirmed edit survives a crash or a power failure, and a refused one changes nothing. Rules
+  that are loaded at a restart aren't checked again.
