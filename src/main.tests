@@ -2,7 +2,7 @@
 import random
 import tasks
 import server/scenarios {
-  checkpoint, close, power_loss, send_sigterm, set_disk_fault, start, wait, write_bytes,
+  checkpoint, close, kill, power_loss, send_sigterm, set_disk_fault, start, wait, write_bytes,
 }
 import ./model { Model, pick, Ratio, ratio }
 
@@ -117,6 +117,21 @@ test "whatever fails, a rule is the old one or the new one, and a confirmed edit
     was_saved = listing == ["RULE a x z *3", "OK"]
     was_dropped = listing == ["RULE a x y *2", "OK"]
     expect was_saved or (was_dropped and reply != ["OK"])
+  })
+}
+
+test "after BYE storage, the listing says whether the edit will be there after a restart" {
+  with_server(() => {
+    set_up(["RULE a x y *2"])
+    set_disk_fault(each(:full, :error))
+    expect send("writer", "RULE a x z *3") == ["BYE storage"]
+    set_disk_fault(:ok)
+
+    listing = send("reader", "RULES")
+    expect listing == ["RULE a x y *2", "OK"] or listing == ["RULE a x z *3", "OK"]
+    kill()
+    start([])
+    expect send("later", "RULES") == listing
   })
 }
 
