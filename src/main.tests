@@ -448,6 +448,13 @@ test "an edit isn't used until it's on disk, and readings don't wait for it" {
   })
 }
 
+test "replies that are ready don't wait for an edit that was sent behind them" {
+  with_server(() => {
+    set_disk_fault(:slow(20s))
+    expect send("a", "SUB s x\nPUB x 1\nRULE r a b") == ["OK", "OK", "MSG s x 1.00"]
+  })
+}
+
 // ## The whole broker against the model
 
 // What the model says that a subscription to `filter` gets of one reading. The filter is `#`, or
