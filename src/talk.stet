@@ -93,6 +93,11 @@ fn answer(edit connection: listener.Connection, client: ClientId, line: Str) -> 
 
 // Carries out a request, and sends the lines that come before its OK.
 fn run(edit connection: listener.Connection, client: ClientId, request: Request) {
+  // The listener holds output back while more requests are waiting. It has to go out before an edit
+  // or a replay, which may take seconds.
+  claim before state.edit_rulebook(_) { listener.Connection.flush returned _ }
+  claim before Replay.next(_) { listener.Connection.flush returned _ }
+
   match request {
     :publish(reading) => publish(reading)
     :forget(name) => shared_state.change(Shared, (hub, _) => hub.forget(name))
