@@ -14,6 +14,7 @@ import ./protocol { Request }
 import ./refusal { Refusal }
 import ./replay { Replay }
 import ./reports
+import ./rulebook { Edit }
 import ./state
 import ./subscription { Reading, Subscription }
 
@@ -104,7 +105,7 @@ fn run(edit connection: listener.Connection, client: ClientId, request: Request)
     :subscribe(subscription) => subscribe(edit connection, client, subscription)
     :unsubscribe(id) => unsubscribe(edit connection, client, id)
     :ping => {}
-    :edit_rulebook(change) => state.edit_rulebook(change)
+    :edit_rulebook(change) => edit_rulebook(edit connection, change)
     :list_rules => connection.send(reports.rules(state.current_rulebook().value))
     :list_tables => connection.send(reports.tables(state.current_rulebook().value))
     :trace(name, value) => send_trace(edit connection, name, value)
@@ -123,6 +124,7 @@ fn publish(reading: Reading) {
 
 // Readings that are published during the replay wait in the outbox, and so come after it.
 fn subscribe(edit connection: listener.Connection, client: ClientId, subscription: Subscription) {
+  connection.flush()
   book = state.current_rulebook()
   memory = memory_now()
   retained = shared_state.change(Shared, (hub, _) => hub.subscribe(client, subscription, memory))
@@ -146,6 +148,11 @@ fn unsubscribe(edit connection: listener.Connection, client: ClientId, id: Word)
 
   // What's waiting goes out first, so that nothing comes for this subscription after the OK.
   send_mail(edit connection, client)
+}
+
+fn edit_rulebook(edit connection: listener.Connection, change: Edit) {
+  connection.flush()
+  state.edit_rulebook(change)
 }
 
 fn send_trace(edit connection: listener.Connection, name: Name, value: Fraction?) {
