@@ -14,6 +14,7 @@ from concurrent.futures import ThreadPoolExecutor
 from fractions import Fraction
 
 ADDRESS = ("127.0.0.1", int(os.environ["PORT"]))
+NO_MEMORY = "ERR full the broker is short of memory"
 
 
 class Client:
@@ -183,12 +184,23 @@ def short_memory(folder):
 
         replies = (client.ask(f"PUB {prefix}/{n} 0") for n in range(100_000))
         refusal = next(reply for reply in replies if reply != ["OK"])
-        assert refusal == ["ERR full the broker is short of memory"]
+        assert refusal == [NO_MEMORY]
         client.do([f"PUB {prefix}/known 0"])
+
+
+def an_edit_without_memory(folder):
+    parts = ["{p%d}" % n for n in range(16)]
+    with broker(folder, STET_MEMORY="64M") as client, timed("a check that runs out of memory"):
+        turn = f"RULE turn {'/'.join(parts)} {'/'.join(parts[1:] + parts[:1])}"
+        client.do([turn])
+        reply = client.ask(f"RULE swap {'/'.join(parts)} {'/'.join(parts[1::-1] + parts[2:])}")
+        assert reply == [NO_MEMORY]
+        assert client.ask("RULES") == [turn, "OK"]
 
 
 PARTS = [
     a_large_plant, a_full_rulebook, tangled_rules, many_clients, a_stalled_subscriber, short_memory,
+    an_edit_without_memory,
 ]
 for part in PARTS:
     with tempfile.TemporaryDirectory(dir=".") as folder:
