@@ -198,9 +198,46 @@ def an_edit_without_memory(folder):
         assert client.ask("RULES") == [turn, "OK"]
 
 
+def edits_as_memory_fills(folder):
+    prefix = "/".join(["x" * 64] * 15)
+    # Each edit, and a line that the listings gain or lose by it.
+    edits = [
+        ("TABLE spare a=b c=d", "TABLE spare a=b"),
+        ("RULE r in/{k} out/{t:k}", "RULE r in/{k} out/{t:k}"),
+        ("UNRULE r", "RULE r in/{k} out/{t:k}"),
+        ("UNTABLE spare a", "TABLE spare a=b"),
+        ("UNTABLE spare", "TABLE spare c=d"),
+    ]
+
+    def listings():
+        return set(client.ask("RULES") + client.ask("TABLES"))
+
+    def try_edits():
+        """Returns an edit that was refused, or none. Each has to do all that it says or nothing."""
+        for edit, line in edits:
+            before = listings()
+            reply = client.ask(edit)
+            if reply != ["OK"]:
+                assert (reply, listings()) == ([NO_MEMORY], before), (edit, reply)
+                return edit
+            assert (line in listings()) != (line in before), edit
+
+    with broker(folder, STET_MEMORY="64M") as client, timed("every kind of edit as memory fills"):
+        client.fill_table("t", ((f"k{n}", f"v{n}") for n in range(15_000)))
+        kept = []
+        for batch in batches(range(40_000), 2_000):
+            if refused := try_edits():
+                break
+            kept += [n for n in batch if client.ask(f"PUB {prefix}/{n} 0") == ["OK"]]
+
+        assert kept and refused
+        client.do(f"FORGET {prefix}/{n}" for n in kept)
+        client.do([refused])
+
+
 PARTS = [
     a_large_plant, a_full_rulebook, tangled_rules, many_clients, a_stalled_subscriber, short_memory,
-    an_edit_without_memory,
+    an_edit_without_memory, edits_as_memory_fills,
 ]
 for part in PARTS:
     with tempfile.TemporaryDirectory(dir=".") as folder:
