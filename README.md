@@ -94,6 +94,10 @@ over 250,000 chains. A chain counts once for each combination of keys that it lo
 both directions between three generations fit some 25,000 probes. Each edit checks and saves all the
 rules and tables, so put many entries on one `TABLE` line.
 
+The broker may use all of the machine's memory, or as much as `STET_MEMORY` says, such as `512M`. When
+that runs short, it refuses a new name or subscription as `full`. So it does any edit that it has no
+room to check and save, even a removal, and `FORGET` then makes room.
+
 ## What's proved
 The proofs start from requests that have been parsed, and from the meaning of a rule and of a chain
 in src/rule.stet and src/meaning.stet. They cover the calls that return, and rely on the claims of

@@ -6,7 +6,7 @@ import tasks
 import ./chains
 import ./names { Name, Word }
 import ./outbox { Outbox }
-import ./refusal { refusal }
+import ./refusal { refusal, short_of_memory }
 import ./replay { Retained }
 import ./rulebook { Rulebook }
 import ./subscription { Reading, Subscription }
@@ -24,7 +24,7 @@ table max_backlog(memory: Memory) -> Size {
 pub type Memory = ample | short
 
 fn check_room(memory: Memory) {
-  if memory is :short { fail refusal(:full, "the broker is short of memory") }
+  if memory is :short { fail short_of_memory() }
 }
 
 pub type ClientId = distinct Int

@@ -13,4 +13,6 @@ pub data Refusal { reason: Reason, detail: Text }
 
 pub fn refusal(reason: Reason, detail: Str) -> Refusal { Refusal { reason, detail } }
 
+pub fn short_of_memory() -> Refusal { refusal(:full, "the broker is short of memory") }
+
 pub fn Refusal.line(self) -> Text { "ERR {@reason.name} {@detail}\n" }

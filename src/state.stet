@@ -1,7 +1,9 @@
 // What the broker saves, which is the rulebook.
+import tasks
 import server/rules
 import server/saved_state
 import server/store
+import ./refusal { short_of_memory }
 import ./rulebook { Edit, Rulebook }
 
 // The rulebook is one value and not a table of rows. Edits are rare, while every reading needs all
@@ -18,11 +20,14 @@ pub const database = saved_state.Database<State>.new()
 
 pub fn current_rulebook() -> Frozen<Rulebook> { database.state().rulebook }
 
-// Returns once the edit is on disk.
+// Returns once the edit is on disk. It copies and checks the whole rulebook, which may take more
+// memory than is left, so it's isolated to keep that from ending the caller's task.
 pub fn edit_rulebook(change: Edit) {
-  database.change(rules.no_caller(), (state, _) => {
+  tasks.isolated(() => database.change(rules.no_caller(), (state, _) => {
     claim if succeeds and (old state).rulebook.is_sound() { state.rulebook.is_sound() }
 
     state.rulebook = Frozen.of((copy state.rulebook.value).with_edit(change))
-  })
+  })) catch tasks.StopReport { reason: :memory, had_side_effect: false, .. } {
+    fail short_of_memory()
+  }
 }

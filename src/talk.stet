@@ -80,8 +80,8 @@ fn answer(edit connection: listener.Connection, client: ClientId, line: Str) -> 
         // The client may be speaking another protocol, so its later lines mustn't be run.
         return if refused.reason is :unknown { :hang_up } else { :carry_on }
       }
-      error.Error(failure) => {
-        Log.line("can't save the rulebook: {failure}")
+      error.Error(_) | tasks.StopReport(_) => {
+        Log.line("can't save the rulebook: {e}")
         connection.send("BYE storage\n")
         return :hang_up
       }
