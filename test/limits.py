@@ -174,6 +174,17 @@ def a_stalled_subscriber(folder):
         assert messages == [f"MSG s {name} {n}" for n in range(len(messages))]
 
 
+def many_subscriptions(folder):
+    name = "/".join(["x" * 64] * 16)
+    with broker(folder, STET_MEMORY="64M") as client, timed("80 MB of lines from one reading"):
+        tools = [Client() for _ in range(80)]
+        for tool in tools:
+            tool.do(f"SUB s{n} # 0" for n in range(1_000))
+        client.do([f"PUB {name} 1"])
+        for tool in tools:
+            assert tool.ask("PING") == [f"MSG s{n} {name} 1" for n in range(1_000)] + ["OK"]
+
+
 def short_memory(folder):
     prefix = "/".join(["x" * 64] * 15)
     with broker(folder, STET_MEMORY="256M") as client, timed("running short of memory"):
@@ -237,7 +248,7 @@ def edits_as_memory_fills(folder):
 
 PARTS = [
     a_large_plant, a_full_rulebook, tangled_rules, many_clients, a_stalled_subscriber, short_memory,
-    an_edit_without_memory, edits_as_memory_fills,
+    many_subscriptions, an_edit_without_memory, edits_as_memory_fills,
 ]
 for part in PARTS:
     with tempfile.TemporaryDirectory(dir=".") as folder:
