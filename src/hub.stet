@@ -154,6 +154,9 @@ pub fn Hub.publish(edit self, edit tx: Tx, book: Rulebook, published: Reading, m
   claim identical(@subscriptions, old @subscriptions)
   claim if succeeds { @keeps_as_newest(published, old self) }
 
+  // Everyone waits for a change, so writing lines is left to the tasks that send them.
+  claim Subscription.line never called
+
   // It's only refused for lack of room for a new name.
   claim if fails {
     not (old @retained).has(published.name) and (old self).is_full(memory)

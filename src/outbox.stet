@@ -90,6 +90,10 @@ pub fn Outbox.deliver(
 
   claim @got_only(old self, own, published, book), @got_all(old self, own, published, book)
 
+  // The publisher doesn't pay for a client's subscriptions: however many there are, the queue grows
+  // by no more than the reading has names.
+  claim @lines.size() <= (old @lines).size() + hops.size
+
   // Nothing is queued twice.
   claim every subscription: Subscription, name: Name {
     @copies(subscription, name) - (old self).copies(subscription, name)
