@@ -87,6 +87,8 @@ one of these if it can.
 ## Limits
 A name has up to 16 parts of 64 characters, a number 40 characters, and a rule 8 steps. There can be
 1,000 rules, 50,000 table entries, 100,000 published names and 1,000 subscriptions for each client.
+In how far a client is behind, each name of a reading counts as its length and 12 bytes, however many
+of the client's subscriptions match it.
 
 An edit is refused as `too_complex` if a reading might get over 256 names, if a chain's conversion
 would need numbers of over 1,024 bits, or if the check would take more than a few seconds or find
@@ -122,11 +124,14 @@ Stet's libraries.
 - A `PUB` queues its reading for each client's own subscriptions, under every matching name and no
   other, behind what was queued before. Serving a client queues it once under each. The exception is
   a client that has overflowed its backlog, for which nothing more is ever queued.
+- A `PUB` writes no lines itself, and serving a client queues no more items than the reading has
+  names, however many subscriptions the client has.
 - A `PUB` becomes the newest reading of its published name, and leaves the others alone. The hub
   refuses one only for lack of room for a new name.
 - A `SUB` is handed all the last readings. Its replay picks each matching name once and no other,
   with the exact value of the newest reading that leads there.
 - One client's `SUB` or `UNSUB` doesn't change another's subscriptions.
+- A connection's output is flushed before its edit or its replay begins.
 
 Three facts that these need are checked on every call, and a request that broke one would panic:
 that a rule's source has at most 16 parts, that a chain's target uses only parts that its source
@@ -136,7 +141,7 @@ captured, and that reducing a fraction leaves no remainder.
 - That nothing but a conflict is refused as one, and that an accepted edit does what it asked for.
   This is compared with a plain model that tries every name of a small world, which has two tables,
   names of up to four parts, and fractions such as 5/9.
-- That a `PUB` serves each client only once, and that a queue's lines come out in order. Both are up
+- That a `PUB` serves each client only once, and that a queue's items come out in order. Both are up
   to the library's tables and queues, and are compared with plain lists.
 - Everything between the hub and the socket: that a client is woken and sent its lines, that there's
   no gap or repeat between last and live readings, and when a slow client is disconnected.

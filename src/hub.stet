@@ -1,11 +1,10 @@
 // What the connections share in memory: the last readings, each client's subscriptions, and the
-// lines that it has yet to be sent. Only a client's own task writes to its socket, so a slow one
+// mail that it has yet to be sent. Only a client's own task writes to its socket, so a slow one
 // delays nobody else.
 import shared_state { SharedState, Table, Tx, Visitor }
 import tasks
-import ./chains
 import ./names { Name, Word }
-import ./outbox { Outbox }
+import ./outbox { is_any_wanted, Mail, Outbox }
 import ./refusal { refusal, short_of_memory }
 import ./replay { Retained }
 import ./rulebook { Rulebook }
@@ -32,7 +31,7 @@ pub type ClientId = distinct Int
 pub shared port Shared = SharedState<Hub>
 
 pub type Hub {
-  subscriptions: Table<ClientId, List<Subscription>> = Table(),
+  subscriptions: Table<ClientId, Frozen<List<Subscription>>> = Table(),
   outboxes: Table<ClientId, Outbox> = Table(),
   retained: Table<Name, Frozen<Retained>> = Table(),  // by the name that was published
   clients_so_far: Int = 0,
@@ -52,7 +51,7 @@ pub fn new() -> SharedState<Hub> { shared_state.new(Hub {}, Hub.visit_tables) }
 // ## Clients
 
 spec fn Hub.subscriptions_of(self, client: ClientId) -> [Subscription] {
-  if @subscriptions.get(client) is some(own) { own } else { [] }
+  if @subscriptions.get(client) is some(own) { own.value } else { [] }
 }
 
 spec fn Hub.leaves_others_alone(self, client: ClientId, earlier: Hub) -> Bool {
@@ -103,7 +102,7 @@ pub fn Hub.subscribe(
     }
   }
 
-  edit own = @subscriptions.get_or_insert(client, [])
+  edit own = @subscriptions.get_or_insert(client, Frozen.of([]))
   if own.any(each => each.id == added.id) {
     fail refusal(:in_use, "you have a subscription {added.id} already")
   }
@@ -113,7 +112,7 @@ pub fn Hub.subscribe(
   }
 
   check_room(memory)
-  own.push(added)
+  own.edit_value(list => list.push(added))
 
   var last_readings = List<Frozen<Retained>>()
   spec var seen: List<Name> = []
@@ -142,10 +141,10 @@ pub fn Hub.unsubscribe(edit self, client: ClientId, id: Word) {
 
   claim @leaves_others_alone(client, old self)
 
-  edit own = @subscriptions.get_or_insert(client, [])
+  edit own = @subscriptions.get_or_insert(client, Frozen.of([]))
   position = own.find_where(each => each.id == id)
     else fail refusal(:missing, "you have no subscription {id}")
-  _ = own.remove(position)
+  _ = own.edit_value(list => list.remove(position))
 }
 
 // ## Publishing
@@ -173,7 +172,7 @@ pub fn Hub.publish(edit self, edit tx: Tx, book: Rulebook, published: Reading, m
   }
 
   @retain(published, memory)
-  hops = chains.follow(book, published.name)
+  readings = published.under_each_name(book)
   spec var served: List<ClientId> = []
   @subscriptions.each((client, own) => {
     invariant every each: ClientId {
@@ -186,8 +185,8 @@ pub fn Hub.publish(edit self, edit tx: Tx, book: Rulebook, published: Reading, m
     }
 
     // To edit an outbox copies it, so the others are left alone.
-    if own.any(each => hops.any(hop => each.filter.matches(hop.name))) {
-      @outboxes.at_to_edit(client).deliver(own, published, hops, book, max_backlog(memory))
+    if is_any_wanted(readings, own.value) {
+      @outboxes.at_to_edit(client).deliver(own, published, readings, book, max_backlog(memory))
       tx.wake_all(mail_signal(client))
     }
 
@@ -249,7 +248,8 @@ pub fn mail_signal(client: ClientId) -> tasks.Notify { mail_added.derive(Int(cli
 
 pub fn Hub.mail_size(self, client: ClientId) -> Size { @outboxes.at(client).size }
 
-// Whether a client lost a line, and has been given all those before it. Its connection has to end.
+// Whether a client lost a reading, and has been given all those before it. Its connection has to
+// end.
 pub fn Hub.is_cut_off(self, client: ClientId) -> Bool {
   @outboxes.at(client).has_overflowed and @mail_size(client) == 0
 }
@@ -258,7 +258,7 @@ pub fn Hub.needs_attention(self, client: ClientId) -> Bool {
   @mail_size(client) > 0 or @is_cut_off(client)
 }
 
-// Takes whole lines, until it has `wanted` bytes or there are no more.
-pub fn Hub.take_mail(edit self, client: ClientId, wanted: Size) -> Text {
-  @outboxes.at_to_edit(client).take_lines(wanted)
+// Takes the oldest mail, until its size comes to `wanted` or there's no more.
+pub fn Hub.take_mail(edit self, client: ClientId, wanted: Size) -> List<Mail> {
+  @outboxes.at_to_edit(client).take_mail(wanted)
 }

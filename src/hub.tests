@@ -12,6 +12,15 @@ fn Hub.report(edit self, name: Str, value: Int, memory: Memory) {
   @publish(edit tx, Rulebook(), reading, memory)
 }
 
+fn Hub.take_lines(edit self, client: ClientId, wanted: Size) -> Text {
+  var lines = ""
+  for mail in @take_mail(client, wanted) {
+    for each in mail.recipients() { lines.add(each.line("MSG", mail.reading)) }
+  }
+
+  lines
+}
+
 test "a client's subscriptions are limited, and end when it leaves" {
   var hub = Hub {}
   client = hub.join()
@@ -34,13 +43,13 @@ test "a client that falls behind gets its lines up to the first that's lost, and
   lines = List.filled_by(5_000, n => "MSG s kiln {1_000 + n}\n")
   for n, line in lines {
     hub.report("kiln", 1_000 + n, :short)
-    expect hub.take_mail(quick, 1 << 20) == line and not hub.is_cut_off(quick)
+    expect hub.take_lines(quick, 1 << 20) == line and not hub.is_cut_off(quick)
   }
 
   hub.report("kiln", 1, :ample)
-  expect hub.take_mail(slow, 20) == lines[..2].join("") and not hub.is_cut_off(slow)
+  expect hub.take_lines(slow, 20) == lines[..2].join("") and not hub.is_cut_off(slow)
   hub.report("kiln", 2, :ample)
-  expect hub.take_mail(slow, 1 << 20) == lines[2..4_096].join("") and hub.is_cut_off(slow)
+  expect hub.take_lines(slow, 1 << 20) == lines[2..4_096].join("") and hub.is_cut_off(slow)
 }
 
 test "when there's no room for a new name, the known ones can still report" {
@@ -67,7 +76,10 @@ type Step =
   | publish(is_left: Bool)
   | take_mail(Client, bytes: u8)
 
-data ModelClient { id: ClientId, wanted: List<Wanted> = [], mail: List<Text> = [] }
+// One reading's lines for a client, and what they count as in its backlog.
+data ModelMail { lines: Text, size: Size }
+
+data ModelClient { id: ClientId, wanted: List<Wanted> = [], mail: List<ModelMail> = [] }
 
 fn connect() -> ModelClient {
   ModelClient { id: shared_state.change(Shared, (hub, _) => hub.join()) }
@@ -109,27 +121,29 @@ test "each client's mail is what plain lists would give" (steps: List<Step>) wit
         name = if is_left { "left" } else { "right" }
         shared_state.change(Shared, (hub, _) => hub.report(name, number, :ample))
         for edit client in clients {
-          for wanted in client.wanted {
-            if wanted is :both or wanted.name == name {
-              client.mail.push("MSG {wanted.name} {name} {number}\n")
-            }
-          }
+          lines = client.wanted
+            .filter(wanted => wanted is :both or wanted.name == name)
+            .map(wanted => "MSG {wanted.name} {name} {number}\n")
+            .join("")
+          if lines != "" { client.mail.push(ModelMail { lines, size: name.size + 12 }) }
         }
       }
       :take_mail(who, bytes) => {
         edit client = clients[Int(who)]
-        var expected = ""
-        while expected.size < bytes and not client.mail.is_empty() {
-          expected.add(client.mail.remove(0))
+        var expected = "", size = 0
+        while size < bytes and not client.mail.is_empty() {
+          mail = client.mail.remove(0)
+          expected.add(mail.lines)
+          size += mail.size
         }
 
-        expect shared_state.change(Shared, (hub, _) => hub.take_mail(client.id, bytes)) == expected
+        expect shared_state.change(Shared, (hub, _) => hub.take_lines(client.id, bytes)) == expected
       }
     }
   }
 
   for client in clients {
-    expect shared_state.change(Shared, (hub, _) => hub.take_mail(client.id, 1 << 30))
-      == client.mail.join("")
+    expect shared_state.change(Shared, (hub, _) => hub.take_lines(client.id, 1 << 30))
+      == client.mail.map(mail => mail.lines).join("")
   }
 }

@@ -228,7 +228,7 @@ test "each subscription gets each matching name, even on the publisher's connect
 
     // If it were rounded along the way, c would be 0.
     expect send("a", "PUB a 1")
-      == ["OK", "MSG all a 1", "MSG all b 0", "MSG all c 1", "MSG fine b 0.3333"]
+      == ["OK", "MSG all a 1", "MSG all b 0", "MSG fine b 0.3333", "MSG all c 1"]
   })
 }
 

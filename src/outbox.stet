@@ -1,22 +1,61 @@
-// The lines that one client has yet to be sent.
+// The readings that one client has yet to be sent. Its own task writes their lines, so a publisher
+// doesn't wait for that.
 import shared_state { Queue, Visitor }
-import ./chains { are_hops_of, has_no_repeat, Hop, leads_to }
+import ./chains { leads_to }
 import ./names { Name }
 import ./rulebook { Rulebook }
-import ./subscription { Reading, Subscription }
+import ./subscription { are_all_of, Reading, Subscription }
 
-// What one MSG line says.
-pub spec data Message { subscription: Subscription, reading: Reading }
+// About what a MSG line has besides its name.
+const line_overhead = 12
+
+// A reading under one name, and the subscriptions that its client had when it was published.
+pub data Mail { reading: Frozen<Reading>, own: Frozen<List<Subscription>> }
+
+// How many lines this is, for one subscription and name.
+spec fn Mail.copies(self, subscription: Subscription, name: Name) -> Int {
+  is_for_it = @reading.name == name and subscription.filter.asks_for(name)
+  if is_for_it { @own.count_of(subscription) } else { 0 }
+}
+
+// The subscriptions that each get a line.
+pub fn Mail.recipients(self) -> List<read Subscription> {
+  claim every subscription: Subscription {
+    result.count(each => each == subscription) == @copies(subscription, @reading.name)
+  }
+
+  var recipients = List<read Subscription>()
+  for done, each in @own.value {
+    invariant every subscription: Subscription {
+      recipients.count(other => other == subscription)
+        == if subscription.filter.asks_for(@reading.name) {
+          @own.value[..done].count_of(subscription)
+        } else {
+          0
+        }
+    }
+
+    if each.filter.matches(@reading.name) { recipients.push(each) }
+  }
+
+  recipients
+}
+
+// What it adds to a backlog, which is about one line's bytes.
+pub fn Mail.size(self) -> Size {
+  parts = @reading.name.parts
+  parts.sum(part => part.size) + parts.size - 1 + line_overhead
+}
 
 pub type Outbox {
-  lines: Queue<Text> = Queue(),
+  waiting: Queue<Mail> = Queue(),
   pub readonly size: Size = 0,
   pub readonly has_overflowed: Bool = false,
-  pub readonly history: ProofOnly<List<Message>> = proof_only([]),  // all that was ever queued
+  pub readonly history: ProofOnly<List<Mail>> = proof_only([]),  // all that was ever queued
 }
   claim every method { @carries_on_from(old self) }
 
-// New lines go after the earlier ones. Once a line is lost, so is each later one, so that a client
+// New mail goes after the earlier. Once any is lost, so is all that comes later, so that a client
 // never sees a gap.
 pub spec fn Outbox.carries_on_from(self, earlier: Outbox) -> Bool {
   earlier.history.is_prefix_of(@history)
@@ -25,11 +64,11 @@ pub spec fn Outbox.carries_on_from(self, earlier: Outbox) -> Bool {
 
 pub fn Outbox.new() -> Outbox { Outbox {} }
 
-pub fn Outbox.visit_tables(edit self, edit visitor: Visitor) { @lines.visit(edit visitor) }
+pub fn Outbox.visit_tables(edit self, edit visitor: Visitor) { @waiting.visit(edit visitor) }
 
 // How many lines have ever been queued for this subscription under this name.
 pub spec fn Outbox.copies(self, subscription: Subscription, name: Name) -> Int {
-  @history.count(each => each.subscription == subscription and each.reading.name == name)
+  @history.sum(mail => mail.copies(subscription, name))
 }
 
 // How many lines a client with these subscriptions is owed of one reading, for this one and name.
@@ -44,8 +83,8 @@ pub spec fn owed(
   if is_due { own.count_of(subscription) } else { 0 }
 }
 
-// Whether all that's been queued since `earlier` is this reading, with its exact value, under names
-// that the client's own subscriptions asked for.
+// Whether all that's been queued since `earlier` is this reading, with its exact value, for the
+// client's own subscriptions.
 pub spec fn Outbox.got_only(
   self,
   earlier: Outbox,
@@ -55,9 +94,7 @@ pub spec fn Outbox.got_only(
 ) -> Bool {
   opaque
   @carries_on_from(earlier) and every i in earlier.history.size..@history.size {
-    own.has(@history[i].subscription)
-      and @history[i].subscription.filter.asks_for(@history[i].reading.name)
-      and @history[i].reading.comes_of(published, book)
+    @history[i].own.value == own and @history[i].reading.comes_of(published, book)
   }
 }
 
@@ -77,80 +114,97 @@ pub spec fn Outbox.got_all(
   }
 }
 
-// Queues a reading for a client's subscriptions. `hops` are its names by the rules of `book`.
+// Queues a reading under each name that a client's subscriptions ask for. `readings` are what the
+// rules of `book` make of `published`.
 pub fn Outbox.deliver(
   edit self,
-  own: [Subscription],
+  own: Frozen<List<Subscription>>,
   published: Reading,
-  hops: [Hop],
+  readings: [Frozen<Reading>],
   book: Rulebook,
   limit: Size,
 ) {
-  proved require has_no_repeat(hops), are_hops_of(hops, book, published.name)
+  proved require are_all_of(readings, published, book)
 
-  claim @got_only(old self, own, published, book), @got_all(old self, own, published, book)
+  claim @got_only(old self, own.value, published, book)
+  claim @got_all(old self, own.value, published, book)
 
   // The publisher doesn't pay for a client's subscriptions: however many there are, the queue grows
   // by no more than the reading has names.
-  claim @lines.size() <= (old @lines).size() + hops.size
+  claim @waiting.size() <= (old @waiting).size() + readings.size
 
   // Nothing is queued twice.
   claim every subscription: Subscription, name: Name {
     @copies(subscription, name) - (old self).copies(subscription, name)
-      <= owed(own, published, book, subscription, name)
+      <= owed(own.value, published, book, subscription, name)
   }
 
-  for done, subscription in own {
-    invariant @got_only(old self, own, published, book)
-    invariant every other: Subscription, name: Name {
-      @copies(other, name) - (old self).copies(other, name)
-        == owed(own[..done], published, book, other, name)
+  for done, reading in readings {
+    invariant @got_only(old self, own.value, published, book)
+    invariant @waiting.size() <= (old @waiting).size() + done
+    invariant every subscription: Subscription, name: Name {
+      @copies(subscription, name) - (old self).copies(subscription, name)
+        == if readings[..done].count(each => each.name == name) > 0 {
+          owed(own.value, published, book, subscription, name)
+        } else {
+          0
+        }
     }
 
-    readings = subscription.select(published, hops, book)
-    spec before = self
-    for added, reading in readings {
-      invariant every other: Subscription, name: Name {
-        @copies(other, name) - before.copies(other, name)
-          == if other == subscription {
-            readings[..added].count(each => each.name == name)
-          } else {
-            0
-          }
-      }
+    if is_wanted(reading.name, own.value) { @add(Mail { reading, own }, limit) }
+    if @has_overflowed { return }
+  }
+}
 
-      @add(subscription, reading, limit)
-      if @has_overflowed { return }
+fn is_wanted(name: Name, own: [Subscription]) -> Bool { own.any(each => each.filter.matches(name)) }
+
+// Whether `deliver` would have anything to queue.
+pub fn is_any_wanted(readings: [Frozen<Reading>], own: [Subscription]) -> Bool {
+  claim every published: Reading, book: Rulebook {
+    if not result and are_all_of(readings, published, book) {
+      is_owed_nothing(own, published, book)
+    }
+  }
+
+  readings.any(reading => is_wanted(reading.name, own))
+}
+
+pub spec fn is_owed_nothing(own: [Subscription], published: Reading, book: Rulebook) -> Bool {
+  opaque
+  every each in own {
+    every name: Name {
+      not (each.filter.asks_for(name) and leads_to(book, published.name, name))
     }
   }
 }
 
-fn Outbox.add(edit self, subscription: Subscription, reading: Reading, limit: Size) {
-  spec line = subscription.line("MSG", reading)
-
-  // A line is only lost if the client is too far behind. Otherwise it's last in the queue.
-  claim @has_overflowed == (old @has_overflowed or old @size + line.size > limit)
+fn Outbox.add(edit self, mail: Mail, limit: Size) {
+  // Mail is only lost if the client is too far behind. Otherwise it's last in the queue.
+  claim @has_overflowed == (old @has_overflowed or old @size + mail.size() > limit)
   claim if @has_overflowed {
-    @history == old @history and identical(@lines, old @lines)
+    @history == old @history and identical(@waiting, old @waiting)
   } else {
-    @history == old @history + [Message { subscription, reading }]
-      and @lines.get((old @lines).size()) == line
+    @history == old @history + [mail] and @waiting.get((old @waiting).size()) == mail
   }
 
-  text = subscription.line("MSG", reading)
-  if @size + text.size > limit { @has_overflowed = true }
+  size = mail.size()
+  if @size + size > limit { @has_overflowed = true }
   if @has_overflowed { return }
-  @size += text.size
-  @lines.push_back(text)
-  @history = proof_only(@history + [Message { subscription, reading }])
+  @size += size
+  @waiting.push_back(mail)
+  @history = proof_only(@history + [mail])
 }
 
-// Takes whole lines, until it has `wanted` bytes or there are no more.
-pub fn Outbox.take_lines(edit self, wanted: Size) -> Text {
-  var text = ""
-  while text.size < wanted and @lines.pop_front() is some(line) { text.add(line) }
-  @size -= text.size
-  text
+// Takes the oldest mail, until its size comes to `wanted` or there's no more.
+pub fn Outbox.take_mail(edit self, wanted: Size) -> List<Mail> {
+  var taken = List<Mail>(), size = 0
+  while size < wanted and @waiting.pop_front() is some(mail) {
+    size += mail.size()
+    taken.push(mail)
+  }
+
+  @size -= size
+  taken
 }
 
 // ## Lemmas
@@ -175,11 +229,7 @@ pub proof fn nothing_owed(
   about outbox.got_all(earlier, own, published, book)
 
   require outbox.got_only(earlier, own, published, book)
-  require every each in own {
-    every name: Name {
-      not (each.filter.asks_for(name) and leads_to(book, published.name, name))
-    }
-  }
+  require is_owed_nothing(own, published, book)
 
   claim outbox.got_all(earlier, own, published, book)
 }

@@ -58,6 +58,36 @@ pub fn Subscription.select(self, published: Reading, hops: [Hop], book: Rulebook
   readings
 }
 
+// Whether these are the published reading under each of its names, once, with the exact value.
+pub spec fn are_all_of(readings: [Frozen<Reading>], published: Reading, book: Rulebook) -> Bool {
+  opaque
+  every reading in readings { reading.comes_of(published, book) } and every name: Name {
+    readings.count(reading => reading.name == name)
+      == if leads_to(book, published.name, name) { 1 } else { 0 }
+  }
+}
+
+// Each is worked out once, and shared by all the clients that are sent it.
+pub fn Reading.under_each_name(self, book: Rulebook) -> List<Frozen<Reading>> {
+  claim are_all_of(result, self, book)
+
+  hops = chains.follow(book, @name)
+  var readings = List<Frozen<Reading>>()
+  for done, hop in hops {
+    invariant every reading in readings { reading.comes_of(self, book) }
+    invariant every name: Name {
+      readings.count(reading => reading.name == name)
+        == if reaches(hops[..done], name) { 1 } else { 0 }
+    }
+
+    reading = Reading { name: hop.name, value: hop.conversion.apply(@value) }
+    proof converted_by_hop(reading, hop, self, book)
+    readings.push(Frozen.of(reading))
+  }
+
+  readings
+}
+
 // It doesn't matter which chain a reading comes by: its value is the exact result of every one.
 pub proof fn every_chain_agrees(
   reading: Reading,

@@ -55,15 +55,33 @@ pub fn handle_connection(edit connection: listener.Connection) {
   }
 }
 
-// Sends the lines that are waiting now. It takes them in pieces, so that a stalled client's backlog
+// Sends the mail that's waiting now. It takes it in pieces, so that a stalled client's backlog
 // stays in the hub, where it counts toward the memory that's in use.
 fn send_mail(edit connection: listener.Connection, client: ClientId) {
-  var left: Size = shared_state.read(Shared, hub => hub.mail_size(client))
+  var left: Size = shared_state.read(Shared, hub => hub.mail_size(client)), lines = ""
   while left > 0 {
     piece = shared_state.change(Shared, (hub, _) => hub.take_mail(client, min(left, piece_size)))
-    connection.send(piece)
-    left -= piece.size
+    for mail in piece {
+      for subscription in mail.recipients() {
+        add_line(edit connection, edit lines, subscription.line("MSG", mail.reading))
+      }
+
+      left -= mail.size()
+      let_others_run()
+    }
   }
+
+  if not lines.is_empty() { connection.send(lines) }
+}
+
+// Adds a line to those that are yet to be sent, and sends them if they now make a piece.
+fn add_line(edit connection: listener.Connection, edit lines: Text, line: Str) {
+  lines.add(line)
+  if lines.size >= piece_size { connection.send(replace(edit lines, "")) }
+}
+
+fn let_others_run() {
+  if not tasks.yield_now() { fail listener.EndReason.aborted }
 }
 
 type Next = carry_on | hang_up
@@ -134,10 +152,11 @@ fn subscribe(edit connection: listener.Connection, client: ClientId, subscriptio
 
   var progress = Replay(subscription, book, retained), lines = ""
   while progress.next() is some(readings) {
-    for reading in readings { lines.add(subscription.line("LAST", reading)) }
+    for reading in readings {
+      add_line(edit connection, edit lines, subscription.line("LAST", reading))
+    }
 
-    if lines.size >= piece_size { connection.send(replace(edit lines, "")) }
-    if not tasks.yield_now() { fail listener.EndReason.aborted }
+    let_others_run()
   }
 
   connection.send(lines)
