@@ -199,6 +199,26 @@ def short_memory(folder):
         client.do([f"PUB {prefix}/known 0"])
 
 
+def room_for_a_new_client(folder):
+    def fill(requests):
+        """Sends requests until one is refused for lack of memory, and counts those before it."""
+        for count, request in enumerate(requests):
+            reply = client.ask(request)
+            if reply != ["OK"]:
+                assert reply == [NO_MEMORY], (request[:100], reply)
+                return count
+        raise AssertionError("memory never ran short")
+
+    def entries(line):
+        return " ".join(f"k{line}-{n}={'v' * 60}" for n in range(20))
+
+    with broker(folder, STET_MEMORY="32M") as client, timed("connecting when memory is full"):
+        names = fill(f"PUB k{n} 0" for n in range(100_000))
+        lines = fill(f"TABLE t {entries(n)}" for n in range(2_500))
+        assert names > 50_000 and lines > 0
+        Client().do(["PUB k0 1", "FORGET k1"])
+
+
 def an_edit_without_memory(folder):
     parts = ["{p%d}" % n for n in range(16)]
     with broker(folder, STET_MEMORY="64M") as client, timed("a check that runs out of memory"):
@@ -248,7 +268,7 @@ def edits_as_memory_fills(folder):
 
 PARTS = [
     a_large_plant, a_full_rulebook, tangled_rules, many_clients, a_stalled_subscriber, short_memory,
-    many_subscriptions, an_edit_without_memory, edits_as_memory_fills,
+    many_subscriptions, room_for_a_new_client, an_edit_without_memory, edits_as_memory_fills,
 ]
 for part in PARTS:
     with tempfile.TemporaryDirectory(dir=".") as folder:
