@@ -15,6 +15,7 @@ from fractions import Fraction
 
 ADDRESS = ("127.0.0.1", int(os.environ["PORT"]))
 NO_MEMORY = "ERR full the broker is short of memory"
+LONG_PREFIX = "/".join(["x" * 64] * 15)
 
 
 class Client:
@@ -186,17 +187,16 @@ def many_subscriptions(folder):
 
 
 def short_memory(folder):
-    prefix = "/".join(["x" * 64] * 15)
     with broker(folder, STET_MEMORY="256M") as client, timed("running short of memory"):
         stalled = [Client() for _ in range(100)]
         for subscriber in stalled:
             subscriber.do(["SUB s # 0"])
-        client.do(f"PUB {prefix}/known {n}" for n in range(20_000))
+        client.do(f"PUB {LONG_PREFIX}/known {n}" for n in range(20_000))
 
-        replies = (client.ask(f"PUB {prefix}/{n} 0") for n in range(100_000))
+        replies = (client.ask(f"PUB {LONG_PREFIX}/{n} 0") for n in range(100_000))
         refusal = next(reply for reply in replies if reply != ["OK"])
         assert refusal == [NO_MEMORY]
-        client.do([f"PUB {prefix}/known 0"])
+        client.do([f"PUB {LONG_PREFIX}/known 0"])
 
 
 def room_for_a_new_client(folder):
@@ -212,9 +212,13 @@ def room_for_a_new_client(folder):
     def entries(line):
         return " ".join(f"k{line}-{n}={'v' * 60}" for n in range(20))
 
+    # Everything that clients can make the broker keep is grown for as long as it's accepted.
     with broker(folder, STET_MEMORY="32M") as client, timed("connecting when memory is full"):
         names = fill(f"PUB k{n} 0" for n in range(100_000))
+        fill(f"SUB s{n} {LONG_PREFIX}/{n}" for n in range(1_000))
         lines = fill(f"TABLE t {entries(n)}" for n in range(2_500))
+        fill(f"RULE r{n} {LONG_PREFIX}/a{n} {LONG_PREFIX}/b{n}" for n in range(1_000))
+        client.do(f"PUB k{n} 0.{'7' * 38}" for n in range(names))
         assert names > 50_000 and lines > 0
         Client().do(["PUB k0 1", "FORGET k1"])
 
@@ -230,7 +234,6 @@ def an_edit_without_memory(folder):
 
 
 def edits_as_memory_fills(folder):
-    prefix = "/".join(["x" * 64] * 15)
     # Each edit, and a line that the listings gain or lose by it.
     edits = [
         ("TABLE spare a=b c=d", "TABLE spare a=b"),
@@ -259,10 +262,10 @@ def edits_as_memory_fills(folder):
         for batch in batches(range(40_000), 2_000):
             if refused := try_edits():
                 break
-            kept += [n for n in batch if client.ask(f"PUB {prefix}/{n} 0") == ["OK"]]
+            kept += [n for n in batch if client.ask(f"PUB {LONG_PREFIX}/{n} 0") == ["OK"]]
 
         assert kept and refused
-        client.do(f"FORGET {prefix}/{n}" for n in kept)
+        client.do(f"FORGET {LONG_PREFIX}/{n}" for n in kept)
         client.do([refused])
 
 
