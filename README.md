@@ -97,8 +97,9 @@ both directions between three generations fit some 25,000 probes. Each edit chec
 rules and tables, so put many entries on one `TABLE` line.
 
 The broker may use all of the machine's memory, or as much as `STET_MEMORY` says, such as `512M`. When
-that runs short, it refuses a new name or subscription as `full`. So it does any edit that it has no
-room to check and save, even a removal, and `FORGET` then makes room.
+that runs short, it refuses new names and subscriptions as `full`, and a little later `RULE` and
+`TABLE`. It also refuses any edit that it has no room to check and save, even a removal. `FORGET` makes
+room again.
 
 ## What's proved
 The proofs start from requests that have been parsed, and from the meaning of a rule and of a chain

@@ -37,6 +37,8 @@ pub type Edit =
   | remove_entries(table: Word, keys: Set<Word>)
   | remove_table(table: Word)
 
+pub fn Edit.can_add(self) -> Bool { self is :put_rule(_) | :put_entries(_, _) }
+
 // Returns the rulebook as it would be after an edit.
 pub fn Rulebook.with_edit(take self, change: Edit) -> Rulebook {
   claim if succeeds and @is_sound() { result.is_sound() } by {
@@ -54,7 +56,7 @@ pub fn Rulebook.with_edit(take self, change: Edit) -> Rulebook {
   }
 
   // A removal only takes chains away, so it needs no check, and a limit never stands in its way.
-  if change is :put_rule(_) | :put_entries(_, _) { conflicts.check(@rules, @tables) }
+  if change.can_add() { conflicts.check(@rules, @tables) }
   self
 }
 

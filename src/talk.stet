@@ -11,7 +11,7 @@ import ./fraction { Fraction }
 import ./hub { ClientId, Memory, Shared }
 import ./names { Name, Word }
 import ./protocol { Request }
-import ./refusal { Refusal }
+import ./refusal { Refusal, short_of_memory }
 import ./replay { Replay }
 import ./reports
 import ./rulebook { Edit }
@@ -22,6 +22,11 @@ const max_line_size = 16 << 10
 
 // Readings are sent in pieces of about this many bytes.
 const piece_size = 32 << 10
+
+// Once memory is full, a new client can't even join. So the rulebook stops growing while there's
+// still room for every last reading to get a longer value, and names and subscriptions stop sooner.
+const room_for_values = 3 << 20
+const room_for_edits = 2 << 20
 
 pub const options: listener.Options = listener.Options {
   idle_timeout: 1h,  // A cold kiln's controller may seldom report.
@@ -131,7 +136,7 @@ fn run(edit connection: listener.Connection, client: ClientId, request: Request)
 }
 
 fn memory_now() -> Memory {
-  if config.has_memory_for_growth() { :ample } else { :short }
+  if config.has_memory_for_growth(room_for_values + room_for_edits) { :ample } else { :short }
 }
 
 fn publish(reading: Reading) {
@@ -171,6 +176,10 @@ fn unsubscribe(edit connection: listener.Connection, client: ClientId, id: Word)
 
 fn edit_rulebook(edit connection: listener.Connection, change: Edit) {
   connection.flush()
+  if change.can_add() and not config.has_memory_for_growth(room_for_values) {
+    fail short_of_memory()
+  }
+
   state.edit_rulebook(change)
 }
 

@@ -257,7 +257,7 @@ def edits_as_memory_fills(folder):
             assert (line in listings()) != (line in before), edit
 
     with broker(folder, STET_MEMORY="64M") as client, timed("every kind of edit as memory fills"):
-        client.fill_table("t", ((f"k{n}", f"v{n}") for n in range(15_000)))
+        client.fill_table("t", ((f"k{n}", f"v{n}") for n in range(40_000)))
         kept = []
         for batch in batches(range(40_000), 2_000):
             if refused := try_edits():
