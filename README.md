@@ -131,7 +131,8 @@ Stet's libraries.
   refuses one only for lack of room for a new name.
 - A `SUB` is handed all the last readings. Its replay picks each matching name once and no other,
   with the exact value of the newest reading that leads there.
-- One client's `SUB` or `UNSUB` doesn't change another's subscriptions.
+- When a client subscribes, unsubscribes, takes its mail or leaves, the last readings and the other
+  clients' subscriptions and queues stay as they were. `FORGET` changes only the name that it's given.
 - A connection's output is flushed before its edit or its replay begins.
 
 Three facts that these need are checked on every call, and a request that broke one would panic:

@@ -60,7 +60,16 @@ spec fn Hub.leaves_others_alone(self, client: ClientId, earlier: Hub) -> Bool {
   }
 }
 
+spec fn Hub.leaves_others_mail(self, client: ClientId, earlier: Hub) -> Bool {
+  every other: ClientId {
+    other == client or identical(@outboxes.get(other), earlier.outboxes.get(other))
+  }
+}
+
 pub fn Hub.join(edit self) -> ClientId {
+  claim identical(@subscriptions, old @subscriptions), identical(@retained, old @retained)
+  claim @leaves_others_mail(result, old self)
+
   @clients_so_far += 1
   client = ClientId(@clients_so_far)
   @outboxes.put(client, Outbox())
@@ -68,6 +77,9 @@ pub fn Hub.join(edit self) -> ClientId {
 }
 
 pub fn Hub.leave(edit self, client: ClientId) {
+  claim @leaves_others_alone(client, old self), @leaves_others_mail(client, old self)
+  claim identical(@retained, old @retained)
+
   @subscriptions.remove(client)
   @outboxes.remove(client)
 }
@@ -82,7 +94,7 @@ pub fn Hub.subscribe(
 ) -> List<Frozen<Retained>> {
   spec before = (old self).subscriptions_of(client)
   claim if succeeds { @subscriptions_of(client) == before + [added] }
-  claim @leaves_others_alone(client, old self)
+  claim @leaves_others_alone(client, old self), identical(@outboxes, old @outboxes)
 
   // It's refused just when its id is taken or there's no room.
   claim fails
@@ -140,6 +152,7 @@ pub fn Hub.unsubscribe(edit self, client: ClientId, id: Word) {
   }
 
   claim @leaves_others_alone(client, old self)
+  claim identical(self, Hub { ..old self, subscriptions: @subscriptions })
 
   edit own = @subscriptions.get_or_insert(client, Frozen.of([]))
   position = own.find_where(each => each.id == id)
@@ -227,6 +240,7 @@ fn Hub.retain(edit self, reading: Reading, memory: Memory) {
 }
 
 pub fn Hub.forget(edit self, name: Name) {
+  claim identical(self, Hub { ..old self, retained: @retained })
   claim not @retained.has(name)
   claim every other: Name {
     other == name or @retained.get(other) == (old @retained).get(other)
@@ -260,5 +274,8 @@ pub fn Hub.needs_attention(self, client: ClientId) -> Bool {
 
 // Takes the oldest mail, until its size comes to `wanted` or there's no more.
 pub fn Hub.take_mail(edit self, client: ClientId, wanted: Size) -> List<Mail> {
+  claim identical(self, Hub { ..old self, outboxes: @outboxes })
+  claim @leaves_others_mail(client, old self)
+
   @outboxes.at_to_edit(client).take_mail(wanted)
 }
