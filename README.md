@@ -113,6 +113,7 @@ Stet's libraries.
 - Under those rules, no reading has over 256 names, so following them never stops at that limit.
 - Following the rules always ends, even in circles. It finds every name that a chain leads to, once
   each, and no other.
+- An accepted edit adds, replaces or removes the rule or the entries that it names, and no others.
 
 **Values**
 - A value that's picked for a subscription is the exact result of every chain that leads to its name.
@@ -140,9 +141,8 @@ that a rule's source has at most 16 parts, that a chain's target uses only parts
 captured, and that reducing a fraction leaves no remainder.
 
 ## What's only tested
-- That nothing but a conflict is refused as one, and that an accepted edit does what it asked for.
-  This is compared with a plain model that tries every name of a small world, which has two tables,
-  names of up to four parts, and fractions such as 5/9.
+- That nothing but a conflict is refused as one. This is compared with a plain model that tries every
+  name of a small world, which has two tables, names of up to four parts, and fractions such as 5/9.
 - That a `PUB` serves each client only once, and that a queue's items come out in order. Both are up
   to the library's tables and queues, and are compared with plain lists.
 - Everything between the hub and the socket: that a client is woken and sent its lines, that there's

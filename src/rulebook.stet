@@ -4,7 +4,7 @@ import ./conflicts { max_names }
 import ./meaning { are_part_of, give_few_names, never_conflict }
 import ./names { Word }
 import ./refusal { refusal }
-import ./rule { Rule, Tables }
+import ./rule { has_entry, Rule, Tables }
 
 const max_rules = 1_000
 const max_table_entries = 50_000  // in all the tables together
@@ -39,12 +39,46 @@ pub type Edit =
 
 pub fn Edit.can_add(self) -> Bool { self is :put_rule(_) | :put_entries(_, _) }
 
+// Whether the edit is about the rule with this id.
+spec fn Edit.names_rule(self, id: Word) -> Bool {
+  (self is :put_rule(added) and added.id == id) or (self is :remove_rule(removed) and removed == id)
+}
+
+spec fn Rulebook.rules_called(self, id: Word) -> Int { @rules.count(each => each.id == id) }
+
+// Whether `after` has just the entries that the edit should leave of `before`.
+spec fn Edit.turns_tables(self, before: Tables, after: Tables) -> Bool {
+  opaque
+  every table: Word, key: Word, value: Word {
+    has_entry(after, table, key, value) == match self {
+      :put_entries(named, entries) if named == table and entries.has(key) => entries[key] == value
+      :remove_entries(named, keys) if named == table and keys.has(key) => false
+      :remove_table(named) if named == table => false
+      else => has_entry(before, table, key, value)
+    }
+  }
+}
+
 // Returns the rulebook as it would be after an edit.
 pub fn Rulebook.with_edit(take self, change: Edit) -> Rulebook {
   claim if succeeds and @is_sound() { result.is_sound() } by {
     if result.is_part_of(self) {
       meaning.with_less(result.rules, result.tables, @rules, @tables, max_names)
     }
+  }
+
+  // The edit does what it asks for, and no other rule or entry is lost or made up.
+  claim if succeeds { change.turns_tables(@tables, result.tables) }
+  claim every each: Rule {
+    if succeeds and not change.names_rule(each.id) { result.rules.has(each) == @rules.has(each) }
+  }
+
+  claim if succeeds and change is :put_rule(added) {
+    result.rules.has(added) and result.rules_called(added.id) == max(@rules_called(added.id), 1)
+  }
+
+  claim if succeeds and change is :remove_rule(id) {
+    result.rules_called(id) == @rules_called(id) - 1
   }
 
   match change {
@@ -85,8 +119,24 @@ fn Rulebook.check_has_table(self, table: Word) {
 }
 
 fn Rulebook.put_entries(edit self, table: Word, entries: Map<Word, Word>) {
+  claim if succeeds {
+    Edit.put_entries(table, entries).turns_tables(old @tables, @tables)
+  }
+
   edit existing = @tables.get_or_insert(table, Map())
-  for key, value in entries { existing[key] = value }
+  spec before = existing
+  for key, value in entries {
+    invariant every each: Word {
+      existing.get(each)
+        == if entries.has(each) and not _rest.has(each) {
+          entries.get(each)
+        } else {
+          before.get(each)
+        }
+    }
+
+    existing[key] = value
+  }
 
   if @tables.map((_, each) => each.size).sum() > max_table_entries {
     fail refusal(:full, "the tables can hold {max_table_entries} entries in all")
@@ -96,6 +146,9 @@ fn Rulebook.put_entries(edit self, table: Word, entries: Map<Word, Word>) {
 // A table is removed with its last entry, so that every table shows in a listing.
 fn Rulebook.remove_entries(edit self, table: Word, keys: Set<Word>) {
   claim @is_part_of(old self)
+  claim if succeeds {
+    Edit.remove_entries(table, keys).turns_tables(old @tables, @tables)
+  }
 
   @check_has_table(table)
   edit entries = @tables[table]
@@ -109,6 +162,7 @@ fn Rulebook.remove_entries(edit self, table: Word, keys: Set<Word>) {
 
 fn Rulebook.remove_table(edit self, table: Word) {
   claim @is_part_of(old self)
+  claim if succeeds { Edit.remove_table(table).turns_tables(old @tables, @tables) }
 
   @check_has_table(table)
   if @rules.first_where(each => each.tables_used().has(table)) is some(user) {
