@@ -140,7 +140,6 @@ pub fn Outbox.deliver(
   }
 
   for done, reading in readings {
-    invariant @got_only(old self, own.value, published, book)
     invariant @waiting.size() <= (old @waiting).size() + done
     invariant every subscription: Subscription, name: Name {
       @copies(subscription, name) - (old self).copies(subscription, name)

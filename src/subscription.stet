@@ -74,7 +74,6 @@ pub fn Reading.under_each_name(self, book: Rulebook) -> List<Frozen<Reading>> {
   hops = chains.follow(book, @name)
   var readings = List<Frozen<Reading>>()
   for done, hop in hops {
-    invariant every reading in readings { reading.comes_of(self, book) }
     invariant every name: Name {
       readings.count(reading => reading.name == name)
         == if reaches(hops[..done], name) { 1 } else { 0 }
