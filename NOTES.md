@@ -11,6 +11,16 @@ SPEC.md is a short brief, so these were decided here. The owner may want to deci
   differently. Two different published names may feed the same name, each with its own conversion.
 - **What is a part of a name?** All that lies between two slashes. A rule can't split `TC3` into
   `TC` and `3`, but it can look `TC3` up in a table.
+- **Should a restart check the saved rules again?** It doesn't. They were checked before they were
+  saved, and the broker won't start on a damaged file. Checking again could add seconds to a start,
+  and would need an answer for rules that a stricter version refuses.
+- **How long may one reading take?** There's no limit, and everyone waits while it's followed through
+  the rules. That's microseconds for three generations, but 3 s if 1,000 rules each apply to all 256
+  of its names. Such rules are accepted, where they could be refused as too complex.
+- **What may a `SUB` cost?** It follows every last reading, however narrow its filter is, which for
+  100,000 takes from 0.1 s with two rules to 1.2 s with 1,000. Others don't wait for that. It also
+  holds over 100 bytes for each name that it sends, and if memory runs out, its connection is reset
+  with no `BYE`. Replays could instead take turns, so that a tool waits and isn't dropped.
 
 ## Rules that must always hold
 1. My subscription gets a reading once under each matching name that the rules lead to, however
@@ -28,6 +38,7 @@ SPEC.md is a short brief, so these were decided here. The owner may want to deci
 - Last readings are kept as published, and a new subscription gets them by the rules as they are then.
 - A change to the rules applies once it's on disk, to existing subscriptions too, from the next reading
   on. It replays nothing, and doesn't alter last readings that are already being sent.
+- One reading's lines come name by name, and for each name in the order of the subscriptions.
 - A client that's being sent something and reads none of it for a minute is disconnected, with no `BYE`.
 - Where several published names lead to one name, the newest reading is that name's last. `FORGET`
   takes a published name, and an older reading from another one then shows again.

@@ -148,6 +148,7 @@ captured, and that reducing a fraction leaves no remainder.
 - Everything between the hub and the socket: that a client is woken and sent its lines, that there's
   no gap or repeat between last and live readings, and when a slow client is disconnected.
 - That a `PUB` or a `SUB` which overlaps an edit follows either the old rules or the new ones.
+- What happens when memory runs short.
 - Reading requests and rules, writing names and numbers, traces and the other limits.
 - That a confirmed edit survives a crash or a power failure, and a refused one changes nothing. Rules
   that are loaded at a restart aren't checked again.
