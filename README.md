@@ -87,8 +87,8 @@ one of these if it can.
 ## Limits
 A name has up to 16 parts of 64 characters, a number 40 characters, and a rule 8 steps. There can be
 1,000 rules, 50,000 table entries, 100,000 published names and 1,000 subscriptions for each client.
-In how far a client is behind, each name of a reading counts as its length and 12 bytes, however many
-of the client's subscriptions match it.
+A reading that's waiting for a client counts toward its backlog once under each matching name, as
+the name's length and 12 bytes, however many of its subscriptions match.
 
 An edit is refused as `too_complex` if a reading might get over 256 names, if a chain's conversion
 would need numbers of over 1,024 bits, or if the check would take more than a few seconds or find
@@ -123,9 +123,10 @@ Stet's libraries.
   library's greatest common divisor is right, which is only tested. Refusing conflicts needs neither.
 
 **Delivery**
-- A `PUB` queues its reading for each client's own subscriptions, under every matching name and no
-  other, behind what was queued before. Serving a client queues it once under each. The exception is
-  a client that has overflowed its backlog, for which nothing more is ever queued.
+- A `PUB` queues its reading for each client's own subscriptions, behind what was queued before.
+  Serving a client makes each of them due one line under every name that it matches, and none under
+  any other. The exception is a client that has overflowed its backlog, for which nothing more is
+  ever queued.
 - A `PUB` writes no lines itself, and serving a client queues no more items than the reading has
   names, however many subscriptions the client has.
 - A `PUB` becomes the newest reading of its published name, and leaves the others alone. The hub
