@@ -1,22 +1,6 @@
 # Notes
 
 ## Open questions
-SPEC.md is a short brief, so these were decided here. The owner may want to decide otherwise.
-
-- **Who may change the rules?** The brief names no accounts, so there's no sign-in. Anyone who can
-  reach the port can publish, subscribe and edit rules.
-- **What survives a restart?** Rules and lookup tables do. Last readings don't, so after a restart a
-  name has none until its controller reports again.
-- **What is a conflict?** One published name reaching one name by two chains that convert
-  differently. Two different published names may feed the same name, each with its own conversion.
-- **What is a part of a name?** All that lies between two slashes. A rule can't split `TC3` into
-  `TC` and `3`, but it can look `TC3` up in a table.
-- **Should a restart check the saved rules again?** It doesn't. They were checked before they were
-  saved, and the broker won't start on a damaged file. Checking again could add seconds to a start,
-  and would need an answer for rules that a stricter version refuses.
-- **How long may one reading take?** There's no limit, and everyone waits while it's followed through
-  the rules. That's microseconds for three generations, but 3 s if 1,000 rules each apply to all 256
-  of its names. Such rules are accepted, where they could be refused as too complex.
 - **What may a `SUB` cost?** It follows every last reading, however narrow its filter is, which for
   100,000 takes from 0.1 s with two rules to 1.2 s with 1,000. Others don't wait for that. It also
   holds over 100 bytes for each name that it sends, and if memory runs out, its connection is reset
@@ -34,6 +18,9 @@ SPEC.md is a short brief, so these were decided here. The owner may want to deci
 6. A change to the rules that was refused changes nothing, and one that was confirmed isn't lost.
 
 ## Other rules
+- Two published names may feed one name, each with its own conversion. That isn't a conflict.
+- Rules work on whole parts. One can't split `TC3` into `TC` and `3`, but it can look `TC3` up.
+- A restart doesn't check the saved rules again. The broker won't start on a damaged file.
 - A reading is also delivered under the name that it was published with, and to its own publisher.
 - Last readings are kept as published, and a new subscription gets them by the rules as they are then.
 - A change to the rules applies once it's on disk, to existing subscriptions too, from the next reading

@@ -7,8 +7,9 @@ converts with exact fractions, and refuses any rule that would make two chains d
     stet build
     tmp/main --listen 127.0.0.1:7400 --data data
 
-Rules and lookup tables are saved in the `--data` folder. Last readings are kept in memory. There's
-no sign-in and no encryption, so listen only on a network that you trust.
+Rules and lookup tables are saved in the `--data` folder. Last readings are kept in memory, and don't
+survive a restart. There's no sign-in and no encryption: anyone who can reach the port can publish,
+subscribe and edit rules. So listen only on a network that you trust.
 
 ## An example
 Connect with any line-based client, such as `nc 127.0.0.1 7400`. Type the lines that are marked `>`.
@@ -84,6 +85,16 @@ one of these if it can.
 | `BYE idle` | The client had never subscribed and was silent for an hour, or it left a line unfinished for a minute. |
 | `BYE too_long`, `BYE full`, `BYE shutdown` | A line was over 16 KiB, there's no room for another client, or the broker is stopping. |
 
+### Loading a file of rules
+A client that closes without reading its replies may lose its later requests. So `cat rules.txt >
+/dev/tcp/HOST/PORT` may load only the first few rules. Close just the sending side, as OpenBSD's
+`nc -N` does, and read until the broker closes the connection.
+
+    nc -N 127.0.0.1 7400 < rules.txt > replies.txt
+    grep -c '^OK$' replies.txt
+
+The count should equal the number of requests in the file, whose last line has to end in a newline.
+
 ## Limits
 A name has up to 16 parts of 64 characters, a number 40 characters, and a rule 8 steps. There can be
 1,000 rules, 50,000 table entries, 100,000 published names and 1,000 subscriptions for each client.
@@ -95,6 +106,12 @@ would need numbers of over 1,024 bits, or if the check would take more than a fe
 over 250,000 chains. A chain counts once for each combination of keys that it looks up, so rules in
 both directions between three generations fit some 25,000 probes. Each edit checks and saves all the
 rules and tables, so put many entries on one `TABLE` line.
+
+One reading's work has no limit of its own, and everyone waits while it's followed through the rules.
+That takes microseconds for three generations. The worst rules that are accepted, 1,000 that each
+apply to all 256 of a reading's names, take about 3 s for each `PUB`. A `SUB` follows every last
+reading, however narrow its filter is. For 100,000 ordinary ones that takes from 0.1 s with two rules
+to 1.2 s with 1,000, and for each of the worst it takes those 3 s again.
 
 The broker may use all of the machine's memory, or as much as `STET_MEMORY` says, such as `512M`. When
 that runs short, it refuses new names and subscriptions as `full`, and a little later `RULE` and

@@ -1,75 +1,10 @@
 #!/usr/bin/env python3
-"""Runs the built broker at its limits, and with many clients at once.
-
-It runs in an empty folder, with the program's path in PROGRAM and a free port in PORT. It prints
-how long each part takes, but doesn't judge that, since machines differ.
-"""
-import contextlib
-import os
+"""Runs the built broker at its limits, and with many clients at once."""
 import socket
-import subprocess
-import tempfile
-import time
 from concurrent.futures import ThreadPoolExecutor
 from fractions import Fraction
 
-ADDRESS = ("127.0.0.1", int(os.environ["PORT"]))
-NO_MEMORY = "ERR full the broker is short of memory"
-LONG_PREFIX = "/".join(["x" * 64] * 15)
-
-
-class Client:
-    def __init__(self):
-        self.socket = socket.create_connection(ADDRESS, timeout=120)
-        self.lines = (line.rstrip("\n") for line in self.socket.makefile())
-
-    def ask(self, request):
-        """Returns the lines of the reply, up to its OK or ERR."""
-        self.socket.sendall(f"{request}\n".encode())
-        reply = []
-        for line in self.lines:
-            reply.append(line)
-            if line == "OK" or line.startswith("ERR "):
-                return reply
-        raise AssertionError(f"the connection closed after {reply[-1:]}")
-
-    def do(self, requests):
-        """Sends requests without waiting for each, and expects a plain OK for all of them."""
-        for batch in batches(list(requests), 500):
-            self.socket.sendall("".join(f"{request}\n" for request in batch).encode())
-            for request in batch:
-                reply = next(self.lines)
-                assert reply == "OK", (request[:100], reply)
-
-    def fill_table(self, table, entries):
-        words = [f"{key}={value}" for key, value in entries]
-        per_line = 16_000 // (max(map(len, words)) + 1)
-        self.do(f"TABLE {table} {' '.join(batch)}" for batch in batches(words, per_line))
-
-
-def batches(items, size):
-    return [items[start:start + size] for start in range(0, len(items), size)]
-
-
-@contextlib.contextmanager
-def timed(title):
-    start = time.monotonic()
-    yield
-    print(f"{time.monotonic() - start:6.2f} s  {title}", flush=True)
-
-
-@contextlib.contextmanager
-def broker(folder, **settings):
-    command = [os.environ["PROGRAM"], "--listen", "%s:%d" % ADDRESS, "--data", f"{folder}/data"]
-    process = subprocess.Popen(command, stdout=subprocess.PIPE, env={**os.environ, **settings})
-    try:
-        assert process.stdout.readline().startswith(b"listening")
-        yield Client()
-        process.terminate()
-        assert process.wait(30) == 0
-    finally:
-        process.kill()
-        process.wait()
+from harness import LONG_PREFIX, NO_MEMORY, Client, batches, broker, run, timed
 
 
 def three_generations(client, kilns, probes):
@@ -269,10 +204,18 @@ def edits_as_memory_fills(folder):
         client.do([refused])
 
 
-PARTS = [
+def a_file_of_rules(folder):
+    rules = [f"RULE r{n} a{n} b{n}" for n in range(20)]
+    with broker(folder) as client, timed("loading rules as README.md shows"):
+        loader = Client()
+        loader.socket.sendall("".join(f"{rule}\n" for rule in rules).encode())
+        loader.socket.shutdown(socket.SHUT_WR)
+        assert list(loader.lines) == ["OK"] * len(rules)
+        assert client.ask("RULES") == rules + ["OK"]
+
+
+run([
     a_large_plant, a_full_rulebook, tangled_rules, many_clients, a_stalled_subscriber, short_memory,
     many_subscriptions, room_for_a_new_client, an_edit_without_memory, edits_as_memory_fills,
-]
-for part in PARTS:
-    with tempfile.TemporaryDirectory(dir=".") as folder:
-        part(folder)
+    a_file_of_rules,
+])

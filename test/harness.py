@@ -1,0 +1,75 @@
+"""What the scripts here share: a way to start the built broker, and a client for it.
+
+A script runs in an empty folder, with the program's path in PROGRAM and a free port in PORT. It
+prints how long each part takes, but doesn't judge that, since machines differ.
+"""
+import contextlib
+import os
+import socket
+import subprocess
+import tempfile
+import time
+
+ADDRESS = ("127.0.0.1", int(os.environ["PORT"]))
+NO_MEMORY = "ERR full the broker is short of memory"
+LONG_PREFIX = "/".join(["x" * 64] * 15)
+
+
+class Client:
+    def __init__(self):
+        self.socket = socket.create_connection(ADDRESS, timeout=120)
+        self.lines = (line.rstrip("\n") for line in self.socket.makefile())
+
+    def ask(self, request):
+        """Returns the lines of the reply, up to its OK or ERR."""
+        self.socket.sendall(f"{request}\n".encode())
+        reply = []
+        for line in self.lines:
+            reply.append(line)
+            if line == "OK" or line.startswith("ERR "):
+                return reply
+        raise AssertionError(f"the connection closed after {reply[-1:]}")
+
+    def do(self, requests):
+        """Sends requests without waiting for each, and expects a plain OK for all of them."""
+        for batch in batches(list(requests), 500):
+            self.socket.sendall("".join(f"{request}\n" for request in batch).encode())
+            for request in batch:
+                reply = next(self.lines)
+                assert reply == "OK", (request[:100], reply)
+
+    def fill_table(self, table, entries):
+        words = [f"{key}={value}" for key, value in entries]
+        per_line = 16_000 // (max(map(len, words)) + 1)
+        self.do(f"TABLE {table} {' '.join(batch)}" for batch in batches(words, per_line))
+
+
+def batches(items, size):
+    return [items[start:start + size] for start in range(0, len(items), size)]
+
+
+@contextlib.contextmanager
+def timed(title):
+    start = time.monotonic()
+    yield
+    print(f"{time.monotonic() - start:6.2f} s  {title}", flush=True)
+
+
+@contextlib.contextmanager
+def broker(folder, **settings):
+    command = [os.environ["PROGRAM"], "--listen", "%s:%d" % ADDRESS, "--data", f"{folder}/data"]
+    process = subprocess.Popen(command, stdout=subprocess.PIPE, env={**os.environ, **settings})
+    try:
+        assert process.stdout.readline().startswith(b"listening")
+        yield Client()
+        process.terminate()
+        assert process.wait(30) == 0
+    finally:
+        process.kill()
+        process.wait()
+
+
+def run(parts):
+    for part in parts:
+        with tempfile.TemporaryDirectory(dir=".") as folder:
+            part(folder)
