@@ -52,6 +52,19 @@ test "a client that falls behind gets its lines up to the first that's lost, and
   expect hub.take_lines(slow, 1 << 20) == lines[2..4_096].join("") and hub.is_cut_off(slow)
 }
 
+test "with ample memory, a client may fall exactly 16 MiB behind" {
+  var hub = Hub {}
+  client = hub.join()
+  _ = hub.subscribe(client, to_everything("s"), :ample)
+
+  // Each reading counts as 1,024 bytes.
+  name = "x".repeat(37) + "/{"y".repeat(64)}".repeat(15)
+  extra = each(0, 1)
+  for n in 0..16_384 + extra { hub.report(name, n, :ample) }
+  for n in 0..16_384 { expect hub.take_lines(client, 1) == "MSG s {name} {n}\n" }
+  expect hub.mail_size(client) == 0 and hub.is_cut_off(client) == (extra == 1)
+}
+
 test "when there's no room for a new name, the known ones can still report" {
   var hub = Hub {}
   for n in 1..100_000 { hub.report("kiln/{n}", 0, :ample) }
