@@ -13,6 +13,7 @@ import time
 ADDRESS = ("127.0.0.1", int(os.environ["PORT"]))
 NO_MEMORY = "ERR full the broker is short of memory"
 LONG_PREFIX = "/".join(["x" * 64] * 15)
+TWO_RULES = ["RULE a g1/{k}/{p} g2/{k}/{p} -32 *5/9", "RULE c g2/{k}/{p} g3/{p}/{k} +273.15"]
 
 
 class Client:

@@ -1,0 +1,53 @@
+#!/usr/bin/env python3
+"""Runs a busy plant in limited memory, beside tools that have stopped reading."""
+from itertools import islice
+
+from harness import TWO_RULES, Client, broker, run, timed
+
+KILNS = range(1_000)
+ROUNDS = range(500)
+
+
+def celsius(r):
+    return (r + 0.5 - 32) * 5 / 9
+
+
+def kelvin_lines(r):
+    value = f"{celsius(r) + 273.15:.2f}"
+    return [f"MSG s g3/p1/K{j} {value}" for j in KILNS]
+
+
+def every_line():
+    for r in ROUNDS:
+        for j, kelvin in zip(KILNS, kelvin_lines(r)):
+            yield f"MSG s g1/K{j}/p1 {r}.50"
+            yield f"MSG s g2/K{j}/p1 {celsius(r):.2f}"
+            yield kelvin
+        yield f"MSG s new/{r} 1.00"
+
+
+def frozen_charts(memory, count):
+    def part(folder):
+        with broker(folder, STET_MEMORY=memory) as controller, timed(f"{count} frozen in {memory}"):
+            controller.do(TWO_RULES)
+            frozen = [Client() for _ in range(count)]
+            for tool in frozen:
+                tool.do(["SUB s #"])
+            quick = Client()
+            quick.do(["SUB s g3/#"])
+
+            for r in ROUNDS:
+                controller.do([f"PUB g1/K{j}/p1 {r}.5" for j in KILNS] + [f"PUB new/{r} 1"])
+                assert list(islice(quick.lines, len(KILNS))) == kelvin_lines(r)
+            assert quick.ask("PING") == ["OK"]
+            assert Client().ask("SUB s g3/p1/K0 1") == ["LAST s g3/p1/K0 532.9", "OK"]
+
+            for tool in frozen:
+                *messages, goodbye = tool.lines
+                assert goodbye == "BYE slow"
+                assert messages and messages == list(islice(every_line(), len(messages)))
+
+    return part
+
+
+run([frozen_charts(memory, count) for memory in ["256M", "64M"] for count in [1, 10]])
