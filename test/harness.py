@@ -21,6 +21,10 @@ class Client:
         self.socket = socket.create_connection(ADDRESS, timeout=120)
         self.lines = (line.rstrip("\n") for line in self.socket.makefile())
 
+    def close(self):
+        self.lines.close()
+        self.socket.close()
+
     def ask(self, request):
         """Returns the lines of the reply, up to its OK or ERR."""
         self.socket.sendall(f"{request}\n".encode())
