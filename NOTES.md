@@ -14,8 +14,13 @@
 4. The broker never accepts rules that could give one reading two different values under one name,
    even for a name that nobody has published yet.
 5. When I subscribe, I get the last reading under each matching name, and then every later one in
-   order, with no gap and no repeat. If I can't keep up, I'm disconnected, and nobody waits for me.
+   order, with no gap and no repeat, also when I'm cut off. If I can't keep up, I'm disconnected, and
+   nobody waits for me.
 6. A change to the rules that was refused changes nothing, and one that was confirmed isn't lost.
+7. A tool that stops reading never gets one that keeps up refused, cut off or held up. What's waiting
+   for a client that's over 64 KiB behind is never why another is refused.
+8. With ample memory, I may fall 16 MiB behind and lose nothing. When memory is short and I'm over
+   64 KiB behind, I may lose all that's waiting for me, and I'm then cut off with `BYE slow`.
 
 ## Other rules
 - Two published names may feed one name, each with its own conversion. That isn't a conflict.
@@ -27,6 +32,9 @@
   on. It replays nothing, and doesn't alter last readings that are already being sent.
 - One reading's lines come name by name, and for each name in the order of the subscriptions.
 - A client that's being sent something and reads none of it for a minute is disconnected, with no `BYE`.
+- When memory is short, the clients that are behind pay one by one until there's enough, starting with
+  the one that has gone longest without reading. A `SUB` or an edit first gives those that are reading
+  up to 3 s to catch up.
 - Where several published names lead to one name, the newest reading is that name's last. `FORGET`
   takes a published name, and an older reading from another one then shows again.
 - When there's no room to keep a reading under a new name, `PUB` is refused and nothing is delivered.

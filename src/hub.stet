@@ -4,7 +4,7 @@
 import shared_state { SharedState, Table, Tx, Visitor }
 import tasks
 import ./names { Name, Word }
-import ./outbox { is_any_wanted, Mail, Outbox }
+import ./outbox { is_any_wanted, Mail, Outbox, small_backlog }
 import ./refusal { refusal, short_of_memory }
 import ./replay { Retained }
 import ./rulebook { Rulebook }
@@ -16,7 +16,7 @@ const max_subscriptions = 1_000  // for each client
 // How many bytes a client may fall behind before it's disconnected.
 table max_backlog(memory: Memory) -> Size {
   :ample => 16 << 20
-  :short => 64 << 10
+  :short => small_backlog
 }
 
 // Whether the process has room for more data.
@@ -262,8 +262,7 @@ pub fn mail_signal(client: ClientId) -> tasks.Notify { mail_added.derive(Int(cli
 
 pub fn Hub.mail_size(self, client: ClientId) -> Size { @outboxes.at(client).size }
 
-// Whether a client lost a reading, and has been given all those before it. Its connection has to
-// end.
+// Whether a client lost a reading, and has nothing left to be sent. Its connection has to end.
 pub fn Hub.is_cut_off(self, client: ClientId) -> Bool {
   @outboxes.at(client).has_overflowed and @mail_size(client) == 0
 }
@@ -278,4 +277,28 @@ pub fn Hub.take_mail(edit self, client: ClientId, wanted: Size) -> List<Mail> {
   claim @leaves_others_mail(client, old self)
 
   @outboxes.at_to_edit(client).take_mail(wanted)
+}
+
+// The clients that are behind, and by how many bytes.
+pub fn Hub.backlogs(self) -> List<(ClientId, Size)> {
+  @outboxes
+    .keys_where((_, outbox) => outbox.is_behind())
+    .map(client => (client, @mail_size(client)))
+}
+
+// Frees what's waiting for a client that's behind. Its own task finds that out when it next looks
+// for mail, which it has been woken to do already.
+pub fn Hub.shed(edit self, client: ClientId) {
+  claim identical(self, Hub { ..old self, outboxes: @outboxes })
+  claim @leaves_others_mail(client, old self)
+
+  // Only a client that's over 64 KiB behind loses anything, and then it's sent nothing more.
+  claim (old @outboxes).get(client) is some(earlier)
+    and if earlier.size > 65_536 or (earlier.has_overflowed and earlier.size > 0) {
+      @is_cut_off(client)
+    } else {
+      identical(@outboxes.at(client), earlier)
+    }
+
+  @outboxes.at_to_edit(client).shed()
 }

@@ -52,6 +52,22 @@ test "a client that falls behind gets its lines up to the first that's lost, and
   expect hub.take_lines(slow, 1 << 20) == lines[2..4_096].join("") and hub.is_cut_off(slow)
 }
 
+test "only a client that's over 64 KiB behind can be made to pay, and then it's sent no more" {
+  var hub = Hub {}
+  client = hub.join()
+  _ = hub.subscribe(client, to_everything("s"), :ample)
+  for n in 0..4_096 { hub.report("kiln", n, :ample) }
+  hub.shed(client)
+  expect hub.backlogs().is_empty() and hub.mail_size(client) == 65_536
+
+  // If memory is short, this one is lost already.
+  hub.report("kiln", 0, each(Memory.all))
+  expect hub.backlogs() == [(client, hub.mail_size(client))]
+  hub.shed(client)
+  hub.report("kiln", 1, :ample)
+  expect hub.backlogs().is_empty() and hub.is_cut_off(client) and hub.take_lines(client, 99) == ""
+}
+
 test "with ample memory, a client may fall exactly 16 MiB behind" {
   var hub = Hub {}
   client = hub.join()

@@ -9,6 +9,7 @@ import tasks
 import server/listener
 import server/saved_state
 import ./hub
+import ./room
 import ./state { database }
 import ./talk
 
@@ -39,6 +40,8 @@ fn main() {
   options = cli.read<Options>("broker")
   folder: Path = options.data?.path() else "data"
   with saved_state.Store = database.open_in(folder) {
-    with hub.Shared = hub.new() { database.upkeep().run(() => serve(options.listen)) }
+    with hub.Shared = hub.new(), room.Writes = room.WriteStarts() {
+      database.upkeep().run(() => serve(options.listen))
+    }
   }
 }

@@ -9,6 +9,9 @@ import ./subscription { are_all_of, Reading, Subscription }
 // About what a MSG line has besides its name.
 const line_overhead = 12
 
+// Only a client with more than this many bytes waiting has to pay when memory is short.
+pub const small_backlog = 64 << 10
+
 // A reading under one name, and the subscriptions that its client had when it was published.
 pub data Mail { reading: Frozen<Reading>, own: Frozen<List<Subscription>> }
 
@@ -204,6 +207,17 @@ pub fn Outbox.take_mail(edit self, wanted: Size) -> List<Mail> {
 
   @size -= size
   taken
+}
+
+// One that has overflowed is further behind than its size says.
+pub fn Outbox.is_behind(self) -> Bool { @size > small_backlog or (@has_overflowed and @size > 0) }
+
+// Drops all the mail of a client that's behind.
+pub fn Outbox.shed(edit self) {
+  if not @is_behind() { return }
+  @has_overflowed = true
+  @waiting = Queue()
+  @size = 0
 }
 
 // ## Lemmas

@@ -4,16 +4,16 @@ import error
 import net
 import shared_state
 import tasks
-import server/config
 import server/listener
 import ./chains
 import ./fraction { Fraction }
-import ./hub { ClientId, Memory, Shared }
+import ./hub { ClientId, Shared }
 import ./names { Name, Word }
 import ./protocol { Request }
 import ./refusal { Refusal, short_of_memory }
 import ./replay { Replay }
 import ./reports
+import ./room { Writes }
 import ./rulebook { Edit }
 import ./state
 import ./subscription { Reading, Subscription }
@@ -21,12 +21,11 @@ import ./subscription { Reading, Subscription }
 const max_line_size = 16 << 10
 
 // Readings are sent in pieces of about this many bytes.
-const piece_size = 32 << 10
+const piece_size = 16 << 10
 
-// Once memory is full, a new client can't even join. So the rulebook stops growing while there's
-// still room for every last reading to get a longer value, and names and subscriptions stop sooner.
-const room_for_values = 3 << 20
-const room_for_edits = 2 << 20
+// Mail is taken in smaller lots, since a reading is over ten times the size of its line, and one
+// that a blocked task holds can't be freed.
+const lot_size = 2 << 10
 
 pub const options: listener.Options = listener.Options {
   idle_timeout: 1h,  // A cold kiln's controller may seldom report.
@@ -38,7 +37,10 @@ pub const options: listener.Options = listener.Options {
 // However the connection ends, even in a panic, this is dropped, and its subscriptions end.
 unique type Membership { client: ClientId } cleanup leave(client)
 
-fn leave(client: ClientId) { shared_state.change(Shared, (hub, _) => hub.leave(client)) }
+fn leave(client: ClientId) {
+  Writes.end(client)
+  shared_state.change(Shared, (hub, _) => hub.leave(client))
+}
 
 pub fn handle_connection(edit connection: listener.Connection) {
   membership = Membership { client: shared_state.change(Shared, (hub, _) => hub.join()) }
@@ -46,8 +48,11 @@ pub fn handle_connection(edit connection: listener.Connection) {
     client = membership.client
     send_mail(edit connection, client)
     if shared_state.read(Shared, hub => hub.is_cut_off(client)) {
-      return connection.send("BYE slow\n")
+      return send(edit connection, client, "BYE slow\n")
     }
+
+    // A read would flush by itself before it waits, but that write wouldn't be timed.
+    if not connection.buffered().has('\n') { flush(edit connection, client) }
 
     connection.mark_idle()  // A shutdown doesn't wait for a connection that is between requests.
     line = connection.read_line_or(
@@ -60,15 +65,29 @@ pub fn handle_connection(edit connection: listener.Connection) {
   }
 }
 
-// Sends the mail that's waiting now. It takes it in pieces, so that a stalled client's backlog
-// stays in the hub, where it counts toward the memory that's in use.
+// Each write is timed, which is how a client that reads is told from one that doesn't.
+fn send(edit connection: listener.Connection, client: ClientId, text: Str) {
+  Writes.begin(client, Clock.monotonic())
+  connection.send(text)
+  Writes.end(client)
+}
+
+fn flush(edit connection: listener.Connection, client: ClientId) {
+  Writes.begin(client, Clock.monotonic())
+  connection.flush()
+  Writes.end(client)
+}
+
+// Sends the mail that's waiting now. It takes a little at a time, so that a stalled client's
+// backlog stays in the hub, where it can be shed.
 fn send_mail(edit connection: listener.Connection, client: ClientId) {
   var left: Size = shared_state.read(Shared, hub => hub.mail_size(client)), lines = ""
   while left > 0 {
-    piece = shared_state.change(Shared, (hub, _) => hub.take_mail(client, min(left, piece_size)))
-    for mail in piece {
+    lot = shared_state.change(Shared, (hub, _) => hub.take_mail(client, min(left, lot_size)))
+    if lot.is_empty() { break }  // The rest has been shed.
+    for mail in lot {
       for subscription in mail.recipients() {
-        add_line(edit connection, edit lines, subscription.line("MSG", mail.reading))
+        add_line(edit connection, client, edit lines, subscription.line("MSG", mail.reading))
       }
 
       left -= mail.size()
@@ -76,13 +95,13 @@ fn send_mail(edit connection: listener.Connection, client: ClientId) {
     }
   }
 
-  if not lines.is_empty() { connection.send(lines) }
+  if not lines.is_empty() { send(edit connection, client, lines) }
 }
 
 // Adds a line to those that are yet to be sent, and sends them if they now make a piece.
-fn add_line(edit connection: listener.Connection, edit lines: Text, line: Str) {
+fn add_line(edit connection: listener.Connection, client: ClientId, edit lines: Text, line: Str) {
   lines.add(line)
-  if lines.size >= piece_size { connection.send(replace(edit lines, "")) }
+  if lines.size >= piece_size { send(edit connection, client, replace(edit lines, "")) }
 }
 
 fn let_others_run() {
@@ -98,20 +117,20 @@ fn answer(edit connection: listener.Connection, client: ClientId, line: Str) -> 
     match e {
       listener.EndReason(reason) => fail reason
       Refusal(refused) => {
-        connection.send(refused.line())
+        send(edit connection, client, refused.line())
 
         // The client may be speaking another protocol, so its later lines mustn't be run.
         return if refused.reason is :unknown { :hang_up } else { :carry_on }
       }
       error.Error(_) | tasks.StopReport(_) => {
         Log.line("can't save the rulebook: {e}")
-        connection.send("BYE storage\n")
+        send(edit connection, client, "BYE storage\n")
         return :hang_up
       }
     }
   }
 
-  connection.send("OK\n")
+  send(edit connection, client, "OK\n")
   :carry_on
 }
 
@@ -128,29 +147,28 @@ fn run(edit connection: listener.Connection, client: ClientId, request: Request)
     :subscribe(subscription) => subscribe(edit connection, client, subscription)
     :unsubscribe(id) => unsubscribe(edit connection, client, id)
     :ping => {}
-    :edit_rulebook(change) => edit_rulebook(edit connection, change)
-    :list_rules => connection.send(reports.rules(state.current_rulebook().value))
-    :list_tables => connection.send(reports.tables(state.current_rulebook().value))
-    :trace(name, value) => send_trace(edit connection, name, value)
+    :edit_rulebook(change) => edit_rulebook(edit connection, client, change)
+    :list_rules => send(edit connection, client, reports.rules(state.current_rulebook().value))
+    :list_tables => send(edit connection, client, reports.tables(state.current_rulebook().value))
+    :trace(name, value) => send_trace(edit connection, client, name, value)
   }
-}
-
-fn memory_now() -> Memory {
-  if config.has_memory_for_growth(room_for_values + room_for_edits) { :ample } else { :short }
 }
 
 fn publish(reading: Reading) {
   book = state.current_rulebook()
-  memory = memory_now()
+  memory = room.make_for_reading()
   shared_state.change(Shared, (hub, tx) => hub.publish(edit tx, book.value, reading, memory))
 }
 
 // Readings that are published during the replay wait in the outbox, and so come after it.
 fn subscribe(edit connection: listener.Connection, client: ClientId, subscription: Subscription) {
-  connection.flush()
+  flush(edit connection, client)
+  retained = room.with_room(client, () => {
+    memory = room.memory_now()
+    shared_state.change(Shared, (hub, _) => hub.subscribe(client, subscription, memory))
+  })
+
   book = state.current_rulebook()
-  memory = memory_now()
-  retained = shared_state.change(Shared, (hub, _) => hub.subscribe(client, subscription, memory))
 
   // A subscriber may only listen. TCP keepalive drops a dead one.
   connection.idle_timeout = forever
@@ -158,13 +176,13 @@ fn subscribe(edit connection: listener.Connection, client: ClientId, subscriptio
   var progress = Replay(subscription, book, retained), lines = ""
   while progress.next() is some(readings) {
     for reading in readings {
-      add_line(edit connection, edit lines, subscription.line("LAST", reading))
+      add_line(edit connection, client, edit lines, subscription.line("LAST", reading))
     }
 
     let_others_run()
   }
 
-  connection.send(lines)
+  send(edit connection, client, lines)
 }
 
 fn unsubscribe(edit connection: listener.Connection, client: ClientId, id: Word) {
@@ -174,21 +192,25 @@ fn unsubscribe(edit connection: listener.Connection, client: ClientId, id: Word)
   send_mail(edit connection, client)
 }
 
-fn edit_rulebook(edit connection: listener.Connection, change: Edit) {
-  connection.flush()
-  if change.can_add() and not config.has_memory_for_growth(room_for_values) {
-    fail short_of_memory()
-  }
-
-  state.edit_rulebook(change)
+fn edit_rulebook(edit connection: listener.Connection, client: ClientId, change: Edit) {
+  flush(edit connection, client)
+  room.with_room(client, () => {
+    if change.can_add() and not room.can_grow_rulebook() { fail short_of_memory() }
+    state.edit_rulebook(change)
+  })
 }
 
-fn send_trace(edit connection: listener.Connection, name: Name, value: Fraction?) {
+fn send_trace(
+  edit connection: listener.Connection,
+  client: ClientId,
+  name: Name,
+  value: Fraction?,
+) {
   book = state.current_rulebook()
   hops = chains.follow(book.value, name)
-  connection.send(reports.trace_start(hops[0], value))
+  send(edit connection, client, reports.trace_start(hops[0], value))
   for from in 0..hops.size {
-    connection.send(reports.trace_steps(book.value, hops, from, value))
+    send(edit connection, client, reports.trace_steps(book.value, hops, from, value))
   }
 }
 

@@ -13,7 +13,7 @@ GROUPS = 8
 
 def beside_long_backlogs(seed):
     rng = random.Random(seed)
-    frozen_count = [1, 8, 200][seed % 3]
+    frozen_count = [1, 8, 200, 1, 8, 30][seed % 6]
     padding = f"/{'x' * 64}" * [0, 0, 14, 3][seed % 4]
     new_name_every = rng.choice([10, 40] if not padding else [100, 400])
     rounds = 24

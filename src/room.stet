@@ -1,0 +1,111 @@
+// Decides when memory is short, and who pays for that. Before anyone is refused, the clients that
+// are behind lose what's waiting for them.
+import shared_state
+import tasks
+import server/config
+import ./hub { ClientId, Memory, Shared }
+import ./refusal { Refusal, short_of_memory }
+
+// Once memory is full, a new client can't even join. So the rulebook stops growing while there's
+// still room for every last reading to get a longer value, and names and subscriptions stop sooner.
+const room_for_values = 3 << 20
+const room_for_edits = 2 << 20
+
+// A client that has kept a write waiting for this long counts as not reading.
+const patience = 2s
+
+// How long a request waits for others to finish reading, and how often it looks.
+const max_wait = patience + 1s
+const poll_interval = 20ms
+
+pub fn memory_now() -> Memory {
+  if config.has_memory_for_growth(room_for_values + room_for_edits) { :ample } else { :short }
+}
+
+pub fn can_grow_rulebook() -> Bool { config.has_memory_for_growth(room_for_values) }
+
+// ## Who is behind
+
+// When each write began that hasn't ended. Other tasks only see one while it's waiting.
+pub type WriteStarts { starts: Map<ClientId, MonotonicTime> = Map() }
+
+pub fn WriteStarts.new() -> WriteStarts { WriteStarts {} }
+
+pub fn WriteStarts.begin(edit self, client: ClientId, now: MonotonicTime) { @starts[client] = now }
+pub fn WriteStarts.end(edit self, client: ClientId) { @starts.swap_remove(client) }
+pub fn WriteStarts.start_of(self, client: ClientId) -> MonotonicTime? { @starts.get(client) }
+
+pub shared port Writes = WriteStarts { begin, end, start_of }
+
+data Laggard { client: ClientId, size: Size, blocked_for: Duration? }
+
+fn Laggard.is_blocked(self) -> Bool { @blocked_for is not none }
+fn Laggard.has_stalled(self) -> Bool { @blocked_for is some(time) and time >= patience }
+
+// The one that has kept its write waiting for longest is first, so a client that keeps up doesn't
+// pay for one that doesn't, even in a burst.
+fn laggards() -> List<Laggard> {
+  now = Clock.monotonic()
+  shared_state
+    .read(Shared, hub => hub.backlogs())
+    .map(((client, size)) => Laggard {
+      client,
+      size,
+      blocked_for: Writes.start_of(client).map(start => now - start),
+    })
+    .sorted_by(each => (not each.is_blocked(), -(each.blocked_for else 0s).micros(), -each.size))
+}
+
+fn shed(laggard: Laggard) {
+  shared_state.change(Shared, (hub, _) => hub.shed(laggard.client))
+}
+
+// ## Making room
+
+// Frees what it has to for a reading, without waiting.
+pub fn make_for_reading() -> Memory {
+  while memory_now() is :short { shed(laggards().first() else return :short) }
+
+  :ample
+}
+
+// Runs `attempt`, and if that's refused for lack of memory, tries again for as long as something
+// can be freed that's waiting for others.
+pub fn with_room<R, E>(client: ClientId, attempt: fn() -> R fails Refusal | E) -> R {
+  var in_the_way = laggards_besides(client).map(each => each.client)
+  loop {
+    return attempt() catch Refusal(refused) {
+      if refused != short_of_memory() or not make_way(client, edit in_the_way) { fail refused }
+      continue
+    }
+  }
+}
+
+fn laggards_besides(client: ClientId) -> List<Laggard> {
+  laggards().filter(each => each.client != client)
+}
+
+// Returns whether anything was freed. Those in the way that are reading get time to catch up, but
+// only once each, so that a request which can never fit is refused in the end.
+fn make_way(client: ClientId, edit in_the_way: List<ClientId>) -> Bool {
+  deadline = Clock.monotonic() + max_wait
+  loop {
+    others = laggards_besides(client)
+    count = in_the_way.size
+    in_the_way.retain(id => others.any(each => each.client == id))
+    if in_the_way.size < count { return true }
+
+    is_late = Clock.monotonic() >= deadline
+    if others.first() is some(first) and (first.is_blocked() or is_late) {
+      // An attempt may take seconds, so there isn't one for each of the stalled.
+      shed(first)
+      for each in others[1..] {
+        if each.has_stalled() { shed(each) }
+      }
+
+      return true
+    }
+
+    if in_the_way.is_empty() or tasks.sleep(poll_interval) is not :woke { return false }
+  }
+}
