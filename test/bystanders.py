@@ -3,10 +3,11 @@
 
 Each plant is drawn from a seed, and is small enough that all its requests fit in memory.
 """
+import os
 import random
 from itertools import islice
 
-from harness import Client, broker, run, timed
+from harness import LONG_PREFIX, Client, broker, run, timed
 
 GROUPS = 8
 
@@ -64,4 +65,25 @@ def beside_long_backlogs(seed):
     return part
 
 
-run([beside_long_backlogs(seed) for seed in range(6)])
+def after_a_long_backlog(folder):
+    def names_that_fit(place, padding, later_prefix, frozen_count):
+        """Counts the later names that fit, after some have been published amid a backlog."""
+        os.mkdir(f"{folder}/{place}")
+        with broker(f"{folder}/{place}", STET_MEMORY="64M") as kiln:
+            kiln.do(f"RULE r{n} g1/{{k}}{padding} g{n}/{{k}}{padding} /{n}" for n in [3, 7])
+            frozen = [Client() for _ in range(frozen_count)]
+            for tool in frozen:
+                tool.do(["SUB s #"])
+            count = 15_000 if padding else 100_000
+            kiln.do(f"PUB g1/K{0 if n % 20 else n}{padding} {n}" for n in range(count))
+            for tool in frozen:
+                tool.close()
+            return next(n for n in range(100_000) if kiln.ask(f"PUB {later_prefix}/{n} 1") != ["OK"])
+
+    for shape, words in enumerate([("", LONG_PREFIX), (f"/{'x' * 64}" * 14, "a/b/c/d/e")]):
+        with timed("filling the room that a backlog had"):
+            usual, after = (names_that_fit(f"{shape}-{count}", *words, count) for count in [0, 2])
+            assert after >= 0.95 * usual, (after, usual)
+
+
+run([beside_long_backlogs(seed) for seed in range(6)] + [after_a_long_backlog])
