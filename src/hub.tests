@@ -1,3 +1,4 @@
+import random
 import ./filter
 import ./fraction { Fraction }
 import ./refusal { Refusal }
@@ -91,6 +92,30 @@ test "when there's no room for a new name, the known ones can still report" {
 
   hub.forget(names.parse_name("kiln/1"))
   hub.report("another", 0, :ample)
+}
+
+test "a long backlog keeps its order, its exact values and who they're for" with Shared = new() {
+  var rng = random.new(u64(each(0..8))), due = Deque<Text>(), ids = List<Word>()
+  client = shared_state.change(Shared, (hub, _) => hub.join())
+  for round in 0..4 {
+    added = Subscription { ..to_everything("s{round}"), places: 18 }
+    _ = shared_state.change(Shared, (hub, _) => hub.subscribe(client, added, :ample))
+    ids.push(added.id)
+
+    for _ in 0..rng.below(1_200) {
+      name = names.parse_name("k{rng.below(9)}" + "/{"x".repeat(40)}".repeat(rng.below(4)))
+      value = fraction.parse("-{rng.below(1 << 60)}{rng.below(99)}/{1 + rng.below(99)}")
+      reading = Reading { name, value }
+      shared_state.change(Shared, (hub, tx) => hub.publish(edit tx, Rulebook(), reading, :ample))
+      due.push_back(ids.map(id => Subscription { ..added, id }.line("MSG", reading)).join(""))
+    }
+
+    for _ in 0..if round == 3 { due.size } else { min(rng.below(300), due.size) } {
+      expect shared_state.change(Shared, (hub, _) => hub.take_lines(client, 1)) == due.pop_front()
+    }
+  }
+
+  expect shared_state.read(Shared, hub => hub.mail_size(client)) == 0
 }
 
 // ## Against plain lists

@@ -1,7 +1,10 @@
 // The readings that one client has yet to be sent. Its own task writes their lines, so a publisher
 // doesn't wait for that.
+import big { Integer }
+import bytes { Anywhere, Bytes }
 import shared_state { Queue, Visitor }
 import ./chains { leads_to }
+import ./fraction { Fraction }
 import ./names { Name }
 import ./rulebook { Rulebook }
 import ./subscription { are_all_of, Reading, Subscription }
@@ -11,6 +14,13 @@ const line_overhead = 12
 
 // Only a client with more than this many bytes waiting has to pay when memory is short.
 pub const small_backlog = 64 << 10
+
+// How many of the newest readings are kept as they are. The rest go in parcels.
+fn max_loose(backlog: Size) -> Size {
+  if backlog > small_backlog { 64 } else { 1_024 }
+}
+
+const parcel_size = 4 << 10
 
 // A reading under one name, and the subscriptions that its client had when it was published.
 pub data Mail { reading: Frozen<Reading>, own: Frozen<List<Subscription>> }
@@ -50,7 +60,39 @@ pub fn Mail.size(self) -> Size {
   parts.sum(part => part.size) + parts.size - 1 + line_overhead
 }
 
+// Mail that's packed into one block. A loose reading is many small blocks, which share their pages
+// with the last readings, so freeing a long backlog of them would give little memory back.
+type Parcel {
+  readings: List<u8> = [],
+  owns: List<Frozen<List<Subscription>>> = [],
+  bytes_taken: Int = 0,
+  mails_taken: Size = 0,
+}
+
+fn Parcel.add(edit self, mail: Mail) {
+  reading: Reading = mail.reading
+  bytes.encode_to(reading.name.path(), edit @readings)
+  bytes.encode_to(reading.value.numerator, edit @readings)
+  bytes.encode_to(reading.value.denominator, edit @readings)
+  @owns.push(mail.own)
+}
+
+fn Parcel.is_empty(self) -> Bool { @mails_taken == @owns.size }
+
+fn Parcel.take_oldest(edit self) -> Mail {
+  name = names.parse_name(@unpack<Text>()) catch _ { panic("a name's path reads back") }
+  value = Fraction { numerator: @unpack<Integer>(), denominator: @unpack<Integer>() }
+  own = @owns[@mails_taken]
+  @mails_taken += 1
+  Mail { reading: Frozen.of(Reading { name, value }), own }
+}
+
+fn Parcel.unpack<T: Bytes<Anywhere> + Owned>(edit self) -> T {
+  bytes.try_decode_at<T>(@readings, edit @bytes_taken) else panic("it's read as it was written")
+}
+
 pub type Outbox {
+  parcels: Queue<Parcel> = Queue(),  // older than all that's in `waiting`
   waiting: Queue<Mail> = Queue(),
   pub readonly size: Size = 0,
   pub readonly has_overflowed: Bool = false,
@@ -67,7 +109,10 @@ pub spec fn Outbox.carries_on_from(self, earlier: Outbox) -> Bool {
 
 pub fn Outbox.new() -> Outbox { Outbox {} }
 
-pub fn Outbox.visit_tables(edit self, edit visitor: Visitor) { @waiting.visit(edit visitor) }
+pub fn Outbox.visit_tables(edit self, edit visitor: Visitor) {
+  @parcels.visit(edit visitor)
+  @waiting.visit(edit visitor)
+}
 
 // How many lines have ever been queued for this subscription under this name.
 pub spec fn Outbox.copies(self, subscription: Subscription, name: Name) -> Int {
@@ -135,6 +180,7 @@ pub fn Outbox.deliver(
   // The publisher doesn't pay for a client's subscriptions: however many there are, the queue grows
   // by no more than the reading has names.
   claim @waiting.size() <= (old @waiting).size() + readings.size
+  claim @history.size <= (old @history).size + readings.size
 
   // Nothing is queued twice.
   claim every subscription: Subscription, name: Name {
@@ -142,8 +188,10 @@ pub fn Outbox.deliver(
       <= owed(own.value, published, book, subscription, name)
   }
 
+  @pack()
   for done, reading in readings {
     invariant @waiting.size() <= (old @waiting).size() + done
+    invariant @history.size <= (old @history).size + done
     invariant every subscription: Subscription, name: Name {
       @copies(subscription, name) - (old self).copies(subscription, name)
         == if readings[..done].count(each => each.name == name) > 0 {
@@ -197,10 +245,31 @@ fn Outbox.add(edit self, mail: Mail, limit: Size) {
   @history = proof_only(@history + [mail])
 }
 
+fn Outbox.pack(edit self) {
+  claim identical(self, Outbox { ..old self, parcels: @parcels, waiting: @waiting })
+  claim @waiting.size() <= (old @waiting).size()
+
+  while @waiting.size() > max_loose(@size) {
+    var parcel = Parcel {}
+    while parcel.readings.size < parcel_size and @waiting.pop_front() is some(mail) {
+      parcel.add(mail)
+    }
+
+    @parcels.push_back(parcel)
+  }
+}
+
+fn Outbox.take_oldest(edit self) -> Mail? {
+  edit parcel = @parcels.get_to_edit(0) else return @waiting.pop_front()
+  mail = parcel.take_oldest()
+  if parcel.is_empty() { @parcels.pop_front() }
+  mail
+}
+
 // Takes the oldest mail, until its size comes to `wanted` or there's no more.
 pub fn Outbox.take_mail(edit self, wanted: Size) -> List<Mail> {
   var taken = List<Mail>(), size = 0
-  while size < wanted and @waiting.pop_front() is some(mail) {
+  while size < wanted and @take_oldest() is some(mail) {
     size += mail.size()
     taken.push(mail)
   }
@@ -216,6 +285,7 @@ pub fn Outbox.is_behind(self) -> Bool { @size > small_backlog or (@has_overflowe
 pub fn Outbox.shed(edit self) {
   if not @is_behind() { return }
   @has_overflowed = true
+  @parcels = Queue()
   @waiting = Queue()
   @size = 0
 }

@@ -50,4 +50,5 @@ def frozen_charts(memory, count):
     return part
 
 
-run([frozen_charts(memory, count) for memory in ["256M", "64M"] for count in [1, 10]])
+if __name__ == "__main__":
+    run([frozen_charts("256M", 1), frozen_charts("64M", 1), frozen_charts("64M", 10)])
