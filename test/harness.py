@@ -19,10 +19,11 @@ TWO_RULES = ["RULE a g1/{k}/{p} g2/{k}/{p} -32 *5/9", "RULE c g2/{k}/{p} g3/{p}/
 class Client:
     def __init__(self):
         self.socket = socket.create_connection(ADDRESS, timeout=120)
-        self.lines = (line.rstrip("\n") for line in self.socket.makefile())
+        self.file = self.socket.makefile()
+        self.lines = (line.rstrip("\n") for line in self.file)
 
     def close(self):
-        self.lines.close()
+        self.file.close()
         self.socket.close()
 
     def ask(self, request):
