@@ -37,3 +37,48 @@ pub fn parse_name(text: Str) -> Name {
 }
 
 pub fn Name.path(self) -> Text { @parts.join("/") }
+
+// It keeps each name as one text, which takes far less room than its parts do.
+pub type NameSet { paths: Set<Text> = Set() }
+
+pub fn NameSet.new() -> NameSet {
+  claim every name: Name { not result.has(name) }
+
+  NameSet {}
+}
+
+pub spec fn NameSet.has(self, name: Name) -> Bool {
+  opaque
+  any path in @paths { path.bytes == spelling(name.parts) }
+}
+
+// Returns false if the name was there already.
+pub fn NameSet.add(edit self, name: Name) -> Bool {
+  claim result == not (old self).has(name)
+  claim every other: Name { @has(other) == (other == name or (old self).has(other)) } by {
+    spelled_once(name.parts, other.parts)
+  }
+
+  @paths.add(name.path())
+}
+
+// ## Lemmas
+
+spec fn spelling(parts: [Word]) -> [u8] { parts.map(part => part.bytes).join("/") }
+
+proof fn spelled_once(a: [Word], b: [Word]) {
+  claim if spelling(a) == spelling(b) { a == b }
+
+  splits_back(a)
+  splits_back(b)
+}
+
+proof fn splits_back(parts: [Word]) {
+  claim if parts.size > 0 { spelling(parts).parts('/') == parts.map(part => part.bytes) }
+  claim (spelling(parts).size == 0) == (parts.size == 0)
+
+  last = parts.last() else return
+  before = parts[..parts.size - 1]
+  splits_back(before)
+  parts_join(spelling(before), '/', last.bytes)
+}

@@ -15,3 +15,9 @@ test "a name has 1 to 16 parts, and each is a word" {
   text = each("", "/a", "a/", "a//b", "a/+", "a/".repeat(16) + "a")
   expect parse_name(text) fails Refusal { reason: :syntax, .. }
 }
+
+test "a set tells names apart, wherever their slashes are" {
+  var seen = NameSet()
+  for text in ["ab/c", "a/bc", "abc", "ab"] { expect seen.add(parse_name(text)) }
+  expect not seen.add(parse_name("a/bc"))
+}

@@ -2,7 +2,7 @@
 // through the rules as those are now. Where several lead to one name, the newest is its last
 // reading.
 import ./chains { leads_to }
-import ./names { Name }
+import ./names { Name, NameSet }
 import ./rulebook { Rulebook }
 import ./subscription { Reading, Subscription }
 
@@ -15,7 +15,7 @@ pub type Replay {
   book: Frozen<Rulebook>,
   retained: List<Frozen<Retained>>,
   done: Size = 0,
-  sent: Set<Name> = Set(),
+  sent: NameSet,
 }
   claim @done <= @retained.size
   claim is_newest_first(@retained)
@@ -50,10 +50,11 @@ pub fn Replay.new(
   take retained: List<Frozen<Retained>>,
 ) -> Replay {
   claim result.subscription == subscription and identical(result.book, book)
-  claim is_permutation(result.retained, retained) and result.sent.is_empty()
+  claim is_permutation(result.retained, retained)
+  claim every name: Name { not result.sent.has(name) }
 
   retained.sort_by_int(each => -each.number)
-  Replay { subscription, book, retained }
+  Replay { subscription, book, retained, sent: NameSet() }
 }
 
 // Returns the next reading under each matching name that no newer one has been sent under, or none
@@ -69,7 +70,10 @@ pub fn Replay.next(edit self) -> List<Reading>? {
   }
 
   // `sent` has just the names that were returned, and none of them is ever returned again.
-  claim every name in old @sent { @sent.has(name) }
+  claim every name: Name {
+    if (old @sent).has(name) { @sent.has(name) }
+  }
+
   claim if result is some(readings) {
     every name: Name {
       readings.count(reading => reading.name == name)
@@ -89,9 +93,11 @@ pub fn Replay.next(edit self) -> List<Reading>? {
 
   published = (try @retained.get(@done)).reading
   hops = chains.follow(@book.value, published.name)
-  readings =
-    @subscription.select(published, hops, @book.value).filter(each => not @sent.has(each.name))
-  for reading in readings { _ = @sent.add(reading.name) }
+  var readings = List<Reading>()
+  for reading in @subscription.select(published, hops, @book.value) {
+    if @sent.add(reading.name) { readings.push(reading) }
+  }
+
   @done += 1
   readings
 }
