@@ -1,10 +1,7 @@
 # Notes
 
 ## Open questions
-- **What may a `SUB` cost?** It follows every last reading, however narrow its filter is, which for
-  100,000 takes from 0.1 s with two rules to 1.2 s with 1,000. Others don't wait for that. It also
-  holds over 100 bytes for each name that it sends, and if memory runs out, its connection is reset
-  with no `BYE`. Replays could instead take turns, so that a tool waits and isn't dropped.
+None.
 
 ## Rules that must always hold
 1. My subscription gets a reading once under each matching name that the rules lead to, however
@@ -21,6 +18,9 @@
    for a client that's over 64 KiB behind is never why another is refused.
 8. With ample memory, I may fall 16 MiB behind and lose nothing. When memory is short and I'm over
    64 KiB behind, I may lose all that's waiting for me, and I'm then cut off with `BYE slow`.
+9. If I keep reading, my `SUB` gets its whole reply or one line of `ERR full`, and I stay connected.
+   After a refusal my other subscriptions carry on, and the id is free. A `SUB` may wait for its turn,
+   but never for a client that isn't reading.
 
 ## Other rules
 - Two published names may feed one name, each with its own conversion. That isn't a conflict.

@@ -84,6 +84,17 @@ pub fn Hub.leave(edit self, client: ClientId) {
   @outboxes.remove(client)
 }
 
+pub fn Hub.check_can_add(self, client: ClientId, id: Word) {
+  own = @subscriptions.get(client) else return
+  if own.any(each => each.id == id) {
+    fail refusal(:in_use, "you have a subscription {id} already")
+  }
+
+  if own.size >= max_subscriptions {
+    fail refusal(:full, "a client can have {max_subscriptions} subscriptions")
+  }
+}
+
 // Returns all the last readings. They're taken in the same change that adds the subscription, so
 // each reading is either before it or delivered to it, and none is both.
 pub fn Hub.subscribe(
@@ -114,17 +125,9 @@ pub fn Hub.subscribe(
     }
   }
 
-  edit own = @subscriptions.get_or_insert(client, Frozen.of([]))
-  if own.any(each => each.id == added.id) {
-    fail refusal(:in_use, "you have a subscription {added.id} already")
-  }
-
-  if own.size >= max_subscriptions {
-    fail refusal(:full, "a client can have {max_subscriptions} subscriptions")
-  }
-
+  @check_can_add(client, added.id)
   check_room(memory)
-  own.edit_value(list => list.push(added))
+  @subscriptions.get_or_insert(client, Frozen.of([])).edit_value(list => list.push(added))
 
   var last_readings = List<Frozen<Retained>>()
   spec var seen: List<Name> = []

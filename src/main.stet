@@ -4,6 +4,7 @@
 // describes its protocol.
 import cli
 import net
+import semaphore
 import system
 import tasks
 import server/listener
@@ -40,7 +41,9 @@ fn main() {
   options = cli.read<Options>("broker")
   folder: Path = options.data?.path() else "data"
   with saved_state.Store = database.open_in(folder) {
-    with hub.Shared = hub.new(), room.Writes = room.WriteStarts() {
+    with hub.Shared = hub.new(),
+        room.Writes = room.WriteStarts(),
+        room.Turns = semaphore.Semaphore(1) {
       database.upkeep().run(() => serve(options.listen))
     }
   }

@@ -1,5 +1,6 @@
 // These tests run the real main on a simulated network, disk and clock.
 import random
+import runtime
 import tasks
 import server/scenarios {
   checkpoint, close, kill, power_loss, send_sigterm, set_disk_fault, start, wait, write_bytes,
@@ -365,6 +366,28 @@ test "a reading that's published during a long replay comes after it" {
     lines = (start_of_reply + rest).utf8_lossy().lines()
     expect lines.size == 302
     expect lines[299..] == ["LAST s 0{padding} 1", "OK", "MSG s 0{padding} 2"]
+  })
+}
+
+test "a SUB that's refused for lack of memory changes nothing" {
+  with_server(() => {
+    expect send("a", "PUB x 1\nSUB live x 0") == ["OK", "LAST live x 1", "OK"]
+    runtime.simulate_memory_shortage(true)
+    expect send("a", "SUB s # 0\nSUB live y") == [
+      "ERR full the broker is short of memory",
+      "ERR in_use you have a subscription live already",
+    ]
+    runtime.simulate_memory_shortage(false)
+    expect send("a", "PUB x 2\nSUB s # 0") == ["OK", "MSG live x 2", "LAST s x 2", "OK"]
+  })
+}
+
+test "a SUB doesn't wait for a client that leaves its replay unread" {
+  with_server(() => {
+    padding = "/{"x".repeat(64)}".repeat(15)
+    for n in 0..300 { set_up(["PUB {n}{padding} 1"]) }
+    _ = write_bytes("frozen", "SUB s #\n", 0s)
+    expect send("tool", "SUB s 7/# 0") == ["LAST s 7{padding} 1", "OK"]
   })
 }
 

@@ -1,8 +1,12 @@
 // Decides when memory is short, and who pays for that. Before anyone is refused, the clients that
 // are behind lose what's waiting for them.
+import runtime
+import semaphore
+import serving
 import shared_state
 import tasks
 import server/config
+import server/listener
 import ./hub { ClientId, Memory, Shared }
 import ./refusal { Refusal, short_of_memory }
 
@@ -23,6 +27,27 @@ pub fn memory_now() -> Memory {
 }
 
 pub fn can_grow_rulebook() -> Bool { config.has_memory_for_growth(room_for_values) }
+
+// Fails a little before the runtime would start stopping tasks, since it might stop any client's.
+pub fn check_working_room() {
+  if runtime.read(:memory_limit) is some(limit)
+      and runtime.read(:memory) is some(in_use)
+      and in_use > serving.Split.calls.of(limit) - min(limit / 32, 2 << 20) {
+    fail short_of_memory()
+  }
+}
+
+// ## Taking turns
+
+pub shared port Turns = semaphore.Semaphore
+
+// For work that needs much memory for a short time. It mustn't write to a client, or the next in
+// line could be waiting for one that isn't reading.
+pub fn in_turn<R, E>(work: fn() -> R fails E) -> R {
+  semaphore.with_permit(Turns, () => work()) catch tasks.CancelReason(_) {
+    fail listener.EndReason.aborted
+  }
+}
 
 // ## Who is behind
 

@@ -1,5 +1,5 @@
 // What one subscription is sent of one reading.
-import ./chains { are_hops_of, has_no_repeat, Hop, leads_to, reaches }
+import ./chains { Hop, leads_to, reaches }
 import ./filter { Filter }
 import ./fraction { Fraction, Places }
 import ./meaning { Chain }
@@ -20,42 +20,15 @@ pub spec fn Reading.comes_of(self, published: Reading, book: Rulebook) -> Bool {
   }
 }
 
-// What a subscription is owed of a reading: once under each matching name that the rules lead to,
-// never under any other, and with the exact value.
-pub spec fn Subscription.is_due(
-  self,
-  readings: [Reading],
-  published: Reading,
-  book: Rulebook,
-) -> Bool {
-  every reading in readings { reading.comes_of(published, book) } and every name: Name {
-    readings.count(reading => reading.name == name)
-      == if @filter.asks_for(name) and leads_to(book, published.name, name) { 1 } else { 0 }
-  }
-}
+// The reading under one of its names by the rules of `book`.
+pub fn Reading.converted(self, hop: Hop, book: Rulebook) -> Reading {
+  proved require hop.is_led_to(book, @name)
 
-// Returns the reading under each of its names that this subscription asked for. `hops` are its
-// names by the rules of `book`.
-pub fn Subscription.select(self, published: Reading, hops: [Hop], book: Rulebook) -> List<Reading> {
-  proved require has_no_repeat(hops), are_hops_of(hops, book, published.name)
+  claim result.name == hop.name and result.comes_of(self, book)
 
-  claim @is_due(result, published, book)
-
-  var readings = List<Reading>()
-  for done, hop in hops {
-    invariant every name: Name {
-      readings.count(reading => reading.name == name)
-        == if @filter.asks_for(name) and reaches(hops[..done], name) { 1 } else { 0 }
-    }
-
-    if @filter.matches(hop.name) {
-      reading = Reading { name: hop.name, value: hop.conversion.apply(published.value) }
-      proof converted_by_hop(reading, hop, published, book)
-      readings.push(reading)
-    }
-  }
-
-  readings
+  reading = Reading { name: hop.name, value: hop.conversion.apply(@value) }
+  proof converted_by_hop(reading, hop, self, book)
+  reading
 }
 
 // Whether these are the published reading under each of its names, once, with the exact value.
@@ -79,9 +52,7 @@ pub fn Reading.under_each_name(self, book: Rulebook) -> List<Frozen<Reading>> {
         == if reaches(hops[..done], name) { 1 } else { 0 }
     }
 
-    reading = Reading { name: hop.name, value: hop.conversion.apply(@value) }
-    proof converted_by_hop(reading, hop, self, book)
-    readings.push(Frozen.of(reading))
+    readings.push(Frozen.of(@converted(hop, book)))
   }
 
   readings

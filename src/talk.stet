@@ -11,7 +11,7 @@ import ./hub { ClientId, Shared }
 import ./names { Name, Word }
 import ./protocol { Request }
 import ./refusal { Refusal, short_of_memory }
-import ./replay { Replay }
+import ./replay { Plan, Replay }
 import ./reports
 import ./room { Writes }
 import ./rulebook { Edit }
@@ -46,7 +46,7 @@ pub fn handle_connection(edit connection: listener.Connection) {
   membership = Membership { client: shared_state.change(Shared, (hub, _) => hub.join()) }
   loop {
     client = membership.client
-    send_mail(edit connection, client)
+    send_mail(edit connection, client, mail_size(client))
     if shared_state.read(Shared, hub => hub.is_cut_off(client)) {
       return send(edit connection, client, "BYE slow\n")
     }
@@ -78,15 +78,23 @@ fn flush(edit connection: listener.Connection, client: ClientId) {
   Writes.end(client)
 }
 
-// Sends the mail that's waiting now. It takes a little at a time, so that a stalled client's
+fn mail_size(client: ClientId) -> Size { shared_state.read(Shared, hub => hub.mail_size(client)) }
+
+// Sends that many bytes of the oldest mail. It takes a little at a time, so that a stalled client's
 // backlog stays in the hub, where it can be shed.
-fn send_mail(edit connection: listener.Connection, client: ClientId) {
-  var left: Size = shared_state.read(Shared, hub => hub.mail_size(client)), lines = ""
+fn send_mail(
+  edit connection: listener.Connection,
+  client: ClientId,
+  size: Size,
+  except: Word? = none,
+) {
+  var left = size, lines = ""
   while left > 0 {
     lot = shared_state.change(Shared, (hub, _) => hub.take_mail(client, min(left, lot_size)))
     if lot.is_empty() { break }  // The rest has been shed.
     for mail in lot {
       for subscription in mail.recipients() {
+        if subscription.id == except { continue }
         add_line(edit connection, client, edit lines, subscription.line("MSG", mail.reading))
       }
 
@@ -162,42 +170,82 @@ fn publish(reading: Reading) {
 
 // Readings that are published during the replay wait in the outbox, and so come after it.
 fn subscribe(edit connection: listener.Connection, client: ClientId, subscription: Subscription) {
+  shared_state.read(Shared, hub => hub.check_can_add(client, subscription.id))
   flush(edit connection, client)
-  retained = room.with_room(client, () => {
-    memory = room.memory_now()
-    shared_state.change(Shared, (hub, _) => hub.subscribe(client, subscription, memory))
-  })
 
-  book = state.current_rulebook()
+  // Mail from before the attempt that succeeds may name the subscription, but isn't for it.
+  var earlier_mail: Size = 0
+  plan = room.in_turn(() => room.with_room(client, () => {
+    earlier_mail = mail_size(client)
+    try_subscribe(client, subscription)
+  })) catch Refusal(refused) {
+    send_mail(edit connection, client, mail_size(client), except: subscription.id)
+    fail refused
+  }
+
+  send_mail(edit connection, client, earlier_mail, except: subscription.id)
 
   // A subscriber may only listen. TCP keepalive drops a dead one.
   connection.idle_timeout = forever
 
-  var progress = Replay(subscription, book, retained), lines = ""
-  while progress.next() is some(readings) {
-    for reading in readings {
-      add_line(edit connection, client, edit lines, subscription.line("LAST", reading))
-    }
-
+  var index = 0, lines = ""
+  while plan.lines(index) is some(more) {
+    add_line(edit connection, client, edit lines, more)
+    index += 1
     let_others_run()
   }
 
   send(edit connection, client, lines)
 }
 
+// Adds the subscription and picks all of its last readings, or if there's no room, does neither.
+fn try_subscribe(client: ClientId, subscription: Subscription) -> Frozen<Plan> {
+  claim listener.Connection.send never called, listener.Connection.flush never called
+
+  tasks.isolated(() => {
+    book = state.current_rulebook()
+    memory = room.memory_now()
+    retained = shared_state.change(Shared, (hub, _) => hub.subscribe(client, subscription, memory))
+
+    var replay = Replay(subscription, book, retained), plan = Plan(subscription, book)
+    while replay.next() is some(pick) {
+      plan.add(pick)
+      room.check_working_room()
+      let_others_run()
+    }
+
+    Frozen.of(plan)
+  }) catch e {
+    // It may not have got as far as adding it.
+    shared_state.change(Shared, (hub, _) => hub.unsubscribe(client, subscription.id)) catch _ {}
+    match e {
+      Refusal(_) | tasks.StopReport { reason: :memory, .. } => fail short_of_memory()
+      tasks.StopReport(report) => fail listener.EndReason.stopped(report.reason)
+      listener.EndReason(reason) => fail reason
+    }
+  }
+}
+
 fn unsubscribe(edit connection: listener.Connection, client: ClientId, id: Word) {
   shared_state.change(Shared, (hub, _) => hub.unsubscribe(client, id))
 
   // What's waiting goes out first, so that nothing comes for this subscription after the OK.
-  send_mail(edit connection, client)
+  send_mail(edit connection, client, mail_size(client))
 }
 
 fn edit_rulebook(edit connection: listener.Connection, client: ClientId, change: Edit) {
   flush(edit connection, client)
-  room.with_room(client, () => {
-    if change.can_add() and not room.can_grow_rulebook() { fail short_of_memory() }
-    state.edit_rulebook(change)
-  })
+  try_edit(change) catch Refusal(refused) {
+    if refused != short_of_memory() { fail refused }
+
+    // Now it's worth holding up the replays, one of which may have been using the room.
+    room.in_turn(() => room.with_room(client, () => try_edit(change)))
+  }
+}
+
+fn try_edit(change: Edit) {
+  if change.can_add() and not room.can_grow_rulebook() { fail short_of_memory() }
+  state.edit_rulebook(change)
 }
 
 fn send_trace(
