@@ -35,6 +35,8 @@ None.
 - When memory is short, the clients that are behind pay one by one until there's enough, starting with
   the one that has gone longest without reading. A `SUB` or an edit first gives those that are reading
   up to 3 s to catch up.
+- Only a client that has kept the broker's write waiting for 2 s, or has lost live readings already,
+  can lose the rest of a reply, and only when memory is short. It then gets `BYE slow` and no `OK`.
 - Where several published names lead to one name, the newest reading is that name's last. `FORGET`
   takes a published name, and an older reading from another one then shows again.
 - When there's no room to keep a reading under a new name, `PUB` is refused and nothing is delivered.

@@ -6,7 +6,7 @@ import tasks
 import ./names { Name, Word }
 import ./outbox { is_any_wanted, Mail, Outbox, small_backlog }
 import ./refusal { refusal, short_of_memory }
-import ./replay { Retained }
+import ./replay { Plan, Retained }
 import ./rulebook { Rulebook }
 import ./subscription { Reading, Subscription }
 
@@ -33,6 +33,7 @@ pub shared port Shared = SharedState<Hub>
 pub type Hub {
   subscriptions: Table<ClientId, Frozen<List<Subscription>>> = Table(),
   outboxes: Table<ClientId, Outbox> = Table(),
+  replies: Table<ClientId, Frozen<Plan>> = Table(),
   retained: Table<Name, Frozen<Retained>> = Table(),  // by the name that was published
   clients_so_far: Int = 0,
   readings_so_far: Size = 0,
@@ -42,6 +43,7 @@ pub type Hub {
 
 fn Hub.visit_tables(edit self, edit visitor: Visitor) {
   @subscriptions.visit(edit visitor)
+  @replies.visit(edit visitor)
   @retained.visit(edit visitor)
   @outboxes.visit_with_rows(edit visitor, Outbox.visit_tables)
 }
@@ -82,6 +84,7 @@ pub fn Hub.leave(edit self, client: ClientId) {
 
   @subscriptions.remove(client)
   @outboxes.remove(client)
+  @replies.remove(client)
 }
 
 pub fn Hub.check_can_add(self, client: ClientId, id: Word) {
@@ -282,26 +285,68 @@ pub fn Hub.take_mail(edit self, client: ClientId, wanted: Size) -> List<Mail> {
   @outboxes.at_to_edit(client).take_mail(wanted)
 }
 
-// The clients that are behind, and by how many bytes.
-pub fn Hub.backlogs(self) -> List<(ClientId, Size)> {
-  @outboxes
-    .keys_where((_, outbox) => outbox.is_behind())
-    .map(client => (client, @mail_size(client)))
+// ## Long replies
+
+// A reply holds on to readings and rules that may since have been replaced. So while its client
+// reads it, it's kept here, where it can be shed.
+pub fn Hub.begin_reply(edit self, client: ClientId, reply: Frozen<Plan>) {
+  claim identical(self, Hub { ..old self, replies: @replies })
+
+  @replies.put(client, reply)
 }
 
-// Frees what's waiting for a client that's behind. Its own task finds that out when it next looks
-// for mail, which it has been woken to do already.
-pub fn Hub.shed(edit self, client: ClientId) {
-  claim identical(self, Hub { ..old self, outboxes: @outboxes })
+pub fn Hub.end_reply(edit self, client: ClientId) {
+  claim identical(self, Hub { ..old self, replies: @replies })
+
+  @replies.remove(client)
+}
+
+pub data ReplyWasShed {}
+
+// Returns none once the reply has no more parts.
+pub fn Hub.reply_part(self, client: ClientId, index: Size) -> Text? {
+  reply = @replies.get(client) else fail ReplyWasShed {}
+  reply.lines(index)
+}
+
+pub fn Hub.size_of_replies(self) -> Size {
+  @replies.keys().sum(client => @replies.at(client).size())
+}
+
+// ## Shedding
+
+// The clients that are behind, or have a reply under way.
+pub fn Hub.laggards(self) -> List<ClientId> {
+  @outboxes.keys_where((client, outbox) => outbox.is_behind() or @replies.has(client))
+}
+
+// A client that's reading its reply isn't behind for that, however long the reply is.
+pub fn Hub.can_shed(self, client: ClientId, has_stalled: Bool) -> Bool {
+  outbox = @outboxes.at(client)
+  outbox.is_behind() or (@replies.has(client) and (has_stalled or outbox.has_overflowed))
+}
+
+// Frees the client's mail, or if that's small, its reply too. Its own task finds that out when it
+// next looks for either.
+pub fn Hub.shed(edit self, client: ClientId, has_stalled: Bool) {
+  claim identical(self, Hub { ..old self, outboxes: @outboxes, replies: @replies })
   claim @leaves_others_mail(client, old self)
+  claim every other: ClientId {
+    other == client or identical(@replies.get(other), (old @replies).get(other))
+  }
 
-  // Only a client that's over 64 KiB behind loses anything, and then it's sent nothing more.
+  // Only a client that's over 64 KiB behind, or has left a reply unread, loses anything. It's then
+  // sent nothing more.
   claim (old @outboxes).get(client) is some(earlier)
-    and if earlier.size > 65_536 or (earlier.has_overflowed and earlier.size > 0) {
-      @is_cut_off(client)
-    } else {
-      identical(@outboxes.at(client), earlier)
-    }
+    and if earlier.size > 65_536
+        or earlier.has_overflowed
+        or (has_stalled and (old @replies).has(client)) {
+          @is_cut_off(client)
+        } else {
+          identical(self, old self)
+        }
 
-  @outboxes.at_to_edit(client).shed()
+  if not @can_shed(client, has_stalled) { return }
+  if not @outboxes.at(client).is_behind() { @replies.remove(client) }
+  @outboxes.at_to_edit(client).cut_off()
 }

@@ -58,15 +58,15 @@ test "only a client that's over 64 KiB behind can be made to pay, and then it's 
   client = hub.join()
   _ = hub.subscribe(client, to_everything("s"), :ample)
   for n in 0..4_096 { hub.report("kiln", n, :ample) }
-  hub.shed(client)
-  expect hub.backlogs().is_empty() and hub.mail_size(client) == 65_536
+  hub.shed(client, has_stalled: true)
+  expect hub.laggards().is_empty() and hub.mail_size(client) == 65_536
 
   // If memory is short, this one is lost already.
   hub.report("kiln", 0, each(Memory.all))
-  expect hub.backlogs() == [(client, hub.mail_size(client))]
-  hub.shed(client)
+  expect hub.laggards() == [client]
+  hub.shed(client, has_stalled: true)
   hub.report("kiln", 1, :ample)
-  expect hub.backlogs().is_empty() and hub.is_cut_off(client) and hub.take_lines(client, 99) == ""
+  expect hub.laggards().is_empty() and hub.is_cut_off(client) and hub.take_lines(client, 99) == ""
 }
 
 test "with ample memory, a client may fall exactly 16 MiB behind" {

@@ -391,6 +391,26 @@ test "a SUB doesn't wait for a client that leaves its replay unread" {
   })
 }
 
+test "when memory is short, a replay that's left unread is cut off, and one that's read isn't" {
+  with_server(() => {
+    padding = "/{"x".repeat(64)}".repeat(15)
+    for n in 0..300 { set_up(["PUB {n}{padding} 1"]) }
+    whole = List.filled_by(300, n => "LAST s {299 - n}{padding} 1\n").join("") + "OK\n"
+
+    var frozen = write_bytes("frozen", "SUB s # 0\n", 0s).bytes()
+    wait(2s)
+    var reader = write_bytes("reader", "SUB s # 0\n", 0s).bytes()
+    runtime.simulate_memory_shortage(true)
+    expect send("technician", "PUB new 1") == ["ERR full the broker is short of memory"]
+
+    reader += write_bytes("reader", "", 2s).bytes()
+    expect reader == whole.bytes
+    frozen += write_bytes("frozen", "", 2s).bytes()
+    sent = frozen.strip_suffix("BYE slow\n") else panic("it wasn't cut off")
+    expect whole.bytes.starts_with(sent) and sent.ends_with(" 1\n")
+  })
+}
+
 // ## Edits while readings are under way
 
 // Each request goes on a connection of its own, and the simulation tries them in many orders.

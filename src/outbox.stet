@@ -281,9 +281,8 @@ pub fn Outbox.take_mail(edit self, wanted: Size) -> List<Mail> {
 // One that has overflowed is further behind than its size says.
 pub fn Outbox.is_behind(self) -> Bool { @size > small_backlog or (@has_overflowed and @size > 0) }
 
-// Drops all the mail of a client that's behind.
-pub fn Outbox.shed(edit self) {
-  if not @is_behind() { return }
+// Drops all that's waiting, and so all that comes later.
+pub fn Outbox.cut_off(edit self) {
   @has_overflowed = true
   @parcels = Queue()
   @waiting = Queue()

@@ -62,36 +62,67 @@ pub fn WriteStarts.start_of(self, client: ClientId) -> MonotonicTime? { @starts.
 
 pub shared port Writes = WriteStarts { begin, end, start_of }
 
-data Laggard { client: ClientId, size: Size, blocked_for: Duration? }
+data Laggard {
+  client: ClientId,
+  mail_size: Size,
+  blocked_for: Duration?,
+  has_stalled: Bool,
+  can_be_shed: Bool,
+}
+
+fn laggard(client: ClientId, now: MonotonicTime) -> Laggard {
+  blocked_for = Writes.start_of(client).map(start => now - start)
+  has_stalled = blocked_for is some(time) and time >= patience
+  shared_state.read(Shared, hub => Laggard {
+    client,
+    mail_size: hub.mail_size(client),
+    blocked_for,
+    has_stalled,
+    can_be_shed: hub.can_shed(client, has_stalled),
+  })
+}
 
 fn Laggard.is_blocked(self) -> Bool { @blocked_for is not none }
-fn Laggard.has_stalled(self) -> Bool { @blocked_for is some(time) and time >= patience }
 
 // The one that has kept its write waiting for longest is first, so a client that keeps up doesn't
 // pay for one that doesn't, even in a burst.
 fn laggards() -> List<Laggard> {
   now = Clock.monotonic()
   shared_state
-    .read(Shared, hub => hub.backlogs())
-    .map(((client, size)) => Laggard {
-      client,
-      size,
-      blocked_for: Writes.start_of(client).map(start => now - start),
-    })
-    .sorted_by(each => (not each.is_blocked(), -(each.blocked_for else 0s).micros(), -each.size))
+    .read(Shared, hub => hub.laggards())
+    .map(client => laggard(client, now))
+    .sorted_by(
+      each => (not each.is_blocked(), -(each.blocked_for else 0s).micros(), -each.mail_size)
+    )
 }
 
-fn shed(laggard: Laggard) {
-  shared_state.change(Shared, (hub, _) => hub.shed(laggard.client))
+fn Laggard.shed(self) {
+  shared_state.change(Shared, (hub, _) => hub.shed(@client, @has_stalled))
+  free_removed_rows()
+}
+
+// What one change removes is only freed by the next.
+fn free_removed_rows() {
+  shared_state.change(Shared, (_, _) => {})
 }
 
 // ## Making room
 
 // Frees what it has to for a reading, without waiting.
 pub fn make_for_reading() -> Memory {
-  while memory_now() is :short { shed(laggards().first() else return :short) }
+  while memory_now() is :short and not is_short_only_for_replies() {
+    first = laggards().filter(each => each.can_be_shed).first() else return :short
+    first.shed()
+  }
 
   :ample
+}
+
+// A reading can't wait to see whether a reply is being read, and so replies may borrow the room
+// that's kept for edits, which can.
+fn is_short_only_for_replies() -> Bool {
+  borrowed = min(shared_state.read(Shared, hub => hub.size_of_replies()), room_for_edits)
+  config.has_memory_for_growth(room_for_values + room_for_edits - borrowed)
 }
 
 // Runs `attempt`, and if that's refused for lack of memory, tries again for as long as something
@@ -118,19 +149,22 @@ fn make_way(client: ClientId, edit in_the_way: List<ClientId>) -> Bool {
     others = laggards_besides(client)
     count = in_the_way.size
     in_the_way.retain(id => others.any(each => each.client == id))
-    if in_the_way.size < count { return true }
+    if in_the_way.size < count {
+      free_removed_rows()
+      return true
+    }
 
     is_late = Clock.monotonic() >= deadline
-    if others.first() is some(first) and (first.is_blocked() or is_late) {
+    payers = others.filter(each => each.can_be_shed and (each.is_blocked() or is_late))
+    if not payers.is_empty() {
       // An attempt may take seconds, so there isn't one for each of the stalled.
-      shed(first)
-      for each in others[1..] {
-        if each.has_stalled() { shed(each) }
+      for position, each in payers {
+        if position == 0 or each.has_stalled { each.shed() }
       }
 
       return true
     }
 
-    if in_the_way.is_empty() or tasks.sleep(poll_interval) is not :woke { return false }
+    if in_the_way.is_empty() or is_late or tasks.sleep(poll_interval) is not :woke { return false }
   }
 }

@@ -124,6 +124,7 @@ fn answer(edit connection: listener.Connection, client: ClientId, line: Str) -> 
   run(edit connection, client, protocol.parse(line)) catch e {
     match e {
       listener.EndReason(reason) => fail reason
+      hub.ReplyWasShed(_) => return :carry_on  // It gets no OK, and BYE slow comes next.
       Refusal(refused) => {
         send(edit connection, client, refused.line())
 
@@ -175,7 +176,7 @@ fn subscribe(edit connection: listener.Connection, client: ClientId, subscriptio
 
   // Mail from before the attempt that succeeds may name the subscription, but isn't for it.
   var earlier_mail: Size = 0
-  plan = room.in_turn(() => room.with_room(client, () => {
+  room.in_turn(() => room.with_room(client, () => {
     earlier_mail = mail_size(client)
     try_subscribe(client, subscription)
   })) catch Refusal(refused) {
@@ -187,22 +188,27 @@ fn subscribe(edit connection: listener.Connection, client: ClientId, subscriptio
 
   // A subscriber may only listen. TCP keepalive drops a dead one.
   connection.idle_timeout = forever
+  send_reply(edit connection, client)
+}
 
-  var index = 0, lines = ""
-  while plan.lines(index) is some(more) {
-    add_line(edit connection, client, edit lines, more)
+// Sends the reply that the hub holds for this client.
+fn send_reply(edit connection: listener.Connection, client: ClientId) {
+  var index: Size = 0, lines = ""
+  while shared_state.read(Shared, hub => hub.reply_part(client, index)) is some(part) {
+    add_line(edit connection, client, edit lines, part)
     index += 1
     let_others_run()
   }
 
+  shared_state.change(Shared, (hub, _) => hub.end_reply(client))
   send(edit connection, client, lines)
 }
 
-// Adds the subscription and picks all of its last readings, or if there's no room, does neither.
-fn try_subscribe(client: ClientId, subscription: Subscription) -> Frozen<Plan> {
+// Adds the subscription and begins its reply, or if there's no room, does neither.
+fn try_subscribe(client: ClientId, subscription: Subscription) {
   claim listener.Connection.send never called, listener.Connection.flush never called
 
-  tasks.isolated(() => {
+  reply = tasks.isolated(() => {
     book = state.current_rulebook()
     memory = room.memory_now()
     retained = shared_state.change(Shared, (hub, _) => hub.subscribe(client, subscription, memory))
@@ -224,6 +230,8 @@ fn try_subscribe(client: ClientId, subscription: Subscription) -> Frozen<Plan> {
       listener.EndReason(reason) => fail reason
     }
   }
+
+  shared_state.change(Shared, (hub, _) => hub.begin_reply(client, reply))
 }
 
 fn unsubscribe(edit connection: listener.Connection, client: ClientId, id: Word) {
