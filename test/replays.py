@@ -1,5 +1,6 @@
 #!/usr/bin/env python3
 """Checks how a SUB may end, whatever its size, and whatever other tools' SUBs are doing."""
+import contextlib
 import random
 import threading
 from concurrent.futures import ThreadPoolExecutor
@@ -102,4 +103,28 @@ def beside_frozen_replays(seed):
     return part
 
 
-run([any_size_at_once(seed) for seed in range(4)] + [beside_frozen_replays(seed) for seed in [0, 1]])
+def nearly_full(memory):
+    """A replay's own needs aren't why a name is refused, or why its reader is cut off."""
+
+    def part(folder):
+        with broker(folder, STET_MEMORY=memory) as kiln, timed(f"replays with {memory} nearly full"):
+            names = next(k for k in range(100_000) if kiln.ask(f"PUB k{k} 0") != ["OK"])
+            kiln.do(f"FORGET k{k}" for k in range(names - 6_000, names))
+            with ThreadPoolExecutor(1) as pool:
+                replies = pool.submit(lambda: [subscribe_and_leave() for _ in range(5)])
+                while not replies.done():
+                    kiln.do(["PUB k0 1"] * 20 + ["PUB new 1", "FORGET new"])
+                assert replies.result() == ["OK"] * 5
+
+    def subscribe_and_leave():
+        with contextlib.closing(Client()) as tool:
+            return tool.ask("SUB s #")[-1]
+
+    return part
+
+
+run(
+    [any_size_at_once(seed) for seed in range(4)]
+    + [beside_frozen_replays(seed) for seed in range(2)]
+    + [nearly_full("24M"), nearly_full("44M")]
+)
