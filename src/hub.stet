@@ -6,8 +6,9 @@ import tasks
 import ./names { Name, Word }
 import ./outbox { is_any_wanted, Mail, Outbox, small_backlog }
 import ./refusal { refusal, short_of_memory }
-import ./replay { Plan, Retained }
+import ./replay { Plan }
 import ./rulebook { Rulebook }
+import ./snapshot { Retained, Snapshot }
 import ./subscription { Reading, Subscription }
 
 const max_published_names = 100_000
@@ -100,12 +101,7 @@ pub fn Hub.check_can_add(self, client: ClientId, id: Word) {
 
 // Returns all the last readings. They're taken in the same change that adds the subscription, so
 // each reading is either before it or delivered to it, and none is both.
-pub fn Hub.subscribe(
-  edit self,
-  client: ClientId,
-  added: Subscription,
-  memory: Memory,
-) -> List<Frozen<Retained>> {
+pub fn Hub.subscribe(edit self, client: ClientId, added: Subscription, memory: Memory) -> Snapshot {
   spec before = (old self).subscriptions_of(client)
   claim if succeeds { @subscriptions_of(client) == before + [added] }
   claim @leaves_others_alone(client, old self), identical(@outboxes, old @outboxes)
@@ -119,11 +115,11 @@ pub fn Hub.subscribe(
   // It gets each last reading, and nothing else.
   claim identical(@retained, old @retained)
   claim every name: Name {
-    if succeeds and @retained.get(name) is some(kept) { result.has(kept) }
+    if succeeds and @retained.get(name) is some(kept) { result.items.has(kept) }
   }
 
   claim if succeeds {
-    every kept in result {
+    every kept in result.items {
       any name: Name { @retained.get(name) == kept }
     }
   }
@@ -132,11 +128,11 @@ pub fn Hub.subscribe(
   check_room(memory)
   @subscriptions.get_or_insert(client, Frozen.of([])).edit_value(list => list.push(added))
 
-  var last_readings = List<Frozen<Retained>>()
+  var last_readings = Snapshot()
   spec var seen: List<Name> = []
   @retained.each((name, retained) => {
-    invariant seen.size == last_readings.size
-    invariant every i, each in seen { @retained.get(each) == last_readings[i] }
+    invariant seen.size == last_readings.items.size
+    invariant every i, each in seen { @retained.get(each) == last_readings.items[i] }
 
     last_readings.push(retained)
     spec seen = seen + [name]

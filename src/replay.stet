@@ -4,31 +4,23 @@
 import ./chains { leads_to, reaches }
 import ./names { Name, NameSet }
 import ./rulebook { Rulebook }
+import ./snapshot { is_newest_first, Retained, Snapshot }
 import ./subscription { Reading, Subscription }
-
-// `number` counts the readings that the broker has been given.
-pub data Retained { reading: Reading, number: Size }
 
 // It holds on to one rulebook, so an edit that's made partway through doesn't show in it.
 pub type Replay {
   subscription: Subscription,
   book: Frozen<Rulebook>,
-  retained: List<Frozen<Retained>>,
+  retained: Snapshot,
   done: Size = 0,
   sent: NameSet,
 }
-  claim @done <= @retained.size
-  claim is_newest_first(@retained)
+  claim @done <= @retained.items.size
+  claim is_newest_first(@retained.items)
   claim every name: Name {
     @sent.has(name)
-      == (@subscription.filter.asks_for(name) and is_fed(name, @retained[..@done], @book))
+      == (@subscription.filter.asks_for(name) and is_fed(name, @retained.items[..@done], @book))
   }
-
-spec fn is_newest_first(retained: [Frozen<Retained>]) -> Bool {
-  every j in 0..retained.size {
-    every i in 0..j { retained[i].number >= retained[j].number }
-  }
-}
 
 // Whether the rules lead from any of these readings to the name.
 spec fn is_fed(name: Name, retained: [Frozen<Retained>], book: Rulebook) -> Bool {
@@ -47,14 +39,13 @@ spec fn is_last(reading: Reading, retained: [Frozen<Retained>], book: Rulebook) 
 pub fn Replay.new(
   subscription: Subscription,
   book: Frozen<Rulebook>,
-  take retained: List<Frozen<Retained>>,
+  take retained: Snapshot,
 ) -> Replay {
   claim result.subscription == subscription and identical(result.book, book)
-  claim is_permutation(result.retained, retained)
+  claim is_permutation(result.retained.items, retained.items)
   claim every name: Name { not result.sent.has(name) }
 
-  retained.sort_by_int(each => -each.number)
-  Replay { subscription, book, retained, sent: NameSet() }
+  Replay { subscription, book, retained: retained.newest_first(), sent: NameSet() }
 }
 
 // Picks the next reading, under each matching name that no newer one has been picked for. Returns
@@ -65,7 +56,7 @@ pub fn Replay.next(edit self) -> Pick? {
   // Only matching names are sent, each with the exact value of the newest reading that leads there.
   claim if result is some(pick) {
     every reading in pick.readings(@book.value) {
-      @subscription.filter.asks_for(reading.name) and is_last(reading, @retained, @book)
+      @subscription.filter.asks_for(reading.name) and is_last(reading, @retained.items, @book)
     }
   }
 
@@ -85,13 +76,14 @@ pub fn Replay.next(edit self) -> Pick? {
   claim if result is not none { @done == old @done + 1 }
   claim if result is none {
     every name: Name {
-      if @subscription.filter.asks_for(name) and is_fed(name, @retained, @book) {
+      if @subscription.filter.asks_for(name) and is_fed(name, @retained.items, @book) {
         (old @sent).has(name)
       }
     }
   }
 
-  source = try @retained.get(@done)
+  if @done == @retained.size() { return none }
+  source = @retained.at(@done)
   hops = chains.follow(@book.value, source.reading.name)
   var positions = List<u8>()
   for position, hop in hops {
@@ -142,13 +134,13 @@ fn Pick.readings(self, book: Rulebook) -> List<Reading> {
 pub type Plan {
   subscription: Subscription,
   book: Frozen<Rulebook>,
-  sources: List<Frozen<Retained>> = [],
+  sources: Snapshot,
   ends: List<u32> = [],  // where each source's positions end
   positions: List<u8> = [],
 }
 
 pub fn Plan.new(subscription: Subscription, book: Frozen<Rulebook>) -> Plan {
-  Plan { subscription, book }
+  Plan { subscription, book, sources: Snapshot() }
 }
 
 pub fn Plan.add(edit self, pick: Pick) {
@@ -159,12 +151,12 @@ pub fn Plan.add(edit self, pick: Pick) {
 }
 
 // About how many bytes it takes.
-pub fn Plan.size(self) -> Size { @sources.size * 12 + @positions.size }
+pub fn Plan.size(self) -> Size { @sources.size() * 12 + @positions.size }
 
 // The lines of one pick, or none if the plan has no more.
 pub fn Plan.lines(self, index: Size) -> Text? {
-  source = try @sources.get(index)
+  if index >= @sources.size() { return none }
   start = if index == 0 { 0 } else { @ends[index - 1] }
-  pick = Pick { source, positions: copy @positions[start..@ends[index]] }
+  pick = Pick { source: @sources.at(index), positions: copy @positions[start..@ends[index]] }
   pick.readings(@book.value).map(reading => @subscription.line("LAST", reading)).join("")
 }

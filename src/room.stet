@@ -121,8 +121,14 @@ pub fn make_for_reading() -> Memory {
 // A reading can't wait to see whether a reply is being read, and so replies may borrow the room
 // that's kept for edits, which can.
 fn is_short_only_for_replies() -> Bool {
-  borrowed = min(shared_state.read(Shared, hub => hub.size_of_replies()), room_for_edits)
-  config.has_memory_for_growth(room_for_values + room_for_edits - borrowed)
+  is_preparing_one = not Turns.is_idle()
+  size = if is_preparing_one {
+    room_for_edits
+  } else {
+    shared_state.read(Shared, hub => hub.size_of_replies())
+  }
+
+  config.has_memory_for_growth(room_for_values + max(room_for_edits - size, 0))
 }
 
 // Runs `attempt`, and if that's refused for lack of memory, tries again for as long as something

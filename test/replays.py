@@ -109,7 +109,7 @@ def nearly_full(memory):
     def part(folder):
         with broker(folder, STET_MEMORY=memory) as kiln, timed(f"replays with {memory} nearly full"):
             names = next(k for k in range(100_000) if kiln.ask(f"PUB k{k} 0") != ["OK"])
-            kiln.do(f"FORGET k{k}" for k in range(names - 6_000, names))
+            kiln.do(f"FORGET k{k}" for k in range(names - 12_000, names))
             with ThreadPoolExecutor(1) as pool:
                 replies = pool.submit(lambda: [subscribe_and_leave() for _ in range(5)])
                 while not replies.done():
@@ -126,5 +126,5 @@ def nearly_full(memory):
 run(
     [any_size_at_once(seed) for seed in range(4)]
     + [beside_frozen_replays(seed) for seed in range(2)]
-    + [nearly_full("24M"), nearly_full("44M")]
+    + [nearly_full("32M"), nearly_full("40M")]
 )
