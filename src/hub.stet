@@ -6,7 +6,7 @@ import tasks
 import ./names { Name, Word }
 import ./outbox { is_any_wanted, Mail, Outbox, small_backlog }
 import ./refusal { refusal, short_of_memory }
-import ./replay { Plan }
+import ./reports { Report }
 import ./rulebook { Rulebook }
 import ./snapshot { Retained, Snapshot }
 import ./subscription { Reading, Subscription }
@@ -34,7 +34,7 @@ pub shared port Shared = SharedState<Hub>
 pub type Hub {
   subscriptions: Table<ClientId, Frozen<List<Subscription>>> = Table(),
   outboxes: Table<ClientId, Outbox> = Table(),
-  replies: Table<ClientId, Frozen<Plan>> = Table(),
+  replies: Table<ClientId, Frozen<Report>> = Table(),
   retained: Table<Name, Frozen<Retained>> = Table(),  // by the name that was published
   clients_so_far: Int = 0,
   readings_so_far: Size = 0,
@@ -285,7 +285,7 @@ pub fn Hub.take_mail(edit self, client: ClientId, wanted: Size) -> List<Mail> {
 
 // A reply holds on to readings and rules that may since have been replaced. So while its client
 // reads it, it's kept here, where it can be shed.
-pub fn Hub.begin_reply(edit self, client: ClientId, reply: Frozen<Plan>) {
+pub fn Hub.begin_reply(edit self, client: ClientId, reply: Frozen<Report>) {
   claim identical(self, Hub { ..old self, replies: @replies })
 
   @replies.put(client, reply)
@@ -302,11 +302,12 @@ pub data ReplyWasShed {}
 // Returns none once the reply has no more parts.
 pub fn Hub.reply_part(self, client: ClientId, index: Size) -> Text? {
   reply = @replies.get(client) else fail ReplyWasShed {}
-  reply.lines(index)
+  reply.part(index)
 }
 
-pub fn Hub.size_of_replies(self) -> Size {
-  @replies.keys().sum(client => @replies.at(client).size())
+pub fn Hub.size_of_replays(self) -> Size {
+  @replies.keys()
+    .sum(client => if @replies.at(client).value is :last_readings(plan) { plan.size() } else { 0 })
 }
 
 // ## Shedding

@@ -1,50 +1,69 @@
-// The lines that show a technician what the broker knows.
+// The replies that may be long. Each is written a part at a time, as its client reads it.
 import ./chains { Hop, Via }
 import ./fraction { Fraction }
+import ./names { Name }
+import ./replay { Plan }
 import ./rulebook { Rulebook }
 
-// Each line is also the command that would add that rule.
-pub fn rules(book: Rulebook) -> Text {
-  book.rules.map(rule => "RULE {rule.definition()}\n").join("")
-}
+pub type Report =
+  | last_readings(Plan)
+  | rules(Frozen<Rulebook>)
+  | tables(Frozen<Rulebook>, starts: List<Size>)  // how many entries come before each table
+  | trace(Frozen<Rulebook>, hops: List<Hop>, value: Fraction?)
 
-// Each line is also the command that would add that entry.
-pub fn tables(book: Rulebook) -> Text {
-  var lines = ""
-  for table, entries in book.tables {
-    for key, value in entries { lines.add("TABLE {table} {key}={value}\n") }
+pub fn tables(book: Frozen<Rulebook>) -> Report {
+  var starts = List<Size>(), count = 0
+  for _, entries in book.tables {
+    starts.push(count)
+    count += entries.size
   }
 
-  lines
+  :tables(book, starts)
+}
+
+pub fn trace_of(book: Frozen<Rulebook>, name: Name, value: Fraction?) -> Report {
+  :trace(book, chains.follow(book.value, name), value)
+}
+
+// Returns whole lines, or none if there are no more parts. Each line of a listing is also the
+// command that would add that rule or entry.
+pub fn Report.part(self, index: Size) -> Text? {
+  match self {
+    :last_readings(plan) => plan.lines(index)
+    :rules(book) => "RULE {(try book.rules.get(index)).definition()}\n"
+    :tables(book, starts) => entry_line(book.value, starts, index)
+    :trace(_, hops, value) if index == 0 => trace_start(hops[0], value)
+    :trace(book, hops, value) => trace_step(book.value, hops, index - 1, value)
+  }
+}
+
+fn entry_line(book: Rulebook, starts: [Size], index: Size) -> Text? {
+  table = try Size.of(starts.partition_point(start => start <= index) - 1)
+  entries = book.tables.value_at(table)
+  entry = index - starts[table]
+  if entry >= entries.size { return none }
+  "TABLE {book.tables.key_at(table)} {entries.key_at(entry)}={entries.value_at(entry)}\n"
 }
 
 // The first line of a trace.
-pub fn trace_start(hop: Hop, value: Fraction?) -> Text {
+fn trace_start(hop: Hop, value: Fraction?) -> Text {
   "START {hop.name.path()}{value_at(hop, value)}\n"
 }
 
-// What each rule does with the name at `hops[from]`.
-pub fn trace_steps(book: Rulebook, hops: [Hop], from: Size, value: Fraction?) -> Text {
-  name = hops[from].name
-  var lines = ""
-  for position, rule in book.rules {
-    next = rule.rewrite(name, book.tables) else {
-      if rule.missing_key(name, book.tables) is some(missing) {
-        lines.add("MISS {name.path()} {rule.id} {missing.table} {missing.key}\n")
-      }
-
-      continue
-    }
-
-    step = "{name.path()} {rule.id} {next.path()}"
-    if hops.first_where(hop => hop.via == Via { hop: from, rule: position }) is some(hop) {
-      lines.add("STEP {step} {hop.conversion.steps_text()}{value_at(hop, value)}\n")
-    } else {
-      lines.add("AGAIN {step}\n")
-    }
+// Each step is what one rule does with one name, which is no line if it doesn't apply.
+fn trace_step(book: Rulebook, hops: [Hop], step: Size, value: Fraction?) -> Text? {
+  if step >= hops.size * book.rules.size { return none }
+  via = Via { hop: step / book.rules.size, rule: step % book.rules.size }
+  name = hops[via.hop].name
+  rule = book.rules[via.rule]
+  next = rule.rewrite(name, book.tables) else {
+    missing = rule.missing_key(name, book.tables) else return ""
+    return "MISS {name.path()} {rule.id} {missing.table} {missing.key}\n"
   }
 
-  lines
+  path = "{name.path()} {rule.id} {next.path()}"
+  hop = hops.first_where(each => each.via == via) else return "AGAIN {path}\n"
+  "STEP {path} {hop.conversion.steps_text()}{value_at(hop, value)}\n"
 }
 
 fn value_at(hop: Hop, published: Fraction?) -> Text {

@@ -110,7 +110,7 @@ fn free_removed_rows() {
 
 // Frees what it has to for a reading, without waiting.
 pub fn make_for_reading() -> Memory {
-  while memory_now() is :short and not is_short_only_for_replies() {
+  while memory_now() is :short and not is_short_only_for_replays() {
     first = laggards().filter(each => each.can_be_shed).first() else return :short
     first.shed()
   }
@@ -118,14 +118,14 @@ pub fn make_for_reading() -> Memory {
   :ample
 }
 
-// A reading can't wait to see whether a reply is being read, and so replies may borrow the room
+// A reading can't wait to see whether a replay is being read, and so replays may borrow the room
 // that's kept for edits, which can.
-fn is_short_only_for_replies() -> Bool {
+fn is_short_only_for_replays() -> Bool {
   is_preparing_one = not Turns.is_idle()
   size = if is_preparing_one {
     room_for_edits
   } else {
-    shared_state.read(Shared, hub => hub.size_of_replies())
+    shared_state.read(Shared, hub => hub.size_of_replays())
   }
 
   config.has_memory_for_growth(room_for_values + max(room_for_edits - size, 0))

@@ -5,16 +5,14 @@ import net
 import shared_state
 import tasks
 import server/listener
-import ./chains
-import ./fraction { Fraction }
 import ./hub { ClientId, Shared }
-import ./names { Name, Word }
+import ./names { Word }
 import ./protocol { Request }
 import ./refusal { Refusal, short_of_memory }
 import ./replay { Plan, Replay }
-import ./reports
+import ./reports { Report }
 import ./room { Writes }
-import ./rulebook { Edit }
+import ./rulebook { Edit, Rulebook }
 import ./state
 import ./subscription { Reading, Subscription }
 
@@ -157,9 +155,10 @@ fn run(edit connection: listener.Connection, client: ClientId, request: Request)
     :unsubscribe(id) => unsubscribe(edit connection, client, id)
     :ping => {}
     :edit_rulebook(change) => edit_rulebook(edit connection, client, change)
-    :list_rules => send(edit connection, client, reports.rules(state.current_rulebook().value))
-    :list_tables => send(edit connection, client, reports.tables(state.current_rulebook().value))
-    :trace(name, value) => send_trace(edit connection, client, name, value)
+    :list_rules => send_report(edit connection, client, book => :rules(book))
+    :list_tables => send_report(edit connection, client, reports.tables)
+    :trace(name, value) =>
+      send_report(edit connection, client, book => reports.trace_of(book, name, value))
   }
 }
 
@@ -191,19 +190,6 @@ fn subscribe(edit connection: listener.Connection, client: ClientId, subscriptio
   send_reply(edit connection, client)
 }
 
-// Sends the reply that the hub holds for this client.
-fn send_reply(edit connection: listener.Connection, client: ClientId) {
-  var index: Size = 0, lines = ""
-  while shared_state.read(Shared, hub => hub.reply_part(client, index)) is some(part) {
-    add_line(edit connection, client, edit lines, part)
-    index += 1
-    let_others_run()
-  }
-
-  shared_state.change(Shared, (hub, _) => hub.end_reply(client))
-  send(edit connection, client, lines)
-}
-
 // Adds the subscription and begins its reply, or if there's no room, does neither.
 fn try_subscribe(client: ClientId, subscription: Subscription) {
   claim listener.Connection.send never called, listener.Connection.flush never called
@@ -220,7 +206,7 @@ fn try_subscribe(client: ClientId, subscription: Subscription) {
       let_others_run()
     }
 
-    Frozen.of(plan)
+    Frozen.of(Report.last_readings(plan))
   }) catch e {
     // It may not have got as far as adding it.
     shared_state.change(Shared, (hub, _) => hub.unsubscribe(client, subscription.id)) catch _ {}
@@ -231,7 +217,7 @@ fn try_subscribe(client: ClientId, subscription: Subscription) {
     }
   }
 
-  shared_state.change(Shared, (hub, _) => hub.begin_reply(client, reply))
+  begin_reply(client, reply)
 }
 
 fn unsubscribe(edit connection: listener.Connection, client: ClientId, id: Word) {
@@ -256,18 +242,32 @@ fn try_edit(change: Edit) {
   state.edit_rulebook(change)
 }
 
-fn send_trace(
+// Only the hub may keep the report or its rulebook while it's sent, or shedding it would free
+// nothing.
+fn send_report(
   edit connection: listener.Connection,
   client: ClientId,
-  name: Name,
-  value: Fraction?,
+  report_on: fn(Frozen<Rulebook>) -> Report,
 ) {
-  book = state.current_rulebook()
-  hops = chains.follow(book.value, name)
-  send(edit connection, client, reports.trace_start(hops[0], value))
-  for from in 0..hops.size {
-    send(edit connection, client, reports.trace_steps(book.value, hops, from, value))
+  begin_reply(client, Frozen.of(report_on(state.current_rulebook())))
+  send_reply(edit connection, client)
+}
+
+fn begin_reply(client: ClientId, report: Frozen<Report>) {
+  shared_state.change(Shared, (hub, _) => hub.begin_reply(client, report))
+}
+
+// Sends the reply that the hub holds for this client.
+fn send_reply(edit connection: listener.Connection, client: ClientId) {
+  var index: Size = 0, lines = ""
+  while shared_state.read(Shared, hub => hub.reply_part(client, index)) is some(part) {
+    add_line(edit connection, client, edit lines, part)
+    index += 1
+    let_others_run()
   }
+
+  shared_state.change(Shared, (hub, _) => hub.end_reply(client))
+  send(edit connection, client, lines)
 }
 
 // The listener calls this whenever a connection ends, unless handle_connection returned normally.

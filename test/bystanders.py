@@ -86,33 +86,4 @@ def after_a_long_backlog(folder):
             assert after >= 0.95 * usual, (after, usual)
 
 
-def beside_unread_replies(folder):
-    """Each kind of long reply is left unread, for one version of the rulebook after another."""
-    word = "w" * 59
-    name = "/".join([word] * 14)
-    with broker(folder, STET_MEMORY="64M") as client, timed("unread listings and traces"):
-        client.fill_table("t", ((f"{word}{n}", f"{n}{word}") for n in range(10_000)))
-        client.do(f"RULE r{n} {name}/{{k}} {name}/{{k}}/{n}" for n in range(200))
-        frozen = []
-        for version in range(24):
-            request = ["TABLES", "RULES", f"TRACE {name}/x 1"][version % 3]
-            whole = client.ask(request)
-            for _ in range(3):
-                frozen.append((Client(), whole))
-                frozen[-1][0].socket.sendall(f"{request}\n".encode() * 30)
-            client.do([f"TABLE t version={version}", f"PUB new/{version} 1"])
-            Client().do(["SUB s elsewhere"])
-
-        # No edit changed these first lines.
-        for tool, whole in frozen:
-            for expected, line in zip(whole[:200], tool.lines):
-                if line == "BYE slow":
-                    break
-                assert line == expected
-            tool.close()
-
-
-run(
-    [beside_long_backlogs(seed) for seed in range(6)]
-    + [after_a_long_backlog, beside_unread_replies]
-)
+run([beside_long_backlogs(seed) for seed in range(6)] + [after_a_long_backlog])

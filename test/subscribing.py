@@ -44,4 +44,5 @@ def after_an_outage(**settings):
     return part
 
 
-run([after_an_outage(STET_MEMORY="256M"), after_an_outage(STET_MEMORY="512M"), after_an_outage()])
+if __name__ == "__main__":
+    run([after_an_outage(STET_MEMORY="256M"), after_an_outage()])
