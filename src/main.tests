@@ -74,6 +74,19 @@ test "a table's entries are added or replaced, and survive a power failure" {
   })
 }
 
+test "tables of any size are listed whole, and in order" {
+  with_server(() => {
+    var listing = List<Text>()
+    for size in [1, 63, 64, 65, 200, 128] {
+      entries = List.filled_by(size, n => "k{n}=v{n}")
+      set_up(["TABLE t{size} {entries.join(" ")}"])
+      listing += entries.map(entry => "TABLE t{size} {entry}")
+    }
+
+    expect send("a", "TABLES") == listing + ["OK"]
+  })
+}
+
 test "an edit that can't be saved isn't confirmed or used" {
   with_server(() => {
     set_disk_fault(:full)

@@ -5,17 +5,19 @@ import ./names { Name }
 import ./replay { Plan }
 import ./rulebook { Rulebook }
 
+const entries_per_part = 64
+
 pub type Report =
   | last_readings(Plan)
   | rules(Frozen<Rulebook>)
-  | tables(Frozen<Rulebook>, starts: List<Size>)  // how many entries come before each table
+  | tables(Frozen<Rulebook>, starts: List<Size>)  // how many parts come before each table
   | trace(Frozen<Rulebook>, hops: List<Hop>, value: Fraction?)
 
 pub fn tables(book: Frozen<Rulebook>) -> Report {
   var starts = List<Size>(), count = 0
   for _, entries in book.tables {
     starts.push(count)
-    count += entries.size
+    count += entries.size.ceil_div(entries_per_part)
   }
 
   :tables(book, starts)
@@ -31,18 +33,25 @@ pub fn Report.part(self, index: Size) -> Text? {
   match self {
     :last_readings(plan) => plan.lines(index)
     :rules(book) => "RULE {(try book.rules.get(index)).definition()}\n"
-    :tables(book, starts) => entry_line(book.value, starts, index)
+    :tables(book, starts) => entry_lines(book.value, starts, index)
     :trace(_, hops, value) if index == 0 => trace_start(hops[0], value)
     :trace(book, hops, value) => trace_step(book.value, hops, index - 1, value)
   }
 }
 
-fn entry_line(book: Rulebook, starts: [Size], index: Size) -> Text? {
-  table = try Size.of(starts.partition_point(start => start <= index) - 1)
-  entries = book.tables.value_at(table)
-  entry = index - starts[table]
-  if entry >= entries.size { return none }
-  "TABLE {book.tables.key_at(table)} {entries.key_at(entry)}={entries.value_at(entry)}\n"
+fn entry_lines(book: Rulebook, starts: [Size], part: Size) -> Text? {
+  position = try Size.of(starts.partition_point(start => start <= part) - 1)
+  table = book.tables.key_at(position)
+  entries = book.tables.value_at(position)
+  first = (part - starts[position]) * entries_per_part
+  if first >= entries.size { return none }
+
+  var lines = ""
+  for at in first..min(first + entries_per_part, entries.size) {
+    lines.add("TABLE {table} {entries.key_at(at)}={entries.value_at(at)}\n")
+  }
+
+  lines
 }
 
 // The first line of a trace.
