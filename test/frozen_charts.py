@@ -1,5 +1,6 @@
 #!/usr/bin/env python3
 """Runs a busy plant in limited memory, beside tools that have stopped reading."""
+import socket
 from itertools import islice
 
 from harness import TWO_RULES, Client, broker, run, timed
@@ -50,5 +51,20 @@ def frozen_charts(memory, count):
     return part
 
 
+def frozen_in_step(folder):
+    """Their backlogs all pass 64 KiB at the same reading, and until then none can be shed."""
+    with broker(folder, STET_MEMORY="64M") as controller, timed("250 frozen in step"):
+        controller.do(TWO_RULES)
+        frozen = [Client() for _ in range(250)]
+        for tool in frozen:
+            tool.socket.setsockopt(socket.SOL_SOCKET, socket.SO_RCVBUF, 4_096)
+            tool.do(["SUB s #"])
+        for r in range(8):
+            controller.do([f"PUB g1/K{j}/p1 {r}.5" for j in KILNS] + [f"PUB new/{r} 1"])
+        for tool in frozen:
+            tool.close()
+
+
 if __name__ == "__main__":
     run([frozen_charts("256M", 1), frozen_charts("64M", 1), frozen_charts("64M", 10)])
+    run([frozen_in_step])
