@@ -164,7 +164,14 @@ pub fn Hub.unsubscribe(edit self, client: ClientId, id: Word) {
 
 // ## Publishing
 
-pub fn Hub.publish(edit self, edit tx: Tx, book: Rulebook, published: Reading, memory: Memory) {
+// Returns the clients whose mail now needs packing.
+pub fn Hub.publish(
+  edit self,
+  edit tx: Tx,
+  book: Rulebook,
+  published: Reading,
+  memory: Memory,
+) -> List<ClientId> {
   claim identical(@subscriptions, old @subscriptions)
   claim if succeeds { @keeps_as_newest(published, old self) }
 
@@ -188,6 +195,7 @@ pub fn Hub.publish(edit self, edit tx: Tx, book: Rulebook, published: Reading, m
 
   @retain(published, memory)
   readings = published.under_each_name(book)
+  var to_pack = List<ClientId>()
   spec var served: List<ClientId> = []
   @subscriptions.each((client, own) => {
     invariant every each: ClientId {
@@ -203,6 +211,7 @@ pub fn Hub.publish(edit self, edit tx: Tx, book: Rulebook, published: Reading, m
     if is_any_wanted(readings, own.value) {
       @outboxes.at_to_edit(client).deliver(own, published, readings, book, max_backlog(memory))
       tx.wake_all(mail_signal(client))
+      if @outboxes.at(client).needs_packing() { to_pack.push(client) }
     }
 
     spec served = served + [client]
@@ -211,6 +220,8 @@ pub fn Hub.publish(edit self, edit tx: Tx, book: Rulebook, published: Reading, m
   prove every client: ClientId {
     if @subscriptions.has(client) { served.has(client) }
   }
+
+  to_pack
 }
 
 spec fn Hub.is_full(self, memory: Memory) -> Bool {
@@ -279,6 +290,13 @@ pub fn Hub.take_mail(edit self, client: ClientId, wanted: Size) -> List<Mail> {
   claim @leaves_others_mail(client, old self)
 
   @outboxes.at_to_edit(client).take_mail(wanted)
+}
+
+pub fn Hub.pack_mail(edit self, client: ClientId) {
+  claim identical(self, Hub { ..old self, outboxes: @outboxes })
+  claim @leaves_others_mail(client, old self)
+
+  @outboxes.at_to_edit(client).pack()
 }
 
 // ## Long replies

@@ -10,7 +10,7 @@ fn to_everything(id: Word) -> Subscription {
 fn Hub.report(edit self, name: Str, value: Int, memory: Memory) {
   var tx = Tx.for_test()
   reading = Reading { name: names.parse_name(name), value: Fraction.whole(value) }
-  @publish(edit tx, Rulebook(), reading, memory)
+  for client in @publish(edit tx, Rulebook(), reading, memory) { @pack_mail(client) }
 }
 
 fn Hub.take_lines(edit self, client: ClientId, wanted: Size) -> Text {
@@ -106,7 +106,9 @@ test "a long backlog keeps its order, its exact values and who they're for" with
       name = names.parse_name("k{rng.below(9)}" + "/{"x".repeat(40)}".repeat(rng.below(4)))
       value = fraction.parse("-{rng.below(1 << 60)}{rng.below(99)}/{1 + rng.below(99)}")
       reading = Reading { name, value }
-      shared_state.change(Shared, (hub, tx) => hub.publish(edit tx, Rulebook(), reading, :ample))
+      to_pack =
+        shared_state.change(Shared, (hub, tx) => hub.publish(edit tx, Rulebook(), reading, :ample))
+      for each in to_pack { shared_state.change(Shared, (hub, _) => hub.pack_mail(each)) }
       due.push_back(ids.map(id => Subscription { ..added, id }.line("MSG", reading)).join(""))
     }
 

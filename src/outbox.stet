@@ -17,7 +17,7 @@ pub const small_backlog = 64 << 10
 
 // How many of the newest readings are kept as they are. The rest go in parcels.
 fn max_loose(backlog: Size) -> Size {
-  if backlog > small_backlog { 64 } else { 1_024 }
+  if backlog > small_backlog { 64 } else { 500 }
 }
 
 const parcel_size = 4 << 10
@@ -180,7 +180,6 @@ pub fn Outbox.deliver(
   // The publisher doesn't pay for a client's subscriptions: however many there are, the queue grows
   // by no more than the reading has names.
   claim @waiting.size() <= (old @waiting).size() + readings.size
-  claim @history.size <= (old @history).size + readings.size
 
   // Nothing is queued twice.
   claim every subscription: Subscription, name: Name {
@@ -188,10 +187,8 @@ pub fn Outbox.deliver(
       <= owed(own.value, published, book, subscription, name)
   }
 
-  @pack()
   for done, reading in readings {
     invariant @waiting.size() <= (old @waiting).size() + done
-    invariant @history.size <= (old @history).size + done
     invariant every subscription: Subscription, name: Name {
       @copies(subscription, name) - (old self).copies(subscription, name)
         == if readings[..done].count(each => each.name == name) > 0 {
@@ -245,16 +242,19 @@ fn Outbox.add(edit self, mail: Mail, limit: Size) {
   @history = proof_only(@history + [mail])
 }
 
-fn Outbox.pack(edit self) {
-  claim identical(self, Outbox { ..old self, parcels: @parcels, waiting: @waiting })
-  claim @waiting.size() <= (old @waiting).size()
+pub fn Outbox.needs_packing(self) -> Bool { @waiting.size() > max_loose(@size) }
 
-  while @waiting.size() > max_loose(@size) {
+pub fn Outbox.pack(edit self) {
+  claim identical(self, Outbox { ..old self, parcels: @parcels, waiting: @waiting })
+
+  while @needs_packing() {
     var parcel = Parcel {}
     while parcel.readings.size < parcel_size and @waiting.pop_front() is some(mail) {
       parcel.add(mail)
     }
 
+    parcel.readings.shrink_to_fit()
+    parcel.owns.shrink_to_fit()
     @parcels.push_back(parcel)
   }
 }

@@ -165,7 +165,14 @@ fn run(edit connection: listener.Connection, client: ClientId, request: Request)
 fn publish(reading: Reading) {
   book = state.current_rulebook()
   memory = room.make_for_reading()
-  shared_state.change(Shared, (hub, tx) => hub.publish(edit tx, book.value, reading, memory))
+  to_pack =
+    shared_state.change(Shared, (hub, tx) => hub.publish(edit tx, book.value, reading, memory))
+
+  // Clients share their loose mail but not their parcels, so packing for all at once might not fit.
+  for client in to_pack {
+    _ = room.make_for_reading()
+    shared_state.change(Shared, (hub, _) => hub.pack_mail(client))
+  }
 }
 
 // Readings that are published during the replay wait in the outbox, and so come after it.
