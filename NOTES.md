@@ -35,6 +35,8 @@ None.
 - When memory is short, the clients that are behind pay one by one until there's enough, starting with
   the one that has gone longest without reading. A `SUB` or an edit first gives those that are reading
   up to 3 s to catch up.
+- `SUB`s are prepared one at a time, in the order that they came. Those for a single name have a line
+  of their own.
 - Only a client that has kept the broker's write waiting for 2 s, or has lost live readings already,
   can lose the rest of a reply, and only when memory is short. It then gets `BYE slow` and no `OK`.
 - Where several published names lead to one name, the newest reading is that name's last. `FORGET`

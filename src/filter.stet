@@ -27,6 +27,8 @@ pub fn Filter.matches(self, name: Name) -> Bool {
   true
 }
 
+pub fn Filter.is_one_name(self) -> Bool { not @allows_more and not @parts.has(:anything) }
+
 pub fn parse(text: Str) -> Filter {
   var parts = split_parts(text)
   allows_more = parts.last() == "#"

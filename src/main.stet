@@ -43,7 +43,8 @@ fn main() {
   with saved_state.Store = database.open_in(folder) {
     with hub.Shared = hub.new(),
         room.Writes = room.WriteStarts(),
-        room.Turns = semaphore.Semaphore(1) {
+        room.LargeTurns = semaphore.Semaphore(1),
+        room.SmallTurns = semaphore.Semaphore(1) {
       database.upkeep().run(() => serve(options.listen))
     }
   }

@@ -39,12 +39,22 @@ pub fn check_working_room() {
 
 // ## Taking turns
 
-pub shared port Turns = semaphore.Semaphore
+pub shared port LargeTurns = semaphore.Semaphore
+pub shared port SmallTurns = semaphore.Semaphore
 
 // For work that needs much memory for a short time. It mustn't write to a client, or the next in
-// line could be waiting for one that isn't reading.
-pub fn in_turn<R, E>(work: fn() -> R fails E) -> R {
-  semaphore.with_permit(Turns, () => work()) catch tasks.CancelReason(_) {
+// line could be waiting for one that isn't reading. Small work has a line of its own, and only
+// joins the other if it's refused, since large work may have been using the room.
+pub fn in_turn<E>(client: ClientId, is_small: Bool = false, attempt: fn() fails Refusal | E) {
+  {
+    if is_small {
+      return semaphore.with_permit(SmallTurns, () => with_room(client, attempt)) catch Refusal(_) {
+        semaphore.with_permit(LargeTurns, () => with_room(client, attempt))
+      }
+    }
+
+    semaphore.with_permit(LargeTurns, () => with_room(client, attempt))
+  } catch tasks.CancelReason(_) {
     fail listener.EndReason.aborted
   }
 }
@@ -121,7 +131,7 @@ pub fn make_for_reading() -> Memory {
 // A reading can't wait to see whether a replay is being read, and so replays may borrow the room
 // that's kept for edits, which can.
 fn is_short_only_for_replays() -> Bool {
-  is_preparing_one = not Turns.is_idle()
+  is_preparing_one = not (LargeTurns.is_idle() and SmallTurns.is_idle())
   size = if is_preparing_one {
     room_for_edits
   } else {
@@ -133,7 +143,7 @@ fn is_short_only_for_replays() -> Bool {
 
 // Runs `attempt`, and if that's refused for lack of memory, tries again for as long as something
 // can be freed that's waiting for others.
-pub fn with_room<R, E>(client: ClientId, attempt: fn() -> R fails Refusal | E) -> R {
+fn with_room<E>(client: ClientId, attempt: fn() fails Refusal | E) {
   var in_the_way = laggards_besides(client).map(each => each.client)
   loop {
     return attempt() catch Refusal(refused) {

@@ -182,10 +182,10 @@ fn subscribe(edit connection: listener.Connection, client: ClientId, subscriptio
 
   // Mail from before the attempt that succeeds may name the subscription, but isn't for it.
   var earlier_mail: Size = 0
-  room.in_turn(() => room.with_room(client, () => {
+  room.in_turn(client, is_small: subscription.filter.is_one_name(), () => {
     earlier_mail = mail_size(client)
     try_subscribe(client, subscription)
-  })) catch Refusal(refused) {
+  }) catch Refusal(refused) {
     send_mail(edit connection, client, mail_size(client), except: subscription.id)
     fail refused
   }
@@ -240,7 +240,7 @@ fn edit_rulebook(edit connection: listener.Connection, client: ClientId, change:
     if refused != short_of_memory() { fail refused }
 
     // Now it's worth holding up the replays, one of which may have been using the room.
-    room.in_turn(() => room.with_room(client, () => try_edit(change)))
+    room.in_turn(client, () => try_edit(change))
   }
 }
 

@@ -1,5 +1,6 @@
 #!/usr/bin/env python3
 """Has many tools subscribe at once to a full broker, as they would after a network outage."""
+import select
 from concurrent.futures import ThreadPoolExecutor
 
 from harness import NO_MEMORY, TWO_RULES, Client, broker, run, timed
@@ -39,7 +40,17 @@ def after_an_outage(**settings):
             frozen.socket.sendall(b"SUB s #\n")
             other.socket.settimeout(20)  # far less than the minute that a frozen tool is given
             assert other.ask("SUB t g3/p1/K7") == ["LAST t g3/p1/K7 273.15", "OK"]
-            frozen.close()
+
+            # Nor does it wait while many such tools take their turns.
+            crowd = [Client() for _ in range(12)]
+            for tool in crowd:
+                tool.socket.sendall(b"SUB s #\n")
+            sockets = [tool.socket for tool in crowd]
+            select.select(sockets, [], [])
+            assert other.ask("SUB u g3/p1/K7") == ["LAST u g3/p1/K7 273.15", "OK"]
+            assert len(select.select(sockets, [], [], 0)[0]) < len(crowd)
+            for tool in crowd + [frozen]:
+                tool.close()
 
     return part
 
