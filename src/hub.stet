@@ -323,9 +323,8 @@ pub fn Hub.reply_part(self, client: ClientId, index: Size) -> Text? {
   reply.part(index)
 }
 
-pub fn Hub.size_of_replays(self) -> Size {
-  @replies.keys()
-    .sum(client => if @replies.at(client).value is :last_readings(plan) { plan.size() } else { 0 })
+pub fn Hub.has_replays(self) -> Bool {
+  @replies.any((_, reply) => reply.value is :last_readings(_))
 }
 
 // ## Shedding

@@ -150,9 +150,6 @@ pub fn Plan.add(edit self, pick: Pick) {
   @ends.push(u32(@positions.size))
 }
 
-// About how many bytes it takes.
-pub fn Plan.size(self) -> Size { @sources.size() * 12 + @positions.size }
-
 // The lines of one pick, or none if the plan has no more.
 pub fn Plan.lines(self, index: Size) -> Text? {
   if index >= @sources.size() { return none }

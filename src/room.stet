@@ -22,11 +22,22 @@ const patience = 2s
 const max_wait = patience + 1s
 const poll_interval = 20ms
 
-pub fn memory_now() -> Memory {
-  if config.has_memory_for_growth(room_for_values + room_for_edits) { :ample } else { :short }
+fn has_room(bytes: Size) -> Bool {
+  if config.has_memory_for_growth(bytes) { return true }
+  free_removed_rows()
+  config.has_memory_for_growth(bytes)
 }
 
-pub fn can_grow_rulebook() -> Bool { config.has_memory_for_growth(room_for_values) }
+// What one change removes, such as a reply that has ended, is only freed by the next.
+fn free_removed_rows() {
+  shared_state.change(Shared, (_, _) => {})
+}
+
+pub fn memory_now() -> Memory {
+  if has_room(room_for_values + room_for_edits) { :ample } else { :short }
+}
+
+pub fn can_grow_rulebook() -> Bool { has_room(room_for_values) }
 
 // Fails a little before the runtime would start stopping tasks, since it might stop any client's.
 pub fn check_working_room() {
@@ -108,12 +119,6 @@ fn laggards() -> List<Laggard> {
 
 fn Laggard.shed(self) {
   shared_state.change(Shared, (hub, _) => hub.shed(@client, @has_stalled))
-  free_removed_rows()
-}
-
-// What one change removes is only freed by the next.
-fn free_removed_rows() {
-  shared_state.change(Shared, (_, _) => {})
 }
 
 // ## Making room
@@ -131,14 +136,10 @@ pub fn make_for_reading() -> Memory {
 // A reading can't wait to see whether a replay is being read, and so replays may borrow the room
 // that's kept for edits, which can.
 fn is_short_only_for_replays() -> Bool {
-  is_preparing_one = not (LargeTurns.is_idle() and SmallTurns.is_idle())
-  size = if is_preparing_one {
-    room_for_edits
-  } else {
-    shared_state.read(Shared, hub => hub.size_of_replays())
-  }
-
-  config.has_memory_for_growth(room_for_values + max(room_for_edits - size, 0))
+  has_replays = not LargeTurns.is_idle()
+    or not SmallTurns.is_idle()
+    or shared_state.read(Shared, hub => hub.has_replays())
+  has_replays and has_room(room_for_values)
 }
 
 // Runs `attempt`, and if that's refused for lack of memory, tries again for as long as something
@@ -148,6 +149,7 @@ fn with_room<E>(client: ClientId, attempt: fn() fails Refusal | E) {
   loop {
     return attempt() catch Refusal(refused) {
       if refused != short_of_memory() or not make_way(client, edit in_the_way) { fail refused }
+      free_removed_rows()
       continue
     }
   }
@@ -165,10 +167,7 @@ fn make_way(client: ClientId, edit in_the_way: List<ClientId>) -> Bool {
     others = laggards_besides(client)
     count = in_the_way.size
     in_the_way.retain(id => others.any(each => each.client == id))
-    if in_the_way.size < count {
-      free_removed_rows()
-      return true
-    }
+    if in_the_way.size < count { return true }
 
     is_late = Clock.monotonic() >= deadline
     payers = others.filter(each => each.can_be_shed and (each.is_blocked() or is_late))

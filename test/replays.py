@@ -109,7 +109,7 @@ def nearly_full(memory):
     def part(folder):
         with broker(folder, STET_MEMORY=memory) as kiln, timed(f"replays with {memory} nearly full"):
             names = next(k for k in range(100_000) if kiln.ask(f"PUB k{k} 0") != ["OK"])
-            kiln.do(f"FORGET k{k}" for k in range(names - 12_000, names))
+            kiln.do(f"FORGET k{k}" for k in range(names - 15_000, names))  # about 2 MB
             with ThreadPoolExecutor(1) as pool:
                 replies = pool.submit(lambda: [subscribe_and_leave() for _ in range(5)])
                 while not replies.done():
