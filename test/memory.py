@@ -1,5 +1,8 @@
 #!/usr/bin/env python3
 """Runs the built broker with long backlogs, and with its memory full."""
+import contextlib
+from concurrent.futures import ThreadPoolExecutor
+
 from harness import LONG_PREFIX, NO_MEMORY, Client, batches, broker, run, timed
 
 
@@ -146,7 +149,28 @@ def beside_unread_replies(folder):
             tool.close()
 
 
+def nearly_full(memory):
+    """A replay's own needs aren't why a name is refused, or why its reader is cut off."""
+
+    def part(folder):
+        with broker(folder, STET_MEMORY=memory) as kiln, timed(f"replays with {memory} nearly full"):
+            names = next(k for k in range(100_000) if kiln.ask(f"PUB k{k} 0") != ["OK"])
+            kiln.do(f"FORGET k{k}" for k in range(names - 15_000, names))  # about 2 MB
+            with ThreadPoolExecutor(1) as pool:
+                replies = pool.submit(lambda: [subscribe_and_leave() for _ in range(5)])
+                while not replies.done():
+                    kiln.do(["PUB k0 1"] * 20 + ["PUB new 1", "FORGET new"])
+                assert replies.result() == ["OK"] * 5
+
+    def subscribe_and_leave():
+        with contextlib.closing(Client()) as tool:
+            return tool.ask("SUB s #")[-1]
+
+    return part
+
+
 run([
     the_longest_backlog, a_stalled_subscriber, short_memory, many_subscriptions,
     room_for_a_new_client, an_edit_without_memory, edits_as_memory_fills, beside_unread_replies,
+    nearly_full("32M"), nearly_full("40M"),
 ])

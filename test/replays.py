@@ -1,12 +1,11 @@
 #!/usr/bin/env python3
 """Checks how a SUB may end, whatever its size, and whatever other tools' SUBs are doing."""
-import contextlib
 import random
 import threading
 from concurrent.futures import ThreadPoolExecutor
 from itertools import count, islice
 
-from harness import NO_MEMORY, Client, broker, run, timed
+from harness import LONG_PREFIX, NO_MEMORY, Client, broker, run, timed
 
 
 def fill(kiln, published, fan_out, padding):
@@ -15,6 +14,13 @@ def fill(kiln, published, fan_out, padding):
     kiln.do(f"PUB g0/{k} 0" for k in range(published))
     return [f"g{g}/{k}{padding if g else ''}" for k in reversed(range(published))
             for g in range(fan_out)]
+
+
+def assert_in_step(lines):
+    """Checks that the values count up with no gap or repeat, and returns how many there are."""
+    ticks = [int(line.split()[3]) for line in lines]
+    assert ticks == list(range(ticks[0], ticks[0] + len(ticks)))
+    return len(ticks)
 
 
 def any_size_at_once(seed):
@@ -42,14 +48,14 @@ def any_size_at_once(seed):
             is_whole = sent == ["tick"] + names
             assert is_whole
             lines += tool.ask("UNSUB s")
+            assert_in_step(line for line in lines if " s tick " in line)
         else:
             assert end == NO_MEMORY and not sent
             lines += tool.ask("SUB s elsewhere")
             assert lines[-1] == "OK" and not any(line.startswith("MSG s ") for line in lines)
 
         lines += islice(tool.lines, 3)
-        ticks = [int(line.split()[3]) for line in [last] + lines if " live " in line]
-        assert ticks == list(range(ticks[0], ticks[0] + len(ticks))) and len(ticks) > 3
+        assert assert_in_step(line for line in [last] + lines if " live " in line) > 3
         tool.close()
         return end == "OK"
 
@@ -57,13 +63,21 @@ def any_size_at_once(seed):
         title = f"6 tools, each for {published} x {fan_out} names of {len(padding) + 8}"
         with broker(folder, STET_MEMORY="48M") as kiln, timed(title), ThreadPoolExecutor(7) as pool:
             names = fill(kiln, published, fan_out, padding)
-            kiln.do(["PUB tick 0"])
+
+            # These hold room that a large SUB needs, so it has to shed them and begin again.
+            frozen = [Client() for _ in range(2)]
+            for tool in frozen:
+                tool.do(["SUB s x/#"])
+            kiln.do([f"PUB x/{LONG_PREFIX} 0"] * 14_000 + [f"FORGET x/{LONG_PREFIX}", "PUB tick 0"])
+
             reporter = pool.submit(report)
             try:
                 served = list(pool.map(subscribe, [names] * 6))
             finally:
                 has_ended.set()
             reporter.result()
+            for tool in frozen:
+                tool.close()
             if megabytes != 25:  # Whether that fits depends on the length of the names.
                 assert any(served) == (megabytes < 25), served
 
@@ -103,28 +117,4 @@ def beside_frozen_replays(seed):
     return part
 
 
-def nearly_full(memory):
-    """A replay's own needs aren't why a name is refused, or why its reader is cut off."""
-
-    def part(folder):
-        with broker(folder, STET_MEMORY=memory) as kiln, timed(f"replays with {memory} nearly full"):
-            names = next(k for k in range(100_000) if kiln.ask(f"PUB k{k} 0") != ["OK"])
-            kiln.do(f"FORGET k{k}" for k in range(names - 15_000, names))  # about 2 MB
-            with ThreadPoolExecutor(1) as pool:
-                replies = pool.submit(lambda: [subscribe_and_leave() for _ in range(5)])
-                while not replies.done():
-                    kiln.do(["PUB k0 1"] * 20 + ["PUB new 1", "FORGET new"])
-                assert replies.result() == ["OK"] * 5
-
-    def subscribe_and_leave():
-        with contextlib.closing(Client()) as tool:
-            return tool.ask("SUB s #")[-1]
-
-    return part
-
-
-run(
-    [any_size_at_once(seed) for seed in range(4)]
-    + [beside_frozen_replays(seed) for seed in range(2)]
-    + [nearly_full("32M"), nearly_full("40M")]
-)
+run([any_size_at_once(seed) for seed in range(4)] + [beside_frozen_replays(n) for n in range(2)])
