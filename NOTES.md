@@ -1,7 +1,8 @@
 # Notes
 
 ## Open questions
-None.
+- **May a client that's at most 64 KiB behind be cut off, if hundreds of them fill memory?** It isn't,
+  by rule 8. So rule 7 only holds while there's about 100 KB for each such tool.
 
 ## Rules that must always hold
 1. My subscription gets a reading once under each matching name that the rules lead to, however

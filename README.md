@@ -80,7 +80,7 @@ one of these if it can.
 
 | Line | Why |
 |-|-|
-| `BYE slow` | The client fell 16 MiB behind, or 64 KiB while memory was short. What it was sent has no gap. |
+| `BYE slow` | The client fell 16 MiB behind, or while memory was short it was over 64 KiB behind or had stopped reading a long reply. What it was sent has no gap, but that reply has no `OK`. |
 | `BYE storage` | An edit couldn't be confirmed on disk. It may have been saved, so look at `RULES` or `TABLES`. |
 | `BYE idle` | The client had never subscribed and was silent for an hour, or it left a line unfinished for a minute. |
 | `BYE too_long`, `BYE full`, `BYE shutdown` | A line was over 16 KiB, there's no room for another client, or the broker is stopping. |
@@ -114,9 +114,19 @@ reading, however narrow its filter is. For 100,000 ordinary ones that takes from
 to 1.2 s with 1,000, and for each of the worst it takes those 3 s again.
 
 The broker may use all of the machine's memory, or as much as `STET_MEMORY` says, such as `512M`. When
-that runs short, it refuses new names and subscriptions as `full`, and a little later `RULE` and
-`TABLE`. It also refuses any edit that it has no room to check and save, even a removal. `FORGET` makes
-room again.
+that runs short, the clients that are behind pay first: they lose what's waiting for them, and get
+`BYE slow`. If that isn't enough, it refuses new names and subscriptions as `full`, and a little later
+`RULE` and `TABLE`. It also refuses a `SUB` that it has no room to prepare, and any edit that it has no
+room to check and save, even a removal. `FORGET` makes room again.
+
+`SUB`s take turns at being prepared, about 0.2 s each for 300,000 names, and are then read side by
+side. Readings that are published once a `SUB`'s turn has begun count toward its client's backlog.
+
+It takes 2 s to tell that a client has stopped reading a long reply. If memory is short in that time,
+a `SUB` or an edit waits to find out. A `PUB` doesn't, so a burst of new names may be refused. A client
+that's at most 64 KiB behind never loses readings, and may hold about 100 KB. So allow that much for
+each tool: with 64M, 350 can freeze at the same moment, but 400 get others refused and 500 get them
+reset.
 
 ## What's proved
 The proofs start from requests that have been parsed, and from the meaning of a rule and of a chain
@@ -148,11 +158,15 @@ Stet's libraries.
   names, however many subscriptions the client has.
 - A `PUB` becomes the newest reading of its published name, and leaves the others alone. The hub
   refuses one only for lack of room for a new name.
+- A client that's made to pay for memory loses something only if it's over 64 KiB behind, has
+  overflowed, or was found to have stopped reading a reply. Its queue is then empty and stays so, and
+  the other clients' queues and replies are left alone.
 - A `SUB` is handed all the last readings. Its replay picks each matching name once and no other,
   with the exact value of the newest reading that leads there.
 - When a client subscribes, unsubscribes, takes its mail or leaves, the last readings and the other
   clients' subscriptions and queues stay as they were. `FORGET` changes only the name that it's given.
-- A connection's output is flushed before its edit or its replay begins.
+- A connection's output is flushed before its edit or its replay begins. Nothing is sent or flushed
+  while a replay is being prepared.
 
 Three facts that these need are checked on every call, and a request that broke one would panic:
 that a rule's source has at most 16 parts, that a chain's target uses only parts that its source
@@ -162,11 +176,14 @@ captured, and that reducing a fraction leaves no remainder.
 - That nothing but a conflict is refused as one. This is compared with a plain model that tries every
   name of a small world, which has two tables, names of up to four parts, and fractions such as 5/9.
 - That a `PUB` serves each client only once, and that a queue's items come out in order. Both are up
-  to the library's tables and queues, and are compared with plain lists.
+  to the library's tables and queues, and are compared with plain lists. So is a long backlog, which
+  is packed into bytes and back.
+- That a replay's picks are stored and written out as they were made.
 - Everything between the hub and the socket: that a client is woken and sent its lines, that there's
   no gap or repeat between last and live readings, and when a slow client is disconnected.
 - That a `PUB` or a `SUB` which overlaps an edit follows either the old rules or the new ones.
-- What happens when memory runs short.
+- When memory counts as short, who is made to pay and whether that frees enough, and that a `SUB` is
+  either answered in full or refused.
 - Reading requests and rules, writing names and numbers, traces and the other limits.
 - That a confirmed edit survives a crash or a power failure, and a refused one changes nothing. Rules
   that are loaded at a restart aren't checked again.
