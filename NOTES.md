@@ -3,6 +3,9 @@
 ## Open questions
 - **May a client that's at most 64 KiB behind be cut off, if hundreds of them fill memory?** It isn't,
   by rule 8. So rule 7 only holds while there's about 100 KB for each such tool.
+- **When has a tool stopped reading a long reply?** After 2 s with no progress. Rule 9 protects it until
+  then, so if memory is short, rules 7 and 9 give way for that long: a `SUB` or an edit waits to find
+  out, and a burst of new names may be refused.
 
 ## Rules that must always hold
 1. My subscription gets a reading once under each matching name that the rules lead to, however

@@ -159,14 +159,14 @@ Stet's libraries.
 - A `PUB` becomes the newest reading of its published name, and leaves the others alone. The hub
   refuses one only for lack of room for a new name.
 - A client that's made to pay for memory loses something only if it's over 64 KiB behind, has
-  overflowed, or was found to have stopped reading a reply. Its queue is then empty and stays so, and
+  overflowed, or was found to have stopped reading a reply. Nothing more is then queued for it, and
   the other clients' queues and replies are left alone.
 - A `SUB` is handed all the last readings. Its replay picks each matching name once and no other,
   with the exact value of the newest reading that leads there.
 - When a client subscribes, unsubscribes, takes its mail or leaves, the last readings and the other
   clients' subscriptions and queues stay as they were. `FORGET` changes only the name that it's given.
-- A connection's output is flushed before its edit or its replay begins. Nothing is sent or flushed
-  while a replay is being prepared.
+- A connection's output is flushed before its edit or its replay begins. Preparing a replay never
+  writes to a socket.
 
 Three facts that these need are checked on every call, and a request that broke one would panic:
 that a rule's source has at most 16 parts, that a chain's target uses only parts that its source

@@ -151,7 +151,7 @@ proof fn never_meet(search: Search, position: Size, link: Size) {
   } by {
     // b would fit both patterns.
     ends_fit(search.routes[position], a, b, search.words())
-    ends_fit(search.routes[link], b, c, search.words())
+    ends_fit(search.routes[link], b, c, search.words())  // the second of them
   }
 }
 
@@ -169,7 +169,7 @@ proof fn never_overlap(route: Route, other: Route, words: [Word]) {
   } by {
     // The pair would fit both patterns.
     ends_fit(route, a, b, words)
-    ends_fit(other, a, b, words)
+    ends_fit(other, a, b, words)  // the second of them
     both = numbers_of(a, words) + numbers_of(b, words)
     prove fits(both, route.mapping.from + route.mapping.to)
   }
