@@ -1,11 +1,7 @@
 # Notes
 
 ## Open questions
-- **May a client that's at most 64 KiB behind be cut off, if hundreds of them fill memory?** It isn't,
-  by rule 8. So rule 7 only holds while there's about 100 KB for each such tool.
-- **When has a tool stopped reading a long reply?** After 2 s with no progress. Rule 9 protects it until
-  then, so if memory is short, rules 7 and 9 give way for that long: a `SUB` or an edit waits to find
-  out, and a burst of new names may be refused.
+None.
 
 ## Rules that must always hold
 1. My subscription gets a reading once under each matching name that the rules lead to, however
@@ -18,13 +14,22 @@
    order, with no gap and no repeat, also when I'm cut off. If I can't keep up, I'm disconnected, and
    nobody waits for me.
 6. A change to the rules that was refused changes nothing, and one that was confirmed isn't lost.
-7. A tool that stops reading never gets one that keeps up refused, cut off or held up. What's waiting
-   for a client that's over 64 KiB behind is never why another is refused.
+7. A tool that stops reading never gets one that keeps up refused, cut off or held up, so long as
+   there's about 100 KB for each tool that's at most 64 KiB behind, since those aren't cut off for
+   memory. A reply counts as unread after 2 s. Until then, if memory is short, a `SUB` or an edit may
+   wait, and new names may be refused. What's waiting for a client that's over 64 KiB behind is never
+   why another is refused.
 8. With ample memory, I may fall 16 MiB behind and lose nothing. When memory is short and I'm over
    64 KiB behind, I may lose all that's waiting for me, and I'm then cut off with `BYE slow`.
 9. If I keep reading, my `SUB` gets its whole reply or one line of `ERR full`, and I stay connected.
    After a refusal my other subscriptions carry on, and the id is free. A `SUB` may wait for its turn,
-   but never for a client that isn't reading.
+   and if memory is short, for the 2 s after which another's reply counts as unread. It never waits
+   longer for a client that isn't reading.
+10. A draft goes live whole or not at all, even across a crash. Each reading, and each `SUB`'s last
+    readings, follows all of it or none of it.
+11. Until its `COMMIT` succeeds, my draft changes nothing for anyone, and it never undoes another's
+    confirmed edit to a rule or entry that it doesn't name or clear.
+12. No draft can make live any rules that conflict, whatever others did since its `BEGIN`.
 
 ## Other rules
 - Two published names may feed one name, each with its own conversion. That isn't a conflict.
@@ -47,7 +52,13 @@
   takes a published name, and an older reading from another one then shows again.
 - When there's no room to keep a reading under a new name, `PUB` is refused and nothing is delivered.
   Names that are already kept can still report.
-- A table has to exist before a rule uses it, and stay while one does. It goes with its last entry.
-- Removing a rule or an entry is never refused as a conflict or as too complex.
+- A table has to exist before a rule uses it, and stay while one does. In a draft, that's judged on
+  the end result. A table goes with its last entry, in a draft too.
+- Removing a rule or an entry is never refused as a conflict or as too complex, and nor is a draft of
+  only removals, of which `CLEAR` is one.
+- A rule, a table or an entry keeps its place in a listing when it's replaced. One that's removed and
+  added again comes last, in a draft too.
+- A malformed request is `ERR syntax` whether or not there's a draft, or it's spoiled. A malformed
+  `BEGIN`, `TRY`, `COMMIT` or `CANCEL` doesn't open, spoil or end one.
 - A source can't capture the same label twice, and a step can't multiply or divide by zero.
 - A blank line is ignored, and gets no reply.
