@@ -1,16 +1,18 @@
 // All that the technicians have told the broker, and the edits that they can make to it.
+part revision
+
 import server/store
 import ./conflicts { max_names }
 import ./meaning { are_part_of, give_few_names, never_conflict }
 import ./names { Word }
-import ./refusal { refusal }
+import ./refusal { Reason, Refusal, refusal }
 import ./rule { has_entry, Rule, Tables }
 
 const max_rules = 1_000
 const max_table_entries = 50_000  // in all the tables together
 
-// Other modules can get one only from `new` and `with_edit`, which keep it sound. That can't be a
-// claim on the type, since the store would have to test it for every name as it loads one.
+// Other modules can get one only from `new`, `with_edit` and a Revision, which keep it sound. That
+// can't be a claim on the type, since the store would have to test it for every name as it loads.
 pub type Rulebook { pub readonly rules: List<Rule> = [], pub readonly tables: Tables = Map() }
 
 pub Rulebook is store.Row
@@ -36,12 +38,13 @@ pub type Edit =
   | put_entries(table: Word, entries: Map<Word, Word>)
   | remove_entries(table: Word, keys: Set<Word>)
   | remove_table(table: Word)
+  | clear
 
 pub fn Edit.can_add(self) -> Bool { self is :put_rule(_) | :put_entries(_, _) }
 
 // Whether the edit is about the rule with this id.
 spec fn Edit.names_rule(self, id: Word) -> Bool {
-  (self is :put_rule(added) and added.id == id) or (self is :remove_rule(removed) and removed == id)
+  (self is :put_rule(added) and added.id == id) or self == :remove_rule(id) or self is :clear
 }
 
 spec fn Rulebook.rules_called(self, id: Word) -> Int { @rules.count(each => each.id == id) }
@@ -54,6 +57,7 @@ spec fn Edit.turns_tables(self, before: Tables, after: Tables) -> Bool {
       :put_entries(named, entries) if named == table and entries.has(key) => entries[key] == value
       :remove_entries(named, keys) if named == table and keys.has(key) => false
       :remove_table(named) if named == table => false
+      :clear => false
       else => has_entry(before, table, key, value)
     }
   }
@@ -84,9 +88,13 @@ pub fn Rulebook.with_edit(take self, change: Edit) -> Rulebook {
   match change {
     :put_rule(added) => @put_rule(added)
     :remove_rule(id) => @remove_rule(id)
-    :put_entries(table, entries) => @put_entries(table, entries)
+    :put_entries(table, entries) => {
+      put_entries(edit @tables, table, entries)
+      check_entry_count(@tables)
+    }
     :remove_entries(table, keys) => @remove_entries(table, keys)
     :remove_table(table) => @remove_table(table)
+    :clear => self = Rulebook()
   }
 
   // A removal only takes chains away, so it needs no check, and a limit never stands in its way.
@@ -95,35 +103,27 @@ pub fn Rulebook.with_edit(take self, change: Edit) -> Rulebook {
 }
 
 fn Rulebook.put_rule(edit self, added: Rule) {
-  for table in added.tables_used() { @check_has_table(table) }
+  for table in added.tables_used() { check_has_table(@tables, table) }
 
   if @rules.find_where(each => each.id == added.id) is some(position) {
     @rules[position] = added
-  } else if @rules.size < max_rules {
-    @rules.push(added)
   } else {
-    fail refusal(:full, "there can be {max_rules} rules")
+    check_rule_count(@rules.size + 1)
+    @rules.push(added)
   }
 }
 
 fn Rulebook.remove_rule(edit self, id: Word) {
   claim @is_part_of(old self)
 
-  position =
-    @rules.find_where(each => each.id == id) else fail refusal(:missing, "there's no rule {id}")
+  position = @rules.find_where(each => each.id == id) else fail no_such_rule(id)
   _ = @rules.remove(position)
 }
 
-fn Rulebook.check_has_table(self, table: Word) {
-  if not @tables.has(table) { fail refusal(:missing, "there's no table {table}") }
-}
+fn put_entries(edit tables: Tables, table: Word, entries: Map<Word, Word>) {
+  claim Edit.put_entries(table, entries).turns_tables(old tables, tables)
 
-fn Rulebook.put_entries(edit self, table: Word, entries: Map<Word, Word>) {
-  claim if succeeds {
-    Edit.put_entries(table, entries).turns_tables(old @tables, @tables)
-  }
-
-  edit existing = @tables.get_or_insert(table, Map())
+  edit existing = tables.get_or_insert(table, Map())
   spec before = existing
   for key, value in entries {
     invariant every each: Word {
@@ -137,10 +137,6 @@ fn Rulebook.put_entries(edit self, table: Word, entries: Map<Word, Word>) {
 
     existing[key] = value
   }
-
-  if @tables.map((_, each) => each.size).sum() > max_table_entries {
-    fail refusal(:full, "the tables can hold {max_table_entries} entries in all")
-  }
 }
 
 // A table is removed with its last entry, so that every table shows in a listing.
@@ -150,12 +146,8 @@ fn Rulebook.remove_entries(edit self, table: Word, keys: Set<Word>) {
     Edit.remove_entries(table, keys).turns_tables(old @tables, @tables)
   }
 
-  @check_has_table(table)
+  check_has_keys(@tables, table, keys)
   edit entries = @tables[table]
-  for key in keys {
-    if not entries.has(key) { fail refusal(:missing, "the table {table} has no key {key}") }
-  }
-
   entries.retain((key, _) => not keys.has(key))
   if entries.is_empty() { @remove_table(table) }
 }
@@ -164,10 +156,40 @@ fn Rulebook.remove_table(edit self, table: Word) {
   claim @is_part_of(old self)
   claim if succeeds { Edit.remove_table(table).turns_tables(old @tables, @tables) }
 
-  @check_has_table(table)
+  check_has_table(@tables, table)
   if @rules.first_where(each => each.tables_used().has(table)) is some(user) {
-    fail refusal(:in_use, "the rule {user.id} needs the table {table}")
+    fail table_needed(:in_use, user, table)
   }
 
   @tables.retain((each, _) => each != table)
+}
+
+// ## Refusals
+
+fn no_such_rule(id: Word) -> Refusal { refusal(:missing, "there's no rule {id}") }
+
+fn table_needed(reason: Reason, user: Rule, table: Word) -> Refusal {
+  refusal(reason, "the rule {user.id} needs the table {table}")
+}
+
+fn check_has_table(tables: Tables, table: Word) {
+  if not tables.has(table) { fail refusal(:missing, "there's no table {table}") }
+}
+
+fn check_has_keys(tables: Tables, table: Word, keys: Set<Word>) {
+  check_has_table(tables, table)
+  entries = tables[table]
+  for key in keys {
+    if not entries.has(key) { fail refusal(:missing, "the table {table} has no key {key}") }
+  }
+}
+
+fn check_rule_count(count: Int) {
+  if count > max_rules { fail refusal(:full, "there can be {max_rules} rules") }
+}
+
+fn check_entry_count(tables: Tables) {
+  if tables.map((_, each) => each.size).sum() > max_table_entries {
+    fail refusal(:full, "the tables can hold {max_table_entries} entries in all")
+  }
 }

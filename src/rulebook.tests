@@ -62,3 +62,52 @@ test "an edit is refused exactly when trying every name finds a conflict" {
   // The random edits have to try both answers often, or this test shows little.
   expect accepted > 1_500 and refused > 1_500
 }
+
+// ## Revisions
+
+fn revised(book: Rulebook, changes: [Edit]) -> Rulebook {
+  var revision = Revision(book)
+  for change in changes { revision.apply(change) }
+  revision.finish()
+}
+
+fn rule_edit(id: Str, source: Str, target: Str, steps: [Str] = []) -> Edit {
+  :put_rule(rule.parse(id, source, target, steps))
+}
+
+test "a revision's end result is judged for tables, then for size, and then for conflicts" {
+  lookup = rule_edit("lookup", `in/{k}`, `out/{t:k}`)
+  circle = rule_edit("circle", "a", "a", ["*2"])
+  excess: List<Edit> = each(
+    [Edit.put_entries("big", entries(50_000))],
+    List.filled_by(1_000, n => Edit.put_rule(numbered_rule(n))),
+  )
+  table = Edit.put_entries("t", entries(1))
+
+  changes = [circle, lookup] + excess
+  expect revised(Rulebook(), changes) fails Refusal { reason: :missing, .. }
+  expect revised(Rulebook(), changes + [table]) fails Refusal { reason: :full, .. }
+  expect revised(Rulebook(), [circle, lookup, table]) fails Refusal { reason: :conflict, .. }
+
+  // None of that matters along the way.
+  book = revised(Rulebook(), changes + [:clear, lookup, table])
+  expect book.rules.size == 1 and book.tables.keys() == ["t"]
+}
+
+test "a revision may end with exactly as many rules and entries as there can be" {
+  changes = List.filled_by(1_001, n => Edit.put_rule(numbered_rule(n)))
+    + [:put_entries("t", entries(50_001)), :remove_rule("r0"), :remove_entries("t", Set.of(["0"]))]
+  book = revised(Rulebook(), changes)
+  expect book.rules.size == 1_000 and book.tables["t"].size == 50_000
+}
+
+test "a revision of only removals isn't checked for conflicts or complexity" {
+  // The check would refuse these, as it might rules that an older broker saved.
+  fan = List.filled_by(300, n => rule.parse("r{n}", "a", "b{n}", []))
+  book = Rulebook { rules: each(fan, [fan[0], rule.parse("circle", "a", "a", ["*2"])]) }
+  expect revised(book, [:remove_rule("r0")]).rules == book.rules[1..]
+  expect revised(book, [:remove_rule("r0"), :put_rule(fan[0])]) fails Refusal {
+    reason: :conflict | :too_complex,
+    ..,
+  }
+}
