@@ -19,8 +19,8 @@ data Options is cli.Cli {
   data: cli.File?,      // the folder that holds the rules and tables (data by default)
 }
 
-// So all that's ever saved is what `Rulebook.with_edit` returned.
-claim never uses saved_state.Database.change except [state.edit_rulebook]
+// So all that's ever saved is what `Rulebook.with_edit` or `Draft.applied_to` returned.
+claim never uses saved_state.Database.change except [state.edit_rulebook, state.commit]
 
 fn serve(address: net.Address) {
   has_listened = listener.serve(

@@ -511,6 +511,157 @@ test "replies that are ready don't wait for an edit that was sent behind them" {
   })
 }
 
+// ## Drafts
+
+const two_way_rules: List<Text> = [
+  `RULE up g1/{k}/{p} g2/{names:k}/{p} -32 *5/9`,
+  `RULE down g2/{k}/{p} g1/{codes:k}/{p} *9/5 +32`,
+  `RULE c g2/{k}/{p} g3/{p}/{k} +273`,
+  `RULE d g3/{p}/{k} g2/{k}/{p} -273`,
+]
+
+const two_way_tables: List<Text> = [
+  "TABLE names K1=north K2=south",
+  "TABLE codes north=K1 south=K2",
+]
+
+// Sends the requests without waiting, and returns the lines that arrive.
+fn send_all(connection: Str, requests: [Text]) -> List<Text> {
+  send(connection, requests.join("\n"))
+}
+
+fn all_ok(connection: Str, requests: [Text]) {
+  expect send_all(connection, requests) == List.filled(requests.size, Text("OK"))
+}
+
+// The lines of RULES and TABLES, without the OKs.
+fn listings(connection: Str) -> List<Text> {
+  send(connection, "RULES\nTABLES").filter(line => line != "OK")
+}
+
+test "a draft changes nothing until its COMMIT, which survives a power failure" {
+  with_server(() => {
+    all_ok("a", ["BEGIN"] + two_way_rules + two_way_tables)
+    expect send("b", "RULES") == ["OK"] and send("a", "TABLES") == ["OK"]
+    expect send("a", "TRACE g1/K1/top\nPUB g1/K1/top 212\nSUB s # 0")
+      == ["START g1/K1/top", "OK", "OK", "LAST s g1/K1/top 212", "OK"]
+
+    all_ok("a", ["COMMIT"])
+    expect send("b", "RULES") == two_way_rules + ["OK"]
+    saved = listings("b")
+    power_loss()
+    start([])
+    expect listings("later") == saved
+  })
+}
+
+test "with no draft open, the commands for one are refused" {
+  with_server(() => {
+    set_up(["RULE r a b"])
+    ending: List<Text> = each([], ["BEGIN", "CANCEL"], ["BEGIN", "COMMIT"])
+    all_ok("a", ["PING"] + ending)
+    for request in ["CLEAR", "COMMIT", "CANCEL"] {
+      expect send("a", request) == ["ERR missing you have no draft"]
+    }
+
+    all_ok("a", ["RULE s p q"])
+    expect listings("b") == ["RULE r a b", "RULE s p q"]
+  })
+}
+
+test "CLEAR leaves the last readings and the subscriptions" {
+  with_server(() => {
+    set_up(["TABLE t k=v", "RULE r a b", "PUB a 1"])
+    expect send("b", "SUB s a 0") == ["LAST s a 1", "OK"]
+    all_ok("a", ["BEGIN", "CLEAR", "COMMIT"])
+    expect listings("a").is_empty()
+    expect send("a", "SUB s # 0\nUNSUB s\nPUB a 2") == ["LAST s a 1", "OK", "OK", "OK"]
+    expect receive("b") == ["MSG s a 2"]
+  })
+}
+
+test "a draft is dropped however its connection ends" {
+  with_server(() => {
+    set_up(["RULE r a b"])
+    all_ok("a", ["BEGIN", "CLEAR"])
+    match each(0..5) {
+      0 => {
+        _ = exchange("a", "COMMIT")  // The line is never finished.
+        close("a")
+      }
+      1 => expect send("a", "RULEE x y z\nCOMMIT") == ["ERR unknown that isn't a command"]
+      2 => expect send("a", "TABLE".pad_end(16_385) + "\nCOMMIT") == ["BYE too_long"]
+      3 => wait(61m)
+      else => {
+        send_sigterm()
+        start([])
+      }
+    }
+
+    expect listings("b") == ["RULE r a b"]
+  })
+}
+
+test "a draft isn't used until it's on disk, and holds up no earlier reply or reading" {
+  with_server(() => {
+    set_up(["RULE r a b *2"])
+    set_disk_fault(:slow(20s))
+    expect send("a", "BEGIN\nRULE r a b *3\nCOMMIT") == ["OK", "OK"]
+    expect send("tool", "PUB a 1\nSUB s b 0") == ["OK", "LAST s b 2", "OK"]
+
+    set_disk_fault(:ok)
+    wait(30s)
+    expect receive("a") == ["OK"]
+    expect send("tool", "PUB a 10") == ["OK", "MSG s b 30"]
+  })
+}
+
+// This runs many times, with a crash, a power loss or a disk fault at each write and sync in turn.
+test "whatever fails, a draft is saved whole or not at all, and a confirmed one is kept" {
+  with_server(() => {
+    before: List<Text> = ["RULE a x y *2", "RULE b y x /2", "TABLE t k=1"]
+    after: List<Text> = ["RULE a x y *3", "RULE b y x /3", "TABLE u k=2"]
+    all_ok("technician", before)
+    reply = simulate(() => send_all("writer", ["BEGIN", "UNTABLE t"] + after + ["COMMIT"]))
+
+    listing = listings("reader")
+    expect listing == after or (listing == before and reply.count(line => line == "OK") < 6)
+  })
+}
+
+test "of drafts and edits at once, only one that conflicts wins, and no other is undone" {
+  with_server(() => {
+    all_ok("client-0", ["BEGIN", "RULE a x y *2", "TABLE t a=1"])
+    all_ok("client-1", ["BEGIN", "RULE b x y *3", "TABLE t b=1"])
+    all_ok("client-2", ["BEGIN", "RULE c p q", "TABLE t c=1"])
+    replies = at_once(["COMMIT", "COMMIT", "COMMIT", "RULE d x y *4", "TABLE t e=1"])
+    expect replies[2] == ["OK"] and replies[4] == ["OK"]
+
+    rivals = [0, 1, 3].filter(i => not replies[i][0].starts_with("ERR conflict"))
+    expect rivals.size == 1 and replies[rivals[0]] == ["OK"]
+    winner: List<Text> = match rivals[0] {
+      0 => ["RULE a x y *2", "TABLE t a=1"]
+      1 => ["RULE b x y *3", "TABLE t b=1"]
+      else => ["RULE d x y *4"]
+    }
+
+    expect listings("a").sorted()
+      == (winner + ["RULE c p q", "TABLE t c=1", "TABLE t e=1"]).sorted()
+  })
+}
+
+test "a SUB's last readings follow all of a draft or none of it" {
+  with_server(() => {
+    set_up(["RULE first a b *2", "RULE second b c *5", "PUB a 1"])
+    replies =
+      at_once(["SUB s # 0", "BEGIN\nRULE first a b *3\nRULE second b c *7\nCOMMIT", "SUB s # 0"])
+    for lines in [replies[0], replies[2]] {
+      expect lines == ["LAST s a 1", "LAST s b 2", "LAST s c 10", "OK"]
+        or lines == ["LAST s a 1", "LAST s b 3", "LAST s c 21", "OK"]
+    }
+  })
+}
+
 // ## The whole broker against the model
 
 // What the model says that a subscription to `filter` gets of one reading. The filter is `#`, or

@@ -19,6 +19,9 @@ pub type Request =
   | list_rules
   | list_tables
   | trace(name: Name, value: Fraction?)
+  | begin
+  | commit
+  | cancel
 
 table usage(command: Str) -> Str? {
   "PUB"     => "PUB name value"
@@ -33,6 +36,10 @@ table usage(command: Str) -> Str? {
   "UNTABLE" => "UNTABLE table [key ...]"
   "TABLES"  => "TABLES"
   "TRACE"   => "TRACE name [value]"
+  "BEGIN"   => "BEGIN"
+  "CLEAR"   => "CLEAR"
+  "COMMIT"  => "COMMIT"
+  "CANCEL"  => "CANCEL"
   else      => none
 }
 
@@ -60,6 +67,10 @@ pub fn parse(line: Str) -> Request {
     ["TABLES"] => :list_tables
     ["TRACE", name] => :trace(parse_name(name), none)
     ["TRACE", name, value] => :trace(parse_name(name), fraction.parse(value))
+    ["BEGIN"] => :begin
+    ["CLEAR"] => :edit_rulebook(:clear)
+    ["COMMIT"] => :commit
+    ["CANCEL"] => :cancel
     [command, ..] if usage(command) is some(form) => fail refusal(:syntax, "write {form}")
     else => fail refusal(:unknown, "that isn't a command")
   }

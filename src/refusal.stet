@@ -4,7 +4,7 @@ pub type Reason =
   | unknown      // There's no such command.
   | syntax       // An argument is missing or malformed.
   | missing      // The request names something that isn't there.
-  | in_use       // A rule needs the table that would be removed, or a subscription's id is taken.
+  | in_use       // A rule needs that table, a subscription's id is taken, or a draft is open.
   | conflict     // Two chains of rules would convert one reading differently for one name.
   | too_complex  // The rules would go over a limit on chains, or take too long to check.
   | full         // The request would go over one of the broker's limits.

@@ -36,7 +36,7 @@ pub fn Revision.new(base: Rulebook) -> Revision {
     if rules.put(each.id, each) is not none { panic("no two rules have one id") }
   }
 
-  Revision { rules, tables: base.tables, base: proof_only(base) }
+  Revision { rules, tables: copy base.tables, base: proof_only(base) }
 }
 
 // It's only refused for removing what isn't there.

@@ -3,6 +3,7 @@ import tasks
 import server/rules
 import server/saved_state
 import server/store
+import ./draft { Draft }
 import ./refusal { short_of_memory }
 import ./rulebook { Edit, Rulebook }
 
@@ -20,14 +21,29 @@ pub const database = saved_state.Database<State>.new()
 
 pub fn current_rulebook() -> Frozen<Rulebook> { database.state().rulebook }
 
-// Returns once the edit is on disk. It copies and checks the whole rulebook, which may take more
-// memory than is left, so it's isolated to keep that from ending the caller's task.
+// Returns once the edit is on disk.
 pub fn edit_rulebook(change: Edit) {
-  tasks.isolated(() => database.change(rules.no_caller(), (state, _) => {
+  if_memory_allows(() => database.change(rules.no_caller(), (state, _) => {
     claim if succeeds and (old state).rulebook.is_sound() { state.rulebook.is_sound() }
 
     state.rulebook = Frozen.of((copy state.rulebook.value).with_edit(change))
-  })) catch tasks.StopReport { reason: :memory, had_side_effect: false, .. } {
+  }))
+}
+
+// Returns once the whole draft is on disk. It's carried out inside the change, so no other edit can
+// come between the rules that it's checked against and those that it replaces.
+pub fn commit(draft: Draft) {
+  if_memory_allows(() => database.change(rules.no_caller(), (state, _) => {
+    claim if succeeds and (old state).rulebook.is_sound() { state.rulebook.is_sound() }
+
+    state.rulebook = Frozen.of(draft.applied_to(state.rulebook.value))
+  }))
+}
+
+// For work that copies and checks the whole rulebook. That may take more memory than is left, so
+// it's isolated to keep that from ending the caller's task.
+fn if_memory_allows<R: Copy + Owned, E: Copy>(work: concurrent fn() -> R fails E) -> R {
+  tasks.isolated(work) catch tasks.StopReport { reason: :memory, had_side_effect: false, .. } {
     fail short_of_memory()
   }
 }

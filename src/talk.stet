@@ -5,9 +5,10 @@ import net
 import shared_state
 import tasks
 import server/listener
+import ./draft { Draft, Drafting, no_draft }
 import ./hub { ClientId, Shared }
 import ./names { Word }
-import ./protocol { Request }
+import ./protocol
 import ./refusal { Refusal, short_of_memory }
 import ./replay { Plan, Replay }
 import ./reports { Report }
@@ -42,6 +43,7 @@ fn leave(client: ClientId) {
 
 pub fn handle_connection(edit connection: listener.Connection) {
   membership = Membership { client: shared_state.change(Shared, (hub, _) => hub.join()) }
+  var drafting = Drafting.closed
   loop {
     client = membership.client
     send_mail(edit connection, client, mail_size(client))
@@ -59,7 +61,7 @@ pub fn handle_connection(edit connection: listener.Connection) {
       () => shared_state.read(Shared, hub => hub.needs_attention(client)),
     ) else continue
 
-    if answer(edit connection, client, line.utf8_lossy()) is :hang_up { return }
+    if answer(edit connection, client, edit drafting, line.utf8_lossy()) is :hang_up { return }
   }
 }
 
@@ -116,10 +118,15 @@ fn let_others_run() {
 
 type Next = carry_on | hang_up
 
-fn answer(edit connection: listener.Connection, client: ClientId, line: Str) -> Next {
+fn answer(
+  edit connection: listener.Connection,
+  client: ClientId,
+  edit drafting: Drafting,
+  line: Str,
+) -> Next {
   if line.is_blank() { return :carry_on }
 
-  run(edit connection, client, protocol.parse(line)) catch e {
+  run(edit connection, client, edit drafting, line) catch e {
     match e {
       listener.EndReason(reason) => fail reason
       hub.ReplyWasShed(_) => return :carry_on  // It gets no OK, and BYE slow comes next.
@@ -142,23 +149,30 @@ fn answer(edit connection: listener.Connection, client: ClientId, line: Str) -> 
 }
 
 // Carries out a request, and sends the lines that come before its OK.
-fn run(edit connection: listener.Connection, client: ClientId, request: Request) {
+fn run(edit connection: listener.Connection, client: ClientId, edit drafting: Drafting, line: Str) {
   // The listener holds output back while more requests are waiting. It has to go out before an edit
   // or a replay, which may take seconds.
   claim before state.edit_rulebook(_) { listener.Connection.flush returned _ }
+  claim before state.commit(_) { listener.Connection.flush returned _ }
   claim before Replay.next(_) { listener.Connection.flush returned _ }
 
-  match request {
+  match protocol.parse(line) {
     :publish(reading) => publish(reading)
     :forget(name) => shared_state.change(Shared, (hub, _) => hub.forget(name))
     :subscribe(subscription) => subscribe(edit connection, client, subscription)
     :unsubscribe(id) => unsubscribe(edit connection, client, id)
     :ping => {}
-    :edit_rulebook(change) => edit_rulebook(edit connection, client, change)
+    :edit_rulebook(change) => match edit drafting {
+      :closed => edit_rulebook(edit connection, client, change)
+      :open(draft) => draft.note(line, change)
+    }
     :list_rules => send_report(edit connection, client, book => :rules(book))
     :list_tables => send_report(edit connection, client, reports.tables)
     :trace(name, value) =>
       send_report(edit connection, client, book => reports.trace_of(book, name, value))
+    :begin => drafting.begin()
+    :commit => commit(edit connection, client, drafting.end())
+    :cancel => drafting.cancel()
   }
 }
 
@@ -235,18 +249,35 @@ fn unsubscribe(edit connection: listener.Connection, client: ClientId, id: Word)
 }
 
 fn edit_rulebook(edit connection: listener.Connection, client: ClientId, change: Edit) {
+  if change is :clear { fail no_draft() }
   flush(edit connection, client)
-  try_edit(change) catch Refusal(refused) {
+  with_retry(client, () => {
+    check_can_grow(change.can_add())
+    state.edit_rulebook(change)
+  })
+}
+
+fn commit(edit connection: listener.Connection, client: ClientId, draft: Draft) {
+  if draft.is_empty() { return }
+  flush(edit connection, client)
+  with_retry(client, () => {
+    check_can_grow(draft.can_add)
+    state.commit(draft)
+  })
+}
+
+// Runs `attempt`, and if that's refused for lack of memory, makes room and tries again.
+fn with_retry<E>(client: ClientId, attempt: fn() fails Refusal | E) {
+  attempt() catch Refusal(refused) {
     if refused != short_of_memory() { fail refused }
 
     // Now it's worth holding up the replays, one of which may have been using the room.
-    room.in_turn(client, () => try_edit(change))
+    room.in_turn(client, attempt)
   }
 }
 
-fn try_edit(change: Edit) {
-  if change.can_add() and not room.can_grow_rulebook() { fail short_of_memory() }
-  state.edit_rulebook(change)
+fn check_can_grow(can_add: Bool) {
+  if can_add and not room.can_grow_rulebook() { fail short_of_memory() }
 }
 
 // Only the hub may keep the report or its rulebook while it's sent, or shedding it would free
