@@ -1,8 +1,11 @@
-// The edits that a client has sent since its BEGIN. Only its own connection has them, so they
-// change nothing for anyone until they're committed, and are gone however the connection ends.
+// The edits that a client has sent since its BEGIN. Only its own connection has them, so nobody
+// sees them until they're committed, and they're gone however the connection ends.
 import ./protocol
 import ./refusal { Refusal, refusal }
 import ./rulebook { Edit, Revision, Rulebook }
+
+const max_edits = 100_000
+const max_size = 16 << 20  // of their lines, without the line ends
 
 const chunk_size = 4 << 10
 
@@ -12,6 +15,7 @@ pub type Draft {
   chunks: List<Frozen<Text>> = [],
   rest: Text = "",
   edit_count: Size = 0,
+  size: Size = 0,
   pub readonly can_add: Bool = false,
 }
 
@@ -21,7 +25,12 @@ pub fn Draft.is_empty(self) -> Bool { @edit_count == 0 }
 
 // `change` is what the line says.
 pub fn Draft.note(edit self, line: Str, change: Edit) {
+  if @edit_count >= max_edits or @size + line.size > max_size {
+    fail refusal(:full, "a draft can hold {max_edits} edits and {max_size >> 20} MiB")
+  }
+
   @edit_count += 1
+  @size += line.size
   @can_add = @can_add or change.can_add()
   @rest.add("{line}\n")
   if @rest.size >= chunk_size { @chunks.push(Frozen.of(replace(edit @rest, ""))) }
@@ -54,12 +63,21 @@ fn parse_again(line: Str) -> Edit {
   change
 }
 
-// Where a connection stands.
-pub type Drafting = closed | open(Draft)
+// Where a connection stands. Files are sent without waiting for replies, so a refused edit spoils
+// the draft until it ends. Otherwise the rest of the file would go live without that edit.
+pub type Drafting = closed | open(Draft) | spoiled
 
 pub fn Drafting.begin(edit self) {
-  if self is not :closed { fail refusal(:in_use, "you have a draft already") }
+  if self is not :closed {
+    @spoil()
+    fail refusal(:in_use, "you have a draft already")
+  }
+
   self = :open(Draft())
+}
+
+pub fn Drafting.spoil(edit self) {
+  if self is :open(_) { self = :spoiled }
 }
 
 pub fn Drafting.cancel(edit self) {
@@ -72,7 +90,10 @@ pub fn Drafting.end(edit self) -> Draft {
   match replace(edit self, :closed) {
     :closed => fail no_draft()
     :open(draft) => draft
+    :spoiled => fail was_spoiled()
   }
 }
+
+pub fn was_spoiled() -> Refusal { refusal(:spoiled, "by an earlier refusal") }
 
 pub fn no_draft() -> Refusal { refusal(:missing, "you have no draft") }

@@ -602,6 +602,43 @@ test "a draft is dropped however its connection ends" {
   })
 }
 
+// Each line's first two words, which for a refusal are ERR and the reason.
+fn outcomes(connection: Str, requests: [Text]) -> List<Text> {
+  send_all(connection, requests).map(line => line.words().list().first_items(2).join(" "))
+}
+
+test "a refused edit or a second BEGIN spoils a draft until it ends" {
+  with_server(() => {
+    set_up(["RULE r a b"])
+    mistake: Text = each("RULE e a", " UNRULE", "TABLE t k", "UNTABLE t/u", "CLEAR all", "BEGIN")
+    first: Text = if mistake == "BEGIN" { "ERR in_use" } else { "ERR syntax" }
+    expect outcomes("a", ["BEGIN", "UNRULE r", mistake]) == ["OK", "OK", first]
+    expect outcomes("a", ["RULE s p q", "CLEAR", mistake, "TABLE t k=v", "PING"])
+      == ["ERR spoiled", "ERR spoiled", first, "ERR spoiled", "OK"]
+
+    (ending, reply) = each(("COMMIT", "ERR spoiled"), ("CANCEL", "OK"))
+    expect outcomes("a", [ending, "CANCEL"]) == [reply, "ERR missing"]
+    expect listings("a") == ["RULE r a b"]
+    all_ok("a", ["BEGIN", "RULE s p q", "COMMIT"])
+    expect listings("a") == ["RULE r a b", "RULE s p q"]
+  })
+}
+
+test "no other refusal spoils or ends a draft" {
+  with_server(() => {
+    all_ok("a", ["BEGIN", "RULE r a b", "SUB s x"])
+    mistakes: List<Text> = [
+      "PUB x", "FORGET x", "SUB s y", "UNSUB t", "RULES all", "TABLES all", "TRACE", "BEGIN again",
+      "COMMIT now", "CANCEL it",
+    ]
+    expect outcomes("a", mistakes).count(line => line.starts_with("ERR ")) == mistakes.size
+    all_ok("a", ["RULE s p q"])
+    expect listings("a").is_empty()
+    all_ok("a", ["COMMIT"])
+    expect listings("a") == ["RULE r a b", "RULE s p q"]
+  })
+}
+
 test "a draft isn't used until it's on disk, and holds up no earlier reply or reading" {
   with_server(() => {
     set_up(["RULE r a b *2"])

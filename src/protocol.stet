@@ -76,6 +76,11 @@ pub fn parse(line: Str) -> Request {
   }
 }
 
+// Whether the line is meant as an edit, even if it's malformed.
+pub fn is_edit(line: Str) -> Bool {
+  line.words().first() is some("RULE" | "UNRULE" | "TABLE" | "UNTABLE" | "CLEAR")
+}
+
 fn parse_subscription(id: Str, wanted: Str, places: Places) -> Subscription {
   Subscription { id: parse_word(id), filter: filter.parse(wanted), places }
 }

@@ -8,6 +8,7 @@ pub type Reason =
   | conflict     // Two chains of rules would convert one reading differently for one name.
   | too_complex  // The rules would go over a limit on chains, or take too long to check.
   | full         // The request would go over one of the broker's limits.
+  | spoiled      // An earlier refusal has spoiled the draft.
 
 pub data Refusal { reason: Reason, detail: Text }
 

@@ -5,7 +5,7 @@ import net
 import shared_state
 import tasks
 import server/listener
-import ./draft { Draft, Drafting, no_draft }
+import ./draft { Draft, Drafting, no_draft, was_spoiled }
 import ./hub { ClientId, Shared }
 import ./names { Word }
 import ./protocol
@@ -131,6 +131,7 @@ fn answer(
       listener.EndReason(reason) => fail reason
       hub.ReplyWasShed(_) => return :carry_on  // It gets no OK, and BYE slow comes next.
       Refusal(refused) => {
+        if protocol.is_edit(line) { drafting.spoil() }
         send(edit connection, client, refused.line())
 
         // The client may be speaking another protocol, so its later lines mustn't be run.
@@ -165,6 +166,7 @@ fn run(edit connection: listener.Connection, client: ClientId, edit drafting: Dr
     :edit_rulebook(change) => match edit drafting {
       :closed => edit_rulebook(edit connection, client, change)
       :open(draft) => draft.note(line, change)
+      :spoiled => fail was_spoiled()
     }
     :list_rules => send_report(edit connection, client, book => :rules(book))
     :list_tables => send_report(edit connection, client, reports.tables)
