@@ -85,6 +85,14 @@ pub fn Drafting.cancel(edit self) {
   self = :closed
 }
 
+pub fn Drafting.current(self) -> read Draft {
+  match self {
+    :closed => fail no_draft()
+    :open(draft) => draft
+    :spoiled => fail was_spoiled()
+  }
+}
+
 // Ends the draft, and returns it.
 pub fn Drafting.end(edit self) -> Draft {
   match replace(edit self, :closed) {

@@ -44,7 +44,8 @@ fn main() {
     with hub.Shared = hub.new(),
         room.Writes = room.WriteStarts(),
         room.LargeTurns = semaphore.Semaphore(1),
-        room.SmallTurns = semaphore.Semaphore(1) {
+        room.SmallTurns = semaphore.Semaphore(1),
+        room.DraftTurns = semaphore.Semaphore(1) {
       database.upkeep().run(() => serve(options.listen))
     }
   }

@@ -560,7 +560,7 @@ test "with no draft open, the commands for one are refused" {
     set_up(["RULE r a b"])
     ending: List<Text> = each([], ["BEGIN", "CANCEL"], ["BEGIN", "COMMIT"])
     all_ok("a", ["PING"] + ending)
-    for request in ["CLEAR", "COMMIT", "CANCEL"] {
+    for request in ["CLEAR", "TRY a", "COMMIT", "CANCEL"] {
       expect send("a", request) == ["ERR missing you have no draft"]
     }
 
@@ -613,8 +613,8 @@ test "a refused edit or a second BEGIN spoils a draft until it ends" {
     mistake: Text = each("RULE e a", " UNRULE", "TABLE t k", "UNTABLE t/u", "CLEAR all", "BEGIN")
     first: Text = if mistake == "BEGIN" { "ERR in_use" } else { "ERR syntax" }
     expect outcomes("a", ["BEGIN", "UNRULE r", mistake]) == ["OK", "OK", first]
-    expect outcomes("a", ["RULE s p q", "CLEAR", mistake, "TABLE t k=v", "PING"])
-      == ["ERR spoiled", "ERR spoiled", first, "ERR spoiled", "OK"]
+    expect outcomes("a", ["RULE s p q", "CLEAR", mistake, "TABLE t k=v", "TRY a", "PING"])
+      == ["ERR spoiled", "ERR spoiled", first, "ERR spoiled", "ERR spoiled", "OK"]
 
     (ending, reply) = each(("COMMIT", "ERR spoiled"), ("CANCEL", "OK"))
     expect outcomes("a", [ending, "CANCEL"]) == [reply, "ERR missing"]
@@ -629,13 +629,31 @@ test "no other refusal spoils or ends a draft" {
     all_ok("a", ["BEGIN", "RULE r a b", "SUB s x"])
     mistakes: List<Text> = [
       "PUB x", "FORGET x", "SUB s y", "UNSUB t", "RULES all", "TABLES all", "TRACE", "BEGIN again",
-      "COMMIT now", "CANCEL it",
+      "TRY", "TRY a b", "COMMIT now", "CANCEL it",
     ]
     expect outcomes("a", mistakes).count(line => line.starts_with("ERR ")) == mistakes.size
     all_ok("a", ["RULE s p q"])
     expect listings("a").is_empty()
     all_ok("a", ["COMMIT"])
     expect listings("a") == ["RULE r a b", "RULE s p q"]
+  })
+}
+
+test "TRY follows the rules as they stand, and changes nothing even when it's refused" {
+  with_server(() => {
+    set_up(["RULE r a b *2"])
+    all_ok("a", ["BEGIN"])
+    expect send("a", "TRY a 1") == send("a", "TRACE a 1")
+
+    all_ok("a", [`RULE s b c/x`, "UNRULE q"])
+    expect send("a", "TRY a") == ["ERR missing edit 2: there's no rule q"]
+    set_up(["RULE q a c/x", "RULE r a b *3"])
+    tried = send("a", "TRY a")
+    expect tried == ["START a", "STEP a r b *3 +0", "STEP b s c/x *3 +0", "OK"]
+    expect listings("b") == ["RULE r a b *3", "RULE q a c/x"]
+
+    all_ok("a", ["COMMIT"])
+    expect send("b", "TRACE a") == tried
   })
 }
 

@@ -20,6 +20,7 @@ pub type Request =
   | list_tables
   | trace(name: Name, value: Fraction?)
   | begin
+  | try_draft(name: Name, value: Fraction?)
   | commit
   | cancel
 
@@ -38,6 +39,7 @@ table usage(command: Str) -> Str? {
   "TRACE"   => "TRACE name [value]"
   "BEGIN"   => "BEGIN"
   "CLEAR"   => "CLEAR"
+  "TRY"     => "TRY name [value]"
   "COMMIT"  => "COMMIT"
   "CANCEL"  => "CANCEL"
   else      => none
@@ -69,6 +71,8 @@ pub fn parse(line: Str) -> Request {
     ["TRACE", name, value] => :trace(parse_name(name), fraction.parse(value))
     ["BEGIN"] => :begin
     ["CLEAR"] => :edit_rulebook(:clear)
+    ["TRY", name] => :try_draft(parse_name(name), none)
+    ["TRY", name, value] => :try_draft(parse_name(name), fraction.parse(value))
     ["COMMIT"] => :commit
     ["CANCEL"] => :cancel
     [command, ..] if usage(command) is some(form) => fail refusal(:syntax, "write {form}")

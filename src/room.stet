@@ -52,6 +52,7 @@ pub fn check_working_room() {
 
 pub shared port LargeTurns = semaphore.Semaphore
 pub shared port SmallTurns = semaphore.Semaphore
+pub shared port DraftTurns = semaphore.Semaphore
 
 // For work that needs much memory for a short time. It mustn't write to a client, or the next in
 // line could be waiting for one that isn't reading. Small work has a line of its own, and only
@@ -66,6 +67,14 @@ pub fn in_turn<E>(client: ClientId, is_small: Bool = false, attempt: fn() fails 
 
     semaphore.with_permit(LargeTurns, () => with_room(client, attempt))
   } catch tasks.CancelReason(_) {
+    fail listener.EndReason.aborted
+  }
+}
+
+// Checking a draft takes as much memory as an edit does, so only one is checked at a time. That has
+// a line of its own, which no SUB or single edit waits in.
+pub fn in_draft_turn<E>(work: fn() fails E) {
+  semaphore.with_permit(DraftTurns, work) catch tasks.CancelReason(_) {
     fail listener.EndReason.aborted
   }
 }

@@ -40,6 +40,13 @@ pub fn commit(draft: Draft) {
   }))
 }
 
+// Returns the rulebook that committing the draft would leave.
+pub fn preview(draft: Draft) -> Frozen<Rulebook> {
+  claim saved_state.Database.change never called
+
+  if_memory_allows(() => Frozen.of(draft.applied_to(current_rulebook().value)))
+}
+
 // For work that copies and checks the whole rulebook. That may take more memory than is left, so
 // it's isolated to keep that from ending the caller's task.
 fn if_memory_allows<R: Copy + Owned, E: Copy>(work: concurrent fn() -> R fails E) -> R {

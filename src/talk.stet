@@ -6,8 +6,9 @@ import shared_state
 import tasks
 import server/listener
 import ./draft { Draft, Drafting, no_draft, was_spoiled }
+import ./fraction { Fraction }
 import ./hub { ClientId, Shared }
-import ./names { Word }
+import ./names { Name, Word }
 import ./protocol
 import ./refusal { Refusal, short_of_memory }
 import ./replay { Plan, Replay }
@@ -155,6 +156,7 @@ fn run(edit connection: listener.Connection, client: ClientId, edit drafting: Dr
   // or a replay, which may take seconds.
   claim before state.edit_rulebook(_) { listener.Connection.flush returned _ }
   claim before state.commit(_) { listener.Connection.flush returned _ }
+  claim before state.preview(_) { listener.Connection.flush returned _ }
   claim before Replay.next(_) { listener.Connection.flush returned _ }
 
   match protocol.parse(line) {
@@ -170,9 +172,9 @@ fn run(edit connection: listener.Connection, client: ClientId, edit drafting: Dr
     }
     :list_rules => send_report(edit connection, client, book => :rules(book))
     :list_tables => send_report(edit connection, client, reports.tables)
-    :trace(name, value) =>
-      send_report(edit connection, client, book => reports.trace_of(book, name, value))
+    :trace(name, value) => send_trace(edit connection, client, name, value)
     :begin => drafting.begin()
+    :try_draft(name, value) => try_draft(edit connection, client, drafting.current(), name, value)
     :commit => commit(edit connection, client, drafting.end())
     :cancel => drafting.cancel()
   }
@@ -262,10 +264,27 @@ fn edit_rulebook(edit connection: listener.Connection, client: ClientId, change:
 fn commit(edit connection: listener.Connection, client: ClientId, draft: Draft) {
   if draft.is_empty() { return }
   flush(edit connection, client)
-  with_retry(client, () => {
+  with_retry(client, () => room.in_draft_turn(() => {
     check_can_grow(draft.can_add)
     state.commit(draft)
-  })
+  }))
+}
+
+fn try_draft(
+  edit connection: listener.Connection,
+  client: ClientId,
+  draft: Draft,
+  name: Name,
+  value: Fraction?,
+) {
+  if draft.is_empty() { return send_trace(edit connection, client, name, value) }
+  flush(edit connection, client)
+  with_retry(client, () => room.in_draft_turn(() => {
+    check_can_grow(draft.can_add)
+    begin_reply(client, Frozen.of(reports.trace_of(state.preview(draft), name, value)))
+  }))
+
+  send_reply(edit connection, client)
 }
 
 // Runs `attempt`, and if that's refused for lack of memory, makes room and tries again.
@@ -280,6 +299,15 @@ fn with_retry<E>(client: ClientId, attempt: fn() fails Refusal | E) {
 
 fn check_can_grow(can_add: Bool) {
   if can_add and not room.can_grow_rulebook() { fail short_of_memory() }
+}
+
+fn send_trace(
+  edit connection: listener.Connection,
+  client: ClientId,
+  name: Name,
+  value: Fraction?,
+) {
+  send_report(edit connection, client, book => reports.trace_of(book, name, value))
 }
 
 // Only the hub may keep the report or its rulebook while it's sent, or shedding it would free
