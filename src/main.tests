@@ -717,6 +717,116 @@ test "a SUB's last readings follow all of a draft or none of it" {
   })
 }
 
+// ## A technician's day with drafts
+
+test "a technician loads, corrects, swaps and restores rules by drafts" {
+  with_server(() => {
+    load_rules_before_their_tables()
+    correct_a_two_way_pair()
+    swap_two_kilns_during_a_firing()
+    send_files_with_mistakes()
+    draft_beside_another_technician()
+    drop_some_drafts()
+    restore_saved_listings()
+  })
+}
+
+fn rule_ids(connection: Str) -> List<Text> {
+  send(connection, "RULES").filter_map(line => Text(try line.words().get(1)))
+}
+
+fn load_rules_before_their_tables() {
+  all_ok("a", ["BEGIN"] + two_way_rules + two_way_tables)
+  expect send("b", "RULES") == ["OK"] and send("a", "TABLES") == ["OK"]
+  all_ok("a", ["COMMIT"])
+  expect send("b", "RULES") == two_way_rules + ["OK"]
+}
+
+fn correct_a_two_way_pair() {
+  all_ok("b", ["SUB s g3/#"])
+  all_ok("a", ["BEGIN", `RULE c g2/{k}/{p} g3/{p}/{k} +273.15`])
+  expect outcomes("a", ["TRY g1/K1/top 212"]) == ["ERR conflict"]
+  all_ok("a", [`RULE d g3/{p}/{k} g2/{k}/{p} -273.15`])
+  expect send("a", "TRY g1/K1/top 212") == [
+    "START g1/K1/top = 212",
+    "STEP g1/K1/top up g2/north/top *5/9 -160/9 = 100",
+    "AGAIN g2/north/top down g1/K1/top",
+    "STEP g2/north/top c g3/top/north *5/9 +45967/180 = 7463/20",
+    "AGAIN g3/top/north d g2/north/top",
+    "OK",
+  ]
+
+  all_ok("a", ["PUB g1/K1/top 212"])
+  expect receive("b") == ["MSG s g3/top/north 373.00"]
+  all_ok("a", ["COMMIT", "PUB g1/K1/top 212"])
+  expect receive("b") == ["MSG s g3/top/north 373.15"]
+}
+
+fn swap_two_kilns_during_a_firing() {
+  report = "PUB g1/K1/top 212"
+  all_ok("kiln", [report])
+  swap: List<Text> = [
+    "BEGIN",
+    "TABLE names K1=south K2=north",
+    "TABLE codes north=K2 south=K1",
+    "COMMIT",
+  ]
+  _ = simulate(
+    only: [],
+    () => tasks.all(() => all_ok("kiln", List.filled(8, Text(report))), () => all_ok("a", swap)),
+  )
+  all_ok("kiln", [report])
+
+  lines = receive("b")
+  north = lines.count(line => line == "MSG s g3/top/north 373.15")
+  expect lines.size == 10 and 1 <= north <= 9
+  expect lines[north..].all(line => line == "MSG s g3/top/south 373.15")
+}
+
+fn send_files_with_mistakes() {
+  before = listings("a")
+  expect outcomes("a", ["BEGIN", "UNRULE d", "RULE e a b *0", "UNRULE c", "COMMIT", "COMMIT"])
+    == ["OK", "OK", "ERR syntax", "ERR spoiled", "ERR spoiled", "ERR missing"]
+  expect outcomes("a", ["BEGIN", "CLEAR", "BEGIN", "COMMIT"])
+    == ["OK", "OK", "ERR in_use", "ERR spoiled"]
+  expect listings("a") == before and rule_ids("a") == ["up", "down", "c", "d"]
+}
+
+fn draft_beside_another_technician() {
+  all_ok("a", ["BEGIN", "RULE x p q *2"])
+  all_ok("b", ["RULE y q p *3"])
+  expect outcomes("a", ["COMMIT"]) == ["ERR conflict"]
+  all_ok("a", ["BEGIN", "RULE x p q /3"])
+  all_ok("b", ["RULE z r s"])
+  all_ok("a", ["COMMIT"])
+  expect rule_ids("a") == ["up", "down", "c", "d", "y", "z", "x"]
+}
+
+fn drop_some_drafts() {
+  before = listings("a")
+  all_ok("a", ["BEGIN", "UNRULE z", "UNRULE z"])
+  expect send("a", "COMMIT") == ["ERR missing edit 2: there's no rule z"]
+  all_ok("a", ["BEGIN", "UNTABLE names"])
+  expect send("a", "COMMIT") == ["ERR missing the rule up needs the table names"]
+  all_ok("a", ["BEGIN", "CLEAR", "CANCEL"])
+  all_ok("third", ["BEGIN", "CLEAR"])
+  close("third")
+  expect listings("a") == before
+}
+
+fn restore_saved_listings() {
+  saved = listings("a")
+  all_ok("a", ["UNRULE up", "TABLE names K3=east"])
+  all_ok("a", ["BEGIN", "CLEAR"] + saved + ["COMMIT"])
+  expect listings("a") == saved
+  expect send("b", "SUB t g3/top/south") == ["LAST t g3/top/south 373.15", "OK"]
+
+  all_ok("b", ["BEGIN", "CLEAR"])
+  kill()
+  start([])
+  expect listings("later") == saved
+}
+
 // ## The whole broker against the model
 
 // What the model says that a subscription to `filter` gets of one reading. The filter is `#`, or
