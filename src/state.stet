@@ -1,10 +1,13 @@
 // What the broker saves, which is the rulebook.
+import cores
 import tasks
+import server/listener
 import server/rules
 import server/saved_state
 import server/store
 import ./draft { Draft }
 import ./refusal { short_of_memory }
+import ./reports { Report }
 import ./rulebook { Edit, Rulebook }
 
 // The rulebook is one value and not a table of rows. Edits are rare, while every reading needs all
@@ -40,11 +43,15 @@ pub fn commit(draft: Draft) {
   }))
 }
 
-// Returns the rulebook that committing the draft would leave.
-pub fn preview(draft: Draft) -> Frozen<Rulebook> {
+// Reports on the rulebook that committing the draft would leave. The store pauses a long change for
+// other tasks, but nothing would pause this, so it runs on a helper thread.
+pub fn preview(draft: Draft, report_on: pure fn(Frozen<Rulebook>) -> Report) -> Frozen<Report> {
   claim saved_state.Database.change never called
 
-  if_memory_allows(() => Frozen.of(draft.applied_to(current_rulebook().value)))
+  book = current_rulebook()
+  if_memory_allows(
+    () => cores.compute(() => Frozen.of(report_on(Frozen.of(draft.applied_to(book.value)))))
+  ) else fail listener.EndReason.aborted
 }
 
 // For work that copies and checks the whole rulebook. That may take more memory than is left, so

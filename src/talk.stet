@@ -156,7 +156,7 @@ fn run(edit connection: listener.Connection, client: ClientId, edit drafting: Dr
   // or a replay, which may take seconds.
   claim before state.edit_rulebook(_) { listener.Connection.flush returned _ }
   claim before state.commit(_) { listener.Connection.flush returned _ }
-  claim before state.preview(_) { listener.Connection.flush returned _ }
+  claim before state.preview(_, _) { listener.Connection.flush returned _ }
   claim before Replay.next(_) { listener.Connection.flush returned _ }
 
   match protocol.parse(line) {
@@ -281,7 +281,7 @@ fn try_draft(
   flush(edit connection, client)
   with_retry(client, () => room.in_draft_turn(() => {
     check_can_grow(draft.can_add)
-    begin_reply(client, Frozen.of(reports.trace_of(state.preview(draft), name, value)))
+    begin_reply(client, state.preview(draft, book => reports.trace_of(book, name, value)))
   }))
 
   send_reply(edit connection, client)

@@ -1,6 +1,7 @@
 #!/usr/bin/env python3
 """Runs the built broker with the largest drafts."""
 import socket
+import time
 from concurrent.futures import ThreadPoolExecutor
 from itertools import count, islice
 
@@ -74,6 +75,24 @@ def swaps_during_a_firing(folder):
             job.result()
 
 
+def a_long_check(folder):
+    parts = ["{p%d}" % n for n in range(16)]
+    turn = f"RULE turn {'/'.join(parts)} {'/'.join(parts[1:] + parts[:1])}"
+    swap = f"RULE swap {'/'.join(parts)} {'/'.join(parts[1::-1] + parts[2:])}"
+    with broker(folder) as kiln, ThreadPoolExecutor(1) as pool:
+        drafter = Client()
+        drafter.do(["BEGIN", turn, swap])
+        for request in ["TRY x", "COMMIT"]:
+            with timed(f"readings during a long {request}"):
+                reply, waits = pool.submit(drafter.ask, request), []
+                while not reply.done():
+                    start = time.monotonic()
+                    kiln.do(["PUB x 1"])
+                    waits.append(time.monotonic() - start)
+            assert reply.result()[0].startswith("ERR too_complex")
+            assert max(waits) < sum(waits) / 2, (max(waits), sum(waits))
+
+
 def saving_and_restoring(folder):
     def netcat(lines):
         """Sends all the lines while it reads, and then closes the sending side, as nc -N does."""
@@ -102,5 +121,5 @@ def saving_and_restoring(folder):
 
 run([
     one_entry_too_many, excess_along_the_way, the_longest_lines, swaps_during_a_firing,
-    saving_and_restoring,
+    a_long_check, saving_and_restoring,
 ])
