@@ -15,7 +15,7 @@ pub type Draft {
   chunks: List<Frozen<Text>> = [],
   rest: Text = "",
   edit_count: Size = 0,
-  size: Size = 0,
+  pub readonly size: Size = 0,
   pub readonly can_add: Bool = false,
 }
 

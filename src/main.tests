@@ -657,6 +657,22 @@ test "TRY follows the rules as they stand, and changes nothing even when it's re
   })
 }
 
+test "with no memory, BEGIN is accepted, and an edit that can't be noted spoils the draft" {
+  with_server(() => {
+    all_ok("a", ["PING"])  // No client can join once memory is full.
+    all_ok("b", ["BEGIN", "RULE r a b"])
+    runtime.simulate_memory_shortage(true)
+    expect outcomes("a", ["BEGIN", "RULE s p q", "RULE t x y", "COMMIT"])
+      == ["OK", "ERR full", "ERR spoiled", "ERR spoiled"]
+    all_ok("a", ["BEGIN", "COMMIT"])
+    expect outcomes("b", ["TRY a", "TRY a", "COMMIT", "COMMIT"])
+      == ["ERR full", "ERR full", "ERR full", "ERR missing"]
+
+    runtime.simulate_memory_shortage(false)
+    expect listings("a").is_empty()
+  })
+}
+
 test "a draft isn't used until it's on disk, and holds up no earlier reply or reading" {
   with_server(() => {
     set_up(["RULE r a b *2"])

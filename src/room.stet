@@ -15,6 +15,11 @@ import ./refusal { Refusal, short_of_memory }
 const room_for_values = 3 << 20
 const room_for_edits = 2 << 20
 
+// A small draft may use the room for edits. A larger one stops this much sooner than names do, so
+// that it never makes memory short by itself.
+const small_draft = 64 << 10
+const room_for_names = 2 << 20
+
 // A client that has kept a write waiting for this long counts as not reading.
 const patience = 2s
 
@@ -38,6 +43,11 @@ pub fn memory_now() -> Memory {
 }
 
 pub fn can_grow_rulebook() -> Bool { has_room(room_for_values) }
+
+pub fn can_grow_draft(size: Size) -> Bool {
+  if size <= small_draft { return can_grow_rulebook() }
+  has_room(room_for_values + room_for_edits + room_for_names)
+}
 
 // Fails a little before the runtime would start stopping tasks, since it might stop any client's.
 pub fn check_working_room() {

@@ -167,7 +167,10 @@ fn run(edit connection: listener.Connection, client: ClientId, edit drafting: Dr
     :ping => {}
     :edit_rulebook(change) => match edit drafting {
       :closed => edit_rulebook(edit connection, client, change)
-      :open(draft) => draft.note(line, change)
+      :open(draft) => {
+        make_room_to_note(edit connection, client, draft.size + line.size)
+        draft.note(line, change)
+      }
       :spoiled => fail was_spoiled()
     }
     :list_rules => send_report(edit connection, client, book => :rules(book))
@@ -258,6 +261,14 @@ fn edit_rulebook(edit connection: listener.Connection, client: ClientId, change:
   with_retry(client, () => {
     check_can_grow(change.can_add())
     state.edit_rulebook(change)
+  })
+}
+
+fn make_room_to_note(edit connection: listener.Connection, client: ClientId, size: Size) {
+  if room.can_grow_draft(size) { return }
+  flush(edit connection, client)
+  room.in_turn(client, () => {
+    if not room.can_grow_draft(size) { fail short_of_memory() }
   })
 }
 

@@ -1,0 +1,102 @@
+#!/usr/bin/env python3
+"""Runs the built broker with drafts that take more memory than it has."""
+from concurrent.futures import ThreadPoolExecutor
+from itertools import count
+
+from harness import LONG_PREFIX, NO_MEMORY, Client, broker, run, timed
+
+LONG_EDIT = "TABLE t k=v".ljust(16_384)
+
+
+def first_refused(client, requests):
+    """Sends requests until one is refused for lack of memory, and counts those before it."""
+    for sent, request in enumerate(requests):
+        if (reply := client.ask(request)) != ["OK"]:
+            assert reply == [NO_MEMORY], (request[:100], reply)
+            return sent
+    raise AssertionError("memory never ran short")
+
+
+def drafts_that_fill_memory(folder):
+    def draft_until_refused(drafter):
+        drafter.do(["BEGIN"])
+        return first_refused(drafter, [LONG_EDIT] * 1_024)
+
+    def draft_in_many_ways():
+        # However a draft ends or is spoiled, the next has its room.
+        drafters = [Client() for _ in range(5)]
+        fitted = draft_until_refused(drafters[0])
+        for drafter, ending in zip(drafters[1:], ["CANCEL", "COMMIT", "BEGIN", "GOODBYE"]):
+            drafter.do(["BEGIN"] + [LONG_EDIT] * (fitted * 3 // 4))
+            drafter.ask(ending)
+        drafters[-1].close()
+        assert fitted > 500 and draft_until_refused(Client()) > fitted * 3 // 4
+
+    with broker(folder, STET_MEMORY="32M") as kiln, timed("drafts that fill memory"):
+        with ThreadPoolExecutor(1) as pool:
+            job = pool.submit(draft_in_many_ways)
+            while not job.done():
+                kiln.do(["PUB new 1", "FORGET new", "RULE r a b", "SUB s x", "UNSUB s"])
+            job.result()
+
+
+def a_small_draft_among_names(folder):
+    with broker(folder, STET_MEMORY="32M") as client, timed("a small draft when names fill memory"):
+        first_refused(client, (f"PUB {LONG_PREFIX}/{n} 0" for n in count()))
+        client.do(["BEGIN", "RULE there a b *2", "RULE back b a /2"])
+        assert client.ask("TRY b")[-1] == "OK"
+        client.do(["COMMIT"])
+
+
+def a_draft_beside_backlogs(folder):
+    with broker(folder, STET_MEMORY="64M") as client, timed("the largest draft beside backlogs"):
+        frozen = [Client() for _ in range(4)]
+        for tool in frozen:
+            tool.do(["SUB s # 0"])
+        client.do(f"PUB {LONG_PREFIX} {n}" for n in range(14_000))
+        client.do(["BEGIN"] + [LONG_EDIT] * 1_024 + ["COMMIT"])
+        assert client.ask("TABLES") == ["TABLE t k=v", "OK"]
+
+
+def checks_without_memory(folder):
+    def try_and_commit(_):
+        drafter = Client()
+        drafter.do(["BEGIN", turn, swap])
+        return drafter.ask("TRY x") + drafter.ask("COMMIT")
+
+    parts = ["{p%d}" % n for n in range(16)]
+    turn = f"RULE turn {'/'.join(parts)} {'/'.join(parts[1:] + parts[:1])}"
+    swap = f"RULE swap {'/'.join(parts)} {'/'.join(parts[1::-1] + parts[2:])}"
+    with broker(folder, STET_MEMORY="64M") as kiln, timed("checks that run out of memory"):
+        with ThreadPoolExecutor(4) as pool:
+            jobs = [pool.submit(try_and_commit, n) for n in range(4)]
+            while not all(job.done() for job in jobs):
+                kiln.do(["PUB new 1", "FORGET new"])
+            assert [job.result() for job in jobs] == [[NO_MEMORY] * 2] * 4
+        assert kiln.ask("RULES") == ["OK"]
+
+
+def beside_unread_tries(folder):
+    """Each reply holds a whole rulebook that nobody else has."""
+    word = "w" * 59
+    name = "/".join([word] * 14)
+    with broker(folder, STET_MEMORY="64M") as client, timed("unread replies to TRY"):
+        client.fill_table("t", ((f"{word}{n}", f"{n}{word}") for n in range(20_000)))
+        client.do(["BEGIN"] + [f"RULE r{n} {name}/{{k}} {name}/{{k}}/{n}" for n in range(200)])
+        client.do(["COMMIT"])
+        frozen = [Client() for _ in range(12)]
+        for n, tool in enumerate(frozen):
+            tool.socket.sendall(f"BEGIN\nTABLE u k={n}\n".encode() + f"TRY {name}/x\n".encode() * 30)
+        for n in range(12):
+            client.do(["BEGIN", f"TABLE t version={n}"])
+            assert len(client.ask(f"TRY {name}/x")) == 202
+            client.do(["COMMIT"])
+            Client().do(["SUB s elsewhere"])
+        for tool in frozen:
+            tool.close()
+
+
+run([
+    drafts_that_fill_memory, a_small_draft_among_names, a_draft_beside_backlogs,
+    checks_without_memory, beside_unread_tries,
+])
