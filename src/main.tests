@@ -657,6 +657,17 @@ test "TRY follows the rules as they stand, and changes nothing even when it's re
   })
 }
 
+test "a TRY of any length is what TRACE says after the COMMIT" {
+  with_server(() => {
+    padding = "/{"x".repeat(64)}".repeat(14)
+    rules = List.filled_by(each(1, 8, 9, 100), n => "RULE r{n} a{padding} b{n}{padding} /7")
+    all_ok("a", ["BEGIN"] + rules)
+    tried = send("a", "TRY a{padding} 1")
+    all_ok("a", ["COMMIT"])
+    expect tried.size == rules.size + 2 and send("a", "TRACE a{padding} 1") == tried
+  })
+}
+
 test "with no memory, BEGIN is accepted, and an edit that can't be noted spoils the draft" {
   with_server(() => {
     all_ok("a", ["PING"])  // No client can join once memory is full.

@@ -140,8 +140,10 @@ pub fn Model.random_edit(edit self, edit rng: random.Rng) -> Text {
 
   rule = random_rule(edit rng, @longest)
   @rules[id] = rule
-  "RULE {id} {rule.source.join("/")} {rule.target.join("/")} {rule.steps.join(" ")}"
+  "RULE {id} {rule.text()}"
 }
+
+fn ModelRule.text(self) -> Text { "{@source.join("/")} {@target.join("/")} {@steps.join(" ")}" }
 
 // A table's last entry stays, since a rule may need the table.
 fn Model.random_table_edit(edit self, edit rng: random.Rng) -> Text {
@@ -197,6 +199,125 @@ fn random_rule(edit rng: random.Rng, longest: Size) -> ModelRule {
 
   while steps.size < 3 and rng.below(2) == 0 { steps.push(pick(edit rng, stray_steps)) }
   ModelRule { source, target, steps: steps.join(" ").words().map(step => Text(step)) }
+}
+
+// ## Drafts
+
+// The lines that RULES and TABLES would list.
+pub data Listings { rules: List<Text> = [], entries: List<Text> = [] }
+
+// Takes an edit as if it were sent singly, but judges nothing. Returns false if it removes
+// something that isn't there.
+fn Listings.take_edit(edit self, line: Str) -> Bool {
+  fields = line.words().list()
+  match fields {
+    ["RULE", id, ..] => {
+      position = @rules.find_where(each => each.starts_with("RULE {id} "))
+      if position is some(at) {
+        @rules[at] = fields.join(" ")
+      } else {
+        @rules.push(fields.join(" "))
+      }
+    }
+    ["UNRULE", id] => return remove_lines(edit @rules, "RULE {id} ")
+    ["TABLE", table, ..] => {
+      for entry in fields[2..] { @put_entry(table, entry) }
+    }
+    ["UNTABLE", table] => return remove_lines(edit @entries, "TABLE {table} ")
+    ["UNTABLE", table, ..] => {
+      for key in fields[2..] {
+        if not remove_lines(edit @entries, "TABLE {table} {key}=") { return false }
+      }
+    }
+    else => self = Listings {}
+  }
+
+  true
+}
+
+fn Listings.put_entry(edit self, table: Str, entry: Str) {
+  line = "TABLE {table} {entry}"
+  if @entries.find_where(each => each.cut('=').0 == line.cut('=').0) is some(at) {
+    @entries[at] = line
+  } else if @entries.find_last_where(each => each.starts_with("TABLE {table} ")) is some(at) {
+    @entries.insert(at + 1, line)
+  } else {
+    @entries.push(line)
+  }
+}
+
+fn remove_lines(edit lines: List<Text>, prefix: Str) -> Bool {
+  was_there = lines.any(line => line.starts_with(prefix))
+  lines.retain(line => not line.starts_with(prefix))
+  was_there
+}
+
+fn Listings.lacks_a_table(self) -> Bool {
+  table_names.any(
+    table => @rules.any(line => line.contains("\{{table}:"))
+      and not @entries.any(line => line.starts_with("TABLE {table} "))
+  )
+}
+
+fn Listings.world(self, longest: Size) -> Model {
+  var world = Model { longest, entries: Map() }
+  for line in @rules {
+    fields = line.words().map(word => Text(word))
+    world.rules[fields[1]] = ModelRule {
+      source: fields[2].split('/').map(part => Text(part)),
+      target: fields[3].split('/').map(part => Text(part)),
+      steps: copy fields[4..],
+    }
+  }
+
+  for line in @entries {
+    [_, table, key, value] =
+      line.replace("=", " ").words().map(word => Text(word)) else panic("a bad entry")
+    world.entries[(table, key)] = value
+  }
+
+  world
+}
+
+// Commits a draft, or else returns how its refusal begins.
+pub fn Listings.commit(edit self, draft: [Text], longest: Size) -> Text? {
+  var after = copy self
+  for index, line in draft {
+    if not after.take_edit(line) { return "ERR missing edit {index + 1}:" }
+  }
+
+  if after.lacks_a_table() { return "ERR missing the rule" }
+  if after.world(longest).has_conflict() { return "ERR conflict" }
+  self = after
+  none
+}
+
+// Most of its removals are of something that's there at that point.
+pub fn Listings.random_draft(self, edit rng: random.Rng, longest: Size) -> List<Text> {
+  var draft = List<Text>(), so_far = copy self
+  for _ in 0..rng.below(16) {
+    line = random_draft_edit(edit rng, longest)
+    var next = copy so_far
+    if next.take_edit(line) { so_far = next } else if rng.below(20) != 0 { continue }
+    draft.push(line)
+  }
+
+  draft
+}
+
+fn random_draft_edit(edit rng: random.Rng, longest: Size) -> Text {
+  table = pick(edit rng, table_names + ["unused"])
+  var keys = words
+  rng.shuffle(edit keys)
+  keys.truncate(1 + rng.below(3))
+  match rng.below(50) {
+    0 => "CLEAR"
+    1..=2 => "UNTABLE {table}"
+    3..=12 => "UNTABLE {table} {keys.join(" ")}"
+    13..=26 => "TABLE {table} {keys.map(key => "{key}={pick(edit rng, words)}").join(" ")}"
+    27..=38 => "UNRULE r{rng.below(6)}"
+    else => "RULE r{rng.below(6)} {random_rule(edit rng, longest).text()}"
+  }
 }
 
 pub fn pick<T: Copy>(edit rng: random.Rng, choices: [T]) -> T { choices[rng.below(choices.size)] }

@@ -2,12 +2,15 @@
 import ./chains { Hop, Via }
 import ./fraction { Fraction }
 import ./names { Name }
+import ./refusal { short_of_memory }
 import ./replay { Plan }
 import ./rulebook { Rulebook }
 
 const entries_per_part = 64
+const max_written_size = 16 << 10
 
 pub type Report =
+  | written(Text)
   | last_readings(Plan)
   | rules(Frozen<Rulebook>)
   | tables(Frozen<Rulebook>, starts: List<Size>)  // how many parts come before each table
@@ -27,10 +30,25 @@ pub fn trace_of(book: Frozen<Rulebook>, name: Name, value: Fraction?) -> Report 
   :trace(book, chains.follow(book.value, name), value)
 }
 
+// For a rulebook that isn't live, which may be large, and which only the report would keep. So a
+// short trace is written out at once, and a long one needs `room` bytes for the rulebook.
+pub fn trace_of_draft(take book: Rulebook, name: Name, value: Fraction?, room: Size) -> Report {
+  hops = chains.follow(book, name)
+  var lines = trace_start(hops[0], value), step: Size = 0
+  while lines.size <= max_written_size {
+    lines.add(trace_step(book, hops, step, value) else return :written(lines))
+    step += 1
+  }
+
+  if book.footprint() > room { fail short_of_memory() }
+  :trace(Frozen.of(book), hops, value)
+}
+
 // Returns whole lines, or none if there are no more parts. Each line of a listing is also the
 // command that would add that rule or entry.
 pub fn Report.part(self, index: Size) -> Text? {
   match self {
+    :written(lines) => if index == 0 { lines } else { none }
     :last_readings(plan) => plan.lines(index)
     :rules(book) => "RULE {(try book.rules.get(index)).definition()}\n"
     :tables(book, starts) => entry_lines(book.value, starts, index)

@@ -44,6 +44,18 @@ pub fn memory_now() -> Memory {
 
 pub fn can_grow_rulebook() -> Bool { has_room(room_for_values) }
 
+// How many more bytes rulebooks may take, to within 4 KiB. One edit adds little, but a draft may
+// add a whole rulebook. It stops counting at 128 MiB, which is more than the largest needs.
+pub fn for_rulebook() -> Size {
+  free_removed_rows()
+  var bytes: Size = 0
+  for bit in reverse 12..=26 {
+    if config.has_memory_for_growth(room_for_values + bytes + (1 << bit)) { bytes += 1 << bit }
+  }
+
+  bytes
+}
+
 pub fn can_grow_draft(size: Size) -> Bool {
   if size <= small_draft { return can_grow_rulebook() }
   has_room(room_for_values + room_for_edits + room_for_names)

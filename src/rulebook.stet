@@ -32,6 +32,18 @@ pub fn Rulebook.new() -> Rulebook {
   Rulebook {}
 }
 
+// About how many bytes of memory it takes, erring on the high side.
+pub fn Rulebook.footprint(self) -> Int {
+  var bytes =
+    @rules.sum(each => 512 + 64 * (each.source.size + each.target.size) + each.definition().size)
+  for table, entries in @tables {
+    bytes += 128 + table.size
+    for key, value in entries { bytes += 112 + key.size + value.size }
+  }
+
+  bytes
+}
+
 pub type Edit =
   | put_rule(Rule)
   | remove_rule(id: Word)

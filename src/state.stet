@@ -6,6 +6,8 @@ import server/rules
 import server/saved_state
 import server/store
 import ./draft { Draft }
+import ./fraction { Fraction }
+import ./names { Name }
 import ./refusal { short_of_memory }
 import ./reports { Report }
 import ./rulebook { Edit, Rulebook }
@@ -35,23 +37,30 @@ pub fn edit_rulebook(change: Edit) {
 
 // Returns once the whole draft is on disk. It's carried out inside the change, so no other edit can
 // come between the rules that it's checked against and those that it replaces.
-pub fn commit(draft: Draft) {
+pub fn commit(draft: Draft, room: Size) {
   if_memory_allows(() => database.change(rules.no_caller(), (state, _) => {
     claim if succeeds and (old state).rulebook.is_sound() { state.rulebook.is_sound() }
 
-    state.rulebook = Frozen.of(draft.applied_to(state.rulebook.value))
+    state.rulebook = Frozen.of(with_draft(state.rulebook.value, draft, room))
   }))
 }
 
-// Reports on the rulebook that committing the draft would leave. The store pauses a long change for
-// other tasks, but nothing would pause this, so it runs on a helper thread.
-pub fn preview(draft: Draft, report_on: pure fn(Frozen<Rulebook>) -> Report) -> Frozen<Report> {
+// Traces a name under the rulebook that committing the draft would leave. The store pauses a long
+// change for other tasks, but nothing would pause this, so it runs on a helper thread.
+pub fn preview(draft: Draft, room: Size, name: Name, value: Fraction?) -> Frozen<Report> {
   claim saved_state.Database.change never called
 
   book = current_rulebook()
-  if_memory_allows(
-    () => cores.compute(() => Frozen.of(report_on(Frozen.of(draft.applied_to(book.value)))))
-  ) else fail listener.EndReason.aborted
+  if_memory_allows(() => cores.compute(() => {
+    Frozen.of(reports.trace_of_draft(with_draft(book.value, draft, room), name, value, room))
+  })) else fail listener.EndReason.aborted
+}
+
+// `room` is in bytes. Growth counts twice, since the store also keeps the rulebook before the last.
+fn with_draft(book: Rulebook, draft: Draft, room: Size) -> Rulebook {
+  revised = draft.applied_to(book)
+  if 2 * (revised.footprint() - book.footprint()) > room { fail short_of_memory() }
+  revised
 }
 
 // For work that copies and checks the whole rulebook. That may take more memory than is left, so

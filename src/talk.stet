@@ -155,8 +155,8 @@ fn run(edit connection: listener.Connection, client: ClientId, edit drafting: Dr
   // The listener holds output back while more requests are waiting. It has to go out before an edit
   // or a replay, which may take seconds.
   claim before state.edit_rulebook(_) { listener.Connection.flush returned _ }
-  claim before state.commit(_) { listener.Connection.flush returned _ }
-  claim before state.preview(_, _) { listener.Connection.flush returned _ }
+  claim before state.commit(_, _) { listener.Connection.flush returned _ }
+  claim before state.preview(_, _, _, _) { listener.Connection.flush returned _ }
   claim before Replay.next(_) { listener.Connection.flush returned _ }
 
   match protocol.parse(line) {
@@ -277,7 +277,7 @@ fn commit(edit connection: listener.Connection, client: ClientId, draft: Draft) 
   flush(edit connection, client)
   with_retry(client, () => room.in_draft_turn(() => {
     check_can_grow(draft.can_add)
-    state.commit(draft)
+    state.commit(draft, room.for_rulebook())
   }))
 }
 
@@ -292,7 +292,7 @@ fn try_draft(
   flush(edit connection, client)
   with_retry(client, () => room.in_draft_turn(() => {
     check_can_grow(draft.can_add)
-    begin_reply(client, state.preview(draft, book => reports.trace_of(book, name, value)))
+    begin_reply(client, state.preview(draft, room.for_rulebook(), name, value))
   }))
 
   send_reply(edit connection, client)

@@ -48,6 +48,30 @@ def a_small_draft_among_names(folder):
         client.do(["COMMIT"])
 
 
+def more_than_is_left(folder):
+    """A draft may be far smaller than the rulebook that it makes."""
+
+    def draft(tables):
+        client.do(["BEGIN", "CLEAR"] + [f"TABLE {n:x} a=b" for n in range(tables)])
+
+    with broker(folder, STET_MEMORY="256M") as client, timed("a draft that wouldn't leave room"):
+        client.do(f"PUB {LONG_PREFIX}/{n} 0" for n in range(50_000))
+        first_refused(client, (f"PUB {LONG_PREFIX}/{n} 0" for n in count(50_000)))
+        client.do(f"FORGET {LONG_PREFIX}/{n}" for n in range(47_600, 50_000))  # about 5 MB
+        for tables in [40_000, 15_000]:
+            draft(tables)
+            assert client.ask("TRY a") == client.ask("COMMIT") == [NO_MEMORY]
+            assert client.ask("TABLES") == ["OK"]
+
+        # The second of these needs no room for the tables that the first added.
+        draft(8_000)
+        for edits in [[], ["BEGIN", "TABLE 0 a=c"]]:
+            client.do(edits)
+            assert client.ask("TRY a") == ["START a", "OK"]
+            client.do(["COMMIT"])
+        Client().do([f"PUB {LONG_PREFIX}/0 1", "RULE r a b"])
+
+
 def a_draft_beside_backlogs(folder):
     with broker(folder, STET_MEMORY="64M") as client, timed("the largest draft beside backlogs"):
         frozen = [Client() for _ in range(4)]
@@ -97,6 +121,6 @@ def beside_unread_tries(folder):
 
 
 run([
-    drafts_that_fill_memory, a_small_draft_among_names, a_draft_beside_backlogs,
+    drafts_that_fill_memory, a_small_draft_among_names, more_than_is_left, a_draft_beside_backlogs,
     checks_without_memory, beside_unread_tries,
 ])
