@@ -19,6 +19,12 @@ pub type Revision {
   claim @has_added or only_removed(@rules, @tables, @base)
   claim every method { identical(@base, old @base) }
 
+spec fn have_same_entries(tables: Tables, others: Tables) -> Bool {
+  every table: Word, key: Word, value: Word {
+    has_entry(tables, table, key, value) == has_entry(others, table, key, value)
+  }
+}
+
 spec fn only_removed(rules: Map<Word, Rule>, tables: Tables, base: Rulebook) -> Bool {
   every _, each in rules { base.rules.has(each) } and every table: Word, key: Word, value: Word {
     if has_entry(tables, table, key, value) { has_entry(base.tables, table, key, value) }
@@ -75,7 +81,16 @@ fn Revision.remove_entries(edit self, table: Word, keys: Set<Word>) {
   check_has_keys(@tables, table, keys)
   edit entries = @tables[table]
   edit entry_order = @entry_orders.get_or_insert(table, Order())
-  for key in keys { entry_order.remove(edit entries, key) }
+  spec before = entries
+  for key in keys {
+    invariant every each: Word {
+      entries.get(each)
+        == if keys.has(each) and not _rest.has(each) { none } else { before.get(each) }
+    }
+
+    entry_order.remove(edit entries, key)
+  }
+
   if entries.is_empty() { @remove_table(table) }
 }
 
@@ -99,18 +114,10 @@ pub fn Revision.finish(take self) -> Rulebook {
     if succeeds { result.rules.has(each) == @has_rule(each) }
   }
 
-  claim every table: Word, key: Word, value: Word {
-    if succeeds {
-      has_entry(result.tables, table, key, value) == has_entry(@tables, table, key, value)
-    }
-  }
+  claim if succeeds { have_same_entries(result.tables, @tables) }
 
-  Revision { rules, tables, rule_order, table_order, entry_orders, has_added, .. } = take self
-  book = Rulebook {
-    rules: rule_order.restore(rules).values(),
-    tables: table_order.restore(with_entries_in_order(tables, entry_orders)),
-  }
-
+  has_added = @has_added
+  book = @in_order()
   for each in book.rules {
     for table in each.tables_used() {
       if not book.tables.has(table) { fail table_needed(:missing, each, table) }
@@ -123,8 +130,24 @@ pub fn Revision.finish(take self) -> Rulebook {
   book
 }
 
+fn Revision.in_order(take self) -> Rulebook {
+  claim every each: Rule { result.rules.has(each) == @has_rule(each) }
+  claim have_same_entries(result.tables, @tables)
+
+  Revision { rules, tables, rule_order, table_order, entry_orders, .. } = take self
+  Rulebook {
+    rules: rule_order.restore(rules).values(),
+    tables: table_order.restore(with_entries_in_order(tables, entry_orders)),
+  }
+}
+
 fn with_entries_in_order(take tables: Tables, take orders: Map<Word, Order>) -> Tables {
+  claim have_same_entries(result, tables)
+
+  spec before = tables
   for (table, entry_order) in orders.into_list() {
+    invariant have_same_entries(tables, before)
+
     edit entries = tables[table]
     entries = entry_order.restore(replace(edit entries, Map()))
   }
