@@ -1,7 +1,9 @@
 # Notes
 
 ## Open questions
-None.
+- **May an open draft be spoiled to free memory for others?** It isn't, since only its own edits and
+  a second `BEGIN` spoil it. So rule 11 doesn't cover memory. A draft holds up to about 16 MiB that
+  names can't use meanwhile, and by rule 7 it gets room at the cost of clients that are behind.
 
 ## Rules that must always hold
 1. My subscription gets a reading once under each matching name that the rules lead to, however
@@ -46,6 +48,7 @@ None.
   up to 3 s to catch up.
 - `SUB`s are prepared one at a time, in the order that they came. Those for a single name have a line
   of their own.
+- `TRY`s and `COMMIT`s are checked one at a time. A `COMMIT` also takes its turn with single edits.
 - Only a client that has kept the broker's write waiting for 2 s, or has lost live readings already,
   can lose the rest of a reply, and only when memory is short. It then gets `BYE slow` and no `OK`.
 - Where several published names lead to one name, the newest reading is that name's last. `FORGET`

@@ -42,8 +42,9 @@ The oldest controllers report in Fahrenheit, the next in Celsius, and the newest
 
 ## The protocol
 A request is one line of words. Its reply is any number of lines and then `OK`, or else one line,
-`ERR reason explanation`. A refused request changes nothing. Requests may be sent without waiting,
-but a client has to read its replies. `MSG` lines come between replies, and never inside one.
+`ERR reason explanation`. A refused request changes nothing, though it may spoil or end a draft.
+Requests may be sent without waiting, but a client has to read its replies. `MSG` lines come between
+replies, and never inside one.
 
 | Request | What it does |
 |-|-|
@@ -57,6 +58,11 @@ but a client has to read its replies. `MSG` lines come between replies, and neve
 | `UNTABLE table [key ...]` | Removes those entries, or the whole table. |
 | `RULES`, `TABLES` | List them, as the commands that would add them. |
 | `TRACE name [value]` | Shows where a reading would go, without publishing it. |
+| `BEGIN` | Opens a draft on this connection. The four edits above then get `OK`, and are only noted. |
+| `CLEAR` | An edit that removes every rule and table, but no last reading or subscription. Only in a draft. |
+| `TRY name [value]` | Answers as `TRACE` would after a `COMMIT` now, or with the refusal that `COMMIT` would get. |
+| `COMMIT` | Makes the draft live as one change, once it's on disk. The draft ends even if that's refused. |
+| `CANCEL` | Drops the draft, as closing the connection does. |
 | `PING` | Does nothing. |
 
 - **A name** is parts with `/` between them. A part, like an id, a key or a table's name, is printable
@@ -74,16 +80,45 @@ but a client has to read its replies. `MSG` lines come between replies, and neve
   start and the exact value. `AGAIN from rule to` leads to a name that was already reached, and
   `MISS from rule table key` is a rule that would apply if the table had that key.
 
-The reasons for `ERR` are `syntax`, `missing`, `in_use`, `conflict`, `too_complex`, `full` and
-`unknown`, which also closes the connection. When the broker closes one for another reason, it sends
-one of these if it can.
+The reasons for `ERR` are `syntax`, `missing`, `in_use`, `conflict`, `too_complex`, `full`, `spoiled`
+and `unknown`, which also closes the connection. When the broker closes one for another reason, it
+sends one of these if it can.
 
 | Line | Why |
 |-|-|
 | `BYE slow` | The client fell 16 MiB behind, or while memory was short it was over 64 KiB behind or had stopped reading a long reply. What it was sent has no gap, but that reply has no `OK`. |
-| `BYE storage` | An edit couldn't be confirmed on disk. It may have been saved, so look at `RULES` or `TABLES`. |
+| `BYE storage` | An edit or a `COMMIT` couldn't be confirmed on disk. It may have been saved, so look at `RULES` or `TABLES`. |
 | `BYE idle` | The client had never subscribed and was silent for an hour, or it left a line unfinished for a minute. |
 | `BYE too_long`, `BYE full`, `BYE shutdown` | A line was over 16 KiB, there's no room for another client, or the broker is stopping. |
+
+### Drafts
+A draft makes several edits live at once. Either half of a two-way pair conflicts with the other if
+it's corrected alone, so correct both in a draft. Say that `gen3` and `back` had been given 273.
+
+    > BEGIN
+    OK
+    > RULE gen3 kiln/{kiln}/{probe} temp/{probe}/{kiln} +273.15
+    OK
+    > RULE back temp/{probe}/{kiln} kiln/{kiln}/{probe} -273.15
+    OK
+    > TRY kiln/north/top 100
+    START kiln/north/top = 100
+    STEP kiln/north/top gen3 temp/top/north *1 +5463/20 = 7463/20
+    AGAIN temp/top/north back kiln/north/top
+    OK
+    > COMMIT
+    OK
+
+Until the `COMMIT`, every request but `TRY` uses the live rules, and others may edit or draft. With no
+draft open, `CLEAR`, `TRY`, `COMMIT` and `CANCEL` get `ERR missing`.
+
+- **`COMMIT` carries out the edits in order,** on the rules as they stand then. Removing something that
+  isn't there at that point is `ERR missing edit N: ...`, counting from 1.
+- **All else is judged on the end result,** so a rule may come before its table. A rule that's left
+  without its table is `missing`, too many rules or entries is `full`, and then come `conflict` and
+  `too_complex`.
+- **A refused edit or a second `BEGIN` spoils the draft.** Until it ends, well-formed edits, `TRY` and
+  `COMMIT` get `ERR spoiled`. So a file with a typo in an edit changes nothing.
 
 ### Loading a file of rules
 A client that closes without reading its replies may lose its later requests. So `cat rules.txt >
@@ -94,10 +129,24 @@ A client that closes without reading its replies may lose its later requests. So
     grep -c '^OK$' replies.txt
 
 The count should equal the number of requests in the file, whose last line has to end in a newline.
+To load all of the file or none of it, begin it with `BEGIN` and end it with `COMMIT`.
+
+### Saving and restoring the rules
+Save the two listings while nobody is editing. The count should be 2, or the file isn't whole.
+
+    printf 'RULES\nTABLES\n' | nc -N 127.0.0.1 7400 > saved.txt
+    grep -c '^OK$' saved.txt
+
+To restore them in place of whatever is there, send their lines in a draft.
+
+    (echo BEGIN; echo CLEAR; grep -v '^OK$' saved.txt; echo COMMIT) | nc -N 127.0.0.1 7400 | uniq -c
+
+That should print only `OK`, with a count that's one more than the number of lines in saved.txt.
 
 ## Limits
 A name has up to 16 parts of 64 characters, a number 40 characters, and a rule 8 steps. There can be
 1,000 rules, 50,000 table entries, 100,000 published names and 1,000 subscriptions for each client.
+A draft holds 100,000 edits and 16 MiB of their lines, not counting line ends.
 A reading that's waiting for a client counts toward its backlog once under each matching name, as
 the name's length and 12 bytes, however many of its subscriptions match.
 
@@ -105,7 +154,7 @@ An edit is refused as `too_complex` if a reading might get over 256 names, if a 
 would need numbers of over 1,024 bits, or if the check would take more than a few seconds or find
 over 250,000 chains. A chain counts once for each combination of keys that it looks up, so rules in
 both directions between three generations fit some 25,000 probes. Each edit checks and saves all the
-rules and tables, so put many entries on one `TABLE` line.
+rules and tables, so put many entries on one `TABLE` line, or many edits in one draft.
 
 One reading's work has no limit of its own, and everyone waits while it's followed through the rules.
 That takes microseconds for three generations. The worst rules that are accepted, 1,000 that each
@@ -118,6 +167,11 @@ that runs short, the clients that are behind pay first: they lose what's waiting
 `BYE slow`. If that isn't enough, it refuses new names and subscriptions as `full`, and a little later
 `RULE` and `TABLE`. It also refuses a `SUB` that it has no room to prepare, and any edit that it has no
 room to check and save, even a removal. `FORGET` makes room again.
+
+`BEGIN` is never refused for memory, but an edit that there's no room to note is, and that spoils the
+draft. One of up to 64 KiB is noted for as long as `RULE` is accepted, and a larger one stops 2 MiB
+before new names would. `TRY` and `COMMIT` are refused if there's no room to check or keep the result.
+`TRY` saves nothing, so when memory is nearly full it may pass where `COMMIT` has no room to save.
 
 `SUB`s take turns at being prepared, about 0.2 s each for 300,000 names, and are then read side by
 side. Readings that are published once a `SUB`'s turn has begun count toward its client's backlog.
@@ -136,11 +190,14 @@ Stet's libraries.
 **Rules**
 - A rule makes exactly the name that its source, its target and the tables call for, or else none.
 - Under rules that were accepted, any two chains from one name to another give the same value, for
-  every name and value. That holds for an empty rulebook and after every edit, removals included.
+  every name and value. That holds for an empty rulebook and after every edit, removals included,
+  and after every `COMMIT`, whatever was done since its `BEGIN`.
 - Under those rules, no reading has over 256 names, so following them never stops at that limit.
 - Following the rules always ends, even in circles. It finds every name that a chain leads to, once
   each, and no other.
 - An accepted edit adds, replaces or removes the rule or the entries that it names, and no others.
+- So does each edit of a draft as it's carried out, and `CLEAR` removes them all. No rule or entry is
+  lost or made up before the first edit or after the last. Reading the noted lines is only tested.
 
 **Values**
 - A value that's picked for a subscription is the exact result of every chain that leads to its name.
@@ -168,9 +225,10 @@ Stet's libraries.
 - A connection's output is flushed before its edit or its replay begins. Preparing a replay never
   writes to a socket.
 
-Three facts that these need are checked on every call, and a request that broke one would panic:
+Five facts that these need are checked on every call, and a request that broke one would panic:
 that a rule's source has at most 16 parts, that a chain's target uses only parts that its source
-captured, and that reducing a fraction leaves no remainder.
+captured, that reducing a fraction leaves no remainder, that no two rules have one id, and that
+putting a draft's result in order takes each rule and entry once.
 
 ## What's only tested
 - That nothing but a conflict is refused as one. This is compared with a plain model that tries every
@@ -181,9 +239,13 @@ captured, and that reducing a fraction leaves no remainder.
 - That a replay's picks are stored and written out as they were made.
 - Everything between the hub and the socket: that a client is woken and sent its lines, that there's
   no gap or repeat between last and live readings, and when a slow client is disconnected.
-- That a `PUB` or a `SUB` which overlaps an edit follows either the old rules or the new ones.
+- That a `PUB` or a `SUB` which overlaps an edit or a `COMMIT` follows either the old rules or the
+  new ones.
+- That `COMMIT` carries out just the lines that were noted, when it's `missing` or a `conflict`, and
+  the order of the listings after it. These are compared with a plain model too.
+- Opening, spoiling and dropping a draft, that nobody sees one before its `COMMIT`, and what `TRY` says.
 - When memory counts as short, who is made to pay and whether that frees enough, and that a `SUB` is
   either answered in full or refused.
 - Reading requests and rules, writing names and numbers, traces and the other limits.
-- That a confirmed edit survives a crash or a power failure, and a refused one changes nothing. Rules
-  that are loaded at a restart aren't checked again.
+- That a confirmed edit survives a crash or a power failure, that a draft is saved whole or not at
+  all, and that a refused one changes nothing. Rules that are loaded at a restart aren't checked again.
