@@ -58,13 +58,15 @@ def more_than_is_left(folder):
         client.do(f"PUB {LONG_PREFIX}/{n} 0" for n in range(50_000))
         first_refused(client, (f"PUB {LONG_PREFIX}/{n} 0" for n in count(50_000)))
         client.do(f"FORGET {LONG_PREFIX}/{n}" for n in range(47_600, 50_000))  # about 5 MB
-        for tables in [40_000, 15_000]:
+
+        # From 11,000 to 15,000 tables fit, by how many freed pages the runtime is keeping.
+        for tables in [40_000, 20_000]:
             draft(tables)
             assert client.ask("TRY a") == client.ask("COMMIT") == [NO_MEMORY]
             assert client.ask("TABLES") == ["OK"]
 
         # The second of these needs no room for the tables that the first added.
-        draft(8_000)
+        draft(7_000)
         for edits in [[], ["BEGIN", "TABLE 0 a=c"]]:
             client.do(edits)
             assert client.ask("TRY a") == ["START a", "OK"]
