@@ -1,9 +1,11 @@
 # Notes
 
 ## Open questions
-- **May an open draft be spoiled to free memory for others?** It isn't, since only its own edits and
-  a second `BEGIN` spoil it. So rule 11 doesn't cover memory. A draft holds up to about 16 MiB that
-  names can't use meanwhile, and by rule 7 it gets room at the cost of clients that are behind.
+- **What should `UNDO` do once someone else has made a later change?** Putting the rules back as they
+  were would lose that change, against rule 6. So it gets `ERR conflict`, and works again if the later
+  change is taken back by its own `UNDO`. That goes for any accepted change, even one to other rules,
+  or one that leaves the listings as they were, since its author may have sent the very rule that I'd
+  remove. It could instead revert just my part, but that would make rules that were never live.
 
 ## Rules that must always hold
 1. My subscription gets a reading once under each matching name that the rules lead to, however
@@ -16,6 +18,7 @@
    order, with no gap and no repeat, also when I'm cut off. If I can't keep up, I'm disconnected, and
    nobody waits for me.
 6. A change to the rules that was refused changes nothing, and one that was confirmed isn't lost.
+   Only the connection that made it can take it back with `UNDO`.
 7. A tool that stops reading never gets one that keeps up refused, cut off or held up, so long as
    there's about 100 KB for each tool that's at most 64 KiB behind, since those aren't cut off for
    memory. A reply counts as unread after 2 s. Until then, if memory is short, a `SUB` or an edit may
@@ -29,9 +32,13 @@
    longer for a client that isn't reading.
 10. A draft goes live whole or not at all, even across a crash. Each reading, and each `SUB`'s last
     readings, follows all of it or none of it.
-11. Until its `COMMIT` succeeds, my draft changes nothing for anyone, and it never undoes another's
-    confirmed edit to a rule or entry that it doesn't name or clear.
+11. Until its `COMMIT` succeeds, my draft changes nothing for anyone but the memory that's left. It
+    holds up to about 16 MiB, gets that at the cost of clients that are behind, and isn't spoiled to
+    free it for others. It never undoes another's confirmed edit to a rule or entry that it doesn't
+    name or clear.
 12. No draft can make live any rules that conflict, whatever others did since its `BEGIN`.
+13. An `UNDO` happens whole or not at all, even across a crash. Each reading, and each `SUB`'s last
+    readings, follows all of it or none of it.
 
 ## Other rules
 - Two published names may feed one name, each with its own conversion. That isn't a conflict.
@@ -62,6 +69,8 @@
 - A rule, a table or an entry keeps its place in a listing when it's replaced. One that's removed and
   added again comes last, in a draft too.
 - A malformed request is `ERR syntax` whether or not there's a draft, or it's spoiled. A malformed
-  `BEGIN`, `TRY`, `COMMIT` or `CANCEL` doesn't open, spoil or end one.
+  `BEGIN`, `TRY`, `COMMIT`, `CANCEL` or `UNDO` doesn't open, spoil or end one.
+- An accepted edit, or a committed draft with any edit in it, is the change that `UNDO` takes back,
+  even if it left the rules as they were. A refused `UNDO` doesn't use up that step.
 - A source can't capture the same label twice, and a step can't multiply or divide by zero.
 - A blank line is ignored, and gets no reply.
