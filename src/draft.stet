@@ -70,7 +70,7 @@ pub type Drafting = closed | open(Draft) | spoiled
 pub fn Drafting.begin(edit self) {
   if self is not :closed {
     @spoil()
-    fail refusal(:in_use, "you have a draft already")
+    fail has_draft()
   }
 
   self = :open(Draft())
@@ -103,5 +103,7 @@ pub fn Drafting.end(edit self) -> Draft {
 }
 
 pub fn was_spoiled() -> Refusal { refusal(:spoiled, "by an earlier refusal") }
+
+pub fn has_draft() -> Refusal { refusal(:in_use, "you have a draft already") }
 
 pub fn no_draft() -> Refusal { refusal(:missing, "you have no draft") }

@@ -13,14 +13,20 @@ import ./hub
 import ./room
 import ./state { database }
 import ./talk
+import ./undo
 
 data Options is cli.Cli {
   listen: net.Address,  // where clients connect
   data: cli.File?,      // the folder that holds the rules and tables (data by default)
 }
 
-// So all that's ever saved is what `Rulebook.with_edit` or `Draft.applied_to` returned.
-claim never uses saved_state.Database.change except [state.edit_rulebook, state.commit]
+// So all that's ever saved is what `Rulebook.with_edit` or `Draft.applied_to` returned, now or
+// before the change that's being taken back.
+claim never uses saved_state.Database.change except [
+  state.edit_rulebook,
+  state.commit,
+  state.take_back,
+]
 
 fn serve(address: net.Address) {
   has_listened = listener.serve(
@@ -42,6 +48,7 @@ fn main() {
   folder: Path = options.data?.path() else "data"
   with saved_state.Store = database.open_in(folder) {
     with hub.Shared = hub.new(),
+        undo.LastChanges = undo.Changes(),
         room.Writes = room.WriteStarts(),
         room.LargeTurns = semaphore.Semaphore(1),
         room.SmallTurns = semaphore.Semaphore(1),

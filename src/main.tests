@@ -854,6 +854,113 @@ fn restore_saved_listings() {
   expect listings("later") == saved
 }
 
+// ## Taking a change back
+
+test "a technician takes back edits and drafts" {
+  with_server(() => {
+    undo_a_wrong_factor()
+    undo_removals()
+    undo_past_what_is_no_change()
+    undo_a_draft_that_clears()
+    undo_around_a_draft()
+    undo_before_a_crash()
+  })
+}
+
+const first_listings: List<Text> = [
+  `RULE c g2/{k} g3/{k} +273.15`,
+  `RULE up g1/{k} g2/{names:k} -32 *5/9`,
+  "TABLE names K1=north",
+  "TABLE names K2=south",
+]
+
+fn undo_a_wrong_factor() {
+  all_ok("b", ["TABLE names K1=north K2=south", `RULE c g2/{k} g3/{k} +273.15`, "SUB s g3/#"])
+  expect outcomes("a", ["UNDO", "UNDO c"]) == ["ERR missing", "ERR syntax"]
+  all_ok("a", [`RULE up g1/{k} g2/{names:k} -32 *5/9`, `RULE up g1/{k} g2/{names:k} -32 *9/5`])
+  all_ok("a", ["PUB g1/K1 212"])
+  expect receive("b") == ["MSG s g3/north 597.15"]
+  all_ok("a", ["UNDO"])
+  expect receive("b").is_empty()
+  all_ok("a", ["PUB g1/K1 212"])
+  expect receive("b") == ["MSG s g3/north 373.15"]
+  expect send("a", "UNDO") == ["ERR missing you have no change to take back"]
+}
+
+fn undo_removals() {
+  all_ok("a", ["UNRULE c", "UNDO"])
+  expect listings("a") == first_listings
+  all_ok("a", ["UNTABLE names K1", "UNDO"])
+  expect listings("a") == first_listings
+}
+
+fn undo_past_what_is_no_change() {
+  all_ok("a", ["TABLE names K2=west K3=east"])
+  expect outcomes("a", [`RULE back g3/{k} g2/{k} -273`]) == ["ERR conflict"]
+  all_ok("a", ["BEGIN", "COMMIT", "BEGIN", "CLEAR", "CANCEL", "UNDO"])
+  expect listings("a") == first_listings
+}
+
+fn undo_a_draft_that_clears() {
+  all_ok("a", ["BEGIN", "CLEAR", "RULE x p q", "COMMIT", "PUB g1/K2 32"])
+  expect receive("b").is_empty()
+  all_ok("a", ["UNDO"])
+  expect receive("b").is_empty() and listings("a") == first_listings
+  expect send("b", "SUB t g3/south") == ["LAST t g3/south 273.15", "OK"]
+}
+
+fn undo_around_a_draft() {
+  all_ok("a", ["RULE x p q", "BEGIN", "RULE y r s"])
+  expect outcomes("a", ["UNDO", "COMMIT"]) == ["ERR in_use", "OK"]
+  expect rule_ids("a") == ["c", "up", "x", "y"]
+  all_ok("a", ["UNDO"])
+  expect rule_ids("a") == ["c", "up", "x"]
+}
+
+fn undo_before_a_crash() {
+  all_ok("a", ["UNRULE x", "UNDO"])
+  kill()
+  start([])
+  expect rule_ids("later") == ["c", "up", "x"]
+  expect outcomes("later", ["UNDO"]) == ["ERR missing"]
+}
+
+test "UNDO leaves a draft open or spoiled, as it was" {
+  with_server(() => {
+    all_ok("a", ["RULE r a b", "BEGIN"])
+    expect outcomes("a", ["UNDO", "UNDO r", "UNRULE r", "UNRULE"])
+      == ["ERR in_use", "ERR syntax", "OK", "ERR syntax"]
+    expect outcomes("a", ["UNDO", "UNDO r", "COMMIT", "UNDO"])
+      == ["ERR in_use", "ERR syntax", "ERR spoiled", "OK"]
+    expect listings("a").is_empty()
+  })
+}
+
+test "UNDO is refused for as long as it would lose someone else's change" {
+  with_server(() => {
+    set_up(["RULE r a b"])
+    all_ok("a", ["RULE x p q"])
+    later: List<Text> = each(["TABLE t k=v"], ["RULE x p q"], ["BEGIN", "UNRULE r", "COMMIT"])
+    all_ok("b", later)
+    confirmed = listings("a")
+    expect send("a", "UNDO") == ["ERR conflict someone else has changed the rules since"]
+    expect listings("a") == confirmed
+
+    all_ok("b", ["UNDO"])
+    all_ok("a", ["UNDO"])
+    expect listings("a") == ["RULE r a b"]
+  })
+}
+
+test "undoing a draft keeps what others did before its COMMIT" {
+  with_server(() => {
+    all_ok("a", ["BEGIN", "CLEAR"])
+    all_ok("b", ["RULE r a b"])
+    all_ok("a", ["COMMIT", "UNDO"])
+    expect listings("a") == ["RULE r a b"]
+  })
+}
+
 // ## The whole broker against the model
 
 // What the model says that a subscription to `filter` gets of one reading. The filter is `#`, or

@@ -23,6 +23,7 @@ pub type Request =
   | try_draft(name: Name, value: Fraction?)
   | commit
   | cancel
+  | undo
 
 table usage(command: Str) -> Str? {
   "PUB"     => "PUB name value"
@@ -42,6 +43,7 @@ table usage(command: Str) -> Str? {
   "TRY"     => "TRY name [value]"
   "COMMIT"  => "COMMIT"
   "CANCEL"  => "CANCEL"
+  "UNDO"    => "UNDO"
   else      => none
 }
 
@@ -75,6 +77,7 @@ pub fn parse(line: Str) -> Request {
     ["TRY", name, value] => :try_draft(parse_name(name), fraction.parse(value))
     ["COMMIT"] => :commit
     ["CANCEL"] => :cancel
+    ["UNDO"] => :undo
     [command, ..] if usage(command) is some(form) => fail refusal(:syntax, "write {form}")
     else => fail refusal(:unknown, "that isn't a command")
   }

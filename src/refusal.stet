@@ -5,7 +5,7 @@ pub type Reason =
   | syntax       // An argument is missing or malformed.
   | missing      // The request names something that isn't there.
   | in_use       // A rule needs that table, a subscription's id is taken, or a draft is open.
-  | conflict     // Two chains of rules would convert one reading differently for one name.
+  | conflict     // Two chains would convert a reading differently, or UNDO would lose a change.
   | too_complex  // The rules would go over a limit on chains, or take too long to check.
   | full         // The request would go over one of the broker's limits.
   | spoiled      // An earlier refusal has spoiled the draft.

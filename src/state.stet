@@ -8,13 +8,17 @@ import server/store
 import ./draft { Draft }
 import ./fraction { Fraction }
 import ./names { Name }
-import ./refusal { short_of_memory }
+import ./refusal { refusal, short_of_memory }
 import ./reports { Report }
 import ./rulebook { Edit, Rulebook }
 
 // The rulebook is one value and not a table of rows. Edits are rare, while every reading needs all
 // of it, and can then share it without a copy.
-pub type State { rulebook: Frozen<Rulebook> = Frozen.of(Rulebook()) }
+pub type State {
+  rulebook: Frozen<Rulebook> = Frozen.of(Rulebook()),
+  // Its one row is the depth, which is in the store so that it changes along with the rulebook.
+  counts: store.Table<Text, Int, store.Unsaved> = store.Table(),
+}
 
 pub State is store.Tables
 
@@ -26,23 +30,50 @@ pub const database = saved_state.Database<State>.new()
 
 pub fn current_rulebook() -> Frozen<Rulebook> { database.state().rulebook }
 
+// How many changes have been made since the broker started, and not taken back.
+fn State.depth(self) -> Int { @counts.get("depth") else 0 }
+
+// What it takes to undo a change: the rulebook that it replaced, and the depth that it left.
+pub type Change { before: Frozen<Rulebook>, pub readonly depth: Int }
+
+fn State.put(edit self, take book: Rulebook) -> Change {
+  depth = @depth() + 1
+  @counts.put("depth", depth)
+  Change { before: replace(edit @rulebook, Frozen.of(book)), depth }
+}
+
+fn State.take_back(edit self, change: Change) {
+  // The old rulebook lacks any later change, and a confirmed one mustn't be lost.
+  if @depth() != change.depth {
+    fail refusal(:conflict, "someone else has changed the rules since")
+  }
+
+  @counts.put("depth", change.depth - 1)
+  @rulebook = change.before
+}
+
 // Returns once the edit is on disk.
-pub fn edit_rulebook(change: Edit) {
+pub fn edit_rulebook(change: Edit) -> Change {
   if_memory_allows(() => database.change(rules.no_caller(), (state, _) => {
     claim if succeeds and (old state).rulebook.is_sound() { state.rulebook.is_sound() }
 
-    state.rulebook = Frozen.of((copy state.rulebook.value).with_edit(change))
+    state.put((copy state.rulebook.value).with_edit(change))
   }))
 }
 
 // Returns once the whole draft is on disk. It's carried out inside the change, so no other edit can
 // come between the rules that it's checked against and those that it replaces.
-pub fn commit(draft: Draft, room: Size) {
+pub fn commit(draft: Draft, room: Size) -> Change {
   if_memory_allows(() => database.change(rules.no_caller(), (state, _) => {
     claim if succeeds and (old state).rulebook.is_sound() { state.rulebook.is_sound() }
 
-    state.rulebook = Frozen.of(with_draft(state.rulebook.value, draft, room))
+    state.put(with_draft(state.rulebook.value, draft, room))
   }))
+}
+
+// Returns once the old rulebook is on disk. It was live before, so it needs no check.
+pub fn take_back(change: Change) {
+  if_memory_allows(() => database.change(rules.no_caller(), (state, _) => state.take_back(change)))
 }
 
 // Traces a name under the rulebook that committing the draft would leave. The store pauses a long

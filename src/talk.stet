@@ -5,18 +5,19 @@ import net
 import shared_state
 import tasks
 import server/listener
-import ./draft { Draft, Drafting, no_draft, was_spoiled }
+import ./draft { Draft, Drafting, has_draft, no_draft, was_spoiled }
 import ./fraction { Fraction }
 import ./hub { ClientId, Shared }
 import ./names { Name, Word }
 import ./protocol
-import ./refusal { Refusal, short_of_memory }
+import ./refusal { Refusal, refusal, short_of_memory }
 import ./replay { Plan, Replay }
 import ./reports { Report }
 import ./room { Writes }
 import ./rulebook { Edit, Rulebook }
 import ./state
 import ./subscription { Reading, Subscription }
+import ./undo { LastChanges }
 
 const max_line_size = 16 << 10
 
@@ -39,6 +40,7 @@ unique type Membership { client: ClientId } cleanup leave(client)
 
 fn leave(client: ClientId) {
   Writes.end(client)
+  LastChanges.remove(client)
   shared_state.change(Shared, (hub, _) => hub.leave(client))
 }
 
@@ -156,6 +158,7 @@ fn run(edit connection: listener.Connection, client: ClientId, edit drafting: Dr
   // or a replay, which may take seconds.
   claim before state.edit_rulebook(_) { listener.Connection.flush returned _ }
   claim before state.commit(_, _) { listener.Connection.flush returned _ }
+  claim before state.take_back(_) { listener.Connection.flush returned _ }
   claim before state.preview(_, _, _, _) { listener.Connection.flush returned _ }
   claim before Replay.next(_) { listener.Connection.flush returned _ }
 
@@ -180,6 +183,7 @@ fn run(edit connection: listener.Connection, client: ClientId, edit drafting: Dr
     :try_draft(name, value) => try_draft(edit connection, client, drafting.current(), name, value)
     :commit => commit(edit connection, client, drafting.end())
     :cancel => drafting.cancel()
+    :undo => if drafting is :closed { take_back(edit connection, client) } else { fail has_draft() }
   }
 }
 
@@ -260,7 +264,7 @@ fn edit_rulebook(edit connection: listener.Connection, client: ClientId, change:
   flush(edit connection, client)
   with_retry(client, () => {
     check_can_grow(change.can_add())
-    state.edit_rulebook(change)
+    LastChanges.note(client, state.edit_rulebook(change))
   })
 }
 
@@ -277,8 +281,16 @@ fn commit(edit connection: listener.Connection, client: ClientId, draft: Draft) 
   flush(edit connection, client)
   with_retry(client, () => room.in_draft_turn(() => {
     check_can_grow(draft.can_add)
-    state.commit(draft, room.for_rulebook())
+    LastChanges.note(client, state.commit(draft, room.for_rulebook()))
   }))
+}
+
+fn take_back(edit connection: listener.Connection, client: ClientId) {
+  change =
+    LastChanges.last_of(client) else fail refusal(:missing, "you have no change to take back")
+  flush(edit connection, client)
+  with_retry(client, () => state.take_back(change))
+  LastChanges.remove(client)
 }
 
 fn try_draft(
