@@ -5,7 +5,7 @@ import tasks
 import server/scenarios {
   checkpoint, close, kill, power_loss, send_sigterm, set_disk_fault, start, wait, write_bytes,
 }
-import ./model { Model, pick, Ratio, ratio }
+import ./model { Listings, Model, pick, Ratio, ratio }
 
 with scenarios
 
@@ -958,6 +958,143 @@ test "undoing a draft keeps what others did before its COMMIT" {
     all_ok("b", ["RULE r a b"])
     all_ok("a", ["COMMIT", "UNDO"])
     expect listings("a") == ["RULE r a b"]
+  })
+}
+
+test "a change that couldn't be saved isn't in the way of an UNDO" {
+  with_server(() => {
+    all_ok("a", ["RULE r a b"])
+    set_disk_fault(:full)
+    expect send("b", "RULE s p q") == ["BYE storage"]
+    set_disk_fault(:ok)
+    all_ok("a", ["UNDO"])
+    expect listings("a").is_empty()
+  })
+}
+
+test "an UNDO isn't used until it's on disk, and holds up no earlier reply or reading" {
+  with_server(() => {
+    all_ok("a", ["RULE r a b *2", "RULE r a b *3"])
+    set_disk_fault(:slow(20s))
+    expect send("a", "PING\nUNDO") == ["OK"]
+    expect send("tool", "PUB a 1\nSUB s b 0") == ["OK", "LAST s b 3", "OK"]
+
+    set_disk_fault(:ok)
+    wait(30s)
+    expect receive("a") == ["OK"]
+    expect send("tool", "PUB a 10") == ["OK", "MSG s b 20"]
+  })
+}
+
+test "an UNDO doesn't lose a change that's still on its way to disk" {
+  with_server(() => {
+    all_ok("a", ["RULE r a b"])
+    set_disk_fault(:slow(20s))
+    expect send("b", "RULE s p q").is_empty()
+    early = send("a", "UNDO")
+    set_disk_fault(:ok)
+    wait(30s)
+    expect early + receive("a") == ["ERR conflict someone else has changed the rules since"]
+    expect receive("b") == ["OK"] and rule_ids("a") == ["r", "s"]
+  })
+}
+
+// This runs many times, with a crash, a power loss or a disk fault at each write and sync in turn.
+test "whatever fails, an UNDO is saved whole or not at all, and a confirmed one is kept" {
+  with_server(() => {
+    before: List<Text> = ["RULE a x y *2", "RULE b y x /2", "TABLE t k=1"]
+    after: List<Text> = ["RULE b y x /3", "RULE a x y *3", "TABLE u k=2"]
+    all_ok("writer", before + ["BEGIN", "CLEAR"] + after + ["COMMIT"])
+    reply = simulate(() => send("writer", "UNDO"))
+
+    listing = listings("reader")
+    expect listing == before or (listing == after and reply != ["OK"])
+  })
+}
+
+test "an UNDO that races with others' changes loses none of them" {
+  with_server(() => {
+    all_ok("client-0", ["RULE a x y"])
+    replies = at_once(["UNDO", "RULE b p q", "BEGIN\nRULE c r s\nCOMMIT"])
+    expect replies[1..] == [["OK"], ["OK", "OK", "OK"]]
+    if replies[0] == ["OK"] {
+      expect rule_ids("a").sorted() == ["b", "c"]
+    } else {
+      expect replies[0][0].starts_with("ERR conflict") and rule_ids("a").sorted() == ["a", "b", "c"]
+    }
+  })
+}
+
+test "of technicians who edit and undo at once, just those who are refused keep their edits" {
+  with_server(() => {
+    ids: List<Text> = ["a", "b", "c"]
+    replies = at_once(ids.map(id => "RULE {id} x {id}\nUNDO").map(lines => lines[..]))
+    refused = [0, 1, 2].filter(i => replies[i] != ["OK", "OK"])
+    expect refused.size < 3 and refused.all(i => replies[i][1].starts_with("ERR conflict"))
+    expect rule_ids("a").sorted() == refused.map(i => ids[i])
+  })
+}
+
+test "a reading, and a SUB's last readings, follow all of an UNDO or none of it" {
+  with_server(() => {
+    set_up(["RULE first a b *2", "RULE second b c *5", "PUB a 1"])
+    all_ok("client-1", ["BEGIN", "RULE first a b *3", "RULE second b c *7", "COMMIT"])
+    _ = send("tool", "SUB s # 0")
+    replies = at_once(["SUB s # 0", "UNDO", "PUB a 1\nPUB a 1\nPUB a 1"])
+    expect replies[1] == ["OK"]
+    expect replies[0][..3] == ["LAST s a 1", "LAST s b 2", "LAST s c 10"]
+      or replies[0][..3] == ["LAST s a 1", "LAST s b 3", "LAST s c 21"]
+
+    readings = receive("tool").chunks(3).map(chunk => copy chunk)
+    earlier = readings.count(each => each == ["MSG s a 1", "MSG s b 3", "MSG s c 21"])
+    expect readings.size == 3
+    expect readings[earlier..].all(each => each == ["MSG s a 1", "MSG s b 2", "MSG s c 10"])
+  })
+}
+
+// The model is a plain list of the changes that stand, each with its author and the listings that
+// it replaced.
+test "as several technicians edit, undo and leave, UNDO does what the model says" {
+  set_time_limit(120s)
+  var rng = random.new(u64(each(0..10))), expected = Listings {}
+  var names: List<Text> = ["a", "b", "c"], can_undo = Set<Text>()
+  var standing = List<(Text, Listings)>()
+  with_server(() => {
+    for step in 0..60 {
+      seat = rng.below(names.size)
+      name = copy names[seat]
+      match rng.below(12) {
+        0 => {
+          all_ok(name, ["PING"])
+          close(name)
+          names[seat] = "newcomer-{step}"
+        }
+        1..=4 => {
+          lines = expected.random_draft(edit rng, 2).first_items(3).map(line => Text(line))
+          before = copy expected
+          is_accepted = expected.commit(lines, 2) is none
+          expect (send_all(name, ["BEGIN"] + lines + ["COMMIT"]).last() == "OK") == is_accepted
+          if is_accepted and not lines.is_empty() {
+            standing.push((name, before))
+            can_undo.add(name)
+          }
+        }
+        else => {
+          reply = outcomes(name, ["UNDO"])
+          if not can_undo.has(name) {
+            expect reply == ["ERR missing"]
+          } else if standing[standing.size - 1].0 != name {
+            expect reply == ["ERR conflict"]
+          } else {
+            expect reply == ["OK"]
+            expected = standing.remove(standing.size - 1).1
+            can_undo.swap_remove(name)
+          }
+        }
+      }
+
+      expect listings("reader") == expected.rules + expected.entries
+    }
   })
 }
 
