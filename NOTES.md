@@ -52,7 +52,7 @@
 - A client that's being sent something and reads none of it for a minute is disconnected, with no `BYE`.
 - When memory is short, the clients that are behind pay one by one until there's enough, starting with
   the one that has gone longest without reading. A `SUB` or an edit first gives those that are reading
-  up to 3 s to catch up.
+  up to 3 s to catch up, except for room to keep a buried change's `UNDO`.
 - `SUB`s are prepared one at a time, in the order that they came. Those for a single name have a line
   of their own.
 - `TRY`s and `COMMIT`s are checked one at a time. A `COMMIT` also takes its turn with single edits.
@@ -72,5 +72,8 @@
   `BEGIN`, `TRY`, `COMMIT`, `CANCEL` or `UNDO` doesn't open, spoil or end one.
 - An accepted edit, or a committed draft with any edit in it, is the change that `UNDO` takes back,
   even if it left the rules as they were. A refused `UNDO` doesn't use up that step.
+- When memory is short even after the clients that are behind have paid, a change that others have
+  buried under later ones loses its `UNDO`, which gets `ERR full` once theirs are taken back. The
+  newest change never loses it.
 - A source can't capture the same label twice, and a step can't multiply or divide by zero.
 - A blank line is ignored, and gets no reply.

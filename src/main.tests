@@ -1052,6 +1052,32 @@ test "a reading, and a SUB's last readings, follow all of an UNDO or none of it"
   })
 }
 
+test "when memory is short, only a change that others have buried loses its UNDO" {
+  with_server(() => {
+    all_ok("a", ["RULE r a b"])
+    all_ok("b", ["RULE s p q"])
+    runtime.simulate_memory_shortage(true)
+    expect outcomes("b", [each("PUB new 1", "SUB s x", "RULE t x y")]) == ["ERR full"]
+    runtime.simulate_memory_shortage(false)
+
+    expect outcomes("a", ["UNDO"]) == ["ERR conflict"]
+    all_ok("b", ["UNDO"])
+    expect send("a", "UNDO") == ["ERR full the earlier rules were dropped to free memory"]
+    expect listings("a") == ["RULE r a b"]
+  })
+}
+
+test "an UNDO needs no room to grow, since the rulebook that it puts back is in memory already" {
+  with_server(() => {
+    entries = List.filled_by(each(1, 5_000), n => "TABLE t k{n}={"v".repeat(64)}")
+    for batch in (["BEGIN"] + entries + ["COMMIT", "UNTABLE t"]).chunks(500) { all_ok("a", batch) }
+    runtime.simulate_memory_shortage(true)
+    all_ok("a", ["UNDO"])
+    runtime.simulate_memory_shortage(false)
+    expect listings("a") == entries
+  })
+}
+
 // The model is a plain list of the changes that stand, each with its author and the listings that
 // it replaced.
 test "as several technicians edit, undo and leave, UNDO does what the model says" {

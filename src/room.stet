@@ -1,5 +1,5 @@
 // Decides when memory is short, and who pays for that. Before anyone is refused, the clients that
-// are behind lose what's waiting for them.
+// are behind lose what's waiting for them, and then buried changes lose their earlier rulebooks.
 import runtime
 import semaphore
 import serving
@@ -9,6 +9,7 @@ import server/config
 import server/listener
 import ./hub { ClientId, Memory, Shared }
 import ./refusal { Refusal, short_of_memory }
+import ./undo { LastChanges }
 
 // Once memory is full, a new client can't even join. So the rulebook stops growing while there's
 // still room for every last reading to get a longer value, and names and subscriptions stop sooner.
@@ -157,11 +158,20 @@ fn Laggard.shed(self) {
 // Frees what it has to for a reading, without waiting.
 pub fn make_for_reading() -> Memory {
   while memory_now() is :short and not is_short_only_for_replays() {
-    first = laggards().filter(each => each.can_be_shed).first() else return :short
-    first.shed()
+    if laggards().filter(each => each.can_be_shed).first() is some(first) {
+      first.shed()
+    } else if not LastChanges.drop_buried() {
+      return :short
+    }
   }
 
   :ample
+}
+
+// A change that buries another's leaves one more rulebook in memory, even if it's a removal. That
+// may be more than all the room that's kept for new clients, so it can't wait for the next reading.
+pub fn make_for_buried_changes() {
+  if LastChanges.has_buried() { _ = make_for_reading() }
 }
 
 // A reading can't wait to see whether a replay is being read, and so replays may borrow the room
@@ -211,6 +221,8 @@ fn make_way(client: ClientId, edit in_the_way: List<ClientId>) -> Bool {
       return true
     }
 
-    if in_the_way.is_empty() or is_late or tasks.sleep(poll_interval) is not :woke { return false }
+    if in_the_way.is_empty() or is_late or tasks.sleep(poll_interval) is not :woke {
+      return LastChanges.drop_buried()
+    }
   }
 }

@@ -34,7 +34,10 @@ pub fn current_rulebook() -> Frozen<Rulebook> { database.state().rulebook }
 fn State.depth(self) -> Int { @counts.get("depth") else 0 }
 
 // What it takes to undo a change: the rulebook that it replaced, and the depth that it left.
-pub type Change { before: Frozen<Rulebook>, pub readonly depth: Int }
+pub type Change { before: Frozen<Rulebook>?, pub readonly depth: Int }
+
+pub fn Change.has_rulebook(self) -> Bool { @before is not none }
+pub fn Change.drop_rulebook(edit self) { @before = none }
 
 fn State.put(edit self, take book: Rulebook) -> Change {
   depth = @depth() + 1
@@ -48,8 +51,9 @@ fn State.take_back(edit self, change: Change) {
     fail refusal(:conflict, "someone else has changed the rules since")
   }
 
+  @rulebook =
+    change.before else fail refusal(:full, "the earlier rules were dropped to free memory")
   @counts.put("depth", change.depth - 1)
-  @rulebook = change.before
 }
 
 // Returns once the edit is on disk.

@@ -40,7 +40,7 @@ unique type Membership { client: ClientId } cleanup leave(client)
 
 fn leave(client: ClientId) {
   Writes.end(client)
-  LastChanges.remove(client)
+  LastChanges.settle(client)
   shared_state.change(Shared, (hub, _) => hub.leave(client))
 }
 
@@ -264,7 +264,7 @@ fn edit_rulebook(edit connection: listener.Connection, client: ClientId, change:
   flush(edit connection, client)
   with_retry(client, () => {
     check_can_grow(change.can_add())
-    LastChanges.note(client, state.edit_rulebook(change))
+    keep_for_undo(client, state.edit_rulebook(change))
   })
 }
 
@@ -281,8 +281,13 @@ fn commit(edit connection: listener.Connection, client: ClientId, draft: Draft) 
   flush(edit connection, client)
   with_retry(client, () => room.in_draft_turn(() => {
     check_can_grow(draft.can_add)
-    LastChanges.note(client, state.commit(draft, room.for_rulebook()))
+    keep_for_undo(client, state.commit(draft, room.for_rulebook()))
   }))
+}
+
+fn keep_for_undo(client: ClientId, change: state.Change) {
+  LastChanges.note(client, change)
+  room.make_for_buried_changes()
 }
 
 fn take_back(edit connection: listener.Connection, client: ClientId) {
