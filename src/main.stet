@@ -26,6 +26,7 @@ claim never uses saved_state.Database.change except [
   state.edit_rulebook,
   state.commit,
   state.take_back,
+  state.start_counting,
 ]
 
 fn serve(address: net.Address) {
@@ -53,6 +54,7 @@ fn main() {
         room.LargeTurns = semaphore.Semaphore(1),
         room.SmallTurns = semaphore.Semaphore(1),
         room.DraftTurns = semaphore.Semaphore(1) {
+      state.start_counting()
       database.upkeep().run(() => serve(options.listen))
     }
   }

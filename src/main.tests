@@ -1078,6 +1078,28 @@ test "an UNDO needs no room to grow, since the rulebook that it puts back is in 
   })
 }
 
+test "with no memory, removals are counted and taken back, from the first after a restart" {
+  with_server(() => {
+    all_ok("technician", ["BEGIN"] + List.filled_by(300, n => "TABLE t k{n}=v") + ["COMMIT"])
+    kill()
+    start([])
+    all_ok("a", ["PING"])
+    runtime.simulate_memory_shortage(true)
+    for n in 0..300 { all_ok("a", ["UNTABLE t k{n}"]) }
+    all_ok("a", ["UNDO"])
+  })
+}
+
+test "starting the count of changes needs no room on the disk" {
+  with_server(() => {
+    set_up(["RULE r a b"])
+    kill()
+    set_disk_fault(:full)
+    start([])
+    expect listings("a") == ["RULE r a b"]
+  })
+}
+
 // The model is a plain list of the changes that stand, each with its author and the listings that
 // it replaced.
 test "as several technicians edit, undo and leave, UNDO does what the model says" {

@@ -31,7 +31,17 @@ pub const database = saved_state.Database<State>.new()
 pub fn current_rulebook() -> Frozen<Rulebook> { database.state().rulebook }
 
 // How many changes have been made since the broker started, and not taken back.
-fn State.depth(self) -> Int { @counts.get("depth") else 0 }
+fn State.depth(self) -> Int { @counts.get("depth") else panic("main starts the count") }
+
+// The first change can't add the row, since with memory full the store would then refuse a removal.
+pub fn start_counting() {
+  database.change(rules.no_caller(), (state, tx) => {
+    claim identical(state.rulebook, (old state).rulebook)
+
+    tx.allow_when_full()
+    state.counts.put("depth", 0)
+  })
+}
 
 // What it takes to undo a change: the rulebook that it replaced, and the depth that it left.
 pub type Change { before: Frozen<Rulebook>?, pub readonly depth: Int }
