@@ -50,12 +50,20 @@ pub fn Change.has_rulebook(self) -> Bool { @before is not none }
 pub fn Change.drop_rulebook(edit self) { @before = none }
 
 fn State.put(edit self, take book: Rulebook) -> Change {
+  claim result.depth == @depth() and @depth() == (old self).depth() + 1
+
   depth = @depth() + 1
   @counts.put("depth", depth)
   Change { before: replace(edit @rulebook, Frozen.of(book)), depth }
 }
 
 fn State.take_back(edit self, change: Change) {
+  claim if succeeds {
+    identical(change.before, some(@rulebook)) and @depth() == change.depth - 1
+  }
+
+  claim fails == ((old self).depth() != change.depth or change.before is none)
+
   // The old rulebook lacks any later change, and a confirmed one mustn't be lost.
   if @depth() != change.depth {
     fail refusal(:conflict, "someone else has changed the rules since")
@@ -66,10 +74,21 @@ fn State.take_back(edit self, change: Change) {
   @counts.put("depth", change.depth - 1)
 }
 
+// Nothing calls this. It says that my UNDO can't lose the change that someone made after mine.
+pub fn later_change_stays(edit state: State, mine: Rulebook, theirs: Rulebook) -> Bool {
+  claim result
+
+  my_change = state.put(mine)
+  _ = state.put(theirs)
+  state.take_back(my_change) catch _ {}
+  state.rulebook.value == theirs
+}
+
 // Returns once the edit is on disk.
 pub fn edit_rulebook(change: Edit) -> Change {
   if_memory_allows(() => database.change(rules.no_caller(), (state, _) => {
     claim if succeeds and (old state).rulebook.is_sound() { state.rulebook.is_sound() }
+    claim if succeeds { identical(result.before, some((old state).rulebook)) }
 
     state.put((copy state.rulebook.value).with_edit(change))
   }))
@@ -80,6 +99,7 @@ pub fn edit_rulebook(change: Edit) -> Change {
 pub fn commit(draft: Draft, room: Size) -> Change {
   if_memory_allows(() => database.change(rules.no_caller(), (state, _) => {
     claim if succeeds and (old state).rulebook.is_sound() { state.rulebook.is_sound() }
+    claim if succeeds { identical(result.before, some((old state).rulebook)) }
 
     state.put(with_draft(state.rulebook.value, draft, room))
   }))
