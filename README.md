@@ -63,6 +63,7 @@ replies, and never inside one.
 | `TRY name [value]` | Answers as `TRACE` would after a `COMMIT` now, or with the refusal that `COMMIT` would get. |
 | `COMMIT` | Makes the draft live as one change, once it's on disk. The draft ends even if that's refused. |
 | `CANCEL` | Drops the draft, as closing the connection does. |
+| `UNDO` | Takes back this connection's last change to the rules and tables, once that's on disk. |
 | `PING` | Does nothing. |
 
 - **A name** is parts with `/` between them. A part, like an id, a key or a table's name, is printable
@@ -87,7 +88,7 @@ sends one of these if it can.
 | Line | Why |
 |-|-|
 | `BYE slow` | The client fell 16 MiB behind, or while memory was short it was over 64 KiB behind or had stopped reading a long reply. What it was sent has no gap, but that reply has no `OK`. |
-| `BYE storage` | An edit or a `COMMIT` couldn't be confirmed on disk. It may have been saved, so look at `RULES` or `TABLES`. |
+| `BYE storage` | An edit, a `COMMIT` or an `UNDO` couldn't be confirmed on disk. It may have been saved, so look at `RULES` or `TABLES`. |
 | `BYE idle` | The client had never subscribed and was silent for an hour, or it left a line unfinished for a minute. |
 | `BYE too_long`, `BYE full`, `BYE shutdown` | A line was over 16 KiB, there's no room for another client, or the broker is stopping. |
 
@@ -119,6 +120,34 @@ draft open, `CLEAR`, `TRY`, `COMMIT` and `CANCEL` get `ERR missing`.
   `too_complex`.
 - **A refused edit or a second `BEGIN` spoils the draft.** Until it ends, well-formed edits, `TRY` and
   `COMMIT` get `ERR spoiled`. So a file with a typo in an edit changes nothing.
+
+### Taking a change back
+`UNDO` puts the rules and tables back as they were just before this connection's last change, with
+the listings in their old order. Here a factor is typed upside down.
+
+    > RULE gen2 {kiln}/{probe}/F kiln/{kilns:kiln}/{probe} -32 *9/5
+    OK
+    > PUB K1/top/F 212
+    OK
+    MSG chart temp/top/north 597.2
+    > UNDO
+    OK
+    > PUB K1/top/F 212
+    OK
+    MSG chart temp/top/north 373.2
+    > UNDO
+    ERR missing you have no change to take back
+
+It applies from the next reading on. It replays nothing, and leaves last readings and subscriptions
+alone.
+
+- **A change** is one accepted `RULE`, `UNRULE`, `TABLE` or `UNTABLE`, or one whole committed draft. A
+  refused request, a cancelled draft and an empty draft don't count.
+- **It goes back one step,** and can't itself be taken back. A new connection has nothing to take
+  back, so stay connected until you've seen the charts.
+- **It never loses someone else's change.** If another connection has made one since yours, you get
+  `ERR conflict`, unless they take theirs back first.
+- **While you have a draft,** even a spoiled one, it gets `ERR in_use` and leaves the draft as it was.
 
 ### Loading a file of rules
 A client that closes without reading its replies may lose its later requests. So `cat rules.txt >
@@ -173,6 +202,11 @@ draft. One of up to 64 KiB is noted for as long as `RULE` is accepted, and a lar
 before new names would. `TRY` and `COMMIT` are refused if there's no room to check or keep the result.
 `TRY` saves nothing, so when memory is nearly full it may pass where `COMMIT` has no room to save.
 
+An `UNDO` is refused as `full` if there's no room to save it, and can be sent again. Each change that
+could still be taken back keeps a copy of the earlier rules and tables. If memory is still short once
+the clients that are behind have paid, all but the newest of those are dropped before anyone is
+refused, and their `UNDO`s get `ERR full` where they would have worked.
+
 `SUB`s take turns at being prepared, about 0.2 s each for 300,000 names, and are then read side by
 side. Readings that are published once a `SUB`'s turn has begun count toward its client's backlog.
 
@@ -198,6 +232,9 @@ Stet's libraries.
 - An accepted edit adds, replaces or removes the rule or the entries that it names, and no others.
 - So does each edit of a draft as it's carried out, and `CLEAR` removes them all. No rule or entry is
   lost or made up before the first edit or after the last. Reading the noted lines is only tested.
+- An edit or a `COMMIT` hands over the very rules and tables that it replaced, and an `UNDO` makes just
+  those that it's handed live. It's refused if a later change hasn't been taken back. Keeping them for
+  the right connection in between is only tested.
 
 **Values**
 - A value that's picked for a subscription is the exact result of every chain that leads to its name.
@@ -239,13 +276,16 @@ putting a draft's result in order takes each rule and entry once.
 - That a replay's picks are stored and written out as they were made.
 - Everything between the hub and the socket: that a client is woken and sent its lines, that there's
   no gap or repeat between last and live readings, and when a slow client is disconnected.
-- That a `PUB` or a `SUB` which overlaps an edit or a `COMMIT` follows either the old rules or the
-  new ones.
+- That a `PUB` or a `SUB` which overlaps an edit, a `COMMIT` or an `UNDO` follows either the old rules
+  or the new ones.
 - That `COMMIT` carries out just the lines that were noted, when it's `missing` or a `conflict`, and
   the order of the listings after it. These are compared with a plain model too.
 - Opening, spoiling and dropping a draft, that nobody sees one before its `COMMIT`, and what `TRY` says.
+- Which change an `UNDO` takes back as clients edit, undo and leave, which is compared with a plain
+  model, and that it's refused during a draft. The rules that it puts back aren't checked again.
 - When memory counts as short, who is made to pay and whether that frees enough, and that a `SUB` is
   either answered in full or refused.
 - Reading requests and rules, writing names and numbers, traces and the other limits.
-- That a confirmed edit survives a crash or a power failure, that a draft is saved whole or not at
-  all, and that a refused one changes nothing. Rules that are loaded at a restart aren't checked again.
+- That a confirmed edit survives a crash or a power failure, that a draft or an `UNDO` is saved whole
+  or not at all, and that a refused one changes nothing. Rules that are loaded at a restart aren't
+  checked again.
