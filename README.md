@@ -217,64 +217,64 @@ each tool: with 64M, 350 can freeze at the same moment, but 400 get others refus
 reset.
 
 ## What's proved
-The proofs start from requests that have been parsed, and from the meaning of a rule and of a chain
-in src/rule.stet and src/meaning.stet. They cover the calls that return, and rely on the claims of
-Stet's libraries.
+The proofs are about the broker's parts, each on its own. They start from requests that have been
+parsed, and from the meaning of a rule and of a chain in src/rule.stet and src/meaning.stet. They rely
+on the claims of Stet's libraries, and say nothing of a request that panics or runs out of memory.
 
 **Rules**
 - A rule makes exactly the name that its source, its target and the tables call for, or else none.
 - Under rules that were accepted, any two chains from one name to another give the same value, for
-  every name and value. That holds for an empty rulebook and after every edit, removals included,
-  and after every `COMMIT`, whatever was done since its `BEGIN`.
+  every name and value. That holds for an empty rulebook, and every edit or `COMMIT` keeps it so,
+  whatever others did since the `BEGIN`. Rules that an `UNDO` or a restart brings back aren't checked
+  again.
 - Under those rules, no reading has over 256 names, so following them never stops at that limit.
 - Following the rules always ends, even in circles. It finds every name that a chain leads to, once
   each, and no other.
-- An accepted edit adds, replaces or removes the rule or the entries that it names, and no others.
-- So does each edit of a draft as it's carried out, and `CLEAR` removes them all. No rule or entry is
-  lost or made up before the first edit or after the last. Reading the noted lines is only tested.
-- An edit or a `COMMIT` hands over the very rules and tables that it replaced, and an `UNDO` makes just
-  those that it's handed live. It's refused if a later change hasn't been taken back. Keeping them for
-  the right connection in between is only tested.
+- An edit, alone or in a draft, adds, replaces or removes the rule or the entries that it names, and no
+  others. `CLEAR` removes them all. That the result then goes live is only tested.
+- An edit or a `COMMIT` makes an exact record of the rules and tables that it replaced. Taking it back
+  restores just what's in that record, and is refused while a later change stands. Counting each
+  change, and using the right connection's record for an `UNDO`, are only tested.
 
 **Values**
-- A value that's picked for a subscription is the exact result of every chain that leads to its name.
+- Until it's rounded, a value is the exact result of every chain that leads to its name.
 - Rounding is never off by more than half of the last place, and a tie goes away from zero.
-- Fractions that are read or worked out are in lowest terms, and two conversions in lowest terms
-  count as different only if they differ on some value. The first part takes as given that the
-  library's greatest common divisor is right, which is only tested. Refusing conflicts needs neither.
+- Two conversions count as different only if they differ on some value. That takes as given that the
+  library's greatest common divisor is right, which is only tested. Refusing conflicts doesn't need it.
 
 **Delivery**
-- A `PUB` queues its reading for each client's own subscriptions, behind what was queued before.
-  Serving a client makes each of them due one line under every name that it matches, and none under
-  any other. The exception is a client that has overflowed its backlog, for which nothing more is
-  ever queued.
-- A `PUB` writes no lines itself, and serving a client queues no more items than the reading has
-  names, however many subscriptions the client has.
-- A `PUB` becomes the newest reading of its published name, and leaves the others alone. The hub
-  refuses one only for lack of room for a new name.
-- A client that's made to pay for memory loses something only if it's over 64 KiB behind, has
-  overflowed, or was found to have stopped reading a reply. Nothing more is then queued for it, and
-  the other clients' queues and replies are left alone.
-- A `SUB` is handed all the last readings. Its replay picks each matching name once and no other,
-  with the exact value of the newest reading that leads there.
-- When a client subscribes, unsubscribes, takes its mail or leaves, the last readings and the other
-  clients' subscriptions and queues stay as they were. `FORGET` changes only the name that it's given.
-- A connection's output is flushed before its edit or its replay begins. Preparing a replay never
+- A `PUB` queues its reading for each subscription under every name that it matches, and under no
+  other, behind what was queued before. The exception is a client that's marked as too far behind, for
+  which nothing more is ever queued. Queuing it just once is proved if each client is visited once.
+- A `PUB` leaves writing the lines to each client's own task. It queues no more items for a client than
+  the reading has names, however many subscriptions the client has.
+- A `PUB` becomes the newest reading of its published name, and leaves the others alone. A well-formed
+  one is refused only for lack of room for a new name.
+- When the broker frees a client's backlog or reply to get memory, that client was over 64 KiB behind,
+  was marked as too far behind, or was found to have stopped reading a reply. Nothing more is then
+  queued for it, and the other clients' queues and replies are left alone.
+- A `SUB` looks through all the last readings. It picks each matching name once and no other, with the
+  exact value of the newest reading that leads there.
+- Subscribing, unsubscribing, being sent readings and leaving don't change the last readings, or the
+  other clients' subscriptions and queues. But making room for a `SUB` may cut off those that are
+  behind. `FORGET` changes only the name that it's given.
+- Replies that are ready go out before an edit or a `SUB` begins. Picking a `SUB`'s last readings never
   writes to a socket.
 
-Five facts that these need are checked on every call, and a request that broke one would panic:
-that a rule's source has at most 16 parts, that a chain's target uses only parts that its source
-captured, that reducing a fraction leaves no remainder, that no two rules have one id, and that
+Some facts that these need are checked on every call, and a request that broke one would panic. Among
+them are that a rule's source has at most 16 parts, that a chain's target uses only parts that its
+source captured, that reducing a fraction leaves no remainder, that no two rules have one id, and that
 putting a draft's result in order takes each rule and entry once.
 
 ## What's only tested
 - That nothing but a conflict is refused as one. This is compared with a plain model that tries every
   name of a small world, which has two tables, names of up to four parts, and fractions such as 5/9.
-- That a `PUB` serves each client only once, and that a queue's items come out in order. Both are up
-  to the library's tables and queues, and are compared with plain lists. So is a long backlog, which
-  is packed into bytes and back.
-- That a replay's picks are stored and written out as they were made.
-- Everything between the hub and the socket: that a client is woken and sent its lines, that there's
+- That a `PUB` visits each client only once, and that all that's queued comes out again, once and in
+  order. These are compared with plain lists. So is a long backlog, which is packed into bytes and back.
+- Measuring a backlog, and that a client is marked as too far behind only past 16 MiB, or past 64 KiB
+  when memory is short.
+- That the last readings which a `SUB` picked are kept and written out unchanged.
+- Everything between a client's queue and its socket: that it's woken and sent its lines, that there's
   no gap or repeat between last and live readings, and when a slow client is disconnected.
 - That a `PUB` or a `SUB` which overlaps an edit, a `COMMIT` or an `UNDO` follows either the old rules
   or the new ones.
@@ -282,10 +282,10 @@ putting a draft's result in order takes each rule and entry once.
   the order of the listings after it. These are compared with a plain model too.
 - Opening, spoiling and dropping a draft, that nobody sees one before its `COMMIT`, and what `TRY` says.
 - Which change an `UNDO` takes back as clients edit, undo and leave, which is compared with a plain
-  model, and that it's refused during a draft. The rules that it puts back aren't checked again.
+  model, and that it's refused during a draft.
 - When memory counts as short, who is made to pay and whether that frees enough, and that a `SUB` is
   either answered in full or refused.
-- Reading requests and rules, writing names and numbers, traces and the other limits.
+- Reading requests and rules, which includes turning steps such as `-32 *5/9` into one conversion.
+- Writing names and numbers, traces and the other limits.
 - That a confirmed edit survives a crash or a power failure, that a draft or an `UNDO` is saved whole
-  or not at all, and that a refused one changes nothing. Rules that are loaded at a restart aren't
-  checked again.
+  or not at all, and that a refused one changes nothing.
