@@ -1,11 +1,7 @@
 # Notes
 
 ## Open questions
-- **What should `UNDO` do once someone else has made a later change?** Putting the rules back as they
-  were would lose that change, against rule 6. So it gets `ERR conflict`, and works again if the later
-  change is taken back by its own `UNDO`. That goes for any accepted change, even one to other rules,
-  or one that leaves the listings as they were, since its author may have sent the very rule that I'd
-  remove. It could instead revert just my part, but that would make rules that were never live.
+None.
 
 ## Rules that must always hold
 1. My subscription gets a reading once under each matching name that the rules lead to, however
@@ -72,6 +68,8 @@
   `BEGIN`, `TRY`, `COMMIT`, `CANCEL` or `UNDO` doesn't open, spoil or end one.
 - An accepted edit, or a committed draft with any edit in it, is the change that `UNDO` takes back,
   even if it left the rules as they were. A refused `UNDO` doesn't use up that step.
+- `UNDO` is refused while another's later change stands, whatever that change touched, and even if it
+  left the listings as they were.
 - When memory is short even after the clients that are behind have paid, a change that others have
   buried under later ones loses its `UNDO`, which gets `ERR full` once theirs are taken back. The
   newest change never loses it.
