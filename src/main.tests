@@ -854,6 +854,42 @@ fn restore_saved_listings() {
   expect listings("later") == saved
 }
 
+// ## Slips in a file
+
+test "a technician's slips change no rule" {
+  with_server(() => {
+    type_tables_for_table()
+    type_rules_for_rule()
+  })
+}
+
+const kiln_pair: List<Text> = [
+  "TABLE names K1=north K2=south",
+  "TABLE codes north=K1 south=K2",
+  `RULE up g1/{k} g2/{names:k} -32 *5/9`,
+  `RULE down g2/{k} g1/{codes:k} *9/5 +32`,
+]
+
+fn type_tables_for_table() {
+  all_ok("a", kiln_pair)
+  all_ok("a", ["BEGIN", "TABLE names K1=south K2=north"])
+  expect outcomes("a", ["TABLES codes north=K2 south=K1", "COMMIT"])
+    == ["ERR syntax", "ERR spoiled"]
+  expect send("a", "SUB s g2/#\nPUB g1/K1 212") == ["OK", "OK", "MSG s g2/north 100.00"]
+}
+
+fn type_rules_for_rule() {
+  expect outcomes("a", ["BEGIN", "CLEAR", `RULES up g1/{k} g2/{k} -32 *5/9`, "COMMIT"])
+    == ["OK", "OK", "ERR syntax", "ERR spoiled"]
+  expect outcomes("a", ["RULES all", "RULE x p q"]) == ["ERR syntax", "OK"]
+  expect rule_ids("b") == ["up", "down", "x"]
+
+  all_ok("a", ["BEGIN", "UNRULE x"])
+  expect rule_ids("a") == ["up", "down", "x"]
+  expect outcomes("a", ["TRY", "COMMIT"]) == ["ERR syntax", "OK"]
+  expect rule_ids("a") == ["up", "down"]
+}
+
 // ## Taking a change back
 
 test "a technician takes back edits and drafts" {
