@@ -890,6 +890,39 @@ fn type_rules_for_rule() {
   expect rule_ids("a") == ["up", "down"]
 }
 
+// The line with each letter of its command left out, replaced or added, and with a word too few or
+// too many.
+fn slips_of(line: Str) -> List<Text> {
+  words = line.words().list()
+  var slips: List<Text> = [words[..words.size - 1].join(" "), "{line} now"]
+  for at in 0..=words[0].size {
+    for letter in [""] + "ABCDEFGHIJKLMNOPQRSTUVWXYZ".bytes.map(byte => "{Char(byte)}") {
+      slips.push("{line[..at]}{letter}{line[at..]}")
+      if at < line.size { slips.push("{line[..at]}{letter}{line[at + 1..]}") }
+    }
+  }
+
+  slips.filter(slip => slip != line and not slip.is_empty())
+}
+
+test "whatever slip a file has, it changes no rule if any of its lines is refused" {
+  set_time_limit(120s)
+  before: List<Text> = ["RULE a x y", "RULE b p q", "TABLE t k=1"]
+  file: List<Text> = [
+    "BEGIN", "UNRULE a", "UNTABLE t k", "CLEAR", "RULE c r s *2", "TABLE u k=2", "COMMIT",
+  ]
+  at = each(1..file.size - 1)
+  with_server(() => {
+    all_ok("technician", before)
+    for number, slip in slips_of(file[at]) {
+      replies = send_all("file-{number}", file[..at] + [slip] + file[at + 1..])
+      if replies.all(reply => reply == "OK") { all_ok("file-{number}", ["UNDO"]) }
+      expect (slip, listings("technician")) == (slip, before)
+      close("file-{number}")
+    }
+  })
+}
+
 // ## Taking a change back
 
 test "a technician takes back edits and drafts" {
