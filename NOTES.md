@@ -35,6 +35,8 @@ None.
 12. No draft can make live any rules that conflict, whatever others did since its `BEGIN`.
 13. An `UNDO` happens whole or not at all, even across a crash. Each reading, and each `SUB`'s last
     readings, follows all of it or none of it.
+14. A file that begins with `BEGIN` and ends with its only `COMMIT` changes no rule if any edit is
+    malformed, which includes `RULES` or `TABLES` with anything after it.
 
 ## Other rules
 - Two published names may feed one name, each with its own conversion. That isn't a conflict.

@@ -119,7 +119,8 @@ draft open, `CLEAR`, `TRY`, `COMMIT` and `CANCEL` get `ERR missing`.
   without its table is `missing`, too many rules or entries is `full`, and then come `conflict` and
   `too_complex`.
 - **A refused edit or a second `BEGIN` spoils the draft.** Until it ends, well-formed edits, `TRY` and
-  `COMMIT` get `ERR spoiled`. So a file with a typo in an edit changes nothing.
+  `COMMIT` get `ERR spoiled`. `RULES` or `TABLES` with anything after it counts as a malformed edit.
+  So a file with a typo in an edit changes nothing.
 
 ### Taking a change back
 `UNDO` puts the rules and tables back as they were just before this connection's last change, with

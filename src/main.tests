@@ -610,7 +610,16 @@ fn outcomes(connection: Str, requests: [Text]) -> List<Text> {
 test "a refused edit or a second BEGIN spoils a draft until it ends" {
   with_server(() => {
     set_up(["RULE r a b"])
-    mistake: Text = each("RULE e a", " UNRULE", "TABLE t k", "UNTABLE t/u", "CLEAR all", "BEGIN")
+    mistake: Text = each(
+      "RULE e a",
+      " UNRULE",
+      "TABLE t k",
+      "UNTABLE t/u",
+      "CLEAR all",
+      "RULES all",
+      "TABLES all",
+      "BEGIN",
+    )
     first: Text = if mistake == "BEGIN" { "ERR in_use" } else { "ERR syntax" }
     expect outcomes("a", ["BEGIN", "UNRULE r", mistake]) == ["OK", "OK", first]
     expect outcomes("a", ["RULE s p q", "CLEAR", mistake, "TABLE t k=v", "TRY a", "PING"])
@@ -628,7 +637,7 @@ test "no other refusal spoils or ends a draft" {
   with_server(() => {
     all_ok("a", ["BEGIN", "RULE r a b", "SUB s x"])
     mistakes: List<Text> = [
-      "PUB x", "FORGET x", "SUB s y", "UNSUB t", "RULES all", "TABLES all", "TRACE", "BEGIN again",
+      "PUB x", "FORGET x", "SUB s y", "UNSUB t", "TRACE", "BEGIN again",
       "TRY", "TRY a b", "COMMIT now", "CANCEL it",
     ]
     expect outcomes("a", mistakes).count(line => line.starts_with("ERR ")) == mistakes.size

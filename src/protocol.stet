@@ -83,9 +83,14 @@ pub fn parse(line: Str) -> Request {
   }
 }
 
-// Whether the line is meant as an edit, even if it's malformed.
+// Whether the line is meant as an edit, even if it's malformed. A listing takes no arguments, so
+// one that has some is taken for an edit with a letter too many.
 pub fn is_edit(line: Str) -> Bool {
-  line.words().first() is some("RULE" | "UNRULE" | "TABLE" | "UNTABLE" | "CLEAR")
+  match line.words().first() {
+    some("RULE" | "UNRULE" | "TABLE" | "UNTABLE" | "CLEAR") => true
+    some("RULES" | "TABLES") => line.words().get(1) is not none
+    else => false
+  }
 }
 
 fn parse_subscription(id: Str, wanted: Str, places: Places) -> Subscription {
