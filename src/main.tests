@@ -869,6 +869,7 @@ test "a technician's slips change no rule" {
   with_server(() => {
     type_tables_for_table()
     type_rules_for_rule()
+    mistype_begin()
   })
 }
 
@@ -897,6 +898,18 @@ fn type_rules_for_rule() {
   expect rule_ids("a") == ["up", "down", "x"]
   expect outcomes("a", ["TRY", "COMMIT"]) == ["ERR syntax", "OK"]
   expect rule_ids("a") == ["up", "down"]
+}
+
+fn mistype_begin() {
+  wrong_rule: Text = `RULE up g1/{k} g2/{names:k} -32 *5/0`
+  expect outcomes("a", ["BEGIN now", "UNRULE up", wrong_rule, "COMMIT"])
+    == ["ERR syntax", "ERR spoiled", "ERR syntax", "ERR spoiled"]
+  expect outcomes("a", ["BEGIN", "UNRULE up", "BEGIN now", "COMMIT"])
+    == ["OK", "OK", "ERR syntax", "ERR spoiled"]
+  expect send("a", "BEGIN now")
+    == ["ERR syntax write BEGIN alone; you now have a spoiled draft, and CANCEL ends it"]
+  expect outcomes("a", ["UNDO", "CANCEL", "UNDO"]) == ["ERR in_use", "OK", "OK"]
+  expect rule_ids("a") == ["up", "down", "x"]
 }
 
 // The line with each letter of its command left out, replaced or added, and with a word too few or
