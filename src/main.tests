@@ -933,7 +933,7 @@ test "whatever slip a file has, it changes no rule if any of its lines is refuse
   file: List<Text> = [
     "BEGIN", "UNRULE a", "UNTABLE t k", "CLEAR", "RULE c r s *2", "TABLE u k=2", "COMMIT",
   ]
-  at = each(1..file.size - 1)
+  at = each(0..file.size - 1)
   with_server(() => {
     all_ok("technician", before)
     for number, slip in slips_of(file[at]) {
@@ -941,6 +941,24 @@ test "whatever slip a file has, it changes no rule if any of its lines is refuse
       if replies.all(reply => reply == "OK") { all_ok("file-{number}", ["UNDO"]) }
       expect (slip, listings("technician")) == (slip, before)
       close("file-{number}")
+    }
+  })
+}
+
+test "a malformed request leaves a draft as it was, unless it's a BEGIN or may be an edit" {
+  edits: List<Text> = ["RULE", "UNRULE", "TABLE", "UNTABLE", "CLEAR", "RULES", "TABLES"]
+  others: List<Text> = [
+    "PUB", "FORGET", "SUB", "UNSUB", "PING", "TRACE", "TRY", "COMMIT", "CANCEL", "UNDO",
+  ]
+
+  // Each way to start, and what a COMMIT gets from there.
+  (opening, usual) = each(("PING", "ERR missing"), ("BEGIN", "OK"), ("BEGIN\nRULE", "ERR spoiled"))
+  with_server(() => {
+    for command in ["BEGIN"] + edits + others {
+      _ = send("a", opening)
+      spoils = command == "BEGIN" or (edits.has(command) and opening != "PING")
+      expect (command, outcomes("a", ["{command} = = =", "COMMIT"]))
+        == (command, ["ERR syntax", if spoils { "ERR spoiled" } else { usual }])
     }
   })
 }
