@@ -35,8 +35,8 @@ None.
 12. No draft can make live any rules that conflict, whatever others did since its `BEGIN`.
 13. An `UNDO` happens whole or not at all, even across a crash. Each reading, and each `SUB`'s last
     readings, follows all of it or none of it.
-14. A file that begins with `BEGIN` and ends with its only `COMMIT` changes no rule if any edit is
-    malformed, which includes `RULES` or `TABLES` with anything after it.
+14. A file that begins with `BEGIN` and ends with its only `COMMIT` changes no rule if its `BEGIN` or
+    any edit is malformed, which includes `RULES` or `TABLES` with anything after it.
 
 ## Other rules
 - Two published names may feed one name, each with its own conversion. That isn't a conflict.
@@ -67,7 +67,7 @@ None.
 - A rule, a table or an entry keeps its place in a listing when it's replaced. One that's removed and
   added again comes last, in a draft too.
 - A malformed request is `ERR syntax` whether or not there's a draft, or it's spoiled. A malformed
-  `BEGIN`, `TRY`, `COMMIT`, `CANCEL` or `UNDO` doesn't open, spoil or end one.
+  `TRY`, `COMMIT`, `CANCEL` or `UNDO` doesn't spoil or end one.
 - An accepted edit, or a committed draft with any edit in it, is the change that `UNDO` takes back,
   even if it left the rules as they were. A refused `UNDO` doesn't use up that step.
 - `UNDO` is refused while another's later change stands, whatever that change touched, and even if it

@@ -121,6 +121,8 @@ draft open, `CLEAR`, `TRY`, `COMMIT` and `CANCEL` get `ERR missing`.
 - **A refused edit or a second `BEGIN` spoils the draft.** Until it ends, well-formed edits, `TRY` and
   `COMMIT` get `ERR spoiled`. `RULES` or `TABLES` with anything after it counts as a malformed edit.
   So a file with a typo in an edit changes nothing.
+- **`BEGIN` with anything after it leaves a spoiled draft,** whether or not one was open. So the rest of
+  that file changes nothing either. `CANCEL` ends it.
 
 ### Taking a change back
 `UNDO` puts the rules and tables back as they were just before this connection's last change, with

@@ -68,16 +68,13 @@ fn parse_again(line: Str) -> Edit {
 pub type Drafting = closed | open(Draft) | spoiled
 
 pub fn Drafting.begin(edit self) {
-  if self is not :closed {
-    @spoil()
-    fail has_draft()
-  }
-
+  if self is not :closed { fail has_draft() }
   self = :open(Draft())
 }
 
-pub fn Drafting.spoil(edit self) {
-  if self is :open(_) { self = :spoiled }
+// The lines after a BEGIN are meant for a draft, so a refused one spoils even where none was open.
+pub fn Drafting.note_refused(edit self, line: Str) {
+  if protocol.is_begin(line) or (self is :open(_) and protocol.is_edit(line)) { self = :spoiled }
 }
 
 pub fn Drafting.cancel(edit self) {

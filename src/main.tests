@@ -637,7 +637,7 @@ test "no other refusal spoils or ends a draft" {
   with_server(() => {
     all_ok("a", ["BEGIN", "RULE r a b", "SUB s x"])
     mistakes: List<Text> = [
-      "PUB x", "FORGET x", "SUB s y", "UNSUB t", "TRACE", "BEGIN again",
+      "PUB x", "FORGET x", "SUB s y", "UNSUB t", "TRACE",
       "TRY", "TRY a b", "COMMIT now", "CANCEL it",
     ]
     expect outcomes("a", mistakes).count(line => line.starts_with("ERR ")) == mistakes.size

@@ -38,7 +38,6 @@ table usage(command: Str) -> Str? {
   "UNTABLE" => "UNTABLE table [key ...]"
   "TABLES"  => "TABLES"
   "TRACE"   => "TRACE name [value]"
-  "BEGIN"   => "BEGIN"
   "CLEAR"   => "CLEAR"
   "TRY"     => "TRY name [value]"
   "COMMIT"  => "COMMIT"
@@ -72,6 +71,8 @@ pub fn parse(line: Str) -> Request {
     ["TRACE", name] => :trace(parse_name(name), none)
     ["TRACE", name, value] => :trace(parse_name(name), fraction.parse(value))
     ["BEGIN"] => :begin
+    ["BEGIN", ..] =>
+      fail refusal(:syntax, "write BEGIN alone; you now have a spoiled draft, and CANCEL ends it")
     ["CLEAR"] => :edit_rulebook(:clear)
     ["TRY", name] => :try_draft(parse_name(name), none)
     ["TRY", name, value] => :try_draft(parse_name(name), fraction.parse(value))
@@ -82,6 +83,9 @@ pub fn parse(line: Str) -> Request {
     else => fail refusal(:unknown, "that isn't a command")
   }
 }
+
+// Whether the line is meant to open a draft, even if it's malformed.
+pub fn is_begin(line: Str) -> Bool { line.words().first() is some("BEGIN") }
 
 // Whether the line is meant as an edit, even if it's malformed. A listing takes no arguments, so
 // one that has some is taken for an edit with a letter too many.

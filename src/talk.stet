@@ -134,7 +134,7 @@ fn answer(
       listener.EndReason(reason) => fail reason
       hub.ReplyWasShed(_) => return :carry_on  // It gets no OK, and BYE slow comes next.
       Refusal(refused) => {
-        if protocol.is_edit(line) { drafting.spoil() }
+        drafting.note_refused(line)
         send(edit connection, client, refused.line())
 
         // The client may be speaking another protocol, so its later lines mustn't be run.
