@@ -57,7 +57,9 @@ def listings(client):
 
 
 def bad_saves(whole):
-    return [None, "", whole[:whole.index("3.15")]]
+    """No file, a save that's cut at any byte, and such a save after a whole one or before a BYE."""
+    cuts = [whole[:size] for size in range(whole.rindex("OK") + len("OK"))]
+    return [None] + cuts + [whole + cut for cut in cuts[1:]] + [f"{cut}BYE slow\n" for cut in cuts]
 
 
 def only_a_whole_save(folder):
