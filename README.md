@@ -169,11 +169,16 @@ Save the two listings while nobody is editing. The count should be 2, or the fil
     printf 'RULES\nTABLES\n' | nc -N 127.0.0.1 7400 > saved.txt
     grep -c '^OK$' saved.txt
 
-To restore them in place of whatever is there, send their lines in a draft.
+To restore them in place of whatever is there, send their lines in a draft. The broker can't tell
+that a file is missing, empty or cut short, so these commands check that first.
 
-    (echo BEGIN; echo CLEAR; grep -v '^OK$' saved.txt; echo COMMIT) | nc -N 127.0.0.1 7400 | uniq -c
+    if [ "$(grep -c '^OK$' saved.txt)" = 2 ] && [ "$(tail -n 1 saved.txt)" = OK ]; then
+      (echo BEGIN; echo CLEAR; grep -v '^OK$' saved.txt; echo COMMIT) | nc -N 127.0.0.1 7400 | uniq -c
+    else
+      echo "saved.txt isn't whole, so nothing was changed"
+    fi
 
-That should print only `OK`, with a count that's one more than the number of lines in saved.txt.
+A restore should print only `OK`, with a count that's one more than the number of lines in saved.txt.
 
 ## Limits
 A name has up to 16 parts of 64 characters, a number 40 characters, and a rule 8 steps. There can be
