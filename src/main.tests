@@ -1255,6 +1255,63 @@ test "as several technicians edit, undo and leave, UNDO does what the model says
   })
 }
 
+// ## Requests that wait
+
+// Returns the lines that arrive within a moment.
+fn glance(connection: Str, text: Str) -> List<Text> {
+  write_bytes(connection, text, 100ms).bytes().utf8_lossy().lines().map(line => Text(line))
+}
+
+// The tool's request is waiting, and is let go by `release`.
+fn expect_readings_meanwhile(release: fn()) {
+  for n in 0..3 {
+    expect glance("kiln", "PUB live {n}\n") == ["OK"]
+    expect glance("tool", "") == ["MSG s live {n}"]
+  }
+
+  release()
+  expect receive("tool").last() == "OK"
+  expect send("kiln", "PUB live 3") == ["OK"] and receive("tool") == ["MSG s live 3"]
+}
+
+test "a tool's readings keep coming while any request of its own waits for memory" {
+  draft: List<Text> = ["BEGIN", "RULE r a b"]
+  (earlier, request): (List<Text>, Text) = each(
+    ([], "SUB t other/#"),
+    ([], "SUB t other"),
+    ([], "RULE r a b"),
+    (draft, "RULE q c d"),
+    (draft, "TRY a"),
+    (draft, "COMMIT"),
+  )
+  with_server(() => {
+    padding = "/{"x".repeat(64)}".repeat(15)
+    for n in 0..300 { all_ok("kiln", ["PUB {n}{padding} 1"]) }
+    all_ok("tool", ["SUB s live 0"] + earlier)
+
+    // The request waits 2 s to see whether this reply is being read.
+    _ = write_bytes("frozen", "SUB s +{padding}\n", 0s)
+    runtime.simulate_memory_shortage(true)
+    expect glance("tool", "{request}\n").is_empty()
+    runtime.simulate_memory_shortage(false)
+    expect_readings_meanwhile(() => wait(2s))
+  })
+}
+
+test "a tool's readings keep coming while any request of its own waits for the disk" {
+  (earlier, request): (List<Text>, Text) =
+    each(([], "RULE r a b"), (["BEGIN", "RULE r a b"], "COMMIT"), (["RULE r a b"], "UNDO"))
+  with_server(() => {
+    all_ok("tool", ["SUB s live 0"] + earlier)
+    set_disk_fault(:slow(20s))
+    expect glance("tool", "{request}\n").is_empty()
+    expect_readings_meanwhile(() => {
+      set_disk_fault(:ok)
+      wait(30s)
+    })
+  })
+}
+
 // ## The whole broker against the model
 
 // What the model says that a subscription to `filter` gets of one reading. The filter is `#`, or
