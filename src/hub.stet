@@ -275,6 +275,24 @@ pub fn mail_signal(client: ClientId) -> tasks.Notify { mail_added.derive(Int(cli
 
 pub fn Hub.mail_size(self, client: ClientId) -> Size { @outboxes.at(client).size }
 
+pub fn Hub.mail_due(self, client: ClientId) -> Size { @outboxes.at(client).due() }
+
+// Holds back the client's later mail, which has to come after a reply.
+pub fn Hub.hold_mail(edit self, client: ClientId) {
+  claim identical(self, Hub { ..old self, outboxes: @outboxes })
+  claim @leaves_others_mail(client, old self)
+
+  @outboxes.at_to_edit(client).hold()
+}
+
+pub fn Hub.release_mail(edit self, edit tx: Tx, client: ClientId) {
+  claim identical(self, Hub { ..old self, outboxes: @outboxes })
+  claim @leaves_others_mail(client, old self)
+
+  @outboxes.at_to_edit(client).release()
+  tx.wake_all(mail_signal(client))
+}
+
 // Whether a client lost a reading, and has nothing left to be sent. Its connection has to end.
 pub fn Hub.is_cut_off(self, client: ClientId) -> Bool {
   @outboxes.at(client).has_overflowed and @mail_size(client) == 0

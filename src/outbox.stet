@@ -95,6 +95,7 @@ pub type Outbox {
   parcels: Queue<Parcel> = Queue(),  // older than all that's in `waiting`
   waiting: Queue<Mail> = Queue(),
   pub readonly size: Size = 0,
+  before_hold: Size? = none,  // While newer mail is held back, how much of `size` isn't.
   pub readonly has_overflowed: Bool = false,
   pub readonly history: ProofOnly<List<Mail>> = proof_only([]),  // all that was ever queued
 }
@@ -275,8 +276,17 @@ pub fn Outbox.take_mail(edit self, wanted: Size) -> List<Mail> {
   }
 
   @size -= size
+  if edit @before_hold is some(before) { before -= size }
   taken
 }
+
+// How many bytes of the oldest mail may be sent now.
+pub fn Outbox.due(self) -> Size { @before_hold else @size }
+
+// Mail that's queued from now until the release isn't due.
+pub fn Outbox.hold(edit self) { @before_hold = @due() }
+
+pub fn Outbox.release(edit self) { @before_hold = none }
 
 // One that has overflowed is further behind than its size says.
 pub fn Outbox.is_behind(self) -> Bool { @size > small_backlog or (@has_overflowed and @size > 0) }
@@ -287,6 +297,7 @@ pub fn Outbox.cut_off(edit self) {
   @parcels = Queue()
   @waiting = Queue()
   @size = 0
+  @before_hold = none
 }
 
 // ## Lemmas

@@ -49,7 +49,7 @@ pub fn handle_connection(edit connection: listener.Connection) {
   var drafting = Drafting.closed
   loop {
     client = membership.client
-    send_mail(edit connection, client, mail_size(client))
+    send_mail(edit connection, client)
     if shared_state.read(Shared, hub => hub.is_cut_off(client)) {
       return send(edit connection, client, "BYE slow\n")
     }
@@ -81,17 +81,20 @@ fn flush(edit connection: listener.Connection, client: ClientId) {
   Writes.end(client)
 }
 
-fn mail_size(client: ClientId) -> Size { shared_state.read(Shared, hub => hub.mail_size(client)) }
+fn mail_due(client: ClientId) -> Size { shared_state.read(Shared, hub => hub.mail_due(client)) }
 
-// Sends that many bytes of the oldest mail. It takes a little at a time, so that a stalled client's
-// backlog stays in the hub, where it can be shed.
-fn send_mail(
-  edit connection: listener.Connection,
-  client: ClientId,
-  size: Size,
-  except: Word? = none,
-) {
-  var left = size, lines = ""
+fn hold_mail(client: ClientId) {
+  shared_state.change(Shared, (hub, _) => hub.hold_mail(client))
+}
+
+fn release_mail(client: ClientId) {
+  shared_state.change(Shared, (hub, tx) => hub.release_mail(edit tx, client))
+}
+
+// Sends the mail that's due now. It takes a little at a time, so that a stalled client's backlog
+// stays in the hub, where it can be shed.
+fn send_mail(edit connection: listener.Connection, client: ClientId, except: Word? = none) {
+  var left = mail_due(client), lines = ""
   while left > 0 {
     lot = shared_state.change(Shared, (hub, _) => hub.take_mail(client, min(left, lot_size)))
     if lot.is_empty() { break }  // The rest has been shed.
@@ -117,6 +120,50 @@ fn add_line(edit connection: listener.Connection, client: ClientId, edit lines: 
 
 fn let_others_run() {
   if not tasks.yield_now() { fail listener.EndReason.aborted }
+}
+
+type Progress { has_ended: Bool = false }
+
+fn Progress.end(edit self) { @has_ended = true }
+fn Progress.is_over(self) -> Bool { @has_ended }
+
+shared port Work = Progress { end, is_over }
+
+// Runs the part of a request that may wait, and keeps sending the client its mail, so that it
+// doesn't fall behind for having asked. The work has a task of its own, and so never waits for the
+// client. Neither cuts the other short, since that could break off a line or a save.
+fn while_sending_mail<E: Owned>(
+  edit connection: listener.Connection,
+  client: ClientId,
+  except: Word? = none,
+  work: concurrent fn() fails E,
+) {
+  flush(edit connection, client)
+  signal = hub.mail_signal(client)
+  with Work = Progress {} {
+    (ending, failure) = tasks.all(
+      () => failure_of(() => {
+        while signal.wait_until(() => Work.is_over() or mail_due(client) > 0)
+            and not Work.is_over() {
+          send_mail(edit connection, client, except)
+          flush(edit connection, client)
+        }
+      }),
+      () => {
+        failure = failure_of(work)
+        Work.end()
+        signal.wake_all()
+        failure
+      },
+    )
+    if ending is some(reason) { fail reason }
+    if take failure is some(e) { fail e }
+  }
+}
+
+fn failure_of<E: Owned>(work: fn() fails E) -> E? {
+  work() catch e { return e }
+  none
 }
 
 type Next = carry_on | hang_up
@@ -203,29 +250,30 @@ fn publish(reading: Reading) {
 // Readings that are published during the replay wait in the outbox, and so come after it.
 fn subscribe(edit connection: listener.Connection, client: ClientId, subscription: Subscription) {
   shared_state.read(Shared, hub => hub.check_can_add(client, subscription.id))
-  flush(edit connection, client)
 
   // Mail from before the attempt that succeeds may name the subscription, but isn't for it.
-  var earlier_mail: Size = 0
-  room.in_turn(client, is_small: subscription.filter.is_one_name(), () => {
-    earlier_mail = mail_size(client)
-    try_subscribe(client, subscription)
+  except = subscription.id
+  while_sending_mail(edit connection, client, except, () => {
+    is_small = subscription.filter.is_one_name()
+    room.in_turn(client, is_small, () => try_subscribe(client, subscription))
   }) catch Refusal(refused) {
-    send_mail(edit connection, client, mail_size(client), except: subscription.id)
+    send_mail(edit connection, client, except)
     fail refused
   }
 
-  send_mail(edit connection, client, earlier_mail, except: subscription.id)
+  send_mail(edit connection, client, except)
 
   // A subscriber may only listen. TCP keepalive drops a dead one.
   connection.idle_timeout = forever
   send_reply(edit connection, client)
 }
 
-// Adds the subscription and begins its reply, or if there's no room, does neither.
+// Adds the subscription, begins its reply and holds back later mail, or if there's no room, does
+// none of those.
 fn try_subscribe(client: ClientId, subscription: Subscription) {
   claim listener.Connection.send never called, listener.Connection.flush never called
 
+  hold_mail(client)
   reply = tasks.isolated(() => {
     book = state.current_rulebook()
     memory = room.memory_now()
@@ -242,6 +290,7 @@ fn try_subscribe(client: ClientId, subscription: Subscription) {
   }) catch e {
     // It may not have got as far as adding it.
     shared_state.change(Shared, (hub, _) => hub.unsubscribe(client, subscription.id)) catch _ {}
+    release_mail(client)
     match e {
       Refusal(_) | tasks.StopReport { reason: :memory, .. } => fail short_of_memory()
       tasks.StopReport(report) => fail listener.EndReason.stopped(report.reason)
@@ -256,13 +305,12 @@ fn unsubscribe(edit connection: listener.Connection, client: ClientId, id: Word)
   shared_state.change(Shared, (hub, _) => hub.unsubscribe(client, id))
 
   // What's waiting goes out first, so that nothing comes for this subscription after the OK.
-  send_mail(edit connection, client, mail_size(client))
+  send_mail(edit connection, client)
 }
 
 fn edit_rulebook(edit connection: listener.Connection, client: ClientId, change: Edit) {
   if change is :clear { fail no_draft() }
-  flush(edit connection, client)
-  with_retry(client, () => {
+  with_retry(edit connection, client, () => {
     check_can_grow(change.can_add())
     keep_for_undo(client, state.edit_rulebook(change))
   })
@@ -270,16 +318,14 @@ fn edit_rulebook(edit connection: listener.Connection, client: ClientId, change:
 
 fn make_room_to_note(edit connection: listener.Connection, client: ClientId, size: Size) {
   if room.can_grow_draft(size) { return }
-  flush(edit connection, client)
-  room.in_turn(client, () => {
+  while_sending_mail(edit connection, client, () => room.in_turn(client, () => {
     if not room.can_grow_draft(size) { fail short_of_memory() }
-  })
+  }))
 }
 
 fn commit(edit connection: listener.Connection, client: ClientId, draft: Draft) {
   if draft.is_empty() { return }
-  flush(edit connection, client)
-  with_retry(client, () => room.in_draft_turn(() => {
+  with_retry(edit connection, client, () => room.in_draft_turn(() => {
     check_can_grow(draft.can_add)
     keep_for_undo(client, state.commit(draft, room.for_rulebook()))
   }))
@@ -293,8 +339,7 @@ fn keep_for_undo(client: ClientId, change: state.Change) {
 fn take_back(edit connection: listener.Connection, client: ClientId) {
   change =
     LastChanges.last_of(client) else fail refusal(:missing, "you have no change to take back")
-  flush(edit connection, client)
-  with_retry(client, () => state.take_back(change))
+  with_retry(edit connection, client, () => state.take_back(change))
   LastChanges.remove(client)
 }
 
@@ -306,8 +351,7 @@ fn try_draft(
   value: Fraction?,
 ) {
   if draft.is_empty() { return send_trace(edit connection, client, name, value) }
-  flush(edit connection, client)
-  with_retry(client, () => room.in_draft_turn(() => {
+  with_retry(edit connection, client, () => room.in_draft_turn(() => {
     check_can_grow(draft.can_add)
     begin_reply(client, state.preview(draft, room.for_rulebook(), name, value))
   }))
@@ -316,13 +360,17 @@ fn try_draft(
 }
 
 // Runs `attempt`, and if that's refused for lack of memory, makes room and tries again.
-fn with_retry<E>(client: ClientId, attempt: fn() fails Refusal | E) {
-  attempt() catch Refusal(refused) {
+fn with_retry<E: Owned>(
+  edit connection: listener.Connection,
+  client: ClientId,
+  attempt: concurrent fn() fails Refusal | E,
+) {
+  while_sending_mail(edit connection, client, () => attempt() catch Refusal(refused) {
     if refused != short_of_memory() { fail refused }
 
     // Now it's worth holding up the replays, one of which may have been using the room.
     room.in_turn(client, attempt)
-  }
+  })
 }
 
 fn check_can_grow(can_add: Bool) {
@@ -363,6 +411,7 @@ fn send_reply(edit connection: listener.Connection, client: ClientId) {
   }
 
   shared_state.change(Shared, (hub, _) => hub.end_reply(client))
+  release_mail(client)
   send(edit connection, client, lines)
 }
 
