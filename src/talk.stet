@@ -2,6 +2,7 @@
 // it sends the readings that the client has subscribed to.
 import error
 import net
+import serving
 import shared_state
 import tasks
 import server/listener
@@ -132,7 +133,7 @@ shared port Work = Progress { end, is_over }
 // Runs the part of a request that may wait, and keeps sending the client its mail, so that it
 // doesn't fall behind for having asked. The work has a task of its own, and so never waits for the
 // client. Neither cuts the other short, since that could break off a line or a save.
-fn while_sending_mail<E: Owned>(
+fn while_sending_mail<E: Copy + Owned>(
   edit connection: listener.Connection,
   client: ClientId,
   except: Word? = none,
@@ -141,7 +142,7 @@ fn while_sending_mail<E: Owned>(
   flush(edit connection, client)
   signal = hub.mail_signal(client)
   with Work = Progress {} {
-    (ending, failure) = tasks.all(
+    (ending, outcome) = tasks.all(
       () => failure_of(() => {
         while signal.wait_until(() => Work.is_over() or mail_due(client) > 0)
             and not Work.is_over() {
@@ -150,14 +151,17 @@ fn while_sending_mail<E: Owned>(
         }
       }),
       () => {
-        failure = failure_of(work)
+        // As upkeep, the work's memory isn't counted as the connection's. Otherwise work that takes
+        // too much could get the connection stopped in its place, for writing one more line.
+        outcome = serving.as_upkeep(() => failure_of(work))
         Work.end()
         signal.wake_all()
-        failure
+        outcome
       },
     )
     if ending is some(reason) { fail reason }
-    if take failure is some(e) { fail e }
+    failure = outcome else fail listener.EndReason.aborted
+    if failure is some(e) { fail e }
   }
 }
 
@@ -360,7 +364,7 @@ fn try_draft(
 }
 
 // Runs `attempt`, and if that's refused for lack of memory, makes room and tries again.
-fn with_retry<E: Owned>(
+fn with_retry<E: Copy + Owned>(
   edit connection: listener.Connection,
   client: ClientId,
   attempt: concurrent fn() fails Refusal | E,

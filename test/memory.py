@@ -87,6 +87,27 @@ def an_edit_without_memory(folder):
         assert client.ask("RULES") == [turn, "OK"]
 
 
+def a_subscriber_without_memory(folder):
+    """Its requests run out of memory while it's being sent readings."""
+    parts = ["{p%d}" % n for n in range(16)]
+    turn = f"RULE turn {'/'.join(parts)} {'/'.join(parts[1:] + parts[:1])}"
+    swap = f"RULE swap {'/'.join(parts)} {'/'.join(parts[1::-1] + parts[2:])}"
+    with broker(folder, STET_MEMORY="64M") as kiln, timed("a subscriber's checks run out of memory"):
+        kiln.do([turn])
+        tool, published = Client(), 0
+        tool.do(["SUB s live 0"])
+        with ThreadPoolExecutor(1) as pool:
+            job = pool.submit(lambda: sum(map(tool.ask, [swap, "BEGIN", swap, "TRY a", "COMMIT"]), []))
+            while not job.done():
+                kiln.do([f"PUB live {published}"])
+                published += 1
+        lines = job.result() + tool.ask("UNSUB s")
+        replies = [line for line in lines if not line.startswith("MSG ")]
+        assert replies == [NO_MEMORY, "OK", "OK", NO_MEMORY, NO_MEMORY, "OK"]
+        messages = [line for line in lines if line.startswith("MSG ")]
+        assert messages == [f"MSG s live {n}" for n in range(published)]
+
+
 def edits_as_memory_fills(folder):
     # Each edit, and a line that the listings gain or lose by it.
     edits = [
@@ -172,5 +193,5 @@ def nearly_full(memory):
 run([
     the_longest_backlog, a_stalled_subscriber, short_memory, many_subscriptions,
     room_for_a_new_client, an_edit_without_memory, edits_as_memory_fills, beside_unread_replies,
-    nearly_full("32M"), nearly_full("40M"),
+    nearly_full("32M"), nearly_full("40M"), a_subscriber_without_memory,
 ])
