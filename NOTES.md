@@ -1,7 +1,11 @@
 # Notes
 
 ## Open questions
-None.
+- **Who gives way when a `PUB` needs the memory that a tool's held-back readings are in?** That's a new
+  name when memory is full, or a burst that takes the very last of it during a long reply. Rule 9 keeps
+  a reading tool connected, and rule 7 says that one which has stopped holds nobody up. But any reader's
+  socket is full now and then, so the two can't be told apart at once. Here that `PUB` waits up to a
+  quarter of a second for the tool to read, and then the tool is cut off. It could be cut off at once.
 
 ## Rules that must always hold
 1. My subscription gets a reading once under each matching name that the rules lead to, however
@@ -37,6 +41,7 @@ None.
     readings, follows all of it or none of it.
 14. A file that begins with `BEGIN` and ends with its only `COMMIT` changes no rule if its `BEGIN` or
     any edit is malformed, which includes `RULES` or `TABLES` with anything after it.
+15. A tool that reads all that it's sent is never cut off because its `SUB` had to wait.
 
 ## Other rules
 - Two published names may feed one name, each with its own conversion. That isn't a conflict.
@@ -51,6 +56,11 @@ None.
 - When memory is short, the clients that are behind pay one by one until there's enough, starting with
   the one that has gone longest without reading. A `SUB` or an edit first gives those that are reading
   up to 3 s to catch up, except for room to keep a buried change's `UNDO`.
+- Readings keep coming while my request waits, for its turn, for memory or for the disk. They're only
+  held back while my `SUB` is being prepared, and while a reply is being sent.
+- I don't pay for readings that were held back, until I've kept the broker's writes waiting for 2 s in
+  all since then. If memory is short meanwhile, a `SUB` that's being prepared may be refused, and `PUB`s
+  pause while the broker works on getting those readings out.
 - `SUB`s are prepared one at a time, in the order that they came. Those for a single name have a line
   of their own.
 - `TRY`s and `COMMIT`s are checked one at a time. A `COMMIT` also takes its turn with single edits.

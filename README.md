@@ -216,7 +216,10 @@ the clients that are behind have paid, all but the newest of those are dropped b
 refused, and their `UNDO`s get `ERR full` where they would have worked.
 
 `SUB`s take turns at being prepared, about 0.2 s each for 300,000 names, and are then read side by
-side. Readings that are published once a `SUB`'s turn has begun count toward its client's backlog.
+side. A client's readings keep coming while its `SUB` or its edit waits. Those that are published while
+a `SUB` is being prepared, or a reply is being sent, follow the reply. They count toward the 16 MiB, but
+short memory doesn't get a client cut off for them if it keeps reading. It has 2 s in all to keep the
+broker waiting as it catches up, or a quarter of a second at a time if a `PUB` needs that memory.
 
 It takes 2 s to tell that a client has stopped reading a long reply. If memory is short in that time,
 a `SUB` or an edit waits to find out. A `PUB` doesn't, so a burst of new names may be refused. A client

@@ -14,10 +14,11 @@ import ./subscription { Reading, Subscription }
 const max_published_names = 100_000
 const max_subscriptions = 1_000  // for each client
 
-// How many bytes a client may fall behind before it's disconnected.
-table max_backlog(memory: Memory) -> Size {
-  :ample => 16 << 20
-  :short => small_backlog
+// How many bytes a client may fall behind before it's disconnected. One that's catching up with
+// mail that was held back may not be slow at all, so room.stet decides whether it pays.
+table max_backlog(memory: Memory, is_catching_up: Bool) -> Size {
+  :short | false => small_backlog
+  _      | _     => 16 << 20
 }
 
 // Whether the process has room for more data.
@@ -209,7 +210,8 @@ pub fn Hub.publish(
 
     // To edit an outbox copies it, so the others are left alone.
     if is_any_wanted(readings, own.value) {
-      @outboxes.at_to_edit(client).deliver(own, published, readings, book, max_backlog(memory))
+      limit = max_backlog(memory, @outboxes.at(client).is_catching_up)
+      @outboxes.at_to_edit(client).deliver(own, published, readings, book, limit)
       tx.wake_all(mail_signal(client))
       if @outboxes.at(client).needs_packing() { to_pack.push(client) }
     }
@@ -251,6 +253,8 @@ fn Hub.retain(edit self, reading: Reading, memory: Memory) {
   @readings_so_far += 1
   @retained.put(reading.name, Frozen.of(Retained { reading, number: @readings_so_far }))
 }
+
+pub fn Hub.keeps(self, name: Name) -> Bool { @retained.has(name) }
 
 pub fn Hub.forget(edit self, name: Name) {
   claim identical(self, Hub { ..old self, retained: @retained })
@@ -350,6 +354,12 @@ pub fn Hub.has_replays(self) -> Bool {
 // The clients that are behind, or have a reply under way.
 pub fn Hub.laggards(self) -> List<ClientId> {
   @outboxes.keys_where((client, outbox) => outbox.is_behind() or @replies.has(client))
+}
+
+// Whether the client is behind with mail that was held back, and has lost none of it.
+pub fn Hub.is_held_behind(self, client: ClientId) -> Bool {
+  outbox = @outboxes.at(client)
+  outbox.is_catching_up and outbox.is_behind() and not outbox.has_overflowed
 }
 
 // A client that's reading its reply isn't behind for that, however long the reply is.

@@ -53,6 +53,30 @@ test "a client that falls behind gets its lines up to the first that's lost, and
   expect hub.take_lines(slow, 1 << 20) == lines[2..4_096].join("") and hub.is_cut_off(slow)
 }
 
+test "mail that's held back isn't due, and isn't lost to the limit for short memory" {
+  var hub = Hub {}, tx = Tx.for_test()
+  client = hub.join()
+  _ = hub.subscribe(client, to_everything("s"), :ample)
+  lines = List.filled_by(9_000, n => "MSG s kiln {1_000 + n}\n")
+  hub.report("kiln", 1_000, :ample)
+
+  // A second hold leaves the first as it was.
+  for n in 1..5_000 {
+    hub.hold_mail(client)
+    hub.report("kiln", 1_000 + n, :short)
+  }
+
+  expect hub.take_lines(client, hub.mail_due(client)) == lines[0] and hub.mail_due(client) == 0
+  hub.release_mail(edit tx, client)
+  for n in 5_000..9_000 { hub.report("kiln", 1_000 + n, :short) }
+  expect hub.is_held_behind(client)
+  expect hub.take_lines(client, hub.mail_due(client)) == lines[1..].join("")
+
+  // Once it has caught up, the limit applies again.
+  for n in 0..4_097 { hub.report("kiln", n, :short) }
+  expect hub.mail_size(client) == 65_536 and not hub.is_held_behind(client)
+}
+
 test "only a client that's over 64 KiB behind can be made to pay, and then it's sent no more" {
   var hub = Hub {}
   client = hub.join()

@@ -50,7 +50,7 @@ fn main() {
   with saved_state.Store = database.open_in(folder) {
     with hub.Shared = hub.new(),
         undo.LastChanges = undo.Changes(),
-        room.Writes = room.WriteStarts(),
+        room.Writes = room.WriteTimes(),
         room.LargeTurns = semaphore.Semaphore(1),
         room.SmallTurns = semaphore.Semaphore(1),
         room.DraftTurns = semaphore.Semaphore(1) {

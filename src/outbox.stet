@@ -96,6 +96,7 @@ pub type Outbox {
   waiting: Queue<Mail> = Queue(),
   pub readonly size: Size = 0,
   before_hold: Size? = none,  // While newer mail is held back, how much of `size` isn't.
+  pub readonly is_catching_up: Bool = false,  // from a hold until nothing is left waiting
   pub readonly has_overflowed: Bool = false,
   pub readonly history: ProofOnly<List<Mail>> = proof_only([]),  // all that was ever queued
 }
@@ -277,6 +278,7 @@ pub fn Outbox.take_mail(edit self, wanted: Size) -> List<Mail> {
 
   @size -= size
   if edit @before_hold is some(before) { before -= size }
+  @note_if_caught_up()
   taken
 }
 
@@ -284,9 +286,19 @@ pub fn Outbox.take_mail(edit self, wanted: Size) -> List<Mail> {
 pub fn Outbox.due(self) -> Size { @before_hold else @size }
 
 // Mail that's queued from now until the release isn't due.
-pub fn Outbox.hold(edit self) { @before_hold = @due() }
+pub fn Outbox.hold(edit self) {
+  @before_hold = @due()
+  @is_catching_up = true
+}
 
-pub fn Outbox.release(edit self) { @before_hold = none }
+pub fn Outbox.release(edit self) {
+  @before_hold = none
+  @note_if_caught_up()
+}
+
+fn Outbox.note_if_caught_up(edit self) {
+  if @size == 0 and @before_hold is none { @is_catching_up = false }
+}
 
 // One that has overflowed is further behind than its size says.
 pub fn Outbox.is_behind(self) -> Bool { @size > small_backlog or (@has_overflowed and @size > 0) }
@@ -297,7 +309,7 @@ pub fn Outbox.cut_off(edit self) {
   @parcels = Queue()
   @waiting = Queue()
   @size = 0
-  @before_hold = none
+  @release()
 }
 
 // ## Lemmas

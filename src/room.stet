@@ -24,6 +24,9 @@ const room_for_names = 2 << 20
 // A client that has kept a write waiting for this long counts as not reading.
 const patience = 2s
 
+// Even the quickest reader's socket is often full for less than this.
+const moment = 250ms
+
 // How long a request waits for others to finish reading, and how often it looks.
 const max_wait = patience + 1s
 const poll_interval = 20ms
@@ -62,8 +65,13 @@ pub fn can_grow_draft(size: Size) -> Bool {
   has_room(room_for_values + room_for_edits + room_for_names)
 }
 
-// Fails a little before the runtime would start stopping tasks, since it might stop any client's.
+// Whether the next change might panic, as one that adds a row does past 75% of the limit.
+fn is_exhausted() -> Bool { serving.lasts_past(74, pages: 64) }
+
+// For a replay that's being prepared, which keeps every reading that's replaced meanwhile. It also
+// fails a little before the runtime would start stopping tasks, since that might stop any client's.
 pub fn check_working_room() {
+  if not has_room(room_for_values) { fail short_of_memory() }
   if runtime.read(:memory_limit) is some(limit)
       and runtime.read(:memory) is some(in_use)
       and in_use > serving.Split.calls.of(limit) - min(limit / 32, 2 << 20) {
@@ -104,34 +112,60 @@ pub fn in_draft_turn<E>(work: fn() fails E) {
 
 // ## Who is behind
 
-// When each write began that hasn't ended. Other tasks only see one while it's waiting.
-pub type WriteStarts { starts: Map<ClientId, MonotonicTime> = Map() }
+pub type WriteTimes {
+  // When each write began that hasn't ended. Other tasks only see one while it's waiting.
+  starts: Map<ClientId, MonotonicTime> = Map(),
+  // How long a client's writes have taken since its mail was last held back.
+  totals: Map<ClientId, Duration> = Map(),
+}
 
-pub fn WriteStarts.new() -> WriteStarts { WriteStarts {} }
+pub fn WriteTimes.new() -> WriteTimes { WriteTimes {} }
 
-pub fn WriteStarts.begin(edit self, client: ClientId, now: MonotonicTime) { @starts[client] = now }
-pub fn WriteStarts.end(edit self, client: ClientId) { @starts.swap_remove(client) }
-pub fn WriteStarts.start_of(self, client: ClientId) -> MonotonicTime? { @starts.get(client) }
+pub fn WriteTimes.begin(edit self, client: ClientId, now: MonotonicTime) { @starts[client] = now }
 
-pub shared port Writes = WriteStarts { begin, end, start_of }
+pub fn WriteTimes.end(edit self, client: ClientId, now: MonotonicTime) {
+  if @starts.swap_remove(client) is some(start) and edit @totals.get(client) is some(total) {
+    total += now - start
+  }
+}
+
+pub fn WriteTimes.restart_total(edit self, client: ClientId) { @totals[client] = 0s }
+
+pub fn WriteTimes.forget(edit self, client: ClientId) {
+  @starts.swap_remove(client)
+  @totals.swap_remove(client)
+}
+
+pub fn WriteTimes.start_of(self, client: ClientId) -> MonotonicTime? { @starts.get(client) }
+pub fn WriteTimes.total_of(self, client: ClientId) -> Duration { @totals.get(client) else 0s }
+
+pub shared port Writes = WriteTimes { begin, end, restart_total, forget, start_of, total_of }
 
 data Laggard {
   client: ClientId,
   mail_size: Size,
   blocked_for: Duration?,
   has_stalled: Bool,
+  is_spared: Bool,
   can_be_shed: Bool,
 }
 
 fn laggard(client: ClientId, now: MonotonicTime) -> Laggard {
   blocked_for = Writes.start_of(client).map(start => now - start)
   has_stalled = blocked_for is some(time) and time >= patience
-  shared_state.read(Shared, hub => Laggard {
-    client,
-    mail_size: hub.mail_size(client),
-    blocked_for,
-    has_stalled,
-    can_be_shed: hub.can_shed(client, has_stalled),
+
+  // A client doesn't pay for mail that the broker held back, unless its own reading is the trouble.
+  is_slow = Writes.total_of(client) + (blocked_for else 0s) >= patience
+  shared_state.read(Shared, hub => {
+    is_spared = hub.is_held_behind(client) and not is_slow
+    Laggard {
+      client,
+      mail_size: hub.mail_size(client),
+      blocked_for,
+      has_stalled,
+      is_spared,
+      can_be_shed: hub.can_shed(client, has_stalled) and not is_spared,
+    }
   })
 }
 
@@ -158,14 +192,37 @@ fn Laggard.shed(self) {
 // Frees what it has to for a reading, without waiting.
 pub fn make_for_reading() -> Memory {
   while memory_now() is :short and not is_short_only_for_replays() {
-    if laggards().filter(each => each.can_be_shed).first() is some(first) {
+    behind = laggards()
+    if behind.first_where(each => each.can_be_shed) is some(first) {
       first.shed()
+    } else if behind.any(each => each.is_spared) and has_room(room_for_values) {
+      break  // Mail that was held back borrows the room for edits, as a replay does.
     } else if not LastChanges.drop_buried() {
       return :short
     }
   }
 
   :ample
+}
+
+// Takes a step toward freeing mail that was held back, once it has no more room to borrow. A
+// reading pauses while that mail only needs the broker's time to go out. If the reading would
+// otherwise be refused, it also gives the client a moment to read. Returns false if there's no step
+// to take.
+pub fn clear_held_mail(is_new_name: Bool) -> Bool {
+  if has_room(room_for_values) { return false }
+  spared = laggards().filter(each => each.is_spared)
+  slowest = spared.first() else return false
+  is_urgent = is_new_name or is_exhausted()
+  if not is_urgent and spared.all(each => each.is_blocked()) { return false }
+
+  if is_urgent and slowest.blocked_for is some(time) and time >= moment {
+    slowest.shed()
+  } else if tasks.sleep(poll_interval) is not :woke {
+    fail listener.EndReason.aborted
+  }
+
+  true
 }
 
 // A change that buries another's leaves one more rulebook in memory, even if it's a removal. That

@@ -40,7 +40,7 @@ pub const options: listener.Options = listener.Options {
 unique type Membership { client: ClientId } cleanup leave(client)
 
 fn leave(client: ClientId) {
-  Writes.end(client)
+  Writes.forget(client)
   LastChanges.settle(client)
   shared_state.change(Shared, (hub, _) => hub.leave(client))
 }
@@ -73,18 +73,19 @@ pub fn handle_connection(edit connection: listener.Connection) {
 fn send(edit connection: listener.Connection, client: ClientId, text: Str) {
   Writes.begin(client, Clock.monotonic())
   connection.send(text)
-  Writes.end(client)
+  Writes.end(client, Clock.monotonic())
 }
 
 fn flush(edit connection: listener.Connection, client: ClientId) {
   Writes.begin(client, Clock.monotonic())
   connection.flush()
-  Writes.end(client)
+  Writes.end(client, Clock.monotonic())
 }
 
 fn mail_due(client: ClientId) -> Size { shared_state.read(Shared, hub => hub.mail_due(client)) }
 
 fn hold_mail(client: ClientId) {
+  Writes.restart_total(client)
   shared_state.change(Shared, (hub, _) => hub.hold_mail(client))
 }
 
@@ -214,7 +215,7 @@ fn run(edit connection: listener.Connection, client: ClientId, edit drafting: Dr
   claim before Replay.next(_) { listener.Connection.flush returned _ }
 
   match protocol.parse(line) {
-    :publish(reading) => publish(reading)
+    :publish(reading) => publish(edit connection, client, reading)
     :forget(name) => shared_state.change(Shared, (hub, _) => hub.forget(name))
     :subscribe(subscription) => subscribe(edit connection, client, subscription)
     :unsubscribe(id) => unsubscribe(edit connection, client, id)
@@ -238,9 +239,14 @@ fn run(edit connection: listener.Connection, client: ClientId, edit drafting: Dr
   }
 }
 
-fn publish(reading: Reading) {
+fn publish(edit connection: listener.Connection, publisher: ClientId, reading: Reading) {
+  var memory = room.make_for_reading()
+  while memory is :short and room.clear_held_mail(is_new(reading.name)) {
+    send_mail(edit connection, publisher)  // It may be the one that's catching up.
+    memory = room.make_for_reading()
+  }
+
   book = state.current_rulebook()
-  memory = room.make_for_reading()
   to_pack =
     shared_state.change(Shared, (hub, tx) => hub.publish(edit tx, book.value, reading, memory))
 
@@ -250,6 +256,8 @@ fn publish(reading: Reading) {
     shared_state.change(Shared, (hub, _) => hub.pack_mail(client))
   }
 }
+
+fn is_new(name: Name) -> Bool { not shared_state.read(Shared, hub => hub.keeps(name)) }
 
 // Readings that are published during the replay wait in the outbox, and so come after it.
 fn subscribe(edit connection: listener.Connection, client: ClientId, subscription: Subscription) {
@@ -407,6 +415,7 @@ fn begin_reply(client: ClientId, report: Frozen<Report>) {
 
 // Sends the reply that the hub holds for this client.
 fn send_reply(edit connection: listener.Connection, client: ClientId) {
+  hold_mail(client)
   var index: Size = 0, lines = ""
   while shared_state.read(Shared, hub => hub.reply_part(client, index)) is some(part) {
     add_line(edit connection, client, edit lines, part)

@@ -7,7 +7,7 @@ import time
 from concurrent.futures import ThreadPoolExecutor
 from itertools import count
 
-from harness import NO_MEMORY, TWO_RULES, Client, broker, run, timed
+from harness import LONG_PREFIX, NO_MEMORY, TWO_RULES, Client, batches, broker, run, timed
 
 FORMS = {"g3": "g3/p{1}/K{0} 922.04", "g2": "g2/K{0}/p{1} 648.89"}
 
@@ -41,16 +41,23 @@ class Tool:
         self.subscriptions.append((id, generation))
         self.ask(f"SUB {id} {generation}/#")
 
-    def check(self, probes, reported):
-        """Returns how many SUBs were accepted. Each needs every reading from then until the last."""
+    def hang_up(self):
+        """Checks that it's still connected, and returns all that it was sent before that."""
         with contextlib.suppress(OSError):
+            self.ask("PING")  # This one's OK may overtake the last of the readings.
             self.ask("PING")
             self.client.socket.shutdown(socket.SHUT_WR)
         self.reader.join()
-        lines = b"".join(self.pieces).decode().splitlines()
-        assert lines[-1] == "OK", lines[-1]
+        *lines, last = b"".join(self.pieces).decode().splitlines()
+        assert last == "OK", last
+        del lines[-1 - lines[::-1].index("OK")]
+        return lines
+
+    def check(self, probes, reported):
+        """Returns how many SUBs were accepted. Each needs every reading from then until the last."""
+        lines = self.hang_up()
         ends = [line for line in lines if not line.startswith(("MSG ", "LAST "))]
-        assert len(ends) == len(self.subscriptions) + 1 and set(ends) <= {"OK", NO_MEMORY}, ends
+        assert len(ends) == len(self.subscriptions) and set(ends) <= {"OK", NO_MEMORY}, ends
 
         for (id, generation), end in zip(self.subscriptions, ends):
             last = [line[6 + len(id):] for line in lines if line.startswith(f"LAST {id} ")]
@@ -62,7 +69,7 @@ class Tool:
             start = reported - len(live) - len(names)
             is_whole = last[::-1] + live == [names[n % len(names)] for n in range(start, reported)]
             assert is_whole
-        return ends[:-1].count("OK")
+        return ends.count("OK")
 
 
 def plant(title, kilns, scene, rate=5_000):
@@ -117,8 +124,48 @@ def beside_frozen_tools():
     return [tool]
 
 
+def one_after_another():
+    """Far more than 64 KiB of readings has to wait for each of these replies."""
+
+    def subscribe(tool):
+        for n in range(3):
+            tool.subscribe(f"s{n}", ["g3", "g2"][n % 2])
+        return tool
+
+    with ThreadPoolExecutor(3) as pool:
+        return list(pool.map(subscribe, [Tool() for _ in range(3)]))
+
+
+def a_burst_during_a_reply(folder):
+    """The reply keeps each reading that's replaced, and there's no room for a copy of them all.
+
+    Without the reply there's room for the whole burst, so the tool is never too far behind.
+    """
+    names = [f"{LONG_PREFIX}/{n}" for n in range(9_500)]
+    with broker(folder, STET_MEMORY="64M") as kiln, timed("a burst of readings during a reply"):
+        kiln.do(f"PUB {name} 1" for name in names)
+        shares = batches([f"PUB {name} 2" for name in names], 250)
+        bursts = {Client(): "".join(f"{line}\n" for line in share).encode() for share in shares}
+        tool = Tool()
+        tool.client.socket.sendall(b"SUB s # 0\n")
+        while not tool.pieces:
+            time.sleep(0.001)
+        with ThreadPoolExecutor(len(shares)) as pool:
+            list(pool.map(lambda controller: controller.socket.sendall(bursts[controller]), bursts))
+        for controller in bursts:
+            assert controller.file.read(3 * 250) == "OK\n" * 250
+
+        tool.reply_ends.acquire()
+        lines = tool.hang_up()
+        is_whole = lines[:len(names) + 1] == [f"LAST s {name} 1" for name in names[::-1]] + ["OK"]
+        has_all = sorted(lines[len(names) + 1:]) == sorted(f"MSG s {name} 2" for name in names)
+        assert is_whole and has_all
+
+
 if __name__ == "__main__":
     run([
         plant("twenty tools with two SUBs each", 1_400, after_an_outage),
         plant("a second SUB beside thirty frozen tools", 1_500, beside_frozen_tools),
+        plant("SUBs amid 20,000 readings a second", 1_500, one_after_another, rate=20_000),
+        a_burst_during_a_reply,
     ])
