@@ -62,9 +62,10 @@ def timed(title):
 
 
 @contextlib.contextmanager
-def broker(folder, **settings):
+def broker(folder, log=None, **settings):
     command = [os.environ["PROGRAM"], "--listen", "%s:%d" % ADDRESS, "--data", f"{folder}/data"]
-    process = subprocess.Popen(command, stdout=subprocess.PIPE, env={**os.environ, **settings})
+    env = {**os.environ, **settings}
+    process = subprocess.Popen(command, stdout=subprocess.PIPE, stderr=log, env=env)
     try:
         assert process.stdout.readline().startswith(b"listening")
         yield Client()
