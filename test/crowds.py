@@ -2,6 +2,7 @@
 """Has more clients connect than there's memory for. None that's let in may ever be dropped."""
 import contextlib
 import pathlib
+import random
 import resource
 from itertools import count
 
@@ -66,4 +67,62 @@ def with_small_drafts(folder):
             assert {next(client.lines) for _ in range(451)} <= {"OK", NO_MEMORY, SPOILED}
 
 
-run([after_names, with_small_drafts])
+def ask_all(clients, requests, answers):
+    """All the clients send all the requests at once. Each has to get one of the answers."""
+    for client in clients:
+        client.socket.sendall("".join(f"{request}\n" for request in requests).encode())
+    for client in clients:
+        for request in requests:
+            end = next(line for line in client.lines if line.startswith(("OK", "ERR", "BYE")))
+            assert end.startswith(answers), (request[:100], end)
+
+
+def in_any_order(seed):
+    """However memory was filled, and whatever everyone then asks for, all that are in stay in."""
+    rng = random.Random(seed)
+    memory = ["64M", "32M", "128M"][seed % 3]
+    kept = f"PUB {LONG_PREFIX}/kept 0.{'7' * 38}"
+    entries = " ".join(f"{n:x}=v" for n in range(2_500))
+
+    def part(folder):
+        def with_names():
+            fill_with_names(kiln)
+
+        def with_rules():
+            for n in count():
+                words = (f"{n}-{k}{'k' * 50}={'v' * 64}" for k in range(130))
+                if n == 20 or kiln.ask(f"TABLE t {' '.join(words)}") != ["OK"]:
+                    return
+
+        def with_drafts():
+            ask_all(inside, ["BEGIN"] + [ENTRY] * 450, ("OK", "ERR full", "ERR spoiled"))
+
+        def with_a_rush_of_clients():
+            rush = [Client() for _ in range(1_200)]
+            clients.extend(rush)
+            inside.extend(filter(is_let_in, rush))
+
+        with plant(folder, f"filling {memory} in order {seed}", memory) as (kiln, clients):
+            kiln.do([kept, f"RULE r {LONG_PREFIX}/{{k}} {{k}}/{LONG_PREFIX[:-1]} *5/9"])
+            inside = list(knock(kiln, clients, rng.choice([20, 100])))
+            for fill in rng.sample([with_names, with_rules, with_drafts, with_a_rush_of_clients], 4):
+                fill()
+            with_a_rush_of_clients()
+            print(len(inside), "were let in")
+
+            may_be_refused = [
+                ["RULES", f"TRACE {LONG_PREFIX}/x 1"] * 3,
+                [f"SUB s {LONG_PREFIX}/kept/x", "UNSUB s"],
+                ["TRY x", "COMMIT", "UNDO"],
+                [f"TABLE u {entries}"],
+                ["UNTABLE t 0-0" + "k" * 50],
+                [f"PUB new/{LONG_PREFIX} 1"],
+            ]
+            for requests in rng.sample(may_be_refused, len(may_be_refused)):
+                ask_all(inside, requests, ("OK", "ERR"))
+                ask_all(inside + [kiln], rng.choice([[kept] * 80, [kept.ljust(16_384)]]), "OK")
+
+    return part
+
+
+run([after_names, with_small_drafts] + [in_any_order(seed) for seed in range(6)])
