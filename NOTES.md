@@ -42,6 +42,9 @@
 14. A file that begins with `BEGIN` and ends with its only `COMMIT` changes no rule if its `BEGIN` or
     any edit is malformed, which includes `RULES` or `TABLES` with anything after it.
 15. A tool that reads all that it's sent is never cut off because its `SUB` had to wait.
+16. While nobody is behind, full memory never gets a client dropped once it has been let in. It can
+    report kept names, and gets `ERR full` for what there's no room for. A client that there's no room
+    for gets `BYE full` as it connects.
 
 ## Other rules
 - Two published names may feed one name, each with its own conversion. That isn't a conflict.
@@ -68,6 +71,8 @@
   can lose the rest of a reply, and only when memory is short. It then gets `BYE slow` and no `OK`.
 - Where several published names lead to one name, the newest reading is that name's last. `FORGET`
   takes a published name, and an older reading from another one then shows again.
+- A new client is only turned away once those that are behind have paid, and like a `SUB` it may wait
+  for them. It never takes the place of one that was let in, even a silent one.
 - When there's no room to keep a reading under a new name, `PUB` is refused and nothing is delivered.
   Names that are already kept can still report.
 - A table has to exist before a rule uses it, and stay while one does. In a draft, that's judged on

@@ -80,6 +80,8 @@ pub fn Hub.join(edit self) -> ClientId {
   client
 }
 
+pub fn Hub.client_count(self) -> Size { @outboxes.size() }
+
 pub fn Hub.leave(edit self, client: ClientId) {
   claim @leaves_others_alone(client, old self), @leaves_others_mail(client, old self)
   claim identical(@retained, old @retained)

@@ -11,8 +11,8 @@ import ./hub { ClientId, Memory, Shared }
 import ./refusal { Refusal, short_of_memory }
 import ./undo { LastChanges }
 
-// Once memory is full, a new client can't even join. So the rulebook stops growing while there's
-// still room for every last reading to get a longer value, and names and subscriptions stop sooner.
+// The rulebook stops growing while there's still room for every last reading to get a longer value,
+// and names and subscriptions stop sooner.
 const room_for_values = 3 << 20
 const room_for_edits = 2 << 20
 
@@ -20,6 +20,9 @@ const room_for_edits = 2 << 20
 // that it never makes memory short by itself.
 const small_draft = 64 << 10
 const room_for_names = 2 << 20
+
+// What a connection may come to need for its buffers and its requests, however idle it is now.
+pub const room_per_client = 80 << 10
 
 // A client that has kept a write waiting for this long counts as not reading.
 const patience = 2s
@@ -31,10 +34,29 @@ const moment = 250ms
 const max_wait = patience + 1s
 const poll_interval = 20ms
 
-fn has_room(bytes: Size) -> Bool {
+// Whether data may grow by this much, and leave every client its room.
+fn has_room(bytes: Size) -> Bool { is_free(bytes + max(crowding(), 0)) }
+
+fn is_free(bytes: Int) -> Bool {
   if config.has_memory_for_growth(bytes) { return true }
   free_removed_rows()
   config.has_memory_for_growth(bytes)
+}
+
+// Connections have the memory between where data stops growing and where tasks are stopped. Returns
+// how much more than that the clients need, which is negative if they need less.
+fn crowding() -> Int {
+  limit = runtime.read(:memory_limit) else return 0
+  room_for_clients() - (serving.Split.calls.of(limit) - serving.Split.full.of(limit))
+}
+
+fn room_for_clients() -> Int {
+  shared_state.read(Shared, hub => hub.client_count()) * room_per_client
+}
+
+// A newcomer may take the room for edits, but not that for values or other clients.
+fn has_room_for_newcomer() -> Bool {
+  is_free(max(crowding() + room_per_client + room_for_values, 0))
 }
 
 // What one change removes, such as a reply that has ended, is only freed by the next.
@@ -52,9 +74,10 @@ pub fn can_grow_rulebook() -> Bool { has_room(room_for_values) }
 // add a whole rulebook. It stops counting at 128 MiB, which is more than the largest needs.
 pub fn for_rulebook() -> Size {
   free_removed_rows()
+  kept = room_for_values + max(crowding(), 0)
   var bytes: Size = 0
   for bit in reverse 12..=26 {
-    if config.has_memory_for_growth(room_for_values + bytes + (1 << bit)) { bytes += 1 << bit }
+    if config.has_memory_for_growth(kept + bytes + (1 << bit)) { bytes += 1 << bit }
   }
 
   bytes
@@ -240,9 +263,20 @@ fn is_short_only_for_replays() -> Bool {
   has_replays and has_room(room_for_values)
 }
 
+// Fails with `:full` if there's no room for another client, even once those who are behind have
+// paid.
+pub fn make_for_newcomer() {
+  with_room(none, () => {
+    if is_exhausted() { fail listener.EndReason.full }  // It takes memory even to wait.
+    if not has_room_for_newcomer() { fail short_of_memory() }
+  }) catch Refusal(_) {
+    fail listener.EndReason.full
+  }
+}
+
 // Runs `attempt`, and if that's refused for lack of memory, tries again for as long as something
 // can be freed that's waiting for others.
-fn with_room<E>(client: ClientId, attempt: fn() fails Refusal | E) {
+fn with_room<E>(client: ClientId?, attempt: fn() fails Refusal | E) {
   var in_the_way = laggards_besides(client).map(each => each.client)
   loop {
     return attempt() catch Refusal(refused) {
@@ -253,13 +287,13 @@ fn with_room<E>(client: ClientId, attempt: fn() fails Refusal | E) {
   }
 }
 
-fn laggards_besides(client: ClientId) -> List<Laggard> {
+fn laggards_besides(client: ClientId?) -> List<Laggard> {
   laggards().filter(each => each.client != client)
 }
 
 // Returns whether anything was freed. Those in the way that are reading get time to catch up, but
 // only once each, so that a request which can never fit is refused in the end.
-fn make_way(client: ClientId, edit in_the_way: List<ClientId>) -> Bool {
+fn make_way(client: ClientId?, edit in_the_way: List<ClientId>) -> Bool {
   deadline = Clock.monotonic() + max_wait
   loop {
     others = laggards_besides(client)

@@ -34,6 +34,8 @@ pub const options: listener.Options = listener.Options {
   read_timeout: 60s,
   shutdown_timeout: 4s,
   files_per_connection: 0,
+  memory_per_connection: room.room_per_client,
+  evict_when_full: :never,
 }
 
 // However the connection ends, even in a panic, this is dropped, and its subscriptions end.
@@ -46,6 +48,7 @@ fn leave(client: ClientId) {
 }
 
 pub fn handle_connection(edit connection: listener.Connection) {
+  room.make_for_newcomer()
   membership = Membership { client: shared_state.change(Shared, (hub, _) => hub.join()) }
   var drafting = Drafting.closed
   loop {

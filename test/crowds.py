@@ -4,6 +4,7 @@ import contextlib
 import pathlib
 import random
 import resource
+from concurrent.futures import ThreadPoolExecutor
 from itertools import count
 
 from harness import LONG_PREFIX, NO_MEMORY, Client, broker, run, timed
@@ -125,4 +126,20 @@ def in_any_order(seed):
     return part
 
 
-run([after_names, with_small_drafts] + [in_any_order(seed) for seed in range(6)])
+def beside_work_that_takes_all(folder):
+    """A check that can't fit is stopped before it has taken what the other clients need."""
+    parts = ["{p%d}" % n for n in range(16)]
+    turn = f"RULE turn {'/'.join(parts)} {'/'.join(parts[1:] + parts[:1])}"
+    swap = f"RULE swap {'/'.join(parts)} {'/'.join(parts[1::-1] + parts[2:])}"
+    with broker(folder, STET_MEMORY="64M") as technician, timed("busy clients beside a huge check"):
+        technician.do([turn])
+        controllers = [Client() for _ in range(150)]
+        with ThreadPoolExecutor(1) as pool:
+            job = pool.submit(lambda: [technician.ask(swap) for _ in range(3)])
+            while not job.done():
+                ask_all(controllers, [f"PUB {LONG_PREFIX} 1".ljust(16_000)] * 8, "OK")
+        assert job.result() == [[NO_MEMORY]] * 3
+
+
+run([after_names, with_small_drafts, beside_work_that_takes_all])
+run([in_any_order(seed) for seed in range(6)])
