@@ -51,6 +51,7 @@ fn main() {
     with hub.Shared = hub.new(),
         undo.LastChanges = undo.Changes(),
         room.Writes = room.WriteTimes(),
+        room.Loans = room.Ledger(),
         room.LargeTurns = semaphore.Semaphore(1),
         room.SmallTurns = semaphore.Semaphore(1),
         room.DraftTurns = semaphore.Semaphore(1) {

@@ -51,7 +51,7 @@ fn crowding() -> Int {
 }
 
 fn room_for_clients() -> Int {
-  shared_state.read(Shared, hub => hub.client_count()) * room_per_client
+  shared_state.read(Shared, hub => hub.client_count()) * room_per_client + Loans.total()
 }
 
 // A newcomer may take the room for edits, but not that for values or other clients.
@@ -88,6 +88,16 @@ pub fn can_grow_draft(size: Size) -> Bool {
   has_room(room_for_values + room_for_edits + room_for_names)
 }
 
+// A word takes about 160 bytes once it's parsed, and its connection keeps those pages for a second
+// or two. Near the limit, the runtime only lets a task have an eighth of what's left.
+pub fn can_parse(line: Str) -> Bool {
+  needed = 160 * line.words().count()
+  if needed <= room_per_client / 2 { return true }
+  limit = runtime.read(:memory_limit) else return true
+  in_use = runtime.read(:memory) else return true
+  in_use + 8 * needed + room_for_clients() <= serving.Split.calls.of(limit)
+}
+
 // Whether the next change might panic, as one that adds a row does past 75% of the limit.
 fn is_exhausted() -> Bool { serving.lasts_past(74, pages: 64) }
 
@@ -100,6 +110,40 @@ pub fn check_working_room() {
       and in_use > serving.Split.calls.of(limit) - min(limit / 32, 2 << 20) {
     fail short_of_memory()
   }
+}
+
+// ## Requests that wait
+
+// What a request's tasks take while it waits, beyond its client's own room.
+pub const to_wait_for_turn = 12 << 10
+pub const to_wait_for_store = 40 << 10
+
+pub type Ledger { lent: Size = 0 }
+
+pub fn Ledger.new() -> Ledger { Ledger {} }
+
+pub fn Ledger.add(edit self, bytes: Int) { @lent += bytes }
+pub fn Ledger.total(self) -> Size { @lent }
+
+pub shared port Loans = Ledger { add, total }
+
+// Room for one request, which is given back when this is dropped.
+pub unique type Loan { bytes: Size } cleanup Loans.add(-bytes)
+
+// One request may always wait, so that a removal can be made however full memory is.
+pub fn borrow(bytes: Size) -> Loan {
+  if Loans.total() > 0 and not can_lend(bytes) {
+    _ = make_for_reading()
+    if not can_lend(bytes) { fail short_of_memory() }
+  }
+
+  Loans.add(bytes)
+  Loan { bytes }
+}
+
+// Tasks count as long-lived memory, so this stops before readings would be refused.
+fn can_lend(bytes: Size) -> Bool {
+  config.has_memory_for_growth(crowding() + bytes) and not serving.lasts_past(72, pages: 0)
 }
 
 // ## Taking turns

@@ -140,10 +140,12 @@ shared port Work = Progress { end, is_over }
 fn while_sending_mail<E: Copy + Owned>(
   edit connection: listener.Connection,
   client: ClientId,
+  room_needed: Size,
   except: Word? = none,
-  work: concurrent fn() fails E,
+  work: concurrent fn() fails Refusal | E,
 ) {
   flush(edit connection, client)
+  _loan = room.borrow(room_needed)
   signal = hub.mail_signal(client)
   with Work = Progress {} {
     (ending, outcome) = tasks.all(
@@ -217,6 +219,10 @@ fn run(edit connection: listener.Connection, client: ClientId, edit drafting: Dr
   claim before state.preview(_, _, _, _) { listener.Connection.flush returned _ }
   claim before Replay.next(_) { listener.Connection.flush returned _ }
 
+  if protocol.is_edit(line) {
+    make_room(edit connection, client, () => room.can_parse(line))
+  }
+
   match protocol.parse(line) {
     :publish(reading) => publish(edit connection, client, reading)
     :forget(name) => shared_state.change(Shared, (hub, _) => hub.forget(name))
@@ -226,7 +232,8 @@ fn run(edit connection: listener.Connection, client: ClientId, edit drafting: Dr
     :edit_rulebook(change) => match edit drafting {
       :closed => edit_rulebook(edit connection, client, change)
       :open(draft) => {
-        make_room_to_note(edit connection, client, draft.size + line.size)
+        size = draft.size + line.size
+        make_room(edit connection, client, () => room.can_grow_draft(size))
         draft.note(line, change)
       }
       :spoiled => fail was_spoiled()
@@ -268,7 +275,7 @@ fn subscribe(edit connection: listener.Connection, client: ClientId, subscriptio
 
   // Mail from before the attempt that succeeds may name the subscription, but isn't for it.
   except = subscription.id
-  while_sending_mail(edit connection, client, except, () => {
+  while_sending_mail(edit connection, client, room.to_wait_for_turn, except, () => {
     is_small = subscription.filter.is_one_name()
     room.in_turn(client, is_small, () => try_subscribe(client, subscription))
   }) catch Refusal(refused) {
@@ -331,11 +338,21 @@ fn edit_rulebook(edit connection: listener.Connection, client: ClientId, change:
   })
 }
 
-fn make_room_to_note(edit connection: listener.Connection, client: ClientId, size: Size) {
-  if room.can_grow_draft(size) { return }
-  while_sending_mail(edit connection, client, () => room.in_turn(client, () => {
-    if not room.can_grow_draft(size) { fail short_of_memory() }
-  }))
+// Refuses the request unless it `fits`, now or once those that are behind have paid.
+fn make_room(
+  edit connection: listener.Connection,
+  client: ClientId,
+  fits: concurrent fn() -> Bool,
+) {
+  if fits() { return }
+  while_sending_mail(
+    edit connection,
+    client,
+    room.to_wait_for_turn,
+    () => room.in_turn(client, () => {
+      if not fits() { fail short_of_memory() }
+    }),
+  )
 }
 
 fn commit(edit connection: listener.Connection, client: ClientId, draft: Draft) {
@@ -380,12 +397,17 @@ fn with_retry<E: Copy + Owned>(
   client: ClientId,
   attempt: concurrent fn() fails Refusal | E,
 ) {
-  while_sending_mail(edit connection, client, () => attempt() catch Refusal(refused) {
-    if refused != short_of_memory() { fail refused }
+  while_sending_mail(
+    edit connection,
+    client,
+    room.to_wait_for_store,
+    () => attempt() catch Refusal(refused) {
+      if refused != short_of_memory() { fail refused }
 
-    // Now it's worth holding up the replays, one of which may have been using the room.
-    room.in_turn(client, attempt)
-  })
+      // Now it's worth holding up the replays, one of which may have been using the room.
+      room.in_turn(client, attempt)
+    },
+  )
 }
 
 fn check_can_grow(can_add: Bool) {

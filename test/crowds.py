@@ -17,7 +17,7 @@ SPOILED = "ERR spoiled by an earlier refusal"
 
 
 @contextlib.contextmanager
-def plant(folder, title, memory="64M"):
+def plant(folder, title, memory="64M", failure="stopped"):
     """Yields a controller, and a list for clients that are to stay open until the end."""
     path, clients = pathlib.Path(folder, "log"), []
     with open(path, "w") as log, broker(folder, log, STET_MEMORY=memory) as kiln, timed(title):
@@ -27,8 +27,8 @@ def plant(folder, title, memory="64M"):
         finally:
             for client in clients:
                 client.close()
-            print(path.read_text()[:3_000])
-    assert "stopped" not in path.read_text()
+            print(path.read_text()[-3_000:])
+    assert failure not in path.read_text()
 
 
 def fill_with_names(kiln):
@@ -103,7 +103,8 @@ def in_any_order(seed):
             clients.extend(rush)
             inside.extend(filter(is_let_in, rush))
 
-        with plant(folder, f"filling {memory} in order {seed}", memory) as (kiln, clients):
+        # An edit that's stopped for memory is logged, and its client gets ERR full.
+        with plant(folder, f"filling {memory} in order {seed}", memory, failure="Panic") as (kiln, clients):
             kiln.do([kept, f"RULE r {LONG_PREFIX}/{{k}} {{k}}/{LONG_PREFIX[:-1]} *5/9"])
             inside = list(knock(kiln, clients, rng.choice([20, 100])))
             for fill in rng.sample([with_names, with_rules, with_drafts, with_a_rush_of_clients], 4):
