@@ -52,6 +52,7 @@ fn main() {
         undo.LastChanges = undo.Changes(),
         room.Writes = room.WriteTimes(),
         room.Loans = room.Ledger(),
+        talk.Goodbyes = semaphore.Semaphore(8),
         room.LargeTurns = semaphore.Semaphore(1),
         room.SmallTurns = semaphore.Semaphore(1),
         room.DraftTurns = semaphore.Semaphore(1) {

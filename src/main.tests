@@ -306,6 +306,22 @@ test "a subscriber that reads nothing for a minute is dropped, with no gap in wh
   })
 }
 
+test "a client that there's no room for is told so, and those that are in stay" {
+  with_server(() => {
+    expect send("early", "PING") == ["OK"]
+    runtime.simulate_memory_shortage(true)
+    request: Str = each("", "PING\n")
+    for n in 0..20 {
+      reply = write_bytes("late-{n}", request, 1s)
+      expect reply.bytes() == "BYE full\n" and reply.is_closed()
+    }
+
+    expect send("early", "PING") == ["OK"]
+    runtime.simulate_memory_shortage(false)
+    expect send("later", "PING") == ["OK"]
+  })
+}
+
 test "a silent client is dropped after an hour, unless it has subscribed" {
   with_server(() => {
     expect send("silent", "PING") == ["OK"] and send("listener", "SUB s x") == ["OK"]

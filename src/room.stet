@@ -1,5 +1,6 @@
 // Decides when memory is short, and who pays for that. Before anyone is refused, the clients that
 // are behind lose what's waiting for them, and then buried changes lose their earlier rulebooks.
+import net
 import runtime
 import semaphore
 import serving
@@ -22,7 +23,7 @@ const small_draft = 64 << 10
 const room_for_names = 2 << 20
 
 // What a connection may come to need for its buffers and its requests, however idle it is now.
-pub const room_per_client = 80 << 10
+pub const room_per_client = 96 << 10
 
 // A client that has kept a write waiting for this long counts as not reading.
 const patience = 2s
@@ -34,29 +35,24 @@ const moment = 250ms
 const max_wait = patience + 1s
 const poll_interval = 20ms
 
-// Whether data may grow by this much, and leave every client its room.
-fn has_room(bytes: Size) -> Bool { is_free(bytes + max(crowding(), 0)) }
-
-fn is_free(bytes: Int) -> Bool {
-  if config.has_memory_for_growth(bytes) { return true }
+// Whether data may grow by this much.
+fn has_room(bytes: Size) -> Bool {
+  if is_free(bytes) { return true }
   free_removed_rows()
-  config.has_memory_for_growth(bytes)
+  is_free(bytes)
 }
 
-// Connections have the memory between where data stops growing and where tasks are stopped. Returns
-// how much more than that the clients need, which is negative if they need less.
-fn crowding() -> Int {
-  limit = runtime.read(:memory_limit) else return 0
-  room_for_clients() - (serving.Split.calls.of(limit) - serving.Split.full.of(limit))
+fn is_free(bytes: Size) -> Bool {
+  config.has_memory_for_growth(bytes) and fits_beside_clients(:memory_long_lived, bytes)
 }
 
-fn room_for_clients() -> Int {
-  shared_state.read(Shared, hub => hub.client_count()) * room_per_client + Loans.total()
-}
-
-// A newcomer may take the room for edits, but not that for values or other clients.
-fn has_room_for_newcomer() -> Bool {
-  is_free(max(crowding() + room_per_client + room_for_values, 0))
+// Whether this much more than is in use would leave every client its room, and every loan, below
+// the point where the runtime stops tasks.
+fn fits_beside_clients(in_use: net.Metric, bytes: Size) -> Bool {
+  limit = runtime.read(:memory_limit) else return true
+  used = runtime.read(in_use) else return true
+  promised = shared_state.read(Shared, hub => hub.client_count()) * room_per_client + Loans.total()
+  used + promised + bytes <= serving.Split.calls.of(limit)
 }
 
 // What one change removes, such as a reply that has ended, is only freed by the next.
@@ -74,10 +70,9 @@ pub fn can_grow_rulebook() -> Bool { has_room(room_for_values) }
 // add a whole rulebook. It stops counting at 128 MiB, which is more than the largest needs.
 pub fn for_rulebook() -> Size {
   free_removed_rows()
-  kept = room_for_values + max(crowding(), 0)
   var bytes: Size = 0
   for bit in reverse 12..=26 {
-    if config.has_memory_for_growth(kept + bytes + (1 << bit)) { bytes += 1 << bit }
+    if is_free(room_for_values + bytes + (1 << bit)) { bytes += 1 << bit }
   }
 
   bytes
@@ -92,10 +87,7 @@ pub fn can_grow_draft(size: Size) -> Bool {
 // or two. Near the limit, the runtime only lets a task have an eighth of what's left.
 pub fn can_parse(line: Str) -> Bool {
   needed = 160 * line.words().count()
-  if needed <= room_per_client / 2 { return true }
-  limit = runtime.read(:memory_limit) else return true
-  in_use = runtime.read(:memory) else return true
-  in_use + 8 * needed + room_for_clients() <= serving.Split.calls.of(limit)
+  needed <= room_per_client / 2 or fits_beside_clients(:memory, 8 * needed)
 }
 
 // Whether the next change might panic, as one that adds a row does past 75% of the limit.
@@ -143,7 +135,7 @@ pub fn borrow(bytes: Size) -> Loan {
 
 // Tasks count as long-lived memory, so this stops before readings would be refused.
 fn can_lend(bytes: Size) -> Bool {
-  config.has_memory_for_growth(crowding() + bytes) and not serving.lasts_past(72, pages: 0)
+  fits_beside_clients(:memory_long_lived, bytes) and not serving.lasts_past(72, pages: 0)
 }
 
 // ## Taking turns
@@ -310,12 +302,21 @@ fn is_short_only_for_replays() -> Bool {
 // Fails with `:full` if there's no room for another client, even once those who are behind have
 // paid.
 pub fn make_for_newcomer() {
-  with_room(none, () => {
-    if is_exhausted() { fail listener.EndReason.full }  // It takes memory even to wait.
-    if not has_room_for_newcomer() { fail short_of_memory() }
-  }) catch Refusal(_) {
+  if has_room_for_newcomer() { return }
+  {
+    _loan = borrow(to_wait_for_turn)
+    with_room(none, () => {
+      if not has_room_for_newcomer() { fail short_of_memory() }
+    })
+  } catch Refusal(_) {
     fail listener.EndReason.full
   }
+}
+
+// This isn't held to the limit on data. The runtime keeps ended tasks for reuse and counts them as
+// data, so a crowd that had come and gone would shut everyone out.
+fn has_room_for_newcomer() -> Bool {
+  fits_beside_clients(:memory_long_lived, room_per_client + room_for_values) and not is_exhausted()
 }
 
 // Runs `attempt`, and if that's refused for lack of memory, tries again for as long as something

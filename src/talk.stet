@@ -2,6 +2,7 @@
 // it sends the readings that the client has subscribed to.
 import error
 import net
+import semaphore
 import serving
 import shared_state
 import tasks
@@ -36,6 +37,7 @@ pub const options: listener.Options = listener.Options {
   files_per_connection: 0,
   memory_per_connection: room.room_per_client,
   evict_when_full: :never,
+  queues_new_callers: false,  // They'd hold memory in line, before anything could turn them away.
 }
 
 // However the connection ends, even in a panic, this is dropped, and its subscriptions end.
@@ -456,10 +458,24 @@ fn send_reply(edit connection: listener.Connection, client: ClientId) {
 // The listener calls this whenever a connection ends, unless handle_connection returned normally.
 pub fn send_goodbye(socket: net.Conn, reason: listener.EndReason) {
   match reason {
-    :full => _ = Net.write(socket, "BYE full\n")
+    :full => turn_away(socket)
     :too_long => _ = Net.write(socket, "BYE too_long\n")
     :draining => _ = Net.write(socket, "BYE shutdown\n")
     :idle => _ = Net.write(socket, "BYE idle\n")
     :stopped(_) | :closed | :aborted => {}
   }
+}
+
+pub shared port Goodbyes = semaphore.Semaphore
+
+// Closing before the client has finished sending may lose it the line, so the listener would wait
+// for each. But each wait holds memory, and so only a few get one.
+fn turn_away(socket: net.Conn) {
+  _ = Net.write(socket, "BYE full\n")
+  Net.shutdown(socket)
+  semaphore.with_permit(Goodbyes, 0s, () => {
+    while socket.next() is not none {}
+  }) catch _ {}
+
+  Net.close(socket)
 }

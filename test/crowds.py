@@ -4,6 +4,7 @@ import contextlib
 import pathlib
 import random
 import resource
+import time
 from concurrent.futures import ThreadPoolExecutor
 from itertools import count
 
@@ -59,6 +60,19 @@ def after_names(folder):
         assert len(inside) >= 100
         for n, client in enumerate(inside):
             client.do([f"PUB {LONG_PREFIX}/{n} 3"])
+
+
+def after_a_crowd_has_left(folder):
+    with plant(folder, "coming back once a crowd has left", "256M") as (kiln, clients):
+        kiln.do(f"PUB {LONG_PREFIX}/early{n} 0" for n in range(55_000))
+        fill_with_names(kiln)
+        crowd = [Client() for _ in range(2_500)]
+        for client in crowd:
+            is_let_in(client)
+        for client in crowd:
+            client.close()
+        time.sleep(1)
+        assert len(list(knock(kiln, clients, 200))) == 200
 
 
 def with_small_drafts(folder):
@@ -142,5 +156,5 @@ def beside_work_that_takes_all(folder):
         assert job.result() == [[NO_MEMORY]] * 3
 
 
-run([after_names, with_small_drafts, beside_work_that_takes_all])
+run([after_names, after_a_crowd_has_left, with_small_drafts, beside_work_that_takes_all])
 run([in_any_order(seed) for seed in range(6)])
