@@ -322,6 +322,33 @@ test "a client that there's no room for is told so, and those that are in stay" 
   })
 }
 
+test "with memory exhausted, any request is carried out or refused, and nobody is dropped" {
+  request: Text = each(
+    "PUB x 2",
+    "PUB y 2",
+    "FORGET x",
+    "SUB t #",
+    "UNSUB s",
+    "RULE q c d",
+    "UNRULE r",
+    "RULES",
+    "TABLE t k=v",
+    "TABLES",
+    "TRACE x 1",
+    "BEGIN\nTRY x",
+    "BEGIN\nCLEAR\nCOMMIT",
+    "UNDO",
+  )
+  with_server(() => {
+    all_ok("a", ["SUB s x", "RULE r a b"])
+    all_ok("b", ["PUB x 1"])
+    runtime.simulate_memory_shortage(true)
+    end = send("a", request).last() else panic("there's no reply")
+    expect end == "OK" or end.starts_with("ERR full") or end.starts_with("ERR spoiled")
+    expect send("a", "PING") == ["OK"] and send("b", "PING") == ["OK"]
+  })
+}
+
 test "a silent client is dropped after an hour, unless it has subscribed" {
   with_server(() => {
     expect send("silent", "PING") == ["OK"] and send("listener", "SUB s x") == ["OK"]

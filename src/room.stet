@@ -83,15 +83,19 @@ pub fn can_grow_draft(size: Size) -> Bool {
   has_room(room_for_values + room_for_edits + room_for_names)
 }
 
-// A word takes about 160 bytes once it's parsed, and its connection keeps those pages for a second
-// or two. Near the limit, the runtime only lets a task have an eighth of what's left.
+// A word takes about 160 bytes once it's parsed, and an edit may then wait. Near the limit, the
+// runtime only lets a task have an eighth of what's left.
 pub fn can_parse(line: Str) -> Bool {
   needed = 160 * line.words().count()
   needed <= room_per_client / 2 or fits_beside_clients(:memory, 8 * needed)
 }
 
+// Replies and waiting requests stop before memory is exhausted, so that kept names can still
+// report.
+pub fn can_hold_request() -> Bool { not serving.lasts_past(72, pages: 0) }
+
 // Whether the next change might panic, as one that adds a row does past 75% of the limit.
-fn is_exhausted() -> Bool { serving.lasts_past(74, pages: 64) }
+pub fn is_exhausted() -> Bool { serving.lasts_past(74, pages: 64) }
 
 // For a replay that's being prepared, which keeps every reading that's replaced meanwhile. It also
 // fails a little before the runtime would start stopping tasks, since that might stop any client's.
@@ -133,9 +137,8 @@ pub fn borrow(bytes: Size) -> Loan {
   Loan { bytes }
 }
 
-// Tasks count as long-lived memory, so this stops before readings would be refused.
 fn can_lend(bytes: Size) -> Bool {
-  fits_beside_clients(:memory_long_lived, bytes) and not serving.lasts_past(72, pages: 0)
+  fits_beside_clients(:memory_long_lived, bytes) and can_hold_request()
 }
 
 // ## Taking turns

@@ -258,13 +258,14 @@ fn publish(edit connection: listener.Connection, publisher: ClientId, reading: R
     memory = room.make_for_reading()
   }
 
+  if memory is :short and room.is_exhausted() { fail short_of_memory() }
   book = state.current_rulebook()
   to_pack =
     shared_state.change(Shared, (hub, tx) => hub.publish(edit tx, book.value, reading, memory))
 
   // Clients share their loose mail but not their parcels, so packing for all at once might not fit.
   for client in to_pack {
-    _ = room.make_for_reading()
+    if room.make_for_reading() is :short and room.is_exhausted() { break }
     shared_state.change(Shared, (hub, _) => hub.pack_mail(client))
   }
 }
@@ -310,7 +311,9 @@ fn try_subscribe(client: ClientId, subscription: Subscription) {
       let_others_run()
     }
 
-    Frozen.of(Report.last_readings(plan))
+    report = Frozen.of(Report.last_readings(plan))
+    room.check_working_room()
+    report
   }) catch e {
     // It may not have got as far as adding it.
     shared_state.change(Shared, (hub, _) => hub.unsubscribe(client, subscription.id)) catch _ {}
@@ -346,15 +349,13 @@ fn make_room(
   client: ClientId,
   fits: concurrent fn() -> Bool,
 ) {
-  if fits() { return }
-  while_sending_mail(
-    edit connection,
-    client,
-    room.to_wait_for_turn,
-    () => room.in_turn(client, () => {
-      if not fits() { fail short_of_memory() }
-    }),
-  )
+  while not fits() {
+    while_sending_mail(edit connection, client, room.to_wait_for_turn, () => {
+      room.in_turn(client, () => {
+        if not fits() { fail short_of_memory() }
+      })
+    })
+  }
 }
 
 fn commit(edit connection: listener.Connection, client: ClientId, draft: Draft) {
@@ -432,6 +433,7 @@ fn send_report(
   client: ClientId,
   report_on: fn(Frozen<Rulebook>) -> Report,
 ) {
+  make_room(edit connection, client, room.can_hold_request)
   begin_reply(client, Frozen.of(report_on(state.current_rulebook())))
   send_reply(edit connection, client)
 }

@@ -141,6 +141,21 @@ def in_any_order(seed):
     return part
 
 
+def beside_long_traces(folder):
+    """Nobody counts as behind for the first 2 s, and each reply holds 256 long names."""
+    name = LONG_PREFIX[65:]
+    with plant(folder, "long traces that are all asked for at once") as (kiln, clients):
+        kiln.do(["BEGIN"] + [f"RULE r{n} {name}/a {name}/b/{n}" for n in range(255)] + ["COMMIT"])
+        fill_with_names(kiln)
+        inside = list(knock(kiln, clients, 100))
+        for client in inside:
+            client.socket.sendall(f"TRACE {name}/a 1\n".encode())
+        with ThreadPoolExecutor(len(inside)) as pool:
+            replies = pool.map(lambda client: client.ask(""), inside)
+            kiln.do(["PUB kiln 3"] * 1_000)
+            assert all(len(reply) == 257 or reply == [NO_MEMORY] for reply in replies)
+
+
 def beside_work_that_takes_all(folder):
     """A check that can't fit is stopped before it has taken what the other clients need."""
     parts = ["{p%d}" % n for n in range(16)]
@@ -156,5 +171,6 @@ def beside_work_that_takes_all(folder):
         assert job.result() == [[NO_MEMORY]] * 3
 
 
-run([after_names, after_a_crowd_has_left, with_small_drafts, beside_work_that_takes_all])
+run([after_names, after_a_crowd_has_left, with_small_drafts])
+run([beside_long_traces, beside_work_that_takes_all])
 run([in_any_order(seed) for seed in range(6)])
