@@ -291,12 +291,11 @@ pub fn Hub.hold_mail(edit self, client: ClientId) {
   @outboxes.at_to_edit(client).hold()
 }
 
-pub fn Hub.release_mail(edit self, edit tx: Tx, client: ClientId) {
+pub fn Hub.release_mail(edit self, client: ClientId) {
   claim identical(self, Hub { ..old self, outboxes: @outboxes })
   claim @leaves_others_mail(client, old self)
 
   @outboxes.at_to_edit(client).release()
-  tx.wake_all(mail_signal(client))
 }
 
 // Whether a client lost a reading, and has nothing left to be sent. Its connection has to end.

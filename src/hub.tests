@@ -54,7 +54,7 @@ test "a client that falls behind gets its lines up to the first that's lost, and
 }
 
 test "mail that's held back isn't due, and isn't lost to the limit for short memory" {
-  var hub = Hub {}, tx = Tx.for_test()
+  var hub = Hub {}
   client = hub.join()
   _ = hub.subscribe(client, to_everything("s"), :ample)
   lines = List.filled_by(9_000, n => "MSG s kiln {1_000 + n}\n")
@@ -67,7 +67,7 @@ test "mail that's held back isn't due, and isn't lost to the limit for short mem
   }
 
   expect hub.take_lines(client, hub.mail_due(client)) == lines[0] and hub.mail_due(client) == 0
-  hub.release_mail(edit tx, client)
+  hub.release_mail(client)
   for n in 5_000..9_000 { hub.report("kiln", 1_000 + n, :short) }
   expect hub.is_held_behind(client)
   expect hub.take_lines(client, hub.mail_due(client)) == lines[1..].join("")

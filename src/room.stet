@@ -97,10 +97,13 @@ pub fn can_hold_request() -> Bool { not serving.lasts_past(72, pages: 0) }
 // Whether the next change might panic, as one that adds a row does past 75% of the limit.
 pub fn is_exhausted() -> Bool { serving.lasts_past(74, pages: 64) }
 
-// For a replay that's being prepared, which keeps every reading that's replaced meanwhile. It also
-// fails a little before the runtime would start stopping tasks, since that might stop any client's.
-pub fn check_working_room() {
+// A replay keeps every reading that's replaced while it's prepared. It may use the room for edits.
+pub fn check_replay_room() {
   if not has_room(room_for_values) { fail short_of_memory() }
+}
+
+// Fails a little before the runtime would start stopping tasks, since it might stop any client's.
+pub fn check_working_room() {
   if runtime.read(:memory_limit) is some(limit)
       and runtime.read(:memory) is some(in_use)
       and in_use > serving.Split.calls.of(limit) - min(limit / 32, 2 << 20) {

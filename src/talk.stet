@@ -30,6 +30,9 @@ const piece_size = 16 << 10
 // that a blocked task holds can't be freed.
 const lot_size = 2 << 10
 
+// Checking a replay's room after every pick would make it a quarter slower.
+const picks_per_check = 32
+
 pub const options: listener.Options = listener.Options {
   idle_timeout: 1h,  // A cold kiln's controller may seldom report.
   read_timeout: 60s,
@@ -95,7 +98,8 @@ fn hold_mail(client: ClientId) {
 }
 
 fn release_mail(client: ClientId) {
-  shared_state.change(Shared, (hub, tx) => hub.release_mail(edit tx, client))
+  shared_state.change(Shared, (hub, _) => hub.release_mail(client))
+  hub.mail_signal(client).wake_all()
 }
 
 // Sends the mail that's due now. It takes a little at a time, so that a stalled client's backlog
@@ -304,15 +308,17 @@ fn try_subscribe(client: ClientId, subscription: Subscription) {
     memory = room.memory_now()
     retained = shared_state.change(Shared, (hub, _) => hub.subscribe(client, subscription, memory))
 
-    var replay = Replay(subscription, book, retained), plan = Plan(subscription, book)
+    var replay = Replay(subscription, book, retained), plan = Plan(subscription, book), picks = 0
     while replay.next() is some(pick) {
       plan.add(pick)
+      picks += 1
+      if picks % picks_per_check == 0 { room.check_replay_room() }
       room.check_working_room()
       let_others_run()
     }
 
     report = Frozen.of(Report.last_readings(plan))
-    room.check_working_room()
+    room.check_replay_room()
     report
   }) catch e {
     // It may not have got as far as adding it.
@@ -438,13 +444,17 @@ fn send_report(
   send_reply(edit connection, client)
 }
 
+// Mail is held back until the reply has been sent.
 fn begin_reply(client: ClientId, report: Frozen<Report>) {
-  shared_state.change(Shared, (hub, _) => hub.begin_reply(client, report))
+  Writes.restart_total(client)
+  shared_state.change(Shared, (hub, _) => {
+    hub.hold_mail(client)
+    hub.begin_reply(client, report)
+  })
 }
 
 // Sends the reply that the hub holds for this client.
 fn send_reply(edit connection: listener.Connection, client: ClientId) {
-  hold_mail(client)
   var index: Size = 0, lines = ""
   while shared_state.read(Shared, hub => hub.reply_part(client, index)) is some(part) {
     add_line(edit connection, client, edit lines, part)
@@ -452,8 +462,11 @@ fn send_reply(edit connection: listener.Connection, client: ClientId) {
     let_others_run()
   }
 
-  shared_state.change(Shared, (hub, _) => hub.end_reply(client))
-  release_mail(client)
+  shared_state.change(Shared, (hub, _) => {
+    hub.end_reply(client)
+    hub.release_mail(client)
+  })
+
   send(edit connection, client, lines)
 }
 
