@@ -6,6 +6,9 @@
   a reading tool connected, and rule 7 says that one which has stopped holds nobody up. But any reader's
   socket is full now and then, so the two can't be told apart at once. Here that `PUB` waits up to a
   quarter of a second for the tool to read, and then the tool is cut off. It could be cut off at once.
+- **Does a client that has stalled in the middle of a line count as behind, for rule 16?** It's treated
+  so. If memory is full and a hundred or so have each left a 16 KiB line unfinished for seconds, the
+  server library sends them `BYE full`. Keeping them would take reading lines without that library.
 
 ## Rules that must always hold
 1. My subscription gets a reading once under each matching name that the rules lead to, however
@@ -71,8 +74,8 @@
   can lose the rest of a reply, and only when memory is short. It then gets `BYE slow` and no `OK`.
 - Where several published names lead to one name, the newest reading is that name's last. `FORGET`
   takes a published name, and an older reading from another one then shows again.
-- A new client is only turned away once those that are behind have paid, and like a `SUB` it may wait
-  for them. It never takes the place of one that was let in, even a silent one.
+- Below the most clients that fit, a new one is only turned away once those that are behind have paid,
+  and like a `SUB` it may wait for them. It never takes the place of one that's in, even a silent one.
 - When there's no room to keep a reading under a new name, `PUB` is refused and nothing is delivered.
   Names that are already kept can still report.
 - A table has to exist before a rule uses it, and stay while one does. In a draft, that's judged on
@@ -82,7 +85,8 @@
 - A rule, a table or an entry keeps its place in a listing when it's replaced. One that's removed and
   added again comes last, in a draft too.
 - A malformed request is `ERR syntax` whether or not there's a draft, or it's spoiled. A malformed
-  `TRY`, `COMMIT`, `CANCEL` or `UNDO` doesn't spoil or end one.
+  `TRY`, `COMMIT`, `CANCEL` or `UNDO` doesn't spoil or end one. An edit of over 300 words may get
+  `ERR full` before it's read, which spoils a draft too.
 - An accepted edit, or a committed draft with any edit in it, is the change that `UNDO` takes back,
   even if it left the rules as they were. A refused `UNDO` doesn't use up that step.
 - `UNDO` is refused while another's later change stands, whatever that change touched, and even if it

@@ -42,9 +42,9 @@ The oldest controllers report in Fahrenheit, the next in Celsius, and the newest
 
 ## The protocol
 A request is one line of words. Its reply is any number of lines and then `OK`, or else one line,
-`ERR reason explanation`. A refused request changes nothing, though it may spoil or end a draft.
-Requests may be sent without waiting, but a client has to read its replies. `MSG` lines come between
-replies, and never inside one.
+`ERR reason explanation`. A refused request changes nothing, though it may leave a draft spoiled or
+end one. Requests may be sent without waiting, but a client has to read its replies. `MSG` lines come
+between replies, and never inside one.
 
 | Request | What it does |
 |-|-|
@@ -90,7 +90,7 @@ sends one of these if it can.
 | `BYE slow` | The client fell 16 MiB behind, or while memory was short it was over 64 KiB behind or had stopped reading a long reply. What it was sent has no gap, but that reply has no `OK`. |
 | `BYE storage` | An edit, a `COMMIT` or an `UNDO` couldn't be confirmed on disk. It may have been saved, so look at `RULES` or `TABLES`. |
 | `BYE idle` | The client had never subscribed and was silent for an hour, or it left a line unfinished for a minute. |
-| `BYE too_long`, `BYE full`, `BYE shutdown` | A line was over 16 KiB, there's no room for another client, or the broker is stopping. |
+| `BYE too_long`, `BYE full`, `BYE shutdown` | A line was over 16 KiB, there's no room for another client or for many long unfinished lines, or the broker is stopping. |
 
 ### Drafts
 A draft makes several edits live at once. Either half of a two-way pair conflicts with the other if
@@ -205,6 +205,12 @@ that runs short, the clients that are behind pay first: they lose what's waiting
 `RULE` and `TABLE`. It also refuses a `SUB` that it has no room to prepare, and any edit that it has no
 room to check and save, even a removal. `FORGET` makes room again.
 
+Each client has 96 KB kept for it, and clients get half of memory at most: 341 of them with 64M. One
+that there's no room for gets `BYE full` as it connects, and with 64M about 120 still fit once names
+have filled memory. Past that number, each client leaves less room for names and rules. One that was
+let in stays, can report kept names, and gets `ERR full` for what there's no room for. That may be a
+listing, a trace, or a request that would have to wait along with hundreds of others.
+
 `BEGIN` is never refused for memory, but an edit that there's no room to note is, and that spoils the
 draft. One of up to 64 KiB is noted for as long as `RULE` is accepted, and a larger one stops 2 MiB
 before new names would. `TRY` and `COMMIT` are refused if there's no room to check or keep the result.
@@ -222,10 +228,10 @@ short memory doesn't get a client cut off for them if it keeps reading. It has 2
 broker waiting as it catches up, or a quarter of a second at a time if a `PUB` needs that memory.
 
 It takes 2 s to tell that a client has stopped reading a long reply. If memory is short in that time,
-a `SUB` or an edit waits to find out. A `PUB` doesn't, so a burst of new names may be refused. A client
-that's at most 64 KiB behind never loses readings, and may hold about 100 KB. So allow that much for
-each tool: with 64M, 350 can freeze at the same moment, but 400 get others refused and 500 get them
-reset.
+a `SUB`, an edit or a new client waits to find out. A `PUB` doesn't, so a burst of new names may be
+refused. A client that's at most 64 KiB behind never loses readings, and may hold about 100 KB. So
+allow that much for each tool: with 64M and little else, all that are let in can freeze at the same
+moment. If such backlogs ever take the very last of memory, even a kept name's `PUB` gets `ERR full`.
 
 ## What's proved
 The proofs are about the broker's parts, each on its own. They start from requests that have been
@@ -259,8 +265,9 @@ on the claims of Stet's libraries, and say nothing of a request that panics or r
   which nothing more is ever queued. Queuing it just once is proved if each client is visited once.
 - A `PUB` leaves writing the lines to each client's own task. It queues no more items for a client than
   the reading has names, however many subscriptions the client has.
-- A `PUB` becomes the newest reading of its published name, and leaves the others alone. A well-formed
-  one is refused only for lack of room for a new name.
+- A `PUB` becomes the newest reading of its published name, and leaves the others alone. Unless memory
+  has run out altogether, a well-formed one is refused only for lack of room for a new name. Telling
+  when it has run out is only tested.
 - When the broker frees a client's backlog or reply to get memory, that client was over 64 KiB behind,
   was marked as too far behind, or was found to have stopped reading a reply. Nothing more is then
   queued for it, and the other clients' queues and replies are left alone.
@@ -291,11 +298,17 @@ putting a draft's result in order takes each rule and entry once.
   or the new ones.
 - That `COMMIT` carries out just the lines that were noted, when it's `missing` or a `conflict`, and
   the order of the listings after it. These are compared with a plain model too.
-- Opening, spoiling and dropping a draft, that nobody sees one before its `COMMIT`, and what `TRY` says.
+- Opening, spoiling and dropping a draft, that a slip in a file changes no rule, that nobody sees a draft
+  before its `COMMIT`, and what `TRY` says.
 - Which change an `UNDO` takes back as clients edit, undo and leave, which is compared with a plain
   model, and that it's refused during a draft.
 - When memory counts as short, who is made to pay and whether that frees enough, and that a `SUB` is
   either answered in full or refused.
+- That readings keep coming while a request waits, and that a reading tool isn't cut off for those
+  that were held back.
+- Which clients are let in, and that full memory drops none of them. The room that's kept for each
+  was measured, and isn't a bound.
+- The commands above for saving and restoring, which a test takes from this page.
 - Reading requests and rules, which includes turning steps such as `-32 *5/9` into one conversion.
 - Writing names and numbers, traces and the other limits.
 - That a confirmed edit survives a crash or a power failure, that a draft or an `UNDO` is saved whole

@@ -1,4 +1,6 @@
 # Reviews
+Bugs 1 to 3 have since been fixed, and so have the gaps about restoring from a bad file, a malformed
+`BEGIN`, and readings that stop while a `SUB` waits.
 
 ## 2027-01-09, at e021f91
 Two bugs. I read the code, and tried the built broker in these ways.
