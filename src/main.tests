@@ -13,17 +13,78 @@ fn with_server(scenario: fn()) {
   scenarios.run(main, settings: ["--listen", "127.0.0.1:8090"], scenario)
 }
 
-// Sends a request on the named connection, which stays open. Returns the lines that arrive.
-fn send(connection: Str, request: Str) -> List<Text> { exchange(connection, "{request}\n") }
+// ## Sending requests
 
-fn receive(connection: Str) -> List<Text> { exchange(connection, "") }
-
-fn exchange(connection: Str, text: Str) -> List<Text> {
-  write_bytes(connection, text, 2s).bytes().utf8_lossy().lines().map(line => Text(line))
+// Writes on the named connection, which stays open. Returns the lines that arrive.
+fn exchange(connection: Str, text: Str, timeout: Duration = 2s) -> List<Text> {
+  write_bytes(connection, text, timeout).bytes().utf8_lossy().lines().map(line => Text(line))
 }
 
-fn set_up(requests: [Str]) {
-  for request in requests { expect send("technician", request) == ["OK"] }
+fn send(connection: Str, request: Str, timeout: Duration = 2s) -> List<Text> {
+  exchange(connection, "{request}\n", timeout)
+}
+
+fn receive(connection: Str, timeout: Duration = 2s) -> List<Text> {
+  exchange(connection, "", timeout)
+}
+
+// Sends the requests without waiting for each reply.
+fn send_all(connection: Str, requests: [Text]) -> List<Text> {
+  send(connection, requests.join("\n"))
+}
+
+fn all_ok(connection: Str, requests: [Text]) {
+  expect send_all(connection, requests) == List.filled(requests.size, Text("OK"))
+}
+
+// Each line's first two words, which for a refusal are ERR and the reason.
+fn outcomes(connection: Str, requests: [Text]) -> List<Text> {
+  send_all(connection, requests).map(line => line.words().list().first_items(2).join(" "))
+}
+
+// Each request goes on a connection of its own, and the simulation tries them in many orders.
+fn at_once(requests: [Str]) -> List<List<Text>> {
+  simulate(only: [], () => tasks.map_index(requests.size, i => send("client-{i}", requests[i])))
+}
+
+// The lines of RULES and TABLES, without the OKs.
+fn listings(connection: Str) -> List<Text> {
+  send(connection, "RULES\nTABLES").filter(line => line != "OK")
+}
+
+fn rule_ids(connection: Str) -> List<Text> {
+  send(connection, "RULES").filter_map(line => Text(try line.words().get(1)))
+}
+
+// ## Setting a scene
+
+fn set_up(requests: [Text]) { all_ok("technician", requests) }
+
+// The oldest controllers report in Fahrenheit, the next in tenths of a degree Celsius, and the
+// newest in kelvins.
+fn set_up_three_generations() {
+  set_up([
+    "TABLE kilns K1=north K2=south",
+    "TABLE codes north=K1 south=K2",
+    `RULE up12 {kiln}/{probe}/F kiln/{kilns:kiln}/{probe} -32 *5/9 *10`,
+    `RULE down21 kiln/{kiln}/{probe} {codes:kiln}/{probe}/F /10 *9/5 +32`,
+    `RULE up23 kiln/{kiln}/{probe} plant/temp/{probe}/{kiln} /10 +273.15`,
+    `RULE down32 plant/temp/{probe}/{kiln} kiln/{kiln}/{probe} -273.15 *10`,
+    `RULE up13 {kiln}/{probe}/F plant/temp/{probe}/{kilns:kiln} +459.67 *5/9`,
+  ])
+}
+
+const longest_part: Text = "x".repeat(64)
+
+// These make a name about 1 KB long. The first can follow one part, and the second two.
+const padding: Text = "/{longest_part}".repeat(15)
+const short_padding: Text = "/{longest_part}".repeat(14)
+
+const longest_name: Text = longest_part + padding
+
+// A reply with all 300 of these is more than a socket holds, so it waits until its client reads.
+fn publish_long_names() {
+  for n in 0..300 { set_up(["PUB {n}{padding} 1"]) }
 }
 
 // ## Connections
@@ -176,20 +237,6 @@ test "when technicians add rules at once, only one of two that conflict is accep
 
 // ## Tracing
 
-// The oldest controllers report in Fahrenheit, the next in tenths of a degree Celsius, and the
-// newest in kelvins.
-fn set_up_three_generations() {
-  set_up([
-    "TABLE kilns K1=north K2=south",
-    "TABLE codes north=K1 south=K2",
-    `RULE up12 {kiln}/{probe}/F kiln/{kilns:kiln}/{probe} -32 *5/9 *10`,
-    `RULE down21 kiln/{kiln}/{probe} {codes:kiln}/{probe}/F /10 *9/5 +32`,
-    `RULE up23 kiln/{kiln}/{probe} plant/temp/{probe}/{kiln} /10 +273.15`,
-    `RULE down32 plant/temp/{probe}/{kiln} kiln/{kiln}/{probe} -273.15 *10`,
-    `RULE up13 {kiln}/{probe}/F plant/temp/{probe}/{kilns:kiln} +459.67 *5/9`,
-  ])
-}
-
 test "a trace shows each step with its exact value, and where chains meet" {
   with_server(() => {
     set_up_three_generations()
@@ -284,9 +331,8 @@ test "a subscriber that stops reading or leaves doesn't hold up the others" {
     close("gone")
 
     // This is more than the stalled client's socket holds.
-    name = "x".repeat(64) + "/{"y".repeat(64)}".repeat(15)
     for _ in 0..10 {
-      expect exchange("kiln", "PUB {name} 1\n".repeat(10)).size == 10
+      expect exchange("kiln", "PUB {longest_name} 1\n".repeat(10)).size == 10
     }
 
     expect send("a", "SUB s x\nPUB x 1") == ["OK", "OK", "MSG s x 1.00"]
@@ -296,12 +342,11 @@ test "a subscriber that stops reading or leaves doesn't hold up the others" {
 test "a subscriber that reads nothing for a minute is dropped, with no gap in what it got" {
   with_server(() => {
     expect send("stalled", "SUB s # 0") == ["OK"]
-    name = "x".repeat(64) + "/{"y".repeat(64)}".repeat(15)
-    for n in 0..200 { set_up(["PUB {name} {n}"]) }
+    for n in 0..200 { set_up(["PUB {longest_name} {n}"]) }
     wait(61s)
 
     reply = write_bytes("stalled", "", 2s)
-    everything = List.filled_by(200, n => "MSG s {name} {n}\n").join("")
+    everything = List.filled_by(200, n => "MSG s {longest_name} {n}\n").join("")
     expect reply.is_closed() and everything.bytes.starts_with(reply.bytes())
   })
 }
@@ -410,10 +455,7 @@ test "a client that subscribes while a kiln reports sees no gap and no repeat" {
 
 test "a reading that's published during a long replay comes after it" {
   with_server(() => {
-    padding = "/{"x".repeat(64)}".repeat(15)
-    for n in 0..300 { set_up(["PUB {n}{padding} 1"]) }
-
-    // The replay is more than the socket holds, so it waits until the tool reads.
+    publish_long_names()
     start_of_reply = write_bytes("tool", "SUB s # 0\n", 0s).bytes()
     set_up(["PUB 0{padding} 2"])
     rest = write_bytes("tool", "", 2s).bytes()
@@ -440,8 +482,7 @@ test "a SUB that's refused for lack of memory changes nothing" {
 
 test "a SUB doesn't wait for a client that leaves its replay unread" {
   with_server(() => {
-    padding = "/{"x".repeat(64)}".repeat(15)
-    for n in 0..300 { set_up(["PUB {n}{padding} 1"]) }
+    publish_long_names()
     _ = write_bytes("frozen", "SUB s #\n", 0s)
     expect send("tool", "SUB s 7/# 0") == ["LAST s 7{padding} 1", "OK"]
   })
@@ -449,8 +490,7 @@ test "a SUB doesn't wait for a client that leaves its replay unread" {
 
 test "when memory is short, a replay that's left unread is cut off, and one that's read isn't" {
   with_server(() => {
-    padding = "/{"x".repeat(64)}".repeat(15)
-    for n in 0..300 { set_up(["PUB {n}{padding} 1"]) }
+    publish_long_names()
     whole = List.filled_by(300, n => "LAST s {299 - n}{padding} 1\n").join("") + "OK\n"
 
     var frozen = write_bytes("frozen", "SUB s # 0\n", 0s).bytes()
@@ -468,11 +508,6 @@ test "when memory is short, a replay that's left unread is cut off, and one that
 }
 
 // ## Edits while readings are under way
-
-// Each request goes on a connection of its own, and the simulation tries them in many orders.
-fn at_once(requests: [Str]) -> List<List<Text>> {
-  simulate(only: [], () => tasks.map_index(requests.size, i => send("client-{i}", requests[i])))
-}
 
 test "a reading follows the old rules or the new ones, never some of each" {
   with_server(() => {
@@ -516,19 +551,21 @@ test "a client that subscribes during an edit and a report sees no gap and no re
 
 test "a long replay keeps to the rules that it began with, and later readings follow the new" {
   with_server(() => {
-    padding = "/{"x".repeat(64)}".repeat(14)
-    set_up(["RULE r old/\{n}{padding} new/\{n}{padding} *2"])
-    for n in 0..300 { set_up(["PUB old/{n}{padding} 1"]) }
+    set_up(["RULE r old/\{n}{short_padding} new/\{n}{short_padding} *2"])
+    for n in 0..300 { set_up(["PUB old/{n}{short_padding} 1"]) }
 
     start_of_reply = write_bytes("tool", "SUB s new/# 0\n", 0s).bytes()
-    set_up(["RULE r old/\{n}{padding} new/\{n}{padding} *3", "PUB old/0{padding} 1"])
-    set_up(["UNRULE r", "PUB old/1{padding} 1", "FORGET old/2{padding}"])
+    set_up([
+      "RULE r old/\{n}{short_padding} new/\{n}{short_padding} *3",
+      "PUB old/0{short_padding} 1",
+    ])
+    set_up(["UNRULE r", "PUB old/1{short_padding} 1", "FORGET old/2{short_padding}"])
     rest = write_bytes("tool", "", 2s).bytes()
     expect start_of_reply.size < 100_000
 
-    last = List.filled_by(300, n => "LAST s new/{299 - n}{padding} 2")
+    last = List.filled_by(300, n => "LAST s new/{299 - n}{short_padding} 2")
     lines = (start_of_reply + rest).utf8_lossy().lines().map(line => Text(line))
-    expect lines == last + ["OK", "MSG s new/0{padding} 3"]
+    expect lines == last + ["OK", "MSG s new/0{short_padding} 3"]
   })
 }
 
@@ -567,20 +604,6 @@ const two_way_tables: List<Text> = [
   "TABLE names K1=north K2=south",
   "TABLE codes north=K1 south=K2",
 ]
-
-// Sends the requests without waiting, and returns the lines that arrive.
-fn send_all(connection: Str, requests: [Text]) -> List<Text> {
-  send(connection, requests.join("\n"))
-}
-
-fn all_ok(connection: Str, requests: [Text]) {
-  expect send_all(connection, requests) == List.filled(requests.size, Text("OK"))
-}
-
-// The lines of RULES and TABLES, without the OKs.
-fn listings(connection: Str) -> List<Text> {
-  send(connection, "RULES\nTABLES").filter(line => line != "OK")
-}
 
 test "a draft changes nothing until its COMMIT, which survives a power failure" {
   with_server(() => {
@@ -645,11 +668,6 @@ test "a draft is dropped however its connection ends" {
   })
 }
 
-// Each line's first two words, which for a refusal are ERR and the reason.
-fn outcomes(connection: Str, requests: [Text]) -> List<Text> {
-  send_all(connection, requests).map(line => line.words().list().first_items(2).join(" "))
-}
-
 test "a refused edit or a second BEGIN spoils a draft until it ends" {
   with_server(() => {
     set_up(["RULE r a b"])
@@ -711,12 +729,12 @@ test "TRY follows the rules as they stand, and changes nothing even when it's re
 
 test "a TRY of any length is what TRACE says after the COMMIT" {
   with_server(() => {
-    padding = "/{"x".repeat(64)}".repeat(14)
-    rules = List.filled_by(each(1, 8, 9, 100), n => "RULE r{n} a{padding} b{n}{padding} /7")
+    rules =
+      List.filled_by(each(1, 8, 9, 100), n => "RULE r{n} a{short_padding} b{n}{short_padding} /7")
     all_ok("a", ["BEGIN"] + rules)
-    tried = send("a", "TRY a{padding} 1")
+    tried = send("a", "TRY a{short_padding} 1")
     all_ok("a", ["COMMIT"])
-    expect tried.size == rules.size + 2 and send("a", "TRACE a{padding} 1") == tried
+    expect tried.size == rules.size + 2 and send("a", "TRACE a{short_padding} 1") == tried
   })
 }
 
@@ -808,10 +826,6 @@ test "a technician loads, corrects, swaps and restores rules by drafts" {
     drop_some_drafts()
     restore_saved_listings()
   })
-}
-
-fn rule_ids(connection: Str) -> List<Text> {
-  send(connection, "RULES").filter_map(line => Text(try line.words().get(1)))
 }
 
 fn load_rules_before_their_tables() {
@@ -1300,16 +1314,14 @@ test "as several technicians edit, undo and leave, UNDO does what the model says
 
 // ## Requests that wait
 
-// Returns the lines that arrive within a moment.
-fn glance(connection: Str, text: Str) -> List<Text> {
-  write_bytes(connection, text, 100ms).bytes().utf8_lossy().lines().map(line => Text(line))
-}
+// Less than any of these requests waits.
+const moment = 100ms
 
 // The tool's request is waiting, and is let go by `release`.
 fn expect_readings_meanwhile(release: fn()) {
   for n in 0..3 {
-    expect glance("kiln", "PUB live {n}\n") == ["OK"]
-    expect glance("tool", "") == ["MSG s live {n}"]
+    expect send("kiln", "PUB live {n}", moment) == ["OK"]
+    expect receive("tool", moment) == ["MSG s live {n}"]
   }
 
   release()
@@ -1328,14 +1340,13 @@ test "a tool's readings keep coming while any request of its own waits for memor
     (draft, "COMMIT"),
   )
   with_server(() => {
-    padding = "/{"x".repeat(64)}".repeat(15)
-    for n in 0..300 { all_ok("kiln", ["PUB {n}{padding} 1"]) }
+    publish_long_names()
     all_ok("tool", ["SUB s live 0"] + earlier)
 
     // The request waits 2 s to see whether this reply is being read.
     _ = write_bytes("frozen", "SUB s +{padding}\n", 0s)
     runtime.simulate_memory_shortage(true)
-    expect glance("tool", "{request}\n").is_empty()
+    expect send("tool", request, moment).is_empty()
     runtime.simulate_memory_shortage(false)
     expect_readings_meanwhile(() => wait(2s))
   })
@@ -1347,7 +1358,7 @@ test "a tool's readings keep coming while any request of its own waits for the d
   with_server(() => {
     all_ok("tool", ["SUB s live 0"] + earlier)
     set_disk_fault(:slow(20s))
-    expect glance("tool", "{request}\n").is_empty()
+    expect send("tool", request, moment).is_empty()
     expect_readings_meanwhile(() => {
       set_disk_fault(:ok)
       wait(30s)
