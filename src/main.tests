@@ -9,7 +9,7 @@ import ./model { Listings, Model, pick, Ratio, ratio }
 
 with scenarios
 
-fn with_server(scenario: fn()) {
+pub fn with_server(scenario: fn()) {
   scenarios.run(main, settings: ["--listen", "127.0.0.1:8090"], scenario)
 }
 
@@ -20,20 +20,20 @@ fn exchange(connection: Str, text: Str, timeout: Duration = 2s) -> List<Text> {
   write_bytes(connection, text, timeout).bytes().utf8_lossy().lines().map(line => Text(line))
 }
 
-fn send(connection: Str, request: Str, timeout: Duration = 2s) -> List<Text> {
+pub fn send(connection: Str, request: Str, timeout: Duration = 2s) -> List<Text> {
   exchange(connection, "{request}\n", timeout)
 }
 
-fn receive(connection: Str, timeout: Duration = 2s) -> List<Text> {
+pub fn receive(connection: Str, timeout: Duration = 2s) -> List<Text> {
   exchange(connection, "", timeout)
 }
 
 // Sends the requests without waiting for each reply.
-fn send_all(connection: Str, requests: [Text]) -> List<Text> {
+pub fn send_all(connection: Str, requests: [Text]) -> List<Text> {
   send(connection, requests.join("\n"))
 }
 
-fn all_ok(connection: Str, requests: [Text]) {
+pub fn all_ok(connection: Str, requests: [Text]) {
   expect send_all(connection, requests) == List.filled(requests.size, Text("OK"))
 }
 
@@ -48,17 +48,17 @@ fn at_once(requests: [Str]) -> List<List<Text>> {
 }
 
 // The lines of RULES and TABLES, without the OKs.
-fn listings(connection: Str) -> List<Text> {
+pub fn listings(connection: Str) -> List<Text> {
   send(connection, "RULES\nTABLES").filter(line => line != "OK")
 }
 
-fn rule_ids(connection: Str) -> List<Text> {
+pub fn rule_ids(connection: Str) -> List<Text> {
   send(connection, "RULES").filter_map(line => Text(try line.words().get(1)))
 }
 
 // ## Setting a scene
 
-fn set_up(requests: [Text]) { all_ok("technician", requests) }
+pub fn set_up(requests: [Text]) { all_ok("technician", requests) }
 
 // The oldest controllers report in Fahrenheit, the next in tenths of a degree Celsius, and the
 // newest in kelvins.
@@ -148,14 +148,6 @@ test "tables of any size are listed whole, and in order" {
   })
 }
 
-test "an edit that can't be saved isn't confirmed or used" {
-  with_server(() => {
-    set_disk_fault(:full)
-    expect send("a", "TABLE kilns K1=north") == ["BYE storage"]
-    expect send("b", "TABLES") == ["OK"]
-  })
-}
-
 test "rules are added, replaced and removed, and survive a power failure" {
   with_server(() => {
     set_up(["TABLE kilns K1=north", "RULE a x y", `RULE b {k}/T {kilns:k}/temp -32 *5/9`])
@@ -179,34 +171,6 @@ test "a rule's table has to be there, and has to stay" {
 
     set_up(["UNRULE r", "UNTABLE kilns K2"])
     expect send("a", "UNTABLE kilns") == ["ERR missing there's no table kilns"]
-  })
-}
-
-// This runs many times, with a crash, a power loss or a disk fault at each write and sync in turn.
-test "whatever fails, a rule is the old one or the new one, and a confirmed edit is kept" {
-  with_server(() => {
-    set_up(["RULE a x y *2"])
-    reply = simulate(() => send("writer", "RULE a x z *3"))
-
-    listing = send("reader", "RULES")
-    was_saved = listing == ["RULE a x z *3", "OK"]
-    was_dropped = listing == ["RULE a x y *2", "OK"]
-    expect was_saved or (was_dropped and reply != ["OK"])
-  })
-}
-
-test "after BYE storage, the listing says whether the edit will be there after a restart" {
-  with_server(() => {
-    set_up(["RULE a x y *2"])
-    set_disk_fault(each(:full, :error))
-    expect send("writer", "RULE a x z *3") == ["BYE storage"]
-    set_disk_fault(:ok)
-
-    listing = send("reader", "RULES")
-    expect listing == ["RULE a x y *2", "OK"] or listing == ["RULE a x z *3", "OK"]
-    kill()
-    start([])
-    expect send("later", "RULES") == listing
   })
 }
 
@@ -569,28 +533,6 @@ test "a long replay keeps to the rules that it began with, and later readings fo
   })
 }
 
-test "an edit isn't used until it's on disk, and readings don't wait for it" {
-  with_server(() => {
-    set_up(["RULE r a b *2"])
-    set_disk_fault(:slow(20s))
-    expect send("technician", "RULE r a b *3").is_empty()
-    expect send("tool", "PUB a 1\nSUB s b 0\nPUB a 10")
-      == ["OK", "LAST s b 2", "OK", "OK", "MSG s b 20"]
-
-    set_disk_fault(:ok)
-    wait(30s)
-    expect receive("technician") == ["OK"]
-    expect send("tool", "PUB a 10") == ["OK", "MSG s b 30"]
-  })
-}
-
-test "replies that are ready don't wait for an edit that was sent behind them" {
-  with_server(() => {
-    set_disk_fault(:slow(20s))
-    expect send("a", "SUB s x\nPUB x 1\nRULE r a b") == ["OK", "OK", "MSG s x 1.00"]
-  })
-}
-
 // ## Drafts
 
 const two_way_rules: List<Text> = [
@@ -751,33 +693,6 @@ test "with no memory, BEGIN is accepted, and an edit that can't be noted spoils 
 
     runtime.simulate_memory_shortage(false)
     expect listings("a").is_empty()
-  })
-}
-
-test "a draft isn't used until it's on disk, and holds up no earlier reply or reading" {
-  with_server(() => {
-    set_up(["RULE r a b *2"])
-    set_disk_fault(:slow(20s))
-    expect send("a", "BEGIN\nRULE r a b *3\nCOMMIT") == ["OK", "OK"]
-    expect send("tool", "PUB a 1\nSUB s b 0") == ["OK", "LAST s b 2", "OK"]
-
-    set_disk_fault(:ok)
-    wait(30s)
-    expect receive("a") == ["OK"]
-    expect send("tool", "PUB a 10") == ["OK", "MSG s b 30"]
-  })
-}
-
-// This runs many times, with a crash, a power loss or a disk fault at each write and sync in turn.
-test "whatever fails, a draft is saved whole or not at all, and a confirmed one is kept" {
-  with_server(() => {
-    before: List<Text> = ["RULE a x y *2", "RULE b y x /2", "TABLE t k=1"]
-    after: List<Text> = ["RULE a x y *3", "RULE b y x /3", "TABLE u k=2"]
-    all_ok("technician", before)
-    reply = simulate(() => send_all("writer", ["BEGIN", "UNTABLE t"] + after + ["COMMIT"]))
-
-    listing = listings("reader")
-    expect listing == after or (listing == before and reply.count(line => line == "OK") < 6)
   })
 }
 
@@ -1127,57 +1042,6 @@ test "undoing a draft keeps what others did before its COMMIT" {
   })
 }
 
-test "a change that couldn't be saved isn't in the way of an UNDO" {
-  with_server(() => {
-    all_ok("a", ["RULE r a b"])
-    set_disk_fault(:full)
-    expect send("b", "RULE s p q") == ["BYE storage"]
-    set_disk_fault(:ok)
-    all_ok("a", ["UNDO"])
-    expect listings("a").is_empty()
-  })
-}
-
-test "an UNDO isn't used until it's on disk, and holds up no earlier reply or reading" {
-  with_server(() => {
-    all_ok("a", ["RULE r a b *2", "RULE r a b *3"])
-    set_disk_fault(:slow(20s))
-    expect send("a", "PING\nUNDO") == ["OK"]
-    expect send("tool", "PUB a 1\nSUB s b 0") == ["OK", "LAST s b 3", "OK"]
-
-    set_disk_fault(:ok)
-    wait(30s)
-    expect receive("a") == ["OK"]
-    expect send("tool", "PUB a 10") == ["OK", "MSG s b 20"]
-  })
-}
-
-test "an UNDO doesn't lose a change that's still on its way to disk" {
-  with_server(() => {
-    all_ok("a", ["RULE r a b"])
-    set_disk_fault(:slow(20s))
-    expect send("b", "RULE s p q").is_empty()
-    early = send("a", "UNDO")
-    set_disk_fault(:ok)
-    wait(30s)
-    expect early + receive("a") == ["ERR conflict someone else has changed the rules since"]
-    expect receive("b") == ["OK"] and rule_ids("a") == ["r", "s"]
-  })
-}
-
-// This runs many times, with a crash, a power loss or a disk fault at each write and sync in turn.
-test "whatever fails, an UNDO is saved whole or not at all, and a confirmed one is kept" {
-  with_server(() => {
-    before: List<Text> = ["RULE a x y *2", "RULE b y x /2", "TABLE t k=1"]
-    after: List<Text> = ["RULE b y x /3", "RULE a x y *3", "TABLE u k=2"]
-    all_ok("writer", before + ["BEGIN", "CLEAR"] + after + ["COMMIT"])
-    reply = simulate(() => send("writer", "UNDO"))
-
-    listing = listings("reader")
-    expect listing == before or (listing == after and reply != ["OK"])
-  })
-}
-
 test "an UNDO that races with others' changes loses none of them" {
   with_server(() => {
     all_ok("client-0", ["RULE a x y"])
@@ -1253,16 +1117,6 @@ test "with no memory, removals are counted and taken back, from the first after 
     runtime.simulate_memory_shortage(true)
     for n in 0..300 { all_ok("a", ["UNTABLE t k{n}"]) }
     all_ok("a", ["UNDO"])
-  })
-}
-
-test "starting the count of changes needs no room on the disk" {
-  with_server(() => {
-    set_up(["RULE r a b"])
-    kill()
-    set_disk_fault(:full)
-    start([])
-    expect listings("a") == ["RULE r a b"]
   })
 }
 
