@@ -38,7 +38,7 @@ pub fn all_ok(connection: Str, requests: [Text]) {
 }
 
 // Each line's first two words, which for a refusal are ERR and the reason.
-fn outcomes(connection: Str, requests: [Text]) -> List<Text> {
+pub fn outcomes(connection: Str, requests: [Text]) -> List<Text> {
   send_all(connection, requests).map(line => line.words().list().first_items(2).join(" "))
 }
 
@@ -304,49 +304,6 @@ test "a subscriber that reads nothing for a minute is dropped, with no gap in wh
   })
 }
 
-test "a client that there's no room for is told so, and those that are in stay" {
-  with_server(() => {
-    expect send("early", "PING") == ["OK"]
-    runtime.simulate_memory_shortage(true)
-    request: Str = each("", "PING\n")
-    for n in 0..20 {
-      reply = write_bytes("late-{n}", request, 1s)
-      expect reply.bytes() == "BYE full\n" and reply.is_closed()
-    }
-
-    expect send("early", "PING") == ["OK"]
-    runtime.simulate_memory_shortage(false)
-    expect send("later", "PING") == ["OK"]
-  })
-}
-
-test "with memory exhausted, any request is carried out or refused, and nobody is dropped" {
-  request: Text = each(
-    "PUB x 2",
-    "PUB y 2",
-    "FORGET x",
-    "SUB t #",
-    "UNSUB s",
-    "RULE q c d",
-    "UNRULE r",
-    "RULES",
-    "TABLE t k=v",
-    "TABLES",
-    "TRACE x 1",
-    "BEGIN\nTRY x",
-    "BEGIN\nCLEAR\nCOMMIT",
-    "UNDO",
-  )
-  with_server(() => {
-    all_ok("a", ["SUB s x", "RULE r a b"])
-    all_ok("b", ["PUB x 1"])
-    runtime.simulate_memory_shortage(true)
-    end = send("a", request).last() else panic("there's no reply")
-    expect end == "OK" or end.starts_with("ERR full") or end.starts_with("ERR spoiled")
-    expect send("a", "PING") == ["OK"] and send("b", "PING") == ["OK"]
-  })
-}
-
 test "a silent client is dropped after an hour, unless it has subscribed" {
   with_server(() => {
     expect send("silent", "PING") == ["OK"] and send("listener", "SUB s x") == ["OK"]
@@ -417,19 +374,6 @@ test "a reading that's published during a long replay comes after it" {
     lines = (start_of_reply + rest).utf8_lossy().lines()
     expect lines.size == 302
     expect lines[299..] == ["LAST s 0{padding} 1", "OK", "MSG s 0{padding} 2"]
-  })
-}
-
-test "a SUB that's refused for lack of memory changes nothing" {
-  with_server(() => {
-    expect send("a", "PUB x 1\nSUB live x 0") == ["OK", "LAST live x 1", "OK"]
-    runtime.simulate_memory_shortage(true)
-    expect send("a", "SUB s # 0\nSUB live y") == [
-      "ERR full the broker is short of memory",
-      "ERR in_use you have a subscription live already",
-    ]
-    runtime.simulate_memory_shortage(false)
-    expect send("a", "PUB x 2\nSUB s # 0") == ["OK", "MSG live x 2", "LAST s x 2", "OK"]
   })
 }
 
@@ -604,22 +548,6 @@ test "a TRY of any length is what TRACE says after the COMMIT" {
     tried = send("a", "TRY a{short_padding} 1")
     all_ok("a", ["COMMIT"])
     expect tried.size == rules.size + 2 and send("a", "TRACE a{short_padding} 1") == tried
-  })
-}
-
-test "with no memory, BEGIN is accepted, and an edit that can't be noted spoils the draft" {
-  with_server(() => {
-    all_ok("a", ["PING"])  // No client can join once memory is full.
-    all_ok("b", ["BEGIN", "RULE r a b"])
-    runtime.simulate_memory_shortage(true)
-    expect outcomes("a", ["BEGIN", "RULE s p q", "RULE t x y", "COMMIT"])
-      == ["OK", "ERR full", "ERR spoiled", "ERR spoiled"]
-    all_ok("a", ["BEGIN", "COMMIT"])
-    expect outcomes("b", ["TRY a", "TRY a", "COMMIT", "COMMIT"])
-      == ["ERR full", "ERR full", "ERR full", "ERR missing"]
-
-    runtime.simulate_memory_shortage(false)
-    expect listings("a").is_empty()
   })
 }
 
@@ -933,44 +861,6 @@ test "undoing a draft keeps what others did before its COMMIT" {
     all_ok("b", ["RULE r a b"])
     all_ok("a", ["COMMIT", "UNDO"])
     expect listings("a") == ["RULE r a b"]
-  })
-}
-
-test "when memory is short, only a change that others have buried loses its UNDO" {
-  with_server(() => {
-    all_ok("a", ["RULE r a b"])
-    all_ok("b", ["RULE s p q"])
-    runtime.simulate_memory_shortage(true)
-    expect outcomes("b", [each("PUB new 1", "SUB s x", "RULE t x y")]) == ["ERR full"]
-    runtime.simulate_memory_shortage(false)
-
-    expect outcomes("a", ["UNDO"]) == ["ERR conflict"]
-    all_ok("b", ["UNDO"])
-    expect send("a", "UNDO") == ["ERR full the earlier rules were dropped to free memory"]
-    expect listings("a") == ["RULE r a b"]
-  })
-}
-
-test "an UNDO needs no room to grow, since the rulebook that it puts back is in memory already" {
-  with_server(() => {
-    entries = List.filled_by(each(1, 5_000), n => "TABLE t k{n}={"v".repeat(64)}")
-    for batch in (["BEGIN"] + entries + ["COMMIT", "UNTABLE t"]).chunks(500) { all_ok("a", batch) }
-    runtime.simulate_memory_shortage(true)
-    all_ok("a", ["UNDO"])
-    runtime.simulate_memory_shortage(false)
-    expect listings("a") == entries
-  })
-}
-
-test "with no memory, removals are counted and taken back, from the first after a restart" {
-  with_server(() => {
-    all_ok("technician", ["BEGIN"] + List.filled_by(300, n => "TABLE t k{n}=v") + ["COMMIT"])
-    kill()
-    start([])
-    all_ok("a", ["PING"])
-    runtime.simulate_memory_shortage(true)
-    for n in 0..300 { all_ok("a", ["UNTABLE t k{n}"]) }
-    all_ok("a", ["UNDO"])
   })
 }
 
