@@ -1,6 +1,6 @@
 // The edits that a client has sent since its BEGIN. Only its own connection has them, so nobody
 // sees them until they're committed, and they're gone however the connection ends.
-import ./protocol
+import ./protocol { Intent }
 import ./refusal { Refusal, refusal }
 import ./rulebook { Edit, Revision, Rulebook }
 
@@ -72,9 +72,23 @@ pub fn Drafting.begin(edit self) {
   self = :open(Draft())
 }
 
-// The lines after a BEGIN are meant for a draft, so a refused one spoils even where none was open.
-pub fn Drafting.note_refused(edit self, line: Str) {
-  if protocol.is_begin(line) or (self is :open(_) and protocol.is_edit(line)) { self = :spoiled }
+// Spoils the draft if the refused request calls for that. Returns the refusal to send, which says
+// so after a malformed BEGIN.
+pub fn Drafting.note_refused(edit self, intent: Intent, refused: Refusal) -> Refusal {
+  match intent {
+    // The lines after a BEGIN are meant for a draft, so it spoils even where none was open.
+    :opening_draft => {
+      self = :spoiled
+      if refused.reason is :syntax {
+        advice = "you now have a spoiled draft, and CANCEL ends it"
+        return refusal(:syntax, "{refused.detail}; {advice}")
+      }
+    }
+    :editing => if self is :open(_) { self = :spoiled }
+    :listing | :other => {}
+  }
+
+  refused
 }
 
 pub fn Drafting.cancel(edit self) {

@@ -25,75 +25,79 @@ pub type Request =
   | cancel
   | undo
 
-table usage(command: Str) -> Str? {
-  "PUB"     => "PUB name value"
-  "FORGET"  => "FORGET name"
-  "SUB"     => "SUB id filter [places]"
-  "UNSUB"   => "UNSUB id"
-  "PING"    => "PING"
-  "RULE"    => "RULE id source target [step ...]"
-  "UNRULE"  => "UNRULE id"
-  "RULES"   => "RULES"
-  "TABLE"   => "TABLE table key=value ..."
-  "UNTABLE" => "UNTABLE table [key ...]"
-  "TABLES"  => "TABLES"
-  "TRACE"   => "TRACE name [value]"
-  "CLEAR"   => "CLEAR"
-  "TRY"     => "TRY name [value]"
-  "COMMIT"  => "COMMIT"
-  "CANCEL"  => "CANCEL"
-  "UNDO"    => "UNDO"
-  else      => none
+// What a line is meant as, even if it's malformed. That decides whether refusing it spoils a draft.
+pub type Intent = opening_draft | editing | listing | other
+
+// A new command needs a row here, and an arm in `parse` for its arguments.
+table Command | word: Str | usage: Str                         | intent: Intent = :other {
+  publish     | "PUB"     | "PUB name value"
+  forget      | "FORGET"  | "FORGET name"
+  subscribe   | "SUB"     | "SUB id filter [places]"
+  unsubscribe | "UNSUB"   | "UNSUB id"
+  ping        | "PING"    | "PING"
+  rule        | "RULE"    | "RULE id source target [step ...]" | :editing
+  unrule      | "UNRULE"  | "UNRULE id"                        | :editing
+  rules       | "RULES"   | "RULES"                            | :listing
+  table       | "TABLE"   | "TABLE table key=value ..."        | :editing
+  untable     | "UNTABLE" | "UNTABLE table [key ...]"          | :editing
+  tables      | "TABLES"  | "TABLES"                           | :listing
+  trace       | "TRACE"   | "TRACE name [value]"
+  begin       | "BEGIN"   | "BEGIN alone"                      | :opening_draft
+  clear       | "CLEAR"   | "CLEAR"                            | :editing
+  try_draft   | "TRY"     | "TRY name [value]"
+  commit      | "COMMIT"  | "COMMIT"
+  cancel      | "CANCEL"  | "CANCEL"
+  undo        | "UNDO"    | "UNDO"
+}
+
+fn command_of(line: Str) -> Command? {
+  word = try line.words().first()
+  Command.all.first_where(command => command.word == word)
+}
+
+pub fn intent_of(line: Str) -> Intent {
+  command = command_of(line) else return :other
+
+  // A listing takes no arguments, so one that has some is taken for an edit with a letter too many.
+  is_mistyped_edit = command.intent is :listing and line.words().get(1) is not none
+  if is_mistyped_edit { :editing } else { command.intent }
 }
 
 pub fn parse(line: Str) -> Request {
+  command = command_of(line) else fail refusal(:unknown, "that isn't a command")
   words = line.words().list()
-  match words {
-    ["PUB", name, value] =>
+  arguments = words[1..]
+  match (command, arguments) {
+    (:publish, [name, value]) =>
       :publish(Reading { name: parse_name(name), value: fraction.parse(value) })
-    ["FORGET", name] => :forget(parse_name(name))
-    ["SUB", id, wanted] => :subscribe(parse_subscription(id, wanted, default_places))
-    ["SUB", id, wanted, places] => :subscribe(parse_subscription(id, wanted, parse_places(places)))
-    ["UNSUB", id] => :unsubscribe(parse_word(id))
-    ["PING"] => :ping
-    ["RULE", id, source, target, ..] =>
-      :edit_rulebook(:put_rule(rule.parse(id, source, target, words[4..])))
-    ["UNRULE", id] => :edit_rulebook(:remove_rule(parse_word(id)))
-    ["RULES"] => :list_rules
-    ["TABLE", table, _, ..] =>
-      :edit_rulebook(:put_entries(parse_word(table), parse_entries(words[2..])))
-    ["UNTABLE", table] => :edit_rulebook(:remove_table(parse_word(table)))
-    ["UNTABLE", table, ..] => {
-      keys = Set.of(words[2..].map(key => parse_word(key)))
+    (:forget, [name]) => :forget(parse_name(name))
+    (:subscribe, [id, wanted]) => :subscribe(parse_subscription(id, wanted, default_places))
+    (:subscribe, [id, wanted, places]) =>
+      :subscribe(parse_subscription(id, wanted, parse_places(places)))
+    (:unsubscribe, [id]) => :unsubscribe(parse_word(id))
+    (:ping, []) => :ping
+    (:rule, [id, source, target, ..]) =>
+      :edit_rulebook(:put_rule(rule.parse(id, source, target, arguments[3..])))
+    (:unrule, [id]) => :edit_rulebook(:remove_rule(parse_word(id)))
+    (:rules, []) => :list_rules
+    (:table, [table, _, ..]) =>
+      :edit_rulebook(:put_entries(parse_word(table), parse_entries(arguments[1..])))
+    (:untable, [table]) => :edit_rulebook(:remove_table(parse_word(table)))
+    (:untable, [table, ..]) => {
+      keys = Set.of(arguments[1..].map(key => parse_word(key)))
       :edit_rulebook(:remove_entries(parse_word(table), keys))
     }
-    ["TABLES"] => :list_tables
-    ["TRACE", name] => :trace(parse_name(name), none)
-    ["TRACE", name, value] => :trace(parse_name(name), fraction.parse(value))
-    ["BEGIN"] => :begin
-    ["BEGIN", ..] =>
-      fail refusal(:syntax, "write BEGIN alone; you now have a spoiled draft, and CANCEL ends it")
-    ["CLEAR"] => :edit_rulebook(:clear)
-    ["TRY", name] => :try_draft(parse_name(name), none)
-    ["TRY", name, value] => :try_draft(parse_name(name), fraction.parse(value))
-    ["COMMIT"] => :commit
-    ["CANCEL"] => :cancel
-    ["UNDO"] => :undo
-    [command, ..] if usage(command) is some(form) => fail refusal(:syntax, "write {form}")
-    else => fail refusal(:unknown, "that isn't a command")
-  }
-}
-
-// Whether the line is meant to open a draft, even if it's malformed.
-pub fn is_begin(line: Str) -> Bool { line.words().first() is some("BEGIN") }
-
-// Whether the line is meant as an edit, even if it's malformed. A listing takes no arguments, so
-// one that has some is taken for an edit with a letter too many.
-pub fn is_edit(line: Str) -> Bool {
-  match line.words().first() {
-    some("RULE" | "UNRULE" | "TABLE" | "UNTABLE" | "CLEAR") => true
-    some("RULES" | "TABLES") => line.words().get(1) is not none
-    else => false
+    (:tables, []) => :list_tables
+    (:trace, [name]) => :trace(parse_name(name), none)
+    (:trace, [name, value]) => :trace(parse_name(name), fraction.parse(value))
+    (:begin, []) => :begin
+    (:clear, []) => :edit_rulebook(:clear)
+    (:try_draft, [name]) => :try_draft(parse_name(name), none)
+    (:try_draft, [name, value]) => :try_draft(parse_name(name), fraction.parse(value))
+    (:commit, []) => :commit
+    (:cancel, []) => :cancel
+    (:undo, []) => :undo
+    else => fail refusal(:syntax, "write {command.usage}")
   }
 }
 

@@ -192,13 +192,13 @@ fn answer(
 ) -> Next {
   if line.is_blank() { return :carry_on }
 
-  run(edit connection, client, edit drafting, line) catch e {
+  intent = protocol.intent_of(line)
+  run(edit connection, client, edit drafting, intent, line) catch e {
     match e {
       listener.EndReason(reason) => fail reason
       hub.ReplyWasShed(_) => return :carry_on  // It gets no OK, and BYE slow comes next.
       Refusal(refused) => {
-        drafting.note_refused(line)
-        send(edit connection, client, refused.line())
+        send(edit connection, client, drafting.note_refused(intent, refused).line())
 
         // The client may be speaking another protocol, so its later lines mustn't be run.
         return if refused.reason is :unknown { :hang_up } else { :carry_on }
@@ -216,7 +216,13 @@ fn answer(
 }
 
 // Carries out a request, and sends the lines that come before its OK.
-fn run(edit connection: listener.Connection, client: ClientId, edit drafting: Drafting, line: Str) {
+fn run(
+  edit connection: listener.Connection,
+  client: ClientId,
+  edit drafting: Drafting,
+  intent: protocol.Intent,
+  line: Str,
+) {
   // The listener holds output back while more requests are waiting. It has to go out before an edit
   // or a replay, which may take seconds.
   claim before state.edit_rulebook(_) { listener.Connection.flush returned _ }
@@ -225,7 +231,7 @@ fn run(edit connection: listener.Connection, client: ClientId, edit drafting: Dr
   claim before state.preview(_, _, _, _) { listener.Connection.flush returned _ }
   claim before Replay.next(_) { listener.Connection.flush returned _ }
 
-  if protocol.is_edit(line) {
+  if intent is :editing {
     make_room(edit connection, client, () => room.can_parse(line))
   }
 
