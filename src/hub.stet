@@ -3,8 +3,9 @@
 // delays nobody else.
 import shared_state { SharedState, Table, Tx, Visitor }
 import tasks
+import ./lag { Lag, max_backlog, Pace }
 import ./names { Name, Word }
-import ./outbox { is_any_wanted, Mail, Outbox, small_backlog }
+import ./outbox { is_any_wanted, Mail, Outbox }
 import ./refusal { refusal, short_of_memory }
 import ./reports { Report }
 import ./rulebook { Rulebook }
@@ -13,13 +14,6 @@ import ./subscription { Reading, Subscription }
 
 const max_published_names = 100_000
 const max_subscriptions = 1_000  // for each client
-
-// How many bytes a client may fall behind before it's disconnected. One that's catching up with
-// mail that was held back may not be slow at all, so room.stet decides whether it pays.
-table max_backlog(memory: Memory, is_catching_up: Bool) -> Size {
-  :short | false => small_backlog
-  _      | _     => 16 << 20
-}
 
 // Whether the process has room for more data.
 pub type Memory = ample | short
@@ -212,7 +206,7 @@ pub fn Hub.publish(
 
     // To edit an outbox copies it, so the others are left alone.
     if is_any_wanted(readings, own.value) {
-      limit = max_backlog(memory, @outboxes.at(client).is_catching_up)
+      limit = max_backlog(memory, @outboxes.at(client).was_held)
       @outboxes.at_to_edit(client).deliver(own, published, readings, book, limit)
       tx.wake_all(mail_signal(client))
       if @outboxes.at(client).needs_packing() { to_pack.push(client) }
@@ -300,7 +294,7 @@ pub fn Hub.release_mail(edit self, client: ClientId) {
 
 // Whether a client lost a reading, and has nothing left to be sent. Its connection has to end.
 pub fn Hub.is_cut_off(self, client: ClientId) -> Bool {
-  @outboxes.at(client).has_overflowed and @mail_size(client) == 0
+  @outboxes.at(client).has_lost_mail and @mail_size(client) == 0
 }
 
 pub fn Hub.needs_attention(self, client: ClientId) -> Bool {
@@ -352,26 +346,27 @@ pub fn Hub.has_replays(self) -> Bool {
 
 // ## Shedding
 
-// The clients that are behind, or have a reply under way.
+pub fn Hub.lag_of(self, client: ClientId) -> Lag { @lag_with(client, @outboxes.at(client)) }
+
+fn Hub.lag_with(self, client: ClientId, outbox: Outbox) -> Lag {
+  Lag {
+    mail_size: outbox.size,
+    was_held: outbox.was_held,
+    has_lost_mail: outbox.has_lost_mail,
+    has_reply: @replies.has(client),
+  }
+}
+
+// The clients that aren't simply keeping up. Their pace has no bearing on which those are.
 pub fn Hub.laggards(self) -> List<ClientId> {
-  @outboxes.keys_where((client, outbox) => outbox.is_behind() or @replies.has(client))
-}
-
-// Whether the client is behind with mail that was held back, and has lost none of it.
-pub fn Hub.is_held_behind(self, client: ClientId) -> Bool {
-  outbox = @outboxes.at(client)
-  outbox.is_catching_up and outbox.is_behind() and not outbox.has_overflowed
-}
-
-// A client that's reading its reply isn't behind for that, however long the reply is.
-pub fn Hub.can_shed(self, client: ClientId, has_stalled: Bool) -> Bool {
-  outbox = @outboxes.at(client)
-  outbox.is_behind() or (@replies.has(client) and (has_stalled or outbox.has_overflowed))
+  @outboxes.keys_where(
+    (client, outbox) => @lag_with(client, outbox).standing(:prompt) is not :keeping_up
+  )
 }
 
 // Frees the client's mail, or if that's small, its reply too. Its own task finds that out when it
 // next looks for either.
-pub fn Hub.shed(edit self, client: ClientId, has_stalled: Bool) {
+pub fn Hub.shed(edit self, client: ClientId, pace: Pace) {
   claim identical(self, Hub { ..old self, outboxes: @outboxes, replies: @replies })
   claim @leaves_others_mail(client, old self)
   claim every other: ClientId {
@@ -382,14 +377,15 @@ pub fn Hub.shed(edit self, client: ClientId, has_stalled: Bool) {
   // sent nothing more.
   claim (old @outboxes).get(client) is some(earlier)
     and if earlier.size > 65_536
-        or earlier.has_overflowed
-        or (has_stalled and (old @replies).has(client)) {
+        or earlier.has_lost_mail
+        or (pace is :stalled and (old @replies).has(client)) {
           @is_cut_off(client)
         } else {
           identical(self, old self)
         }
 
-  if not @can_shed(client, has_stalled) { return }
-  if not @outboxes.at(client).is_behind() { @replies.remove(client) }
+  kept = @lag_of(client)
+  if kept.standing(pace) is :keeping_up | :reading_reply { return }
+  if not kept.has_backlog() { @replies.remove(client) }
   @outboxes.at_to_edit(client).cut_off()
 }

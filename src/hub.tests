@@ -69,12 +69,12 @@ test "mail that's held back isn't due, and isn't lost to the limit for short mem
   expect hub.take_lines(client, hub.mail_due(client)) == lines[0] and hub.mail_due(client) == 0
   hub.release_mail(client)
   for n in 5_000..9_000 { hub.report("kiln", 1_000 + n, :short) }
-  expect hub.is_held_behind(client)
+  expect hub.lag_of(client).standing(:prompt) is :catching_up
   expect hub.take_lines(client, hub.mail_due(client)) == lines[1..].join("")
 
   // Once it has caught up, the limit applies again.
   for n in 0..4_097 { hub.report("kiln", n, :short) }
-  expect hub.mail_size(client) == 65_536 and not hub.is_held_behind(client)
+  expect hub.mail_size(client) == 65_536 and hub.lag_of(client).standing(:prompt) is :behind
 }
 
 test "only a client that's over 64 KiB behind can be made to pay, and then it's sent no more" {
@@ -82,13 +82,13 @@ test "only a client that's over 64 KiB behind can be made to pay, and then it's 
   client = hub.join()
   _ = hub.subscribe(client, to_everything("s"), :ample)
   for n in 0..4_096 { hub.report("kiln", n, :ample) }
-  hub.shed(client, has_stalled: true)
+  hub.shed(client, :stalled)
   expect hub.laggards().is_empty() and hub.mail_size(client) == 65_536
 
   // If memory is short, this one is lost already.
   hub.report("kiln", 0, each(Memory.all))
   expect hub.laggards() == [client]
-  hub.shed(client, has_stalled: true)
+  hub.shed(client, :stalled)
   hub.report("kiln", 1, :ample)
   expect hub.laggards().is_empty() and hub.is_cut_off(client) and hub.take_lines(client, 99) == ""
 }

@@ -5,15 +5,13 @@ import bytes { Anywhere, Bytes }
 import shared_state { Queue, Visitor }
 import ./chains { leads_to }
 import ./fraction { Fraction }
+import ./lag { small_backlog }
 import ./names { Name }
 import ./rulebook { Rulebook }
 import ./subscription { are_all_of, Reading, Subscription }
 
 // About what a MSG line has besides its name.
 const line_overhead = 12
-
-// Only a client with more than this many bytes waiting has to pay when memory is short.
-pub const small_backlog = 64 << 10
 
 // How many of the newest readings are kept as they are. The rest go in parcels.
 fn max_loose(backlog: Size) -> Size {
@@ -96,8 +94,8 @@ pub type Outbox {
   waiting: Queue<Mail> = Queue(),
   pub readonly size: Size = 0,
   before_hold: Size? = none,  // While newer mail is held back, how much of `size` isn't.
-  pub readonly is_catching_up: Bool = false,  // from a hold until nothing is left waiting
-  pub readonly has_overflowed: Bool = false,
+  pub readonly was_held: Bool = false,  // from a hold until nothing is left waiting
+  pub readonly has_lost_mail: Bool = false,  // to its limit, or to `cut_off`
   pub readonly history: ProofOnly<List<Mail>> = proof_only([]),  // all that was ever queued
 }
   claim every method { @carries_on_from(old self) }
@@ -106,7 +104,7 @@ pub type Outbox {
 // never sees a gap.
 pub spec fn Outbox.carries_on_from(self, earlier: Outbox) -> Bool {
   earlier.history.is_prefix_of(@history)
-    and if earlier.has_overflowed { @has_overflowed and @history == earlier.history } else { true }
+    and if earlier.has_lost_mail { @has_lost_mail and @history == earlier.history } else { true }
 }
 
 pub fn Outbox.new() -> Outbox { Outbox {} }
@@ -158,7 +156,7 @@ pub spec fn Outbox.got_all(
   book: Rulebook,
 ) -> Bool {
   opaque
-  @has_overflowed or every subscription: Subscription, name: Name {
+  @has_lost_mail or every subscription: Subscription, name: Name {
     @copies(subscription, name) - earlier.copies(subscription, name)
       >= owed(own, published, book, subscription, name)
   }
@@ -201,7 +199,7 @@ pub fn Outbox.deliver(
     }
 
     if is_wanted(reading.name, own.value) { @add(Mail { reading, own }, limit) }
-    if @has_overflowed { return }
+    if @has_lost_mail { return }
   }
 }
 
@@ -229,16 +227,16 @@ pub spec fn is_owed_nothing(own: [Subscription], published: Reading, book: Ruleb
 
 fn Outbox.add(edit self, mail: Mail, limit: Size) {
   // Mail is only lost if the client is too far behind. Otherwise it's last in the queue.
-  claim @has_overflowed == (old @has_overflowed or old @size + mail.size() > limit)
-  claim if @has_overflowed {
+  claim @has_lost_mail == (old @has_lost_mail or old @size + mail.size() > limit)
+  claim if @has_lost_mail {
     @history == old @history and identical(@waiting, old @waiting)
   } else {
     @history == old @history + [mail] and @waiting.get((old @waiting).size()) == mail
   }
 
   size = mail.size()
-  if @size + size > limit { @has_overflowed = true }
-  if @has_overflowed { return }
+  if @size + size > limit { @has_lost_mail = true }
+  if @has_lost_mail { return }
   @size += size
   @waiting.push_back(mail)
   @history = proof_only(@history + [mail])
@@ -288,7 +286,7 @@ pub fn Outbox.due(self) -> Size { @before_hold else @size }
 // Mail that's queued from now until the release isn't due.
 pub fn Outbox.hold(edit self) {
   @before_hold = @due()
-  @is_catching_up = true
+  @was_held = true
 }
 
 pub fn Outbox.release(edit self) {
@@ -297,15 +295,12 @@ pub fn Outbox.release(edit self) {
 }
 
 fn Outbox.note_if_caught_up(edit self) {
-  if @size == 0 and @before_hold is none { @is_catching_up = false }
+  if @size == 0 and @before_hold is none { @was_held = false }
 }
-
-// One that has overflowed is further behind than its size says.
-pub fn Outbox.is_behind(self) -> Bool { @size > small_backlog or (@has_overflowed and @size > 0) }
 
 // Drops all that's waiting, and so all that comes later.
 pub fn Outbox.cut_off(edit self) {
-  @has_overflowed = true
+  @has_lost_mail = true
   @parcels = Queue()
   @waiting = Queue()
   @size = 0

@@ -9,6 +9,7 @@ import tasks
 import server/config
 import server/listener
 import ./hub { ClientId, Memory, Shared }
+import ./lag { moment, Pace, patience, Standing }
 import ./refusal { Refusal, short_of_memory }
 import ./undo { LastChanges }
 
@@ -24,12 +25,6 @@ const room_for_names = 2 << 20
 
 // What a connection may come to need for its buffers and its requests, however idle it is now.
 pub const room_per_client = 96 << 10
-
-// A client that has kept a write waiting for this long counts as not reading.
-const patience = 2s
-
-// Even the quickest reader's socket is often full for less than this.
-const moment = 250ms
 
 // How long a request waits for others to finish reading, and how often it looks.
 const max_wait = patience + 1s
@@ -210,28 +205,15 @@ data Laggard {
   client: ClientId,
   mail_size: Size,
   blocked_for: Duration?,
-  has_stalled: Bool,
-  is_spared: Bool,
-  can_be_shed: Bool,
+  pace: Pace,
+  standing: Standing,
 }
 
 fn laggard(client: ClientId, now: MonotonicTime) -> Laggard {
   blocked_for = Writes.start_of(client).map(start => now - start)
-  has_stalled = blocked_for is some(time) and time >= patience
-
-  // A client doesn't pay for mail that the broker held back, unless its own reading is the trouble.
-  is_slow = Writes.total_of(client) + (blocked_for else 0s) >= patience
-  shared_state.read(Shared, hub => {
-    is_spared = hub.is_held_behind(client) and not is_slow
-    Laggard {
-      client,
-      mail_size: hub.mail_size(client),
-      blocked_for,
-      has_stalled,
-      is_spared,
-      can_be_shed: hub.can_shed(client, has_stalled) and not is_spared,
-    }
-  })
+  pace = lag.pace_of(blocked_for else 0s, Writes.total_of(client))
+  kept = shared_state.read(Shared, hub => hub.lag_of(client))
+  Laggard { client, mail_size: kept.mail_size, blocked_for, pace, standing: kept.standing(pace) }
 }
 
 fn Laggard.is_blocked(self) -> Bool { @blocked_for is not none }
@@ -249,7 +231,7 @@ fn laggards() -> List<Laggard> {
 }
 
 fn Laggard.shed(self) {
-  shared_state.change(Shared, (hub, _) => hub.shed(@client, @has_stalled))
+  shared_state.change(Shared, (hub, _) => hub.shed(@client, @pace))
 }
 
 // ## Making room
@@ -257,10 +239,10 @@ fn Laggard.shed(self) {
 // Frees what it has to for a reading, without waiting.
 pub fn make_for_reading() -> Memory {
   while memory_now() is :short and not is_short_only_for_replays() {
-    behind = laggards()
-    if behind.first_where(each => each.can_be_shed) is some(first) {
+    all = laggards()
+    if all.first_where(each => each.standing is :behind) is some(first) {
       first.shed()
-    } else if behind.any(each => each.is_spared) and has_room(room_for_values) {
+    } else if all.any(each => each.standing is :catching_up) and has_room(room_for_values) {
       break  // Mail that was held back borrows the room for edits, as a replay does.
     } else if not LastChanges.drop_buried() {
       return :short
@@ -276,10 +258,10 @@ pub fn make_for_reading() -> Memory {
 // to take.
 pub fn clear_held_mail(is_new_name: Bool) -> Bool {
   if has_room(room_for_values) { return false }
-  spared = laggards().filter(each => each.is_spared)
-  slowest = spared.first() else return false
+  catching_up = laggards().filter(each => each.standing is :catching_up)
+  slowest = catching_up.first() else return false
   is_urgent = is_new_name or is_exhausted()
-  if not is_urgent and spared.all(each => each.is_blocked()) { return false }
+  if not is_urgent and catching_up.all(each => each.is_blocked()) { return false }
 
   if is_urgent and slowest.blocked_for is some(time) and time >= moment {
     slowest.shed()
@@ -353,11 +335,11 @@ fn make_way(client: ClientId?, edit in_the_way: List<ClientId>) -> Bool {
     if in_the_way.size < count { return true }
 
     is_late = Clock.monotonic() >= deadline
-    payers = others.filter(each => each.can_be_shed and (each.is_blocked() or is_late))
+    payers = others.filter(each => each.standing is :behind and (each.is_blocked() or is_late))
     if not payers.is_empty() {
       // An attempt may take seconds, so there isn't one for each of the stalled.
       for position, each in payers {
-        if position == 0 or each.has_stalled { each.shed() }
+        if position == 0 or each.pace is :stalled { each.shed() }
       }
 
       return true
