@@ -1,110 +1,18 @@
 // Decides when memory is short, and who pays for that. Before anyone is refused, the clients that
 // are behind lose what's waiting for them, and then buried changes lose their earlier rulebooks.
-import net
-import runtime
 import semaphore
-import serving
 import shared_state
 import tasks
-import server/config
 import server/listener
 import ./hub { ClientId, Memory, Shared }
 import ./lag { moment, Pace, patience, Standing }
 import ./refusal { Refusal, short_of_memory }
+import ./room/margins { check_room_for, free_removed_rows, has_room_for, memory_now }
 import ./undo { LastChanges }
-
-// The rulebook stops growing while there's still room for every last reading to get a longer value,
-// and names and subscriptions stop sooner.
-const room_for_values = 3 << 20
-const room_for_edits = 2 << 20
-
-// A small draft may use the room for edits. A larger one stops this much sooner than names do, so
-// that it never makes memory short by itself.
-const small_draft = 64 << 10
-const room_for_names = 2 << 20
-
-// What a connection may come to need for its buffers and its requests, however idle it is now.
-pub const room_per_client = 96 << 10
 
 // How long a request waits for others to finish reading, and how often it looks.
 const max_wait = patience + 1s
 const poll_interval = 20ms
-
-// Whether data may grow by this much.
-fn has_room(bytes: Size) -> Bool {
-  if is_free(bytes) { return true }
-  free_removed_rows()
-  is_free(bytes)
-}
-
-fn is_free(bytes: Size) -> Bool {
-  config.has_memory_for_growth(bytes) and fits_beside_clients(:memory_long_lived, bytes)
-}
-
-// Whether this much more than is in use would leave every client its room, and every loan, below
-// the point where the runtime stops tasks.
-fn fits_beside_clients(in_use: net.Metric, bytes: Size) -> Bool {
-  limit = runtime.read(:memory_limit) else return true
-  used = runtime.read(in_use) else return true
-  promised = shared_state.read(Shared, hub => hub.client_count()) * room_per_client + Loans.total()
-  used + promised + bytes <= serving.Split.calls.of(limit)
-}
-
-// What one change removes, such as a reply that has ended, is only freed by the next.
-fn free_removed_rows() {
-  shared_state.change(Shared, (_, _) => {})
-}
-
-pub fn memory_now() -> Memory {
-  if has_room(room_for_values + room_for_edits) { :ample } else { :short }
-}
-
-pub fn can_grow_rulebook() -> Bool { has_room(room_for_values) }
-
-// How many more bytes rulebooks may take, to within 4 KiB. One edit adds little, but a draft may
-// add a whole rulebook. It stops counting at 128 MiB, which is more than the largest needs.
-pub fn for_rulebook() -> Size {
-  free_removed_rows()
-  var bytes: Size = 0
-  for bit in reverse 12..=26 {
-    if is_free(room_for_values + bytes + (1 << bit)) { bytes += 1 << bit }
-  }
-
-  bytes
-}
-
-pub fn can_grow_draft(size: Size) -> Bool {
-  if size <= small_draft { return can_grow_rulebook() }
-  has_room(room_for_values + room_for_edits + room_for_names)
-}
-
-// A word takes about 160 bytes once it's parsed, and an edit may then wait. Near the limit, the
-// runtime only lets a task have an eighth of what's left.
-pub fn can_parse(line: Str) -> Bool {
-  needed = 160 * line.words().count()
-  needed <= room_per_client / 2 or fits_beside_clients(:memory, 8 * needed)
-}
-
-// Replies and waiting requests stop before memory is exhausted, so that kept names can still
-// report.
-pub fn can_hold_request() -> Bool { not serving.lasts_past(72, pages: 0) }
-
-// Whether the next change might panic, as one that adds a row does past 75% of the limit.
-pub fn is_exhausted() -> Bool { serving.lasts_past(74, pages: 64) }
-
-// A replay keeps every reading that's replaced while it's prepared. It may use the room for edits.
-pub fn check_replay_room() {
-  if not has_room(room_for_values) { fail short_of_memory() }
-}
-
-// Fails a little before the runtime would start stopping tasks, since it might stop any client's.
-pub fn check_working_room() {
-  if runtime.read(:memory_limit) is some(limit)
-      and runtime.read(:memory) is some(in_use)
-      and in_use > serving.Split.calls.of(limit) - min(limit / 32, 2 << 20) {
-    fail short_of_memory()
-  }
-}
 
 // ## Requests that wait
 
@@ -126,17 +34,13 @@ pub unique type Loan { bytes: Size } cleanup Loans.add(-bytes)
 
 // One request may always wait, so that a removal can be made however full memory is.
 pub fn borrow(bytes: Size) -> Loan {
-  if Loans.total() > 0 and not can_lend(bytes) {
+  if Loans.total() > 0 and not has_room_for(:loan(bytes)) {
     _ = make_for_reading()
-    if not can_lend(bytes) { fail short_of_memory() }
+    check_room_for(:loan(bytes))
   }
 
   Loans.add(bytes)
   Loan { bytes }
-}
-
-fn can_lend(bytes: Size) -> Bool {
-  fits_beside_clients(:memory_long_lived, bytes) and can_hold_request()
 }
 
 // ## Taking turns
@@ -242,7 +146,7 @@ pub fn make_for_reading() -> Memory {
     all = laggards()
     if all.first_where(each => each.standing is :behind) is some(first) {
       first.shed()
-    } else if all.any(each => each.standing is :catching_up) and has_room(room_for_values) {
+    } else if all.any(each => each.standing is :catching_up) and has_room_for(:held_mail) {
       break  // Mail that was held back borrows the room for edits, as a replay does.
     } else if not LastChanges.drop_buried() {
       return :short
@@ -257,10 +161,10 @@ pub fn make_for_reading() -> Memory {
 // otherwise be refused, it also gives the client a moment to read. Returns false if there's no step
 // to take.
 pub fn clear_held_mail(is_new_name: Bool) -> Bool {
-  if has_room(room_for_values) { return false }
+  if has_room_for(:held_mail) { return false }
   catching_up = laggards().filter(each => each.standing is :catching_up)
   slowest = catching_up.first() else return false
-  is_urgent = is_new_name or is_exhausted()
+  is_urgent = is_new_name or not has_room_for(:reading)
   if not is_urgent and catching_up.all(each => each.is_blocked()) { return false }
 
   if is_urgent and slowest.blocked_for is some(time) and time >= moment {
@@ -284,27 +188,19 @@ fn is_short_only_for_replays() -> Bool {
   has_replays = not LargeTurns.is_idle()
     or not SmallTurns.is_idle()
     or shared_state.read(Shared, hub => hub.has_replays())
-  has_replays and has_room(room_for_values)
+  has_replays and has_room_for(:replay)
 }
 
 // Fails with `:full` if there's no room for another client, even once those who are behind have
 // paid.
 pub fn make_for_newcomer() {
-  if has_room_for_newcomer() { return }
+  if has_room_for(:newcomer) { return }
   {
     _loan = borrow(to_wait_for_turn)
-    with_room(none, () => {
-      if not has_room_for_newcomer() { fail short_of_memory() }
-    })
+    with_room(none, () => check_room_for(:newcomer))
   } catch Refusal(_) {
     fail listener.EndReason.full
   }
-}
-
-// This isn't held to the limit on data. The runtime keeps ended tasks for reuse and counts them as
-// data, so a crowd that had come and gone would shut everyone out.
-fn has_room_for_newcomer() -> Bool {
-  fits_beside_clients(:memory_long_lived, room_per_client + room_for_values) and not is_exhausted()
 }
 
 // Runs `attempt`, and if that's refused for lack of memory, tries again for as long as something

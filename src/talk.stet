@@ -16,6 +16,7 @@ import ./refusal { Refusal, refusal, short_of_memory }
 import ./replay { Plan, Replay }
 import ./reports { Report }
 import ./room { Writes }
+import ./room/margins { check_room_for, has_room_for, Need }
 import ./rulebook { Edit, Rulebook }
 import ./state
 import ./subscription { Reading, Subscription }
@@ -38,7 +39,7 @@ pub const options: listener.Options = listener.Options {
   read_timeout: 60s,
   shutdown_timeout: 4s,
   files_per_connection: 0,
-  memory_per_connection: room.room_per_client,
+  memory_per_connection: margins.room_per_client,
   evict_when_full: :never,
   queues_new_callers: false,  // They'd hold memory in line, before anything could turn them away.
 }
@@ -232,7 +233,7 @@ fn run(
   claim before Replay.next(_) { listener.Connection.flush returned _ }
 
   if intent is :editing {
-    make_room(edit connection, client, () => room.can_parse(line))
+    make_room(edit connection, client, :parsing(line.words().count()))
   }
 
   match protocol.parse(line) {
@@ -244,8 +245,7 @@ fn run(
     :edit_rulebook(change) => match edit drafting {
       :closed => edit_rulebook(edit connection, client, change)
       :open(draft) => {
-        size = draft.size + line.size
-        make_room(edit connection, client, () => room.can_grow_draft(size))
+        make_room(edit connection, client, margins.need_of_draft(draft.size + line.size))
         draft.note(line, change)
       }
       :spoiled => fail was_spoiled()
@@ -268,14 +268,14 @@ fn publish(edit connection: listener.Connection, publisher: ClientId, reading: R
     memory = room.make_for_reading()
   }
 
-  if memory is :short and room.is_exhausted() { fail short_of_memory() }
+  if memory is :short { check_room_for(:reading) }
   book = state.current_rulebook()
   to_pack =
     shared_state.change(Shared, (hub, tx) => hub.publish(edit tx, book.value, reading, memory))
 
   // Clients share their loose mail but not their parcels, so packing for all at once might not fit.
   for client in to_pack {
-    if room.make_for_reading() is :short and room.is_exhausted() { break }
+    if room.make_for_reading() is :short and not has_room_for(:reading) { break }
     shared_state.change(Shared, (hub, _) => hub.pack_mail(client))
   }
 }
@@ -311,20 +311,20 @@ fn try_subscribe(client: ClientId, subscription: Subscription) {
   hold_mail(client)
   reply = tasks.isolated(() => {
     book = state.current_rulebook()
-    memory = room.memory_now()
+    memory = margins.memory_now()
     retained = shared_state.change(Shared, (hub, _) => hub.subscribe(client, subscription, memory))
 
     var replay = Replay(subscription, book, retained), plan = Plan(subscription, book), picks = 0
     while replay.next() is some(pick) {
       plan.add(pick)
       picks += 1
-      if picks % picks_per_check == 0 { room.check_replay_room() }
-      room.check_working_room()
+      if picks % picks_per_check == 0 { check_room_for(:replay) }
+      check_room_for(:more_work)
       let_others_run()
     }
 
     report = Frozen.of(Report.last_readings(plan))
-    room.check_replay_room()
+    check_room_for(:replay)
     report
   }) catch e {
     // It may not have got as far as adding it.
@@ -355,17 +355,11 @@ fn edit_rulebook(edit connection: listener.Connection, client: ClientId, change:
   })
 }
 
-// Refuses the request unless it `fits`, now or once those that are behind have paid.
-fn make_room(
-  edit connection: listener.Connection,
-  client: ClientId,
-  fits: concurrent fn() -> Bool,
-) {
-  while not fits() {
+// Refuses the request unless there's room, now or once those that are behind have paid.
+fn make_room(edit connection: listener.Connection, client: ClientId, need: Need) {
+  while not has_room_for(need) {
     while_sending_mail(edit connection, client, room.to_wait_for_turn, () => {
-      room.in_turn(client, () => {
-        if not fits() { fail short_of_memory() }
-      })
+      room.in_turn(client, () => check_room_for(need))
     })
   }
 }
@@ -374,7 +368,7 @@ fn commit(edit connection: listener.Connection, client: ClientId, draft: Draft) 
   if draft.is_empty() { return }
   with_retry(edit connection, client, () => room.in_draft_turn(() => {
     check_can_grow(draft.can_add)
-    keep_for_undo(client, state.commit(draft, room.for_rulebook()))
+    keep_for_undo(client, state.commit(draft, margins.bytes_for_rulebooks()))
   }))
 }
 
@@ -400,7 +394,7 @@ fn try_draft(
   if draft.is_empty() { return send_trace(edit connection, client, name, value) }
   with_retry(edit connection, client, () => room.in_draft_turn(() => {
     check_can_grow(draft.can_add)
-    begin_reply(client, state.preview(draft, room.for_rulebook(), name, value))
+    begin_reply(client, state.preview(draft, margins.bytes_for_rulebooks(), name, value))
   }))
 
   send_reply(edit connection, client)
@@ -426,7 +420,7 @@ fn with_retry<E: Copy + Owned>(
 }
 
 fn check_can_grow(can_add: Bool) {
-  if can_add and not room.can_grow_rulebook() { fail short_of_memory() }
+  if can_add { check_room_for(:growing_rules) }
 }
 
 fn send_trace(
@@ -445,7 +439,7 @@ fn send_report(
   client: ClientId,
   report_on: fn(Frozen<Rulebook>) -> Report,
 ) {
-  make_room(edit connection, client, room.can_hold_request)
+  make_room(edit connection, client, :reply)
   begin_reply(client, Frozen.of(report_on(state.current_rulebook())))
   send_reply(edit connection, client)
 }
