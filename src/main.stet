@@ -10,7 +10,9 @@ import tasks
 import server/listener
 import server/saved_state
 import ./hub
-import ./room
+import ./room/loans
+import ./room/turns
+import ./room/write_times
 import ./state { database }
 import ./talk
 import ./undo
@@ -50,12 +52,12 @@ fn main() {
   with saved_state.Store = database.open_in(folder) {
     with hub.Shared = hub.new(),
         undo.LastChanges = undo.Changes(),
-        room.Writes = room.WriteTimes(),
-        room.Loans = room.Ledger(),
+        write_times.Writes = write_times.WriteTimes(),
+        loans.Loans = loans.Ledger(),
         talk.Goodbyes = semaphore.Semaphore(8),
-        room.LargeTurns = semaphore.Semaphore(1),
-        room.SmallTurns = semaphore.Semaphore(1),
-        room.DraftTurns = semaphore.Semaphore(1) {
+        turns.LargeTurns = semaphore.Semaphore(1),
+        turns.SmallTurns = semaphore.Semaphore(1),
+        turns.DraftTurns = semaphore.Semaphore(1) {
       state.start_counting()
       database.upkeep().run(() => serve(options.listen))
     }

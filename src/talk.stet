@@ -15,8 +15,11 @@ import ./protocol
 import ./refusal { Refusal, refusal, short_of_memory }
 import ./replay { Plan, Replay }
 import ./reports { Report }
-import ./room { Writes }
+import ./room/loans
 import ./room/margins { check_room_for, has_room_for, Need }
+import ./room/shedding
+import ./room/turns
+import ./room/write_times { Writes }
 import ./rulebook { Edit, Rulebook }
 import ./state
 import ./subscription { Reading, Subscription }
@@ -54,7 +57,7 @@ fn leave(client: ClientId) {
 }
 
 pub fn handle_connection(edit connection: listener.Connection) {
-  room.make_for_newcomer()
+  shedding.admit_newcomer()
   membership = Membership { client: shared_state.change(Shared, (hub, _) => hub.join()) }
   var drafting = Drafting.closed
   loop {
@@ -152,7 +155,7 @@ fn while_sending_mail<E: Copy + Owned>(
   work: concurrent fn() fails Refusal | E,
 ) {
   flush(edit connection, client)
-  _loan = room.borrow(room_needed)
+  _loan = loans.borrow(room_needed)
   signal = hub.mail_signal(client)
   with Work = Progress {} {
     (ending, outcome) = tasks.all(
@@ -233,7 +236,7 @@ fn run(
   claim before Replay.next(_) { listener.Connection.flush returned _ }
 
   if intent is :editing {
-    make_room(edit connection, client, :parsing(line.words().count()))
+    wait_for_room(edit connection, client, :parsing(line.words().count()))
   }
 
   match protocol.parse(line) {
@@ -245,7 +248,7 @@ fn run(
     :edit_rulebook(change) => match edit drafting {
       :closed => edit_rulebook(edit connection, client, change)
       :open(draft) => {
-        make_room(edit connection, client, margins.need_of_draft(draft.size + line.size))
+        wait_for_room(edit connection, client, margins.need_of_draft(draft.size + line.size))
         draft.note(line, change)
       }
       :spoiled => fail was_spoiled()
@@ -262,25 +265,18 @@ fn run(
 }
 
 fn publish(edit connection: listener.Connection, publisher: ClientId, reading: Reading) {
-  var memory = room.make_for_reading()
-  while memory is :short and room.clear_held_mail(is_new(reading.name)) {
-    send_mail(edit connection, publisher)  // It may be the one that's catching up.
-    memory = room.make_for_reading()
-  }
-
-  if memory is :short { check_room_for(:reading) }
+  // The publisher may be the one that's catching up.
+  memory = shedding.admit_reading(reading.name, () => send_mail(edit connection, publisher))
   book = state.current_rulebook()
   to_pack =
     shared_state.change(Shared, (hub, tx) => hub.publish(edit tx, book.value, reading, memory))
 
   // Clients share their loose mail but not their parcels, so packing for all at once might not fit.
   for client in to_pack {
-    if room.make_for_reading() is :short and not has_room_for(:reading) { break }
+    if not shedding.admit_parcel() { break }
     shared_state.change(Shared, (hub, _) => hub.pack_mail(client))
   }
 }
-
-fn is_new(name: Name) -> Bool { not shared_state.read(Shared, hub => hub.keeps(name)) }
 
 // Readings that are published during the replay wait in the outbox, and so come after it.
 fn subscribe(edit connection: listener.Connection, client: ClientId, subscription: Subscription) {
@@ -288,9 +284,9 @@ fn subscribe(edit connection: listener.Connection, client: ClientId, subscriptio
 
   // Mail from before the attempt that succeeds may name the subscription, but isn't for it.
   except = subscription.id
-  while_sending_mail(edit connection, client, room.to_wait_for_turn, except, () => {
+  while_sending_mail(edit connection, client, loans.to_wait_for_turn, except, () => {
     is_small = subscription.filter.is_one_name()
-    room.in_turn(client, is_small, () => try_subscribe(client, subscription))
+    turns.in_turn(client, is_small, () => try_subscribe(client, subscription))
   }) catch Refusal(refused) {
     send_mail(edit connection, client, except)
     fail refused
@@ -349,24 +345,24 @@ fn unsubscribe(edit connection: listener.Connection, client: ClientId, id: Word)
 
 fn edit_rulebook(edit connection: listener.Connection, client: ClientId, change: Edit) {
   if change is :clear { fail no_draft() }
-  with_retry(edit connection, client, () => {
+  try_now_then_in_turn(edit connection, client, () => {
     check_can_grow(change.can_add())
     keep_for_undo(client, state.edit_rulebook(change))
   })
 }
 
 // Refuses the request unless there's room, now or once those that are behind have paid.
-fn make_room(edit connection: listener.Connection, client: ClientId, need: Need) {
+fn wait_for_room(edit connection: listener.Connection, client: ClientId, need: Need) {
   while not has_room_for(need) {
-    while_sending_mail(edit connection, client, room.to_wait_for_turn, () => {
-      room.in_turn(client, () => check_room_for(need))
+    while_sending_mail(edit connection, client, loans.to_wait_for_turn, () => {
+      turns.in_turn(client, () => check_room_for(need))
     })
   }
 }
 
 fn commit(edit connection: listener.Connection, client: ClientId, draft: Draft) {
   if draft.is_empty() { return }
-  with_retry(edit connection, client, () => room.in_draft_turn(() => {
+  try_now_then_in_turn(edit connection, client, () => turns.in_draft_turn(() => {
     check_can_grow(draft.can_add)
     keep_for_undo(client, state.commit(draft, margins.bytes_for_rulebooks()))
   }))
@@ -374,13 +370,13 @@ fn commit(edit connection: listener.Connection, client: ClientId, draft: Draft) 
 
 fn keep_for_undo(client: ClientId, change: state.Change) {
   LastChanges.note(client, change)
-  room.make_for_buried_changes()
+  shedding.pay_for_buried_changes()
 }
 
 fn take_back(edit connection: listener.Connection, client: ClientId) {
   change =
     LastChanges.last_of(client) else fail refusal(:missing, "you have no change to take back")
-  with_retry(edit connection, client, () => state.take_back(change))
+  try_now_then_in_turn(edit connection, client, () => state.take_back(change))
   LastChanges.remove(client)
 }
 
@@ -392,7 +388,7 @@ fn try_draft(
   value: Fraction?,
 ) {
   if draft.is_empty() { return send_trace(edit connection, client, name, value) }
-  with_retry(edit connection, client, () => room.in_draft_turn(() => {
+  try_now_then_in_turn(edit connection, client, () => turns.in_draft_turn(() => {
     check_can_grow(draft.can_add)
     begin_reply(client, state.preview(draft, margins.bytes_for_rulebooks(), name, value))
   }))
@@ -400,8 +396,9 @@ fn try_draft(
   send_reply(edit connection, client)
 }
 
-// Runs `attempt`, and if that's refused for lack of memory, makes room and tries again.
-fn with_retry<E: Copy + Owned>(
+// Runs `attempt` without waiting in line. Only if it's refused for lack of memory does it take a
+// turn.
+fn try_now_then_in_turn<E: Copy + Owned>(
   edit connection: listener.Connection,
   client: ClientId,
   attempt: concurrent fn() fails Refusal | E,
@@ -409,12 +406,12 @@ fn with_retry<E: Copy + Owned>(
   while_sending_mail(
     edit connection,
     client,
-    room.to_wait_for_store,
+    loans.to_wait_for_store,
     () => attempt() catch Refusal(refused) {
       if refused != short_of_memory() { fail refused }
 
       // Now it's worth holding up the replays, one of which may have been using the room.
-      room.in_turn(client, attempt)
+      turns.in_turn(client, attempt)
     },
   )
 }
@@ -439,7 +436,7 @@ fn send_report(
   client: ClientId,
   report_on: fn(Frozen<Rulebook>) -> Report,
 ) {
-  make_room(edit connection, client, :reply)
+  wait_for_room(edit connection, client, :reply)
   begin_reply(client, Frozen.of(report_on(state.current_rulebook())))
   send_reply(edit connection, client)
 }

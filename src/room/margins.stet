@@ -6,7 +6,7 @@ import shared_state
 import server/config
 import ../hub { Memory, Shared }
 import ../refusal { short_of_memory }
-import ../room { Loans }
+import ./loans { Loans }
 
 pub type Need =
   // As memory fills, these are refused from the top down.
