@@ -23,6 +23,7 @@ import ./room/write_times { Writes }
 import ./rulebook { Edit, Rulebook }
 import ./state
 import ./subscription { Reading, Subscription }
+import ./talk/caller { Caller, flush, send }
 import ./undo { LastChanges }
 
 const max_line_size = 16 << 10
@@ -47,28 +48,23 @@ pub const options: listener.Options = listener.Options {
   queues_new_callers: false,  // They'd hold memory in line, before anything could turn them away.
 }
 
-// However the connection ends, even in a panic, this is dropped, and its subscriptions end.
-unique type Membership { client: ClientId } cleanup leave(client)
-
-fn leave(client: ClientId) {
-  Writes.forget(client)
-  LastChanges.settle(client)
-  shared_state.change(Shared, (hub, _) => hub.leave(client))
-}
-
 pub fn handle_connection(edit connection: listener.Connection) {
   shedding.admit_newcomer()
-  membership = Membership { client: shared_state.change(Shared, (hub, _) => hub.join()) }
+  membership = caller.join()
+  with Caller = membership { converse(edit connection) }
+}
+
+fn converse(edit connection: listener.Connection) {
+  client = Caller.id()
   var drafting = Drafting.closed
   loop {
-    client = membership.client
-    send_mail(edit connection, client)
+    send_mail(edit connection)
     if shared_state.read(Shared, hub => hub.is_cut_off(client)) {
-      return send(edit connection, client, "BYE slow\n")
+      return send(edit connection, "BYE slow\n")
     }
 
     // A read would flush by itself before it waits, but that write wouldn't be timed.
-    if not connection.buffered().has('\n') { flush(edit connection, client) }
+    if not connection.buffered().has('\n') { flush(edit connection) }
 
     connection.mark_idle()  // A shutdown doesn't wait for a connection that is between requests.
     line = connection.read_line_or(
@@ -77,46 +73,39 @@ pub fn handle_connection(edit connection: listener.Connection) {
       () => shared_state.read(Shared, hub => hub.needs_attention(client)),
     ) else continue
 
-    if answer(edit connection, client, edit drafting, line.utf8_lossy()) is :hang_up { return }
+    if answer(edit connection, edit drafting, line.utf8_lossy()) is :hang_up { return }
   }
 }
 
-// Each write is timed, which is how a client that reads is told from one that doesn't.
-fn send(edit connection: listener.Connection, client: ClientId, text: Str) {
-  Writes.begin(client, Clock.monotonic())
-  connection.send(text)
-  Writes.end(client, Clock.monotonic())
+fn mail_due() -> Size {
+  client = Caller.id()
+  shared_state.read(Shared, hub => hub.mail_due(client))
 }
 
-fn flush(edit connection: listener.Connection, client: ClientId) {
-  Writes.begin(client, Clock.monotonic())
-  connection.flush()
-  Writes.end(client, Clock.monotonic())
-}
-
-fn mail_due(client: ClientId) -> Size { shared_state.read(Shared, hub => hub.mail_due(client)) }
-
-fn hold_mail(client: ClientId) {
+fn hold_mail() {
+  client = Caller.id()
   Writes.restart_total(client)
   shared_state.change(Shared, (hub, _) => hub.hold_mail(client))
 }
 
-fn release_mail(client: ClientId) {
+fn release_mail() {
+  client = Caller.id()
   shared_state.change(Shared, (hub, _) => hub.release_mail(client))
   hub.mail_signal(client).wake_all()
 }
 
 // Sends the mail that's due now. It takes a little at a time, so that a stalled client's backlog
 // stays in the hub, where it can be shed.
-fn send_mail(edit connection: listener.Connection, client: ClientId, except: Word? = none) {
-  var left = mail_due(client), lines = ""
+fn send_mail(edit connection: listener.Connection, except: Word? = none) {
+  client = Caller.id()
+  var left = mail_due(), lines = ""
   while left > 0 {
     lot = shared_state.change(Shared, (hub, _) => hub.take_mail(client, min(left, lot_size)))
     if lot.is_empty() { break }  // The rest has been shed.
     for mail in lot {
       for subscription in mail.recipients() {
         if subscription.id == except { continue }
-        add_line(edit connection, client, edit lines, subscription.line("MSG", mail.reading))
+        add_line(edit connection, edit lines, subscription.line("MSG", mail.reading))
       }
 
       left -= mail.size()
@@ -124,13 +113,13 @@ fn send_mail(edit connection: listener.Connection, client: ClientId, except: Wor
     }
   }
 
-  if not lines.is_empty() { send(edit connection, client, lines) }
+  if not lines.is_empty() { send(edit connection, lines) }
 }
 
 // Adds a line to those that are yet to be sent, and sends them if they now make a piece.
-fn add_line(edit connection: listener.Connection, client: ClientId, edit lines: Text, line: Str) {
+fn add_line(edit connection: listener.Connection, edit lines: Text, line: Str) {
   lines.add(line)
-  if lines.size >= piece_size { send(edit connection, client, replace(edit lines, "")) }
+  if lines.size >= piece_size { send(edit connection, replace(edit lines, "")) }
 }
 
 fn let_others_run() {
@@ -149,21 +138,19 @@ shared port Work = Progress { end, is_over }
 // client. Neither cuts the other short, since that could break off a line or a save.
 fn while_sending_mail<E: Copy + Owned>(
   edit connection: listener.Connection,
-  client: ClientId,
   room_needed: Size,
   except: Word? = none,
   work: concurrent fn() fails Refusal | E,
 ) {
-  flush(edit connection, client)
+  flush(edit connection)
   _loan = loans.borrow(room_needed)
-  signal = hub.mail_signal(client)
+  signal = hub.mail_signal(Caller.id())
   with Work = Progress {} {
     (ending, outcome) = tasks.all(
       () => failure_of(() => {
-        while signal.wait_until(() => Work.is_over() or mail_due(client) > 0)
-            and not Work.is_over() {
-          send_mail(edit connection, client, except)
-          flush(edit connection, client)
+        while signal.wait_until(() => Work.is_over() or mail_due() > 0) and not Work.is_over() {
+          send_mail(edit connection, except)
+          flush(edit connection)
         }
       }),
       () => {
@@ -188,41 +175,35 @@ fn failure_of<E: Owned>(work: fn() fails E) -> E? {
 
 type Next = carry_on | hang_up
 
-fn answer(
-  edit connection: listener.Connection,
-  client: ClientId,
-  edit drafting: Drafting,
-  line: Str,
-) -> Next {
+fn answer(edit connection: listener.Connection, edit drafting: Drafting, line: Str) -> Next {
   if line.is_blank() { return :carry_on }
 
   intent = protocol.intent_of(line)
-  run(edit connection, client, edit drafting, intent, line) catch e {
+  run(edit connection, edit drafting, intent, line) catch e {
     match e {
       listener.EndReason(reason) => fail reason
       hub.ReplyWasShed(_) => return :carry_on  // It gets no OK, and BYE slow comes next.
       Refusal(refused) => {
-        send(edit connection, client, drafting.note_refused(intent, refused).line())
+        send(edit connection, drafting.note_refused(intent, refused).line())
 
         // The client may be speaking another protocol, so its later lines mustn't be run.
         return if refused.reason is :unknown { :hang_up } else { :carry_on }
       }
       error.Error(_) | tasks.StopReport(_) => {
         Log.line("can't save the rulebook: {e}")
-        send(edit connection, client, "BYE storage\n")
+        send(edit connection, "BYE storage\n")
         return :hang_up
       }
     }
   }
 
-  send(edit connection, client, "OK\n")
+  send(edit connection, "OK\n")
   :carry_on
 }
 
 // Carries out a request, and sends the lines that come before its OK.
 fn run(
   edit connection: listener.Connection,
-  client: ClientId,
   edit drafting: Drafting,
   intent: protocol.Intent,
   line: Str,
@@ -236,37 +217,37 @@ fn run(
   claim before Replay.next(_) { listener.Connection.flush returned _ }
 
   if intent is :editing {
-    wait_for_room(edit connection, client, :parsing(line.words().count()))
+    wait_for_room(edit connection, :parsing(line.words().count()))
   }
 
   match protocol.parse(line) {
-    :publish(reading) => publish(edit connection, client, reading)
+    :publish(reading) => publish(edit connection, reading)
     :forget(name) => shared_state.change(Shared, (hub, _) => hub.forget(name))
-    :subscribe(subscription) => subscribe(edit connection, client, subscription)
-    :unsubscribe(id) => unsubscribe(edit connection, client, id)
+    :subscribe(subscription) => subscribe(edit connection, subscription)
+    :unsubscribe(id) => unsubscribe(edit connection, id)
     :ping => {}
     :edit_rulebook(change) => match edit drafting {
-      :closed => edit_rulebook(edit connection, client, change)
+      :closed => edit_rulebook(edit connection, change)
       :open(draft) => {
-        wait_for_room(edit connection, client, margins.need_of_draft(draft.size + line.size))
+        wait_for_room(edit connection, margins.need_of_draft(draft.size + line.size))
         draft.note(line, change)
       }
       :spoiled => fail was_spoiled()
     }
-    :list_rules => send_report(edit connection, client, book => :rules(book))
-    :list_tables => send_report(edit connection, client, reports.tables)
-    :trace(name, value) => send_trace(edit connection, client, name, value)
+    :list_rules => send_report(edit connection, book => :rules(book))
+    :list_tables => send_report(edit connection, reports.tables)
+    :trace(name, value) => send_trace(edit connection, name, value)
     :begin => drafting.begin()
-    :try_draft(name, value) => try_draft(edit connection, client, drafting.current(), name, value)
-    :commit => commit(edit connection, client, drafting.end())
+    :try_draft(name, value) => try_draft(edit connection, drafting.current(), name, value)
+    :commit => commit(edit connection, drafting.end())
     :cancel => drafting.cancel()
-    :undo => if drafting is :closed { take_back(edit connection, client) } else { fail has_draft() }
+    :undo => if drafting is :closed { take_back(edit connection) } else { fail has_draft() }
   }
 }
 
-fn publish(edit connection: listener.Connection, publisher: ClientId, reading: Reading) {
+fn publish(edit connection: listener.Connection, reading: Reading) {
   // The publisher may be the one that's catching up.
-  memory = shedding.admit_reading(reading.name, () => send_mail(edit connection, publisher))
+  memory = shedding.admit_reading(reading.name, () => send_mail(edit connection))
   book = state.current_rulebook()
   to_pack =
     shared_state.change(Shared, (hub, tx) => hub.publish(edit tx, book.value, reading, memory))
@@ -279,32 +260,34 @@ fn publish(edit connection: listener.Connection, publisher: ClientId, reading: R
 }
 
 // Readings that are published during the replay wait in the outbox, and so come after it.
-fn subscribe(edit connection: listener.Connection, client: ClientId, subscription: Subscription) {
+fn subscribe(edit connection: listener.Connection, subscription: Subscription) {
+  client = Caller.id()
   shared_state.read(Shared, hub => hub.check_can_add(client, subscription.id))
 
   // Mail from before the attempt that succeeds may name the subscription, but isn't for it.
   except = subscription.id
-  while_sending_mail(edit connection, client, loans.to_wait_for_turn, except, () => {
+  while_sending_mail(edit connection, loans.to_wait_for_turn, except, () => {
     is_small = subscription.filter.is_one_name()
-    turns.in_turn(client, is_small, () => try_subscribe(client, subscription))
+    turns.in_turn(client, is_small, () => try_subscribe(subscription))
   }) catch Refusal(refused) {
-    send_mail(edit connection, client, except)
+    send_mail(edit connection, except)
     fail refused
   }
 
-  send_mail(edit connection, client, except)
+  send_mail(edit connection, except)
 
   // A subscriber may only listen. TCP keepalive drops a dead one.
   connection.idle_timeout = forever
-  send_reply(edit connection, client)
+  send_reply(edit connection)
 }
 
 // Adds the subscription, begins its reply and holds back later mail, or if there's no room, does
 // none of those.
-fn try_subscribe(client: ClientId, subscription: Subscription) {
+fn try_subscribe(subscription: Subscription) {
   claim listener.Connection.send never called, listener.Connection.flush never called
 
-  hold_mail(client)
+  client = Caller.id()
+  hold_mail()
   reply = tasks.isolated(() => {
     book = state.current_rulebook()
     memory = margins.memory_now()
@@ -325,7 +308,7 @@ fn try_subscribe(client: ClientId, subscription: Subscription) {
   }) catch e {
     // It may not have got as far as adding it.
     shared_state.change(Shared, (hub, _) => hub.unsubscribe(client, subscription.id)) catch _ {}
-    release_mail(client)
+    release_mail()
     match e {
       Refusal(_) | tasks.StopReport { reason: :memory, .. } => fail short_of_memory()
       tasks.StopReport(report) => fail listener.EndReason.stopped(report.reason)
@@ -333,85 +316,79 @@ fn try_subscribe(client: ClientId, subscription: Subscription) {
     }
   }
 
-  begin_reply(client, reply)
+  begin_reply(reply)
 }
 
-fn unsubscribe(edit connection: listener.Connection, client: ClientId, id: Word) {
+fn unsubscribe(edit connection: listener.Connection, id: Word) {
+  client = Caller.id()
   shared_state.change(Shared, (hub, _) => hub.unsubscribe(client, id))
 
   // What's waiting goes out first, so that nothing comes for this subscription after the OK.
-  send_mail(edit connection, client)
+  send_mail(edit connection)
 }
 
-fn edit_rulebook(edit connection: listener.Connection, client: ClientId, change: Edit) {
+fn edit_rulebook(edit connection: listener.Connection, change: Edit) {
   if change is :clear { fail no_draft() }
-  try_now_then_in_turn(edit connection, client, () => {
+  try_now_then_in_turn(edit connection, () => {
     check_can_grow(change.can_add())
-    keep_for_undo(client, state.edit_rulebook(change))
+    keep_for_undo(state.edit_rulebook(change))
   })
 }
 
 // Refuses the request unless there's room, now or once those that are behind have paid.
-fn wait_for_room(edit connection: listener.Connection, client: ClientId, need: Need) {
+fn wait_for_room(edit connection: listener.Connection, need: Need) {
   while not has_room_for(need) {
-    while_sending_mail(edit connection, client, loans.to_wait_for_turn, () => {
-      turns.in_turn(client, () => check_room_for(need))
+    while_sending_mail(edit connection, loans.to_wait_for_turn, () => {
+      turns.in_turn(Caller.id(), () => check_room_for(need))
     })
   }
 }
 
-fn commit(edit connection: listener.Connection, client: ClientId, draft: Draft) {
+fn commit(edit connection: listener.Connection, draft: Draft) {
   if draft.is_empty() { return }
-  try_now_then_in_turn(edit connection, client, () => turns.in_draft_turn(() => {
+  try_now_then_in_turn(edit connection, () => turns.in_draft_turn(() => {
     check_can_grow(draft.can_add)
-    keep_for_undo(client, state.commit(draft, margins.bytes_for_rulebooks()))
+    keep_for_undo(state.commit(draft, margins.bytes_for_rulebooks()))
   }))
 }
 
-fn keep_for_undo(client: ClientId, change: state.Change) {
-  LastChanges.note(client, change)
+fn keep_for_undo(change: state.Change) {
+  LastChanges.note(Caller.id(), change)
   shedding.pay_for_buried_changes()
 }
 
-fn take_back(edit connection: listener.Connection, client: ClientId) {
+fn take_back(edit connection: listener.Connection) {
+  client = Caller.id()
   change =
     LastChanges.last_of(client) else fail refusal(:missing, "you have no change to take back")
-  try_now_then_in_turn(edit connection, client, () => state.take_back(change))
+  try_now_then_in_turn(edit connection, () => state.take_back(change))
   LastChanges.remove(client)
 }
 
-fn try_draft(
-  edit connection: listener.Connection,
-  client: ClientId,
-  draft: Draft,
-  name: Name,
-  value: Fraction?,
-) {
-  if draft.is_empty() { return send_trace(edit connection, client, name, value) }
-  try_now_then_in_turn(edit connection, client, () => turns.in_draft_turn(() => {
+fn try_draft(edit connection: listener.Connection, draft: Draft, name: Name, value: Fraction?) {
+  if draft.is_empty() { return send_trace(edit connection, name, value) }
+  try_now_then_in_turn(edit connection, () => turns.in_draft_turn(() => {
     check_can_grow(draft.can_add)
-    begin_reply(client, state.preview(draft, margins.bytes_for_rulebooks(), name, value))
+    begin_reply(state.preview(draft, margins.bytes_for_rulebooks(), name, value))
   }))
 
-  send_reply(edit connection, client)
+  send_reply(edit connection)
 }
 
 // Runs `attempt` without waiting in line. Only if it's refused for lack of memory does it take a
 // turn.
 fn try_now_then_in_turn<E: Copy + Owned>(
   edit connection: listener.Connection,
-  client: ClientId,
   attempt: concurrent fn() fails Refusal | E,
 ) {
   while_sending_mail(
     edit connection,
-    client,
     loans.to_wait_for_store,
     () => attempt() catch Refusal(refused) {
       if refused != short_of_memory() { fail refused }
 
       // Now it's worth holding up the replays, one of which may have been using the room.
-      turns.in_turn(client, attempt)
+      turns.in_turn(Caller.id(), attempt)
     },
   )
 }
@@ -420,29 +397,21 @@ fn check_can_grow(can_add: Bool) {
   if can_add { check_room_for(:growing_rules) }
 }
 
-fn send_trace(
-  edit connection: listener.Connection,
-  client: ClientId,
-  name: Name,
-  value: Fraction?,
-) {
-  send_report(edit connection, client, book => reports.trace_of(book, name, value))
+fn send_trace(edit connection: listener.Connection, name: Name, value: Fraction?) {
+  send_report(edit connection, book => reports.trace_of(book, name, value))
 }
 
 // Only the hub may keep the report or its rulebook while it's sent, or shedding it would free
 // nothing.
-fn send_report(
-  edit connection: listener.Connection,
-  client: ClientId,
-  report_on: fn(Frozen<Rulebook>) -> Report,
-) {
-  wait_for_room(edit connection, client, :reply)
-  begin_reply(client, Frozen.of(report_on(state.current_rulebook())))
-  send_reply(edit connection, client)
+fn send_report(edit connection: listener.Connection, report_on: fn(Frozen<Rulebook>) -> Report) {
+  wait_for_room(edit connection, :reply)
+  begin_reply(Frozen.of(report_on(state.current_rulebook())))
+  send_reply(edit connection)
 }
 
 // Mail is held back until the reply has been sent.
-fn begin_reply(client: ClientId, report: Frozen<Report>) {
+fn begin_reply(report: Frozen<Report>) {
+  client = Caller.id()
   Writes.restart_total(client)
   shared_state.change(Shared, (hub, _) => {
     hub.hold_mail(client)
@@ -451,10 +420,11 @@ fn begin_reply(client: ClientId, report: Frozen<Report>) {
 }
 
 // Sends the reply that the hub holds for this client.
-fn send_reply(edit connection: listener.Connection, client: ClientId) {
+fn send_reply(edit connection: listener.Connection) {
+  client = Caller.id()
   var index: Size = 0, lines = ""
   while shared_state.read(Shared, hub => hub.reply_part(client, index)) is some(part) {
-    add_line(edit connection, client, edit lines, part)
+    add_line(edit connection, edit lines, part)
     index += 1
     let_others_run()
   }
@@ -464,7 +434,7 @@ fn send_reply(edit connection: listener.Connection, client: ClientId) {
     hub.release_mail(client)
   })
 
-  send(edit connection, client, lines)
+  send(edit connection, lines)
 }
 
 // The listener calls this whenever a connection ends, unless handle_connection returned normally.
