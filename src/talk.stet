@@ -19,21 +19,16 @@ import ./room/loans
 import ./room/margins { check_room_for, has_room_for, Need }
 import ./room/shedding
 import ./room/turns
-import ./room/write_times { Writes }
 import ./rulebook { Edit, Rulebook }
 import ./state
 import ./subscription { Reading, Subscription }
 import ./talk/caller { Caller, flush, send }
+import ./talk/mail {
+  begin_reply, hold_mail, let_others_run, mail_due, release_mail, send_mail, send_reply,
+}
 import ./undo { LastChanges }
 
 const max_line_size = 16 << 10
-
-// Readings are sent in pieces of about this many bytes.
-const piece_size = 16 << 10
-
-// Mail is taken in smaller lots, since a reading is over ten times the size of its line, and one
-// that a blocked task holds can't be freed.
-const lot_size = 2 << 10
 
 // Checking a replay's room after every pick would make it a quarter slower.
 const picks_per_check = 32
@@ -75,55 +70,6 @@ fn converse(edit connection: listener.Connection) {
 
     if answer(edit connection, edit drafting, line.utf8_lossy()) is :hang_up { return }
   }
-}
-
-fn mail_due() -> Size {
-  client = Caller.id()
-  shared_state.read(Shared, hub => hub.mail_due(client))
-}
-
-fn hold_mail() {
-  client = Caller.id()
-  Writes.restart_total(client)
-  shared_state.change(Shared, (hub, _) => hub.hold_mail(client))
-}
-
-fn release_mail() {
-  client = Caller.id()
-  shared_state.change(Shared, (hub, _) => hub.release_mail(client))
-  hub.mail_signal(client).wake_all()
-}
-
-// Sends the mail that's due now. It takes a little at a time, so that a stalled client's backlog
-// stays in the hub, where it can be shed.
-fn send_mail(edit connection: listener.Connection, except: Word? = none) {
-  client = Caller.id()
-  var left = mail_due(), lines = ""
-  while left > 0 {
-    lot = shared_state.change(Shared, (hub, _) => hub.take_mail(client, min(left, lot_size)))
-    if lot.is_empty() { break }  // The rest has been shed.
-    for mail in lot {
-      for subscription in mail.recipients() {
-        if subscription.id == except { continue }
-        add_line(edit connection, edit lines, subscription.line("MSG", mail.reading))
-      }
-
-      left -= mail.size()
-      let_others_run()
-    }
-  }
-
-  if not lines.is_empty() { send(edit connection, lines) }
-}
-
-// Adds a line to those that are yet to be sent, and sends them if they now make a piece.
-fn add_line(edit connection: listener.Connection, edit lines: Text, line: Str) {
-  lines.add(line)
-  if lines.size >= piece_size { send(edit connection, replace(edit lines, "")) }
-}
-
-fn let_others_run() {
-  if not tasks.yield_now() { fail listener.EndReason.aborted }
 }
 
 type Progress { has_ended: Bool = false }
@@ -407,34 +353,6 @@ fn send_report(edit connection: listener.Connection, report_on: fn(Frozen<Rulebo
   wait_for_room(edit connection, :reply)
   begin_reply(Frozen.of(report_on(state.current_rulebook())))
   send_reply(edit connection)
-}
-
-// Mail is held back until the reply has been sent.
-fn begin_reply(report: Frozen<Report>) {
-  client = Caller.id()
-  Writes.restart_total(client)
-  shared_state.change(Shared, (hub, _) => {
-    hub.hold_mail(client)
-    hub.begin_reply(client, report)
-  })
-}
-
-// Sends the reply that the hub holds for this client.
-fn send_reply(edit connection: listener.Connection) {
-  client = Caller.id()
-  var index: Size = 0, lines = ""
-  while shared_state.read(Shared, hub => hub.reply_part(client, index)) is some(part) {
-    add_line(edit connection, edit lines, part)
-    index += 1
-    let_others_run()
-  }
-
-  shared_state.change(Shared, (hub, _) => {
-    hub.end_reply(client)
-    hub.release_mail(client)
-  })
-
-  send(edit connection, lines)
 }
 
 // The listener calls this whenever a connection ends, unless handle_connection returned normally.
