@@ -15,6 +15,7 @@ import ./room/turns
 import ./room/write_times
 import ./state { database }
 import ./talk
+import ./talk/goodbyes
 import ./undo
 
 data Options is cli.Cli {
@@ -38,7 +39,7 @@ fn serve(address: net.Address) {
     talk.options,
     port => Console.line("listening on {address.line_with_port(port)}"),
     connection => talk.handle_connection(edit connection),
-    talk.send_goodbye,
+    goodbyes.send_goodbye,
   )
   if not has_listened { tasks.quit(1) }
 }
@@ -54,7 +55,7 @@ fn main() {
         undo.LastChanges = undo.Changes(),
         write_times.Writes = write_times.WriteTimes(),
         loans.Loans = loans.Ledger(),
-        talk.Goodbyes = semaphore.Semaphore(8),
+        goodbyes.Goodbyes = semaphore.Semaphore(8),
         turns.LargeTurns = semaphore.Semaphore(1),
         turns.SmallTurns = semaphore.Semaphore(1),
         turns.DraftTurns = semaphore.Semaphore(1) {

@@ -1,9 +1,6 @@
 // Handles one connection: it reads each line, carries it out, and sends the reply. Between replies,
 // it sends the readings that the client has subscribed to.
 import error
-import net
-import semaphore
-import serving
 import shared_state
 import tasks
 import server/listener
@@ -16,16 +13,15 @@ import ./refusal { Refusal, refusal, short_of_memory }
 import ./replay { Plan, Replay }
 import ./reports { Report }
 import ./room/loans
-import ./room/margins { check_room_for, has_room_for, Need }
+import ./room/margins { check_room_for }
 import ./room/shedding
 import ./room/turns
 import ./rulebook { Edit, Rulebook }
 import ./state
 import ./subscription { Reading, Subscription }
 import ./talk/caller { Caller, flush, send }
-import ./talk/mail {
-  begin_reply, hold_mail, let_others_run, mail_due, release_mail, send_mail, send_reply,
-}
+import ./talk/mail { begin_reply, hold_mail, let_others_run, release_mail, send_mail, send_reply }
+import ./talk/waiting { try_now_then_in_turn, wait_for_room, while_sending_mail }
 import ./undo { LastChanges }
 
 const max_line_size = 16 << 10
@@ -70,53 +66,6 @@ fn converse(edit connection: listener.Connection) {
 
     if answer(edit connection, edit drafting, line.utf8_lossy()) is :hang_up { return }
   }
-}
-
-type Progress { has_ended: Bool = false }
-
-fn Progress.end(edit self) { @has_ended = true }
-fn Progress.is_over(self) -> Bool { @has_ended }
-
-shared port Work = Progress { end, is_over }
-
-// Runs the part of a request that may wait, and keeps sending the client its mail, so that it
-// doesn't fall behind for having asked. The work has a task of its own, and so never waits for the
-// client. Neither cuts the other short, since that could break off a line or a save.
-fn while_sending_mail<E: Copy + Owned>(
-  edit connection: listener.Connection,
-  room_needed: Size,
-  except: Word? = none,
-  work: concurrent fn() fails Refusal | E,
-) {
-  flush(edit connection)
-  _loan = loans.borrow(room_needed)
-  signal = hub.mail_signal(Caller.id())
-  with Work = Progress {} {
-    (ending, outcome) = tasks.all(
-      () => failure_of(() => {
-        while signal.wait_until(() => Work.is_over() or mail_due() > 0) and not Work.is_over() {
-          send_mail(edit connection, except)
-          flush(edit connection)
-        }
-      }),
-      () => {
-        // As upkeep, the work's memory isn't counted as the connection's. Otherwise work that takes
-        // too much could get the connection stopped in its place, for writing one more line.
-        outcome = serving.as_upkeep(() => failure_of(work))
-        Work.end()
-        signal.wake_all()
-        outcome
-      },
-    )
-    if ending is some(reason) { fail reason }
-    failure = outcome else fail listener.EndReason.aborted
-    if failure is some(e) { fail e }
-  }
-}
-
-fn failure_of<E: Owned>(work: fn() fails E) -> E? {
-  work() catch e { return e }
-  none
 }
 
 type Next = carry_on | hang_up
@@ -281,15 +230,6 @@ fn edit_rulebook(edit connection: listener.Connection, change: Edit) {
   })
 }
 
-// Refuses the request unless there's room, now or once those that are behind have paid.
-fn wait_for_room(edit connection: listener.Connection, need: Need) {
-  while not has_room_for(need) {
-    while_sending_mail(edit connection, loans.to_wait_for_turn, () => {
-      turns.in_turn(Caller.id(), () => check_room_for(need))
-    })
-  }
-}
-
 fn commit(edit connection: listener.Connection, draft: Draft) {
   if draft.is_empty() { return }
   try_now_then_in_turn(edit connection, () => turns.in_draft_turn(() => {
@@ -321,24 +261,6 @@ fn try_draft(edit connection: listener.Connection, draft: Draft, name: Name, val
   send_reply(edit connection)
 }
 
-// Runs `attempt` without waiting in line. Only if it's refused for lack of memory does it take a
-// turn.
-fn try_now_then_in_turn<E: Copy + Owned>(
-  edit connection: listener.Connection,
-  attempt: concurrent fn() fails Refusal | E,
-) {
-  while_sending_mail(
-    edit connection,
-    loans.to_wait_for_store,
-    () => attempt() catch Refusal(refused) {
-      if refused != short_of_memory() { fail refused }
-
-      // Now it's worth holding up the replays, one of which may have been using the room.
-      turns.in_turn(Caller.id(), attempt)
-    },
-  )
-}
-
 fn check_can_grow(can_add: Bool) {
   if can_add { check_room_for(:growing_rules) }
 }
@@ -353,29 +275,4 @@ fn send_report(edit connection: listener.Connection, report_on: fn(Frozen<Rulebo
   wait_for_room(edit connection, :reply)
   begin_reply(Frozen.of(report_on(state.current_rulebook())))
   send_reply(edit connection)
-}
-
-// The listener calls this whenever a connection ends, unless handle_connection returned normally.
-pub fn send_goodbye(socket: net.Conn, reason: listener.EndReason) {
-  match reason {
-    :full => turn_away(socket)
-    :too_long => _ = Net.write(socket, "BYE too_long\n")
-    :draining => _ = Net.write(socket, "BYE shutdown\n")
-    :idle => _ = Net.write(socket, "BYE idle\n")
-    :stopped(_) | :closed | :aborted => {}
-  }
-}
-
-pub shared port Goodbyes = semaphore.Semaphore
-
-// Closing before the client has finished sending may lose it the line, so the listener would wait
-// for each. But each wait holds memory, and so only a few get one.
-fn turn_away(socket: net.Conn) {
-  _ = Net.write(socket, "BYE full\n")
-  Net.shutdown(socket)
-  semaphore.with_permit(Goodbyes, 0s, () => {
-    while socket.next() is not none {}
-  }) catch _ {}
-
-  Net.close(socket)
 }
