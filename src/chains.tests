@@ -3,7 +3,7 @@ import ./protocol
 fn book_of(commands: [Text]) -> Rulebook {
   var book = Rulebook()
   for command in commands {
-    :edit_rulebook(change) = protocol.parse(command) else panic("it's an edit")
+    :edit_rulebook(change) = protocol.Line(command).parse() else panic("it's an edit")
     book = book.with_edit(change)
   }
 

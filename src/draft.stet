@@ -1,6 +1,6 @@
 // The edits that a client has sent since its BEGIN. Only its own connection has them, so nobody
 // sees them until they're committed, and they're gone however the connection ends.
-import ./protocol { Intent }
+import ./protocol { Intent, Line }
 import ./refusal { Refusal, refusal }
 import ./rulebook { Edit, Revision, Rulebook }
 
@@ -58,7 +58,7 @@ fn Draft.lines_of(self, index: Size) -> List<Str> {
 }
 
 fn parse_again(line: Str) -> Edit {
-  request = protocol.parse(line) catch _ { panic("it was parsed when it was noted") }
+  request = Line(line).parse() catch _ { panic("it was parsed when it was noted") }
   :edit_rulebook(change) = request else panic("only edits are noted")
   change
 }

@@ -28,7 +28,7 @@ pub type Request =
 // What a line is meant as, even if it's malformed. That decides whether refusing it spoils a draft.
 pub type Intent = opening_draft | editing | listing | other
 
-// A new command needs a row here, and an arm in `parse` for its arguments.
+// A new command needs a row here, and an arm in `Line.parse` for its arguments.
 table Command | word: Str | usage: Str                         | intent: Intent = :other {
   publish     | "PUB"     | "PUB name value"
   forget      | "FORGET"  | "FORGET name"
@@ -50,22 +50,25 @@ table Command | word: Str | usage: Str                         | intent: Intent 
   undo        | "UNDO"    | "UNDO"
 }
 
-fn command_of(line: Str) -> Command? {
-  word = try line.words().first()
-  Command.all.first_where(command => command.word == word)
+// A line whose command has been looked up. Its arguments may be many, so they wait for `parse`.
+pub type Line { pub readonly text: Str, command: Command? }
+
+pub fn Line.new(text: Str) -> Line {
+  word = text.words().first() else return Line { text, command: none }
+  Line { text, command: Command.all.first_where(command => command.word == word) }
 }
 
-pub fn intent_of(line: Str) -> Intent {
-  command = command_of(line) else return :other
+pub fn Line.intent(self) -> Intent {
+  command = @command else return :other
 
   // A listing takes no arguments, so one that has some is taken for an edit with a letter too many.
-  is_mistyped_edit = command.intent is :listing and line.words().get(1) is not none
+  is_mistyped_edit = command.intent is :listing and @text.words().get(1) is not none
   if is_mistyped_edit { :editing } else { command.intent }
 }
 
-pub fn parse(line: Str) -> Request {
-  command = command_of(line) else fail refusal(:unknown, "that isn't a command")
-  words = line.words().list()
+pub fn Line.parse(self) -> Request {
+  command = @command else fail refusal(:unknown, "that isn't a command")
+  words = @text.words().list()
   arguments = words[1..]
   match (command, arguments) {
     (:publish, [name, value]) =>

@@ -22,9 +22,10 @@ test "a malformed request is told how its command is written" {
   )
   (command, arguments) = form.cut(' ')
   line: Text = if arguments is none { "{command} now" } else { command }
-  expect parse(line) fails Refusal(refused) and refused == refusal(:syntax, "write {form}")
+  expect Line(line).parse() fails Refusal(refused) and refused == refusal(:syntax, "write {form}")
 }
 
 test "a command is a whole word in capitals" {
-  expect parse(each("ping", "PIN", "PINGS", "= PING")) fails Refusal { reason: :unknown, .. }
+  line: Str = each("ping", "PIN", "PINGS", "= PING")
+  expect Line(line).parse() fails Refusal { reason: :unknown, .. }
 }

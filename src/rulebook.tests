@@ -29,7 +29,7 @@ test "a full rulebook refuses a new rule, but lets one be replaced" {
 
 // Returns none if the command is refused as a conflict.
 fn after_command(book: Rulebook, command: Str) -> Rulebook? {
-  :edit_rulebook(change) = protocol.parse(command) else panic("it's an edit")
+  :edit_rulebook(change) = protocol.Line(command).parse() else panic("it's an edit")
   book.with_edit(change) catch Refusal { reason: :conflict, .. } { none }
 }
 

@@ -6,7 +6,7 @@ import tasks
 import server/listener
 import ./draft { Drafting }
 import ./hub { Shared }
-import ./protocol
+import ./protocol { Line }
 import ./refusal { Refusal }
 import ./room/margins
 import ./room/shedding
@@ -57,16 +57,16 @@ fn converse(edit connection: listener.Connection) {
 
 type Next = carry_on | hang_up
 
-fn answer(edit connection: listener.Connection, edit drafting: Drafting, line: Str) -> Next {
-  if line.is_blank() { return :carry_on }
+fn answer(edit connection: listener.Connection, edit drafting: Drafting, text: Str) -> Next {
+  if text.is_blank() { return :carry_on }
 
-  intent = protocol.intent_of(line)
-  commands.run(edit connection, edit drafting, intent, line) catch e {
+  line = Line(text)
+  commands.run(edit connection, edit drafting, line) catch e {
     match e {
       listener.EndReason(reason) => fail reason
       hub.ReplyWasShed(_) => return :carry_on  // It gets no OK, and BYE slow comes next.
       Refusal(refused) => {
-        send(edit connection, drafting.note_refused(intent, refused).line())
+        send(edit connection, drafting.note_refused(line.intent(), refused).line())
 
         // The client may be speaking another protocol, so its later lines mustn't be run.
         return if refused.reason is :unknown { :hang_up } else { :carry_on }

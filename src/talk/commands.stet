@@ -6,7 +6,7 @@ import ../draft { Draft, Drafting, has_draft, no_draft, was_spoiled }
 import ../fraction { Fraction }
 import ../hub { Shared }
 import ../names { Name, Word }
-import ../protocol { Intent }
+import ../protocol { Line }
 import ../refusal { Refusal, refusal, short_of_memory }
 import ../replay { Plan, Replay }
 import ../reports { Report }
@@ -26,12 +26,7 @@ import ./waiting { try_now_then_in_turn, wait_for_room, while_sending_mail }
 const picks_per_check = 32
 
 // Carries out a request, and sends the lines that come before its OK.
-pub fn run(
-  edit connection: listener.Connection,
-  edit drafting: Drafting,
-  intent: Intent,
-  line: Str,
-) {
+pub fn run(edit connection: listener.Connection, edit drafting: Drafting, line: Line) {
   // The listener holds output back while more requests are waiting. It has to go out before an edit
   // or a replay, which may take seconds.
   claim before state.edit_rulebook(_) { listener.Connection.flush returned _ }
@@ -40,11 +35,11 @@ pub fn run(
   claim before state.preview(_, _, _, _) { listener.Connection.flush returned _ }
   claim before Replay.next(_) { listener.Connection.flush returned _ }
 
-  if intent is :editing {
-    wait_for_room(edit connection, :parsing(line.words().count()))
+  if line.intent() is :editing {
+    wait_for_room(edit connection, :parsing(line.text.words().count()))
   }
 
-  match protocol.parse(line) {
+  match line.parse() {
     :publish(reading) => publish(edit connection, reading)
     :forget(name) => shared_state.change(Shared, (hub, _) => hub.forget(name))
     :subscribe(subscription) => subscribe(edit connection, subscription)
@@ -53,8 +48,8 @@ pub fn run(
     :edit_rulebook(change) => match edit drafting {
       :closed => edit_rulebook(edit connection, change)
       :open(draft) => {
-        wait_for_room(edit connection, margins.need_of_draft(draft.size + line.size))
-        draft.note(line, change)
+        wait_for_room(edit connection, margins.need_of_draft(draft.size + line.text.size))
+        draft.note(line.text, change)
       }
       :spoiled => fail was_spoiled()
     }
