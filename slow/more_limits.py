@@ -6,8 +6,8 @@ import sys
 sys.path.insert(0, str(pathlib.Path(__file__).resolve().parent.parent / "test"))
 from frozen_charts import frozen_charts
 from harness import run
-from second_sub import one_after_another, plant
+from second_sub import one_after_another, while_reporting
 from subscribing import after_an_outage
 
 run([frozen_charts("256M", 10), after_an_outage(STET_MEMORY="512M")])
-run([plant("SUBs amid a flood of readings", 1_200, one_after_another, rate=1_000_000)])
+run([while_reporting("SUBs amid a flood of readings", 1_200, one_after_another, rate=1_000_000)])

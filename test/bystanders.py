@@ -7,7 +7,8 @@ import os
 import random
 from itertools import islice
 
-from harness import LONG_PREFIX, Client, broker, run, timed
+from harness import Client, broker, run, timed
+from samples import LONG_PREFIX, padding
 
 GROUPS = 8
 
@@ -15,13 +16,13 @@ GROUPS = 8
 def beside_long_backlogs(seed):
     rng = random.Random(seed)
     frozen_count = [1, 8, 200, 1, 8, 30][seed % 6]
-    padding = f"/{'x' * 64}" * [0, 0, 14, 3][seed % 4]
-    new_name_every = rng.choice([10, 40] if not padding else [100, 400])
+    tail = padding([0, 0, 14, 3][seed % 4])
+    new_name_every = rng.choice([10, 40] if not tail else [100, 400])
     rounds = 24
-    per_round = 3_000_000 // (len(padding) * 2 + 250)
+    per_round = 3_000_000 // (len(tail) * 2 + 250)
 
     def part(folder):
-        title = f"{frozen_count} frozen, names of {len(padding) + 8}, a new one in {new_name_every}"
+        title = f"{frozen_count} frozen, names of {len(tail) + 8}, a new one in {new_name_every}"
         with broker(folder, STET_MEMORY="64M") as kiln, timed(title):
             kiln.fill_table("t", ((f"k{n}", f"v{n}") for n in range(30_000)))
             quick = Client()
@@ -38,7 +39,7 @@ def beside_long_backlogs(seed):
 
                 numbers = range(len(published), len(published) + per_round)
                 readings = [
-                    f"g{rng.randrange(GROUPS)}/{0 if n % new_name_every else n}{padding} {n}"
+                    f"g{rng.randrange(GROUPS)}/{0 if n % new_name_every else n}{tail} {n}"
                     for n in numbers
                 ]
                 published += readings
@@ -66,21 +67,21 @@ def beside_long_backlogs(seed):
 
 
 def after_a_long_backlog(folder):
-    def names_that_fit(place, padding, later_prefix, frozen_count):
+    def names_that_fit(place, tail, later_prefix, frozen_count):
         """Counts the later names that fit, after some have been published amid a backlog."""
         os.mkdir(f"{folder}/{place}")
         with broker(f"{folder}/{place}", STET_MEMORY="64M") as kiln:
-            kiln.do(f"RULE r{n} g1/{{k}}{padding} g{n}/{{k}}{padding} /{n}" for n in [3, 7])
+            kiln.do(f"RULE r{n} g1/{{k}}{tail} g{n}/{{k}}{tail} /{n}" for n in [3, 7])
             frozen = [Client() for _ in range(frozen_count)]
             for tool in frozen:
                 tool.do(["SUB s #"])
-            count = 15_000 if padding else 100_000
-            kiln.do(f"PUB g1/K{0 if n % 20 else n}{padding} {n}" for n in range(count))
+            count = 15_000 if tail else 100_000
+            kiln.do(f"PUB g1/K{0 if n % 20 else n}{tail} {n}" for n in range(count))
             for tool in frozen:
                 tool.close()
-            return next(n for n in range(100_000) if kiln.ask(f"PUB {later_prefix}/{n} 1") != ["OK"])
+            return kiln.fill_with_names(later_prefix)
 
-    for shape, words in enumerate([("", LONG_PREFIX), (f"/{'x' * 64}" * 14, "a/b/c/d/e")]):
+    for shape, words in enumerate([("", LONG_PREFIX), (padding(14), "a/b/c/d/e")]):
         with timed("filling the room that a backlog had"):
             usual, after = (names_that_fit(f"{shape}-{count}", *words, count) for count in [0, 2])
             assert after >= 0.95 * usual, (after, usual)

@@ -8,7 +8,8 @@ import time
 from concurrent.futures import ThreadPoolExecutor
 from itertools import count
 
-from harness import LONG_PREFIX, NO_MEMORY, Client, broker, run, timed
+from harness import NO_MEMORY, Client, broker, run, timed
+from samples import LONG_PREFIX, SWAP, TURN
 
 _, most_files = resource.getrlimit(resource.RLIMIT_NOFILE)
 resource.setrlimit(resource.RLIMIT_NOFILE, (min(most_files, 8_192), most_files))
@@ -18,7 +19,7 @@ SPOILED = "ERR spoiled by an earlier refusal"
 
 
 @contextlib.contextmanager
-def plant(folder, title, memory="64M", failure="stopped"):
+def crowded(folder, title, memory="64M", failure="stopped"):
     """Yields a controller, and a list for clients that are to stay open until the end."""
     path, clients = pathlib.Path(folder, "log"), []
     with open(path, "w") as log, broker(folder, log, STET_MEMORY=memory) as kiln, timed(title):
@@ -30,10 +31,6 @@ def plant(folder, title, memory="64M", failure="stopped"):
                 client.close()
             print(path.read_text()[-3_000:])
     assert failure not in path.read_text()
-
-
-def fill_with_names(kiln):
-    return next(n for n in count() if kiln.ask(f"PUB {LONG_PREFIX}/{n} 0") != ["OK"])
 
 
 def is_let_in(client):
@@ -53,8 +50,8 @@ def knock(kiln, clients, times):
 
 
 def after_names(folder):
-    with plant(folder, "1,800 clients once names have filled memory") as (kiln, clients):
-        fill_with_names(kiln)
+    with crowded(folder, "1,800 clients once names have filled memory") as (kiln, clients):
+        kiln.fill_with_names()
         inside = list(knock(kiln, clients, 1_800))
         print(len(inside), "were let in")
         assert len(inside) >= 100
@@ -63,9 +60,9 @@ def after_names(folder):
 
 
 def after_a_crowd_has_left(folder):
-    with plant(folder, "coming back once a crowd has left", "256M") as (kiln, clients):
+    with crowded(folder, "coming back once a crowd has left", "256M") as (kiln, clients):
         kiln.do(f"PUB {LONG_PREFIX}/early{n} 0" for n in range(55_000))
-        fill_with_names(kiln)
+        kiln.fill_with_names()
         crowd = [Client() for _ in range(2_500)]
         for client in crowd:
             is_let_in(client)
@@ -76,7 +73,7 @@ def after_a_crowd_has_left(folder):
 
 
 def with_small_drafts(folder):
-    with plant(folder, "800 clients with small drafts") as (kiln, clients):
+    with crowded(folder, "800 clients with small drafts") as (kiln, clients):
         for client in knock(kiln, clients, 800):
             client.socket.sendall(("BEGIN\n" + f"{ENTRY}\n" * 450).encode())
             assert {next(client.lines) for _ in range(451)} <= {"OK", NO_MEMORY, SPOILED}
@@ -101,7 +98,7 @@ def in_any_order(seed):
 
     def part(folder):
         def with_names():
-            fill_with_names(kiln)
+            kiln.fill_with_names()
 
         def with_rules():
             for n in count():
@@ -118,7 +115,8 @@ def in_any_order(seed):
             inside.extend(filter(is_let_in, rush))
 
         # An edit that's stopped for memory is logged, and its client gets ERR full.
-        with plant(folder, f"filling {memory} in order {seed}", memory, failure="Panic") as (kiln, clients):
+        title = f"filling {memory} in order {seed}"
+        with crowded(folder, title, memory, failure="Panic") as (kiln, clients):
             kiln.do([kept, f"RULE r {LONG_PREFIX}/{{k}} {{k}}/{LONG_PREFIX[:-1]} *5/9"])
             inside = list(knock(kiln, clients, rng.choice([20, 100])))
             for fill in rng.sample([with_names, with_rules, with_drafts, with_a_rush_of_clients], 4):
@@ -144,9 +142,9 @@ def in_any_order(seed):
 def beside_long_traces(folder):
     """Nobody counts as behind for the first 2 s, and each reply holds 256 long names."""
     name = LONG_PREFIX[65:]
-    with plant(folder, "long traces that are all asked for at once") as (kiln, clients):
+    with crowded(folder, "long traces that are all asked for at once") as (kiln, clients):
         kiln.do(["BEGIN"] + [f"RULE r{n} {name}/a {name}/b/{n}" for n in range(255)] + ["COMMIT"])
-        fill_with_names(kiln)
+        kiln.fill_with_names()
         inside = list(knock(kiln, clients, 100))
         for client in inside:
             client.socket.sendall(f"TRACE {name}/a 1\n".encode())
@@ -158,14 +156,11 @@ def beside_long_traces(folder):
 
 def beside_work_that_takes_all(folder):
     """A check that can't fit is stopped before it has taken what the other clients need."""
-    parts = ["{p%d}" % n for n in range(16)]
-    turn = f"RULE turn {'/'.join(parts)} {'/'.join(parts[1:] + parts[:1])}"
-    swap = f"RULE swap {'/'.join(parts)} {'/'.join(parts[1::-1] + parts[2:])}"
     with broker(folder, STET_MEMORY="64M") as technician, timed("busy clients beside a huge check"):
-        technician.do([turn])
+        technician.do([TURN])
         controllers = [Client() for _ in range(150)]
         with ThreadPoolExecutor(1) as pool:
-            job = pool.submit(lambda: [technician.ask(swap) for _ in range(3)])
+            job = pool.submit(lambda: [technician.ask(SWAP) for _ in range(3)])
             while not job.done():
                 ask_all(controllers, [f"PUB {LONG_PREFIX} 1".ljust(16_000)] * 8, "OK")
         assert job.result() == [[NO_MEMORY]] * 3

@@ -1,26 +1,17 @@
 #!/usr/bin/env python3
 """Runs the built broker with drafts that take more memory than it has."""
 from concurrent.futures import ThreadPoolExecutor
-from itertools import count
 
-from harness import LONG_PREFIX, NO_MEMORY, Client, broker, run, timed
+from harness import NO_MEMORY, Client, broker, run, timed
+from samples import LONG_PREFIX, LONG_WORD, SWAP, TURN, long_entries
 
 LONG_EDIT = "TABLE t k=v".ljust(16_384)
-
-
-def first_refused(client, requests):
-    """Sends requests until one is refused for lack of memory, and counts those before it."""
-    for sent, request in enumerate(requests):
-        if (reply := client.ask(request)) != ["OK"]:
-            assert reply == [NO_MEMORY], (request[:100], reply)
-            return sent
-    raise AssertionError("memory never ran short")
 
 
 def drafts_that_fill_memory(folder):
     def draft_until_refused(drafter):
         drafter.do(["BEGIN"])
-        return first_refused(drafter, [LONG_EDIT] * 1_024)
+        return drafter.until_refused([LONG_EDIT] * 1_024)
 
     def draft_in_many_ways():
         # However a draft ends or is spoiled, the next has its room.
@@ -42,7 +33,7 @@ def drafts_that_fill_memory(folder):
 
 def a_small_draft_among_names(folder):
     with broker(folder, STET_MEMORY="32M") as client, timed("a small draft when names fill memory"):
-        first_refused(client, (f"PUB {LONG_PREFIX}/{n} 0" for n in count()))
+        client.fill_with_names()
         client.do(["BEGIN", "RULE there a b *2", "RULE back b a /2"])
         assert client.ask("TRY b")[-1] == "OK"
         client.do(["COMMIT"])
@@ -56,7 +47,7 @@ def more_than_is_left(folder):
 
     with broker(folder, STET_MEMORY="256M") as client, timed("a draft that wouldn't leave room"):
         client.do(f"PUB {LONG_PREFIX}/{n} 0" for n in range(50_000))
-        first_refused(client, (f"PUB {LONG_PREFIX}/{n} 0" for n in count(50_000)))
+        client.fill_with_names(start=50_000)
         client.do(f"FORGET {LONG_PREFIX}/{n}" for n in range(47_600, 50_000))  # about 5 MB
 
         # From 11,000 to 15,000 tables fit, by how many freed pages the runtime is keeping.
@@ -87,12 +78,9 @@ def a_draft_beside_backlogs(folder):
 def checks_without_memory(folder):
     def try_and_commit(_):
         drafter = Client()
-        drafter.do(["BEGIN", turn, swap])
+        drafter.do(["BEGIN", TURN, SWAP])
         return drafter.ask("TRY x") + drafter.ask("COMMIT")
 
-    parts = ["{p%d}" % n for n in range(16)]
-    turn = f"RULE turn {'/'.join(parts)} {'/'.join(parts[1:] + parts[:1])}"
-    swap = f"RULE swap {'/'.join(parts)} {'/'.join(parts[1::-1] + parts[2:])}"
     with broker(folder, STET_MEMORY="64M") as kiln, timed("checks that run out of memory"):
         with ThreadPoolExecutor(4) as pool:
             jobs = [pool.submit(try_and_commit, n) for n in range(4)]
@@ -104,10 +92,9 @@ def checks_without_memory(folder):
 
 def beside_unread_tries(folder):
     """Each reply holds a whole rulebook that nobody else has."""
-    word = "w" * 59
-    name = "/".join([word] * 14)
+    name = "/".join([LONG_WORD] * 14)
     with broker(folder, STET_MEMORY="64M") as client, timed("unread replies to TRY"):
-        client.fill_table("t", ((f"{word}{n}", f"{n}{word}") for n in range(20_000)))
+        client.fill_table("t", long_entries(20_000))
         client.do(["BEGIN"] + [f"RULE r{n} {name}/{{k}} {name}/{{k}}/{n}" for n in range(200)])
         client.do(["COMMIT"])
         frozen = [Client() for _ in range(12)]

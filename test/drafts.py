@@ -6,6 +6,7 @@ from concurrent.futures import ThreadPoolExecutor
 from itertools import count, islice
 
 from harness import Client, broker, run, timed
+from samples import SWAP, TURN, longest_entries, longest_rules
 
 
 def one_entry_too_many(folder):
@@ -76,12 +77,9 @@ def swaps_during_a_firing(folder):
 
 
 def a_long_check(folder):
-    parts = ["{p%d}" % n for n in range(16)]
-    turn = f"RULE turn {'/'.join(parts)} {'/'.join(parts[1:] + parts[:1])}"
-    swap = f"RULE swap {'/'.join(parts)} {'/'.join(parts[1::-1] + parts[2:])}"
     with broker(folder) as kiln, ThreadPoolExecutor(1) as pool:
         drafter = Client()
-        drafter.do(["BEGIN", turn, swap])
+        drafter.do(["BEGIN", TURN, SWAP])
         for request in ["TRY x", "COMMIT"]:
             with timed(f"readings during a long {request}"):
                 reply, waits = pool.submit(drafter.ask, request), []
@@ -103,12 +101,10 @@ def saving_and_restoring(folder):
             client.socket.shutdown(socket.SHUT_WR)
             return replies.result()
 
-    word = "w" * 59
-    middle = "/".join([word + "45678"] * 15)
     with broker(folder) as client, timed("restoring the largest rulebook as README.md shows"):
         client.do(["BEGIN", "RULE lookup in/{k} out/{t:k}"])
-        client.do(f"RULE r{n} {middle}/a{n} {middle}/b{n} *{n + 1}" for n in range(999))
-        client.fill_table("t", ((f"{word}{n:05}", f"{n:05}{word}") for n in range(50_000)))
+        client.do(longest_rules(999))
+        client.fill_table("t", longest_entries())
         client.do(["COMMIT"])
         listings = netcat(["RULES", "TABLES"])
         saved = [line for line in listings if line != "OK"]

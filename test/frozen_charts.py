@@ -3,7 +3,8 @@
 import socket
 from itertools import islice
 
-from harness import TWO_RULES, Client, broker, run, timed
+from harness import Client, broker, run, timed
+from samples import TWO_RULES
 
 KILNS = range(1_000)
 ROUNDS = range(500)

@@ -9,11 +9,12 @@ import socket
 import subprocess
 import tempfile
 import time
+from itertools import count
+
+from samples import LONG_PREFIX
 
 ADDRESS = ("127.0.0.1", int(os.environ["PORT"]))
 NO_MEMORY = "ERR full the broker is short of memory"
-LONG_PREFIX = "/".join(["x" * 64] * 15)
-TWO_RULES = ["RULE a g1/{k}/{p} g2/{k}/{p} -32 *5/9", "RULE c g2/{k}/{p} g3/{p}/{k} +273.15"]
 
 
 class Client:
@@ -43,6 +44,18 @@ class Client:
             for request in batch:
                 reply = next(self.lines)
                 assert reply == "OK", (request[:100], reply)
+
+    def until_refused(self, requests):
+        """Sends requests until one is refused for lack of memory, and counts those before it."""
+        for sent, request in enumerate(requests):
+            if (reply := self.ask(request)) != ["OK"]:
+                assert reply == [NO_MEMORY], (request[:100], reply)
+                return sent
+        raise AssertionError("memory never ran short")
+
+    def fill_with_names(self, prefix=LONG_PREFIX, start=0):
+        """Publishes numbered names until memory is full, and returns how many were kept."""
+        return self.until_refused(f"PUB {prefix}/{n} 0" for n in count(start))
 
     def fill_table(self, table, entries):
         words = [f"{key}={value}" for key, value in entries]

@@ -5,6 +5,7 @@ from concurrent.futures import ThreadPoolExecutor
 from fractions import Fraction
 
 from harness import Client, broker, run, timed
+from samples import CAPTURES, LONG_WORD, SWAP, TURN, longest_entries, longest_rules
 
 
 def three_generations(client, kilns, probes):
@@ -39,20 +40,18 @@ def a_large_plant(folder):
 
 
 def a_full_rulebook(folder):
-    word = "w" * 59
     with broker(folder) as client:
         with timed("1,000 rules with the longest names"):
-            middle = "/".join([word + "45678"] * 15)
-            client.do(f"RULE r{n} {middle}/a{n} {middle}/b{n} *{n + 1}" for n in range(999))
+            client.do(longest_rules(999))
         with timed("50,000 table entries with the longest words"):
-            client.fill_table("t", ((f"{word}{n:05}", f"{n:05}{word}") for n in range(50_000)))
+            client.fill_table("t", longest_entries())
             client.do(["RULE lookup in/{k} out/{t:k}"])
         assert client.ask("RULE more a b")[0].startswith("ERR full")
         assert client.ask("TABLE t one=more")[0].startswith("ERR full")
     with timed("restarting with them, and listing them"), broker(folder) as client:
         assert len(client.ask("RULES")) == 1_001
         assert len(client.ask("TABLES")) == 50_001
-        assert client.ask(f"TRACE in/{word}49999")[1].endswith(f"out/49999{word} *1 +0")
+        assert client.ask(f"TRACE in/{LONG_WORD}49999")[1].endswith(f"out/49999{LONG_WORD} *1 +0")
 
 
 def tangled_rules(folder):
@@ -64,14 +63,13 @@ def tangled_rules(folder):
             assert len(client.ask("TRACE ring/n0 1")) == 1 + 256 + 1
 
         with timed("refusing all the orders of 16 parts"):
-            parts = ["{p%d}" % n for n in range(16)]
-            client.do([f"RULE turn {'/'.join(parts)} {'/'.join(parts[1:] + parts[:1])}"])
-            reply = client.ask(f"RULE swap {'/'.join(parts)} {'/'.join(parts[1::-1] + parts[2:])}")
+            client.do([TURN])
+            reply = client.ask(SWAP)
             assert reply[0].startswith("ERR too_complex"), reply
 
         with timed("refusing all the combinations of 8 lookups"):
             lookups = ["{next:p%d}" % n for n in range(8)]
-            reply = client.ask(f"RULE many {'/'.join(parts[:8])} {'/'.join(lookups)}")
+            reply = client.ask(f"RULE many {'/'.join(CAPTURES[:8])} {'/'.join(lookups)}")
             assert reply[0].startswith("ERR too_complex"), reply
 
 

@@ -3,41 +3,40 @@
 import contextlib
 from concurrent.futures import ThreadPoolExecutor
 
-from harness import LONG_PREFIX, NO_MEMORY, Client, batches, broker, run, timed
+from harness import NO_MEMORY, Client, batches, broker, run, timed
+from samples import LONG_PREFIX, LONG_WORD, LONGEST_NAME, SWAP, TURN, long_entries
 
 
 def the_longest_backlog(folder):
-    name = "/".join(["x" * 64] * 16)
     values = range(1, 15_901)  # Each counts as 1,051 bytes, so they come to just under 16 MiB.
     with broker(folder) as client, timed("catching up from 16 MiB behind"):
         tool = Client()
         tool.do(["SUB s # 0"])
-        client.do(f"PUB {name} {n}" for n in values)
+        client.do(f"PUB {LONGEST_NAME} {n}" for n in values)
         for n in values:
-            assert next(tool.lines) == f"MSG s {name} {n}"
+            assert next(tool.lines) == f"MSG s {LONGEST_NAME} {n}"
         assert tool.ask("PING") == ["OK"]
 
 
 def a_stalled_subscriber(folder):
-    name = "/".join(["x" * 64] * 16)
     with broker(folder) as client, timed("60 MB for a subscriber that doesn't read"):
         stalled = Client()
         stalled.do(["SUB s # 0"])
-        client.do(f"PUB {name} {n}" for n in range(60_000))
+        client.do(f"PUB {LONGEST_NAME} {n}" for n in range(60_000))
         *messages, goodbye = stalled.lines
         assert goodbye == "BYE slow"
-        assert messages == [f"MSG s {name} {n}" for n in range(len(messages))]
+        assert messages == [f"MSG s {LONGEST_NAME} {n}" for n in range(len(messages))]
 
 
 def many_subscriptions(folder):
-    name = "/".join(["x" * 64] * 16)
     with broker(folder, STET_MEMORY="64M") as client, timed("80 MB of lines from one reading"):
         tools = [Client() for _ in range(80)]
         for tool in tools:
             tool.do(f"SUB s{n} # 0" for n in range(1_000))
-        client.do([f"PUB {name} 1"])
+        client.do([f"PUB {LONGEST_NAME} 1"])
+        messages = [f"MSG s{n} {LONGEST_NAME} 1" for n in range(1_000)]
         for tool in tools:
-            assert tool.ask("PING") == [f"MSG s{n} {name} 1" for n in range(1_000)] + ["OK"]
+            assert tool.ask("PING") == messages + ["OK"]
 
 
 def short_memory(folder):
@@ -47,57 +46,42 @@ def short_memory(folder):
             subscriber.do(["SUB s # 0"])
         client.do(f"PUB {LONG_PREFIX}/known {n}" for n in range(20_000))
 
-        replies = (client.ask(f"PUB {LONG_PREFIX}/{n} 0") for n in range(100_000))
-        refusal = next(reply for reply in replies if reply != ["OK"])
-        assert refusal == [NO_MEMORY]
+        client.fill_with_names()
         client.do([f"PUB {LONG_PREFIX}/known 0"])
 
 
 def room_for_a_new_client(folder):
-    def fill(requests):
-        """Sends requests until one is refused for lack of memory, and counts those before it."""
-        for count, request in enumerate(requests):
-            reply = client.ask(request)
-            if reply != ["OK"]:
-                assert reply == [NO_MEMORY], (request[:100], reply)
-                return count
-        raise AssertionError("memory never ran short")
-
     def entries(line):
         return " ".join(f"k{line}-{n}={'v' * 60}" for n in range(20))
 
     # Everything that clients can make the broker keep is grown for as long as it's accepted.
     with broker(folder, STET_MEMORY="32M") as client, timed("connecting when memory is full"):
-        names = fill(f"PUB k{n} 0" for n in range(100_000))
-        fill(f"SUB s{n} {LONG_PREFIX}/{n}" for n in range(1_000))
-        lines = fill(f"TABLE t {entries(n)}" for n in range(2_500))
-        fill(f"RULE r{n} {LONG_PREFIX}/a{n} {LONG_PREFIX}/b{n}" for n in range(1_000))
+        names = client.until_refused(f"PUB k{n} 0" for n in range(100_000))
+        client.until_refused(f"SUB s{n} {LONG_PREFIX}/{n}" for n in range(1_000))
+        lines = client.until_refused(f"TABLE t {entries(n)}" for n in range(2_500))
+        client.until_refused(
+            f"RULE r{n} {LONG_PREFIX}/a{n} {LONG_PREFIX}/b{n}" for n in range(1_000)
+        )
         client.do(f"PUB k{n} 0.{'7' * 38}" for n in range(names))
         assert names > 50_000 and lines > 0
         Client().do(["PUB k0 1", "FORGET k1"])
 
 
 def an_edit_without_memory(folder):
-    parts = ["{p%d}" % n for n in range(16)]
     with broker(folder, STET_MEMORY="64M") as client, timed("a check that runs out of memory"):
-        turn = f"RULE turn {'/'.join(parts)} {'/'.join(parts[1:] + parts[:1])}"
-        client.do([turn])
-        reply = client.ask(f"RULE swap {'/'.join(parts)} {'/'.join(parts[1::-1] + parts[2:])}")
-        assert reply == [NO_MEMORY]
-        assert client.ask("RULES") == [turn, "OK"]
+        client.do([TURN])
+        assert client.ask(SWAP) == [NO_MEMORY]
+        assert client.ask("RULES") == [TURN, "OK"]
 
 
 def a_subscriber_without_memory(folder):
     """Its requests run out of memory while it's being sent readings."""
-    parts = ["{p%d}" % n for n in range(16)]
-    turn = f"RULE turn {'/'.join(parts)} {'/'.join(parts[1:] + parts[:1])}"
-    swap = f"RULE swap {'/'.join(parts)} {'/'.join(parts[1::-1] + parts[2:])}"
     with broker(folder, STET_MEMORY="64M") as kiln, timed("a subscriber's checks run out of memory"):
-        kiln.do([turn])
+        kiln.do([TURN])
         tool, published = Client(), 0
         tool.do(["SUB s live 0"])
         with ThreadPoolExecutor(1) as pool:
-            job = pool.submit(lambda: sum(map(tool.ask, [swap, "BEGIN", swap, "TRY a", "COMMIT"]), []))
+            job = pool.submit(lambda: sum(map(tool.ask, [SWAP, "BEGIN", SWAP, "TRY a", "COMMIT"]), []))
             while not job.done():
                 kiln.do([f"PUB live {published}"])
                 published += 1
@@ -146,10 +130,9 @@ def edits_as_memory_fills(folder):
 
 def beside_unread_replies(folder):
     """Each kind of long reply is left unread, for one version of the rulebook after another."""
-    word = "w" * 59
-    name = "/".join([word] * 14)
+    name = "/".join([LONG_WORD] * 14)
     with broker(folder, STET_MEMORY="64M") as client, timed("unread listings and traces"):
-        client.fill_table("t", ((f"{word}{n}", f"{n}{word}") for n in range(10_000)))
+        client.fill_table("t", long_entries(10_000))
         client.do(f"RULE r{n} {name}/{{k}} {name}/{{k}}/{n}" for n in range(200))
         frozen = []
         for version in range(24):
@@ -175,7 +158,7 @@ def nearly_full(memory):
 
     def part(folder):
         with broker(folder, STET_MEMORY=memory) as kiln, timed(f"replays with {memory} nearly full"):
-            names = next(k for k in range(100_000) if kiln.ask(f"PUB k{k} 0") != ["OK"])
+            names = kiln.until_refused(f"PUB k{k} 0" for k in range(100_000))
             kiln.do(f"FORGET k{k}" for k in range(names - 15_000, names))  # about 2 MB
             with ThreadPoolExecutor(1) as pool:
                 replies = pool.submit(lambda: [subscribe_and_leave() for _ in range(5)])

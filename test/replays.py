@@ -5,14 +5,15 @@ import threading
 from concurrent.futures import ThreadPoolExecutor
 from itertools import count, islice
 
-from harness import LONG_PREFIX, NO_MEMORY, Client, broker, run, timed
+from harness import NO_MEMORY, Client, broker, run, timed
+from samples import LONG_PREFIX, padding
 
 
-def fill(kiln, published, fan_out, padding):
+def fill(kiln, published, fan_out, tail):
     """Publishes under g0, and returns the names that `SUB s #` is then sent, in order."""
-    kiln.do(f"RULE r{g} g0/{{k}} g{g}/{{k}}{padding}" for g in range(1, fan_out))
+    kiln.do(f"RULE r{g} g0/{{k}} g{g}/{{k}}{tail}" for g in range(1, fan_out))
     kiln.do(f"PUB g0/{k} 0" for k in range(published))
-    return [f"g{g}/{k}{padding if g else ''}" for k in reversed(range(published))
+    return [f"g{g}/{k}{tail if g else ''}" for k in reversed(range(published))
             for g in range(fan_out)]
 
 
@@ -26,10 +27,10 @@ def assert_in_step(lines):
 def any_size_at_once(seed):
     """A SUB gets all or nothing, and the client's other subscription never misses a beat."""
     rng = random.Random(seed)
-    padding = f"/{'x' * 64}" * rng.choice([1, 5, 14])
+    tail = padding(rng.choice([1, 5, 14]))
     fan_out = rng.choice([3, 8, 20])
     megabytes = [4, 15, 25, 80][seed % 4]  # of names, where the broker has 48
-    published = min((megabytes << 20) // (fan_out * len(padding)), 40_000)
+    published = min((megabytes << 20) // (fan_out * len(tail)), 40_000)
     has_ended = threading.Event()
 
     def report():
@@ -60,9 +61,9 @@ def any_size_at_once(seed):
         return end == "OK"
 
     def part(folder):
-        title = f"6 tools, each for {published} x {fan_out} names of {len(padding) + 8}"
+        title = f"6 tools, each for {published} x {fan_out} names of {len(tail) + 8}"
         with broker(folder, STET_MEMORY="48M") as kiln, timed(title), ThreadPoolExecutor(7) as pool:
-            names = fill(kiln, published, fan_out, padding)
+            names = fill(kiln, published, fan_out, tail)
 
             # These hold room that a large SUB needs, so it has to shed them and begin again.
             frozen = [Client() for _ in range(2)]
@@ -88,12 +89,12 @@ def beside_frozen_replays(seed):
     """A reply that nobody reads holds on to readings, which are then replaced or forgotten."""
     rng = random.Random(seed)
     published = rng.choice([20_000, 30_000])
-    padding = f"/{'x' * 64}" * 2
+    tail = padding(2)
     renewal = ["PUB g0/{0} 0", "FORGET g0/{0}\nPUB g0/{0} 0"][seed % 2]
 
     def part(folder):
         with broker(folder, STET_MEMORY="48M") as kiln, timed(f"frozen replays of {published}"):
-            whole = [f"LAST s {name} 0" for name in fill(kiln, published, 3, padding)] + ["OK"]
+            whole = [f"LAST s {name} 0" for name in fill(kiln, published, 3, tail)] + ["OK"]
             frozen = []
             for r in range(8):
                 for _ in range(rng.choice([1, 5])):

@@ -7,7 +7,8 @@ import time
 from concurrent.futures import ThreadPoolExecutor
 from itertools import count
 
-from harness import LONG_PREFIX, NO_MEMORY, TWO_RULES, Client, batches, broker, run, timed
+from harness import NO_MEMORY, Client, batches, broker, run, timed
+from samples import LONG_PREFIX, TWO_RULES
 
 FORMS = {"g3": "g3/p{1}/K{0} 922.04", "g2": "g2/K{0}/p{1} 648.89"}
 
@@ -72,7 +73,7 @@ class Tool:
         return ends.count("OK")
 
 
-def plant(title, kilns, scene, rate=5_000):
+def while_reporting(title, kilns, scene, rate=5_000):
     """Runs a scene while a controller reports each of its names in turn. It returns its tools."""
     probes = [(j, n) for j in range(kilns) for n in range(50)]
     readings = [f"PUB g1/K{j}/p{n} 1200" for j, n in probes]
@@ -101,7 +102,7 @@ def plant(title, kilns, scene, rate=5_000):
     return part
 
 
-def after_an_outage():
+def two_subs_each():
     def reconnect(tool):
         tool.subscribe("a", "g3")
         tool.subscribe("b", "g2")
@@ -164,8 +165,8 @@ def a_burst_during_a_reply(folder):
 
 if __name__ == "__main__":
     run([
-        plant("twenty tools with two SUBs each", 1_400, after_an_outage),
-        plant("a second SUB beside thirty frozen tools", 1_500, beside_frozen_tools),
-        plant("SUBs amid 20,000 readings a second", 1_500, one_after_another, rate=20_000),
+        while_reporting("twenty tools with two SUBs each", 1_400, two_subs_each),
+        while_reporting("a second SUB beside thirty frozen tools", 1_500, beside_frozen_tools),
+        while_reporting("SUBs amid 20,000 readings a second", 1_500, one_after_another, 20_000),
         a_burst_during_a_reply,
     ])

@@ -3,7 +3,8 @@
 import select
 from concurrent.futures import ThreadPoolExecutor
 
-from harness import NO_MEMORY, TWO_RULES, Client, broker, run, timed
+from harness import NO_MEMORY, Client, broker, run, timed
+from samples import TWO_RULES
 
 PROBES = [(j, n) for j in range(2_000) for n in range(50)]
 WHOLE_REPLY = "".join(

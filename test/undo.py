@@ -1,10 +1,8 @@
 #!/usr/bin/env python3
 """Runs the built broker with the largest changes to take back, and with little memory for them."""
-from itertools import count
 
-from harness import LONG_PREFIX, NO_MEMORY, Client, broker, run, timed
-
-WORD = "w" * 59
+from harness import NO_MEMORY, Client, broker, run, timed
+from samples import LONG_PREFIX, long_entries, longest_entries, longest_rules
 
 
 def load_table(client, entries):
@@ -24,11 +22,9 @@ def undoing_a_clear(folder):
 
 
 def the_largest_rulebook(folder):
-    middle = "/".join([WORD + "45678"] * 15)
     with broker(folder) as client:
-        load_table(client, ((f"{WORD}{n:05}", f"{n:05}{WORD}") for n in range(50_000)))
-        rules = [f"RULE r{n} {middle}/a{n} {middle}/b{n} *{n + 1}" for n in range(1_000)]
-        client.do(["BEGIN", *rules, "COMMIT"])
+        load_table(client, longest_entries())
+        client.do(["BEGIN", *longest_rules(1_000), "COMMIT"])
         listings = client.ask("RULES") + client.ask("TABLES")
         client.do(["BEGIN", "CLEAR", "COMMIT"])
         with timed("taking back a CLEAR of the largest rulebook"):
@@ -71,10 +67,10 @@ def editors_beside_a_backlog(folder):
 
 def no_room_to_save(folder):
     with broker(folder, STET_MEMORY="64M") as client, timed("an UNDO once names have filled memory"):
-        load_table(client, ((f"{WORD}{n}", f"{n}{WORD}") for n in range(35_000)))
+        load_table(client, long_entries(35_000))
         before = client.ask("TABLES")
         client.do(["BEGIN", "CLEAR", "COMMIT"])
-        names = next(n for n in count() if client.ask(f"PUB {LONG_PREFIX}/{n} 0") != ["OK"])
+        names = client.fill_with_names()
         assert client.ask("UNDO") == [NO_MEMORY] and client.ask("TABLES") == ["OK"]
         client.do(f"FORGET {LONG_PREFIX}/{n}" for n in range(names))
         client.do(["UNDO"])
