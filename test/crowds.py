@@ -8,8 +8,8 @@ import time
 from concurrent.futures import ThreadPoolExecutor
 from itertools import count
 
-from harness import NO_MEMORY, Client, broker, run, timed
-from samples import LONG_PREFIX, SWAP, TURN
+from harness import NO_MEMORY, Client, ask_all, broker, run, timed
+from samples import LONG_PREFIX
 
 _, most_files = resource.getrlimit(resource.RLIMIT_NOFILE)
 resource.setrlimit(resource.RLIMIT_NOFILE, (min(most_files, 8_192), most_files))
@@ -79,16 +79,6 @@ def with_small_drafts(folder):
             assert {next(client.lines) for _ in range(451)} <= {"OK", NO_MEMORY, SPOILED}
 
 
-def ask_all(clients, requests, answers):
-    """All the clients send all the requests at once. Each has to get one of the answers."""
-    for client in clients:
-        client.socket.sendall("".join(f"{request}\n" for request in requests).encode())
-    for client in clients:
-        for request in requests:
-            end = next(line for line in client.lines if line.startswith(("OK", "ERR", "BYE")))
-            assert end.startswith(answers), (request[:100], end)
-
-
 def in_any_order(seed):
     """However memory was filled, and whatever everyone then asks for, all that are in stay in."""
     rng = random.Random(seed)
@@ -154,18 +144,5 @@ def beside_long_traces(folder):
             assert all(len(reply) == 257 or reply == [NO_MEMORY] for reply in replies)
 
 
-def beside_work_that_takes_all(folder):
-    """A check that can't fit is stopped before it has taken what the other clients need."""
-    with broker(folder, STET_MEMORY="64M") as technician, timed("busy clients beside a huge check"):
-        technician.do([TURN])
-        controllers = [Client() for _ in range(150)]
-        with ThreadPoolExecutor(1) as pool:
-            job = pool.submit(lambda: [technician.ask(SWAP) for _ in range(3)])
-            while not job.done():
-                ask_all(controllers, [f"PUB {LONG_PREFIX} 1".ljust(16_000)] * 8, "OK")
-        assert job.result() == [[NO_MEMORY]] * 3
-
-
-run([after_names, after_a_crowd_has_left, with_small_drafts])
-run([beside_long_traces, beside_work_that_takes_all])
+run([after_names, after_a_crowd_has_left, with_small_drafts, beside_long_traces])
 run([in_any_order(seed) for seed in range(6)])

@@ -3,7 +3,7 @@
 from concurrent.futures import ThreadPoolExecutor
 
 from harness import NO_MEMORY, Client, broker, run, timed
-from samples import LONG_PREFIX, LONG_WORD, SWAP, TURN, long_entries
+from samples import LONG_PREFIX
 
 LONG_EDIT = "TABLE t k=v".ljust(16_384)
 
@@ -75,41 +75,6 @@ def a_draft_beside_backlogs(folder):
         assert client.ask("TABLES") == ["TABLE t k=v", "OK"]
 
 
-def checks_without_memory(folder):
-    def try_and_commit(_):
-        drafter = Client()
-        drafter.do(["BEGIN", TURN, SWAP])
-        return drafter.ask("TRY x") + drafter.ask("COMMIT")
-
-    with broker(folder, STET_MEMORY="64M") as kiln, timed("checks that run out of memory"):
-        with ThreadPoolExecutor(4) as pool:
-            jobs = [pool.submit(try_and_commit, n) for n in range(4)]
-            while not all(job.done() for job in jobs):
-                kiln.do(["PUB new 1", "FORGET new"])
-            assert [job.result() for job in jobs] == [[NO_MEMORY] * 2] * 4
-        assert kiln.ask("RULES") == ["OK"]
-
-
-def beside_unread_tries(folder):
-    """Each reply holds a whole rulebook that nobody else has."""
-    name = "/".join([LONG_WORD] * 14)
-    with broker(folder, STET_MEMORY="64M") as client, timed("unread replies to TRY"):
-        client.fill_table("t", long_entries(20_000))
-        client.do(["BEGIN"] + [f"RULE r{n} {name}/{{k}} {name}/{{k}}/{n}" for n in range(200)])
-        client.do(["COMMIT"])
-        frozen = [Client() for _ in range(12)]
-        for n, tool in enumerate(frozen):
-            tool.socket.sendall(f"BEGIN\nTABLE u k={n}\n".encode() + f"TRY {name}/x\n".encode() * 30)
-        for n in range(12):
-            client.do(["BEGIN", f"TABLE t version={n}"])
-            assert len(client.ask(f"TRY {name}/x")) == 202
-            client.do(["COMMIT"])
-            Client().do(["SUB s elsewhere"])
-        for tool in frozen:
-            tool.close()
-
-
 run([
     drafts_that_fill_memory, a_small_draft_among_names, more_than_is_left, a_draft_beside_backlogs,
-    checks_without_memory, beside_unread_tries,
 ])

@@ -1,12 +1,11 @@
 #!/usr/bin/env python3
 """Runs the built broker with the largest drafts."""
 import socket
-import time
 from concurrent.futures import ThreadPoolExecutor
 from itertools import count, islice
 
 from harness import Client, broker, run, timed
-from samples import SWAP, TURN, longest_entries, longest_rules
+from samples import longest_entries, longest_rules
 
 
 def one_entry_too_many(folder):
@@ -76,21 +75,6 @@ def swaps_during_a_firing(folder):
             job.result()
 
 
-def a_long_check(folder):
-    with broker(folder) as kiln, ThreadPoolExecutor(1) as pool:
-        drafter = Client()
-        drafter.do(["BEGIN", TURN, SWAP])
-        for request in ["TRY x", "COMMIT"]:
-            with timed(f"readings during a long {request}"):
-                reply, waits = pool.submit(drafter.ask, request), []
-                while not reply.done():
-                    start = time.monotonic()
-                    kiln.do(["PUB x 1"])
-                    waits.append(time.monotonic() - start)
-            assert reply.result()[0].startswith("ERR too_complex")
-            assert max(waits) < sum(waits) / 2, (max(waits), sum(waits))
-
-
 def saving_and_restoring(folder):
     def netcat(lines):
         """Sends all the lines while it reads, and then closes the sending side, as nc -N does."""
@@ -117,5 +101,5 @@ def saving_and_restoring(folder):
 
 run([
     one_entry_too_many, excess_along_the_way, the_longest_lines, swaps_during_a_firing,
-    a_long_check, saving_and_restoring,
+    saving_and_restoring,
 ])

@@ -63,6 +63,16 @@ class Client:
         self.do(f"TABLE {table} {' '.join(batch)}" for batch in batches(words, per_line))
 
 
+def ask_all(clients, requests, answers):
+    """All the clients send all the requests at once. Each has to get one of the answers."""
+    for client in clients:
+        client.socket.sendall("".join(f"{request}\n" for request in requests).encode())
+    for client in clients:
+        for request in requests:
+            end = next(line for line in client.lines if line.startswith(("OK", "ERR", "BYE")))
+            assert end.startswith(answers), (request[:100], end)
+
+
 def batches(items, size):
     return [items[start:start + size] for start in range(0, len(items), size)]
 

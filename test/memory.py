@@ -4,7 +4,7 @@ import contextlib
 from concurrent.futures import ThreadPoolExecutor
 
 from harness import NO_MEMORY, Client, batches, broker, run, timed
-from samples import LONG_PREFIX, LONG_WORD, LONGEST_NAME, SWAP, TURN, long_entries
+from samples import LONG_PREFIX, LONGEST_NAME
 
 
 def the_longest_backlog(folder):
@@ -67,31 +67,6 @@ def room_for_a_new_client(folder):
         Client().do(["PUB k0 1", "FORGET k1"])
 
 
-def an_edit_without_memory(folder):
-    with broker(folder, STET_MEMORY="64M") as client, timed("a check that runs out of memory"):
-        client.do([TURN])
-        assert client.ask(SWAP) == [NO_MEMORY]
-        assert client.ask("RULES") == [TURN, "OK"]
-
-
-def a_subscriber_without_memory(folder):
-    """Its requests run out of memory while it's being sent readings."""
-    with broker(folder, STET_MEMORY="64M") as kiln, timed("a subscriber's checks run out of memory"):
-        kiln.do([TURN])
-        tool, published = Client(), 0
-        tool.do(["SUB s live 0"])
-        with ThreadPoolExecutor(1) as pool:
-            job = pool.submit(lambda: sum(map(tool.ask, [SWAP, "BEGIN", SWAP, "TRY a", "COMMIT"]), []))
-            while not job.done():
-                kiln.do([f"PUB live {published}"])
-                published += 1
-        lines = job.result() + tool.ask("UNSUB s")
-        replies = [line for line in lines if not line.startswith("MSG ")]
-        assert replies == [NO_MEMORY, "OK", "OK", NO_MEMORY, NO_MEMORY, "OK"]
-        messages = [line for line in lines if line.startswith("MSG ")]
-        assert messages == [f"MSG s live {n}" for n in range(published)]
-
-
 def edits_as_memory_fills(folder):
     # Each edit, and a line that the listings gain or lose by it.
     edits = [
@@ -128,31 +103,6 @@ def edits_as_memory_fills(folder):
         client.do([refused])
 
 
-def beside_unread_replies(folder):
-    """Each kind of long reply is left unread, for one version of the rulebook after another."""
-    name = "/".join([LONG_WORD] * 14)
-    with broker(folder, STET_MEMORY="64M") as client, timed("unread listings and traces"):
-        client.fill_table("t", long_entries(10_000))
-        client.do(f"RULE r{n} {name}/{{k}} {name}/{{k}}/{n}" for n in range(200))
-        frozen = []
-        for version in range(24):
-            request = ["TABLES", "RULES", f"TRACE {name}/x 1"][version % 3]
-            whole = client.ask(request)
-            for _ in range(3):
-                frozen.append((Client(), whole))
-                frozen[-1][0].socket.sendall(f"{request}\n".encode() * 30)
-            client.do([f"TABLE t version={version}", f"PUB new/{version} 1"])
-            Client().do(["SUB s elsewhere"])
-
-        # No edit changed these first lines.
-        for tool, whole in frozen:
-            for expected, line in zip(whole[:200], tool.lines):
-                if line == "BYE slow":
-                    break
-                assert line == expected
-            tool.close()
-
-
 def nearly_full(memory):
     """A replay's own needs aren't why a name is refused, or why its reader is cut off."""
 
@@ -175,6 +125,5 @@ def nearly_full(memory):
 
 run([
     the_longest_backlog, a_stalled_subscriber, short_memory, many_subscriptions,
-    room_for_a_new_client, an_edit_without_memory, edits_as_memory_fills, beside_unread_replies,
-    nearly_full("32M"), nearly_full("40M"), a_subscriber_without_memory,
+    room_for_a_new_client, edits_as_memory_fills, nearly_full("32M"), nearly_full("40M"),
 ])

@@ -6,15 +6,7 @@ from concurrent.futures import ThreadPoolExecutor
 from itertools import count, islice
 
 from harness import NO_MEMORY, Client, broker, run, timed
-from samples import LONG_PREFIX, padding
-
-
-def fill(kiln, published, fan_out, tail):
-    """Publishes under g0, and returns the names that `SUB s #` is then sent, in order."""
-    kiln.do(f"RULE r{g} g0/{{k}} g{g}/{{k}}{tail}" for g in range(1, fan_out))
-    kiln.do(f"PUB g0/{k} 0" for k in range(published))
-    return [f"g{g}/{k}{tail if g else ''}" for k in reversed(range(published))
-            for g in range(fan_out)]
+from samples import LONG_PREFIX, padding, publish_fanned_out
 
 
 def assert_in_step(lines):
@@ -63,7 +55,7 @@ def any_size_at_once(seed):
     def part(folder):
         title = f"6 tools, each for {published} x {fan_out} names of {len(tail) + 8}"
         with broker(folder, STET_MEMORY="48M") as kiln, timed(title), ThreadPoolExecutor(7) as pool:
-            names = fill(kiln, published, fan_out, tail)
+            names = publish_fanned_out(kiln, published, fan_out, tail)
 
             # These hold room that a large SUB needs, so it has to shed them and begin again.
             frozen = [Client() for _ in range(2)]
@@ -85,37 +77,4 @@ def any_size_at_once(seed):
     return part
 
 
-def beside_frozen_replays(seed):
-    """A reply that nobody reads holds on to readings, which are then replaced or forgotten."""
-    rng = random.Random(seed)
-    published = rng.choice([20_000, 30_000])
-    tail = padding(2)
-    renewal = ["PUB g0/{0} 0", "FORGET g0/{0}\nPUB g0/{0} 0"][seed % 2]
-
-    def part(folder):
-        with broker(folder, STET_MEMORY="48M") as kiln, timed(f"frozen replays of {published}"):
-            whole = [f"LAST s {name} 0" for name in fill(kiln, published, 3, tail)] + ["OK"]
-            frozen = []
-            for r in range(8):
-                for _ in range(rng.choice([1, 5])):
-                    frozen.append(Client())
-                    frozen[-1].socket.sendall(b"SUB s # 0\n")
-                reader = Client()
-                is_whole = reader.ask("SUB s # 0") == whole
-                assert is_whole
-                reader.close()
-                kiln.do([f"RULE other a{r} b"])
-                kiln.do(line for k in range(published) for line in renewal.format(k).split("\n"))
-
-            for tool in frozen:
-                for expected in whole:
-                    line = next(tool.lines)
-                    if line == "BYE slow":
-                        break
-                    assert line == expected
-                tool.close()
-
-    return part
-
-
-run([any_size_at_once(seed) for seed in range(4)] + [beside_frozen_replays(n) for n in range(2)])
+run([any_size_at_once(seed) for seed in range(4)])

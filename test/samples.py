@@ -19,6 +19,14 @@ def padding(parts):
     return f"/{LONGEST_PART}" * parts
 
 
+def publish_fanned_out(kiln, published, fan_out, tail):
+    """Publishes under g0, and returns the names that `SUB s #` is then sent, in order."""
+    kiln.do(f"RULE r{g} g0/{{k}} g{g}/{{k}}{tail}" for g in range(1, fan_out))
+    kiln.do(f"PUB g0/{k} 0" for k in range(published))
+    return [f"g{g}/{k}{tail if g else ''}" for k in reversed(range(published))
+            for g in range(fan_out)]
+
+
 def longest_rules(count):
     middle = "/".join([LONG_WORD + "45678"] * 15)
     return [f"RULE r{n} {middle}/a{n} {middle}/b{n} *{n + 1}" for n in range(count)]
