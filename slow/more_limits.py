@@ -4,9 +4,9 @@ import pathlib
 import sys
 
 sys.path.insert(0, str(pathlib.Path(__file__).resolve().parent.parent / "test"))
-from frozen_charts import frozen_charts
+from backlogs import frozen_charts
 from harness import run
-from second_sub import one_after_another, while_reporting
+from held_readings import one_after_another, while_reporting
 from subscribing import after_an_outage
 
 run([frozen_charts("256M", 10), after_an_outage(STET_MEMORY="512M")])

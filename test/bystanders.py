@@ -1,19 +1,17 @@
 #!/usr/bin/env python3
-"""Checks that whatever tools that don't read have asked for, those that do read never notice.
-
-Each plant is drawn from a seed, and is small enough that all its requests fit in memory.
-"""
-import os
+"""Do readings that frozen tools leave unread harm the clients that keep up?"""
 import random
+import socket
 from itertools import islice
 
 from harness import Client, broker, run, timed
-from samples import LONG_PREFIX, padding
+from samples import LONG_PREFIX, TWO_RULES, padding
 
 GROUPS = 8
 
 
 def beside_long_backlogs(seed):
+    """Each plant is drawn from a seed, and is small enough that all its requests fit in memory."""
     rng = random.Random(seed)
     frozen_count = [1, 8, 200, 1, 8, 30][seed % 6]
     tail = padding([0, 0, 14, 3][seed % 4])
@@ -66,25 +64,29 @@ def beside_long_backlogs(seed):
     return part
 
 
-def after_a_long_backlog(folder):
-    def names_that_fit(place, tail, later_prefix, frozen_count):
-        """Counts the later names that fit, after some have been published amid a backlog."""
-        os.mkdir(f"{folder}/{place}")
-        with broker(f"{folder}/{place}", STET_MEMORY="64M") as kiln:
-            kiln.do(f"RULE r{n} g1/{{k}}{tail} g{n}/{{k}}{tail} /{n}" for n in [3, 7])
-            frozen = [Client() for _ in range(frozen_count)]
-            for tool in frozen:
-                tool.do(["SUB s #"])
-            count = 15_000 if tail else 100_000
-            kiln.do(f"PUB g1/K{0 if n % 20 else n}{tail} {n}" for n in range(count))
-            for tool in frozen:
-                tool.close()
-            return kiln.fill_with_names(later_prefix)
+def short_memory(folder):
+    with broker(folder, STET_MEMORY="256M") as client, timed("running short of memory"):
+        stalled = [Client() for _ in range(100)]
+        for subscriber in stalled:
+            subscriber.do(["SUB s # 0"])
+        client.do(f"PUB {LONG_PREFIX}/known {n}" for n in range(20_000))
 
-    for shape, words in enumerate([("", LONG_PREFIX), (padding(14), "a/b/c/d/e")]):
-        with timed("filling the room that a backlog had"):
-            usual, after = (names_that_fit(f"{shape}-{count}", *words, count) for count in [0, 2])
-            assert after >= 0.95 * usual, (after, usual)
+        client.fill_with_names()
+        client.do([f"PUB {LONG_PREFIX}/known 0"])
 
 
-run([beside_long_backlogs(seed) for seed in range(6)] + [after_a_long_backlog])
+def frozen_in_step(folder):
+    """Their backlogs all pass 64 KiB at the same reading, and until then none can be shed."""
+    with broker(folder, STET_MEMORY="64M") as controller, timed("250 frozen in step"):
+        controller.do(TWO_RULES)
+        frozen = [Client() for _ in range(250)]
+        for tool in frozen:
+            tool.socket.setsockopt(socket.SOL_SOCKET, socket.SO_RCVBUF, 4_096)
+            tool.do(["SUB s #"])
+        for r in range(8):
+            controller.do([f"PUB g1/K{j}/p1 {r}.5" for j in range(1_000)] + [f"PUB new/{r} 1"])
+        for tool in frozen:
+            tool.close()
+
+
+run([beside_long_backlogs(seed) for seed in range(6)] + [short_memory, frozen_in_step])

@@ -1,5 +1,5 @@
 #!/usr/bin/env python3
-"""Has tools that keep reading send more SUBs, in a busy plant that has nearly filled memory."""
+"""Does a tool that keeps reading survive the readings that pile up behind its own SUBs?"""
 import contextlib
 import socket
 import threading

@@ -1,13 +1,44 @@
 #!/usr/bin/env python3
-"""Runs a busy plant in limited memory, beside tools that have stopped reading."""
-import socket
+"""What is a tool sent once it has fallen behind, and when is it cut off?"""
 from itertools import islice
 
 from harness import Client, broker, run, timed
-from samples import TWO_RULES
+from samples import LONGEST_NAME, TWO_RULES
 
 KILNS = range(1_000)
 ROUNDS = range(500)
+
+
+def the_longest_backlog(folder):
+    values = range(1, 15_901)  # Each counts as 1,051 bytes, so they come to just under 16 MiB.
+    with broker(folder) as client, timed("catching up from 16 MiB behind"):
+        tool = Client()
+        tool.do(["SUB s # 0"])
+        client.do(f"PUB {LONGEST_NAME} {n}" for n in values)
+        for n in values:
+            assert next(tool.lines) == f"MSG s {LONGEST_NAME} {n}"
+        assert tool.ask("PING") == ["OK"]
+
+
+def a_stalled_subscriber(folder):
+    with broker(folder) as client, timed("60 MB for a subscriber that doesn't read"):
+        stalled = Client()
+        stalled.do(["SUB s # 0"])
+        client.do(f"PUB {LONGEST_NAME} {n}" for n in range(60_000))
+        *messages, goodbye = stalled.lines
+        assert goodbye == "BYE slow"
+        assert messages == [f"MSG s {LONGEST_NAME} {n}" for n in range(len(messages))]
+
+
+def many_subscriptions(folder):
+    with broker(folder, STET_MEMORY="64M") as client, timed("80 MB of lines from one reading"):
+        tools = [Client() for _ in range(80)]
+        for tool in tools:
+            tool.do(f"SUB s{n} # 0" for n in range(1_000))
+        client.do([f"PUB {LONGEST_NAME} 1"])
+        messages = [f"MSG s{n} {LONGEST_NAME} 1" for n in range(1_000)]
+        for tool in tools:
+            assert tool.ask("PING") == messages + ["OK"]
 
 
 def celsius(r):
@@ -52,20 +83,6 @@ def frozen_charts(memory, count):
     return part
 
 
-def frozen_in_step(folder):
-    """Their backlogs all pass 64 KiB at the same reading, and until then none can be shed."""
-    with broker(folder, STET_MEMORY="64M") as controller, timed("250 frozen in step"):
-        controller.do(TWO_RULES)
-        frozen = [Client() for _ in range(250)]
-        for tool in frozen:
-            tool.socket.setsockopt(socket.SOL_SOCKET, socket.SO_RCVBUF, 4_096)
-            tool.do(["SUB s #"])
-        for r in range(8):
-            controller.do([f"PUB g1/K{j}/p1 {r}.5" for j in KILNS] + [f"PUB new/{r} 1"])
-        for tool in frozen:
-            tool.close()
-
-
 if __name__ == "__main__":
+    run([the_longest_backlog, a_stalled_subscriber, many_subscriptions])
     run([frozen_charts("256M", 1), frozen_charts("64M", 1), frozen_charts("64M", 10)])
-    run([frozen_in_step])
