@@ -1,8 +1,13 @@
 # Old Names for New Kilns
 
-A TCP broker that rewrites topic names and units between generations of kiln controllers, so that
-each tool can subscribe in the vocabulary that it knows. Technicians give it rules. It chains them,
-converts with exact fractions, and refuses any rule that would make two chains disagree.
+This is a TCP broker for a plant that has several generations of kiln controllers, each with its own
+topic names and temperature units. Controllers publish their readings to it, and technicians give it
+rules that rewrite names and convert values. Each tool can then subscribe in the vocabulary that it
+already knows. The broker chains the rules, converts with exact fractions, and refuses any rule that
+would make two chains disagree.
+
+## Running it
+Build the broker and start it. It runs until you stop it.
 
     stet build
     tmp/main --listen 127.0.0.1:7400 --data data
@@ -11,9 +16,10 @@ Rules and lookup tables are saved in the `--data` folder. Last readings are kept
 survive a restart. There's no sign-in and no encryption: anyone who can reach the port can publish,
 subscribe and edit rules. So listen only on a network that you trust.
 
-## An example
-Connect with any line-based client, such as `nc 127.0.0.1 7400`. Type the lines that are marked `>`.
-The oldest controllers report in Fahrenheit, the next in Celsius, and the newest in kelvins.
+### An example
+In another terminal, connect with any line-based client, such as `nc 127.0.0.1 7400`. Type the lines
+that are marked `>`, without the mark. Here the oldest controllers report in Fahrenheit, the next in
+Celsius, and the newest in kelvins. A chart that only knows the newest gets the oldest one's readings.
 
     > TABLE kilns K1=north K2=south
     OK
@@ -87,14 +93,15 @@ sends one of these if it can.
 
 | Line | Why |
 |-|-|
-| `BYE slow` | The client fell 16 MiB behind, or while memory was short it was over 64 KiB behind or had stopped reading a long reply. What it was sent has no gap, but that reply has no `OK`. |
+| `BYE slow` | The client fell too far behind (see [Memory](#memory)). What it was sent has no gap, but a reply that was cut short has no `OK`. |
 | `BYE storage` | An edit, a `COMMIT` or an `UNDO` couldn't be confirmed on disk. It may have been saved, so look at `RULES` or `TABLES`. |
 | `BYE idle` | The client had never subscribed and was silent for an hour, or it left a line unfinished for a minute. |
 | `BYE too_long`, `BYE full`, `BYE shutdown` | A line was over 16 KiB, there's no room for another client or for many long unfinished lines, or the broker is stopping. |
 
 ### Drafts
 A draft makes several edits live at once. Either half of a two-way pair conflicts with the other if
-it's corrected alone, so correct both in a draft. Say that `gen3` and `back` had been given 273.
+it's corrected alone, so correct both in a draft. This one would mend `gen3` and `back` if they had
+been given 273.
 
     > BEGIN
     OK
@@ -165,6 +172,8 @@ To load all of the file or none of it, begin it with `BEGIN` and end it with `CO
 
 ### Saving and restoring the rules
 Save the two listings while nobody is editing. The count should be 2, or the file isn't whole.
+**The first command overwrites saved.txt even when the broker is down,** so keep an earlier save under
+another name.
 
     printf 'RULES\nTABLES\n' | nc -N 127.0.0.1 7400 > saved.txt
     grep -c '^OK$' saved.txt
@@ -180,60 +189,81 @@ that a file is missing, empty or cut short, so these commands check that first.
 
 A restore should print only `OK`, with a count that's one more than the number of lines in saved.txt.
 
+## Memory
+### What to set
+Set `STET_MEMORY` to the most memory that the broker may use, or it may use all of the machine's.
+
+    STET_MEMORY=256M tmp/main --listen 127.0.0.1:7400 --data data
+
+This table shows what was measured to fit together, with no rules and names like `g1/K7/p3`. Rules,
+tables and longer names take more. Clients get half of memory at most, and each has 96 KB kept for it.
+
+| `STET_MEMORY` | Published names | Clients |
+|-|-|-|
+| `64M` | 85,000 | 120 |
+| `128M` | 100,000 | 600 |
+| `256M` | 100,000 | 1,300 |
+
+If clients get `ERR full the broker is short of memory` or `BYE full`, give the broker more, or
+`FORGET` the names that are no longer used.
+
+### What a client sees
+With enough memory, a client may fall 16 MiB behind and lose nothing. Past that, it gets `BYE slow`.
+As memory runs short, these things happen in turn.
+
+1. **The clients that are behind are cut off** with `BYE slow`, and lose what was waiting for them.
+   Those are the ones that have over 64 KiB waiting, or have left a long reply unread for 2 s. Such a
+   tool should connect and subscribe again, which gets it the last readings.
+2. **Older changes lose their `UNDO`,** which then gets `ERR full`. The newest change keeps it.
+3. **Requests get `ERR full`.** Large drafts are refused first, then new names and subscriptions, then
+   edits, and last listings and traces. A `SUB`, an edit or a new client may first wait a few seconds
+   for others to catch up. A refused request can be sent again later, but a refused edit spoils its
+   draft, and a refused `COMMIT` ends it.
+
+A new client that there's no room for gets `BYE full` as it connects. One that was let in and keeps up
+stays connected. It can report the names that are already kept, unless memory has run out altogether.
+NOTES.md has the finer rules.
+
 ## Limits
 A name has up to 16 parts of 64 characters, a number 40 characters, and a rule 8 steps. There can be
 1,000 rules, 50,000 table entries, 100,000 published names and 1,000 subscriptions for each client.
 A draft holds 100,000 edits and 16 MiB of their lines, not counting line ends.
-A reading that's waiting for a client counts toward its backlog once under each matching name, as
-the name's length and 12 bytes, however many of its subscriptions match.
 
 An edit is refused as `too_complex` if a reading might get over 256 names, if a chain's conversion
 would need numbers of over 1,024 bits, or if the check would take more than a few seconds or find
 over 250,000 chains. A chain counts once for each combination of keys that it looks up, so rules in
-both directions between three generations fit some 25,000 probes. Each edit checks and saves all the
-rules and tables, so put many entries on one `TABLE` line, or many edits in one draft.
+both directions between three generations fit some 25,000 probes. Even one rule can be too much:
+`RULE r {k}/{p}/F {p}/{kilns:k}/C` is `too_complex` with 9,000 entries in `kilns`.
 
-One reading's work has no limit of its own, and everyone waits while it's followed through the rules.
-That takes microseconds for three generations. The worst rules that are accepted, 1,000 that each
-apply to all 256 of a reading's names, take about 3 s for each `PUB`. A `SUB` follows every last
-reading, however narrow its filter is. For 100,000 ordinary ones that takes from 0.1 s with two rules
-to 1.2 s with 1,000, and for each of the worst it takes those 3 s again.
+### What takes time
+- Each edit checks and saves all the rules and tables, so put many entries on one `TABLE` line, or many
+  edits in one draft.
+- Every `PUB` pays for every subscription, so one wildcard is better than many single names.
+- Everyone waits while a reading is followed through the rules, and that work has no limit of its own.
+  It takes microseconds for three generations. The worst rules that are accepted, 1,000 that each apply
+  to all 256 of a reading's names, take about 3 s for each `PUB`.
+- A `SUB` follows every last reading, however narrow its filter is. For 100,000 ordinary ones that takes
+  from 0.1 s with two rules to 1.2 s with 1,000, and for each of the worst it takes those 3 s again.
+- `SUB`s take turns at being prepared, and one keeps its turn even after its client hangs up. A client's
+  readings keep coming while its `SUB` or its edit waits.
 
-The broker may use all of the machine's memory, or as much as `STET_MEMORY` says, such as `512M`. When
-that runs short, the clients that are behind pay first: they lose what's waiting for them, and get
-`BYE slow`. If that isn't enough, it refuses new names and subscriptions as `full`, and a little later
-`RULE` and `TABLE`. It also refuses a `SUB` that it has no room to prepare, and any edit that it has no
-room to check and save, even a removal. `FORGET` makes room again.
-
-Each client has 96 KB kept for it, and clients get half of memory at most: 341 of them with 64M. One
-that there's no room for gets `BYE full` as it connects, and with 64M about 120 still fit once names
-have filled memory. Past that number, each client leaves less room for names and rules. One that was
-let in stays, can report kept names, and gets `ERR full` for what there's no room for. That may be a
-listing, a trace, or a request that would have to wait along with hundreds of others.
-
-`BEGIN` is never refused for memory, but an edit that there's no room to note is, and that spoils the
-draft. One of up to 64 KiB is noted for as long as `RULE` is accepted, and a larger one stops 2 MiB
-before new names would. `TRY` and `COMMIT` are refused if there's no room to check or keep the result.
-`TRY` saves nothing, so when memory is nearly full it may pass where `COMMIT` has no room to save.
-
-An `UNDO` is refused as `full` if there's no room to save it, and can be sent again. Each change that
-could still be taken back keeps a copy of the earlier rules and tables. If memory is still short once
-the clients that are behind have paid, all but the newest of those are dropped before anyone is
-refused, and their `UNDO`s get `ERR full` where they would have worked.
-
-`SUB`s take turns at being prepared, about 0.2 s each for 300,000 names, and are then read side by
-side. A client's readings keep coming while its `SUB` or its edit waits. Those that are published while
-a `SUB` is being prepared, or a reply is being sent, follow the reply. They count toward the 16 MiB, but
-short memory doesn't get a client cut off for them if it keeps reading. It has 2 s in all to keep the
-broker waiting as it catches up, or a quarter of a second at a time if a `PUB` needs that memory.
-
-It takes 2 s to tell that a client has stopped reading a long reply. If memory is short in that time,
-a `SUB`, an edit or a new client waits to find out. A `PUB` doesn't, so a burst of new names may be
-refused. A client that's at most 64 KiB behind never loses readings, and may hold about 100 KB. So
-allow that much for each tool: with 64M and little else, all that are let in can freeze at the same
-moment. If such backlogs ever take the very last of memory, even a kept name's `PUB` gets `ERR full`.
+### What to watch for
+- Two keys with one value, as in `TABLE kilns K1=north K2=north`, mix two kilns' readings under one
+  name. The broker accepts that without a warning.
+- After a crash, the broker may start on a data file that has been cut short, with confirmed edits
+  missing.
+- A tool that reads a long reply at about 2 KB a second may be reset in the middle of a line, so don't
+  trust a last line that has no line end.
+- An `UNDO` that gets `BYE storage` can't be sent again, since its connection has ended.
+- A file that has drafts can't be wrapped in another draft. Its first draft would be refused, and its
+  later ones would go live by themselves.
 
 ## What's proved
+In short, the compiler proves that accepted rules never conflict, that following them always ends, and
+that each reading is queued under the right names with its exact value. Reading requests, writing to
+sockets, saving to disk and running short of memory are only tested. `stet prove` checks the proofs,
+and `stet test --thorough --scripts` runs the tests.
+
 The proofs are about the broker's parts, each on its own. They start from requests that have been
 parsed, and from the meaning of a rule and of a chain in src/rule.stet and src/meaning.stet. They rely
 on the claims of Stet's libraries, and say nothing of a request that panics or runs out of memory.
@@ -285,31 +315,38 @@ source captured, that reducing a fraction leaves no remainder, that no two rules
 putting a draft's result in order takes each rule and entry once.
 
 ## What's only tested
-- That nothing but a conflict is refused as one. This is compared with a plain model that tries every
-  name of a small world, which has two tables, names of up to four parts, and fractions such as 5/9.
-- That a `PUB` visits each client only once, and that all that's queued comes out again, once and in
-  order. These are compared with plain lists. So is a long backlog, which is packed into bytes and back.
-- Measuring a backlog, and that a client is marked as too far behind only past 16 MiB, or past 64 KiB
-  when memory is short.
-- That the last readings which a `SUB` picked are kept and written out unchanged.
-- Everything between a client's queue and its socket: that it's woken and sent its lines, that there's
-  no gap or repeat between last and live readings, and when a slow client is disconnected.
-- That a `PUB` or a `SUB` which overlaps an edit, a `COMMIT` or an `UNDO` follows either the old rules
-  or the new ones.
-- That `COMMIT` carries out just the lines that were noted, when it's `missing` or a `conflict`, and
-  the order of the listings after it. These are compared with a plain model too.
-- Opening, spoiling and dropping a draft, that a slip in a file changes no rule, that nobody sees a draft
-  before its `COMMIT`, and what `TRY` says.
-- Which change an `UNDO` takes back as clients edit, undo and leave, which is compared with a plain
-  model, and that it's refused during a draft.
-- When memory counts as short, who is made to pay and whether that frees enough, and that a `SUB` is
-  either answered in full or refused.
-- That readings keep coming while a request waits, and that a reading tool isn't cut off for those
-  that were held back.
-- Which clients are let in, and that full memory drops none of them. The room that's kept for each
-  was measured, and isn't a bound.
-- The commands above for saving and restoring, which a test takes from this page.
-- Reading requests and rules, which includes turning steps such as `-32 *5/9` into one conversion.
-- Writing names and numbers, traces and the other limits.
-- That a confirmed edit survives a crash or a power failure, that a draft or an `UNDO` is saved whole
-  or not at all, and that a refused one changes nothing.
+No proof covers these statements, but tests check them.
+
+**Rules**
+- Requests and rules are read as this page says, and steps such as `-32 *5/9` become the right
+  conversion. Names, numbers and traces are written correctly, and the other limits are kept.
+- Nothing but a conflict is refused as one. This is compared with a plain model that tries every name
+  of a small world, which has two tables, names of up to four parts, and fractions such as 5/9.
+- A `COMMIT` carries out just the lines that were noted, is `missing` or a `conflict` when it should be,
+  and leaves the listings in the right order. This is compared with a plain model too.
+- Drafts are opened, spoiled and dropped as this page says, so a slip in a file changes no rule. Nobody
+  sees a draft before its `COMMIT`, and `TRY` says what `TRACE` then would.
+- An `UNDO` takes back the right change as clients edit, undo and leave, which is compared with a plain
+  model. It's refused during a draft.
+- A confirmed edit survives a crash or a power failure, a draft or an `UNDO` is saved whole or not at
+  all, and a refused one changes nothing.
+
+**Delivery**
+- A `PUB` visits each client only once, and all that's queued comes out again, once and in order, even
+  from a long backlog that was packed into bytes. This is compared with plain lists.
+- The last readings that a `SUB` picked are kept and written out unchanged.
+- A client is woken and sent what's in its queue, with no gap or repeat between last and live readings.
+- A `PUB` or a `SUB` that overlaps an edit, a `COMMIT` or an `UNDO` follows either the old rules or the
+  new ones.
+- Readings keep coming while a request waits, and a tool that reads isn't cut off for those that were
+  held back.
+
+**Memory**
+- A backlog is measured correctly. A client is marked as too far behind only past 16 MiB, or past 64 KiB
+  when memory is short, and is then disconnected.
+- Memory counts as short in time, the right clients pay, and that frees enough. A `SUB` is either
+  answered in full or refused.
+- A client is let in only if there's room, and full memory doesn't drop it. The room that's kept for
+  each was measured, and isn't a bound.
+
+A test also takes this page's example sessions, and its commands for saving and restoring, and runs them.

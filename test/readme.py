@@ -1,15 +1,17 @@
 #!/usr/bin/env python3
-"""Saves and restores the rules with the very commands that README.md gives."""
+"""Does README.md run as shown? This takes its sessions and commands straight from the page."""
 import os
 import pathlib
 import re
 import subprocess
+import textwrap
 
 from harness import broker, run, timed
 
 README = (pathlib.Path(__file__).resolve().parent.parent / "README.md").read_text()
+BLOCK = r"(?m)(?:^    .*\n)+"
 SECTION = README.split("### Saving and restoring the rules\n")[1].split("\n#")[0]
-SAVE, RESTORE = re.findall(r"(?:^    .*\n)+", SECTION, re.MULTILINE)
+SAVE, RESTORE = re.findall(BLOCK, SECTION)
 
 # Stands in for `nc -N`, which not every machine has, and connects to the broker under test.
 NETCAT = """#!/usr/bin/env python3
@@ -62,6 +64,19 @@ def bad_saves(whole):
     return [None] + cuts + [whole + cut for cut in cuts[1:]] + [f"{cut}BYE slow\n" for cut in cuts]
 
 
+def the_example_sessions(folder):
+    """They follow one another on one connection."""
+    sessions = [block for block in re.findall(BLOCK, README) if block.startswith("    > ")]
+    assert len(sessions) == 3
+    with broker(folder) as client, timed("the example sessions"):
+        for line in textwrap.dedent("".join(sessions)).splitlines():
+            if line.startswith("> "):
+                client.socket.sendall(f"{line[2:]}\n".encode())
+            else:
+                assert next(client.lines) == line, line
+        assert client.ask("PING") == ["OK"]
+
+
 def only_a_whole_save(folder):
     with broker(folder) as client, timed("restoring from files that aren't whole"):
         client.do(PLANT)
@@ -81,4 +96,4 @@ def only_a_whole_save(folder):
             assert listings(client) == saved
 
 
-run([only_a_whole_save])
+run([the_example_sessions, only_a_whole_save])
