@@ -38,14 +38,12 @@ pub data Lag { mail_size: Size, was_held: Bool, has_lost_mail: Bool, has_reply: 
 pub type Standing =
   | keeping_up     // There's nothing to free.
   | reading_reply  // It's never shed, however long the reply is, but others may wait for it.
-  // It's only shed for a PUB that needs the memory, once it's blocked for a `moment`.
-  | catching_up
-  | behind  // It's the first to be shed.
+  | catching_up    // It's only shed if it's blocked for a `moment` while a PUB needs the memory.
+  | behind         // It's the first to be shed.
 
 pub fn Lag.standing(self, pace: Pace) -> Standing {
   if @has_backlog() {
-    // A client doesn't pay for mail that the broker held back, unless its own reading is the
-    // trouble.
+    // A client doesn't pay for mail that the broker held back, unless it's slow to read it.
     if @was_held and not @has_lost_mail and pace is :prompt { :catching_up } else { :behind }
   } else if @has_reply {
     if @has_lost_mail or pace is :stalled { :behind } else { :reading_reply }
